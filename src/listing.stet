@@ -1,0 +1,72 @@
+// The line format that a build's listing and a package's manifest share. Its fields are separated
+// by tabs, and are what `find -printf '%y\t%m\t%s\t/%P\t%l\n'` prints.
+import ./lines { BadLine }
+
+pub type Mode = Int where 0 <= it <= 0o7777
+pub type ByteCount = Int where it >= 0
+pub type Content = directory | file(ByteCount) | link(Text)
+pub data Entry { path: Text, mode: Mode, content: Content }
+
+// A directory takes no room, since its listed size depends on the builder's disk.
+pub fn Entry.size(self) -> ByteCount {
+  match @content {
+    :directory => 0
+    :file(size) => size
+    :link(target) => target.size
+  }
+}
+
+pub fn Entry.line(self) -> Text {
+  fields = "{@mode.to_radix(8, 3)}\t{@size()}\t{@path}"
+  match @content {
+    :directory => "d\t{fields}\n"
+    :file(_) => "f\t{fields}\n"
+    :link(target) => "l\t{fields}\t{target}\n"
+  }
+}
+
+// A path has only one spelling, so that comparing two as text compares the files that they name.
+fn is_canonical(path: Str) -> Bool {
+  below_root = path.strip_prefix("/") else return false
+  below_root.is_empty() or below_root.split('/').all(name => name is not "" | "." | "..")
+}
+
+fn parse_entry(line: Str) -> Entry {
+  fields = line.split('\t').list()
+  if not 4 <= fields.size <= 5 {
+    fail BadLine("expected a kind, a mode, a size, a path and a link's target, separated by tabs")
+  }
+
+  path = fields[3]
+  target = fields.get(4) else ""
+  mode = parse_mode(fields[1]) else fail BadLine("a mode is an octal number up to 7777")
+  size = lines.parse_count(fields[2]) else fail BadLine("a size is a number of bytes")
+  if not is_canonical(path) {
+    fail BadLine("a path begins with a slash, and has no empty, . or .. parts")
+  }
+
+  content: Content = match fields[0] {
+    "d" | "f" if not target.is_empty() => fail BadLine("only a link has a target")
+    "l" if target.is_empty() => fail BadLine("a link needs a target")
+    "d" => :directory
+    "f" => :file(size)
+    "l" => :link(target)
+    else => fail BadLine("the kind is f for a file, d for a directory or l for a link")
+  }
+
+  Entry { path, mode, content }
+}
+
+fn parse_mode(digits: Str) -> Mode? { Mode.of(try digits.parse_digits(8)) }
+
+// `file` is the name to use in messages.
+pub fn parse(file: Str, contents: [u8]) -> List<Entry> {
+  var entries = List<Entry>(), seen = Set<Text>()
+  lines.for_each(file, contents, (_, line) => {
+    entry = parse_entry(line)
+    if not seen.add(entry.path) { fail BadLine("{entry.path} is listed twice") }
+    entries.push(entry)
+  })
+
+  entries
+}

@@ -1,0 +1,32 @@
+import ./lines { BadInput }
+
+test "a listing from find is read, and written without the sizes of directories" {
+  entries = parse("list", "d\t755\t4096\t/\t\n\nf\t4755\t12\t/a b\t\nl\t777\t3\t/é\ta b")
+  expect entries.map(entry => entry.line()).join("")
+    == "d\t755\t0\t/\nf\t4755\t12\t/a b\nl\t777\t3\t/é\ta b\n"
+}
+
+test "a line reads back as the entry that it was written from" (mode: Mode, size: ByteCount) {
+  contents: List<Content> = [:directory, :file(size), :link("../x y/")]
+  for content in contents {
+    entry = Entry { path: "/usr/a ", mode, content }
+    expect parse("list", entry.line()) == [entry]
+  }
+}
+
+fn refusal(contents: [u8]) -> Text {
+  _ = parse("list", contents) catch e { return e.message }
+  "accepted"
+}
+
+expect refusal("f 644 1 /a").starts_with("list:1: expected a kind")
+expect refusal("l\t777\t1\t/a\tb\tc").starts_with("list:1: expected a kind")
+expect refusal("p\t644\t1\t/a").starts_with("list:1: the kind is")
+expect refusal("f\t{each("", "8", "10000", "-1")}\t1\t/a").starts_with("list:1: a mode is")
+expect refusal("f\t644\t{each("", "-1", "9223372036854775808")}\t/a").starts_with("list:1: a size")
+expect refusal("f\t644\t1\t{each("", "a", "/a/", "//a", "/./a", "/a/..")}").contains("a path")
+expect refusal("f\t644\t1\t/a\tb") == "list:1: only a link has a target"
+expect refusal("l\t777\t1\t/a\t") == "list:1: a link needs a target"
+expect refusal("f\t644\t1\t/a\n\nd\t755\t0\t/a") == "list:3: /a is listed twice"
+expect refusal("f\t644\t1\t/a\r\n").starts_with("list:1: the line has a control character")
+expect refusal([0xff]) == "list:1: the line isn't UTF-8"
