@@ -1,0 +1,150 @@
+// The path patterns that rules are written with.
+import glob
+import ./lines { BadLine }
+import ./locale
+
+// What a pattern has between two slashes.
+type Part = literal(Text) | wildcard(Text) | language(before: Text, after: Text) | any_depth
+
+pub type Pattern {
+  parts: List<Part>,
+  // The characters that are spelled out, apart from slashes. `{lang}` counts as one, so that it's
+  // more specific than `*` and less specific than `de`.
+  pub readonly weight: Int,
+}
+
+// `language` is the name that `{lang}` stood for, if the pattern has it.
+pub data Match { language: Text? }
+
+const language_mark = `{lang}`
+
+// Returns the text without its backslashes and wildcards, and whether it had any wildcards.
+fn spelled_out(written: Str) -> (Text, Bool) {
+  var text = "", has_wildcard = false, is_escaped = false
+  for c in written.chars {
+    if is_escaped {
+      text.push_char(c)
+      is_escaped = false
+      continue
+    }
+
+    match c {
+      '\\' => is_escaped = true
+      '*' | '?' => has_wildcard = true
+      '[' | '{' => fail BadLine("patterns have no sets or groups, so put a backslash before {c}")
+      else => text.push_char(c)
+    }
+  }
+
+  if is_escaped {
+    fail BadLine("a name in a pattern can't end with a backslash")
+  }
+
+  (text, has_wildcard)
+}
+
+// Returns the part and its weight.
+fn parse_part(written: Str) -> (Part, Int) {
+  if written is "" | "." | ".." { fail BadLine("a pattern has no empty, . or .. parts") }
+  if written == "**" { return (:any_depth, 0) }
+  if written.contains("**") { fail BadLine("** has to stand alone between slashes") }
+
+  if written.cut_text(language_mark) is (start, some(end)) {
+    (before, is_wild_before) = spelled_out(start)
+    (after, is_wild_after) = spelled_out(end)
+    if is_wild_before or is_wild_after {
+      fail BadLine("{language_mark} can't share a name with * or ?")
+    }
+
+    weight = before.char_count() + 1 + after.char_count()
+    return (:language(before, after), weight)
+  }
+
+  (text, has_wildcard) = spelled_out(written)
+  weight = text.char_count()
+  (if has_wildcard { :wildcard(written) } else { :literal(text) }, weight)
+}
+
+pub fn Pattern.parse(written: Str) -> Pattern {
+  below_root = written.strip_prefix("/") else fail BadLine("a pattern begins with a slash")
+  if written.count(language_mark) > 1 { fail BadLine("a pattern has only one {language_mark}") }
+
+  var parts = List<Part>(), weight = 0
+  for name in below_root.split('/') {
+    (part, part_weight) = parse_part(name)
+    parts.push(part)
+    weight += part_weight
+  }
+
+  // This leaves only one name in a path that could be the language.
+  if parts.find_where(part => part is :language(_, _)) is some(at)
+      and parts[..at].has(:any_depth)
+      and parts[at..].has(:any_depth) {
+    fail BadLine("{language_mark} can't have ** on both sides")
+  }
+
+  Pattern { parts, weight }
+}
+
+pub fn Pattern.is_whole_path(self) -> Bool { @parts.all(part => part is :literal(_)) }
+pub fn Pattern.has_language(self) -> Bool { @parts.any(part => part is :language(_, _)) }
+
+// The longest path that every match is at or below. The root is "".
+pub fn Pattern.fixed_start(self) -> Text {
+  var start = ""
+  for part in @parts {
+    :literal(name) = part else break
+    start.add("/{name}")
+  }
+
+  start
+}
+
+fn language_in(name: Str, before: Str, after: Str) -> Str? {
+  language = try (try name.strip_prefix(before)).strip_suffix(after)
+  if locale.is_locale(language) { language } else { none }
+}
+
+fn Part.fits(self, name: Str) -> Bool {
+  match self {
+    :literal(text) => name == text
+    :wildcard(written) => glob.matches_wildcard(written, name)
+    :language(before, after) => language_in(name, before, after) is not none
+    :any_depth => true
+  }
+}
+
+// Only the latest `**` is ever retried, which keeps the work within parts times names.
+fn all_fit(parts: [Part], names: [Str]) -> Bool {
+  var part_at = 0, name_at = 0, retry: (Int, Int)? = none
+  while name_at < names.size {
+    if part_at < parts.size and parts[part_at] is :any_depth {
+      part_at += 1
+      retry = (part_at, name_at + 1)
+    } else if part_at < parts.size and parts[part_at].fits(names[name_at]) {
+      part_at += 1
+      name_at += 1
+    } else {
+      (retry_part, retry_name) = retry else return false
+      part_at = retry_part
+      name_at = retry_name
+      retry = (retry_part, retry_name + 1)
+    }
+  }
+
+  parts[part_at..].all(part => part is :any_depth)
+}
+
+// `names` are the names in a path, from the root down.
+pub fn Pattern.find(self, names: [Str]) -> Match? {
+  if not all_fit(@parts, names) { return none }
+
+  for at, part in @parts {
+    :language(before, after) = part else continue
+    position = if @parts[..at].has(:any_depth) { names.size - (@parts.size - at) } else { at }
+    language = language_in(names[position], before, after) else panic("this name has matched")
+    return Match { language }
+  }
+
+  Match { language: none }
+}
