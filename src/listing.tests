@@ -1,5 +1,3 @@
-import ./lines { BadInput }
-
 test "a listing from find is read, and written without the sizes of directories" {
   entries = parse("list", "d\t755\t4096\t/\t\n\nf\t4755\t12\t/a b\t\nl\t777\t3\t/é\ta b")
   expect entries.map(entry => entry.line()).join("")

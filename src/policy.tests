@@ -1,5 +1,3 @@
-import ./lines { BadInput }
-
 fn policy_of(text: Str) -> Policy {
   var policy = Policy("foo")
   policy.read(:policy, "policy", text)

@@ -8,7 +8,11 @@ pub type Tree {
   pub readonly entries: List<Entry>,
   pub readonly parents: List<Size>,
   positions: Map<Text, Size>,
-} where parents.size == entries.size, every at in 1..parents.size { parents[at] < at }
+}
+  where parents.size == entries.size,
+    every at in 1..parents.size {
+      parents[at] < at and entries[parents[at]].content is :directory
+    }
 
 pub fn parent_path(path: Str) -> Str {
   (parent, _) = path.cut_last('/')

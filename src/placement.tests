@@ -1,0 +1,54 @@
+import ./samples { policy_of, tree_of }
+
+// Each entry but the root with its fate, or else the problems.
+fn placed(entries: [Str], statements: [Str], exceptions: [Str] = []) -> Text {
+  tree = tree_of(entries)
+  policy = policy_of(statements, exceptions)
+  fates = (place(tree, policy) catch e { return e.problems.join("\n") }).fates
+  var shown = List<Text>()
+  for at in 1..fates.size {
+    fate = match fates[at] {
+      :packaged(package) => package.label()
+      :discarded(rule) => "discarded by {rule}"
+      :system => "system"
+    }
+
+    shown.push("{tree.entries[at].path} {fate}")
+  }
+
+  shown.join(", ")
+}
+
+const by_extension: [Str] = ["development /**/*.h", "documentation /**/*.txt", "discard /**/*.la"]
+
+test "a directory belongs to the one package that uses it" {
+  expect placed(["/a/b/c.h", "/a/d.la"], by_extension)
+    == "/a development, /a/b development, /a/b/c.h development, "
+      + "/a/d.la discarded by policy:3 (/**/*.la)"
+}
+
+test "a shared directory belongs to the runtime package" {
+  expect placed(["/a/b/c.h", "/a/d.txt"], by_extension)
+    == "/a runtime, /a/b development, /a/b/c.h development, /a/d.txt documentation"
+}
+
+test "the base system owns its directories and those above them, but never a file" {
+  expect placed(["/a/b/c.h", "/a/d.h"], ["system /a/*", "development /**"])
+    == "/a system, /a/b system, /a/b/c.h development, /a/d.h development"
+}
+
+test "rules place a directory only if nothing inside it is kept" {
+  expect placed(["/a/", "/b/c.la"], ["documentation /*", "discard /b/*"])
+    == "/a documentation, /b documentation, /b/c.la discarded by policy:2 (/b/*)"
+  expect placed(["/a/b"], ["discard /a/**"], ["runtime /a/b"]) == "/a runtime, /a/b runtime"
+}
+
+test "every problem is reported, once" {
+  expect placed(["/a/b/c", "/xy"], ["runtime /x*", "discard /*y"])
+    == "/a/b/c: no rule places it\n/xy: equally specific rules disagree: "
+      + "policy:1 (/x*) says runtime, but policy:2 (/*y) says discard"
+}
+
+test "two rules disagree if they find different languages" {
+  expect placed(["/de/fr"], [`language /{lang}/*`, `language /*/{lang}`]).contains("disagree")
+}
