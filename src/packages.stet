@@ -7,12 +7,34 @@ pub type Package = runtime | development | documentation | language(Text)
 // is a directory that the base system owns.
 pub type Fate = packaged(Package) | discarded(Text) | system
 
+// A policy's settings are for a kind of package, so one line covers all the languages.
+pub type Kind = runtime | development | documentation | language
+
+pub fn Package.kind(self) -> Kind {
+  match self {
+    :runtime => :runtime
+    :development => :development
+    :documentation => :documentation
+    :language(_) => :language
+  }
+}
+
 // The word that a rule uses for this package.
 pub fn Package.label(self) -> Text {
-  match self {
-    :runtime => "runtime"
-    :development => "development"
-    :documentation => "documentation"
-    :language(locale) => "language:{locale}"
-  }
+  if self is :language(locale) { "language:{locale}" } else { @kind().name }
+}
+
+// A name becomes part of a file's name, and a word in a description.
+pub type Name = Text
+  where is_word_with(it, "+-._"),
+    "has to begin with a letter or a digit, and hold only those and + - . _"
+
+pub type Version = Text
+  where is_word_with(it, "+-._~:^"),
+    "has to begin with a letter or a digit, and hold only those and + - . _ ~ : ^"
+
+fn is_word_with(text: Str, marks: Str) -> Bool {
+  first = text.get(0) else return false
+  not marks.bytes.has(first)
+    and text.bytes.all(byte => byte.is_letter() or byte.is_digit() or marks.bytes.has(byte))
 }

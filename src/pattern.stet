@@ -16,7 +16,7 @@ pub type Pattern {
 // `language` is the name that `{lang}` stood for, if the pattern has it.
 pub data Match { language: Text? }
 
-const language_mark = `{lang}`
+pub const language_mark = `{lang}`
 
 // Returns the text without its backslashes and wildcards, and whether it had any wildcards.
 fn spelled_out(written: Str) -> (Text, Bool) {

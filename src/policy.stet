@@ -1,8 +1,8 @@
 // The distribution's splitting policy, with a program's local exceptions on top.
 import ./lines { BadLine }
 import ./locale
-import ./packages { Package }
-import ./pattern { Match, Pattern }
+import ./packages { Kind, Name, Package }
+import ./pattern { Match, Pattern, language_mark }
 import ./ranking { Candidate }
 import ./rulebook { Rule, Rulebook }
 
@@ -13,15 +13,34 @@ type Target = fixed(Destination) | matched_language
 
 pub type Source = policy | exceptions
 
+// In a language package's name and summary, `{lang}` stands for its language.
+data Settings { name: Text, summary: Text }
+
+fn default_settings(program: Str, kind: Kind) -> Settings {
+  (name, summary) = match kind {
+    :runtime => ("{program}", "Runtime files for {program}")
+    :development => ("{program}-dev", "Development files for {program}")
+    :documentation => ("{program}-doc", "Documentation for {program}")
+    :language => ("{program}-lang-\{lang}", "Translation of {program} (\{lang})")
+  }
+
+  Settings { name, summary }
+}
+
 pub type Policy {
-  pub readonly program: Text,
+  pub readonly program: Name,
+  settings: Map<Kind, Settings>,
+  // Where each setting was made, by its source and its first two words.
+  settings_made: Map<(Source, Text), Text> = Map(),
   placements: Rulebook<Target> = Rulebook.new(),
   system_directories: Rulebook<()> = Rulebook.new(),
   // The origins of the exceptions that place files.
   pub readonly exceptions: List<Text> = [],
 }
 
-pub fn Policy.new(program: Str) -> Policy { Policy { program } }
+pub fn Policy.new(take program: Name) -> Policy {
+  Policy { program, settings: Map.of(Kind.all, kind => (kind, default_settings(program, kind))) }
+}
 
 // One line of a policy, cut into words. `place` is its file and its number.
 data Statement { keyword: Text, arguments: List<Text>, source: Source, place: Text }
@@ -44,7 +63,8 @@ fn words_of(line: Str) -> List<Text> {
   words
 }
 
-// Adds the statements in a file. `file` is the name to use in messages.
+// Adds the statements in a file. Read the policy first, so that the exceptions' settings replace
+// its own. `file` is the name to use in messages.
 pub fn Policy.read(edit self, source: Source, file: Str, contents: [u8]) {
   lines.for_each(file, contents, (number, line) => {
     words = words_of(line.replace(`{name}`, @program))
@@ -58,8 +78,41 @@ fn Policy.apply(edit self, statement: Statement) {
     "system" => for rule in statement.rules(statement.arguments, ()) {
       @system_directories.add(rule)
     }
+    "name" => {
+      (kind, name) = @begin_setting(statement)
+      if kind is :language and not name.contains(language_mark) {
+        fail BadLine("a language package's name needs {language_mark}")
+      }
+
+      example = if kind is :language { name.replace(language_mark, "de") } else { name }
+      _ = parse_name(example)
+      @settings[kind].name = name
+    }
+    "describe" => {
+      (kind, summary) = @begin_setting(statement)
+      @settings[kind].summary = summary.replace(`\#`, "#")
+    }
     else => @add_placements(statement)
   }
+}
+
+fn parse_name(word: Str) -> Name {
+  Name.of(word) else fail BadLine("{word} can't be a package's name")
+}
+
+// Returns the kind and the value in a statement such as "name development libfoo-devel". A file
+// that makes a setting twice is refused, as its two lines are equally specific.
+fn Policy.begin_setting(edit self, statement: Statement) -> (Kind, Text) {
+  [word, _, ..] =
+    statement.arguments else fail BadLine("{statement.keyword} needs a kind of package and a value")
+  kind = Kind.from_name(word)
+    else fail BadLine("expected runtime, development, documentation or language, and not {word}")
+  setting = "{statement.keyword} {word}"
+  if @settings_made.put((statement.source, setting), statement.place) is some(earlier) {
+    fail BadLine("{setting} was already set at {earlier}")
+  }
+
+  (kind, statement.arguments[1..].join(" "))
 }
 
 fn Statement.rules<T: Copy>(self, patterns: [Text], answer: T) -> List<Rule<T>> {
@@ -116,6 +169,19 @@ pub fn Policy.destinations(self, path: Str) -> List<Candidate<Destination>> {
 
 pub fn Policy.is_system_directory(self, path: Str) -> Bool {
   not @system_directories.candidates(path, (_, _) => ()).is_empty()
+}
+
+fn with_language(template: Str, package: Package) -> Text {
+  if package is :language(suffix) { template.replace(language_mark, suffix) } else { template }
+}
+
+pub fn Policy.name_of(self, package: Package) -> Name {
+  Name.of(with_language(@settings[package.kind()].name, package))
+    else panic("a name is checked as it's read, and a locale's suffix can be part of one")
+}
+
+pub fn Policy.summary_of(self, package: Package) -> Text {
+  with_language(@settings[package.kind()].summary, package)
 }
 
 pub fn Destination.label(self) -> Text {

@@ -35,3 +35,27 @@ expect refusal("runtime # /a") == "policy:1: runtime needs a pattern"
 expect refusal("runtime /a b") == "policy:1: a pattern begins with a slash"
 expect refusal("language /a/*").contains("name the language")
 expect refusal("language:../x /a").contains("expected a locale")
+
+test "packages have usual names and summaries unless they're set" {
+  policy = Policy("foo")
+  expect policy.name_of(:runtime) == "foo" and policy.name_of(:development) == "foo-dev"
+  expect policy.name_of(:language("pt-br")) == "foo-lang-pt-br"
+  expect policy.summary_of(:documentation) == "Documentation for foo"
+}
+
+test "an exception's setting replaces the policy's" {
+  var policy = policy_of([`name language {name}-l10n-{lang}`, "describe language Words"].join("\n"))
+  policy.read(:exceptions, "local", `describe language C# in {lang}, \#1  # not this`)
+  expect policy.name_of(:language("de")) == "foo-l10n-de"
+  expect policy.summary_of(:language("de")) == "C# in de, #1"
+}
+
+expect refusal("name runtime a\nname runtime b")
+  == "policy:2: name runtime was already set at policy:1"
+
+expect refusal("name runtime {each("../a", "-a", "a b", `a-{lang}`)}")
+  .contains("can't be a package's")
+
+expect refusal("name language a") == `policy:1: a language package's name needs {lang}`
+expect refusal("name runtime").contains("needs a kind of package and a value")
+expect refusal("describe docs Words").contains("and not docs")
