@@ -1,0 +1,77 @@
+// The text of the files that a release is written as.
+import unicode
+import ./packages { Package }
+import ./policy { Policy }
+import ./release { Release }
+import ./tree { Tree }
+
+pub data Document { name: Text, text: Text }
+
+// A release, with the inputs that give its entries their paths and its packages their names.
+pub data Writer { tree: read Tree, policy: read Policy, release: read Release }
+
+pub fn Writer.documents(self) -> List<Document> {
+  var documents: List<Document> = [
+    Document { name: "index", text: @index() },
+    Document { name: "discarded", text: @discard_list() },
+    Document { name: "system-directories", text: @listing(@release.contents.system) },
+  ]
+  for package in @packages() {
+    name = @policy.name_of(package)
+    documents.push(Document { name: "{name}.manifest", text: @listing(@members(package)) })
+    documents.push(Document { name: "{name}.description", text: @description(package) })
+  }
+
+  documents
+}
+
+fn Writer.packages(self) -> List<Package> {
+  @release.contents.members.keys().sorted_by(package => @policy.name_of(package))
+}
+
+fn Writer.members(self, package: Package) -> [Size] { @release.contents.members[package] }
+
+// Many sizes that each fit an Int needn't add up to one.
+fn Writer.size(self, members: [Size]) -> i128 { members.sum(at => i128(@tree.entries[at].size())) }
+
+fn Writer.listing(self, members: [Size]) -> Text {
+  members.map(at => @tree.entries[at].line()).join("")
+}
+
+fn Writer.index(self) -> Text {
+  var text = "program {@policy.program}\nversion {@release.version}\n"
+  for package in @packages() { text.add("package {@policy.name_of(package)}\n") }
+  text
+}
+
+fn Writer.discard_list(self) -> Text {
+  var text = ""
+  for at in @release.contents.discarded {
+    :discarded(rule) = @release.fates[at] else panic("only discarded entries are on this list")
+    text.add("{@tree.entries[at].path}\t{rule}\n")
+  }
+
+  text
+}
+
+fn Writer.description(self, package: Package) -> Text {
+  var text = "Package: {@policy.name_of(package)}\n"
+  text.add("Version: {@release.version}\n")
+  text.add("Program: {@policy.program}\n")
+  text.add("Summary: {@policy.summary_of(package)}\n")
+  text.add("Installed-Size: {@size(@members(package))}\n")
+  text
+}
+
+// A table for the terminal.
+pub fn Writer.summary(self) -> Text {
+  var rows: List<List<Text>> = [["package", "files", "bytes"]]
+  for package in @packages() { rows.push(@row(@policy.name_of(package), @members(package))) }
+  rows.push(@row("(discarded)", @release.contents.discarded))
+  unicode.format_table(rows, [:left, :right, :right])
+}
+
+fn Writer.row(self, title: Str, members: [Size]) -> List<Text> {
+  files = members.count(at => @tree.entries[at].content is not :directory)
+  [title, "{files}", "{@size(members)}"]
+}
