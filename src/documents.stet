@@ -1,6 +1,6 @@
 // The text of the files that a release is written as.
 import unicode
-import ./packages { Package }
+import ./packages { Name, Package }
 import ./policy { Policy }
 import ./release { Release }
 import ./tree { Tree }
@@ -60,7 +60,15 @@ fn Writer.description(self, package: Package) -> Text {
   text.add("Program: {@policy.program}\n")
   text.add("Summary: {@policy.summary_of(package)}\n")
   text.add("Installed-Size: {@size(@members(package))}\n")
+  if package is :runtime {
+    for name in @folded_names() { text.add("Provides: {name} = {@release.version}\n") }
+  }
+
   text
+}
+
+fn Writer.folded_names(self) -> List<Name> {
+  @release.folded.map(package => @policy.name_of(package)).sorted()
 }
 
 // A table for the terminal.
@@ -68,7 +76,12 @@ pub fn Writer.summary(self) -> Text {
   var rows: List<List<Text>> = [["package", "files", "bytes"]]
   for package in @packages() { rows.push(@row(@policy.name_of(package), @members(package))) }
   rows.push(@row("(discarded)", @release.contents.discarded))
-  unicode.format_table(rows, [:left, :right, :right])
+  var text = unicode.format_table(rows, [:left, :right, :right])
+  for name in @folded_names() {
+    text.add("{name} is folded into {@policy.name_of(:runtime)}\n")
+  }
+
+  text
 }
 
 fn Writer.row(self, title: Str, members: [Size]) -> List<Text> {

@@ -62,6 +62,17 @@ test "a build is split into a folder of manifests" with scenarios {
   })
 }
 
+test "the runtime package provides what's folded into it" with scenarios {
+  with_tool(() => {
+    write_file("local", "fold language 21\n")
+    ran = run_command("{command} --exceptions local")
+    expect ran.stdout.ends_with("\nfoo-lang-de is folded into foo\n")
+    expect read_file("out/foo-lang-de.manifest") is none
+    expect read_file("out/foo.description") is some(description)
+      and description.ends_with("Installed-Size: 920\nProvides: foo-lang-de = 1.0\n")
+  })
+}
+
 test "rules that disagree stop the build, and nothing is written" with scenarios {
   with_tool(() => {
     write_file("local", "runtime /**/f*\ndiscard /**/*h\n")

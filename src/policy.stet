@@ -14,7 +14,7 @@ type Target = fixed(Destination) | matched_language
 pub type Source = policy | exceptions
 
 // In a language package's name and summary, `{lang}` stands for its language.
-data Settings { name: Text, summary: Text }
+data Settings { name: Text, summary: Text, fold_below: Int = 0 }
 
 fn default_settings(program: Str, kind: Kind) -> Settings {
   (name, summary) = match kind {
@@ -91,6 +91,15 @@ fn Policy.apply(edit self, statement: Statement) {
     "describe" => {
       (kind, summary) = @begin_setting(statement)
       @settings[kind].summary = summary.replace(`\#`, "#")
+    }
+    "fold" => {
+      (kind, digits) = @begin_setting(statement)
+      if kind is :runtime {
+        fail BadLine("the runtime package has no parent to fold into")
+      }
+
+      @settings[kind].fold_below =
+        lines.parse_count(digits) else fail BadLine("expected a number of bytes, and not {digits}")
     }
     else => @add_placements(statement)
   }
@@ -183,6 +192,9 @@ pub fn Policy.name_of(self, package: Package) -> Name {
 pub fn Policy.summary_of(self, package: Package) -> Text {
   with_language(@settings[package.kind()].summary, package)
 }
+
+// A package that holds fewer bytes than this is folded.
+pub fn Policy.fold_below(self, package: Package) -> Int { @settings[package.kind()].fold_below }
 
 pub fn Destination.label(self) -> Text {
   if self is :package(package) { package.label() } else { "discard" }

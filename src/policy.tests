@@ -59,3 +59,5 @@ expect refusal("name runtime {each("../a", "-a", "a b", `a-{lang}`)}")
 expect refusal("name language a") == `policy:1: a language package's name needs {lang}`
 expect refusal("name runtime").contains("needs a kind of package and a value")
 expect refusal("describe docs Words").contains("and not docs")
+expect refusal("fold runtime 1") == "policy:1: the runtime package has no parent to fold into"
+expect refusal("fold language {each("4K", "-1", "1 2")}").contains("expected a number of bytes")
