@@ -11,10 +11,13 @@ pub type Destination = package(Package) | discard
 // What a rule says before it's known which language its pattern matches.
 type Target = fixed(Destination) | matched_language
 
+// Who installs a path that's outside the build. With `nobody`, a link to it may dangle.
+pub type Supplier = package(Name) | nobody
+
 pub type Source = policy | exceptions
 
 // In a language package's name and summary, `{lang}` stands for its language.
-data Settings { name: Text, summary: Text, fold_below: Int = 0 }
+data Settings { name: Text, summary: Text, fold_below: Int = 0, requires_runtime: Bool = false }
 
 fn default_settings(program: Str, kind: Kind) -> Settings {
   (name, summary) = match kind {
@@ -34,6 +37,7 @@ pub type Policy {
   settings_made: Map<(Source, Text), Text> = Map(),
   placements: Rulebook<Target> = Rulebook.new(),
   system_directories: Rulebook<()> = Rulebook.new(),
+  externals: Rulebook<Supplier> = Rulebook.new(),
   // The origins of the exceptions that place files.
   pub readonly exceptions: List<Text> = [],
 }
@@ -100,6 +104,18 @@ fn Policy.apply(edit self, statement: Statement) {
 
       @settings[kind].fold_below =
         lines.parse_count(digits) else fail BadLine("expected a number of bytes, and not {digits}")
+    }
+    "require-runtime" => {
+      (kind, answer) = @begin_setting(statement)
+      if kind is :runtime { fail BadLine("the runtime package can't require itself") }
+      if answer is not "yes" | "no" { fail BadLine("expected yes or no, and not {answer}") }
+      @settings[kind].requires_runtime = answer == "yes"
+    }
+    "external" => {
+      [name, ..] =
+        statement.arguments else fail BadLine("external needs a package's name and a pattern")
+      supplier: Supplier = if name == "-" { :nobody } else { :package(parse_name(name)) }
+      for rule in statement.rules(statement.arguments[1..], supplier) { @externals.add(rule) }
     }
     else => @add_placements(statement)
   }
@@ -176,6 +192,10 @@ pub fn Policy.destinations(self, path: Str) -> List<Candidate<Destination>> {
   @placements.candidates(path, (target, matched) => target.destination(matched))
 }
 
+pub fn Policy.suppliers(self, path: Str) -> List<Candidate<Supplier>> {
+  @externals.candidates(path, (supplier, _) => copy supplier)
+}
+
 pub fn Policy.is_system_directory(self, path: Str) -> Bool {
   not @system_directories.candidates(path, (_, _) => ()).is_empty()
 }
@@ -195,6 +215,10 @@ pub fn Policy.summary_of(self, package: Package) -> Text {
 
 // A package that holds fewer bytes than this is folded.
 pub fn Policy.fold_below(self, package: Package) -> Int { @settings[package.kind()].fold_below }
+
+pub fn Policy.requires_runtime(self, package: Package) -> Bool {
+  @settings[package.kind()].requires_runtime
+}
 
 pub fn Destination.label(self) -> Text {
   if self is :package(package) { package.label() } else { "discard" }

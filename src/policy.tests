@@ -61,3 +61,10 @@ expect refusal("name runtime").contains("needs a kind of package and a value")
 expect refusal("describe docs Words").contains("and not docs")
 expect refusal("fold runtime 1") == "policy:1: the runtime package has no parent to fold into"
 expect refusal("fold language {each("4K", "-1", "1 2")}").contains("expected a number of bytes")
+
+expect refusal("require-runtime runtime yes")
+  == "policy:1: the runtime package can't require itself"
+
+expect refusal("require-runtime language maybe") == "policy:1: expected yes or no, and not maybe"
+expect refusal("external") == "policy:1: external needs a package's name and a pattern"
+expect refusal("external /a /b") == "policy:1: /a can't be a package's name"

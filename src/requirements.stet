@@ -1,0 +1,204 @@
+// Works out which packages each package requires.
+import ./links { Route }
+import ./packages { Fate, Name, Package }
+import ./placement { Stopped }
+import ./policy { Policy, Supplier }
+import ./ranking
+import ./tree { Tree }
+
+// A sibling is a package of this release, and an external package is another program's.
+pub type Need = sibling(Package) | external(Name)
+
+// The numbers are positions in the tree.
+pub type Reason = link(Size) | directory(Size) | policy
+
+// Each requirement is kept with the first reason that was found for it.
+pub type Requirements = Map<(Package, Need), Reason>
+
+// Whether installing `package` is sure to install an entry that has this fate.
+pub spec fn brings_in(requirements: Requirements, package: Package, fate: Fate) -> Bool {
+  match fate {
+    :packaged(owner) => owner == package or requirements.has((package, :sibling(owner)))
+    :system => true
+    :discarded(_) => false
+  }
+}
+
+// Whether installing `package` is sure to install all that a link's route needs, unless the policy
+// lets the link dangle.
+pub spec fn covers(
+  requirements: Requirements,
+  package: Package,
+  route: Route,
+  fates: [Fate],
+  policy: Policy,
+) -> Bool {
+  (every step in route.steps {
+    step < fates.size and brings_in(requirements, package, fates[step])
+  })
+    and (route.ending is :inside
+      or route.ending is :outside(path)
+        and is_supplied(requirements, package, policy.suppliers(path)))
+}
+
+spec fn is_supplied(
+  requirements: Requirements,
+  package: Package,
+  rules: [ranking.Candidate<Supplier>],
+) -> Bool {
+  :decided(at) = ranking.decide(rules) else return false
+  :package(name) = rules[at].answer else return true
+  requirements.has((package, :external(name)))
+}
+
+// Why a link can't be shipped, in words that follow its path and its target.
+data BrokenLink { why: Text }
+
+fn supplier_of(path: Str, tree: Tree, policy: Policy) -> Supplier {
+  rules = policy.suppliers(path)
+  match ranking.decide(rules) {
+    :decided(at) => rules[at].answer
+    :unmatched => {
+      state = if tree.find(path) is none { "isn't in the build" } else { "is discarded" }
+      fail BrokenLink { why: "{path} {state}, and no external rule names its package" }
+    }
+    :tied(first, second) => fail BrokenLink {
+      why: "equally specific rules disagree: {rules[first].origin} and {rules[second].origin}",
+    }
+  }
+}
+
+// What a link in `package` needs from other packages.
+fn needs_of(
+  package: Package,
+  route: Route,
+  tree: Tree,
+  fates: [Fate],
+  policy: Policy,
+) -> List<Need> {
+  claim if succeeds {
+    every step in route.steps {
+      if step < fates.size and fates[step] is :packaged(owner) {
+        owner == package or result.has(:sibling(owner))
+      }
+    }
+  }
+
+  claim if succeeds { route.ending is :inside | :outside(_) }
+  claim if succeeds and route.ending is :outside(path) {
+    rules = policy.suppliers(path)
+    ranking.decide(rules) is :decided(at)
+      and if rules[at].answer is :package(name) { result.has(:external(name)) }
+  }
+
+  var needs = List<Need>()
+  for step in route.steps {
+    if fates[step] is :packaged(owner) and owner != package { needs.push(:sibling(owner)) }
+  }
+
+  match route.ending {
+    :inside => {}
+    :outside(path) => if supplier_of(path, tree, policy) is :package(name) {
+      needs.push(:external(name))
+    }
+    :through_unknown(path) => fail BrokenLink {
+      why: "it goes through {path}, which isn't installed",
+    }
+    :through_file(path) => fail BrokenLink { why: "{path} isn't a directory" }
+    :endless => fail BrokenLink { why: "too many levels of symbolic links" }
+  }
+
+  needs
+}
+
+spec fn keeps_all(after: Requirements, before: Requirements) -> Bool {
+  every key, _ in before { after.has(key) }
+}
+
+fn add_all(edit requirements: Requirements, package: Package, needs: [Need], reason: Reason) {
+  claim keeps_all(requirements, old requirements)
+  claim every need in needs { requirements.has((package, need)) }
+
+  for need in needs { _ = requirements.get_or_insert((package, need), reason) }
+}
+
+// Whether the entry at `at` works wherever it's installed, if it's a link.
+pub spec fn link_works(
+  requirements: Requirements,
+  tree: Tree,
+  fates: [Fate],
+  policy: Policy,
+  at: Size,
+) -> Bool {
+  if tree.entries[at].content is :link(_) and fates[at] is :packaged(package) {
+    covers(requirements, package, links.follow(tree, fates, policy, at), fates, policy)
+  }
+}
+
+fn for_links(tree: Tree, fates: [Fate], policy: Policy) -> Requirements {
+  require fates.size == tree.entries.size
+  claim if succeeds {
+    every at in 0..fates.size { link_works(result, tree, fates, policy, at) }
+  }
+
+  var requirements = Requirements(), problems = List<Text>()
+  for at, entry in tree.entries {
+    invariant if problems.is_empty() {
+      every done in 0..at { link_works(requirements, tree, fates, policy, done) }
+    }
+
+    :link(target) = entry.content else continue
+    :packaged(package) = fates[at] else continue
+    needs = needs_of(package, links.follow(tree, fates, policy, at), tree, fates, policy) catch e {
+      problems.push("{entry.path} -> {target}: {e.why}")
+      continue
+    }
+
+    add_all(edit requirements, package, needs, :link(at))
+  }
+
+  if not problems.is_empty() { fail Stopped { problems } }
+  requirements
+}
+
+// Whether the directory that holds the entry at `at` is installed wherever the entry is.
+pub spec fn has_directory(requirements: Requirements, tree: Tree, fates: [Fate], at: Size) -> Bool {
+  if fates[at] is :packaged(package) { brings_in(requirements, package, fates[tree.parents[at]]) }
+}
+
+fn add_for_parents(edit requirements: Requirements, tree: Tree, fates: [Fate], policy: Policy) {
+  require fates.size == tree.entries.size
+  claim keeps_all(requirements, old requirements)
+  claim every at in 1..fates.size {
+    fates[tree.parents[at]] is :discarded(_) or has_directory(requirements, tree, fates, at)
+  }
+
+  for at in 1..fates.size {
+    :packaged(package) = fates[at] else continue
+    parent = tree.parents[at]
+    if fates[parent] is :packaged(owner) and owner != package {
+      add_all(edit requirements, package, [:sibling(owner)], :directory(parent))
+    }
+
+    if policy.requires_runtime(package) {
+      add_all(edit requirements, package, [:sibling(:runtime)], :policy)
+    }
+  }
+}
+
+pub fn gather(tree: Tree, fates: [Fate], policy: Policy) -> Requirements {
+  require fates.size == tree.entries.size
+  claim if succeeds {
+    every at in 0..fates.size { link_works(result, tree, fates, policy, at) }
+  }
+
+  claim if succeeds {
+    every at in 1..fates.size {
+      fates[tree.parents[at]] is :discarded(_) or has_directory(result, tree, fates, at)
+    }
+  }
+
+  var requirements = for_links(tree, fates, policy)
+  add_for_parents(edit requirements, tree, fates, policy)
+  requirements
+}

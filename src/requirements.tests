@@ -1,0 +1,65 @@
+import ./placement
+import ./samples { policy_of, tree_of }
+
+const rules = [
+  "runtime /**",
+  "development /**/*.so /**/*.h",
+  "documentation /**/*.txt",
+  "discard /**/*.la",
+].join("\n")
+
+// Each requirement, or else the problems.
+fn required(entries: [Str], exceptions: [Str] = []) -> Text {
+  tree = tree_of(entries)
+  policy = policy_of([rules], exceptions)
+  fates = placement.place(tree, policy).fates
+  found = gather(tree, fates, policy) catch e { return e.problems.join("\n") }
+  found
+    .map(((package, need), _) => match need {
+      :sibling(other) => "{package.label()} needs {other.label()}"
+      :external(name) => "{package.label()} needs {name}"
+    })
+    .join(", ")
+}
+
+expect required(["/a.so -> a.so.1", "/a.so.1"]) == "development needs runtime"
+expect required(["/help -> a.txt", "/a.txt"]) == "runtime needs documentation"
+expect required(["/a.so -> b.so", "/b.so", "/c"]) == ""
+expect required(["/a.la -> gone"]) == ""
+
+test "a link requires the owner of each link and directory on its way" {
+  expect required(["/a.so -> m/b.so", "/m -> d", "/d/b.so"])
+    == "development needs runtime, runtime needs development"
+  expect required(["/help -> doc", "/doc/a.txt"]) == "runtime needs documentation"
+}
+
+test "packages that share a directory require its owner" {
+  expect required(["/d/a.h", "/d/b.txt"])
+    == "development needs runtime, documentation needs runtime"
+  expect required(["/d/a.h", "/d/b.txt"], ["system /d"]) == ""
+}
+
+test "a policy can make a kind of package require the runtime package" {
+  expect required(["/a.h", "/b.txt"], ["require-runtime development yes"])
+    == "development needs runtime"
+  expect required(["/a.h"], ["require-runtime development no"]) == ""
+}
+
+test "a link out of the build requires the package that the most specific rule names" {
+  external: [Str] = ["external - /run/**", "external fonts /fonts/**", "external serif /fonts/s*"]
+  expect required(["/a -> run/a", "/b -> fonts/serif"], external) == "runtime needs serif"
+  expect required(["/a -> b.la", "/b.la"], ["external other /b.la"]) == "runtime needs other"
+  expect required(["/a -> xy"], ["external x /x*", "external y /*y"])
+    == "/a -> xy: equally specific rules disagree: exceptions:1 (/x*) and exceptions:2 (/*y)"
+}
+
+test "every broken link is reported" {
+  expect required(["/a -> gone", "/b -> c.la", "/c.la", "/d -> d", "/e -> f/", "/f", "/g -> x/.."])
+    == """
+      /a -> gone: /gone isn't in the build, and no external rule names its package
+      /b -> c.la: /c.la is discarded, and no external rule names its package
+      /d -> d: too many levels of symbolic links
+      /e -> f/: /f isn't a directory
+      /g -> x/..: it goes through /x, which isn't installed
+      """
+}
