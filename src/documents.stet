@@ -3,6 +3,7 @@ import unicode
 import ./packages { Name, Package }
 import ./policy { Policy }
 import ./release { Release }
+import ./requirements { Need, Reason }
 import ./tree { Tree }
 
 pub data Document { name: Text, text: Text }
@@ -60,11 +61,38 @@ fn Writer.description(self, package: Package) -> Text {
   text.add("Program: {@policy.program}\n")
   text.add("Summary: {@policy.summary_of(package)}\n")
   text.add("Installed-Size: {@size(@members(package))}\n")
+  text.add(@requirements(package))
   if package is :runtime {
     for name in @folded_names() { text.add("Provides: {name} = {@release.version}\n") }
   }
 
   text
+}
+
+fn Writer.requirements(self, package: Package) -> Text {
+  @release.requirements
+    .filter_map(((requirer, need), reason) => {
+      if requirer != package { return none }
+      "Requires: {@need_text(need)}\n  {@reason_text(reason)}\n"
+    })
+    .sorted()
+    .join("")
+}
+
+// Another release's sibling may hold different files, so the version has to be this one.
+fn Writer.need_text(self, need: Need) -> Text {
+  match need {
+    :sibling(package) => "{@policy.name_of(package)} = {@release.version}"
+    :external(name) => name
+  }
+}
+
+fn Writer.reason_text(self, reason: Reason) -> Text {
+  match reason {
+    :link(at) => "for the link {@tree.entries[at].path}"
+    :directory(at) => "for the directory {@tree.entries[at].path}"
+    :policy => "by policy"
+  }
 }
 
 fn Writer.folded_names(self) -> List<Name> {

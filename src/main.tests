@@ -73,6 +73,26 @@ test "the runtime package provides what's folded into it" with scenarios {
   })
 }
 
+test "a description says what's required, and why" with scenarios {
+  with_tool(() => {
+    extra = listing_of(["/usr/include/z.h -> zlib.h", "/usr/include/de -> ../share/foo/de.mo"])
+    write_file("list", sample_listing + extra + listing_of(["/usr/share/foo/icon"]))
+    write_file("local", "external zlib-dev /usr/include/zlib.h\nrequire-runtime development yes")
+    expect run_command("{command} --exceptions local").exit_code == 0
+    expect read_file("out/foo-dev.description") is some(description) and description.ends_with("""
+      Requires: foo = 1.0
+        for the link /usr/include/de
+      Requires: foo-lang-de = 1.0
+        for the link /usr/include/de
+      Requires: zlib-dev
+        for the link /usr/include/z.h
+
+      """)
+    expect read_file("out/foo-lang-de.description") is some(translation)
+      and translation.ends_with("Requires: foo = 1.0\n  for the directory /usr/share/foo\n")
+  })
+}
+
 test "rules that disagree stop the build, and nothing is written" with scenarios {
   with_tool(() => {
     write_file("local", "runtime /**/f*\ndiscard /**/*h\n")

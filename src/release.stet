@@ -4,6 +4,7 @@ import ./folding { Folded }
 import ./packages { Fate, Name, Package, Version }
 import ./placement { Stopped }
 import ./policy { Policy }
+import ./requirements { Requirements }
 import ./tree { Tree }
 
 pub data Release {
@@ -11,15 +12,22 @@ pub data Release {
   fates: List<Fate>,
   contents: Contents,
   folded: List<Package>,
+  requirements: Requirements,
   warnings: List<Text>,
 }
 
-fn check_names_differ(packages: [Package], policy: Policy) {
+fn check_names(packages: [Package], required: Requirements, policy: Policy) {
   var named = Map<Name, Package>(), problems = List<Text>()
   for package in packages {
     name = policy.name_of(package)
     if named.put(name, package) is some(other) {
       problems.push("{other.label()} and {package.label()} would both be named {name}")
+    }
+  }
+
+  for (_, need), _ in required {
+    if need is :external(name) and named.has(name) {
+      problems.push_unique("an external rule names {name}, which is a package of this build")
     }
   }
 
@@ -31,14 +39,35 @@ pub fn split(tree: Tree, policy: Policy, version: Version) -> Release {
     result.fates.size == tree.entries.size and contents.is_sorted_out(result.contents, result.fates)
   }
 
+  // These are about the packages as they're shipped, after folding.
+  claim if succeeds {
+    every at in 0..result.fates.size {
+      requirements.link_works(result.requirements, tree, result.fates, policy, at)
+    }
+  }
+
+  claim if succeeds {
+    every at in 1..result.fates.size {
+      requirements.has_directory(result.requirements, tree, result.fates, at)
+    }
+  }
+
   placed = placement.place(tree, policy)
   Folded { fates, packages: folded } = folding.fold(tree.entries, placed.fates, policy)
   sorted_out = contents.sort_out(fates)
-  check_names_differ(sorted_out.members.keys() + folded.keys(), policy)
+  required = requirements.gather(tree, fates, policy)
+  check_names(sorted_out.members.keys() + folded.keys(), required, policy)
 
   // An exception that has outlived its file, or has a typing mistake, would go unnoticed.
   warnings = policy.exceptions
     .filter(origin => not placed.deciding_rules.has(origin))
     .map(origin => "{origin} places nothing")
-  Release { version, fates, contents: sorted_out, folded: folded.keys(), warnings }
+  Release {
+    version,
+    fates,
+    contents: sorted_out,
+    folded: folded.keys(),
+    requirements: required,
+    warnings,
+  }
 }

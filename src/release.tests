@@ -12,3 +12,16 @@ test "an exception that places nothing gets a warning, and a policy's rule doesn
   expect split(tree_of(["/a/b", "/a/c"]), policy, "1").warnings
     == ["exceptions:1 (/gone) places nothing", "exceptions:2 (/a) places nothing"]
 }
+
+test "a package of this build isn't external" {
+  policy = policy_of(["runtime /**", "external foo /b"])
+  expect split(tree_of(["/a -> b"]), policy, "1") fails Stopped {
+    problems: ["an external rule names foo, which is a package of this build"],
+  }
+}
+
+test "links are followed after folding" {
+  policy = policy_of(["runtime /c", "development /a", "documentation /b", "fold development 9"])
+  required = split(tree_of(["/a -> b", "/b", "/c -> a"]), policy, "1").requirements
+  expect required.keys() == [(:runtime, :sibling(:documentation))]
+}
