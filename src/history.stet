@@ -1,0 +1,69 @@
+// What the packages of earlier releases held.
+import ./lines { BadInput, BadLine }
+import ./listing { Entry }
+import ./packages { Name, Version }
+
+// The file that lists a release's packages. Without it, a lost manifest would pass for a package
+// that never existed, and its takeovers would be lost too.
+pub data Index { program: Name, version: Version, packages: List<Name> }
+
+pub fn Index.text(self) -> Text {
+  "program {@program}\nversion {@version}\n" + @packages.map(name => "package {name}\n").join("")
+}
+
+// `file` is the name to use in messages.
+pub fn Index.parse(file: Str, contents: [u8]) -> Index {
+  var programs = List<Name>(), versions = List<Version>(), names = List<Name>()
+  lines.for_each(file, contents, (_, line) => {
+    match line.cut(' ') {
+      ("program", some(word)) if Name.of(word) is some(name) => programs.push(name)
+      ("version", some(word)) if Version.of(word) is some(version) => versions.push(version)
+      ("package", some(word)) if Name.of(word) is some(name) => names.push(name)
+      else => fail BadLine("expected program NAME, version VERSION or package NAME")
+    }
+  })
+
+  if programs.size != 1 or versions.size != 1 or names.is_empty() {
+    fail BadInput { message: "{file}: expected one program, one version and at least one package" }
+  }
+
+  Index { program: programs[0], version: versions[0], packages: names }
+}
+
+// A path has several owners if it moved between two earlier releases, or if they were made by a
+// tool that lets packages share a directory.
+pub type History {
+  pub readonly packages: Set<Name> = Set(),
+  pub readonly owners: Map<Text, List<Name>> = Map(),
+}
+
+pub fn History.new() -> History { History {} }
+
+pub spec fn History.held(self, package: Name, path: Text) -> Bool {
+  @owners.get(path) is some(names) and names.has(package)
+}
+
+pub fn History.add(edit self, package: Name, manifest: [Entry]) {
+  claim every name: Name, path: Text {
+    @held(name, path)
+      == ((old self).held(name, path)
+        or (name == package and any entry in manifest { entry.path == path }))
+  }
+
+  @packages.add(package)
+  for entry in manifest { @owners.get_or_insert(entry.path, []).push_unique(package) }
+}
+
+test "an index reads back as it was written" {
+  index = Index { program: "foo", version: "1:2.0~rc1-1", packages: ["foo", "foo-dev"] }
+  expect Index.parse("index", index.text()) == index
+}
+
+expect Index.parse("index", "program foo\nversion 1\npackage ../x") fails BadInput {
+  message: "index:3: expected program NAME, version VERSION or package NAME",
+}
+
+expect Index.parse(
+  "index",
+  each("", "program a\nversion 1", "program a\nversion 1\nversion 2\npackage a"),
+) fails BadInput { .. }

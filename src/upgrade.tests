@@ -1,0 +1,44 @@
+import ./listing
+import ./placement
+import ./samples { listing_of, policy_of, tree_of }
+
+// The takeovers and obsoletions, given the paths of this build and those of each earlier package.
+fn declared(paths: Str, earlier: [(Name, Str)]) -> Text {
+  tree = tree_of(paths.words().list())
+  policy = policy_of(["runtime /**", "development /**/*.h", "discard /*.la"])
+  fates = placement.place(tree, policy).fates
+  var history = History()
+  for (name, held) in earlier {
+    history.add(name, listing.parse("manifest", listing_of(held.words().list())))
+  }
+
+  moved = takeovers(tree.entries, fates, policy, history)
+  shipped: List<Name> = ["foo", "foo-dev"]
+  gone = obsoletions(Set.of(shipped), moved, history)
+  takes = moved.map(it => "{it.taker.label()} takes {tree.entries[it.at].path} from {it.giver}")
+  (takes + gone.map(((heir, name)) => "{heir.label()} obsoletes {name}")).join(", ")
+}
+
+test "files that stay, appear, vanish or are discarded need no declaration" {
+  expect declared("/a /new.h /b.la", [("foo", "/a /gone /b.la")]) == ""
+}
+
+test "files can move both ways at once" {
+  expect declared("/a /b.h", [("foo", "/b.h"), ("foo-dev", "/a")])
+    == "runtime takes /a from foo-dev, development takes /b.h from foo"
+}
+
+test "a path is taken over even if it's a directory, or used to be something else" {
+  expect declared("/d/a.h", [("foo", each("/d", "/d/"))]) == "development takes /d from foo"
+}
+
+test "a path is taken from each of its other owners, once" {
+  expect declared("/a.h", [("foo", "/a.h"), ("foo-dev", "/a.h"), ("foo", "/a.h")])
+    == "development takes /a.h from foo"
+}
+
+test "a package that's gone is obsoleted by its heirs, or else by the runtime package" {
+  expect declared("/a.h", [("foo-devel", "/a.h"), ("foo-doc", "/gone")])
+    == "development takes /a.h from foo-devel, development obsoletes foo-devel, "
+      + "runtime obsoletes foo-doc"
+}
