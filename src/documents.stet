@@ -1,5 +1,6 @@
 // The text of the files that a release is written as.
 import unicode
+import ./history { Index }
 import ./packages { Name, Package }
 import ./policy { Policy }
 import ./release { Release }
@@ -40,9 +41,8 @@ fn Writer.listing(self, members: [Size]) -> Text {
 }
 
 fn Writer.index(self) -> Text {
-  var text = "program {@policy.program}\nversion {@release.version}\n"
-  for package in @packages() { text.add("package {@policy.name_of(package)}\n") }
-  text
+  names = @packages().map(package => @policy.name_of(package))
+  Index { program: @policy.program, version: @release.version, packages: names }.text()
 }
 
 fn Writer.discard_list(self) -> Text {
@@ -66,7 +66,29 @@ fn Writer.description(self, package: Package) -> Text {
     for name in @folded_names() { text.add("Provides: {name} = {@release.version}\n") }
   }
 
-  text
+  text + @takeovers(package) + @obsoletions(package)
+}
+
+fn Writer.takeovers(self, package: Package) -> Text {
+  var by_giver = Map<Name, Text>()
+  for takeover in @release.takeovers {
+    if takeover.taker != package { continue }
+    by_giver.get_or_insert(takeover.giver, "").add("  {@tree.entries[takeover.at].path}\n")
+  }
+
+  by_giver
+    .map((giver, paths) => "Takes-Over: {giver} < {@release.version}\n{paths}")
+    .sorted()
+    .join("")
+}
+
+fn Writer.obsoletions(self, package: Package) -> Text {
+  @release.obsoletions
+    .filter_map(((heir, name)) => {
+      if heir == package { "Obsoletes: {name} < {@release.version}\n" } else { none }
+    })
+    .sorted()
+    .join("")
 }
 
 fn Writer.requirements(self, package: Package) -> Text {
@@ -107,6 +129,10 @@ pub fn Writer.summary(self) -> Text {
   var text = unicode.format_table(rows, [:left, :right, :right])
   for name in @folded_names() {
     text.add("{name} is folded into {@policy.name_of(:runtime)}\n")
+  }
+
+  if not @release.takeovers.is_empty() {
+    text.add("{@release.takeovers.size.with_noun("takeover", "takeovers")} declared\n")
   }
 
   text

@@ -2,6 +2,7 @@
 import ./lines { BadInput, BadLine }
 import ./listing { Entry }
 import ./packages { Name, Version }
+import ./policy { Policy }
 
 // The file that lists a release's packages. Without it, a lost manifest would pass for a package
 // that never existed, and its takeovers would be lost too.
@@ -28,6 +29,24 @@ pub fn Index.parse(file: Str, contents: [u8]) -> Index {
   }
 
   Index { program: programs[0], version: versions[0], packages: names }
+}
+
+// Returns why this can't be a release that's earlier than the one being made. `files` are the names
+// in its folder. The wrong folder would give wrong takeovers, and obsolete the wrong packages.
+pub fn Index.objection(self, files: [Text], policy: Policy, version: Version) -> Text? {
+  if @program != policy.program and not policy.former_names.has(@program) {
+    return "it's a release of {@program}. If that was renamed, add the exception: formerly {@program}"
+  }
+
+  if @version == version {
+    return "it has the same version, so no upgrade could replace it"
+  }
+
+  stray = try files.first_where(file => {
+    file.strip_suffix(".manifest") is some(name) and not @packages.any(listed => listed == name)
+  })
+
+  "its index doesn't list {stray}"
 }
 
 // A path has several owners if it moved between two earlier releases, or if they were made by a

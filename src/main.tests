@@ -24,7 +24,8 @@ fn with_tool(scene: fn()) {
   scenarios.run(main, autostart: false, files: files, scene)
 }
 
-const command = "foo 1.0 --listing list --policy policy --out out"
+const command = "foo 1.0 --listing list --policy policy --first-release --out out"
+const upgrade = "foo 2.0 --listing list --policy policy --previous out --out next"
 
 fn refusal(exit_code: u8, message: Str) -> CommandResult {
   CommandResult { exit_code, stderr: "splitpkg: {message}\n" }
@@ -90,6 +91,65 @@ test "a description says what's required, and why" with scenarios {
       """)
     expect read_file("out/foo-lang-de.description") is some(translation)
       and translation.ends_with("Requires: foo = 1.0\n  for the directory /usr/share/foo\n")
+  })
+}
+
+test "files that change owner are declared, in the package that now has them" with scenarios {
+  with_tool(() => {
+    expect run_command(command).exit_code == 0
+    write_file("local", "fold language 21\ndevelopment /usr/lib/*.so.1\n")
+    expect run_command("{upgrade} --exceptions local").stdout.ends_with("\n3 takeovers declared\n")
+    expect read_file("next/foo.description") is some(runtime) and runtime.ends_with("""
+      Provides: foo-lang-de = 2.0
+      Takes-Over: foo-lang-de < 2.0
+        /usr/share/foo
+        /usr/share/foo/de.mo
+      Obsoletes: foo-lang-de < 2.0
+
+      """)
+    expect read_file("next/foo-dev.description") is some(development)
+      and development.ends_with("Size: 930\nTakes-Over: foo < 2.0\n  /usr/lib/libfoo.so.1\n")
+  })
+}
+
+test "an upgrade can skip a release if both earlier ones are given" with scenarios {
+  with_tool(() => {
+    expect run_command(command).exit_code == 0
+    write_file("policy", sample_policy + "\nruntime /usr/include/foo.h")
+    expect run_command(upgrade).exit_code == 0
+    third = "foo 3.0 --listing list --policy policy --previous next"
+    expect not run_command("{third} --out a").stdout.contains("takeover")
+    expect run_command("{third} --previous out --out b").stdout.ends_with("\n1 takeover declared\n")
+  })
+}
+
+test "another program's release is refused, unless it's this one's former name" with scenarios {
+  with_tool(() => {
+    expect run_command(command.replace("foo", "bar")).exit_code == 0
+    expect run_command(upgrade) == refusal(
+      2,
+      "out can't be the previous release: it's a release of bar. "
+        + "If that was renamed, add the exception: formerly bar",
+    )
+    write_file("local", "formerly bar\n")
+    expect run_command("{upgrade} --exceptions local").exit_code == 0
+    expect read_file("next/foo-dev.description") is some(description)
+      and description.ends_with("Obsoletes: bar-dev < 2.0\n")
+  })
+}
+
+test "a previous release that's forgotten, incomplete or not older is refused" with scenarios {
+  with_tool(() => {
+    expect run_command(command.replace(" --first-release", "")).stderr.contains("give either")
+    expect run_command("{upgrade} --first-release").stderr.contains("give either")
+    expect run_command(upgrade) == refusal(2, "out/index: no such file or folder")
+    write_file("out/index", "program foo\nversion 1.0\npackage foo\n")
+    expect run_command(upgrade) == refusal(2, "out/foo.manifest: no such file or folder")
+    write_file("out/foo.manifest", "")
+    expect run_command(upgrade.replace("2.0", "1.0")).stderr.contains("it has the same version")
+    write_file("out/foo-dev.manifest", "")
+    expect run_command(upgrade)
+      == refusal(2, "out can't be the previous release: its index doesn't list foo-dev.manifest")
   })
 }
 

@@ -32,6 +32,7 @@ fn default_settings(program: Str, kind: Kind) -> Settings {
 
 pub type Policy {
   pub readonly program: Name,
+  pub readonly former_names: List<Name> = [],
   settings: Map<Kind, Settings>,
   // Where each setting was made, by its source and its first two words.
   settings_made: Map<(Source, Text), Text> = Map(),
@@ -116,6 +117,10 @@ fn Policy.apply(edit self, statement: Statement) {
         statement.arguments else fail BadLine("external needs a package's name and a pattern")
       supplier: Supplier = if name == "-" { :nobody } else { :package(parse_name(name)) }
       for rule in statement.rules(statement.arguments[1..], supplier) { @externals.add(rule) }
+    }
+    "formerly" => {
+      [name] = statement.arguments else fail BadLine("formerly needs one program's name")
+      @former_names.push(parse_name(name))
     }
     else => @add_placements(statement)
   }

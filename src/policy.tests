@@ -68,3 +68,4 @@ expect refusal("require-runtime runtime yes")
 expect refusal("require-runtime language maybe") == "policy:1: expected yes or no, and not maybe"
 expect refusal("external") == "policy:1: external needs a package's name and a pattern"
 expect refusal("external /a /b") == "policy:1: /a can't be a package's name"
+expect refusal("formerly a b") == "policy:1: formerly needs one program's name"

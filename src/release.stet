@@ -1,11 +1,13 @@
 // Splits a build into the packages of one release. This is where the steps are put together.
 import ./contents { Contents }
 import ./folding { Folded }
+import ./history { History }
 import ./packages { Fate, Name, Package, Version }
 import ./placement { Stopped }
 import ./policy { Policy }
 import ./requirements { Requirements }
 import ./tree { Tree }
+import ./upgrade { Takeover }
 
 pub data Release {
   version: Version,
@@ -13,6 +15,8 @@ pub data Release {
   contents: Contents,
   folded: List<Package>,
   requirements: Requirements,
+  takeovers: Set<Takeover>,
+  obsoletions: Set<(Package, Name)>,
   warnings: List<Text>,
 }
 
@@ -34,7 +38,7 @@ fn check_names(packages: [Package], required: Requirements, policy: Policy) {
   if not problems.is_empty() { fail Stopped { problems } }
 }
 
-pub fn split(tree: Tree, policy: Policy, version: Version) -> Release {
+pub fn split(tree: Tree, policy: Policy, history: History, version: Version) -> Release {
   claim if succeeds {
     result.fates.size == tree.entries.size and contents.is_sorted_out(result.contents, result.fates)
   }
@@ -52,11 +56,18 @@ pub fn split(tree: Tree, policy: Policy, version: Version) -> Release {
     }
   }
 
+  claim if succeeds {
+    upgrade.are_all_declared(result.takeovers, tree.entries, result.fates, policy, history)
+  }
+
   placed = placement.place(tree, policy)
   Folded { fates, packages: folded } = folding.fold(tree.entries, placed.fates, policy)
   sorted_out = contents.sort_out(fates)
   required = requirements.gather(tree, fates, policy)
   check_names(sorted_out.members.keys() + folded.keys(), required, policy)
+  takeovers = upgrade.takeovers(tree.entries, fates, policy, history)
+  shipped = Set.of(sorted_out.members.map((package, _) => policy.name_of(package)))
+  obsoletions = upgrade.obsoletions(shipped, takeovers, history)
 
   // An exception that has outlived its file, or has a typing mistake, would go unnoticed.
   warnings = policy.exceptions
@@ -68,6 +79,8 @@ pub fn split(tree: Tree, policy: Policy, version: Version) -> Release {
     contents: sorted_out,
     folded: folded.keys(),
     requirements: required,
+    takeovers,
+    obsoletions,
     warnings,
   }
 }

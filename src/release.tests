@@ -2,26 +2,26 @@ import ./samples { policy_of, tree_of }
 
 test "two packages can't share a name" {
   policy = policy_of([`name language {name}-{lang}`, "development /a", "language:dev /b"])
-  expect split(tree_of(["/a", "/b"]), policy, "1") fails Stopped {
+  expect split(tree_of(["/a", "/b"]), policy, History(), "1") fails Stopped {
     problems: ["development and language:dev would both be named foo-dev"],
   }
 }
 
 test "an exception that places nothing gets a warning, and a policy's rule doesn't" {
   policy = policy_of(["runtime /** /unused"], ["discard /a/b /gone", "documentation /a"])
-  expect split(tree_of(["/a/b", "/a/c"]), policy, "1").warnings
+  expect split(tree_of(["/a/b", "/a/c"]), policy, History(), "1").warnings
     == ["exceptions:1 (/gone) places nothing", "exceptions:2 (/a) places nothing"]
 }
 
 test "a package of this build isn't external" {
   policy = policy_of(["runtime /**", "external foo /b"])
-  expect split(tree_of(["/a -> b"]), policy, "1") fails Stopped {
+  expect split(tree_of(["/a -> b"]), policy, History(), "1") fails Stopped {
     problems: ["an external rule names foo, which is a package of this build"],
   }
 }
 
 test "links are followed after folding" {
   policy = policy_of(["runtime /c", "development /a", "documentation /b", "fold development 9"])
-  required = split(tree_of(["/a -> b", "/b", "/c -> a"]), policy, "1").requirements
+  required = split(tree_of(["/a -> b", "/b", "/c -> a"]), policy, History(), "1").requirements
   expect required.keys() == [(:runtime, :sibling(:documentation))]
 }

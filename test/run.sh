@@ -9,6 +9,6 @@ chmod -R u=rwX,go=rX stage
 find stage -printf '%y\t%m\t%s\t/%P\t%l\n' > list
 printf 'system /usr /usr/*\nruntime /**\ndevelopment /usr/include/**\n' > policy
 
-"$PROGRAM" foo 1.0 --listing list --policy policy --out out
+"$PROGRAM" foo 1.0 --listing list --policy policy --first-release --out out
 printf 'f\t644\t4\t/usr/bin/my tool\n' | diff - out/foo.manifest
 printf 'f\t644\t6\t/usr/include/foo.h\n' | diff - out/foo-dev.manifest
