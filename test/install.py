@@ -1,0 +1,119 @@
+#!/usr/bin/env python3
+"""Splits random folders on the real disk, and lets the kernel judge the links.
+
+Each package is installed alone with what it requires, and all of its links have to work there.
+A build has to stop just when one of its links was broken to begin with.
+"""
+import os
+import random
+import shutil
+import subprocess
+
+POLICY = """
+runtime /**
+development /**/h /b/**/c
+documentation /doc/** /a/doc
+language /a/{lang}/** /b/{lang}
+fold language 4
+"""
+NAMES = ["a", "b", "c", "h", "de", "doc"]
+
+
+def stays_inside(root, folder, target):
+    """Whether no part of the target leads above root, which the kernel wouldn't treat as /."""
+    names = target.split("/")
+    stops = (os.path.realpath(os.path.join(folder, *names[:n + 1])) for n in range(len(names)))
+    return all((stop + "/").startswith(root + "/") for stop in stops)
+
+
+def make_build(rng, root):
+    """Returns whether all of the build's links work."""
+    os.mkdir(root)
+    folders = [root]
+    for _ in range(40):
+        folder = rng.choice(folders)
+        path = os.path.join(folder, rng.choice(NAMES))
+        if os.path.lexists(path):
+            continue
+        if rng.random() < 0.5:
+            os.mkdir(path)
+            folders.append(path)
+        else:
+            with open(path, "w") as file:
+                file.write("x" * rng.randrange(6))
+
+    for _ in range(600):
+        folder = rng.choice(folders)
+        path = os.path.join(folder, rng.choice(NAMES))
+        target = "/".join(rng.choices(NAMES + ["..", "..", "."], k=rng.randint(1, 4)))
+        if os.path.lexists(path) or not stays_inside(root, folder, target):
+            continue
+        is_sound = os.path.exists(os.path.join(folder, target))
+        if is_sound or rng.random() < 0.001:
+            os.symlink(target, path)
+            if not is_sound:
+                return False
+    return True
+
+
+def entries(package):
+    with open(f"out/{package}.manifest") as file:
+        return [line.rstrip("\n").split("\t") for line in file]
+
+
+def with_requirements(package, found):
+    found.add(package)
+    with open(f"out/{package}.description") as file:
+        required = [line.split()[1] for line in file if line.startswith("Requires: ")]
+    for other in required:
+        if other not in found:
+            with_requirements(other, found)
+    return found
+
+
+def install(packages, root):
+    """Makes only what the manifests list, so a directory without an owner is an error."""
+    os.mkdir(root)
+    listed = [entry for package in packages for entry in entries(package)]
+    for kind, _, _, path, *target in sorted(listed, key=lambda entry: entry[3]):
+        if kind == "d":
+            os.mkdir(root + path)
+        elif kind == "l":
+            os.symlink(target[0], root + path)
+        else:
+            open(root + path, "x").close()
+    return [entry[3] for entry in listed]
+
+
+def check(seed):
+    """Returns whether the build was split."""
+    works = make_build(random.Random(seed), os.path.realpath("stage"))
+    listing = subprocess.check_output(["find", "stage", "-printf", r"%y\t%m\t%s\t/%P\t%l\n"], text=True)
+    with open("list", "w") as file:
+        file.write(listing)
+    arguments = "foo 1 --listing list --policy ../policy --first-release --out out".split()
+    ran = subprocess.run([os.environ["PROGRAM"], *arguments], capture_output=True, text=True)
+    assert ran.returncode == (0 if works else 1), (seed, ran.stderr)
+    if not works:
+        assert " -> " in ran.stderr and not os.path.exists("out"), (seed, ran.stderr)
+        return False
+
+    packages = [name[:-len(".manifest")] for name in os.listdir("out") if name.endswith(".manifest")]
+    built = [line.split("\t")[3] for line in listing.splitlines()]
+    assert sorted(install(packages, "all") + ["/"]) == sorted(built), seed
+    for package in packages:
+        for path in install(with_requirements(package, set()), package):
+            assert os.path.exists(package + path), (seed, package, path)
+    return True
+
+
+with open("policy", "w") as policy:
+    policy.write(POLICY)
+outcomes = []
+for seed in range(100):
+    os.mkdir("work")
+    os.chdir("work")
+    outcomes.append(check(seed))
+    os.chdir("..")
+    shutil.rmtree("work")
+assert outcomes.count(True) >= 50 and outcomes.count(False) >= 5, outcomes

@@ -1,0 +1,41 @@
+#!/usr/bin/env python3
+"""Splits a build with more files than TeX Live, and then moves nearly all of them."""
+import os
+import string
+import subprocess
+
+FILES, LINKS, EXCEPTIONS = 400_000, 50_000, 10_000
+LANGUAGES = [a + b for a in string.ascii_lowercase[:10] for b in string.ascii_lowercase]
+
+
+def data_file(n):
+    return f"/usr/share/foo/set{n % 997}/part{n % 13}/file{n}.dat"
+
+
+def write(name, lines):
+    with open(name, "w") as file:
+        file.writelines(line + "\n" for line in lines)
+
+
+def split(arguments):
+    command = [os.environ["PROGRAM"], "foo", *arguments.split(), "--listing", "list", "--policy", "policy"]
+    return subprocess.check_output(command, text=True, timeout=120)
+
+
+write("list", [f"f\t644\t1\t{data_file(n)}" for n in range(FILES)]
+      + [f"l\t777\t1\t/usr/include/link{n}\t../..{data_file(n)}" for n in range(LINKS)]
+      + [f"f\t644\t1\t/usr/share/locale/{language}/foo.mo" for language in LANGUAGES])
+write("policy", ["system /usr /usr/* /usr/share/locale/*", "runtime /**", "development /usr/include/**",
+                 "language /usr/share/locale/{lang}/**"] + [f"discard /**/*.tmp{n}" for n in range(50)])
+write("local", ["documentation /usr/share/foo/**"] + [f"runtime {data_file(n)}" for n in range(EXCEPTIONS)])
+
+split("1 --first-release --out first")
+summary = split("2 --exceptions local --previous first --out second")
+
+files = {line.split()[0]: line.split()[1] for line in summary.splitlines()}
+assert files["foo"] == str(EXCEPTIONS) and files["foo-dev"] == str(LINKS), summary
+assert files["foo-doc"] == str(FILES - EXCEPTIONS), summary
+assert all(files[f"foo-lang-{language}"] == "1" for language in LANGUAGES), summary
+with open("second/foo-doc.description") as description:
+    taken = {line.strip() for line in description if line.endswith(".dat\n")}
+assert taken == {data_file(n) for n in range(EXCEPTIONS, FILES)}
