@@ -22,7 +22,7 @@ pub spec fn can_hold(directory: Fate, entry: Fate) -> Bool {
 }
 
 // Whether the rules that match a path agree on this fate.
-spec fn is_ordered_by(rules: [Candidate<Destination>], fate: Fate) -> Bool {
+pub spec fn is_ordered_by(rules: [Candidate<Destination>], fate: Fate) -> Bool {
   :decided(at) = ranking.decide(rules) else return false
   match fate {
     :packaged(package) => rules[at].answer == :package(package)

@@ -43,6 +43,17 @@ pub fn split(tree: Tree, policy: Policy, history: History, version: Version) -> 
     result.fates.size == tree.entries.size and contents.is_sorted_out(result.contents, result.fates)
   }
 
+  // A file is where its rules put it, unless that package was folded into the runtime package.
+  claim if succeeds {
+    every at in 1..result.fates.size {
+      rules = policy.destinations(tree.entries[at].path)
+      tree.entries[at].content is :directory
+        or placement.is_ordered_by(rules, result.fates[at])
+        or (result.fates[at] == :packaged(:runtime)
+          and any package in result.folded { placement.is_ordered_by(rules, :packaged(package)) })
+    }
+  }
+
   // These are about the packages as they're shipped, after folding.
   claim if succeeds {
     every at in 0..result.fates.size {
