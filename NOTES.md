@@ -25,3 +25,25 @@ SPEC.md is a brief, so the file formats and these answers are ours.
    base system.
 6. Only tiny packages are folded, and folding loses no file.
 7. I get all of a release's manifests or none, and nothing that I already had is overwritten.
+
+## Other rules
+- The runtime package is always written, even if it's empty. Any other is written only if it has an
+  entry. Two packages may require each other.
+- Inputs are UTF-8, with no control characters but tabs and newlines, so CR LF is refused. So is a
+  listing that's empty, lists a path twice, or has a device, a pipe or a socket.
+- A directory that the listing implies but leaves out gets mode 755. Hard links are separate files.
+- The root, and every directory above one of the base system's, belong to the base system too. An
+  exception can add such directories, but can't take one back.
+- A package's size is that of its files plus the lengths of its links' targets.
+- In a package's name and summary, a locale is in lower case, with `-` for `_` and `@`.
+- `{lang}` comes at most once in a pattern. It can't share a name with a wildcard, or have `**` on
+  both sides, since then it could match in two ways.
+- `external` rules are ranked as the others are, and can't name a package of this build.
+- A link is broken if it takes more than 40 links to follow, as on Linux, or if it has `..` after a
+  directory that neither this build nor the base system installs. Discarded links aren't followed.
+- Making one setting twice in a file is an error. An exception that places nothing gets a warning.
+- A directory that changes owner gets a takeover, as a file does.
+- A package that's gone is obsoleted by each package that took something from it, or else by the
+  runtime package.
+- A previous release is refused if it has this release's version, or if its index and its manifests
+  don't list the same packages.

@@ -1,0 +1,11 @@
+f	755	31000	/usr/bin/greet
+f	755	900	/usr/bin/greet-config
+f	644	4200	/usr/include/greet.h
+f	644	950	/usr/lib/libgreet.la
+l	777	13	/usr/lib/libgreet.so	libgreet.so.1
+f	644	88000	/usr/lib/libgreet.so.1
+f	644	1100	/usr/share/doc/greet/COPYING
+f	644	52000	/usr/share/doc/greet/manual.html
+f	644	7400	/usr/share/locale/de/LC_MESSAGES/greet.mo
+f	644	600	/usr/share/locale/pt_BR/LC_MESSAGES/greet.mo
+f	644	2300	/usr/share/man/man1/greet.1
