@@ -6,11 +6,12 @@ needs when files change packages. Build it with `stet release -o out/splitpkg`.
 
 ## Try it
 
+    mkdir -p tmp
     out/splitpkg greet 1.0 --listing example/listing-1.0 --policy example/policy \
-      --first-release --out out/greet-1.0
+      --first-release --out tmp/greet-1.0
     out/splitpkg greet 2.0 --listing example/listing-2.0 --policy example/policy \
-      --exceptions example/exceptions --previous out/greet-1.0 --out out/greet-2.0
-    cat out/greet-2.0/greet-dev.description
+      --exceptions example/exceptions --previous tmp/greet-1.0 --out tmp/greet-2.0
+    cat tmp/greet-2.0/greet-dev.description
 
 The last command prints:
 
@@ -75,7 +76,8 @@ package if several do, and then they require that package. Rules only place a di
 nothing kept inside it, so write `/some/directory/**` to move its files.
 
 **A link requires** the owner of its target, and of each link and directory on the way. A link that
-loops stops the build. So does one to a discarded or missing file, unless an `external` rule covers it.
+loops stops the build. So does one to a discarded or missing file, unless an `external` rule covers
+it.
 
 ## The results
 
