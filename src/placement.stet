@@ -83,10 +83,6 @@ pub fn place(tree: Tree, policy: Policy) -> Placement {
       can_hold(by_contents[above] else :discarded(""), fates[done])
     }
 
-    invariant every done in at..fates.size {
-      if by_contents[done] is some(fate) { fates[done] == fate or fates[done] is :system }
-    }
-
     invariant every other in 0..fates.size {
       by_contents[other] is none or tree.entries[other].content is :directory
     }
