@@ -32,8 +32,9 @@ SPEC.md is a brief, so the file formats and these answers are ours.
 - Inputs are UTF-8, with no control characters but tabs and newlines, so CR LF is refused. So is a
   listing that's empty, lists a path twice, or has a device, a pipe or a socket.
 - A directory that the listing implies but leaves out gets mode 755. Hard links are separate files.
-- The root, and every directory above one of the base system's, belong to the base system too. An
-  exception can add such directories, but can't take one back.
+- The root, and every directory above one of the base system's, belong to the base system too,
+  whether or not the build has that one. Past a `system` pattern's first wildcard, only the build's
+  directories are known. An exception can add such directories, but can't take one back.
 - A package's size is that of its files plus the lengths of its links' targets.
 - In a package's name and summary, a locale is in lower case, with `-` for `_` and `@`.
 - `{lang}` comes at most once in a pattern. It can't share a name with a wildcard, or have `**` on

@@ -4,7 +4,7 @@ import ./samples { policy_of, tree_of }
 // The steps and the ending of the link /l.
 fn route(entries: [Str]) -> (Text, Ending) {
   tree = tree_of(entries)
-  policy = policy_of(["runtime /**", "discard /**/*.la", "system /var"])
+  policy = policy_of(["runtime /**", "discard /**/*.la", "system /var /srv/www"])
   link = tree.find("/l") else panic("the test has no link")
   found = follow(tree, placement.place(tree, policy).fates, policy, link)
   (found.steps.map(at => copy tree.entries[at].path).join(" "), found.ending)
@@ -28,6 +28,7 @@ expect route(["/l -> a/b/./c/", "/a/"]) == ("/a", :outside("/a/b/c"))
 expect route(["/l -> a.la", "/a.la"]) == ("", :outside("/a.la"))
 expect route(["/l -> var"]) == ("", :outside("/var"))
 expect route(["/l -> var/../a", "/a"]) == ("/a", :inside)
+expect route(["/l -> srv/www/../../a", "/a"]) == ("/a", :inside)
 expect route(["/l -> opt/../a", "/a"]) == ("", :through_unknown("/opt"))
 expect route(["/l -> {each("a/", "a/.", "a/../a", "a/b")}", "/a"]) == ("/a", :through_file("/a"))
 expect route(["/l -> m", "/m -> {each("l", "m", "m/m")}"]).1 == :endless

@@ -37,6 +37,12 @@ test "the base system owns its directories and those above them, but never a fil
     == "/a system, /a/b system, /a/b/c.h development, /a/d.h development"
 }
 
+test "a directory above one of the base system's is its own, even if the build lacks that one" {
+  expect placed(["/a/b/c"], ["system /a/d", "runtime /**"])
+    == "/a system, /a/b runtime, /a/b/c runtime"
+  expect placed(["/a/b/c/"], ["system /*/*/c"]) == "/a system, /a/b system, /a/b/c system"
+}
+
 test "rules place a directory only if nothing inside it is kept" {
   expect placed(["/a/", "/b/c.la"], ["documentation /*", "discard /b/*"])
     == "/a documentation, /b documentation, /b/c.la discarded by policy:2 (/b/*)"

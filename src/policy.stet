@@ -38,6 +38,8 @@ pub type Policy {
   settings_made: Map<(Source, Text), Text> = Map(),
   placements: Rulebook<Target> = Rulebook.new(),
   system_directories: Rulebook<()> = Rulebook.new(),
+  // The directories that lead to those, which the base system can't do without.
+  above_system: Set<Text> = Set(),
   externals: Rulebook<Supplier> = Rulebook.new(),
   // The origins of the exceptions that place files.
   pub readonly exceptions: List<Text> = [],
@@ -81,6 +83,13 @@ pub fn Policy.read(edit self, source: Source, file: Str, contents: [u8]) {
 fn Policy.apply(edit self, statement: Statement) {
   match statement.keyword {
     "system" => for rule in statement.rules(statement.arguments, ()) {
+      var path = ""
+      for name in rule.pattern.fixed_start().split('/') {
+        if name.is_empty() { continue }
+        path.add("/{name}")
+        @above_system.add(path)
+      }
+
       @system_directories.add(rule)
     }
     "name" => {
@@ -202,7 +211,7 @@ pub fn Policy.suppliers(self, path: Str) -> List<Candidate<Supplier>> {
 }
 
 pub fn Policy.is_system_directory(self, path: Str) -> Bool {
-  not @system_directories.candidates(path, (_, _) => ()).is_empty()
+  @above_system.has(path) or not @system_directories.candidates(path, (_, _) => ()).is_empty()
 }
 
 fn with_language(template: Str, package: Package) -> Text {

@@ -29,6 +29,8 @@ expect answers("language:de /LIESMICH", "/LIESMICH") == "language:de by policy:1
 
 expect policy_of("system /usr /usr/*").is_system_directory(each("/usr", "/usr/bin"))
 expect not policy_of("system /usr /usr/*").is_system_directory("/usr/share/foo")
+expect policy_of("system /a/b/c /d/*/e").is_system_directory(each("/a", "/a/b", "/d", "/d/x/e"))
+expect not policy_of("system /a/b/c /d/*/e /**/f").is_system_directory(each("/b", "/a/c", "/d/x"))
 
 expect refusal("\ndevel /a") == "policy:2: unknown statement: devel"
 expect refusal("runtime # /a") == "policy:1: runtime needs a pattern"
