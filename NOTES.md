@@ -30,7 +30,8 @@ SPEC.md is a brief, so the file formats and these answers are ours.
 - The runtime package is always written, even if it's empty. Any other is written only if it has an
   entry. Two packages may require each other.
 - Inputs are UTF-8, with no control characters but tabs and newlines, so CR LF is refused. So is a
-  listing that's empty, lists a path twice, or has a device, a pipe or a socket.
+  listing that's empty, lists a path twice, has a device, a pipe or a socket, or has a blank line
+  with a tab in it, which is what a name that ends with a newline leaves.
 - A directory that the listing implies but leaves out gets mode 755. Hard links are separate files.
 - The root, and every directory above one of the base system's, belong to the base system too,
   whether or not the build has that one. Past a `system` pattern's first wildcard, only the build's

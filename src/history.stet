@@ -16,6 +16,7 @@ pub fn Index.text(self) -> Text {
 pub fn Index.parse(file: Str, contents: [u8]) -> Index {
   var programs = List<Name>(), versions = List<Version>(), names = List<Name>()
   lines.for_each(file, contents, (_, line) => {
+    if line.is_blank() { return }
     match line.cut(' ') {
       ("program", some(word)) if Name.of(word) is some(name) => programs.push(name)
       ("version", some(word)) if Version.of(word) is some(version) => versions.push(version)

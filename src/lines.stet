@@ -8,14 +8,14 @@ pub data BadLine { message: Text }
 
 pub fn BadLine.new(take message: Text) -> BadLine { BadLine { message } }
 
-// Calls `handle` with the number and the text of each line that isn't blank.
+// Calls `handle` with the number and the text of each line that isn't empty.
 pub fn for_each(file: Str, contents: [u8], handle: fn(Int, Str) fails BadLine) {
   var number = 0
   for bytes in contents.split('\n') {
     number += 1
     {
       line = decode(bytes)
-      if not line.is_blank() { handle(number, line) }
+      if not line.is_empty() { handle(number, line) }
     } catch e {
       fail BadInput { message: "{file}:{number}: {e.message}" }
     }

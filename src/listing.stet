@@ -63,6 +63,15 @@ fn parse_mode(digits: Str) -> Mode? { Mode.of(try digits.parse_digits(8)) }
 pub fn parse(file: Str, contents: [u8]) -> List<Entry> {
   var entries = List<Entry>(), seen = Set<Text>()
   lines.for_each(file, contents, (_, line) => {
+    if line.is_blank() {
+      // This is all that's left of a line that was cut in two. Skipping it would rename the file.
+      if line.has('\t') {
+        fail BadLine("the line is only a tab, so a name may end with a newline")
+      }
+
+      return
+    }
+
     entry = parse_entry(line)
     if not seen.add(entry.path) { fail BadLine("{entry.path} is listed twice") }
     entries.push(entry)

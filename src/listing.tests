@@ -28,3 +28,7 @@ expect refusal("l\t777\t1\t/a\t") == "list:1: a link needs a target"
 expect refusal("f\t644\t1\t/a\n\nd\t755\t0\t/a") == "list:3: /a is listed twice"
 expect refusal("f\t644\t1\t/a\r\n").starts_with("list:1: the line has a control character")
 expect refusal([0xff]) == "list:1: the line isn't UTF-8"
+expect refusal("f\t644\t1\t/a\n  \n") == "accepted"
+
+// What find prints for a file whose name ends with a newline.
+expect refusal("f\t644\t1\t/a\n{each("", " ")}\t\n").starts_with("list:2: the line is only a tab")
