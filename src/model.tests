@@ -1,181 +1,287 @@
 // A slow, plain model of a split, written from the rules. It calls nothing of the program's.
+import ./worlds { World, settable_kinds }
 
-pub table Place | path: Str {
-  top_file      | "/f"
-  a_x           | "/a/x"
-  a_y           | "/a/y"
-  a_de_x        | "/a/de/x"
-  a_de_y        | "/a/de/y"
-  b_x           | "/b/x"
-  b_fr          | "/b/fr"
+// A package of an earlier release.
+pub data Earlier { name: Text, paths: List<Text> }
+
+// A requirement or a discarded path may have several true reasons, of which the program gives one.
+// So `files` leaves them out, and `reasons` has each that would do, after what it explains.
+pub data Expected { files: Map<Text, Text>, reasons: Set<(Text, Text)> }
+
+// Returns the answer of the most specific rules, or "tie" if they disagree.
+fn winner(rules: [(Int, Text)]) -> Text {
+  best = rules.map(rule => rule.0).max() else panic("one rule matches everything")
+  answers = Set.of(rules.filter(rule => rule.0 == best).map(rule => copy rule.1)).keys()
+  if answers.size == 1 { answers[0] } else { "tie" }
 }
 
-pub table Shape | target: Str {
-  small         | ""
-  large         | ""
-  directory     | ""
-  to_x          | "x"
-  to_b_x        | "/b/x"
-  to_de         | "/a/de"
-  up_to_f       | "../f"
-  through_fr    | "/b/fr/../y"
+fn bonus(is_exception: Bool) -> Int {
+  if is_exception { 1000 } else { 0 }
 }
 
-// `covers` lists every path that the pattern matches, and `specificity` is counted by hand.
-pub table Glob | text: Str      | specificity: Int | covers: Str {
-  below_a      | "/a/**"        | 1                | "/a /a/x /a/y /a/de /a/de/x /a/de/y"
-  in_b         | "/b/*"         | 1                | "/b/x /b/fr"
-  any_x        | "/**/x"        | 1                | "/a/x /a/de/x /b/x"
-  a_y          | "/a/**/y"      | 2                | "/a/y /a/de/y"
-  locale       | `/*/{lang}/**` | 1                | "/a/de /a/de/x /a/de/y /b/fr"
-  only_f       | "/f"           | 101              | "/f"
-  only_a_x     | "/a/x"         | 102              | "/a/x"
+fn language_of(path: Str) -> Str {
+  if path.starts_with("/a/de") { "de" } else if path == "/b/fr" { "fr" } else { "pt-br" }
 }
 
-// A package's name, or "discard".
-pub table Verb  | keyword: Str    | outcome: Str {
-  runtime       | "runtime"       | "foo"
-  development   | "development"   | "foo-dev"
-  documentation | "documentation" | "foo-doc"
-  german        | "language:de"   | "foo-lang-de"
-  discard       | "discard"       | "discard"
-}
-
-pub type Few<T> = List<T> where it.size <= 5
-
-pub data World {
-  shapes: [Shape; 7],  // one for each Place
-  missing: Place?,
-  rules: Few<(Verb, Glob, Bool)>,  // true for an exception
-  is_a_system: Bool,
-  folds: Bool,
-  earlier: Few<(Verb, Place)>,
-}
-
-pub fn World.shape(self, path: Str) -> Shape? {
-  if path is "/a" | "/a/de" | "/b" { return :directory }
-  place = try Place.all.first_where(place => place.path == path)
-  if @missing == place { none } else { @shapes[Int(place)] }
-}
-
-pub fn World.paths(self) -> List<Text> {
-  var paths: List<Text> = ["/a", "/a/de", "/b"]
-  for place in Place.all {
-    if @missing != place { paths.push(place.path) }
-  }
-
-  paths.sorted()
-}
-
-pub fn Shape.size(self) -> Int {
-  match self {
-    :small => 5
-    :large => 20
-    else => @target.size
-  }
-}
-
-fn parent_of(path: Str) -> Text { path.cut_last('/').0 }
-
-// The policy always has `runtime /**`. Returns "tie" if the most specific rules disagree.
-fn World.by_rules(self, path: Str) -> Text {
-  var best = 0, outcomes: List<Text> = ["foo"]
-  for (verb, glob, is_exception) in @rules {
-    if not glob.covers.words().has(path) { continue }
-    specificity = glob.specificity + if is_exception { 1000 } else { 0 }
-    if specificity > best {
-      best = specificity
-      outcomes.clear()
+// An owner is "system", "discard", or a package as a rule names it, such as "language:de".
+fn by_rules(world: World, path: Str) -> Text {
+  var matching: List<(Int, Text)> = [(0, "runtime")]
+  for rule in world.rules {
+    if not rule.pattern().covers.words().has(path) { continue }
+    owner: Text = if rule.verb is :language {
+      "language:{language_of(path)}"
+    } else {
+      rule.verb.keyword
     }
 
-    if specificity == best { outcomes.push_unique(verb.outcome) }
+    matching.push((rule.pattern().specificity + bonus(rule.is_exception), owner))
   }
 
-  if outcomes.size == 1 { outcomes[0] } else { "tie" }
+  winner(matching)
 }
 
-fn World.unfolded_owner(self, path: Str) -> Text {
-  if path == "" or (path == "/a" and @is_a_system) { return "system" }
+fn vendor_of(world: World, path: Str) -> Text {
+  var matching: List<(Int, Text)> = [(0, "other")]
+  for rule in world.externals {
+    if path.starts_with(rule.area.start) and path.ends_with(rule.area.end) {
+      matching.push((rule.area.specificity + bonus(rule.is_exception), rule.vendor.word))
+    }
+  }
+
+  winner(matching)
+}
+
+fn parent_of(path: Str) -> Text {
+  if path.count("/") == 1 { "/" } else { path.cut_last('/').0 }
+}
+
+fn unfolded_owner(world: World, path: Str) -> Text {
+  if path == "/" or world.base.owned.words().has(path) { return "system" }
   var inside = List<Text>()
-  for child in @paths() {
-    if parent_of(child) == path { inside.push_unique(@unfolded_owner(child)) }
+  for child in world.paths() {
+    if parent_of(child) == path { inside.push_unique(unfolded_owner(world, child)) }
   }
 
   inside.retain(owner => owner != "discard")
-  if inside.is_empty() { @by_rules(path) } else if inside.size == 1 { inside[0] } else { "foo" }
+  if inside.is_empty() {
+    by_rules(world, path)
+  } else if inside.size == 1 {
+    inside[0]
+  } else {
+    "runtime"
+  }
 }
 
-// If `folds` is set, documentation and language packages of under 10 bytes are folded.
-pub fn World.owner(self, path: Str) -> Text {
-  owner = @unfolded_owner(path)
-  if not @folds or owner is not "foo-doc" | "foo-lang-de" { return owner }
-  held = @paths().filter(other => @unfolded_owner(other) == owner)
-  if held.sum(other => @shape(other)?.size() else 0) < 10 { "foo" } else { owner }
+fn is_package(owner: Str) -> Bool { owner is not "system" | "discard" }
+
+fn setting_of(world: World, owner: Str) -> worlds.Setting? {
+  world.settings[try settable_kinds.find(owner.cut(':').0)]
 }
 
-type Resolved = found(Text) | outside | broken
+// Who has each path, and which packages were folded away.
+data Split { world: World, owners: Map<Text, Text>, folded: List<Text> = [] }
+
+fn Split.new(world: World) -> Split {
+  var split = Split {
+    world,
+    owners: Map.of(world.paths(), path => (copy path, unfolded_owner(world, path))),
+  }
+
+  for package in split.packages() {
+    setting = setting_of(world, package) else continue
+    if split.size_of(package) >= setting.fold_below.bytes { continue }
+    for path in split.paths_of(package) { split.owners[path] = "runtime" }
+    split.folded.push(package)
+  }
+
+  split
+}
+
+fn Split.packages(self) -> List<Text> {
+  Set.of(@owners.values() + ["runtime"]).keys().filter(owner => is_package(owner))
+}
+
+fn Split.paths_of(self, owner: Str) -> List<Text> {
+  @world.paths().filter(path => @owners[path] == owner)
+}
+
+fn Split.size_of(self, owner: Str) -> Int {
+  @paths_of(owner).sum(path => @world.shape(path)?.size else 0)
+}
+
+// The package's name and its summary.
+fn Split.titles(self, package: Str) -> (Text, Text) {
+  naming = @world.naming
+  match package.cut(':') {
+    ("runtime", _) => (naming.runtime, "Runtime files for foo")
+    ("development", _) => (naming.development, "Development files for foo")
+    ("documentation", _) => (naming.documentation, "Documentation for foo")
+    (_, locale) => ("{naming.language}{locale else ""}", "Translation of foo ({locale else ""})")
+  }
+}
+
+fn Split.name(self, package: Str) -> Text { @titles(package).0 }
+
+fn Split.names(self, packages: [Text]) -> List<Text> {
+  packages.map(package => @name(package)).sorted()
+}
+
+type Resolved = found(Text) | outside(Text) | broken
 
 // Adds the owner of everything on the way to `owners`.
-fn World.resolve(self, from: Str, target: Str, depth: Int, edit owners: Set<Text>) -> Resolved {
-  if depth > 7 { return :broken }
-  var here: Text = if target.starts_with("/") { "" } else { from }
+fn Split.resolve(self, link: Str, depth: Int, edit owners: Set<Text>) -> Resolved {
+  if depth > 8 { return :broken }
+  target = @world.shape(link)?.target else panic("a link is in the build")
+  var here: Text = if target.starts_with("/") { "/" } else { parent_of(link) }
   names = target.trim_prefix("/").split('/').list()
   for at, name in names {
-    if here != "" and @shape(here) != :directory { return :broken }
+    if @world.shape(here) is some(:small | :large) { return :broken }
     if name == ".." {
       here = parent_of(here)
       continue
     }
 
-    next = "{here}/{name}"
-    var reached = Resolved.outside
-    if @shape(next) is some(shape) and @owner(next) != "discard" {
-      owners.add(@owner(next))
+    next = "{here.trim_suffix("/")}/{name}"
+    var reached = Resolved.outside(next)
+    if @world.shape(next) is some(shape) and @owners[next] != "discard" {
+      owners.add(@owners[next])
       reached = if shape.target == "" {
         :found(next)
       } else {
-        @resolve(here, shape.target, depth + 1, edit owners)
+        @resolve(next, depth + 1, edit owners)
       }
     }
 
-    if reached is :outside and names[at..].has("..") { return :broken }
-    :found(path) = reached else return reached
-    here = path
+    rest = names[at + 1..]
+    here = match reached {
+      :found(path) => path
+      :outside(path) if not rest.has("..") =>
+        return :outside(path + rest.map(left => "/{left}").join(""))
+      :outside(path) if @world.base.owned.words().has(path) => path
+      else => return :broken
+    }
   }
 
   :found(here)
 }
 
-// What the release should say, as sorted lines, or none if the build should stop. The policy always
-// has `external other /**`.
-pub fn World.facts(self) -> List<Text>? {
-  if @paths().any(path => @unfolded_owner(path) == "tie") { return none }
+// Each sibling or other program's package that `package` needs, with every reason for it. Returns
+// none if one of its links stops the build.
+fn Split.needs(self, package: Str, version: Str) -> List<(Text, Text)>? {
+  var siblings = List<(Text, Text)>(), others = List<(Text, Text)>()
+  if setting_of(@world, package)?.requires_runtime == true {
+    siblings.push(("runtime", "by policy"))
+  }
 
-  var facts = Set<Text>()
-  for path in @paths() {
-    owner = @owner(path)
-    facts.add("{owner} has {path}")
-    if owner is "system" | "discard" { continue }
+  for path in @paths_of(package) {
+    siblings.push((@owners[parent_of(path)], "for the directory {parent_of(path)}"))
+    if @world.shape(path)?.target == "" { continue }
 
-    var needed = Set.of([@owner(parent_of(path))])
-    if @shape(path) is some(shape) and shape.target != "" {
-      match @resolve(parent_of(path), shape.target, 0, edit needed) {
-        :found(_) => {}
-        :outside => needed.add("other")
-        :broken => return none
+    var on_the_way = Set<Text>()
+    match @resolve(path, 0, edit on_the_way) {
+      :found(_) => {}
+      :broken => return none
+      :outside(end) => {
+        vendor = vendor_of(@world, end)
+        if vendor == "tie" or @names(@packages() + @folded).has(vendor) { return none }
+        if vendor != "-" { others.push((vendor, "for the link {path}")) }
       }
     }
 
-    for other in needed {
-      if other != owner and other != "system" { facts.add("{owner} requires {other}") }
+    for owner in on_the_way { siblings.push((owner, "for the link {path}")) }
+  }
+
+  siblings.retain(((owner, _)) => owner != package and owner != "system")
+  others + siblings.map(((owner, reason)) => ("{@name(owner)} = {version}", copy reason))
+}
+
+fn Split.upgrade_notes(self, package: Str, version: Str, earlier: [Earlier]) -> Text {
+  var takeovers = "", obsoletions = ""
+  for giver in Set.of(earlier.map(it => copy it.name)).keys().sorted() {
+    held = earlier.filter(it => it.name == giver).flat_map(it => copy it.paths)
+    taken = @paths_of(package).filter(path => held.has(path))
+    if giver != @name(package) and not taken.is_empty() {
+      takeovers.add("Takes-Over: {giver} < {version}\n" + taken.map(path => "  {path}\n").join(""))
     }
 
-    for (verb, place) in @earlier {
-      if place.path == path and verb.outcome != owner {
-        facts.add("{owner} takes {path} from {verb.outcome}")
-      }
+    has_heir = held.any(path => @owners.get(path) is some(owner) and is_package(owner))
+    is_heir = if has_heir { not taken.is_empty() } else { package == "runtime" }
+    if is_heir and not @names(@packages()).has(giver) {
+      obsoletions.add("Obsoletes: {giver} < {version}\n")
     }
   }
 
-  facts.keys().sorted()
+  takeovers + obsoletions
+}
+
+fn Split.manifest(self, owner: Str) -> Text {
+  @paths_of(owner).filter_map(path => @world.shape(path)?.line(path)).join("")
+}
+
+// Each path with each of the `discard` rules that match it.
+fn discard_reasons(world: World, file: Str) -> List<(Text, Text)> {
+  var reasons = List<(Text, Text)>()
+  for at, rule in world.rules.filter(rule => rule.is_exception == (file == "exceptions")) {
+    if rule.verb is not :discard { continue }
+    for path in rule.glob.covers.words() {
+      reasons.push((path, "{file}:{at + 1} ({rule.glob.text})"))
+    }
+  }
+
+  reasons
+}
+
+// What should be written, or none if the build should stop.
+pub fn release_of(world: World, version: Str, earlier: [Earlier]) -> Expected? {
+  if world.paths().any(path => unfolded_owner(world, path) == "tie") { return none }
+  split = Split(world)
+  names = split.names(split.packages() + split.folded)
+  if Set.of(names).size < names.size { return none }
+
+  var files = Map<Text, Text>()
+  var reasons = Set.of(discard_reasons(world, "policy") + discard_reasons(world, "exceptions"))
+  files["index"] = "program foo\nversion {version}\n"
+    + split.names(split.packages()).map(name => "package {name}\n").join("")
+  files["discarded"] = split.paths_of("discard").map(path => "{path}\n").join("")
+  files["system-directories"] = split.manifest("system")
+  for package in split.packages() {
+    (name, summary) = split.titles(package)
+    var text = "Package: {name}\nVersion: {version}\nProgram: foo\nSummary: {summary}\n"
+    text.add("Installed-Size: {split.size_of(package)}\n")
+
+    var required = Set<Text>()
+    for (need, reason) in try split.needs(package, version) {
+      required.add("Requires: {need}\n")
+      reasons.add(("{name}.description Requires: {need}", reason))
+    }
+
+    text.add(required.keys().sorted().join(""))
+    if package == "runtime" {
+      for folded in split.names(split.folded) { text.add("Provides: {folded} = {version}\n") }
+    }
+
+    files["{name}.description"] = text + split.upgrade_notes(package, version, earlier)
+    files["{name}.manifest"] = split.manifest(package)
+  }
+
+  Expected { files, reasons }
+}
+
+// Returns a file that the program wrote without its reasons, but leaves in any that's false.
+pub fn Expected.without_reasons(self, file: Str, text: Str) -> Text {
+  var kept = "", rest = text.lines().reversed()
+  while rest.pop() is some(line) {
+    if line.starts_with("Requires: ") {
+      reason = rest.pop() else "nothing"
+      is_true = @reasons.has(("{file} {line}", reason.trim_prefix("  ")))
+      kept.add(if is_true { "{line}\n" } else { "{line}, because of {reason}\n" })
+    } else if file == "discarded" and line.cut('\t') is (path, rule) {
+      is_true = @reasons.has((path, rule else ""))
+      kept.add(if is_true { "{path}\n" } else { "{path}, because of {rule else "nothing"}\n" })
+    } else {
+      kept.add("{line}\n")
+    }
+  }
+
+  if text.ends_with("\n") { kept } else { kept.trim_suffix("\n") }
 }

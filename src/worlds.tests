@@ -1,0 +1,166 @@
+// Small builds and policies for generated tests. There are few paths, so that the rules, the links
+// and the earlier releases often meet.
+
+pub table Place | path: Str {
+  top_file      | "/f"
+  a_x           | "/a/x"
+  a_y           | "/a/y"
+  a_de_x        | "/a/de/x"
+  a_de_y        | "/a/de/y"
+  b_x           | "/b/x"
+  b_fr          | "/b/fr"
+  b_pt          | "/b/pt_BR"
+}
+
+pub table Shape | mode: Str | size: Int | target: Str {
+  small         | "644"     | 5         | ""
+  large         | "4755"    | 20        | ""
+  directory     | "700"     | 0         | ""
+  implied       | "755"     | 0         | ""
+  to_x          | "777"     | 1         | "x"
+  to_b_x        | "777"     | 4         | "/b/x"
+  to_de         | "777"     | 5         | "/a/de"
+  up_to_f       | "777"     | 4         | "../f"
+  into_fr       | "777"     | 7         | "/b/fr/x"
+  through_fr    | "777"     | 10        | "/b/fr/../y"
+  through_lib   | "777"     | 11        | "/b/lib/../x"
+}
+
+// `covers` lists every path that the pattern matches, and `specificity` is counted by hand.
+pub table Glob | text: Str      | specificity: Int | covers: Str {
+  below_a      | "/a/**"        | 1                | "/a /a/x /a/y /a/de /a/de/x /a/de/y"
+  in_b         | "/b/*"         | 1                | "/b/x /b/fr /b/pt_BR"
+  any_x        | "/**/x"        | 1                | "/a/x /a/de/x /b/x"
+  a_y          | "/a/**/y"      | 2                | "/a/y /a/de/y"
+  locale       | `/*/{lang}/**` | 1                | "/a/de /a/de/x /a/de/y /b/fr /b/pt_BR"
+  only_f       | "/f"           | 101              | "/f"
+  only_a_x     | "/a/x"         | 102              | "/a/x"
+}
+
+pub table Verb  | keyword: Str {
+  runtime       | "runtime"
+  development   | "development"
+  documentation | "documentation"
+  language      | "language"
+  german        | "language:de"
+  discard       | "discard"
+}
+
+pub data Placing { verb: Verb, glob: Glob, is_exception: Bool }
+
+// A `language` rule needs the pattern that has a language in it.
+pub fn Placing.pattern(self) -> Glob {
+  if @verb is :language { :locale } else { @glob }
+}
+
+// The patterns of `external` rules. Each matches the paths that have this start and this end.
+pub table Area | text: Str | specificity: Int | start: Str | end: Str {
+  in_a         | "/a/**"   | 1                | "/a/"      | ""
+  in_b         | "/b/**"   | 1                | "/b/"      | ""
+  any_x        | "/**/x"   | 1                | ""         | "/x"
+  b_to_x       | "/b/**/x" | 2                | "/b/"      | "/x"
+}
+
+pub table Vendor | word: Str {
+  one            | "one"
+  two            | "two"
+  nobody         | "-"
+  sibling        | "foo-doc"
+}
+
+pub data External { vendor: Vendor, area: Area, is_exception: Bool }
+
+// A language package's name is `language` and then its locale.
+pub table Naming | runtime: Str | development: Str | documentation: Str | language: Str {
+  usual          | "foo"        | "foo-dev"        | "foo-doc"          | "foo-lang-"
+  renamed        | "libfoo"     | "foo-devel"      | "foo-doc"          | "foo-l10n-"
+  swapped        | "foo-doc"    | "foo-dev"        | "foo"              | "foo-lang-"
+  clashing       | "foo"        | "foo-dev"        | "foo-lang-de"      | "foo-lang-"
+}
+
+// `owned` is the directory that the rule names, and those above it. No build has /b/lib.
+pub table Base | rule: Str       | owned: Str {
+  bare         | ""              | ""
+  a            | "system /a"     | "/a"
+  a_de         | "system /a/de"  | "/a /a/de"
+  b_lib        | "system /b/lib" | "/b /b/lib"
+}
+
+pub table Limit | bytes: Int {
+  zero          | 0
+  low           | 5
+  middle        | 10
+  high          | 21
+}
+
+pub data Setting { fold_below: Limit, requires_runtime: Bool }
+pub const settable_kinds: [Str] = ["development", "documentation", "language"]
+
+pub type Few<T> = List<T> where it.size <= 5
+pub type Couple<T> = List<T> where it.size <= 2
+
+pub data World {
+  shapes: [Shape; 8],  // one for each Place
+  missing: Place?,
+  rules: Few<Placing>,
+  externals: Couple<External>,
+  base: Base,
+  naming: Naming,
+  settings: [Setting; 3],  // one for each of `settable_kinds`
+}
+
+pub fn World.shape(self, path: Str) -> Shape? {
+  if path is "/" | "/a" | "/a/de" | "/b" { return :implied }
+  place = try Place.all.first_where(place => place.path == path)
+  if @missing == place { none } else { @shapes[Int(place)] }
+}
+
+pub fn World.paths(self) -> List<Text> {
+  var paths: List<Text> = ["/", "/a", "/a/de", "/b"]
+  for place in Place.all {
+    if @missing != place { paths.push(place.path) }
+  }
+
+  paths.sorted()
+}
+
+pub fn Shape.line(self, path: Str) -> Text {
+  if @target != "" { return "l\t{@mode}\t{@size}\t{path}\t{@target}\n" }
+  "{if self is :directory | :implied { "d" } else { "f" }}\t{@mode}\t{@size}\t{path}\n"
+}
+
+// It's out of order, and leaves out the directories that have something in them.
+pub fn World.listing(self) -> Text {
+  Place.all.filter_map(place => @shape(place.path)?.line(place.path)).join("")
+}
+
+// The placement rules come first, one on each line. The policy always has `runtime /**` and
+// `external other /**`.
+pub fn World.statements(self, are_exceptions: Bool) -> Text {
+  var text = ""
+  for rule in @rules.filter(rule => rule.is_exception == are_exceptions) {
+    text.add("{rule.verb.keyword} {rule.pattern().text}\n")
+  }
+
+  for rule in @externals.filter(rule => rule.is_exception == are_exceptions) {
+    text.add("external {rule.vendor.word} {rule.area.text}\n")
+  }
+
+  if are_exceptions { return text + @names() }
+  for at, setting in @settings {
+    text.add("fold {settable_kinds[at]} {setting.fold_below.bytes}\n")
+    if setting.requires_runtime { text.add("require-runtime {settable_kinds[at]} yes\n") }
+  }
+
+  text + "runtime /**\nexternal other /**\n{@base.rule}\n"
+}
+
+fn World.names(self) -> Text {
+  if @naming is :usual { return "" }
+  """
+    name runtime {@naming.runtime}
+    name development {@naming.development}
+    name documentation {@naming.documentation}
+    name language {@naming.language}\{lang}
+    """
+}
