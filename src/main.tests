@@ -2,7 +2,9 @@
 import server/scenarios {
   CommandResult, check_all_or_nothing, check_concurrent, read_file, run_command, write_file,
 }
+import ./model { Earlier }
 import ./samples { listing_of }
+import ./worlds { World }
 
 const sample_policy = [
   "system /usr /usr/*",
@@ -120,6 +122,33 @@ test "an upgrade can skip a release if both earlier ones are given" with scenari
     third = "foo 3.0 --listing list --policy policy --previous next"
     expect not run_command("{third} --out a").stdout.contains("takeover")
     expect run_command("{third} --previous out --out b").stdout.ends_with("\n1 takeover declared\n")
+  })
+}
+
+test "each release is the model's, given all the ones before it" (builds: [World; 4])
+    with scenarios {
+  with_tool(() => {
+    var earlier = List<Earlier>(), previous = ""
+    for version, world in builds {
+      write_file("list", world.listing())
+      write_file("policy", world.statements(false))
+      write_file("exceptions", world.statements(true))
+      inputs = "--listing list --policy policy --exceptions exceptions"
+      history = if previous.is_empty() { " --first-release" } else { previous }
+      ran = run_command("foo {version} {inputs} --out {version}{history}")
+      expected = model.release_of(world, "{version}", earlier) else {
+        expect ran.exit_code == 1 and read_file("{version}/index") is none
+        continue
+      }
+
+      expect ran.exit_code == 0
+      for name, text in expected.files {
+        expect expected.without_reasons(name, read_file("{version}/{name}") else "missing") == text
+      }
+
+      earlier += model.packages_of(world)
+      previous.add(" --previous {version}")
+    }
   })
 }
 

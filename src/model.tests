@@ -267,6 +267,13 @@ pub fn release_of(world: World, version: Str, earlier: [Earlier]) -> Expected? {
   Expected { files, reasons }
 }
 
+// What a later release should learn from this one.
+pub fn packages_of(world: World) -> List<Earlier> {
+  split = Split(world)
+  split.packages()
+    .map(package => Earlier { name: split.name(package), paths: split.paths_of(package) })
+}
+
 // Returns a file that the program wrote without its reasons, but leaves in any that's false.
 pub fn Expected.without_reasons(self, file: Str, text: Str) -> Text {
   var kept = "", rest = text.lines().reversed()
