@@ -25,13 +25,31 @@ pub fn Entry.line(self) -> Text {
   }
 }
 
+// Whether it's the root, or has a name after each slash and a slash before each name.
+pub spec fn is_absolute(path: [u8]) -> Bool {
+  path.size > 0
+    and path[0] == '/'
+    and (path.size == 1 or path[path.size - 1] != '/')
+    and every at in 1..path.size { path[at - 1] != '/' or path[at] != '/' }
+}
+
+pub spec fn has_distinct_paths(entries: [Entry]) -> Bool {
+  every second in 0..entries.size {
+    every first in 0..second { entries[first].path != entries[second].path }
+  }
+}
+
 // A path has only one spelling, so that comparing two as text compares the files that they name.
 fn is_canonical(path: Str) -> Bool {
+  claim if result { is_absolute(path) }
+
   below_root = path.strip_prefix("/") else return false
   below_root.is_empty() or below_root.split('/').all(name => name is not "" | "." | "..")
 }
 
 fn parse_entry(line: Str) -> Entry {
+  claim if succeeds { is_absolute(result.path) }
+
   fields = line.split('\t').list()
   if not 4 <= fields.size <= 5 {
     fail BadLine("expected a kind, a mode, a size, a path and a link's target, separated by tabs")
@@ -61,8 +79,15 @@ fn parse_mode(digits: Str) -> Mode? { Mode.of(try digits.parse_digits(8)) }
 
 // `file` is the name to use in messages.
 pub fn parse(file: Str, contents: [u8]) -> List<Entry> {
+  claim if succeeds {
+    has_distinct_paths(result) and every entry in result { is_absolute(entry.path) }
+  }
+
   var entries = List<Entry>(), seen = Set<Text>()
   lines.for_each(file, contents, (_, line) => {
+    invariant has_distinct_paths(entries)
+    invariant every entry in entries { is_absolute(entry.path) and seen.has(entry.path) }
+
     if line.is_blank() {
       // This is all that's left of a line that was cut in two. Skipping it would rename the file.
       if line.has('\t') {

@@ -1,6 +1,6 @@
 // A build's entries, arranged as a tree.
 import ./lines { BadInput }
-import ./listing { Entry }
+import ./listing { Entry, has_distinct_paths, is_absolute }
 
 // The entries are sorted by path, and the other modules refer to one by its position. The first is
 // the root, which is its own parent.
@@ -13,18 +13,49 @@ pub type Tree {
     every at in 1..parents.size {
       parents[at] < at and entries[parents[at]].content is :directory
     }
+  claim @entries.size > 0 and @entries[0].path == "/"
+  claim every at in 1..@entries.size {
+    is_directly_in(@entries[at].path, @entries[@parents[at]].path)
+  }
+  claim has_distinct_paths(@entries)
+  claim every at, entry in @entries { @positions.get(entry.path) == at }
+  claim every path, at in @positions { at < @entries.size and @entries[at].path == path }
+
+// Whether `path` is the directory's path and one more name.
+pub spec fn is_directly_in(path: [u8], directory: [u8]) -> Bool {
+  start = if directory == "/" { directory } else { directory + "/" }
+  start.size < path.size and path[..start.size] == start and not path[start.size..].has('/')
+}
 
 pub fn parent_path(path: Str) -> Str {
+  claim if is_absolute(path) {
+    is_absolute(result) and if path == "/" { result == "/" } else { is_directly_in(path, result) }
+  }
+
   (parent, _) = path.cut_last('/')
   if parent.is_empty() { "/" } else { parent }
 }
 
 // Adds the directories that the listing implies but leaves out.
 fn with_all_directories(take entries: List<Entry>) -> List<Entry> {
+  proved require has_distinct_paths(entries), every entry in entries { is_absolute(entry.path) }
+  claim has_distinct_paths(result), every entry in result { is_absolute(entry.path) }
+  claim every entry in old entries { result.has(entry) }
+  claim every entry in result { entry.content is :directory or (old entries).has(entry) }
+
   var known = Set.of(entries.map(entry => copy entry.path)), implied = List<Entry>()
   for entry in entries {
+    invariant has_distinct_paths(entries + implied)
+    invariant every other in entries + implied { is_absolute(other.path) and known.has(other.path) }
+
     var path = parent_path(entry.path)
     while known.add(path) {
+      invariant is_absolute(path)
+      invariant has_distinct_paths(entries + implied)
+      invariant every other in entries + implied {
+        is_absolute(other.path) and known.has(other.path)
+      }
+
       implied.push(Entry { path, mode: 0o755, content: :directory })
       path = parent_path(path)
     }
@@ -33,8 +64,17 @@ fn with_all_directories(take entries: List<Entry>) -> List<Entry> {
   entries + implied
 }
 
+// Whether it has every listed entry as it was listed, and adds only directories.
+pub spec fn Tree.is_made_of(self, listed: [Entry]) -> Bool {
+  (every entry in listed { @entries.has(entry) })
+    and every entry in @entries { entry.content is :directory or listed.has(entry) }
+}
+
 // `listed` comes from `listing.parse`, and `file` is the name to use in messages.
 pub fn Tree.new(file: Str, take listed: List<Entry>) -> Tree {
+  proved require has_distinct_paths(listed), every entry in listed { is_absolute(entry.path) }
+  claim if succeeds { result.is_made_of(old listed) }
+
   // An empty listing is what a failed build leaves, and would obsolete every package.
   if listed.all(entry => entry.path == "/") {
     fail BadInput { message: "{file}: nothing is listed" }
@@ -43,8 +83,21 @@ pub fn Tree.new(file: Str, take listed: List<Entry>) -> Tree {
   var entries = with_all_directories(listed)
   entries.sort_by(entry => entry.path[..])
 
+  prove entries.size > 0
+  prove has_distinct_paths(entries)
+  prove every entry in entries { is_absolute(entry.path) }
+  prove every entry in old listed { entries.has(entry) }
+  prove every entry in entries { entry.content is :directory or (old listed).has(entry) }
+
   var positions = Map<Text, Size>(), parents = List<Size>()
   for at, entry in entries {
+    invariant parents.size == at and (at == 0 or entries[0].path == "/")
+    invariant every done in 0..at { positions.get(entries[done].path) == done }
+    invariant every path, done in positions { done < at and entries[done].path == path }
+    invariant every done in 1..at {
+      parents[done] < done and is_directly_in(entries[done].path, entries[parents[done]].path)
+    }
+
     positions[entry.path] = at
     parent = positions.get(parent_path(entry.path)) else panic("a directory sorts before its files")
     if entries[parent].content is not :directory {
@@ -59,4 +112,11 @@ pub fn Tree.new(file: Str, take listed: List<Entry>) -> Tree {
   Tree { entries, parents, positions }
 }
 
-pub fn Tree.find(self, path: Str) -> Size? { @positions.get(path) }
+pub fn Tree.find(self, path: Str) -> Size? {
+  claim if result is some(at) { at < @entries.size and @entries[at].path == path }
+  claim every at, entry in @entries {
+    if entry.path == path { result == at }
+  }
+
+  @positions.get(path)
+}
