@@ -4,7 +4,7 @@ import ./packages { Fate, Package }
 import ./policy { Policy }
 
 // `packages` are the ones that were folded away.
-pub data Folded { fates: List<Fate>, packages: Set<Package> }
+pub data Folded { fates: List<Fate>, packages: List<Package> }
 
 spec fn size_of(package: Package, entries: [Entry], fates: [Fate]) -> Int {
   range_list(0, fates.size).sum(at => {
@@ -14,6 +14,31 @@ spec fn size_of(package: Package, entries: [Entry], fates: [Fate]) -> Int {
 
 pub spec fn is_tiny(package: Package, entries: [Entry], fates: [Fate], policy: Policy) -> Bool {
   size_of(package, entries, fates) < policy.fold_below(package)
+}
+
+// Whether `after` is `before` with just its tiny packages moved to the runtime package, and
+// `folded` names just those.
+pub spec fn is_folded(
+  after: [Fate],
+  folded: [Package],
+  entries: [Entry],
+  before: [Fate],
+  policy: Policy,
+) -> Bool {
+  (every package: Package {
+    folded.has(package)
+      == (package != :runtime
+        and before.has(:packaged(package))
+        and is_tiny(package, entries, before, policy))
+  })
+    and after.size == before.size
+    and every at in 0..before.size {
+      if before[at] is :packaged(package) and folded.has(package) {
+        after[at] == :packaged(:runtime)
+      } else {
+        after[at] == before[at]
+      }
+    }
 }
 
 // Many sizes that each fit an Int needn't add up to one.
@@ -34,30 +59,23 @@ fn sizes(entries: [Entry], fates: [Fate]) -> Map<Package, i128> {
 
 pub fn fold(entries: [Entry], fates: [Fate], policy: Policy) -> Folded {
   require entries.size == fates.size
-  claim every package: Package {
-    result.packages.has(package)
-      == (package != :runtime
-        and fates.has(:packaged(package))
-        and is_tiny(package, entries, fates, policy))
-  }
-
-  claim result.fates.size == fates.size
-  claim every at in 0..fates.size {
-    if fates[at] is :packaged(package) and result.packages.has(package) {
-      result.fates[at] == :packaged(:runtime)
-    } else {
-      result.fates[at] == fates[at]
-    }
-  }
+  claim is_folded(result.fates, result.packages, entries, fates, policy)
 
   var tiny = Set<Package>()
   for package, size in sizes(entries, fates) {
     if package != :runtime and size < policy.fold_below(package) { tiny.add(package) }
   }
 
+  prove every package: Package {
+    tiny.has(package)
+      == (package != :runtime
+        and fates.has(:packaged(package))
+        and is_tiny(package, entries, fates, policy))
+  }
+
   folded = fates.map(fate => {
     if fate is :packaged(package) and tiny.has(package) { Fate.packaged(:runtime) } else { fate }
   })
 
-  Folded { fates: folded, packages: tiny }
+  Folded { fates: folded, packages: tiny.keys() }
 }

@@ -31,6 +31,39 @@ pub spec fn is_ordered_by(rules: [Candidate<Destination>], fate: Fate) -> Bool {
   }
 }
 
+// Whether what's in a directory calls for this fate: something that's kept there has it, or it's
+// the runtime package and two packages are there. Only the entries from position `from` on are
+// counted.
+spec fn is_called_for(tree: Tree, fates: [Fate], directory: Int, fate: Fate, from: Int) -> Bool {
+  fate is not :discarded(_)
+    and ((any at in from..fates.size { tree.parents[at] == directory and fates[at] == fate })
+      or (fate == :packaged(:runtime) and any first in from..fates.size {
+        any second in from..fates.size {
+          tree.parents[first] == directory
+            and tree.parents[second] == directory
+            and fates[first] is :packaged(_)
+            and fates[second] is :packaged(_)
+            and fates[first] != fates[second]
+        }
+      }))
+}
+
+// Whether the entry at `at` has the fate that the policy gives it, before any folding.
+pub spec fn is_placed(tree: Tree, fates: [Fate], policy: Policy, at: Int) -> Bool {
+  entry = tree.entries[at]
+  if entry.content is not :directory {
+    is_ordered_by(policy.destinations(entry.path), fates[at])
+  } else if policy.is_system_directory(entry.path) {
+    fates[at] is :system
+  } else if any inside in at + 1..fates.size {
+    tree.parents[inside] == at and fates[inside] is not :discarded(_)
+  } {
+    is_called_for(tree, fates, at, fates[at], at + 1)
+  } else {
+    is_ordered_by(policy.destinations(entry.path), fates[at])
+  }
+}
+
 // Returns what a directory's fate has to be once `entry` is counted among its contents. It's none
 // while nothing inside it is kept.
 fn holding(directory: Fate?, entry: Fate) -> Fate? {
@@ -62,16 +95,16 @@ fn ruling_for(path: Str, rules: [Candidate<Destination>]) -> Ruling {
 
 // A directory follows its contents. Rules only place one that has nothing kept inside it.
 pub fn place(tree: Tree, policy: Policy) -> Placement {
-  claim if succeeds { result.fates.size == tree.entries.size }
+  claim if succeeds {
+    result.fates.size == tree.entries.size and result.fates[0] is :system
+  }
+
   claim if succeeds {
     every at in 1..tree.entries.size { can_hold(result.fates[tree.parents[at]], result.fates[at]) }
   }
 
   claim if succeeds {
-    every at in 1..tree.entries.size {
-      tree.entries[at].content is :directory
-        or is_ordered_by(policy.destinations(tree.entries[at].path), result.fates[at])
-    }
+    every at in 1..tree.entries.size { is_placed(tree, result.fates, policy, at) }
   }
 
   var fates = List.filled(tree.entries.size, Fate.system)
@@ -87,11 +120,14 @@ pub fn place(tree: Tree, policy: Policy) -> Placement {
       by_contents[other] is none or tree.entries[other].content is :directory
     }
 
-    invariant if problems.is_empty() {
-      every done in at..fates.size {
-        tree.entries[done].content is :directory
-          or is_ordered_by(policy.destinations(tree.entries[done].path), fates[done])
+    invariant every other in 0..fates.size {
+      if by_contents[other] is some(fate) {
+        is_called_for(tree, fates, other, fate, max(at, other + 1))
       }
+    }
+
+    invariant if problems.is_empty() {
+      every done in at..fates.size { is_placed(tree, fates, policy, done) }
     }
 
     entry = tree.entries[at]

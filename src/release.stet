@@ -54,6 +54,13 @@ pub fn split(tree: Tree, policy: Policy, history: History, version: Version) -> 
     }
   }
 
+  // Each entry is placed by the policy, and then moves only if its package is folded.
+  claim if succeeds {
+    placed = placement.place(tree, policy).fates
+    (every at in 1..placed.size { placement.is_placed(tree, placed, policy, at) })
+      and folding.is_folded(result.fates, result.folded, tree.entries, placed, policy)
+  }
+
   // These are about the packages as they're shipped, after folding.
   claim if succeeds {
     every at in 0..result.fates.size {
@@ -75,7 +82,7 @@ pub fn split(tree: Tree, policy: Policy, history: History, version: Version) -> 
   Folded { fates, packages: folded } = folding.fold(tree.entries, placed.fates, policy)
   sorted_out = contents.sort_out(fates)
   required = requirements.gather(tree, fates, policy)
-  check_names(sorted_out.members.keys() + folded.keys(), required, policy)
+  check_names(sorted_out.members.keys() + folded, required, policy)
   takeovers = upgrade.takeovers(tree.entries, fates, policy, history)
   shipped = Set.of(sorted_out.members.map((package, _) => policy.name_of(package)))
   obsoletions = upgrade.obsoletions(shipped, takeovers, history)
@@ -88,7 +95,7 @@ pub fn split(tree: Tree, policy: Policy, history: History, version: Version) -> 
     version,
     fates,
     contents: sorted_out,
-    folded: folded.keys(),
+    folded,
     requirements: required,
     takeovers,
     obsoletions,
