@@ -1,4 +1,6 @@
 // Follows a symbolic link through the build, as the kernel will once it's installed.
+import ./listing { is_absolute }
+import ./lookup { Lookup }
 import ./packages { Fate }
 import ./policy { Policy }
 import ./tree { Tree, parent_path }
@@ -17,14 +19,37 @@ pub type Ending =
 // the other links on its way, and its target.
 pub data Route { steps: List<Size>, ending: Ending }
 
+// Which entries are there once every package is installed.
+pub spec fn kept(fates: [Fate]) -> [Bool] { fates.map(fate => fate is not :discarded(_)) }
+
+pub spec fn Route.agrees_with(self, expected: Lookup) -> Bool {
+  @steps == expected.passed and match expected.end {
+    :found(_) => @ending is :inside
+    :outside(path) => @ending is :outside(reached) and reached == path
+    :broken => @ending is not :inside | :outside(_)
+  }
+}
+
+spec fn continues(whole: Lookup, steps: [Size], rest: Lookup) -> Bool {
+  whole.end == rest.end and whole.passed == steps + rest.passed
+}
+
 fn joined(directory: Str, name: Str) -> Text {
+  claim result == lookup.below(directory, name)
+
   if directory == "/" { "/{name}" } else { "{directory}/{name}" }
 }
 
 // `pending` holds the names that are still to be walked, with the next one last.
 data Walk { path: Text, pending: List<Text> = [], links_entered: Int = 0 }
 
+spec fn Walk.names(self) -> [[u8]] { @pending.reversed().map(name => name.bytes) }
+
 fn Walk.enter(edit self, target: Str) {
+  claim @names() == target.parts('/') + (old self).names()
+  claim @path == if target.starts_with("/") { "/" } else { old @path }
+  claim @links_entered == old @links_entered + 1
+
   @links_entered += 1
   if target.starts_with("/") { @path = "/" }
   for name in reverse target.split('/').list() { @pending.push(name) }
@@ -32,6 +57,8 @@ fn Walk.enter(edit self, target: Str) {
 
 // Where the walk ends if there are no more links and no `..`.
 fn Walk.destination(self) -> Text {
+  claim result == @path + lookup.as_suffix(@names())
+
   var path = copy @path
   for name in reverse @pending {
     if name is not "" | "." { path.add("/{name}") }
@@ -41,19 +68,41 @@ fn Walk.destination(self) -> Text {
 }
 
 pub fn follow(tree: Tree, fates: [Fate], policy: Policy, link: Size) -> Route {
+  require fates.size == tree.entries.size
   claim every step in result.steps { step < fates.size and fates[step] is not :discarded(_) }
+  claim result.agrees_with(lookup.of_link(tree, kept(fates), policy, link))
 
   :link(first_target) = tree.entries[link].content else panic("only a link can be followed")
   var walk = Walk { path: parent_path(tree.entries[link].path) }, steps = List<Size>()
   walk.enter(first_target)
+  spec whole = lookup.of_link(tree, kept(fates), policy, link)
+  spec installed = kept(fates)
+  spec var ahead = walk.names()
   while walk.pending.pop() is some(name) {
+    invariant 1 <= walk.links_entered <= max_links and is_absolute(walk.path)
+    invariant every pending in walk.pending { not pending.has('/') }
+    invariant ahead == walk.names()
+    invariant continues(
+      whole,
+      steps,
+      lookup.walk(tree, installed, policy, walk.path, ahead, max_links - walk.links_entered),
+    )
+
+    spec here = walk.path.bytes
+    prove ahead.size > 0 and ahead[0] == name and ahead[1..] == walk.names()
+    spec now = lookup.walk(tree, installed, policy, here, ahead, max_links - walk.links_entered)
+    spec ahead = walk.names()
+    prove ahead.has("..") == walk.pending.has("..")
     if name is "" | "." { continue }
     if name == ".." {
       walk.path = copy parent_path(walk.path)
+      prove walk.path == lookup.above(here)
       continue
     }
 
     walk.path = joined(walk.path, name)
+    prove tree.entries.find_where(entry => entry.path == lookup.below(here, name))
+      == tree.find(walk.path)
     if tree.find(walk.path) is some(at) and fates[at] is not :discarded(_) {
       steps.push(at)
       match tree.entries[at].content {
@@ -64,7 +113,9 @@ pub fn follow(tree: Tree, fates: [Fate], policy: Policy, link: Size) -> Route {
         :link(target) => {
           if walk.links_entered == max_links { return Route { steps, ending: :endless } }
           walk.path = copy parent_path(walk.path)
+          prove walk.path == here
           walk.enter(target)
+          spec ahead = target.parts('/') + ahead
         }
       }
     } else if not walk.pending.has("..") {

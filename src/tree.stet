@@ -13,11 +13,12 @@ pub type Tree {
     every at in 1..parents.size {
       parents[at] < at and entries[parents[at]].content is :directory
     }
-  claim @entries.size > 0 and @entries[0].path == "/"
+  claim @entries.size > 0 and @entries[0].path == "/" and @entries[0].content is :directory
+  claim @parents.first() == 0
   claim every at in 1..@entries.size {
     is_directly_in(@entries[at].path, @entries[@parents[at]].path)
   }
-  claim has_distinct_paths(@entries)
+  claim has_distinct_paths(@entries), every entry in @entries { is_absolute(entry.path) }
   claim every at, entry in @entries { @positions.get(entry.path) == at }
   claim every path, at in @positions { at < @entries.size and @entries[at].path == path }
 
@@ -91,7 +92,9 @@ pub fn Tree.new(file: Str, take listed: List<Entry>) -> Tree {
 
   var positions = Map<Text, Size>(), parents = List<Size>()
   for at, entry in entries {
-    invariant parents.size == at and (at == 0 or entries[0].path == "/")
+    invariant parents.size == at
+      and (at == 0
+        or (entries[0].path == "/" and entries[0].content is :directory and parents[0] == 0))
     invariant every done in 0..at { positions.get(entries[done].path) == done }
     invariant every path, done in positions { done < at and entries[done].path == path }
     invariant every done in 1..at {
