@@ -64,15 +64,59 @@ pub spec fn walk(
   walk(tree, installed, policy, path, rest, links_left)
 }
 
+spec fn start_of(tree: Tree, link: Int, target: [u8]) -> [u8] {
+  if target.starts_with("/") { "/" } else { above(tree.entries.get(link)?.path else "/") }
+}
+
 // Looks up the target of the link at this position. Linux follows 40 links, and this is the first.
 pub spec fn of_link(tree: Tree, installed: [Bool], policy: Policy, link: Int) -> Lookup {
   entry = tree.entries.get(link) else return Lookup { end: :broken }
   :link(target) = entry.content else return Lookup { end: :broken }
-  from = if target.starts_with("/") {
-    "/".bytes
-  } else {
-    tree.entries[tree.parents[link]].path.bytes
-  }
+  walk(tree, installed, policy, start_of(tree, link, target), target.parts('/'), 39)
+}
 
-  walk(tree, installed, policy, from, target.parts('/'), 39)
+// Whether `fewer` has only entries that `all` has, and among them each of `needed`.
+pub spec fn is_enough(fewer: [Bool], all: [Bool], needed: [Int]) -> Bool {
+  fewer.size == all.size
+    and (every at in 0..all.size { all[at] or not fewer[at] })
+    and every at in needed { fewer.get(at) == true }
+}
+
+// A lookup doesn't miss the entries that it never passes.
+proof fn walk_needs_only_what_it_passes(
+  tree: Tree,
+  fewer: [Bool],
+  all: [Bool],
+  policy: Policy,
+  here: [u8],
+  names: [[u8]],
+  links_left: Int,
+) {
+  require is_enough(fewer, all, walk(tree, all, policy, here, names, links_left).passed)
+  decreases (max(links_left, 0), names.size)
+  claim walk(tree, fewer, policy, here, names, links_left)
+    == walk(tree, all, policy, here, names, links_left)
+}
+
+pub proof fn needs_only_what_it_passes(
+  tree: Tree,
+  fewer: [Bool],
+  all: [Bool],
+  policy: Policy,
+  link: Int,
+) {
+  require is_enough(fewer, all, of_link(tree, all, policy, link).passed)
+  claim of_link(tree, fewer, policy, link) == of_link(tree, all, policy, link)
+
+  if tree.entries.get(link) is some(entry) and entry.content is :link(target) {
+    walk_needs_only_what_it_passes(
+      tree,
+      fewer,
+      all,
+      policy,
+      start_of(tree, link, target),
+      target.parts('/'),
+      39,
+    )
+  }
 }

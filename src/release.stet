@@ -65,6 +65,7 @@ pub fn split(tree: Tree, policy: Policy, history: History, version: Version) -> 
   claim if succeeds {
     every at in 0..result.fates.size {
       requirements.link_works(result.requirements, tree, result.fates, policy, at)
+        and requirements.link_resolves(result.requirements, tree, result.fates, policy, at)
     }
   }
 

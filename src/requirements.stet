@@ -1,5 +1,6 @@
 // Works out which packages each package requires.
 import ./links { Route }
+import ./lookup { End }
 import ./packages { Fate, Name, Package }
 import ./placement { Stopped }
 import ./policy { Policy, Supplier }
@@ -24,21 +25,16 @@ pub spec fn brings_in(requirements: Requirements, package: Package, fate: Fate) 
   }
 }
 
-// Whether installing `package` is sure to install all that a link's route needs, unless the policy
-// lets the link dangle.
-pub spec fn covers(
-  requirements: Requirements,
-  package: Package,
-  route: Route,
-  fates: [Fate],
-  policy: Policy,
-) -> Bool {
-  (every step in route.steps {
-    step < fates.size and brings_in(requirements, package, fates[step])
-  })
-    and (route.ending is :inside
-      or route.ending is :outside(path)
-        and is_supplied(requirements, package, policy.suppliers(path)))
+// Whether a link in `package` may end here: at something that's installed, or at a path that an
+// `external` rule accounts for.
+spec fn is_sound(requirements: Requirements, package: Package, end: End, policy: Policy) -> Bool {
+  match end {
+    :found(_) => true
+    :outside(bytes) => any path: Text {
+      path == bytes and is_supplied(requirements, package, policy.suppliers(path))
+    }
+    :broken => false
+  }
 }
 
 spec fn is_supplied(
@@ -122,7 +118,7 @@ fn add_all(edit requirements: Requirements, package: Package, needs: [Need], rea
   for need in needs { _ = requirements.get_or_insert((package, need), reason) }
 }
 
-// Whether the entry at `at` works wherever it's installed, if it's a link.
+// Whether the entry at `at`, if it's a link, brings in everything on its way.
 pub spec fn link_works(
   requirements: Requirements,
   tree: Tree,
@@ -131,7 +127,46 @@ pub spec fn link_works(
   at: Size,
 ) -> Bool {
   if tree.entries[at].content is :link(_) and fates[at] is :packaged(package) {
-    covers(requirements, package, links.follow(tree, fates, policy, at), fates, policy)
+    way = lookup.of_link(tree, links.kept(fates), policy, at)
+    (every step in way.passed {
+      fates.get(step) is some(fate) and brings_in(requirements, package, fate)
+    }) and is_sound(requirements, package, way.end, policy)
+  }
+}
+
+// Whether the entry at `at`, if it's a link, leads to the same place when just its package and what
+// that requires are installed, as when all of the packages are. That place has to be installed too,
+// unless an `external` rule says who has it.
+pub spec fn link_resolves(
+  requirements: Requirements,
+  tree: Tree,
+  fates: [Fate],
+  policy: Policy,
+  at: Size,
+) -> Bool {
+  if tree.entries[at].content is :link(_) and fates[at] is :packaged(package) {
+    installed = fates.map(fate => brings_in(requirements, package, fate))
+    end = lookup.of_link(tree, installed, policy, at).end
+    end == lookup.of_link(tree, links.kept(fates), policy, at).end
+      and is_sound(requirements, package, end, policy)
+  }
+}
+
+proof fn covered_link_resolves(
+  requirements: Requirements,
+  tree: Tree,
+  fates: [Fate],
+  policy: Policy,
+  at: Size,
+) {
+  require at < fates.size,
+    fates.size == tree.entries.size,
+    link_works(requirements, tree, fates, policy, at)
+  claim link_resolves(requirements, tree, fates, policy, at)
+
+  if tree.entries[at].content is :link(_) and fates[at] is :packaged(package) {
+    installed = fates.map(fate => brings_in(requirements, package, fate))
+    lookup.needs_only_what_it_passes(tree, installed, links.kept(fates), policy, at)
   }
 }
 
@@ -193,6 +228,10 @@ pub fn gather(tree: Tree, fates: [Fate], policy: Policy) -> Requirements {
   }
 
   claim if succeeds {
+    every at in 0..fates.size { link_resolves(result, tree, fates, policy, at) }
+  }
+
+  claim if succeeds {
     every at in 1..fates.size {
       fates[tree.parents[at]] is :discarded(_) or has_directory(result, tree, fates, at)
     }
@@ -200,5 +239,10 @@ pub fn gather(tree: Tree, fates: [Fate], policy: Policy) -> Requirements {
 
   var requirements = for_links(tree, fates, policy)
   add_for_parents(edit requirements, tree, fates, policy)
+  prove every at in 0..fates.size { link_works(requirements, tree, fates, policy, at) }
+  prove every at in 0..fates.size { link_resolves(requirements, tree, fates, policy, at) } by {
+    covered_link_resolves(requirements, tree, fates, policy, at)
+  }
+
   requirements
 }
