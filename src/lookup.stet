@@ -1,5 +1,6 @@
 // What the claims mean by following a link: how Linux looks up a path, on a machine that has some
 // of the build's entries installed. None of this is built into the program.
+import ./listing { is_absolute }
 import ./policy { Policy }
 import ./tree { Tree }
 
@@ -118,5 +119,108 @@ pub proof fn needs_only_what_it_passes(
       target.parts('/'),
       39,
     )
+  }
+}
+
+// Whether the link simply spells out the path of the entry at `target`, from the root or from its
+// own directory. This takes no lookup to tell.
+pub spec fn points_at(tree: Tree, link: Int, target: Int) -> Bool {
+  0 < link < tree.entries.size
+    and 0 < target < tree.entries.size
+    and tree.entries[link].content is :link(text)
+    and has_no_dots(text)
+    and tree.entries[target].path
+      == if text.starts_with("/") {
+        text.bytes
+      } else {
+        below(tree.entries[tree.parents[link]].path, text)
+      }
+}
+
+spec fn has_no_dots(text: [u8]) -> Bool {
+  every name in text.parts('/') { name != "." and name != ".." }
+}
+
+pub spec fn has_its_directories(installed: [Bool], tree: Tree) -> Bool {
+  installed.size == tree.entries.size
+    and every at in 1..installed.size { installed[tree.parents[at]] or not installed[at] }
+}
+
+// What comes before any slash in an installed entry's path is an installed directory.
+proof fn directory_on_the_way(tree: Tree, installed: [Bool], at: Int, slash: Int) {
+  require has_its_directories(installed, tree), 0 <= at < installed.size, installed[at]
+  require 0 < slash < tree.entries[at].path.size, tree.entries[at].path[slash] == '/'
+  decreases at
+  claim any other in 0..installed.size {
+    installed[other]
+      and tree.entries[other].content is :directory
+      and tree.entries[other].path == tree.entries[at].path.bytes[..slash]
+  }
+
+  parent = tree.parents[at]
+  if slash < tree.entries[parent].path.size { directory_on_the_way(tree, installed, parent, slash) }
+}
+
+proof fn walk_passes_what_it_names(
+  tree: Tree,
+  installed: [Bool],
+  policy: Policy,
+  here: [u8],
+  text: [u8],
+  target: Int,
+) {
+  require has_its_directories(installed, tree), 0 < target < installed.size, installed[target]
+  require is_absolute(here), has_no_dots(text), tree.entries[target].path == below(here, text)
+  decreases text.size
+  claim walk(tree, installed, policy, here, text.parts('/'), 39).passed.has(target)
+
+  if text.find('/') is some(slash) {
+    name = text[..slash]
+    rest = text[slash + 1..]
+    parts_join(name, '/', rest)
+    prove text == name + ['/'] + rest
+    prove text.parts('/') == [name] + rest.parts('/')
+    prove tree.entries[target].path == below(here, name) + "/" + rest
+    prove tree.entries[target].path[below(here, name).size] == '/'
+    prove tree.entries[target].path[below(here, "").size - 1] == '/'
+    prove name.size > 0
+    directory_on_the_way(tree, installed, target, below(here, name).size)
+    prove tree.entries.find_where(entry => entry.path == below(here, name)) is some(at)
+      and installed[at]
+      and tree.entries[at].content is :directory
+    walk_passes_what_it_names(tree, installed, policy, below(here, name), rest, target)
+  } else {
+    parts_one(text, '/')
+    prove text.size > 0
+    prove tree.entries.find_where(entry => entry.path == below(here, text)) == target
+  }
+}
+
+pub proof fn passes_what_it_points_at(
+  tree: Tree,
+  installed: [Bool],
+  policy: Policy,
+  link: Int,
+  target: Int,
+) {
+  require has_its_directories(installed, tree), points_at(tree, link, target), installed[target]
+  claim of_link(tree, installed, policy, link).passed.has(target)
+
+  if tree.entries[link].content is :link(text) {
+    if text.starts_with("/") {
+      parts_join([], '/', text.bytes[1..])
+      prove text.parts('/') == [[]] + text.bytes[1..].parts('/')
+      walk_passes_what_it_names(tree, installed, policy, "/", text.bytes[1..], target)
+    } else {
+      prove start_of(tree, link, text) == tree.entries[tree.parents[link]].path
+      walk_passes_what_it_names(
+        tree,
+        installed,
+        policy,
+        tree.entries[tree.parents[link]].path,
+        text,
+        target,
+      )
+    }
   }
 }

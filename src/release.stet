@@ -2,6 +2,8 @@
 import ./contents { Contents }
 import ./folding { Folded }
 import ./history { History }
+import ./links
+import ./lookup
 import ./packages { Fate, Name, Package, Version }
 import ./placement { Stopped }
 import ./policy { Policy }
@@ -69,6 +71,13 @@ pub fn split(tree: Tree, policy: Policy, history: History, version: Version) -> 
     }
   }
 
+  // The commonest case again, without relying on the definition of a lookup.
+  claim if succeeds {
+    every at in 0..result.fates.size {
+      requirements.has_target(result.requirements, tree, result.fates, at)
+    }
+  }
+
   claim if succeeds {
     every at in 1..result.fates.size {
       requirements.has_directory(result.requirements, tree, result.fates, at)
@@ -83,6 +92,11 @@ pub fn split(tree: Tree, policy: Policy, history: History, version: Version) -> 
   Folded { fates, packages: folded } = folding.fold(tree.entries, placed.fates, policy)
   sorted_out = contents.sort_out(fates)
   required = requirements.gather(tree, fates, policy)
+  prove lookup.has_its_directories(links.kept(fates), tree)
+  prove every at in 0..fates.size { requirements.has_target(required, tree, fates, at) } by {
+    requirements.covered_link_has_target(required, tree, fates, policy, at)
+  }
+
   check_names(sorted_out.members.keys() + folded, required, policy)
   takeovers = upgrade.takeovers(tree.entries, fates, policy, history)
   shipped = Set.of(sorted_out.members.map((package, _) => policy.name_of(package)))

@@ -170,6 +170,39 @@ proof fn covered_link_resolves(
   }
 }
 
+// Whether the link at `at` brings in the entry that it points straight at, if that's in a package.
+pub spec fn has_target(requirements: Requirements, tree: Tree, fates: [Fate], at: Size) -> Bool {
+  every target in 0..fates.size {
+    if lookup.points_at(tree, at, target)
+        and fates[at] is :packaged(package)
+        and fates[target] is :packaged(owner) {
+      owner == package or requirements.has((package, :sibling(owner)))
+    }
+  }
+}
+
+pub proof fn covered_link_has_target(
+  requirements: Requirements,
+  tree: Tree,
+  fates: [Fate],
+  policy: Policy,
+  at: Size,
+) {
+  require at < fates.size,
+    fates.size == tree.entries.size,
+    link_works(requirements, tree, fates, policy, at)
+  require lookup.has_its_directories(links.kept(fates), tree)
+  claim has_target(requirements, tree, fates, at)
+
+  prove every target in 0..fates.size {
+    if lookup.points_at(tree, at, target) and fates[target] is :packaged(_) {
+      lookup.of_link(tree, links.kept(fates), policy, at).passed.has(target)
+    }
+  } by {
+    lookup.passes_what_it_points_at(tree, links.kept(fates), policy, at, target)
+  }
+}
+
 fn for_links(tree: Tree, fates: [Fate], policy: Policy) -> Requirements {
   require fates.size == tree.entries.size
   claim if succeeds {
