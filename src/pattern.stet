@@ -3,6 +3,8 @@ import glob
 import ./lines { BadLine }
 import ./locale
 
+part proofs/pattern
+
 // What a pattern has between two slashes.
 type Part = literal(Text) | wildcard(Text) | language(before: Text, after: Text) | any_depth
 
@@ -114,11 +116,43 @@ fn Part.fits(self, name: Str) -> Bool {
   }
 }
 
+// Whether the parts from `part_at` on match the names from `name_at` on, however `**` divides them.
+spec fn can_fit(parts: [Part], names: [Str], part_at: Int, name_at: Int) -> Bool {
+  decreases max(parts.size - part_at, 0) + max(names.size - name_at, 0)
+
+  part = parts.get(part_at) else return name_at == names.size
+  if part is :any_depth and can_fit(parts, names, part_at + 1, name_at) { return true }
+  name = names.get(name_at) else return false
+  if part is :any_depth { return can_fit(parts, names, part_at, name_at + 1) }
+  part.fits(name) and can_fit(parts, names, part_at + 1, name_at + 1)
+}
+
+pub spec fn Pattern.matches(self, names: [Str]) -> Bool { can_fit(@parts, names, 0, 0) }
+
 // Only the latest `**` is ever retried, which keeps the work within parts times names.
 fn all_fit(parts: [Part], names: [Str]) -> Bool {
+  claim result == can_fit(parts, names, 0, 0)
+
   var part_at = 0, name_at = 0, retry: (Int, Int)? = none
   while name_at < names.size {
+    invariant 0 <= part_at <= parts.size and 0 <= name_at <= names.size
+    invariant if retry is some((part, name)) {
+      1 <= part <= part_at
+        and name >= 1
+        and name_at == name - 1 + part_at - part
+        and parts[part - 1] is :any_depth
+        and every at in part..part_at { parts[at] is not :any_depth }
+    }
+
+    invariant can_fit(parts, names, 0, 0)
+      == (can_fit(parts, names, part_at, name_at)
+        or retry is some((part, name)) and can_fit(parts, names, part - 1, name))
+
     if part_at < parts.size and parts[part_at] is :any_depth {
+      proof if retry is some((part, name)) {
+        retry_gains_nothing(parts, names, part, name, part_at, name_at)
+      }
+
       part_at += 1
       retry = (part_at, name_at + 1)
     } else if part_at < parts.size and parts[part_at].fits(names[name_at]) {
@@ -132,11 +166,18 @@ fn all_fit(parts: [Part], names: [Str]) -> Bool {
     }
   }
 
+  proof if retry is some((part, name)) {
+    retry_gains_nothing(parts, names, part, name, part_at, name_at)
+  }
+
+  proof fits_nothing(parts, names, part_at)
   parts[part_at..].all(part => part is :any_depth)
 }
 
 // `names` are the names in a path, from the root down.
 pub fn Pattern.find(self, names: [Str]) -> Match? {
+  claim (result is not none) == @matches(names)
+
   if not all_fit(@parts, names) { return none }
 
   for at, part in @parts {
