@@ -91,10 +91,28 @@ pub fn Pattern.parse(written: Str) -> Pattern {
 pub fn Pattern.is_whole_path(self) -> Bool { @parts.all(part => part is :literal(_)) }
 pub fn Pattern.has_language(self) -> Bool { @parts.any(part => part is :language(_, _)) }
 
+// The path that has these names. The root is "".
+pub spec fn path_of(names: [Str]) -> [u8] { names.flat_map(name => "/".bytes + name.bytes) }
+
+spec fn fixed_depth(parts: [Part]) -> Int {
+  parts.find_where(part => part is not :literal(_)) else parts.size
+}
+
+spec fn spelling(parts: [Part]) -> [u8] {
+  parts.flat_map(part => if part is :literal(name) { "/".bytes + name.bytes } else { [] })
+}
+
+pub spec fn Pattern.depth(self) -> Int { fixed_depth(@parts) }
+pub spec fn Pattern.start(self) -> [u8] { spelling(@parts[..@depth()]) }
+
 // The longest path that every match is at or below. The root is "".
 pub fn Pattern.fixed_start(self) -> Text {
+  claim result == @start()
+
   var start = ""
-  for part in @parts {
+  for at, part in @parts {
+    invariant at <= @depth() and start == spelling(@parts[..at])
+
     :literal(name) = part else break
     start.add("/{name}")
   }

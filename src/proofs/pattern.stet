@@ -75,3 +75,20 @@ proof fn retry_gains_nothing(
     retry_gains_nothing(parts, names, from, name_at + 1, to, reached)
   }
 }
+
+proof fn literals_are_names(parts: [Part], names: [Str], depth: Int) {
+  require can_fit(parts, names, 0, 0), 0 <= depth <= fixed_depth(parts)
+  decreases depth
+  claim depth <= names.size and can_fit(parts, names, depth, depth)
+  claim spelling(parts[..depth]) == path_of(names[..depth])
+
+  if depth > 0 { literals_are_names(parts, names, depth - 1) }
+}
+
+// A pattern only matches paths that are at or below its fixed start.
+pub proof fn match_has_start(pattern: Pattern, names: [Str]) {
+  require pattern.matches(names)
+  claim 0 <= pattern.depth() <= names.size and pattern.start() == path_of(names[..pattern.depth()])
+
+  literals_are_names(pattern.parts, names, pattern.depth())
+}
