@@ -64,6 +64,10 @@ pub spec fn History.held(self, package: Name, path: Text) -> Bool {
 }
 
 pub fn History.add(edit self, package: Name, manifest: [Entry]) {
+  claim every name: Name {
+    @packages.has(name) == (name == package or (old @packages).has(name))
+  }
+
   claim every name: Name, path: Text {
     @held(name, path)
       == ((old self).held(name, path)

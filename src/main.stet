@@ -6,7 +6,7 @@ import system
 import ./documents { Document, Writer }
 import ./history { History, Index }
 import ./lines { BadInput }
-import ./listing
+import ./listing { Entry }
 import ./packages { Name, Version }
 import ./placement { Stopped }
 import ./policy { Policy }
@@ -31,6 +31,13 @@ Options is cli.Cli {
 
 data NotWritten { message: Text }
 
+// Nothing is written except as part of a folder that appears whole or not at all.
+claim never uses files except [
+  files.read,
+  file_trees.save_tree_with,
+  file_trees.TreeWriter.add_file,
+]
+
 fn read_policy(options: Options) -> Policy {
   var policy = Policy(options.program)
   policy.read(:policy, "{options.policy}", io.read(options.policy.path()))
@@ -38,18 +45,80 @@ fn read_policy(options: Options) -> Policy {
   policy
 }
 
+fn index_path(release: cli.File) -> Path { "{release.path()}/index" }
+fn manifest_path(release: cli.File, package: Name) -> Path { "{release.path()}/{package}.manifest" }
+
+fn read_index(release: cli.File) -> Index {
+  claim before Index.parse(_, contents) {
+    any io.read(path, _) returned bytes { path == index_path(release) and bytes == contents }
+  }
+
+  claim if succeeds {
+    any Index.parse(_, _) returned index { index == result }
+  }
+
+  Index.parse("{release}/index", io.read(index_path(release)))
+}
+
+// Reads a listing or a manifest. `file` is the name to use in messages.
+fn read_entries(path: Path, file: Str) -> List<Entry> {
+  claim if succeeds {
+    any io.read(from, _) returned contents {
+      from == path and result == listing.parse(file, contents)
+    }
+  }
+
+  listing.parse(file, io.read(path))
+}
+
+// Whether this package's manifest was read from this release, and all of it is in the history.
+spec fn has_manifest(history: History, release: cli.File, package: Name) -> Bool {
+  history.packages.has(package) and any read_entries(path, _) returned entries {
+    path == manifest_path(release, package)
+      and every entry in entries { history.held(package, entry.path) }
+  }
+}
+
+spec fn has_release(history: History, release: cli.File) -> Bool {
+  any read_index(folder) returned index {
+    folder == release
+      and every package in index.packages { has_manifest(history, release, package) }
+  }
+}
+
+// Whether the history only says that a package held a path if a manifest of that package did.
+spec fn is_from_manifests(history: History, releases: [cli.File]) -> Bool {
+  every package: Name, path: Text {
+    not history.held(package, path) or any read_entries(from, _) returned entries {
+      (any release in releases { from == manifest_path(release, package) })
+        and any entry in entries { entry.path == path }
+    }
+  }
+}
+
 fn read_history(options: Options, policy: Policy) -> History {
+  claim if succeeds {
+    every release in options.previous { has_release(result, release) }
+  }
+
+  claim if succeeds { is_from_manifests(result, options.previous) }
+
   var history = History()
-  for release in options.previous {
-    folder = release.path()
-    index = Index.parse("{release}/index", io.read("{folder}/index"))
-    if index.objection(io.list_names(folder), policy, options.version) is some(objection) {
+  for at, release in options.previous {
+    invariant is_from_manifests(history, options.previous)
+    invariant every done in options.previous[..at] { has_release(history, done) }
+
+    index = read_index(release)
+    if index.objection(io.list_names(release.path()), policy, options.version) is some(objection) {
       fail BadInput { message: "{release} can't be the previous release: {objection}" }
     }
 
-    for name in index.packages {
-      file = "{name}.manifest"
-      history.add(name, listing.parse("{release}/{file}", io.read("{folder}/{file}")))
+    for count, name in index.packages {
+      invariant is_from_manifests(history, options.previous)
+      invariant every done in options.previous[..at] { has_release(history, done) }
+      invariant every done in index.packages[..count] { has_manifest(history, release, done) }
+
+      history.add(name, read_entries(manifest_path(release, name), "{release}/{name}.manifest"))
     }
   }
 
@@ -75,7 +144,31 @@ fn save(folder: Path, documents: [Document]) {
 }
 
 fn run(options: Options) {
-  listed = listing.parse("{options.listing}", io.read(options.listing.path()))
+  // What's split is the whole of the listing, with the whole of every earlier release.
+  claim before release.split(tree, _, history, version) {
+    version == options.version
+      and (any read_entries(path, _) returned listed {
+        path == options.listing.path() and tree.is_made_of(listed)
+      })
+      and (every earlier in options.previous { has_release(history, earlier) })
+      and is_from_manifests(history, options.previous)
+  }
+
+  // What's saved is the text of that release, so nothing is saved if the build stops.
+  claim before Writer.documents(writer) {
+    any release.split(tree, policy, _, _) returned split {
+      identical(writer.tree, tree)
+        and identical(writer.policy, policy)
+        and identical(writer.release, split)
+    }
+  }
+
+  claim before save(folder, documents) {
+    folder == options.out.path()
+      and any Writer.documents(_) returned written { written == documents }
+  }
+
+  listed = read_entries(options.listing.path(), "{options.listing}")
   tree = Tree("{options.listing}", listed)
   policy = read_policy(options)
   split = release.split(tree, policy, read_history(options, policy), options.version)
