@@ -22,9 +22,33 @@ pub data Release {
   warnings: List<Text>,
 }
 
+spec fn have_distinct_names(packages: [Package], policy: Policy) -> Bool {
+  every second in 0..packages.size {
+    every first in 0..second {
+      policy.name_of(packages[first]) != policy.name_of(packages[second])
+    }
+  }
+}
+
+fn names_of(sorted_out: Contents, policy: Policy) -> Set<Name> {
+  claim every name: Name {
+    result.has(name) == any package, _ in sorted_out.members { policy.name_of(package) == name }
+  }
+
+  Set.of(sorted_out.members.map((package, _) => policy.name_of(package)))
+}
+
 fn check_names(packages: [Package], required: Requirements, policy: Policy) {
+  claim if succeeds { have_distinct_names(packages, policy) }
+
   var named = Map<Name, Package>(), problems = List<Text>()
-  for package in packages {
+  for at, package in packages {
+    invariant every done in 0..at {
+      if policy.name_of(packages[done]) returns taken { named.has(taken) }
+    }
+
+    invariant if problems.is_empty() { have_distinct_names(packages[..at], policy) }
+
     name = policy.name_of(package)
     if named.put(name, package) is some(other) {
       problems.push("{other.label()} and {package.label()} would both be named {name}")
@@ -88,6 +112,16 @@ pub fn split(tree: Tree, policy: Policy, history: History, version: Version) -> 
     upgrade.are_all_declared(result.takeovers, tree.entries, result.fates, policy, history)
   }
 
+  claim if succeeds {
+    shipped = names_of(result.contents, policy)
+    upgrade.are_all_obsoleted(result.obsoletions, shipped, result.takeovers, history)
+  }
+
+  // Two packages with one name would be one package to a package manager.
+  claim if succeeds {
+    have_distinct_names(result.contents.members.keys() + result.folded, policy)
+  }
+
   placed = placement.place(tree, policy)
   Folded { fates, packages: folded } = folding.fold(tree.entries, placed.fates, policy)
   sorted_out = contents.sort_out(fates)
@@ -99,8 +133,7 @@ pub fn split(tree: Tree, policy: Policy, history: History, version: Version) -> 
 
   check_names(sorted_out.members.keys() + folded, required, policy)
   takeovers = upgrade.takeovers(tree.entries, fates, policy, history)
-  shipped = Set.of(sorted_out.members.map((package, _) => policy.name_of(package)))
-  obsoletions = upgrade.obsoletions(shipped, takeovers, history)
+  obsoletions = upgrade.obsoletions(names_of(sorted_out, policy), takeovers, history)
 
   // An exception that has outlived its file, or has a typing mistake, would go unnoticed.
   warnings = policy.exceptions

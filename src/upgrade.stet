@@ -59,6 +59,25 @@ pub fn takeovers(
   found
 }
 
+// Whether just the packages that are gone are obsoleted, each by those that took something from it,
+// or else by the runtime package.
+pub spec fn are_all_obsoleted(
+  obsoleted: Set<(Package, Name)>,
+  shipped: Set<Name>,
+  declared: Set<Takeover>,
+  history: History,
+) -> Bool {
+  every heir: Package, name: Name {
+    obsoleted.has((heir, name))
+      == (not shipped.has(name)
+        and if any takeover in declared { takeover.giver == name } {
+          any takeover in declared { takeover.giver == name and takeover.taker == heir }
+        } else {
+          heir == :runtime and history.packages.has(name)
+        })
+  }
+}
+
 // A package that's gone is obsoleted by those that took its entries, so that an upgrade keeps the
 // files that the user had. If none did, the runtime package obsoletes it. Left installed, it would
 // hold back the packages whose old version it requires.
@@ -67,13 +86,39 @@ pub fn obsoletions(
   declared: Set<Takeover>,
   history: History,
 ) -> Set<(Package, Name)> {
+  claim are_all_obsoleted(result, shipped, declared, history)
+
   var found = Set<(Package, Name)>(), without_heir = history.packages.difference(shipped)
   for takeover in declared {
+    invariant every heir: Package, name: Name {
+      found.has((heir, name))
+        == (not shipped.has(name) and any done in declared {
+          not _rest.has(done) and done.giver == name and done.taker == heir
+        })
+    }
+
+    invariant every name: Name {
+      without_heir.has(name)
+        == (history.packages.has(name)
+          and not shipped.has(name)
+          and not any done in declared { not _rest.has(done) and done.giver == name })
+    }
+
     if shipped.has(takeover.giver) { continue }
     found.add((takeover.taker, takeover.giver))
     without_heir.swap_remove(takeover.giver)
   }
 
-  for name in without_heir { found.add((:runtime, name)) }
+  spec by_heirs = found
+  for name in without_heir {
+    invariant every heir: Package, gone: Name {
+      found.has((heir, gone))
+        == (by_heirs.has((heir, gone))
+          or (heir == :runtime and without_heir.has(gone) and not _rest.has(gone)))
+    }
+
+    found.add((:runtime, name))
+  }
+
   found
 }
