@@ -85,7 +85,6 @@ pub fn parse(file: Str, contents: [u8]) -> List<Entry> {
 
   var entries = List<Entry>(), seen = Set<Text>()
   lines.for_each(file, contents, (_, line) => {
-    invariant has_distinct_paths(entries)
     invariant every entry in entries { is_absolute(entry.path) and seen.has(entry.path) }
 
     if line.is_blank() {

@@ -177,22 +177,10 @@ proof fn walk_passes_what_it_names(
   if text.find('/') is some(slash) {
     name = text[..slash]
     rest = text[slash + 1..]
-    parts_join(name, '/', rest)
-    prove text == name + ['/'] + rest
     prove text.parts('/') == [name] + rest.parts('/')
     prove tree.entries[target].path == below(here, name) + "/" + rest
-    prove tree.entries[target].path[below(here, name).size] == '/'
-    prove tree.entries[target].path[below(here, "").size - 1] == '/'
-    prove name.size > 0
     directory_on_the_way(tree, installed, target, below(here, name).size)
-    prove tree.entries.find_where(entry => entry.path == below(here, name)) is some(at)
-      and installed[at]
-      and tree.entries[at].content is :directory
     walk_passes_what_it_names(tree, installed, policy, below(here, name), rest, target)
-  } else {
-    parts_one(text, '/')
-    prove text.size > 0
-    prove tree.entries.find_where(entry => entry.path == below(here, text)) == target
   }
 }
 
@@ -208,8 +196,6 @@ pub proof fn passes_what_it_points_at(
 
   if tree.entries[link].content is :link(text) {
     if text.starts_with("/") {
-      parts_join([], '/', text.bytes[1..])
-      prove text.parts('/') == [[]] + text.bytes[1..].parts('/')
       walk_passes_what_it_names(tree, installed, policy, "/", text.bytes[1..], target)
     } else {
       prove start_of(tree, link, text) == tree.entries[tree.parents[link]].path

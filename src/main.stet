@@ -105,7 +105,6 @@ fn read_history(options: Options, policy: Policy) -> History {
 
   var history = History()
   for at, release in options.previous {
-    invariant is_from_manifests(history, options.previous)
     invariant every done in options.previous[..at] { has_release(history, done) }
 
     index = read_index(release)
@@ -114,7 +113,6 @@ fn read_history(options: Options, policy: Policy) -> History {
     }
 
     for count, name in index.packages {
-      invariant is_from_manifests(history, options.previous)
       invariant every done in options.previous[..at] { has_release(history, done) }
       invariant every done in index.packages[..count] { has_manifest(history, release, done) }
 

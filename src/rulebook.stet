@@ -84,9 +84,6 @@ pub fn Rulebook.candidates<T, U: Owned>(
   var found = List<Candidate<U>>(), end = 0
   for depth, name in names {
     invariant end == path_of(names[..depth]).size
-    invariant every candidate in found {
-      any rule in @rules { is_from(candidate, rule, names[1..], complete) }
-    }
 
     invariant every rule in @rules {
       if path.starts_with("/")
@@ -132,12 +129,6 @@ pub fn Rulebook.candidates<T, U: Owned>(
     end += 1
   }
 
-  prove every rule in @rules {
-    if rule.pattern.matches(names[1..]) { rule.pattern.depth() < names.size }
-  } by {
-    pattern.match_has_start(rule.pattern, names[1..])
-  }
-
   found
 }
 
@@ -146,13 +137,7 @@ proof fn is_its_names(path: [u8], names: [Str]) {
   decreases path.size
   claim "/".bytes + path == path_of(names)
 
-  if path.find('/') is some(slash) {
-    parts_join(path[..slash], '/', path[slash + 1..])
-    prove path == path[..slash] + ['/'] + path[slash + 1..]
-    is_its_names(path[slash + 1..], names[1..])
-  } else {
-    parts_one(path, '/')
-  }
+  if path.find('/') is some(slash) { is_its_names(path[slash + 1..], names[1..]) }
 }
 
 proof fn starts_with_its_names(path: [u8], names: [Str], depth: Int) {
@@ -164,8 +149,4 @@ proof fn starts_with_its_names(path: [u8], names: [Str], depth: Int) {
   claim path_of(names[1..][..depth]).is_prefix_of(path)
 
   is_its_names(path, names)
-  prove names[0] == ""
-  prove path == path_of(names[1..])
-  prove names[1..] == names[1..][..depth] + names[1..][depth..]
-  prove path_of(names[..depth + 1]) == "/".bytes + path_of(names[1..][..depth])
 }

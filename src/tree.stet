@@ -46,12 +46,8 @@ fn with_all_directories(take entries: List<Entry>) -> List<Entry> {
 
   var known = Set.of(entries.map(entry => copy entry.path)), implied = List<Entry>()
   for entry in entries {
-    invariant has_distinct_paths(entries + implied)
-    invariant every other in entries + implied { is_absolute(other.path) and known.has(other.path) }
-
     var path = parent_path(entry.path)
     while known.add(path) {
-      invariant is_absolute(path)
       invariant has_distinct_paths(entries + implied)
       invariant every other in entries + implied {
         is_absolute(other.path) and known.has(other.path)
@@ -84,10 +80,8 @@ pub fn Tree.new(file: Str, take listed: List<Entry>) -> Tree {
   var entries = with_all_directories(listed)
   entries.sort_by(entry => entry.path[..])
 
-  prove entries.size > 0
   prove has_distinct_paths(entries)
   prove every entry in entries { is_absolute(entry.path) }
-  prove every entry in old listed { entries.has(entry) }
   prove every entry in entries { entry.content is :directory or (old listed).has(entry) }
 
   var positions = Map<Text, Size>(), parents = List<Size>()
@@ -95,11 +89,7 @@ pub fn Tree.new(file: Str, take listed: List<Entry>) -> Tree {
     invariant parents.size == at
       and (at == 0
         or (entries[0].path == "/" and entries[0].content is :directory and parents[0] == 0))
-    invariant every done in 0..at { positions.get(entries[done].path) == done }
     invariant every path, done in positions { done < at and entries[done].path == path }
-    invariant every done in 1..at {
-      parents[done] < done and is_directly_in(entries[done].path, entries[parents[done]].path)
-    }
 
     positions[entry.path] = at
     parent = positions.get(parent_path(entry.path)) else panic("a directory sorts before its files")
