@@ -30,6 +30,7 @@ pub spec fn Route.agrees_with(self, expected: Lookup) -> Bool {
   }
 }
 
+// Whether a lookup takes these steps, and then goes on as `rest` does.
 spec fn continues(whole: Lookup, steps: [Size], rest: Lookup) -> Bool {
   whole.end == rest.end and whole.passed == steps + rest.passed
 }
@@ -90,7 +91,6 @@ pub fn follow(tree: Tree, fates: [Fate], policy: Policy, link: Size) -> Route {
 
     spec here = walk.path.bytes
     prove ahead.size > 0 and ahead[0] == name and ahead[1..] == walk.names()
-    spec now = lookup.walk(tree, installed, policy, here, ahead, max_links - walk.links_entered)
     spec ahead = walk.names()
     prove ahead.has("..") == walk.pending.has("..")
     if name is "" | "." { continue }

@@ -7,6 +7,8 @@ import ./policy { Policy, Supplier }
 import ./ranking
 import ./tree { Tree }
 
+part proofs/requirements
+
 // A sibling is a package of this release, and an external package is another program's.
 pub type Need = sibling(Package) | external(Name)
 
@@ -152,24 +154,6 @@ pub spec fn link_resolves(
   }
 }
 
-proof fn covered_link_resolves(
-  requirements: Requirements,
-  tree: Tree,
-  fates: [Fate],
-  policy: Policy,
-  at: Size,
-) {
-  require at < fates.size,
-    fates.size == tree.entries.size,
-    link_works(requirements, tree, fates, policy, at)
-  claim link_resolves(requirements, tree, fates, policy, at)
-
-  if tree.entries[at].content is :link(_) and fates[at] is :packaged(package) {
-    installed = fates.map(fate => brings_in(requirements, package, fate))
-    lookup.needs_only_what_it_passes(tree, installed, links.kept(fates), policy, at)
-  }
-}
-
 // Whether the link at `at` brings in the entry that it points straight at, if that's in a package.
 pub spec fn has_target(requirements: Requirements, tree: Tree, fates: [Fate], at: Size) -> Bool {
   every target in 0..fates.size {
@@ -178,28 +162,6 @@ pub spec fn has_target(requirements: Requirements, tree: Tree, fates: [Fate], at
         and fates[target] is :packaged(owner) {
       owner == package or requirements.has((package, :sibling(owner)))
     }
-  }
-}
-
-pub proof fn covered_link_has_target(
-  requirements: Requirements,
-  tree: Tree,
-  fates: [Fate],
-  policy: Policy,
-  at: Size,
-) {
-  require at < fates.size,
-    fates.size == tree.entries.size,
-    link_works(requirements, tree, fates, policy, at)
-  require lookup.has_its_directories(links.kept(fates), tree)
-  claim has_target(requirements, tree, fates, at)
-
-  prove every target in 0..fates.size {
-    if lookup.points_at(tree, at, target) and fates[target] is :packaged(_) {
-      lookup.of_link(tree, links.kept(fates), policy, at).passed.has(target)
-    }
-  } by {
-    lookup.passes_what_it_points_at(tree, links.kept(fates), policy, at, target)
   }
 }
 

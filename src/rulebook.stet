@@ -2,6 +2,8 @@
 import ./pattern { Match, Pattern, path_of }
 import ./ranking { Candidate, Rank }
 
+part proofs/rulebook
+
 // `origin` is where the rule is written, such as "policy:12".
 pub data Rule<T> { pattern: Pattern, answer: T, is_exception: Bool, origin: Text }
 
@@ -9,6 +11,7 @@ pub data Rule<T> { pattern: Pattern, answer: T, is_exception: Bool, origin: Text
 // files don't each have to be tried on every path.
 pub type Rulebook<T> {
   by_start: Map<Text, List<Rule<T>>>,
+  // Every rule that was added, for the claims.
   pub readonly rules: ProofOnly<List<Rule<T>>>,
 }
   claim every rule in @rules {
@@ -130,23 +133,4 @@ pub fn Rulebook.candidates<T, U: Owned>(
   }
 
   found
-}
-
-proof fn is_its_names(path: [u8], names: [Str]) {
-  require names.map(name => name.bytes) == path.parts('/')
-  decreases path.size
-  claim "/".bytes + path == path_of(names)
-
-  if path.find('/') is some(slash) { is_its_names(path[slash + 1..], names[1..]) }
-}
-
-proof fn starts_with_its_names(path: [u8], names: [Str], depth: Int) {
-  require path.starts_with("/"),
-    names.map(name => name.bytes) == path.parts('/'),
-    0 <= depth < names.size
-  claim names[0] == ""
-  claim path_of(names[..depth]).size + names[depth].size == path_of(names[1..][..depth]).size
-  claim path_of(names[1..][..depth]).is_prefix_of(path)
-
-  is_its_names(path, names)
 }

@@ -1,0 +1,42 @@
+// Lemmas that lead from `link_works` to the other claims about links.
+part of requirements
+
+proof fn covered_link_resolves(
+  requirements: Requirements,
+  tree: Tree,
+  fates: [Fate],
+  policy: Policy,
+  at: Size,
+) {
+  require at < fates.size,
+    fates.size == tree.entries.size,
+    link_works(requirements, tree, fates, policy, at)
+  claim link_resolves(requirements, tree, fates, policy, at)
+
+  if tree.entries[at].content is :link(_) and fates[at] is :packaged(package) {
+    installed = fates.map(fate => brings_in(requirements, package, fate))
+    lookup.needs_only_what_it_passes(tree, installed, links.kept(fates), policy, at)
+  }
+}
+
+pub proof fn covered_link_has_target(
+  requirements: Requirements,
+  tree: Tree,
+  fates: [Fate],
+  policy: Policy,
+  at: Size,
+) {
+  require at < fates.size,
+    fates.size == tree.entries.size,
+    link_works(requirements, tree, fates, policy, at)
+  require lookup.has_its_directories(links.kept(fates), tree)
+  claim has_target(requirements, tree, fates, at)
+
+  prove every target in 0..fates.size {
+    if lookup.points_at(tree, at, target) and fates[target] is :packaged(_) {
+      lookup.of_link(tree, links.kept(fates), policy, at).passed.has(target)
+    }
+  } by {
+    lookup.passes_what_it_points_at(tree, links.kept(fates), policy, at, target)
+  }
+}
