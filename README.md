@@ -101,22 +101,48 @@ split some other way.
 
 ## What's proved, and what's tested
 
-These are proved of every release that's worked out, before it's turned into text:
+These are proved of every release that's saved. The proofs begin once the inputs' text has been
+parsed, and end before the release is turned into text.
 
-- Every file is in exactly one package or on the discard list. It's where the most specific of its
-  matching rules put it, unless that package was folded, and equally specific rules that disagree
-  never settle a file. Matching a pattern and counting its characters are only tested.
-- A package that has a link requires the owner of everything that was found on the link's way, and
-  the package that an `external` rule names for its target. Finding that way is only tested.
-- The directory that holds a package's entry belongs to that package, to one that it requires, or to
-  the base system.
-- There's a takeover for a packaged path just when a package with another name held it in the
-  manifests that were read.
-- A package is folded just when it's under its limit and isn't the runtime package. Its entries go
-  to the runtime package, and no others move.
+- **Nothing is left out.** Every entry that was parsed from the listing is split, no path comes
+  twice, and only directories are added.
+- **Every entry is in exactly one place:** a package, the discard list or, for a directory, the base
+  system.
+- **The most specific rule decides.** Every rule that matches a file is found, and no other. Before
+  folding, the file is where the most specific of them put it, and equally specific rules that
+  disagree never settle it. That covers how `**` divides a path. Matching one name against `*`, `?`
+  or `{lang}`, and working out a pattern's specificity, are only tested.
+- **A directory follows its contents.** It's the base system's if the policy says so, or if one
+  inside it is. Otherwise it goes to the one package that uses it, or to the runtime package if
+  several do, and rules place it only if nothing inside it is kept. Which directories a `system`
+  rule covers is only tested.
+- **An entry's directory is installed with it.** The directory that its path names belongs to its
+  package, to one that it requires, or to the base system.
+- **A link works with just its package and what that requires.** It leads to the same place as when
+  every package is installed, and its package requires the owner of each entry on the way. If it
+  leaves the build, the deciding `external` rule's package is required, unless that's `-`. The proof
+  goes by our definition of how Linux looks up a path, in [src/lookup.stet](src/lookup.stet). Apart
+  from that definition, a link that spells out a packaged path with no `.` or `..` requires its
+  owner. Nothing is known about links in the base system or in other programs' packages.
+- **A package is folded just when it's under its limit** and isn't the runtime package. Its entries
+  go to the runtime package, and no others move.
+- **Takeovers are exactly the changes of owner.** There's one for a packaged path just when a
+  package with another name held it. Every manifest that the index of any `--previous` lists is
+  counted. That an index lists all of its folder's manifests is checked on each run.
+- **An earlier package that's gone is obsoleted** by each package that took something from it, or
+  else by the runtime package. None that's still shipped is, and no two packages share a name.
 
-Everything else is only tested: reading the inputs, writing the results, `Provides` and `Obsoletes`,
-which package gets a directory, that nothing needless is required, and that a sound build isn't
-stopped. Generated builds are compared with a plain model, and random ones are installed on a real
-disk to try their links. Simulated crashes, disk failures and simultaneous runs test that a release
-is saved whole or not at all. A build of 450,000 files takes about 4 seconds and 300 MB.
+The command is also proved to save only the text that was made from that release, so it saves
+nothing if the build stops. The claims take each package's name and limit, each entry's size and the
+language that `{lang}` matched as the code gives them. They say nothing of a run that panics.
+
+Everything else is only tested: parsing the inputs, the text of the results, that nothing needless
+is required, `require-runtime`, and that a sound build isn't stopped.
+
+- Generated builds are compared with a plain model, in every file that's written, and whether they
+  stop. So are runs of four releases, each of which reads back the ones before it.
+- Random builds are installed on a real disk, where the kernel tries their relative links.
+- Simulated crashes, disk failures and simultaneous runs test that a release is saved whole or not
+  at all.
+
+A build of 450,000 files takes about 5 seconds and 300 MB.
