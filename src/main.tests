@@ -214,6 +214,20 @@ test "input that can't be used is refused" with scenarios {
   })
 }
 
+test "a listing or an earlier manifest that stops partway through a line is refused"
+    with scenarios {
+  with_tool(() => {
+    why = "the last line has no newline, so the file may have been cut short"
+    write_file("list", sample_listing.trim_suffix(".mo\n"))
+    expect run_command(command) == refusal(2, "list: {why}")
+
+    write_file("list", sample_listing)
+    expect run_command(command).exit_code == 0
+    write_file("out/foo.manifest", "f\t644\t900\t/usr/lib/libf")
+    expect run_command(upgrade) == refusal(2, "out/foo.manifest: {why}")
+  })
+}
+
 test "sizes can add up to more than an Int" with scenarios {
   with_tool(() => {
     write_file("list", listing_of(["/a 9223372036854775807", "/b 9223372036854775807"]))
