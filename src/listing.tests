@@ -1,3 +1,5 @@
+import ./worlds { World }
+
 test "a listing from find is read, and written without the sizes of directories" {
   entries = parse("list", "d\t755\t4096\t/\t\n\nf\t4755\t12\t/a b\t\nl\t777\t3\t/é\ta b")
   expect entries.map(entry => entry.line()).join("")
@@ -32,3 +34,11 @@ expect refusal("f\t644\t1\t/a\n  \n") == "accepted"
 
 // What find prints for a file whose name ends with a newline.
 expect refusal("f\t644\t1\t/a\n{each("", " ")}\t\n").starts_with("list:2: the line is only a tab")
+
+// Wherever the text stops, no entry is read as anything but what was written.
+test "a listing that's cut is refused, or has only whole entries" (world: World, kept: u8) {
+  text = world.listing()
+  whole = parse("list", text)
+  entries = parse("list", text.first_bytes(Int(kept) % (text.size + 1))) catch _ { return }
+  expect entries == whole.first_items(entries.size)
+}
