@@ -37,7 +37,8 @@ Give `--previous` once for each release that users may upgrade from. `--out` has
 ## The listing
 
 Each line has a kind (`f`, `d` or `l`), an octal mode, a size, a path and a link's target, separated
-by tabs. For a build that's installed in the folder `stage`, GNU find prints it:
+by tabs, and ends with a newline. For a build that's installed in the folder `stage`, GNU find
+prints it:
 
     find stage -printf '%y\t%m\t%s\t/%P\t%l\n' > listing
 

@@ -1,6 +1,6 @@
 // The line format that a build's listing and a package's manifest share. Its fields are separated
 // by tabs, and are what `find -printf '%y\t%m\t%s\t/%P\t%l\n'` prints.
-import ./lines { BadLine }
+import ./lines { BadInput, BadLine }
 
 pub type Mode = Int where 0 <= it <= 0o7777
 pub type ByteCount = Int where it >= 0
@@ -100,6 +100,13 @@ pub fn parse(file: Str, contents: [u8]) -> List<Entry> {
     if not seen.add(entry.path) { fail BadLine("{entry.path} is listed twice") }
     entries.push(entry)
   })
+
+  // Part of a path is still a path, so only the newline shows that a line is whole.
+  if not contents.is_empty() and not contents.ends_with("\n") {
+    fail BadInput {
+      message: "{file}: the last line has no newline, so the file may have been cut short",
+    }
+  }
 
   entries
 }

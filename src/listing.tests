@@ -1,7 +1,7 @@
 import ./worlds { World }
 
 test "a listing from find is read, and written without the sizes of directories" {
-  entries = parse("list", "d\t755\t4096\t/\t\n\nf\t4755\t12\t/a b\t\nl\t777\t3\t/é\ta b")
+  entries = parse("list", "d\t755\t4096\t/\t\n\nf\t4755\t12\t/a b\t\nl\t777\t3\t/é\ta b\n")
   expect entries.map(entry => entry.line()).join("")
     == "d\t755\t0\t/\nf\t4755\t12\t/a b\nl\t777\t3\t/é\ta b\n"
 }

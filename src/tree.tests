@@ -10,8 +10,8 @@ test "entries are sorted, and missing directories are added" {
   expect tree.find("/a/b") == 3 and tree.find("/b") is none
 }
 
-expect tree_of(each("", "d\t755\t0\t/")) fails BadInput { message: "list: nothing is listed" }
+expect tree_of(each("", "d\t755\t0\t/\n")) fails BadInput { message: "list: nothing is listed" }
 
-expect tree_of("l\t777\t1\t/a\tb\nf\t644\t1\t/a/b/c") fails BadInput {
+expect tree_of("l\t777\t1\t/a\tb\nf\t644\t1\t/a/b/c\n") fails BadInput {
   message: "list: /a/b is inside /a, which isn't a directory",
 }
