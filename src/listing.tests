@@ -35,6 +35,13 @@ expect refusal("f\t644\t1\t/a\n  \n") == "accepted"
 // What find prints for a file whose name ends with a newline.
 expect refusal("f\t644\t1\t/a\n{each("", " ")}\t\n").starts_with("list:2: the line is only a tab")
 
+// What find prints for links whose targets have a newline.
+test "a link's target can't be cut short, or add an entry" {
+  expect refusal("l\t777\t2\t/l\ta\n\n").starts_with("list:1: the target is shorter")
+  expect refusal("l\t777\t17\t/l\ta\nf\t4755\t1\t/ghost\n")
+    .starts_with("list:1: the target is shorter")
+}
+
 // Wherever the text stops, no entry is read as anything but what was written.
 test "a listing that's cut is refused, or has only whole entries" (world: World, kept: u8) {
   text = world.listing()
