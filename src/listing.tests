@@ -1,4 +1,4 @@
-import ./worlds { World }
+import ./worlds { Few, World }
 
 test "a listing from find is read, and written without the sizes of directories" {
   entries = parse("list", "d\t755\t4096\t/\t\n\nf\t4755\t12\t/a b\t\nl\t777\t3\t/é\ta b\n")
@@ -48,4 +48,22 @@ test "a listing that's cut is refused, or has only whole entries" (world: World,
   whole = parse("list", text)
   entries = parse("list", text.first_bytes(Int(kept) % (text.size + 1))) catch _ { return }
   expect entries == whole.first_items(entries.size)
+}
+
+table Scrap | text: Str {
+  letter    | "é"
+  space     | " "
+  tab       | "\t"
+  newline   | "\n"
+  line      | "f\t644\t1\t/b"
+}
+
+test "a link that find prints is read as it is, or else refused" (first: Scrap, rest: Few<Scrap>) {
+  target = first.text + rest.map(scrap => scrap.text).join("")
+  entries = parse("list", "l\t777\t{target.size}\t/a\t{target}\n") catch _ {
+    expect target.has('\t') or target.has('\n')
+    return
+  }
+
+  expect entries == [Entry { path: "/a", mode: 0o777, content: :link(target) }]
 }
