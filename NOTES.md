@@ -32,6 +32,8 @@ SPEC.md is a brief, so the file formats and these answers are ours.
 - Inputs are UTF-8, with no control characters but tabs and newlines, so CR LF is refused. So is a
   listing that's empty, lists a path twice, has a device, a pipe or a socket, or has a blank line
   with a tab in it, which is what a name that ends with a newline leaves.
+- A link's listed size can't be more than its target's length, since that's what a newline in the
+  target leaves. A smaller size, such as 0, is accepted. Earlier manifests are read in the same way.
 - A directory that the listing implies but leaves out gets mode 755. Hard links are separate files.
 - The root, and every directory above one of the base system's, belong to the base system too,
   whether or not the build has that one. Past a `system` pattern's first wildcard, only the build's

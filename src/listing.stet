@@ -66,6 +66,9 @@ fn parse_entry(line: Str) -> Entry {
   content: Content = match fields[0] {
     "d" | "f" if not target.is_empty() => fail BadLine("only a link has a target")
     "l" if target.is_empty() => fail BadLine("a link needs a target")
+    // find gives a target's length as the size, which is all that shows that a newline cut it.
+    "l" if target.size < size =>
+      fail BadLine("the target is shorter than the link's size, so it may have a newline in it")
     "d" => :directory
     "f" => :file(size)
     "l" => :link(target)
