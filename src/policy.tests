@@ -24,6 +24,14 @@ expect answers(`discard /a\ b#c`, "/a b#c") == `discard by policy:1 (/a\ b#c)`
 expect answers(`documentation /doc/{name}/*`, "/doc/foo/a")
   == "documentation by policy:1 (/doc/foo/*)"
 
+test "a backslash keeps a mark from being one" {
+  expect answers(`discard /t/\{name}`, "/t/foo") == ""
+  expect answers(`discard /t/\{name}`, `/t/{name}`) == `discard by policy:1 (/t/\{name})`
+  expect answers(`discard /t/\\{name}`, `/t/\foo`) == `discard by policy:1 (/t/\\foo)`
+  expect answers(`language /{lang}/\{lang}`, `/de/{lang}`).starts_with("language:de by")
+  expect answers(`discard /t/\**`, "/t/*x") == `discard by policy:1 (/t/\**)`
+}
+
 expect answers(`language /{lang}/*`, "/pt_BR/a") == `language:pt-br by policy:1 (/{lang}/*)`
 expect answers("language:de /LIESMICH", "/LIESMICH") == "language:de by policy:1 (/LIESMICH)"
 
