@@ -1,3 +1,5 @@
+import ./worlds { Few }
+
 fn policy_of(text: Str) -> Policy {
   var policy = Policy("foo")
   policy.read(:policy, "policy", text)
@@ -79,3 +81,28 @@ expect refusal("require-runtime language maybe") == "policy:1: expected yes or n
 expect refusal("external") == "policy:1: external needs a package's name and a pattern"
 expect refusal("external /a /b") == "policy:1: /a can't be a package's name"
 expect refusal("formerly a b") == "policy:1: formerly needs one program's name"
+
+// A piece of a pattern, and some text that it should match.
+table Piece  | written: Str | matched: Str {
+  letter     | "é"          | "é"
+  program    | `{name}`     | "foo"
+  any_letter | "?"          | "x"
+  name_mark  | `\{name}`    | `{name}`
+  lang_mark  | `\{lang}`    | `{lang}`
+  star       | `\*`         | "*"
+  backslash  | `\\`         | `\`
+  space      | `\ `         | " "
+  hash       | `\#`         | "#"
+}
+
+test "each piece of a pattern means the same whatever is next to it" (
+  first: Piece,
+  rest: Few<Piece>,
+  has_star: Bool,
+) {
+  written = first.written + rest.map(piece => piece.written).join("")
+  name = first.matched + rest.map(piece => piece.matched).join("")
+  policy = policy_of("discard /{written}{if has_star { "*" } else { "" }}")
+  expect policy.destinations("/{name}").size == 1
+  expect policy.destinations("/{name}z").size == if has_star { 1 } else { 0 }
+}
