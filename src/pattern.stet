@@ -20,6 +20,25 @@ pub data Match { language: Text? }
 
 pub const language_mark = `{lang}`
 
+// Splits the text at each `mark` that no backslash has made literal.
+pub fn split_at_mark(written: Str, mark: Str) -> List<Str> {
+  require not mark.is_empty()
+
+  var pieces = List<Str>(), start = 0, at = 0
+  while at < written.size {
+    if written.bytes[at..].starts_with(mark) {
+      pieces.push(written[start..at])
+      at += mark.size
+      start = at
+    } else {
+      at += if written[at] == '\\' { 2 } else { 1 }
+    }
+  }
+
+  pieces.push(written[start..])
+  pieces
+}
+
 // Returns the text without its backslashes and wildcards, and whether it had any wildcards.
 fn spelled_out(written: Str) -> (Text, Bool) {
   var text = "", has_wildcard = false, is_escaped = false
@@ -49,9 +68,9 @@ fn spelled_out(written: Str) -> (Text, Bool) {
 fn parse_part(written: Str) -> (Part, Int) {
   if written is "" | "." | ".." { fail BadLine("a pattern has no empty, . or .. parts") }
   if written == "**" { return (:any_depth, 0) }
-  if written.contains("**") { fail BadLine("** has to stand alone between slashes") }
+  if split_at_mark(written, "**").size > 1 { fail BadLine("** has to stand alone between slashes") }
 
-  if written.cut_text(language_mark) is (start, some(end)) {
+  if split_at_mark(written, language_mark) is [start, end] {
     (before, is_wild_before) = spelled_out(start)
     (after, is_wild_after) = spelled_out(end)
     if is_wild_before or is_wild_after {
@@ -69,7 +88,9 @@ fn parse_part(written: Str) -> (Part, Int) {
 
 pub fn Pattern.parse(written: Str) -> Pattern {
   below_root = written.strip_prefix("/") else fail BadLine("a pattern begins with a slash")
-  if written.count(language_mark) > 1 { fail BadLine("a pattern has only one {language_mark}") }
+  if split_at_mark(written, language_mark).size > 2 {
+    fail BadLine("a pattern has only one {language_mark}")
+  }
 
   var parts = List<Part>(), weight = 0
   for name in below_root.split('/') {

@@ -74,7 +74,7 @@ fn words_of(line: Str) -> List<Text> {
 // its own. `file` is the name to use in messages.
 pub fn Policy.read(edit self, source: Source, file: Str, contents: [u8]) {
   lines.for_each(file, contents, (number, line) => {
-    words = words_of(line.replace(`{name}`, @program))
+    words = words_of(pattern.split_at_mark(line, `{name}`).join(@program))
     keyword = words.first() else return
     @apply(Statement { keyword, arguments: copy words[1..], source, place: "{file}:{number}" })
   })
