@@ -214,6 +214,16 @@ test "input that can't be used is refused" with scenarios {
   })
 }
 
+test "an option that takes one file can't be given two" with scenarios {
+  with_tool(() => {
+    write_file("local", "discard /usr/include/**\n")
+    option = each("--listing list", "--policy policy", "--exceptions local", "--out other")
+    ran = run_command("{command} --exceptions local {option}")
+    expect ran.exit_code == 2 and ran.stderr.contains("was given twice")
+    expect read_file("out/index") is none
+  })
+}
+
 test "a listing or an earlier manifest that stops partway through a line is refused"
     with scenarios {
   with_tool(() => {
