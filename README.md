@@ -25,7 +25,8 @@ The last command prints:
     Takes-Over: greet < 2.0
       /usr/bin/greet-config
 
-Give `--previous` once for each release that users may upgrade from. `--out` has to be new or empty.
+Give `--previous` once for each release that users may upgrade from. No other option can be
+repeated. `--out` has to be new or empty.
 
 | Exit code | Meaning |
 |-|-|

@@ -180,7 +180,7 @@ fn run(options: Options) {
 fn complain(message: Str) { io.print_error("splitpkg: {message}") }
 
 fn main() -> u8 {
-  options = cli.read<Options>("splitpkg") catch e { return cli.report(e) }
+  options = cli.read<Options>("splitpkg", reject_repeats: true) catch e { return cli.report(e) }
   run(options) catch failure {
     (exit_code, messages): (u8, List<Text>) = match failure {
       Stopped(stopped) => (1, stopped.problems)
