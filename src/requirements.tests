@@ -53,6 +53,14 @@ test "a link out of the build requires the package that the most specific rule n
     == "/a -> xy: equally specific rules disagree: exceptions:1 (/x*) and exceptions:2 (/*y)"
 }
 
+test "a wildcard in a system rule doesn't make a directory exist" {
+  entries: [Str] = ["/man/1/a", "/man/1/b -> ../typo/../1/a"]
+  expect required(entries, ["system {each("/man/**", "/man/*", "/*/typo")}"])
+    == "/man/1/b -> ../typo/../1/a: it goes through /man/typo, which isn't installed"
+  expect required(entries, ["system /man/typo/**"]) == ""
+  expect required(["/man/1/a", "/man/1/b -> ../2/../1/a", "/man/2/"], ["system /man/**"]) == ""
+}
+
 test "every broken link is reported" {
   expect required(["/a -> gone", "/b -> c.la", "/c.la", "/d -> d", "/e -> f/", "/f", "/g -> x/.."])
     == """
