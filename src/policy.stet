@@ -38,8 +38,9 @@ pub type Policy {
   settings_made: Map<(Source, Text), Text> = Map(),
   placements: Rulebook<Target> = Rulebook.new(),
   system_directories: Rulebook<()> = Rulebook.new(),
-  // The directories that lead to those, which the base system can't do without.
-  above_system: Set<Text> = Set(),
+  // The directories that those rules spell out, up to any wildcard. These are sure to exist, while a
+  // wildcard only says who owns a directory if there is one.
+  pub readonly base_directories: Set<Text> = Set(),
   externals: Rulebook<Supplier> = Rulebook.new(),
   // The origins of the exceptions that place files.
   pub readonly exceptions: List<Text> = [],
@@ -87,7 +88,7 @@ fn Policy.apply(edit self, statement: Statement) {
       for name in rule.pattern.fixed_start().split('/') {
         if name.is_empty() { continue }
         path.add("/{name}")
-        @above_system.add(path)
+        @base_directories.add(path)
       }
 
       @system_directories.add(rule)
@@ -211,7 +212,7 @@ pub fn Policy.suppliers(self, path: Str) -> List<Candidate<Supplier>> {
 }
 
 pub fn Policy.is_system_directory(self, path: Str) -> Bool {
-  @above_system.has(path) or not @system_directories.candidates(path, (_, _) => ()).is_empty()
+  @base_directories.has(path) or not @system_directories.candidates(path, (_, _) => ()).is_empty()
 }
 
 fn with_language(template: Str, package: Package) -> Text {

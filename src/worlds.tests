@@ -78,12 +78,15 @@ pub table Naming | runtime: Str | development: Str | documentation: Str | langua
   clashing       | "foo"        | "foo-dev"        | "foo-lang-de"      | "foo-lang-"
 }
 
-// `owned` is the directory that the rule names, and those above it. No build has /b/lib.
+// `owned` is each directory that the rule spells out. No build has /b/lib, or one that a wildcard
+// matches.
 pub table Base | rule: Str       | owned: Str {
   bare         | ""              | ""
   a            | "system /a"     | "/a"
   a_de         | "system /a/de"  | "/a /a/de"
   b_lib        | "system /b/lib" | "/b /b/lib"
+  any_lib      | "system /*/lib" | ""
+  in_b         | "system /b/l*"  | "/b"
 }
 
 pub table Limit | bytes: Int {
