@@ -44,7 +44,8 @@ SPEC.md is a brief, so the file formats and these answers are ours.
   both sides, since then it could match in two ways.
 - `external` rules are ranked as the others are, and can't name a package of this build.
 - A link is broken if it takes more than 40 links to follow, as on Linux, or if it has `..` after a
-  directory that neither this build nor the base system installs. Discarded links aren't followed.
+  directory that this build doesn't install and no `system` rule spells out. A wildcard's match
+  doesn't count. Discarded links aren't followed.
 - Making one setting twice in a file is an error. An exception that places nothing gets a warning.
 - A directory that changes owner gets a takeover, as a file does.
 - A package that's gone is obsoleted by each package that took something from it, or else by the

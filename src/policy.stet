@@ -38,8 +38,8 @@ pub type Policy {
   settings_made: Map<(Source, Text), Text> = Map(),
   placements: Rulebook<Target> = Rulebook.new(),
   system_directories: Rulebook<()> = Rulebook.new(),
-  // The directories that those rules spell out, up to any wildcard. These are sure to exist, while a
-  // wildcard only says who owns a directory if there is one.
+  // The directories that those rules spell out, up to any wildcard. These are sure to exist, while
+  // a wildcard only says who owns a directory if there is one.
   pub readonly base_directories: Set<Text> = Set(),
   externals: Rulebook<Supplier> = Rulebook.new(),
   // The origins of the exceptions that place files.
