@@ -25,3 +25,13 @@ test "links are followed after folding" {
   required = split(tree_of(["/a -> b", "/b", "/c -> a"]), policy, History(), "1").requirements
   expect required.keys() == [(:runtime, :sibling(:documentation))]
 }
+
+test "a package that moved to another program, and is required from there, isn't obsoleted" {
+  policy = policy_of(["runtime /**", "external foo-data /data/**"])
+  var history = History()
+  history.add("foo-data", tree_of(["/data/a"]).entries[1..])
+  history.add("foo-old", [])
+  made = split(tree_of(["/l -> data/a"]), policy, history, "2")
+  expect made.requirements.keys() == [(:runtime, :external("foo-data"))]
+  expect made.obsoletions.keys() == [(:runtime, "foo-old")]
+}
