@@ -117,6 +117,14 @@ pub fn split(tree: Tree, policy: Policy, history: History, version: Version) -> 
     upgrade.are_all_obsoleted(result.obsoletions, shipped, result.takeovers, history)
   }
 
+  // An upgrade never removes a package that this release requires from another program.
+  claim if succeeds {
+    every requirer: Package, heir: Package, name: Name {
+      not (result.requirements.has((requirer, :external(name)))
+        and result.obsoletions.has((heir, name)))
+    }
+  }
+
   // Two packages with one name would be one package to a package manager.
   claim if succeeds {
     have_distinct_names(result.contents.members.keys() + result.folded, policy)
