@@ -49,6 +49,6 @@ SPEC.md is a brief, so the file formats and these answers are ours.
 - Making one setting twice in a file is an error. An exception that places nothing gets a warning.
 - A directory that changes owner gets a takeover, as a file does.
 - A package that's gone is obsoleted by each package that took something from it, or else by the
-  runtime package.
+  runtime package. One that a link now requires from another program isn't gone.
 - A previous release is refused if it has this release's version, or if its index and its manifests
   don't list the same packages.

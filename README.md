@@ -132,7 +132,8 @@ parsed, and end before the release is turned into text.
   package with another name held it. Every manifest that the index of any `--previous` lists is
   counted. That an index lists all of its folder's manifests is checked on each run.
 - **An earlier package that's gone is obsoleted** by each package that took something from it, or
-  else by the runtime package. None that's still shipped is, and no two packages share a name.
+  else by the runtime package. None that's still shipped is, nor one that's required from another
+  program, and no two packages share a name.
 
 The command is also proved to save only the text that was made from that release, so it saves
 nothing if the build stops. The claims take each package's name and limit, each entry's size and the

@@ -197,6 +197,7 @@ fn Split.needs(self, package: Str, version: Str) -> List<(Text, Text)>? {
 
 fn Split.upgrade_notes(self, package: Str, version: Str, earlier: [Earlier]) -> Text {
   var takeovers = "", obsoletions = ""
+  required = @packages().flat_map(it => @needs(it, version) else []).map(need => copy need.0)
   for giver in Set.of(earlier.map(it => copy it.name)).keys().sorted() {
     held = earlier.filter(it => it.name == giver).flat_map(it => copy it.paths)
     taken = @paths_of(package).filter(path => held.has(path))
@@ -206,7 +207,7 @@ fn Split.upgrade_notes(self, package: Str, version: Str, earlier: [Earlier]) -> 
 
     has_heir = held.any(path => @owners.get(path) is some(owner) and is_package(owner))
     is_heir = if has_heir { not taken.is_empty() } else { package == "runtime" }
-    if is_heir and not @names(@packages()).has(giver) {
+    if is_heir and not @names(@packages()).has(giver) and not required.has(giver) {
       obsoletions.add("Obsoletes: {giver} < {version}\n")
     }
   }

@@ -30,12 +30,30 @@ spec fn have_distinct_names(packages: [Package], policy: Policy) -> Bool {
   }
 }
 
-fn names_of(sorted_out: Contents, policy: Policy) -> Set<Name> {
+fn external_names(required: Requirements) -> Set<Name> {
   claim every name: Name {
-    result.has(name) == any package, _ in sorted_out.members { policy.name_of(package) == name }
+    result.has(name) == any key, _ in required { key.1 == :external(name) }
   }
 
-  Set.of(sorted_out.members.map((package, _) => policy.name_of(package)))
+  var names = Set<Name>()
+  for (_, need), _ in required {
+    if need is :external(name) { names.add(name) }
+  }
+
+  names
+}
+
+// The packages that aren't gone: those that are shipped, and those that are required from another
+// program.
+fn current_names(sorted_out: Contents, required: Requirements, policy: Policy) -> Set<Name> {
+  claim every name: Name {
+    result.has(name)
+      == ((any package, _ in sorted_out.members { policy.name_of(package) == name })
+        or any key, _ in required { key.1 == :external(name) })
+  }
+
+  names = Set.of(sorted_out.members.map((package, _) => policy.name_of(package)))
+  names.union(external_names(required))
 }
 
 fn check_names(packages: [Package], required: Requirements, policy: Policy) {
@@ -113,8 +131,8 @@ pub fn split(tree: Tree, policy: Policy, history: History, version: Version) -> 
   }
 
   claim if succeeds {
-    shipped = names_of(result.contents, policy)
-    upgrade.are_all_obsoleted(result.obsoletions, shipped, result.takeovers, history)
+    current = current_names(result.contents, result.requirements, policy)
+    upgrade.are_all_obsoleted(result.obsoletions, current, result.takeovers, history)
   }
 
   // An upgrade never removes a package that this release requires from another program.
@@ -141,7 +159,7 @@ pub fn split(tree: Tree, policy: Policy, history: History, version: Version) -> 
 
   check_names(sorted_out.members.keys() + folded, required, policy)
   takeovers = upgrade.takeovers(tree.entries, fates, policy, history)
-  obsoletions = upgrade.obsoletions(names_of(sorted_out, policy), takeovers, history)
+  obsoletions = upgrade.obsoletions(current_names(sorted_out, required, policy), takeovers, history)
 
   // An exception that has outlived its file, or has a typing mistake, would go unnoticed.
   warnings = policy.exceptions

@@ -63,13 +63,13 @@ pub fn takeovers(
 // or else by the runtime package.
 pub spec fn are_all_obsoleted(
   obsoleted: Set<(Package, Name)>,
-  shipped: Set<Name>,
+  current: Set<Name>,
   declared: Set<Takeover>,
   history: History,
 ) -> Bool {
   every heir: Package, name: Name {
     obsoleted.has((heir, name))
-      == (not shipped.has(name)
+      == (not current.has(name)
         and if any takeover in declared { takeover.giver == name } {
           any takeover in declared { takeover.giver == name and takeover.taker == heir }
         } else {
@@ -82,17 +82,17 @@ pub spec fn are_all_obsoleted(
 // files that the user had. If none did, the runtime package obsoletes it. Left installed, it would
 // hold back the packages whose old version it requires.
 pub fn obsoletions(
-  shipped: Set<Name>,
+  current: Set<Name>,
   declared: Set<Takeover>,
   history: History,
 ) -> Set<(Package, Name)> {
-  claim are_all_obsoleted(result, shipped, declared, history)
+  claim are_all_obsoleted(result, current, declared, history)
 
-  var found = Set<(Package, Name)>(), without_heir = history.packages.difference(shipped)
+  var found = Set<(Package, Name)>(), without_heir = history.packages.difference(current)
   for takeover in declared {
     invariant every heir: Package, name: Name {
       found.has((heir, name))
-        == (not shipped.has(name) and any done in declared {
+        == (not current.has(name) and any done in declared {
           not _rest.has(done) and done.giver == name and done.taker == heir
         })
     }
@@ -100,11 +100,11 @@ pub fn obsoletions(
     invariant every name: Name {
       without_heir.has(name)
         == (history.packages.has(name)
-          and not shipped.has(name)
+          and not current.has(name)
           and not any done in declared { not _rest.has(done) and done.giver == name })
     }
 
-    if shipped.has(takeover.giver) { continue }
+    if current.has(takeover.giver) { continue }
     found.add((takeover.taker, takeover.giver))
     without_heir.swap_remove(takeover.giver)
   }
