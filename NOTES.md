@@ -13,6 +13,33 @@ SPEC.md is a brief, so the file formats and these answers are ours.
 - **Which of two versions is newer?** That's the package manager's business. We only insist that
   the new version differs from the previous one.
 
+These can hurt a user, and are for the owner to decide. Each says what happens today.
+
+- **Who should replace a package that's gone?** Whoever took any path from it. If `bar` becomes
+  `foo`, and its only surviving path goes to `foo-dev`, an upgrade swaps `bar` for `foo-dev` and may
+  not install `foo`. A directory counts too, so `foo-lang-fr` can replace `foo-lang-de`. The index
+  could record each package's kind, so that like replaces like.
+- **What if the old package's version isn't lower?** Declarations always say `< VERSION`. If `bar` 5
+  becomes `foo` 1, they miss it, and the files clash. We could name each earlier version instead.
+- **Should a package that moved to another program be obsoleted?** It is, unless a link requires it.
+  A new statement could say to leave it alone.
+- **Does the base system have links, such as `/lib -> usr/lib`?** We assume not. So a link to
+  `/lib/libfoo.so.1` goes by the `external` rules and doesn't require our `/usr/lib/libfoo.so.1`,
+  and a file that moves from `/lib` to another package's `/usr/lib` gets no takeover. The policy
+  could declare such links.
+- **May a build have a file or a link where the base system has a directory?** It's packaged with no
+  warning, as `/usr/share/man -> ../man` is, and clashes when it's installed. We could stop the
+  build, but the base system's own build may need this.
+- **May a link point at a base system's directory that the build lacks?** It stops the build, unless
+  an `external` rule such as `external - /tmp` covers it. A `system` rule could be enough.
+- **Is every name of two or three small letters a language?** Yes, so `/doc/{lang}/**` makes
+  packages for `api` and `css`. The policy could list the languages.
+- **Should we notice a file that lost whole lines?** A listing or an earlier manifest that's cut at
+  a line's end looks whole, so files or takeovers go missing. The index could count each manifest's
+  lines. For a listing, only find's exit code tells.
+- **Is the listing's format safe enough?** A link's name that's crafted with both tabs and a newline
+  can read as two entries. Only another format, such as one with NUL between fields, rules that out.
+
 ## Rules that must always hold
 1. Every file lands in exactly one package or on the discard list, and only a rule that I wrote
    puts it on that list.
@@ -29,9 +56,9 @@ SPEC.md is a brief, so the file formats and these answers are ours.
 ## Other rules
 - The runtime package is always written, even if it's empty. Any other is written only if it has an
   entry. Two packages may require each other.
-- Inputs are UTF-8, with no control characters but tabs and newlines, so CR LF is refused. So is a
-  listing that's empty, lists a path twice, has a device, a pipe or a socket, or has a blank line
-  with a tab in it, which is what a name that ends with a newline leaves.
+- Inputs are UTF-8, with no ASCII control characters but tabs and newlines, so CR LF is refused. So
+  is a listing that's empty, lists a path twice, has a device, a pipe or a socket, or has a blank
+  line with a tab in it, which is what a name that ends with a newline leaves.
 - A link's listed size can't be more than its target's length, since that's what a newline in the
   target leaves. A smaller size, such as 0, is accepted. Earlier manifests are read in the same way.
 - A directory that the listing implies but leaves out gets mode 755. Hard links are separate files.
@@ -46,6 +73,8 @@ SPEC.md is a brief, so the file formats and these answers are ours.
 - A link is broken if it takes more than 40 links to follow, as on Linux, or if it has `..` after a
   directory that this build doesn't install and no `system` rule spells out. A wildcard's match
   doesn't count. Discarded links aren't followed.
+- In a summary, `\#` stands for `#`. Any other backslash stays, and `\{name}` isn't replaced.
+- `--out` can't be `.` or a link, and the folder above it has to exist.
 - Making one setting twice in a file is an error. An exception that places nothing gets a warning.
 - A directory that changes owner gets a takeover, as a file does.
 - A package that's gone is obsoleted by each package that took something from it, or else by the

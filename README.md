@@ -34,6 +34,7 @@ repeated. `--out` has to be new or empty.
 | 1 | The build stopped: rules disagree, no rule places a file, a link is broken, or names clash. |
 | 2 | An argument or an input can't be used. |
 | 3 | The release couldn't be saved. |
+| 101 | The summary couldn't be printed, though the release was written. A crash gives this too. |
 
 ## The listing
 
@@ -45,8 +46,8 @@ prints it:
 
 ## The policy and the exceptions
 
-Both files have the same statements, one on each line. `#` begins a comment, and `{name}` stands for
-the program's name. See [example/policy](example/policy).
+Both files have the same statements, one on each line. A word that starts with `#` begins a comment,
+and `{name}` stands for the program's name. See [example/policy](example/policy).
 
 | Statement | Meaning |
 |-|-|
@@ -125,7 +126,8 @@ parsed, and end before the release is turned into text.
   leaves the build, the deciding `external` rule's package is required, unless that's `-`. The proof
   goes by our definition of how Linux looks up a path, in [src/lookup.stet](src/lookup.stet). Apart
   from that definition, a link that spells out a packaged path with no `.` or `..` requires its
-  owner. Nothing is known about links in the base system or in other programs' packages.
+  owner. The base system is taken to have the directories that `system` rules spell out. Nothing is
+  known about links in it, or in other programs' packages.
 - **A package is folded just when it's under its limit** and isn't the runtime package. Its entries
   go to the runtime package, and no others move.
 - **Takeovers are exactly the changes of owner.** There's one for a packaged path just when a
@@ -144,6 +146,7 @@ is required, `require-runtime`, and that a sound build isn't stopped.
 
 - Generated builds are compared with a plain model, in every file that's written, and whether they
   stop. So are runs of four releases, each of which reads back the ones before it.
+- Listings are cut at random, and links are given odd targets. No line may be misread.
 - Random builds are installed on a real disk, where the kernel tries their relative links.
 - Simulated crashes, disk failures and simultaneous runs test that a release is saved whole or not
   at all.
