@@ -80,4 +80,5 @@ These can hurt a user, and are for the owner to decide. Each says what happens t
 - A package that's gone is obsoleted by each package that took something from it, or else by the
   runtime package. One that a link now requires from another program isn't gone.
 - A previous release is refused if it has this release's version, or if its index and its manifests
-  don't list the same packages.
+  don't list the same packages. So is one whose index has two `runtime` lines, or one that names a
+  package that it doesn't list.

@@ -90,7 +90,7 @@ it.
 | `NAME.description` | Its name, version, summary and size, and the declarations below. |
 | `discarded` | Each discarded path, and the rule that discarded it. |
 | `system-directories` | The build's directories that the base system owns. |
-| `index` | `program NAME`, `version VERSION` and a `package NAME` line for each package. |
+| `index` | `program NAME`, `version VERSION`, `runtime NAME` for the runtime package, and a `package NAME` line for each package. |
 
 `--previous` reads only the index and the manifests, so you can write those for a release that was
 split some other way.

@@ -42,7 +42,8 @@ fn Writer.listing(self, members: [Size]) -> Text {
 
 fn Writer.index(self) -> Text {
   names = @packages().map(package => @policy.name_of(package))
-  Index { program: @policy.program, version: @release.version, packages: names }.text()
+  runtime = @policy.name_of(:runtime)
+  Index { program: @policy.program, version: @release.version, runtime, packages: names }.text()
 }
 
 fn Writer.discard_list(self) -> Text {

@@ -5,23 +5,28 @@ import ./packages { Name, Version }
 import ./policy { Policy }
 
 // The file that lists a release's packages. Without it, a lost manifest would pass for a package
-// that never existed, and its takeovers would be lost too.
-pub data Index { program: Name, version: Version, packages: List<Name> }
+// that never existed, and its takeovers would be lost too. An older or hand-written index may not
+// say which is the runtime package.
+pub data Index { program: Name, version: Version, runtime: Name?, packages: List<Name> }
 
 pub fn Index.text(self) -> Text {
-  "program {@program}\nversion {@version}\n" + @packages.map(name => "package {name}\n").join("")
+  var text = "program {@program}\nversion {@version}\n"
+  if @runtime is some(name) { text.add("runtime {name}\n") }
+  text + @packages.map(name => "package {name}\n").join("")
 }
 
 // `file` is the name to use in messages.
 pub fn Index.parse(file: Str, contents: [u8]) -> Index {
   var programs = List<Name>(), versions = List<Version>(), names = List<Name>()
+  var runtimes = List<Name>()
   lines.for_each(file, contents, (_, line) => {
     if line.is_blank() { return }
     match line.cut(' ') {
       ("program", some(word)) if Name.of(word) is some(name) => programs.push(name)
       ("version", some(word)) if Version.of(word) is some(version) => versions.push(version)
+      ("runtime", some(word)) if Name.of(word) is some(name) => runtimes.push(name)
       ("package", some(word)) if Name.of(word) is some(name) => names.push(name)
-      else => fail BadLine("expected program NAME, version VERSION or package NAME")
+      else => fail BadLine("expected program NAME, version VERSION, runtime NAME or package NAME")
     }
   })
 
@@ -29,7 +34,16 @@ pub fn Index.parse(file: Str, contents: [u8]) -> Index {
     fail BadInput { message: "{file}: expected one program, one version and at least one package" }
   }
 
-  Index { program: programs[0], version: versions[0], packages: names }
+  if runtimes.size > 1 {
+    fail BadInput { message: "{file}: expected at most one runtime line" }
+  }
+
+  runtime = runtimes.first()
+  if runtime is some(name) and not names.has(name) {
+    fail BadInput { message: "{file}: the runtime package, {name}, has no package line" }
+  }
+
+  Index { program: programs[0], version: versions[0], runtime, packages: names }
 }
 
 // Returns why this can't be a release that's earlier than the one being made. `files` are the names
@@ -53,6 +67,7 @@ pub fn Index.objection(self, files: [Text], policy: Policy, version: Version) ->
 // A path has several owners if it moved between two earlier releases, or if they were made by a
 // tool that lets packages share a directory.
 pub type History {
+  pub readonly indexes: List<Index> = [],
   pub readonly packages: Set<Name> = Set(),
   pub readonly owners: Map<Text, List<Name>> = Map(),
 }
@@ -63,7 +78,10 @@ pub spec fn History.held(self, package: Name, path: Text) -> Bool {
   @owners.get(path) is some(names) and names.has(package)
 }
 
+pub fn History.add_index(edit self, take index: Index) { @indexes.push(index) }
+
 pub fn History.add(edit self, package: Name, manifest: [Entry]) {
+  claim @indexes == old @indexes
   claim every name: Name {
     @packages.has(name) == (name == package or (old @packages).has(name))
   }
@@ -79,12 +97,13 @@ pub fn History.add(edit self, package: Name, manifest: [Entry]) {
 }
 
 test "an index reads back as it was written" {
-  index = Index { program: "foo", version: "1:2.0~rc1-1", packages: ["foo", "foo-dev"] }
+  runtime: Name? = each(none, "foo-dev")
+  index = Index { program: "foo", version: "1:2.0~rc1-1", runtime, packages: ["foo", "foo-dev"] }
   expect Index.parse("index", index.text()) == index
 }
 
 expect Index.parse("index", "program foo\nversion 1\npackage ../x") fails BadInput {
-  message: "index:3: expected program NAME, version VERSION or package NAME",
+  message: "index:3: expected program NAME, version VERSION, runtime NAME or package NAME",
 }
 
 expect Index.parse(

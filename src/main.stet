@@ -82,6 +82,7 @@ spec fn has_manifest(history: History, release: cli.File, package: Name) -> Bool
 spec fn has_release(history: History, release: cli.File) -> Bool {
   any read_index(folder) returned index {
     folder == release
+      and history.indexes.has(index)
       and every package in index.packages { has_manifest(history, release, package) }
   }
 }
@@ -96,12 +97,20 @@ spec fn is_from_manifests(history: History, releases: [cli.File]) -> Bool {
   }
 }
 
+// Whether each of the history's indexes was read from one of these releases.
+spec fn is_from_indexes(history: History, releases: [cli.File]) -> Bool {
+  every kept in history.indexes {
+    any read_index(folder) returned index { index == kept and releases.has(folder) }
+  }
+}
+
 fn read_history(options: Options, policy: Policy) -> History {
   claim if succeeds {
     every release in options.previous { has_release(result, release) }
   }
 
   claim if succeeds { is_from_manifests(result, options.previous) }
+  claim if succeeds { is_from_indexes(result, options.previous) }
 
   var history = History()
   for at, release in options.previous {
@@ -112,6 +121,7 @@ fn read_history(options: Options, policy: Policy) -> History {
       fail BadInput { message: "{release} can't be the previous release: {objection}" }
     }
 
+    history.add_index(index)
     for count, name in index.packages {
       invariant every done in options.previous[..at] { has_release(history, done) }
       invariant every done in index.packages[..count] { has_manifest(history, release, done) }
@@ -150,6 +160,7 @@ fn run(options: Options) {
       })
       and (every earlier in options.previous { has_release(history, earlier) })
       and is_from_manifests(history, options.previous)
+      and is_from_indexes(history, options.previous)
   }
 
   // What's saved is the text of that release, so nothing is saved if the build stops.

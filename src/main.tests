@@ -47,7 +47,7 @@ test "a build is split into a folder of manifests" with scenarios {
     }
 
     expect read_file("out/index")
-      == "program foo\nversion 1.0\npackage foo\npackage foo-dev\npackage foo-lang-de\n"
+      == "program foo\nversion 1.0\nruntime foo\npackage foo\npackage foo-dev\npackage foo-lang-de\n"
     expect read_file("out/foo.manifest") == "f\t644\t900\t/usr/lib/libfoo.so.1\n"
     expect read_file("out/foo-lang-de.manifest")
       == "d\t755\t0\t/usr/share/foo\nf\t644\t20\t/usr/share/foo/de.mo\n"
@@ -179,6 +179,17 @@ test "a previous release that's forgotten, incomplete or not older is refused" w
     write_file("out/foo-dev.manifest", "")
     expect run_command(upgrade)
       == refusal(2, "out can't be the previous release: its index doesn't list foo-dev.manifest")
+  })
+}
+
+test "an earlier index names at most one runtime package, which it has to list" with scenarios {
+  with_tool(() => {
+    write_file("out/foo.manifest", "")
+    write_file("out/index", "program foo\nversion 1.0\nruntime foo\nruntime foo\npackage foo\n")
+    expect run_command(upgrade) == refusal(2, "out/index: expected at most one runtime line")
+    write_file("out/index", "program foo\nversion 1.0\nruntime bar\npackage foo\n")
+    expect run_command(upgrade)
+      == refusal(2, "out/index: the runtime package, bar, has no package line")
   })
 }
 

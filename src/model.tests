@@ -241,7 +241,7 @@ pub fn release_of(world: World, version: Str, earlier: [Earlier]) -> Expected? {
 
   var files = Map<Text, Text>()
   var reasons = Set.of(discard_reasons(world, "policy") + discard_reasons(world, "exceptions"))
-  files["index"] = "program foo\nversion {version}\n"
+  files["index"] = "program foo\nversion {version}\nruntime {split.name("runtime")}\n"
     + split.names(split.packages()).map(name => "package {name}\n").join("")
   files["discarded"] = split.paths_of("discard").map(path => "{path}\n").join("")
   files["system-directories"] = split.manifest("system")
