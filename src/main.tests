@@ -114,6 +114,99 @@ test "files that change owner are declared, in the package that now has them" wi
   })
 }
 
+// Writes a build's listing, and a distribution's usual policy with these statements added.
+fn write_build(entries: [Str], statements: Str = "") {
+  write_file("list", listing_of(entries))
+  write_file(
+    "policy",
+    """
+      system /usr/bin /usr/include /usr/lib /usr/share
+      runtime /**
+      development /usr/include/** /usr/lib/*.so /usr/lib/*.a
+      {statements}
+      """,
+  )
+}
+
+// Writes an earlier release by hand. `heading` is what its index has before the packages.
+fn write_earlier(heading: Str, packages: [(Str, Str)]) {
+  write_file("old/index", "{heading}\n" + packages.map(((name, _)) => "package {name}\n").join(""))
+  for (name, paths) in packages {
+    write_file("old/{name}.manifest", listing_of(paths.words().list()))
+  }
+}
+
+fn upgrade_to(version: Str) -> CommandResult {
+  run_command("foo {version} --listing list --policy policy --previous old --out out")
+}
+
+fn printed(lines: [Str]) -> CommandResult { CommandResult { stdout: lines.join("\n") + "\n" } }
+
+// What a package's description has after its size.
+fn declarations(package: Str) -> List<Text> {
+  description = read_file("out/{package}.description") else panic("the package was written")
+  description.lines()[5..].map(line => Text(line))
+}
+
+const program_and_header = printed([
+  "package      files  bytes",
+  "foo              1    900",
+  "foo-dev          1     40",
+  "(discarded)      0      0",
+  "1 takeover declared",
+])
+
+test "an upgrade keeps the program, even if only a header of its old package survives"
+    with scenarios {
+  with_tool(() => {
+    write_build(["/usr/bin/foo 900", "/usr/include/foo.h 40"])
+    write_earlier(each("program foo\nversion 1", "program foo\nversion 1\nruntime foo-bin"), [
+      ("foo-bin", "/usr/bin/foo1 /usr/include/foo.h"),
+    ])
+    expect upgrade_to("2") == program_and_header
+    expect declarations("foo") == ["Obsoletes: foo-bin < 2"]
+    expect declarations("foo-dev")
+      == ["Takes-Over: foo-bin < 2", "  /usr/include/foo.h", "Obsoletes: foo-bin < 2"]
+  })
+}
+
+test "a package that wasn't the runtime package is obsoleted only by its heirs" with scenarios {
+  with_tool(() => {
+    write_build(["/usr/bin/foo 900", "/usr/include/foo.h 40"])
+    write_earlier("program foo\nversion 1\nruntime foo-bin", [
+      ("foo-bin", "/usr/bin/foo1"),
+      ("foo-headers", "/usr/include/foo.h"),
+    ])
+    expect upgrade_to("2") == program_and_header
+    expect declarations("foo") == ["Obsoletes: foo-bin < 2"]
+    expect declarations("foo-dev")
+      == ["Takes-Over: foo-headers < 2", "  /usr/include/foo.h", "Obsoletes: foo-headers < 2"]
+  })
+}
+
+test "French doesn't replace German because of a directory" with scenarios {
+  with_tool(() => {
+    write_build(
+      ["/usr/bin/foo 900", "/usr/share/foo/fr/messages 70"],
+      `language /usr/share/foo/{lang}/**`,
+    )
+    german = "/usr/share/foo/ /usr/share/foo/de/ /usr/share/foo/de/messages"
+    write_earlier(each("program foo\nversion 1", "program foo\nversion 1\nruntime foo"), [
+      ("foo", "/usr/bin/foo"),
+      ("foo-lang-de", german),
+    ])
+    expect upgrade_to("2") == printed([
+      "package      files  bytes",
+      "foo              1    900",
+      "foo-lang-fr      1     70",
+      "(discarded)      0      0",
+      "1 takeover declared",
+    ])
+    expect declarations("foo") == ["Obsoletes: foo-lang-de < 2"]
+    expect declarations("foo-lang-fr") == ["Takes-Over: foo-lang-de < 2", "  /usr/share/foo"]
+  })
+}
+
 test "an upgrade can skip a release if both earlier ones are given" with scenarios {
   with_tool(() => {
     expect run_command(command).exit_code == 0
