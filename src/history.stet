@@ -78,6 +78,11 @@ pub spec fn History.held(self, package: Name, path: Text) -> Bool {
   @owners.get(path) is some(names) and names.has(package)
 }
 
+// If an index doesn't say which is its runtime package, any of its packages may have been.
+pub fn History.was_runtime(self, package: Name) -> Bool {
+  @indexes.any(index => index.packages.has(package) and (index.runtime else package) == package)
+}
+
 pub fn History.add_index(edit self, take index: Index) { @indexes.push(index) }
 
 pub fn History.add(edit self, package: Name, manifest: [Entry]) {

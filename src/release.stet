@@ -135,6 +135,28 @@ pub fn split(tree: Tree, policy: Policy, history: History, version: Version) -> 
     upgrade.are_all_obsoleted(result.obsoletions, current, result.takeovers, history)
   }
 
+  // An upgrade that removes an earlier runtime package installs the new one.
+  claim if succeeds {
+    every heir: Package, name: Name {
+      if result.obsoletions.has((heir, name)) and history.was_runtime(name) {
+        result.obsoletions.has((:runtime, name))
+      }
+    }
+  }
+
+  // It only installs another package for the sake of a file or a link at a path that the user had.
+  claim if succeeds {
+    every heir: Package, name: Name {
+      if result.obsoletions.has((heir, name)) and heir != :runtime {
+        any at in 0..result.fates.size {
+          result.fates[at] == :packaged(heir)
+            and tree.entries[at].content is not :directory
+            and history.held(name, tree.entries[at].path)
+        }
+      }
+    }
+  }
+
   // An upgrade never removes a package that this release requires from another program.
   claim if succeeds {
     every requirer: Package, heir: Package, name: Name {
