@@ -15,10 +15,6 @@ SPEC.md is a brief, so the file formats and these answers are ours.
 
 These can hurt a user, and are for the owner to decide. Each says what happens today.
 
-- **Who should replace a package that's gone?** Whoever took any path from it. If `bar` becomes
-  `foo`, and its only surviving path goes to `foo-dev`, an upgrade swaps `bar` for `foo-dev` and may
-  not install `foo`. A directory counts too, so `foo-lang-fr` can replace `foo-lang-de`. The index
-  could record each package's kind, so that like replaces like.
 - **What if the old package's version isn't lower?** Declarations always say `< VERSION`. If `bar` 5
   becomes `foo` 1, they miss it, and the files clash. We could name each earlier version instead.
 - **Should a package that moved to another program be obsoleted?** It is, unless a link requires it.
@@ -52,6 +48,7 @@ These can hurt a user, and are for the owner to decide. Each says what happens t
    base system.
 6. Only tiny packages are folded, and folding loses no file.
 7. I get all of a release's manifests or none, and nothing that I already had is overwritten.
+8. An upgrade that obsoletes an earlier runtime package always installs the new one.
 
 ## Other rules
 - The runtime package is always written, even if it's empty. Any other is written only if it has an
@@ -77,8 +74,7 @@ These can hurt a user, and are for the owner to decide. Each says what happens t
 - `--out` can't be `.` or a link, and the folder above it has to exist.
 - Making one setting twice in a file is an error. An exception that places nothing gets a warning.
 - A directory that changes owner gets a takeover, as a file does.
-- A package that's gone is obsoleted by each package that took something from it, or else by the
-  runtime package. One that a link now requires from another program isn't gone.
+- A package that a link now requires from another program isn't gone.
 - A previous release is refused if it has this release's version, or if its index and its manifests
   don't list the same packages. So is one whose index has two `runtime` lines, or one that names a
   package that it doesn't list.

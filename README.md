@@ -102,6 +102,10 @@ split some other way.
 | `Takes-Over: P < V` | The paths below used to be P's. This package may replace them, and an older P has to be upgraded or removed. |
 | `Obsoletes: P < V` | P is gone. An upgrade removes it, and installs this package. |
 
+**A package that's gone is obsoleted** by each package that took from it a path that's now a file or
+a link. The runtime package obsoletes it if none did, and also if it was an earlier release's
+runtime package. If an index has no `runtime` line, each of its packages counts as one.
+
 ## What's proved, and what's tested
 
 These are proved of every release that's saved. The proofs begin once the inputs' text has been
@@ -133,9 +137,11 @@ parsed, and end before the release is turned into text.
 - **Takeovers are exactly the changes of owner.** There's one for a packaged path just when a
   package with another name held it. Every manifest that the index of any `--previous` lists is
   counted. That an index lists all of its folder's manifests is checked on each run.
-- **An earlier package that's gone is obsoleted** by each package that took something from it, or
-  else by the runtime package. None that's still shipped is, nor one that's required from another
-  program, and no two packages share a name.
+- **An earlier package that's gone is obsoleted** by just the packages that are given above. None
+  that's still shipped is, nor one that's required from another program, and no two packages share a
+  name.
+- **An upgrade that obsoletes an earlier runtime package installs the new one.** Every `--previous`
+  index is counted. Telling from an index which packages were runtime packages is only tested.
 
 The command is also proved to save only the text that was made from that release, so it saves
 nothing if the build stops. The claims take each package's name and limit, each entry's size and the

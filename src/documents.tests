@@ -3,7 +3,7 @@ import ./history { History }
 import ./listing
 import ./model { Earlier }
 import ./samples { listing_of, policy_of }
-import ./worlds { Few, Place, World }
+import ./worlds { Couple, Few, Place, World }
 
 table Former    | text: Str {
   runtime       | "foo"
@@ -13,27 +13,46 @@ table Former    | text: Str {
   gone          | "foo-extras"
 }
 
-fn written(world: World, earlier: [Earlier]) -> List<Document>? {
+// An earlier release, whose packages hold one path each. If its index names the runtime package,
+// that's the first.
+data Past { first: (Former, Place), others: Few<(Former, Place)>, names_runtime: Bool }
+
+fn Past.packages(self) -> List<Earlier> {
+  ([@first] + @others).map(((former, place)) => Earlier {
+    name: former.text,
+    paths: [place.path],
+    is_runtime: former == @first.0 or not @names_runtime,
+  })
+}
+
+fn Past.index(self) -> Text {
+  runtime = if @names_runtime { "runtime {@first.0.text}\n" } else { "" }
+  "program foo\nversion 1\n{runtime}" + @packages().map(it => "package {it.name}\n").join("")
+}
+
+fn written(world: World, pasts: [Past]) -> List<Document>? {
   tree = Tree("list", listing.parse("list", world.listing()))
   policy = policy_of([world.statements(false)], [world.statements(true)])
   var history = History()
-  for package in earlier {
-    name = Name.of(package.name) else panic("each former name is one word")
-    history.add(name, listing.parse("manifest", listing_of(package.paths.map(path => path[..]))))
+  for past in pasts {
+    history.add_index(Index.parse("index", past.index()))
+    for package in past.packages() {
+      name = Name.of(package.name) else panic("each former name is one word")
+      history.add(name, listing.parse("manifest", listing_of(package.paths.map(path => path[..]))))
+    }
   }
 
   split = release.split(tree, policy, history, "2") catch _ { return none }
   Writer { tree, policy, release: split }.documents()
 }
 
-test "every file of a release is the model's" (world: World, held: Few<(Former, Place)>) {
-  earlier = held.map(((former, place)) => Earlier { name: former.text, paths: [place.path] })
-  expected = model.release_of(world, "2", earlier) else {
-    expect written(world, earlier) is none
+test "every file of a release is the model's" (world: World, pasts: Couple<Past>) {
+  expected = model.release_of(world, "2", pasts.flat_map(past => past.packages())) else {
+    expect written(world, pasts) is none
     return
   }
 
-  documents = written(world, earlier) else []
+  documents = written(world, pasts) else []
   expect documents.map(document => copy document.name).sorted() == expected.files.keys().sorted()
   for document in documents {
     expect expected.without_reasons(document.name, document.text) == expected.files[document.name]

@@ -71,6 +71,9 @@ pub type History {
   pub readonly packages: Set<Name> = Set(),
   pub readonly owners: Map<Text, List<Name>> = Map(),
 }
+  claim every _, names in @owners {
+    every name in names { @packages.has(name) }
+  }
 
 pub fn History.new() -> History { History {} }
 

@@ -1,8 +1,8 @@
 // A slow, plain model of a split, written from the rules. It calls nothing of the program's.
 import ./worlds { World, settable_kinds }
 
-// A package of an earlier release.
-pub data Earlier { name: Text, paths: List<Text> }
+// A package of an earlier release. `is_runtime` is also true if its index names no runtime package.
+pub data Earlier { name: Text, paths: List<Text>, is_runtime: Bool }
 
 // A requirement or a discarded path may have several true reasons, of which the program gives one.
 // So `files` leaves them out, and `reasons` has each that would do, after what it explains.
@@ -205,8 +205,12 @@ fn Split.upgrade_notes(self, package: Str, version: Str, earlier: [Earlier]) -> 
       takeovers.add("Takes-Over: {giver} < {version}\n" + taken.map(path => "  {path}\n").join(""))
     }
 
-    has_heir = held.any(path => @owners.get(path) is some(owner) and is_package(owner))
-    is_heir = if has_heir { not taken.is_empty() } else { package == "runtime" }
+    heirs = @packages().filter(other => {
+      @paths_of(other).any(path => held.has(path) and not @world.has_directory(path))
+    })
+
+    was_runtime = earlier.any(it => it.name == giver and it.is_runtime)
+    is_heir = heirs.has(package) or (package == "runtime" and (heirs.is_empty() or was_runtime))
     if is_heir and not @names(@packages()).has(giver) and not required.has(giver) {
       obsoletions.add("Obsoletes: {giver} < {version}\n")
     }
@@ -271,8 +275,11 @@ pub fn release_of(world: World, version: Str, earlier: [Earlier]) -> Expected? {
 // What a later release should learn from this one.
 pub fn packages_of(world: World) -> List<Earlier> {
   split = Split(world)
-  split.packages()
-    .map(package => Earlier { name: split.name(package), paths: split.paths_of(package) })
+  split.packages().map(package => Earlier {
+    name: split.name(package),
+    paths: split.paths_of(package),
+    is_runtime: package == "runtime",
+  })
 }
 
 // Returns a file that the program wrote without its reasons, but leaves in any that's false.

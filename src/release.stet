@@ -132,7 +132,7 @@ pub fn split(tree: Tree, policy: Policy, history: History, version: Version) -> 
 
   claim if succeeds {
     current = current_names(result.contents, result.requirements, policy)
-    upgrade.are_all_obsoleted(result.obsoletions, current, result.takeovers, history)
+    upgrade.are_all_obsoleted(result.obsoletions, current, result.takeovers, tree.entries, history)
   }
 
   // An upgrade that removes an earlier runtime package installs the new one.
@@ -181,7 +181,8 @@ pub fn split(tree: Tree, policy: Policy, history: History, version: Version) -> 
 
   check_names(sorted_out.members.keys() + folded, required, policy)
   takeovers = upgrade.takeovers(tree.entries, fates, policy, history)
-  obsoletions = upgrade.obsoletions(current_names(sorted_out, required, policy), takeovers, history)
+  current = current_names(sorted_out, required, policy)
+  obsoletions = upgrade.obsoletions(current, takeovers, tree.entries, history)
 
   // An exception that has outlived its file, or has a typing mistake, would go unnoticed.
   warnings = policy.exceptions

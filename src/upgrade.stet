@@ -59,65 +59,83 @@ pub fn takeovers(
   found
 }
 
-// Whether just the packages that are gone are obsoleted, each by those that took something from it,
-// or else by the runtime package.
+// Whether `heir` took a path from the package named `giver`, and has a file or a link there.
+spec fn is_heir(heir: Package, giver: Name, declared: Set<Takeover>, entries: [Entry]) -> Bool {
+  any takeover in declared {
+    takeover.giver == giver and takeover.taker == heir and is_file_or_link(entries, takeover.at)
+  }
+}
+
+spec fn is_file_or_link(entries: [Entry], at: Size) -> Bool {
+  at < entries.size and entries[at].content is not :directory
+}
+
+// Whether just the packages that are gone are obsoleted: each by its heirs, and by the runtime
+// package if it has none or was a runtime package itself.
 pub spec fn are_all_obsoleted(
   obsoleted: Set<(Package, Name)>,
   current: Set<Name>,
   declared: Set<Takeover>,
+  entries: [Entry],
   history: History,
 ) -> Bool {
   every heir: Package, name: Name {
     obsoleted.has((heir, name))
       == (not current.has(name)
-        and if any takeover in declared { takeover.giver == name } {
-          any takeover in declared { takeover.giver == name and takeover.taker == heir }
-        } else {
-          heir == :runtime and history.packages.has(name)
-        })
+        and (is_heir(heir, name, declared, entries)
+          or (heir == :runtime
+            and history.packages.has(name)
+            and (history.was_runtime(name)
+              or not any other: Package { is_heir(other, name, declared, entries) }))))
   }
 }
 
-// A package that's gone is obsoleted by those that took its entries, so that an upgrade keeps the
-// files that the user had. If none did, the runtime package obsoletes it. Left installed, it would
-// hold back the packages whose old version it requires.
+// A package that's gone is obsoleted by those that took its files and links, so that an upgrade
+// keeps what the user had. If none did, the runtime package obsoletes it. Left installed, it would
+// hold back the packages whose old version it requires. An earlier runtime package stands for the
+// program, whatever became of its files, so the new one always obsoletes it.
 pub fn obsoletions(
   current: Set<Name>,
   declared: Set<Takeover>,
+  entries: [Entry],
   history: History,
 ) -> Set<(Package, Name)> {
-  claim are_all_obsoleted(result, current, declared, history)
+  claim are_all_obsoleted(result, current, declared, entries, history)
 
-  var found = Set<(Package, Name)>(), without_heir = history.packages.difference(current)
+  var found = Set<(Package, Name)>(), with_heir = Set<Name>()
   for takeover in declared {
     invariant every heir: Package, name: Name {
       found.has((heir, name))
         == (not current.has(name) and any done in declared {
-          not _rest.has(done) and done.giver == name and done.taker == heir
+          not _rest.has(done)
+            and done.giver == name
+            and done.taker == heir
+            and is_file_or_link(entries, done.at)
         })
     }
 
     invariant every name: Name {
-      without_heir.has(name)
-        == (history.packages.has(name)
-          and not current.has(name)
-          and not any done in declared { not _rest.has(done) and done.giver == name })
+      with_heir.has(name) == any heir: Package { found.has((heir, name)) }
     }
 
-    if current.has(takeover.giver) { continue }
+    if current.has(takeover.giver) or entries[takeover.at].content is :directory { continue }
     found.add((takeover.taker, takeover.giver))
-    without_heir.swap_remove(takeover.giver)
+    with_heir.add(takeover.giver)
   }
 
   spec by_heirs = found
-  for name in without_heir {
-    invariant every heir: Package, gone: Name {
-      found.has((heir, gone))
-        == (by_heirs.has((heir, gone))
-          or (heir == :runtime and without_heir.has(gone) and not _rest.has(gone)))
+  gone = history.packages.difference(current)
+  for name in gone {
+    invariant every heir: Package, other: Name {
+      found.has((heir, other))
+        == (by_heirs.has((heir, other))
+          or (heir == :runtime
+            and gone.has(other)
+            and not _rest.has(other)
+            and (history.was_runtime(other) or not with_heir.has(other))))
     }
 
-    found.add((:runtime, name))
+    if history.was_runtime(name) or not with_heir.has(name) { found.add((:runtime, name)) }
   }
 
   found

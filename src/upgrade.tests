@@ -14,7 +14,7 @@ fn declared(paths: Str, earlier: [(Name, Str)]) -> Text {
 
   moved = takeovers(tree.entries, fates, policy, history)
   shipped: List<Name> = ["foo", "foo-dev"]
-  gone = obsoletions(Set.of(shipped), moved, history)
+  gone = obsoletions(Set.of(shipped), moved, tree.entries, history)
   takes = moved.map(it => "{it.taker.label()} takes {tree.entries[it.at].path} from {it.giver}")
   (takes + gone.map(((heir, name)) => "{heir.label()} obsoletes {name}")).join(", ")
 }
@@ -41,4 +41,12 @@ test "a package that's gone is obsoleted by its heirs, or else by the runtime pa
   expect declared("/a.h", [("foo-devel", "/a.h"), ("foo-doc", "/gone")])
     == "development takes /a.h from foo-devel, development obsoletes foo-devel, "
       + "runtime obsoletes foo-doc"
+}
+
+test "a path makes an heir if it's now a file or a link, whatever it used to be" {
+  held = each("/a.h", "/a.h/")
+  expect declared("/a.h", [("old", held)])
+    == "development takes /a.h from old, development obsoletes old"
+  expect declared("/a.h/b.h", [("old", held)])
+    == "development takes /a.h from old, runtime obsoletes old"
 }

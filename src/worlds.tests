@@ -118,6 +118,8 @@ pub fn World.shape(self, path: Str) -> Shape? {
   if @missing == place { none } else { @shapes[Int(place)] }
 }
 
+pub fn World.has_directory(self, path: Str) -> Bool { @shape(path) is some(:directory | :implied) }
+
 pub fn World.paths(self) -> List<Text> {
   var paths: List<Text> = ["/", "/a", "/a/de", "/b"]
   for place in Place.all {
