@@ -207,6 +207,20 @@ test "French doesn't replace German because of a directory" with scenarios {
   })
 }
 
+test "a renamed program replaces its old self, even if that had a higher version" with scenarios {
+  with_tool(() => {
+    write_build(["/usr/bin/tool 900"], "formerly bar")
+    write_earlier("program bar\nversion 5", [("bar", "/usr/bin/tool")])
+    expect upgrade_to("1") == printed([
+      "package      files  bytes",
+      "foo              1    900",
+      "(discarded)      0      0",
+      "1 takeover declared",
+    ])
+    expect declarations("foo") == ["Takes-Over: bar", "  /usr/bin/tool", "Obsoletes: bar"]
+  })
+}
+
 test "an upgrade can skip a release if both earlier ones are given" with scenarios {
   with_tool(() => {
     expect run_command(command).exit_code == 0
