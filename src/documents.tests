@@ -15,19 +15,30 @@ table Former    | text: Str {
 
 // An earlier release, whose packages hold one path each. If its index names the runtime package,
 // that's the first.
-data Past { first: (Former, Place), others: Few<(Former, Place)>, names_runtime: Bool }
+data Past {
+  first: (Former, Place),
+  others: Few<(Former, Place)>,
+  names_runtime: Bool,
+  is_renamed: Bool,
+}
+
+fn Past.program(self) -> Str {
+  if @is_renamed { "bar" } else { "foo" }
+}
 
 fn Past.packages(self) -> List<Earlier> {
   ([@first] + @others).map(((former, place)) => Earlier {
     name: former.text,
     paths: [place.path],
     is_runtime: former == @first.0 or not @names_runtime,
+    program: @program(),
   })
 }
 
 fn Past.index(self) -> Text {
   runtime = if @names_runtime { "runtime {@first.0.text}\n" } else { "" }
-  "program foo\nversion 1\n{runtime}" + @packages().map(it => "package {it.name}\n").join("")
+  "program {@program()}\nversion 1\n{runtime}"
+    + @packages().map(it => "package {it.name}\n").join("")
 }
 
 fn written(world: World, pasts: [Past]) -> List<Document>? {

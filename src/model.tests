@@ -2,7 +2,7 @@
 import ./worlds { World, settable_kinds }
 
 // A package of an earlier release. `is_runtime` is also true if its index names no runtime package.
-pub data Earlier { name: Text, paths: List<Text>, is_runtime: Bool }
+pub data Earlier { name: Text, paths: List<Text>, is_runtime: Bool, program: Text = "foo" }
 
 // A requirement or a discarded path may have several true reasons, of which the program gives one.
 // So `files` leaves them out, and `reasons` has each that would do, after what it explains.
@@ -200,9 +200,12 @@ fn Split.upgrade_notes(self, package: Str, version: Str, earlier: [Earlier]) -> 
   required = @packages().flat_map(it => @needs(it, version) else []).map(need => copy need.0)
   for giver in Set.of(earlier.map(it => copy it.name)).keys().sorted() {
     held = earlier.filter(it => it.name == giver).flat_map(it => copy it.paths)
+    is_gone = not @names(@packages()).has(giver) and not required.has(giver)
+    is_renamed = earlier.any(it => it.name == giver and it.program != "foo")
+    older = if is_gone and is_renamed { giver } else { "{giver} < {version}" }
     taken = @paths_of(package).filter(path => held.has(path))
     if giver != @name(package) and not taken.is_empty() {
-      takeovers.add("Takes-Over: {giver} < {version}\n" + taken.map(path => "  {path}\n").join(""))
+      takeovers.add("Takes-Over: {older}\n" + taken.map(path => "  {path}\n").join(""))
     }
 
     heirs = @packages().filter(other => {
@@ -211,9 +214,7 @@ fn Split.upgrade_notes(self, package: Str, version: Str, earlier: [Earlier]) -> 
 
     was_runtime = earlier.any(it => it.name == giver and it.is_runtime)
     is_heir = heirs.has(package) or (package == "runtime" and (heirs.is_empty() or was_runtime))
-    if is_heir and not @names(@packages()).has(giver) and not required.has(giver) {
-      obsoletions.add("Obsoletes: {giver} < {version}\n")
-    }
+    if is_heir and is_gone { obsoletions.add("Obsoletes: {older}\n") }
   }
 
   takeovers + obsoletions
