@@ -15,8 +15,6 @@ SPEC.md is a brief, so the file formats and these answers are ours.
 
 These can hurt a user, and are for the owner to decide. Each says what happens today.
 
-- **What if the old package's version isn't lower?** Declarations always say `< VERSION`. If `bar` 5
-  becomes `foo` 1, they miss it, and the files clash. We could name each earlier version instead.
 - **Should a package that moved to another program be obsoleted?** It is, unless a link requires it.
   A new statement could say to leave it alone.
 - **Does the base system have links, such as `/lib -> usr/lib`?** We assume not. So a link to

@@ -106,6 +106,12 @@ split some other way.
 a link. The runtime package obsoletes it if none did, and also if it was an earlier release's
 runtime package. If an index has no `runtime` line, each of its packages counts as one.
 
+**After a rename,** the two programs' versions can't be compared. So if a package is gone, and any
+earlier release with another program's name lists it, its declarations have no version, as in
+`Takes-Over: bar` and `Obsoletes: bar`. All others have `< V`, so **a package that keeps its name
+needs a higher version** than it had. splitpkg doesn't check that, since only the package manager
+knows which of two versions is newer.
+
 ## What's proved, and what's tested
 
 These are proved of every release that's saved. The proofs begin once the inputs' text has been
@@ -142,6 +148,8 @@ parsed, and end before the release is turned into text.
   name.
 - **An upgrade that obsoletes an earlier runtime package installs the new one.** Every `--previous`
   index is counted. Telling from an index which packages were runtime packages is only tested.
+- **Just the packages that are gone from a renamed program** are marked to have no version in their
+  declarations.
 
 The command is also proved to save only the text that was made from that release, so it saves
 nothing if the build stops. The claims take each package's name and limit, each entry's size and the

@@ -77,19 +77,20 @@ fn Writer.takeovers(self, package: Package) -> Text {
     by_giver.get_or_insert(takeover.giver, "").add("  {@tree.entries[takeover.at].path}\n")
   }
 
-  by_giver
-    .map((giver, paths) => "Takes-Over: {giver} < {@release.version}\n{paths}")
-    .sorted()
-    .join("")
+  by_giver.map((giver, paths) => "Takes-Over: {@earlier_text(giver)}\n{paths}").sorted().join("")
 }
 
 fn Writer.obsoletions(self, package: Package) -> Text {
   @release.obsoletions
     .filter_map(((heir, name)) => {
-      if heir == package { "Obsoletes: {name} < {@release.version}\n" } else { none }
+      if heir == package { "Obsoletes: {@earlier_text(name)}\n" } else { none }
     })
     .sorted()
     .join("")
+}
+
+fn Writer.earlier_text(self, name: Name) -> Text {
+  if @release.unversioned.has(name) { name } else { "{name} < {@release.version}" }
 }
 
 fn Writer.requirements(self, package: Package) -> Text {

@@ -221,6 +221,15 @@ test "a renamed program replaces its old self, even if that had a higher version
   })
 }
 
+test "a package that keeps its name through a rename keeps its version too" with scenarios {
+  with_tool(() => {
+    write_build(["/usr/bin/tool", "/usr/include/a.h"], "formerly bar\nname runtime tool")
+    write_earlier("program bar\nversion 5", [("tool", "/usr/bin/tool /usr/include/a.h")])
+    expect upgrade_to("6").exit_code == 0
+    expect declarations("foo-dev") == ["Takes-Over: tool < 6", "  /usr/include/a.h"]
+  })
+}
+
 test "an upgrade can skip a release if both earlier ones are given" with scenarios {
   with_tool(() => {
     expect run_command(command).exit_code == 0
@@ -270,7 +279,7 @@ test "another program's release is refused, unless it's this one's former name" 
     write_file("local", "formerly bar\n")
     expect run_command("{upgrade} --exceptions local").exit_code == 0
     expect read_file("next/foo-dev.description") is some(description)
-      and description.ends_with("Obsoletes: bar-dev < 2.0\n")
+      and description.ends_with("Obsoletes: bar-dev\n")
   })
 }
 

@@ -19,6 +19,7 @@ pub data Release {
   requirements: Requirements,
   takeovers: Set<Takeover>,
   obsoletions: Set<(Package, Name)>,
+  unversioned: Set<Name>,  // the earlier packages whose declarations have no version
   warnings: List<Text>,
 }
 
@@ -135,6 +136,11 @@ pub fn split(tree: Tree, policy: Policy, history: History, version: Version) -> 
     upgrade.are_all_obsoleted(result.obsoletions, current, result.takeovers, tree.entries, history)
   }
 
+  claim if succeeds {
+    current = current_names(result.contents, result.requirements, policy)
+    upgrade.are_all_unversioned(result.unversioned, current, policy.program, history.indexes)
+  }
+
   // An upgrade that removes an earlier runtime package installs the new one.
   claim if succeeds {
     every heir: Package, name: Name {
@@ -196,6 +202,7 @@ pub fn split(tree: Tree, policy: Policy, history: History, version: Version) -> 
     requirements: required,
     takeovers,
     obsoletions,
+    unversioned: upgrade.unversioned(current, policy.program, history.indexes),
     warnings,
   }
 }

@@ -1,5 +1,5 @@
 // The declarations that let an upgrade move files between packages.
-import ./history { History }
+import ./history { History, Index }
 import ./listing { Entry }
 import ./packages { Fate, Name, Package }
 import ./policy { Policy }
@@ -139,4 +139,34 @@ pub fn obsoletions(
   }
 
   found
+}
+
+// Whether `names` has just the packages that are gone, and that a release with another program's
+// name listed.
+pub spec fn are_all_unversioned(
+  names: Set<Name>,
+  current: Set<Name>,
+  program: Name,
+  indexes: [Index],
+) -> Bool {
+  every name: Name {
+    names.has(name)
+      == (not current.has(name)
+        and any index in indexes { index.program != program and index.packages.has(name) })
+  }
+}
+
+// Another program's versions can't be compared with this one's, so the declarations about a package
+// that it left behind have to cover them all.
+pub fn unversioned(current: Set<Name>, program: Name, indexes: [Index]) -> Set<Name> {
+  claim are_all_unversioned(result, current, program, indexes)
+
+  var listed = Set<Name>()
+  for at, index in indexes {
+    invariant are_all_unversioned(listed, Set(), program, indexes[..at])
+
+    if index.program != program { listed.extend(index.packages) }
+  }
+
+  listed.difference(current)
 }
