@@ -230,6 +230,31 @@ test "a package that keeps its name through a rename keeps its version too" with
   })
 }
 
+test "a package that another program now ships is left installed" with scenarios {
+  with_tool(() => {
+    write_build(["/usr/bin/foo 900"], "external foo-doc /usr/share/foo/**")
+    write_earlier("program foo\nversion 1", [
+      ("foo", "/usr/bin/foo"),
+      ("foo-doc", "/usr/share/foo/ /usr/share/foo/manual"),
+    ])
+    expect upgrade_to("2") == printed([
+      "package      files  bytes",
+      "foo              1    900",
+      "(discarded)      0      0",
+    ])
+    expect declarations("foo") == []
+  })
+}
+
+test "what's taken from a package that another program now ships is still declared" with scenarios {
+  with_tool(() => {
+    write_build(["/usr/bin/foo"], "formerly bar\nexternal data /usr/share/data/**")
+    write_earlier("program {each("foo", "bar")}\nversion 1", [("data", "/usr/bin/foo")])
+    expect upgrade_to("2").exit_code == 0
+    expect declarations("foo") == ["Takes-Over: data < 2", "  /usr/bin/foo"]
+  })
+}
+
 test "an upgrade can skip a release if both earlier ones are given" with scenarios {
   with_tool(() => {
     expect run_command(command).exit_code == 0
