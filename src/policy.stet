@@ -211,6 +211,11 @@ pub fn Policy.suppliers(self, path: Str) -> List<Candidate<Supplier>> {
   @externals.candidates(path, (supplier, _) => copy supplier)
 }
 
+// Whether a rule says that another program ships this package, even one that never decides.
+pub spec fn Policy.is_external(self, name: Name) -> Bool {
+  any rule in @externals.rules { rule.answer == :package(name) }
+}
+
 pub fn Policy.is_system_directory(self, path: Str) -> Bool {
   @base_directories.has(path) or not @system_directories.candidates(path, (_, _) => ()).is_empty()
 }

@@ -163,7 +163,14 @@ pub fn split(tree: Tree, policy: Policy, history: History, version: Version) -> 
     }
   }
 
-  // An upgrade never removes a package that this release requires from another program.
+  // An upgrade never removes a package that the policy says another program ships.
+  claim if succeeds {
+    every heir: Package, name: Name {
+      not (policy.is_external(name) and result.obsoletions.has((heir, name)))
+    }
+  }
+
+  // Nor one that this release requires from another program.
   claim if succeeds {
     every requirer: Package, heir: Package, name: Name {
       not (result.requirements.has((requirer, :external(name)))
