@@ -15,8 +15,6 @@ SPEC.md is a brief, so the file formats and these answers are ours.
 
 These can hurt a user, and are for the owner to decide. Each says what happens today.
 
-- **Should a package that moved to another program be obsoleted?** It is, unless a link requires it.
-  A new statement could say to leave it alone.
 - **Does the base system have links, such as `/lib -> usr/lib`?** We assume not. So a link to
   `/lib/libfoo.so.1` goes by the `external` rules and doesn't require our `/usr/lib/libfoo.so.1`,
   and a file that moves from `/lib` to another package's `/usr/lib` gets no takeover. The policy
@@ -72,7 +70,6 @@ These can hurt a user, and are for the owner to decide. Each says what happens t
 - `--out` can't be `.` or a link, and the folder above it has to exist.
 - Making one setting twice in a file is an error. An exception that places nothing gets a warning.
 - A directory that changes owner gets a takeover, as a file does.
-- A package that a link now requires from another program isn't gone.
 - A previous release is refused if it has this release's version, or if its index and its manifests
   don't list the same packages. So is one whose index has two `runtime` lines, or one that names a
   package that it doesn't list.

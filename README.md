@@ -56,7 +56,7 @@ and `{name}` stands for the program's name. See [example/policy](example/policy)
 | `language:de PATTERN...` | Put them in that language's package. |
 | `discard PATTERN...` | Put them on the discard list. |
 | `system PATTERN...` | The base system owns these directories. |
-| `external PACKAGE PATTERN...` | Another program's package has these paths, so a link to one requires it. With `-` as the package, the link may dangle. |
+| `external PACKAGE PATTERN...` | Another program's package has these paths, so a link to one requires it, and it's never obsoleted. With `-` as the package, the link may dangle. |
 | `fold KIND BYTES` | Fold a package that's smaller than this into the runtime package. The default, 0, folds nothing. |
 | `require-runtime KIND yes` or `no` | Require the runtime package, even if no link or directory calls for it. The default is `no`. |
 | `name KIND NAME` | The defaults are `{name}`, `{name}-dev`, `{name}-doc` and `{name}-lang-{lang}`. |
@@ -102,9 +102,10 @@ split some other way.
 | `Takes-Over: P < V` | The paths below used to be P's. This package may replace them, and an older P has to be upgraded or removed. |
 | `Obsoletes: P < V` | P is gone. An upgrade removes it, and installs this package. |
 
-**A package that's gone is obsoleted** by each package that took from it a path that's now a file or
-a link. The runtime package obsoletes it if none did, and also if it was an earlier release's
-runtime package. If an index has no `runtime` line, each of its packages counts as one.
+**An earlier package is gone** if this release doesn't ship it, and no `external` rule names it.
+It's obsoleted by each package that took from it a path that's now a file or a link. The runtime
+package obsoletes it if none did, and also if it was an earlier release's runtime package. If an
+index has no `runtime` line, each of its packages counts as one.
 
 **After a rename,** the two programs' versions can't be compared. So if a package is gone, and any
 earlier release with another program's name lists it, its declarations have no version, as in
@@ -144,8 +145,8 @@ parsed, and end before the release is turned into text.
   package with another name held it. Every manifest that the index of any `--previous` lists is
   counted. That an index lists all of its folder's manifests is checked on each run.
 - **An earlier package that's gone is obsoleted** by just the packages that are given above. None
-  that's still shipped is, nor one that's required from another program, and no two packages share a
-  name.
+  that's still shipped is, nor one that an `external` rule names or that's required from another
+  program, and no two packages share a name.
 - **An upgrade that obsoletes an earlier runtime package installs the new one.** Every `--previous`
   index is counted. Telling from an index which packages were runtime packages is only tested.
 - **Just the packages that are gone from a renamed program** are marked to have no version in their

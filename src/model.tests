@@ -197,10 +197,10 @@ fn Split.needs(self, package: Str, version: Str) -> List<(Text, Text)>? {
 
 fn Split.upgrade_notes(self, package: Str, version: Str, earlier: [Earlier]) -> Text {
   var takeovers = "", obsoletions = ""
-  required = @packages().flat_map(it => @needs(it, version) else []).map(need => copy need.0)
+  elsewhere = @world.externals.map(rule => rule.vendor.word)
   for giver in Set.of(earlier.map(it => copy it.name)).keys().sorted() {
     held = earlier.filter(it => it.name == giver).flat_map(it => copy it.paths)
-    is_gone = not @names(@packages()).has(giver) and not required.has(giver)
+    is_gone = not @names(@packages()).has(giver) and not elsewhere.has(giver)
     is_renamed = earlier.any(it => it.name == giver and it.program != "foo")
     older = if is_gone and is_renamed { giver } else { "{giver} < {version}" }
     taken = @paths_of(package).filter(path => held.has(path))

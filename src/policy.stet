@@ -208,12 +208,22 @@ pub fn Policy.destinations(self, path: Str) -> List<Candidate<Destination>> {
 }
 
 pub fn Policy.suppliers(self, path: Str) -> List<Candidate<Supplier>> {
+  claim every rule in result {
+    if rule.answer is :package(name) { @is_external(name) }
+  }
+
   @externals.candidates(path, (supplier, _) => copy supplier)
 }
 
 // Whether a rule says that another program ships this package, even one that never decides.
 pub spec fn Policy.is_external(self, name: Name) -> Bool {
   any rule in @externals.rules { rule.answer == :package(name) }
+}
+
+pub fn Policy.external_names(self) -> Set<Name> {
+  claim every name: Name { result.has(name) == @is_external(name) }
+
+  Set.of(@externals.answers().filter_map(it => if it is :package(name) { copy name } else { none }))
 }
 
 pub fn Policy.is_system_directory(self, path: Str) -> Bool {

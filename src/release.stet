@@ -31,30 +31,16 @@ spec fn have_distinct_names(packages: [Package], policy: Policy) -> Bool {
   }
 }
 
-fn external_names(required: Requirements) -> Set<Name> {
-  claim every name: Name {
-    result.has(name) == any key, _ in required { key.1 == :external(name) }
-  }
-
-  var names = Set<Name>()
-  for (_, need), _ in required {
-    if need is :external(name) { names.add(name) }
-  }
-
-  names
-}
-
-// The packages that aren't gone: those that are shipped, and those that are required from another
-// program.
-fn current_names(sorted_out: Contents, required: Requirements, policy: Policy) -> Set<Name> {
+// The packages that aren't gone: those that are shipped, and those that another program ships.
+fn current_names(sorted_out: Contents, policy: Policy) -> Set<Name> {
   claim every name: Name {
     result.has(name)
       == ((any package, _ in sorted_out.members { policy.name_of(package) == name })
-        or any key, _ in required { key.1 == :external(name) })
+        or policy.is_external(name))
   }
 
   names = Set.of(sorted_out.members.map((package, _) => policy.name_of(package)))
-  names.union(external_names(required))
+  names.union(policy.external_names())
 }
 
 fn check_names(packages: [Package], required: Requirements, policy: Policy) {
@@ -132,12 +118,12 @@ pub fn split(tree: Tree, policy: Policy, history: History, version: Version) -> 
   }
 
   claim if succeeds {
-    current = current_names(result.contents, result.requirements, policy)
+    current = current_names(result.contents, policy)
     upgrade.are_all_obsoleted(result.obsoletions, current, result.takeovers, tree.entries, history)
   }
 
   claim if succeeds {
-    current = current_names(result.contents, result.requirements, policy)
+    current = current_names(result.contents, policy)
     upgrade.are_all_unversioned(result.unversioned, current, policy.program, history.indexes)
   }
 
@@ -194,7 +180,7 @@ pub fn split(tree: Tree, policy: Policy, history: History, version: Version) -> 
 
   check_names(sorted_out.members.keys() + folded, required, policy)
   takeovers = upgrade.takeovers(tree.entries, fates, policy, history)
-  current = current_names(sorted_out, required, policy)
+  current = current_names(sorted_out, policy)
   obsoletions = upgrade.obsoletions(current, takeovers, tree.entries, history)
 
   // An exception that has outlived its file, or has a typing mistake, would go unnoticed.

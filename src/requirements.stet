@@ -49,6 +49,13 @@ spec fn is_supplied(
   requirements.has((package, :external(name)))
 }
 
+// Whether all that's required from other programs is what `external` rules name.
+spec fn are_externals_named(requirements: Requirements, policy: Policy) -> Bool {
+  every key, _ in requirements {
+    if key.1 is :external(name) { policy.is_external(name) }
+  }
+}
+
 // Why a link can't be shipped, in words that follow its path and its target.
 data BrokenLink { why: Text }
 
@@ -79,6 +86,12 @@ fn needs_of(
       if step < fates.size and fates[step] is :packaged(owner) {
         owner == package or result.has(:sibling(owner))
       }
+    }
+  }
+
+  claim if succeeds {
+    every need in result {
+      if need is :external(name) { policy.is_external(name) }
     }
   }
 
@@ -116,6 +129,7 @@ spec fn keeps_all(after: Requirements, before: Requirements) -> Bool {
 fn add_all(edit requirements: Requirements, package: Package, needs: [Need], reason: Reason) {
   claim keeps_all(requirements, old requirements)
   claim every need in needs { requirements.has((package, need)) }
+  claim every key, _ in requirements { (old requirements).has(key) or needs.has(key.1) }
 
   for need in needs { _ = requirements.get_or_insert((package, need), reason) }
 }
@@ -171,6 +185,8 @@ fn for_links(tree: Tree, fates: [Fate], policy: Policy) -> Requirements {
     every at in 0..fates.size { link_works(result, tree, fates, policy, at) }
   }
 
+  claim if succeeds { are_externals_named(result, policy) }
+
   var requirements = Requirements(), problems = List<Text>()
   for at, entry in tree.entries {
     invariant if problems.is_empty() {
@@ -199,6 +215,7 @@ pub spec fn has_directory(requirements: Requirements, tree: Tree, fates: [Fate],
 fn add_for_parents(edit requirements: Requirements, tree: Tree, fates: [Fate], policy: Policy) {
   require fates.size == tree.entries.size
   claim keeps_all(requirements, old requirements)
+  claim every key, _ in requirements { (old requirements).has(key) or key.1 is :sibling(_) }
   claim every at in 1..fates.size {
     fates[tree.parents[at]] is :discarded(_) or has_directory(requirements, tree, fates, at)
   }
@@ -231,6 +248,8 @@ pub fn gather(tree: Tree, fates: [Fate], policy: Policy) -> Requirements {
       fates[tree.parents[at]] is :discarded(_) or has_directory(result, tree, fates, at)
     }
   }
+
+  claim if succeeds { are_externals_named(result, policy) }
 
   var requirements = for_links(tree, fates, policy)
   add_for_parents(edit requirements, tree, fates, policy)

@@ -38,6 +38,15 @@ pub fn Rulebook.add(edit self, take rule: Rule<T>) {
   @by_start.get_or_insert(rule.pattern.fixed_start(), []).push(rule)
 }
 
+// What each of the rules says.
+pub fn Rulebook.answers<T: Copy + Equal>(self) -> List<T> {
+  claim every answer: T {
+    result.has(answer) == any rule in @rules { rule.answer == answer }
+  }
+
+  @by_start.values().flat_map(rules => rules.map(rule => copy rule.answer))
+}
+
 fn Rule.rank(self) -> Rank {
   Rank {
     is_exception: @is_exception,
