@@ -346,6 +346,15 @@ test "rules that disagree stop the build, and nothing is written" with scenarios
   })
 }
 
+test "a link can't replace a directory of the base system" with scenarios {
+  with_tool(() => {
+    write_build(["/usr/man/foo.1 30", "/usr/share/man -> ../man"], "system /usr/share/man/**")
+    expect run_command(command)
+      == refusal(1, "/usr/share/man: the base system has a directory here")
+    expect read_file("out/index") is none
+  })
+}
+
 test "a warning doesn't stop the build" with scenarios {
   with_tool(() => {
     write_file("local", "discard /gone\n")

@@ -35,3 +35,19 @@ test "a package that moved to another program, and is required from there, isn't
   expect made.requirements.keys() == [(:runtime, :external("foo-data"))]
   expect made.obsoletions.keys() == [(:runtime, "foo-old")]
 }
+
+test "a file or a link can't be packaged at or above a directory that's spelled out" {
+  tree = tree_of([each("/a", "/a -> b"), "/b"])
+  system = each("system /a", "system /a/b/c", "system /a/**", "system /a/*/c")
+  expect split(tree, policy_of(["runtime /**"], [system]), History(), "1") fails Stopped {
+    problems: ["/a: the base system has a directory here"],
+  }
+
+  expect split(tree, policy_of(["runtime /**", system, "discard /a"]), History(), "1").fates[1]
+    is :discarded(_)
+}
+
+test "a file can be packaged at a path that only a system rule's wildcard matches" {
+  policy = policy_of(["runtime /**", "system {each("/*", "/a*", "/**", "/*/c")}"])
+  expect split(tree_of(["/a"]), policy, History(), "1").fates[1] == :packaged(:runtime)
+}
