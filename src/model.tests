@@ -56,7 +56,8 @@ fn parent_of(path: Str) -> Text {
 }
 
 fn unfolded_owner(world: World, path: Str) -> Text {
-  if path == "/" or world.base.owned.words().has(path) { return "system" }
+  is_covered = "/ {world.base.owned} {world.base.matched}".words().has(path)
+  if is_covered and world.has_directory(path) { return "system" }
   var inside = List<Text>()
   for child in world.paths() {
     if parent_of(child) == path { inside.push_unique(unfolded_owner(world, child)) }
@@ -135,7 +136,7 @@ fn Split.resolve(self, link: Str, depth: Int, edit owners: Set<Text>) -> Resolve
   var here: Text = if target.starts_with("/") { "/" } else { parent_of(link) }
   names = target.trim_prefix("/").split('/').list()
   for at, name in names {
-    if @world.shape(here) is some(:small | :large) { return :broken }
+    if @world.shape(here) is some(:small | :large) and @owners[here] != "discard" { return :broken }
     if name == ".." {
       here = parent_of(here)
       continue
@@ -241,6 +242,8 @@ fn discard_reasons(world: World, file: Str) -> List<(Text, Text)> {
 pub fn release_of(world: World, version: Str, earlier: [Earlier]) -> Expected? {
   if world.paths().any(path => unfolded_owner(world, path) == "tie") { return none }
   split = Split(world)
+  packaged = split.packages().flat_map(package => split.paths_of(package))
+  if packaged.any(path => world.base.owned.words().has(path)) { return none }
   names = split.names(split.packages() + split.folded)
   if Set.of(names).size < names.size { return none }
 

@@ -92,6 +92,13 @@ pub fn split(tree: Tree, policy: Policy, history: History, version: Version) -> 
       and folding.is_folded(result.fates, result.folded, tree.entries, placed, policy)
   }
 
+  // No package has anything where the base system is sure to have a directory.
+  claim if succeeds {
+    every at, entry in tree.entries {
+      if result.fates[at] is :packaged(_) { not policy.base_directories.has(entry.path) }
+    }
+  }
+
   // These are about the packages as they're shipped, after folding.
   claim if succeeds {
     every at in 0..result.fates.size {
