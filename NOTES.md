@@ -19,9 +19,6 @@ These can hurt a user, and are for the owner to decide. Each says what happens t
   `/lib/libfoo.so.1` goes by the `external` rules and doesn't require our `/usr/lib/libfoo.so.1`,
   and a file that moves from `/lib` to another package's `/usr/lib` gets no takeover. The policy
   could declare such links.
-- **May a build have a file or a link where the base system has a directory?** It's packaged with no
-  warning, as `/usr/share/man -> ../man` is, and clashes when it's installed. We could stop the
-  build, but the base system's own build may need this.
 - **May a link point at a base system's directory that the build lacks?** It stops the build, unless
   an `external` rule such as `external - /tmp` covers it. A `system` rule could be enough.
 - **Is every name of two or three small letters a language?** Yes, so `/doc/{lang}/**` makes
@@ -45,6 +42,7 @@ These can hurt a user, and are for the owner to decide. Each says what happens t
 6. Only tiny packages are folded, and folding loses no file.
 7. I get all of a release's manifests or none, and nothing that I already had is overwritten.
 8. An upgrade that obsoletes an earlier runtime package always installs the new one.
+9. No package holds a file or a link at a directory that's spelled out.
 
 ## Other rules
 - The runtime package is always written, even if it's empty. Any other is written only if it has an

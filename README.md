@@ -31,7 +31,7 @@ repeated. `--out` has to be new or empty.
 | Exit code | Meaning |
 |-|-|
 | 0 | The release was written. |
-| 1 | The build stopped: rules disagree, no rule places a file, a link is broken, or names clash. |
+| 1 | The build stopped: rules disagree, no rule places a file, a link is broken, names clash, or a package would clash with the base system. |
 | 2 | An argument or an input can't be used. |
 | 3 | The release couldn't be saved. |
 | 101 | The summary couldn't be printed, though the release was written. A crash gives this too. |
@@ -77,6 +77,11 @@ and `{lang}` counts as one. If the most specific rules disagree, the build stops
 **A directory follows its contents.** It belongs to the one package that uses it, or to the runtime
 package if several do, and then they require that package. Rules only place a directory that has
 nothing kept inside it, so write `/some/directory/**` to move its files.
+
+**No package replaces a directory of the base system.** A `system` rule *spells out* the directories
+in its pattern before any wildcard, so `/usr/share/man/**` spells out `/usr`, `/usr/share` and
+`/usr/share/man`. Packaging a file or a link at one of them stops the build. A wildcard's match
+doesn't count.
 
 **A link requires** the owner of its target, and of each link and directory on the way. A link that
 loops stops the build. So does one to a discarded or missing file, unless an `external` rule covers
@@ -130,6 +135,7 @@ parsed, and end before the release is turned into text.
   inside it is. Otherwise it goes to the one package that uses it, or to the runtime package if
   several do, and rules place it only if nothing inside it is kept. Which directories a `system`
   rule covers is only tested.
+- **No package holds anything at a spelled-out directory.** Which those are is only tested.
 - **An entry's directory is installed with it.** The directory that its path names belongs to its
   package, to one that it requires, or to the base system.
 - **A link works with just its package and what that requires.** It leads to the same place as when

@@ -3,6 +3,7 @@ import ./contents { Contents }
 import ./folding { Folded }
 import ./history { History }
 import ./links
+import ./listing { Entry }
 import ./lookup
 import ./packages { Fate, Name, Package, Version }
 import ./placement { Stopped }
@@ -69,6 +70,29 @@ fn check_names(packages: [Package], required: Requirements, policy: Policy) {
   if not problems.is_empty() { fail Stopped { problems } }
 }
 
+// Whether no package has anything where the base system is sure to have a directory.
+spec fn spares_base_system(entries: [Entry], fates: [Fate], policy: Policy) -> Bool {
+  every at, entry in entries {
+    if fates.get(at) is some(:packaged(_)) { not policy.base_directories.has(entry.path) }
+  }
+}
+
+fn check_base_system(entries: [Entry], fates: [Fate], policy: Policy) {
+  require entries.size == fates.size
+  claim succeeds == spares_base_system(entries, fates, policy)
+
+  var problems = List<Text>()
+  for at, entry in entries {
+    invariant problems.is_empty() == spares_base_system(entries[..at], fates, policy)
+
+    if fates[at] is :packaged(_) and policy.base_directories.has(entry.path) {
+      problems.push("{entry.path}: the base system has a directory here")
+    }
+  }
+
+  if not problems.is_empty() { fail Stopped { problems } }
+}
+
 pub fn split(tree: Tree, policy: Policy, history: History, version: Version) -> Release {
   claim if succeeds {
     result.fates.size == tree.entries.size and contents.is_sorted_out(result.contents, result.fates)
@@ -92,12 +116,7 @@ pub fn split(tree: Tree, policy: Policy, history: History, version: Version) -> 
       and folding.is_folded(result.fates, result.folded, tree.entries, placed, policy)
   }
 
-  // No package has anything where the base system is sure to have a directory.
-  claim if succeeds {
-    every at, entry in tree.entries {
-      if result.fates[at] is :packaged(_) { not policy.base_directories.has(entry.path) }
-    }
-  }
+  claim if succeeds { spares_base_system(tree.entries, result.fates, policy) }
 
   // These are about the packages as they're shipped, after folding.
   claim if succeeds {
@@ -178,6 +197,7 @@ pub fn split(tree: Tree, policy: Policy, history: History, version: Version) -> 
 
   placed = placement.place(tree, policy)
   Folded { fates, packages: folded } = folding.fold(tree.entries, placed.fates, policy)
+  check_base_system(tree.entries, fates, policy)
   sorted_out = contents.sort_out(fates)
   required = requirements.gather(tree, fates, policy)
   prove lookup.has_its_directories(links.kept(fates), tree)

@@ -78,16 +78,16 @@ pub table Naming | runtime: Str | development: Str | documentation: Str | langua
   clashing       | "foo"        | "foo-dev"        | "foo-lang-de"      | "foo-lang-"
 }
 
-// `owned` is each directory that the rule spells out, and `matched` each of a build's paths that only
-// its wildcard matches. No build has /b/lib.
-pub table Base | rule: Str | owned: Str | matched: Str {
-  bare         | ""              | "" | ""
-  a            | "system /a"     | "/a" | ""
-  a_de         | "system /a/de"  | "/a /a/de" | ""
-  b_lib        | "system /b/lib" | "/b /b/lib" | ""
-  any_lib      | "system /*/lib" | "" | ""
-  in_b         | "system /b/l*"  | "/b" | ""
-  b_f          | "system /b/f*"  | "/b" | "/b/fr"
+// `owned` is each directory that the rule spells out, and `matched` each of a build's paths that
+// only its wildcard matches. No build has /b/lib.
+pub table Base | rule: Str          | owned: Str           | matched: Str {
+  bare         | ""                 | ""                   | ""
+  a            | "system /a"        | "/a"                 | ""
+  a_de         | "system /a/de"     | "/a /a/de"           | ""
+  b_lib        | "system /b/lib"    | "/b /b/lib"          | ""
+  any_lib      | "system /*/lib"    | ""                   | ""
+  in_b         | "system /b/l*"     | "/b"                 | ""
+  b_f          | "system /b/f*"     | "/b"                 | "/b/fr"
   below_fr     | "system /b/fr/lib" | "/b /b/fr /b/fr/lib" | ""
 }
 
