@@ -56,6 +56,7 @@ and `{name}` stands for the program's name. See [example/policy](example/policy)
 | `language:de PATTERN...` | Put them in that language's package. |
 | `discard PATTERN...` | Put them on the discard list. |
 | `system PATTERN...` | The base system owns these directories. |
+| `system-link PATH TARGET` | The base system has a link at PATH to the directory TARGET, as in `system-link /lib /usr/lib`. |
 | `external PACKAGE PATTERN...` | Another program's package has these paths, so a link to one requires it, and it's never obsoleted. With `-` as the package, the link may dangle. |
 | `fold KIND BYTES` | Fold a package that's smaller than this into the runtime package. The default, 0, folds nothing. |
 | `require-runtime KIND yes` or `no` | Require the runtime package, even if no link or directory calls for it. The default is `no`. |
@@ -82,6 +83,10 @@ nothing kept inside it, so write `/some/directory/**` to move its files.
 in its pattern before any wildcard, so `/usr/share/man/**` spells out `/usr`, `/usr/share` and
 `/usr/share/man`. Packaging a file or a link at one of them stops the build. A wildcard's match
 doesn't count.
+
+**A system link's** PATH and TARGET are absolute paths other than `/`, with no wildcards, `.` or `..`.
+TARGET and the directories above PATH count as spelled out. A PATH can't be declared twice, or be
+spelled out itself, in either file.
 
 **A link requires** the owner of its target, and of each link and directory on the way. A link that
 loops stops the build. So does one to a discarded or missing file, unless an `external` rule covers

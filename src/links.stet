@@ -120,7 +120,7 @@ pub fn follow(tree: Tree, fates: [Fate], policy: Policy, link: Size) -> Route {
       }
     } else if not walk.pending.has("..") {
       return Route { steps, ending: :outside(walk.destination()) }
-    } else if not policy.base_directories.has(walk.path) {
+    } else if not policy.base.directories.has(walk.path) {
       return Route { steps, ending: :through_unknown(walk.path) }
     }
   }

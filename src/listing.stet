@@ -40,7 +40,7 @@ pub spec fn has_distinct_paths(entries: [Entry]) -> Bool {
 }
 
 // A path has only one spelling, so that comparing two as text compares the files that they name.
-fn is_canonical(path: Str) -> Bool {
+pub fn is_canonical(path: Str) -> Bool {
   claim if result { is_absolute(path) }
 
   below_root = path.strip_prefix("/") else return false

@@ -27,7 +27,7 @@ pub spec fn as_suffix(names: [[u8]]) -> [u8] {
 
 // Whether this directory is there even if no package of the build is.
 spec fn is_in_base_system(policy: Policy, path: [u8]) -> Bool {
-  any text: Text { text == path and policy.base_directories.has(text) }
+  any text: Text { text == path and policy.base.directories.has(text) }
 }
 
 // Looks up `names` in turn, starting in the directory `here`.

@@ -1,5 +1,7 @@
 // The distribution's splitting policy, with a program's local exceptions on top.
+import ./base_system { BaseSystem }
 import ./lines { BadLine }
+import ./listing
 import ./locale
 import ./packages { Kind, Name, Package }
 import ./pattern { Match, Pattern, language_mark }
@@ -38,9 +40,7 @@ pub type Policy {
   settings_made: Map<(Source, Text), Text> = Map(),
   placements: Rulebook<Target> = Rulebook.new(),
   system_directories: Rulebook<()> = Rulebook.new(),
-  // The directories that those rules spell out, up to any wildcard. These are sure to exist, while
-  // a wildcard only says who owns a directory if there is one.
-  pub readonly base_directories: Set<Text> = Set(),
+  pub readonly base: BaseSystem = BaseSystem.new(),
   externals: Rulebook<Supplier> = Rulebook.new(),
   // The origins of the exceptions that place files.
   pub readonly exceptions: List<Text> = [],
@@ -84,14 +84,13 @@ pub fn Policy.read(edit self, source: Source, file: Str, contents: [u8]) {
 fn Policy.apply(edit self, statement: Statement) {
   match statement.keyword {
     "system" => for rule in statement.rules(statement.arguments, ()) {
-      var path = ""
-      for name in rule.pattern.fixed_start().split('/') {
-        if name.is_empty() { continue }
-        path.add("/{name}")
-        @base_directories.add(path)
-      }
-
+      @base.add_directory(rule.pattern.fixed_start())
       @system_directories.add(rule)
+    }
+    "system-link" => {
+      [path, target] =
+        statement.arguments else fail BadLine("system-link needs a path and a target")
+      @base.add_link(parse_path(path), parse_path(target))
     }
     "name" => {
       (kind, name) = @begin_setting(statement)
@@ -138,6 +137,16 @@ fn Policy.apply(edit self, statement: Statement) {
 
 fn parse_name(word: Str) -> Name {
   Name.of(word) else fail BadLine("{word} can't be a package's name")
+}
+
+// A path is written as a pattern is, with the same backslashes.
+fn parse_path(written: Str) -> Text {
+  refusal =
+    BadLine("expected an absolute path other than /, with no wildcards, . or .., and not {written}")
+  parsed = Pattern.parse(written) catch _ { fail refusal }
+  path = parsed.fixed_start()
+  if not parsed.is_whole_path() or not listing.is_canonical(path) { fail refusal }
+  path
 }
 
 // Returns the kind and the value in a statement such as "name development libfoo-devel". A file
@@ -227,7 +236,7 @@ pub fn Policy.external_names(self) -> Set<Name> {
 }
 
 pub fn Policy.is_system_directory(self, path: Str) -> Bool {
-  @base_directories.has(path) or not @system_directories.candidates(path, (_, _) => ()).is_empty()
+  @base.directories.has(path) or not @system_directories.candidates(path, (_, _) => ()).is_empty()
 }
 
 fn with_language(template: Str, package: Package) -> Text {

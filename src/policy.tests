@@ -82,6 +82,52 @@ expect refusal("external") == "policy:1: external needs a package's name and a p
 expect refusal("external /a /b") == "policy:1: /a can't be a package's name"
 expect refusal("formerly a b") == "policy:1: formerly needs one program's name"
 
+test "a system link spells out its target, and the directories above both" {
+  base = policy_of(`system-link /var/a/my\ run /run/{name}`).base
+  expect base.links == Map.of_pairs([("/var/a/my run", "/run/foo")])
+  expect base.directories.keys().sorted() == ["/run", "/run/foo", "/var", "/var/a"]
+}
+
+expect refusal("system-link {each("", "/a", "/a /b /c")}")
+  == "policy:1: system-link needs a path and a target"
+
+test "a system link's path and target are plain absolute paths" {
+  bad = each("/", "a", "/a/", "//a", "/a/.", "/../a", `/a/\.\.`, "/a*", "/a/?", "/a/**", `/{lang}`)
+  expect refusal("system-link {each("{bad} /b", "/b {bad}")}")
+    == "policy:1: expected an absolute path other than /, with no wildcards, . or .., and not {bad}"
+}
+
+// Why two statements are refused together. It's the same in either order, in one file or in two.
+fn clash(one: Str, other: Str) -> Text {
+  (first, second) = each((one, other), (other, one))
+  var policy = policy_of(first)
+  policy.read(each(:policy, :exceptions), "next", second) catch e { return e.message }
+  "accepted"
+}
+
+expect clash("system-link /lib /usr/lib", "system-link /lib {each("/usr/lib", "/opt")}")
+  == "next:1: /lib was already declared as a system link"
+
+test "a system link can't be at a directory that's spelled out" {
+  other = each(
+    "system /lib",
+    "system /lib/a/b",
+    "system /lib/**",
+    "system-link /a /lib",
+    "system-link /a /lib/b",
+    "system-link /lib/a /b",
+  )
+
+  why = "/lib can't be both a system link and a directory of the base system"
+  expect clash("system-link /lib /usr/lib", other) == "next:1: {why}"
+  expect refusal("system-link /lib {each("/lib", "/lib/a")}") == "policy:1: {why}"
+}
+
+test "a system link can be where a wildcard matches, or inside a link's target" {
+  other = each("system /*", "system /lib64", "system-link /usr/lib/a /usr/lib")
+  expect clash("system-link /lib /usr/lib", other) == "accepted"
+}
+
 // A piece of a pattern, and some text that it should match.
 table Piece  | written: Str | matched: Str {
   letter     | "é"          | "é"

@@ -73,7 +73,7 @@ fn check_names(packages: [Package], required: Requirements, policy: Policy) {
 // Whether no package has anything where the base system is sure to have a directory.
 spec fn spares_base_system(entries: [Entry], fates: [Fate], policy: Policy) -> Bool {
   every at, entry in entries {
-    if fates.get(at) is some(:packaged(_)) { not policy.base_directories.has(entry.path) }
+    if fates.get(at) is some(:packaged(_)) { not policy.base.directories.has(entry.path) }
   }
 }
 
@@ -85,7 +85,7 @@ fn check_base_system(entries: [Entry], fates: [Fate], policy: Policy) {
   for at, entry in entries {
     invariant problems.is_empty() == spares_base_system(entries[..at], fates, policy)
 
-    if fates[at] is :packaged(_) and policy.base_directories.has(entry.path) {
+    if fates[at] is :packaged(_) and policy.base.directories.has(entry.path) {
       problems.push("{entry.path}: the base system has a directory here")
     }
   }
