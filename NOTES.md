@@ -42,7 +42,8 @@ These can hurt a user, and are for the owner to decide. Each says what happens t
 6. Only tiny packages are folded, and folding loses no file.
 7. I get all of a release's manifests or none, and nothing that I already had is overwritten.
 8. An upgrade that obsoletes an earlier runtime package always installs the new one.
-9. No package holds a file or a link at a directory that's spelled out.
+9. No package holds anything at or below a declared system link, or a file or a link at a directory
+   that's spelled out.
 
 ## Other rules
 - The runtime package is always written, even if it's empty. Any other is written only if it has an

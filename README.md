@@ -86,7 +86,8 @@ doesn't count.
 
 **A system link's** PATH and TARGET are absolute paths other than `/`, with no wildcards, `.` or `..`.
 TARGET and the directories above PATH count as spelled out. A PATH can't be declared twice, or be
-spelled out itself, in either file.
+spelled out itself, in either file. Packaging anything at or below PATH stops the build, so move
+those paths below TARGET, or discard them with `discard PATH/**`.
 
 **A link requires** the owner of its target, and of each link and directory on the way. A link that
 loops stops the build. So does one to a discarded or missing file, unless an `external` rule covers
@@ -140,7 +141,8 @@ parsed, and end before the release is turned into text.
   inside it is. Otherwise it goes to the one package that uses it, or to the runtime package if
   several do, and rules place it only if nothing inside it is kept. Which directories a `system`
   rule covers is only tested.
-- **No package holds anything at a spelled-out directory.** Which those are is only tested.
+- **No package holds anything at a spelled-out directory, or at or below a system link.** Which
+  directories are spelled out is only tested.
 - **An entry's directory is installed with it.** The directory that its path names belongs to its
   package, to one that it requires, or to the base system.
 - **A link works with just its package and what that requires.** It leads to the same place as when

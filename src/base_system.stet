@@ -41,3 +41,25 @@ pub fn BaseSystem.add_link(edit self, path: Str, target: Str) {
 fn both(path: Str) -> BadLine {
   BadLine("{path} can't be both a system link and a directory of the base system")
 }
+
+pub spec fn is_below(path: [u8], directory: [u8]) -> Bool {
+  directory.size < path.size and path[..directory.size] == directory and path[directory.size] == '/'
+}
+
+pub spec fn BaseSystem.is_below_link(self, path: [u8]) -> Bool {
+  any link, _ in @links { is_below(path, link) }
+}
+
+// Returns the path of a link that `path` is below, if there is one.
+pub fn BaseSystem.link_above(self, path: Str) -> Text? {
+  claim (result is not none) == @is_below_link(path)
+  claim if result is some(link) { @links.has(link) and is_below(path, link) }
+
+  for end, byte in path.bytes {
+    invariant every link, _ in @links { link.size >= end or not is_below(path, link) }
+
+    if byte == '/' and @links.has(path[..end]) { return path[..end] }
+  }
+
+  none
+}

@@ -355,6 +355,24 @@ test "a link can't replace a directory of the base system" with scenarios {
   })
 }
 
+test "nothing is packaged at or below a system link, but it can be discarded" with scenarios {
+  with_tool(() => {
+    write_build(["/lib/libfoo.so.1 900", "/lib64/a"], "system-link /lib /usr/lib")
+    expect run_command(command) == CommandResult {
+      exit_code: 1,
+      stderr: """
+        splitpkg: /lib: the base system has a link here
+        splitpkg: /lib/libfoo.so.1: the base system has a link at /lib
+
+        """,
+    }
+
+    write_file("local", "discard /lib/**\n")
+    expect run_command("{command} --exceptions local").exit_code == 0
+    expect read_file("out/foo.manifest") == listing_of(["/lib64/", "/lib64/a"])
+  })
+}
+
 test "a warning doesn't stop the build" with scenarios {
   with_tool(() => {
     write_file("local", "discard /gone\n")

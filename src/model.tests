@@ -244,6 +244,10 @@ pub fn release_of(world: World, version: Str, earlier: [Earlier]) -> Expected? {
   split = Split(world)
   packaged = split.packages().flat_map(package => split.paths_of(package))
   if packaged.any(path => world.base.owned.words().has(path)) { return none }
+  for link, _ in world.base.targets() {
+    if packaged.any(path => "{path}/".starts_with("{link}/")) { return none }
+  }
+
   names = split.names(split.packages() + split.folded)
   if Set.of(names).size < names.size { return none }
 

@@ -70,10 +70,15 @@ fn check_names(packages: [Package], required: Requirements, policy: Policy) {
   if not problems.is_empty() { fail Stopped { problems } }
 }
 
-// Whether no package has anything where the base system is sure to have a directory.
+// Whether no package has anything where the base system is sure to have a directory or a link, or
+// below such a link.
 spec fn spares_base_system(entries: [Entry], fates: [Fate], policy: Policy) -> Bool {
   every at, entry in entries {
-    if fates.get(at) is some(:packaged(_)) { not policy.base.directories.has(entry.path) }
+    if fates.get(at) is some(:packaged(_)) {
+      not policy.base.directories.has(entry.path)
+        and not policy.base.links.has(entry.path)
+        and not policy.base.is_below_link(entry.path)
+    }
   }
 }
 
@@ -85,8 +90,13 @@ fn check_base_system(entries: [Entry], fates: [Fate], policy: Policy) {
   for at, entry in entries {
     invariant problems.is_empty() == spares_base_system(entries[..at], fates, policy)
 
-    if fates[at] is :packaged(_) and policy.base.directories.has(entry.path) {
+    if fates[at] is not :packaged(_) { continue }
+    if policy.base.directories.has(entry.path) {
       problems.push("{entry.path}: the base system has a directory here")
+    } else if policy.base.links.has(entry.path) {
+      problems.push("{entry.path}: the base system has a link here")
+    } else if policy.base.link_above(entry.path) is some(link) {
+      problems.push("{entry.path}: the base system has a link at {link}")
     }
   }
 

@@ -51,3 +51,11 @@ test "a file can be packaged at a path that only a system rule's wildcard matche
   policy = policy_of(["runtime /**", "system {each("/*", "/a*", "/**", "/*/c")}"])
   expect split(tree_of(["/a"]), policy, History(), "1").fates[1] == :packaged(:runtime)
 }
+
+test "nothing of any kind is packaged at a system link, not even the same link" {
+  tree = tree_of([each("/lib", "/lib/", "/lib -> /usr/lib"), "/usr/lib/"])
+  policy = policy_of(["runtime /**"], ["system-link /lib /usr/lib"])
+  expect split(tree, policy, History(), "1") fails Stopped {
+    problems: ["/lib: the base system has a link here"],
+  }
+}

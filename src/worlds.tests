@@ -78,17 +78,26 @@ pub table Naming | runtime: Str | development: Str | documentation: Str | langua
   clashing       | "foo"        | "foo-dev"        | "foo-lang-de"      | "foo-lang-"
 }
 
-// `owned` is each directory that the rule spells out, and `matched` each of a build's paths that
-// only its wildcard matches. No build has /b/lib.
-pub table Base | rule: Str          | owned: Str           | matched: Str {
-  bare         | ""                 | ""                   | ""
-  a            | "system /a"        | "/a"                 | ""
-  a_de         | "system /a/de"     | "/a /a/de"           | ""
-  b_lib        | "system /b/lib"    | "/b /b/lib"          | ""
-  any_lib      | "system /*/lib"    | ""                   | ""
-  in_b         | "system /b/l*"     | "/b"                 | ""
-  b_f          | "system /b/f*"     | "/b"                 | "/b/fr"
-  below_fr     | "system /b/fr/lib" | "/b /b/fr /b/fr/lib" | ""
+// `links` has PATH=TARGET for each system link. `owned` is each directory that's spelled out, and
+// `matched` each of a build's paths that only a wildcard matches. No build has a lib or a var.
+pub table Base | rule: Str          | links: Str              | owned: Str           | matched: Str {
+  bare         | ""                 | ""                      | ""                   | ""
+  a            | "system /a"        | ""                      | "/a"                 | ""
+  a_de         | "system /a/de"     | ""                      | "/a /a/de"           | ""
+  b_lib        | "system /b/lib"    | ""                      | "/b /b/lib"          | ""
+  any_lib      | "system /*/lib"    | ""                      | ""                   | ""
+  in_b         | "system /b/l*"     | ""                      | "/b"                 | ""
+  b_f          | "system /b/f*"     | ""                      | "/b"                 | "/b/fr"
+  below_fr     | "system /b/fr/lib" | ""                      | "/b /b/fr /b/fr/lib" | ""
+  b_lib_to_de  | ""                 | "/b/lib=/a/de"          | "/a /a/de /b"        | ""
+  two_links    | ""                 | "/lib=/a /a/lib=/b"     | "/a /b"              | ""
+  in_var       | ""                 | "/var/lib=/b /lib=/var" | "/b /var"            | ""
+  de_to_b      | ""                 | "/a/de=/b"              | "/a /b"              | ""
+  fr_to_a      | "system /b/f*"     | "/b/fr=/a"              | "/a /b"              | "/b/fr"
+}
+
+pub fn Base.targets(self) -> Map<Text, Text> {
+  Map.of(@links.words().list(), pair => (Text(pair.cut('=').0), Text(pair.cut('=').1 else "")))
 }
 
 pub table Limit | bytes: Int {
@@ -154,6 +163,7 @@ pub fn World.statements(self, are_exceptions: Bool) -> Text {
   }
 
   if are_exceptions { return text + @names() }
+  for path, target in @base.targets() { text.add("system-link {path} {target}\n") }
   for at, setting in @settings {
     text.add("fold {settable_kinds[at]} {setting.fold_below.bytes}\n")
     if setting.requires_runtime { text.add("require-runtime {settable_kinds[at]} yes\n") }
