@@ -61,6 +61,22 @@ test "a wildcard in a system rule doesn't make a directory exist" {
   expect required(["/man/1/a", "/man/1/b -> ../2/../1/a", "/man/2/"], ["system /man/**"]) == ""
 }
 
+test "a link through a system link requires the owner of the file that it really reaches" {
+  target = each("/lib/a.so.1", "../../lib/a.so.1", "/lib/../lib/a.so.1")
+  expect required(
+    ["/usr/lib/a.so -> {target}", "/usr/lib/a.so.1"],
+    ["system-link /lib /usr/lib", "external other /lib/**"],
+  ) == "development needs runtime"
+}
+
+test "a system link requires nothing, and external rules see where it leads" {
+  exceptions: [Str] = ["system-link /lib /usr/lib", "external a /lib/**", "external b /usr/lib/b"]
+  expect required(["/a.so -> lib/a.so", "/usr/lib/a.so"], exceptions) == ""
+  expect required(["/l -> lib/b"], exceptions) == "runtime needs b"
+  expect required(["/l -> lib/c"], exceptions)
+    == "/l -> lib/c: /usr/lib/c isn't in the build, and no external rule names its package"
+}
+
 test "every broken link is reported" {
   expect required(["/a -> gone", "/b -> c.la", "/c.la", "/d -> d", "/e -> f/", "/f", "/g -> x/.."])
     == """
