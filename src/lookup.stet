@@ -30,6 +30,11 @@ spec fn is_in_base_system(policy: Policy, path: [u8]) -> Bool {
   any text: Text { text == path and policy.base.directories.has(text) }
 }
 
+// The target of the base system's link at this path, if it has one.
+pub spec fn system_link(policy: Policy, path: [u8]) -> Text? {
+  policy.base.links.get(try path.utf8())
+}
+
 // Looks up `names` in turn, starting in the directory `here`.
 pub spec fn walk(
   tree: Tree,
@@ -49,6 +54,11 @@ pub spec fn walk(
   }
 
   path = below(here, name)
+  if system_link(policy, path) is some(target) {
+    if links_left <= 0 { return Lookup { end: :broken } }
+    return walk(tree, installed, policy, "/", target.parts('/') + rest, links_left - 1)
+  }
+
   if tree.entries.find_where(entry => entry.path == path) is some(at)
       and installed.get(at) == true {
     next = match tree.entries[at].content {
@@ -64,9 +74,11 @@ pub spec fn walk(
     return Lookup { passed: [at] + next.passed, end: next.end }
   }
 
-  if not rest.has("..") { return Lookup { end: :outside(path + as_suffix(rest)) } }
-  if not is_in_base_system(policy, path) { return Lookup { end: :broken } }
-  walk(tree, installed, policy, path, rest, links_left)
+  if is_in_base_system(policy, path) and any next in rest { next != "" and next != "." } {
+    return walk(tree, installed, policy, path, rest, links_left)
+  }
+
+  Lookup { end: if rest.has("..") { :broken } else { :outside(path + as_suffix(rest)) } }
 }
 
 spec fn start_of(tree: Tree, link: Int, target: [u8]) -> [u8] {

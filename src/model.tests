@@ -142,7 +142,8 @@ fn Split.resolve(self, link: Str, depth: Int, edit owners: Set<Text>) -> Resolve
       continue
     }
 
-    next = "{here.trim_suffix("/")}/{name}"
+    spelled = "{here.trim_suffix("/")}/{name}"
+    next = @world.base.targets().get(spelled) else spelled
     var reached = Resolved.outside(next)
     if @world.shape(next) is some(shape) and @owners[next] != "discard" {
       owners.add(@owners[next])
@@ -156,9 +157,9 @@ fn Split.resolve(self, link: Str, depth: Int, edit owners: Set<Text>) -> Resolve
     rest = names[at + 1..]
     here = match reached {
       :found(path) => path
+      :outside(path) if not rest.is_empty() and @world.base.owned.words().has(path) => path
       :outside(path) if not rest.has("..") =>
         return :outside(path + rest.map(left => "/{left}").join(""))
-      :outside(path) if @world.base.owned.words().has(path) => path
       else => return :broken
     }
   }

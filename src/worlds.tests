@@ -24,6 +24,8 @@ pub table Shape | mode: Str | size: Int | target: Str {
   into_fr       | "777"     | 7         | "/b/fr/x"
   through_fr    | "777"     | 10        | "/b/fr/../y"
   through_lib   | "777"     | 11        | "/b/lib/../x"
+  into_lib      | "777"     | 6         | "/lib/x"
+  into_lib_lib  | "777"     | 10        | "/lib/lib/x"
 }
 
 // `covers` lists every path that the pattern matches, and `specificity` is counted by hand.

@@ -2,7 +2,8 @@
 """Splits random folders on the real disk, and lets the kernel judge the links.
 
 Each package is installed alone with what it requires, and all of its links have to work there.
-A build has to stop just when one of its links was broken to begin with.
+A build has to stop just when one of its links was broken to begin with. Some builds are for a base
+system that has links of its own.
 """
 import os
 import random
@@ -17,6 +18,17 @@ language /a/{lang}/** /b/{lang}
 fold language 4
 """
 NAMES = ["a", "b", "c", "h", "de", "doc"]
+SYSTEM_LINKS = {"/h": "/a", "/a/c": "/b/de"}
+
+
+def make_base_system(root, links):
+    """Returns its folders. Its links are relative here, since root isn't the kernel's /."""
+    folders = ["/a", "/b", "/b/de"] if links else []
+    for folder in [""] + folders:
+        os.mkdir(root + folder)
+    for path, target in links.items():
+        os.symlink(os.path.relpath(target, os.path.dirname(path)), root + path)
+    return folders
 
 
 def stays_inside(root, folder, target):
@@ -26,10 +38,9 @@ def stays_inside(root, folder, target):
     return all((stop + "/").startswith(root + "/") for stop in stops)
 
 
-def make_build(rng, root):
+def make_build(rng, root, links):
     """Returns whether all of the build's links work."""
-    os.mkdir(root)
-    folders = [root]
+    folders = [root] + [root + folder for folder in make_base_system(root, links)]
     for _ in range(40):
         folder = rng.choice(folders)
         path = os.path.join(folder, rng.choice(NAMES))
@@ -71,9 +82,9 @@ def with_requirements(package, found):
     return found
 
 
-def install(packages, root):
+def install(packages, root, links):
     """Makes only what the manifests list, so a directory without an owner is an error."""
-    os.mkdir(root)
+    make_base_system(root, links)
     listed = [entry for package in packages for entry in entries(package)]
     for kind, _, _, path, *target in sorted(listed, key=lambda entry: entry[3]):
         if kind == "d":
@@ -85,13 +96,15 @@ def install(packages, root):
     return [entry[3] for entry in listed]
 
 
-def check(seed):
+def check(seed, links):
     """Returns whether the build was split."""
-    works = make_build(random.Random(seed), os.path.realpath("stage"))
+    works = make_build(random.Random(seed), os.path.realpath("stage"), links)
     listing = subprocess.check_output(["find", "stage", "-printf", r"%y\t%m\t%s\t/%P\t%l\n"], text=True)
     with open("list", "w") as file:
         file.write(listing)
-    arguments = "foo 1 --listing list --policy ../policy --first-release --out out".split()
+    with open("local", "w") as file:
+        file.writelines(f"system-link {path} {target}\ndiscard {path}\n" for path, target in links.items())
+    arguments = "foo 1 --listing list --policy ../policy --exceptions local --first-release --out out".split()
     ran = subprocess.run([os.environ["PROGRAM"], *arguments], capture_output=True, text=True)
     assert ran.returncode == (0 if works else 1), (seed, ran.stderr)
     if not works:
@@ -100,20 +113,22 @@ def check(seed):
 
     packages = [name[:-len(".manifest")] for name in os.listdir("out") if name.endswith(".manifest")]
     built = [line.split("\t")[3] for line in listing.splitlines()]
-    assert sorted(install(packages, "all") + ["/"]) == sorted(built), seed
+    base = ["/", *make_base_system("base", links), *links]
+    assert sorted(install(packages, "all", links) + base) == sorted(built), seed
     for package in packages:
-        for path in install(with_requirements(package, set()), package):
+        for path in install(with_requirements(package, set()), package, links):
             assert os.path.exists(package + path), (seed, package, path)
     return True
 
 
 with open("policy", "w") as policy:
     policy.write(POLICY)
-outcomes = []
-for seed in range(100):
-    os.mkdir("work")
-    os.chdir("work")
-    outcomes.append(check(seed))
-    os.chdir("..")
-    shutil.rmtree("work")
-assert outcomes.count(True) >= 50 and outcomes.count(False) >= 5, outcomes
+for links in [{}, SYSTEM_LINKS]:
+    outcomes = []
+    for seed in range(100):
+        os.mkdir("work")
+        os.chdir("work")
+        outcomes.append(check(seed, links))
+        os.chdir("..")
+        shutil.rmtree("work")
+    assert outcomes.count(True) >= 50 and outcomes.count(False) >= 5, outcomes
