@@ -91,7 +91,8 @@ those paths below TARGET, or discard them with `discard PATH/**`.
 
 **A link requires** the owner of its target, and of each link and directory on the way. A link that
 loops stops the build. So does one to a discarded or missing file, unless an `external` rule covers
-it.
+it. A system link on the way is followed as on Linux, and counts toward the limit of 40 links. It
+requires no package itself, and `external` rules see the path that it leads to.
 
 ## The results
 
@@ -150,8 +151,8 @@ parsed, and end before the release is turned into text.
   leaves the build, the deciding `external` rule's package is required, unless that's `-`. The proof
   goes by our definition of how Linux looks up a path, in [src/lookup.stet](src/lookup.stet). Apart
   from that definition, a link that spells out a packaged path with no `.` or `..` requires its
-  owner. The base system is taken to have the directories that `system` rules spell out. Nothing is
-  known about links in it, or in other programs' packages.
+  owner. The base system is taken to have the directories that are spelled out, and the links that
+  are declared. Nothing is known about other links in it, or those in other programs' packages.
 - **A package is folded just when it's under its limit** and isn't the runtime package. Its entries
   go to the runtime package, and no others move.
 - **Takeovers are exactly the changes of owner.** There's one for a packaged path just when a

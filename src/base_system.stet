@@ -50,6 +50,11 @@ pub spec fn BaseSystem.is_below_link(self, path: [u8]) -> Bool {
   any link, _ in @links { is_below(path, link) }
 }
 
+// Whether there's no link at this path or above it.
+pub spec fn BaseSystem.is_clear_of_links(self, path: Text) -> Bool {
+  not @links.has(path) and not @is_below_link(path)
+}
+
 // Returns the path of a link that `path` is below, if there is one.
 pub fn BaseSystem.link_above(self, path: Str) -> Text? {
   claim (result is not none) == @is_below_link(path)

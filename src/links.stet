@@ -16,7 +16,7 @@ pub type Ending =
   | endless
 
 // `steps` are all the entries that have to be installed for the link to work: the directories and
-// the other links on its way, and its target.
+// the other links on its way, and its target. The base system's links aren't entries.
 pub data Route { steps: List<Size>, ending: Ending }
 
 // Which entries are there once every package is installed.
@@ -54,6 +54,12 @@ fn Walk.enter(edit self, target: Str) {
   @links_entered += 1
   if target.starts_with("/") { @path = "/" }
   for name in reverse target.split('/').list() { @pending.push(name) }
+}
+
+fn Walk.is_at_end(self) -> Bool {
+  claim result == every name in @names() { name == "" or name == "." }
+
+  @pending.all(name => name is "" | ".")
 }
 
 // Where the walk ends if there are no more links and no `..`.
@@ -101,6 +107,14 @@ pub fn follow(tree: Tree, fates: [Fate], policy: Policy, link: Size) -> Route {
     }
 
     walk.path = joined(walk.path, name)
+    prove lookup.system_link(policy, lookup.below(here, name)) == policy.base.links.get(walk.path)
+    if policy.base.links.get(walk.path) is some(target) {
+      if walk.links_entered == max_links { return Route { steps, ending: :endless } }
+      walk.enter(target)
+      spec ahead = target.parts('/') + ahead
+      continue
+    }
+
     prove tree.entries.find_where(entry => entry.path == lookup.below(here, name))
       == tree.find(walk.path)
     if tree.find(walk.path) is some(at) and fates[at] is not :discarded(_) {
@@ -118,10 +132,9 @@ pub fn follow(tree: Tree, fates: [Fate], policy: Policy, link: Size) -> Route {
           spec ahead = target.parts('/') + ahead
         }
       }
-    } else if not walk.pending.has("..") {
+    } else if not policy.base.directories.has(walk.path) or walk.is_at_end() {
+      if walk.pending.has("..") { return Route { steps, ending: :through_unknown(walk.path) } }
       return Route { steps, ending: :outside(walk.destination()) }
-    } else if not policy.base.directories.has(walk.path) {
-      return Route { steps, ending: :through_unknown(walk.path) }
     }
   }
 

@@ -1,4 +1,5 @@
 // Gives every entry of a build its fate.
+import ./listing { Entry }
 import ./packages { Fate }
 import ./policy { Destination, Policy }
 import ./ranking { Candidate }
@@ -61,6 +62,16 @@ pub spec fn is_placed(tree: Tree, fates: [Fate], policy: Policy, at: Int) -> Boo
     is_called_for(tree, fates, at, fates[at], at + 1)
   } else {
     is_ordered_by(policy.destinations(entry.path), fates[at])
+  }
+}
+
+// Whether no package has anything where the base system is sure to have a directory or a link, or
+// below such a link.
+pub spec fn spares_base_system(entries: [Entry], fates: [Fate], policy: Policy) -> Bool {
+  every at, entry in entries {
+    if fates.get(at) is some(:packaged(_)) {
+      not policy.base.directories.has(entry.path) and policy.base.is_clear_of_links(entry.path)
+    }
   }
 }
 

@@ -70,25 +70,13 @@ fn check_names(packages: [Package], required: Requirements, policy: Policy) {
   if not problems.is_empty() { fail Stopped { problems } }
 }
 
-// Whether no package has anything where the base system is sure to have a directory or a link, or
-// below such a link.
-spec fn spares_base_system(entries: [Entry], fates: [Fate], policy: Policy) -> Bool {
-  every at, entry in entries {
-    if fates.get(at) is some(:packaged(_)) {
-      not policy.base.directories.has(entry.path)
-        and not policy.base.links.has(entry.path)
-        and not policy.base.is_below_link(entry.path)
-    }
-  }
-}
-
 fn check_base_system(entries: [Entry], fates: [Fate], policy: Policy) {
   require entries.size == fates.size
-  claim succeeds == spares_base_system(entries, fates, policy)
+  claim succeeds == placement.spares_base_system(entries, fates, policy)
 
   var problems = List<Text>()
   for at, entry in entries {
-    invariant problems.is_empty() == spares_base_system(entries[..at], fates, policy)
+    invariant problems.is_empty() == placement.spares_base_system(entries[..at], fates, policy)
 
     if fates[at] is not :packaged(_) { continue }
     if policy.base.directories.has(entry.path) {
@@ -126,7 +114,9 @@ pub fn split(tree: Tree, policy: Policy, history: History, version: Version) -> 
       and folding.is_folded(result.fates, result.folded, tree.entries, placed, policy)
   }
 
-  claim if succeeds { spares_base_system(tree.entries, result.fates, policy) }
+  claim if succeeds {
+    placement.spares_base_system(tree.entries, result.fates, policy)
+  }
 
   // These are about the packages as they're shipped, after folding.
   claim if succeeds {

@@ -76,6 +76,7 @@ proof fn walk_passes_what_it_names(
   target: Int,
 ) {
   require has_its_directories(installed, tree), 0 < target < installed.size, installed[target]
+  require policy.base.is_clear_of_links(tree.entries[target].path)
   require is_absolute(here), has_no_dots(text), tree.entries[target].path == below(here, text)
   decreases text.size
   claim walk(tree, installed, policy, here, text.parts('/'), 39).passed.has(target)
@@ -98,6 +99,7 @@ pub proof fn passes_what_it_points_at(
   target: Int,
 ) {
   require has_its_directories(installed, tree), points_at(tree, link, target), installed[target]
+  require policy.base.is_clear_of_links(tree.entries[target].path)
   claim of_link(tree, installed, policy, link).passed.has(target)
 
   if tree.entries[link].content is :link(text) {

@@ -30,6 +30,7 @@ pub proof fn covered_link_has_target(
     fates.size == tree.entries.size,
     link_works(requirements, tree, fates, policy, at)
   require lookup.has_its_directories(links.kept(fates), tree)
+  require placement.spares_base_system(tree.entries, fates, policy)
   claim has_target(requirements, tree, fates, at)
 
   prove every target in 0..fates.size {
