@@ -255,6 +255,45 @@ test "what's taken from a package that another program now ships is still declar
   })
 }
 
+test "a file that moves from /lib to another package's /usr/lib is taken over" with scenarios {
+  with_tool(() => {
+    link = "/usr/lib/libfoo.so -> /lib/libfoo.so.1"
+    write_build(
+      ["/usr/lib/libfoo.so.1 900", "/usr/lib/libfoo.a 500", link],
+      "system-link /lib /usr/lib",
+    )
+    write_earlier("program foo\nversion 1", [("foo", "/lib/libfoo.a /lib/libfoo.so.1")])
+    expect upgrade_to("2") == printed([
+      "package      files  bytes",
+      "foo              1    900",
+      "foo-dev          2    516",
+      "(discarded)      0      0",
+      "1 takeover declared",
+    ])
+    expect declarations("foo") == []
+    expect declarations("foo-dev") == [
+      "Requires: foo = 2",
+      "  for the link /usr/lib/libfoo.so",
+      "Takes-Over: foo < 2",
+      "  /usr/lib/libfoo.a",
+    ]
+  })
+}
+
+test "an earlier path is taken over once, through however many system links it's spelled"
+    with scenarios {
+  with_tool(() => {
+    write_build(
+      ["/opt/a", "/usr/lib64/b"],
+      "system-link /lib /usr/lib\nsystem-link /usr/lib/opt /opt",
+    )
+    held = each("/lib/opt/a", "/usr/lib/opt/a", "/lib/ /lib/opt/ /lib/opt/a /opt/a /lib64/b")
+    write_earlier("program foo\nversion 1", [("old", held)])
+    expect upgrade_to("2").exit_code == 0
+    expect declarations("foo") == ["Takes-Over: old < 2", "  /opt/a", "Obsoletes: old < 2"]
+  })
+}
+
 test "an upgrade can skip a release if both earlier ones are given" with scenarios {
   with_tool(() => {
     expect run_command(command).exit_code == 0
