@@ -20,16 +20,17 @@ data Past {
   others: Few<(Former, Place)>,
   names_runtime: Bool,
   is_renamed: Bool,
+  uses_system_links: Bool,
 }
 
 fn Past.program(self) -> Str {
   if @is_renamed { "bar" } else { "foo" }
 }
 
-fn Past.packages(self) -> List<Earlier> {
+fn Past.packages(self, world: World) -> List<Earlier> {
   ([@first] + @others).map(((former, place)) => Earlier {
     name: former.text,
-    paths: [place.path],
+    paths: [if @uses_system_links { world.base.respelled(place.path) } else { place.path }],
     is_runtime: former == @first.0 or not @names_runtime,
     program: @program(),
   })
@@ -37,8 +38,8 @@ fn Past.packages(self) -> List<Earlier> {
 
 fn Past.index(self) -> Text {
   runtime = if @names_runtime { "runtime {@first.0.text}\n" } else { "" }
-  "program {@program()}\nversion 1\n{runtime}"
-    + @packages().map(it => "package {it.name}\n").join("")
+  packages = ([@first] + @others).map(((former, _)) => "package {former.text}\n")
+  "program {@program()}\nversion 1\n{runtime}" + packages.join("")
 }
 
 fn written(world: World, pasts: [Past]) -> List<Document>? {
@@ -47,7 +48,7 @@ fn written(world: World, pasts: [Past]) -> List<Document>? {
   var history = History()
   for past in pasts {
     history.add_index(Index.parse("index", past.index()))
-    for package in past.packages() {
+    for package in past.packages(world) {
       name = Name.of(package.name) else panic("each former name is one word")
       history.add(name, listing.parse("manifest", listing_of(package.paths.map(path => path[..]))))
     }
@@ -58,7 +59,7 @@ fn written(world: World, pasts: [Past]) -> List<Document>? {
 }
 
 test "every file of a release is the model's" (world: World, pasts: Couple<Past>) {
-  expected = model.release_of(world, "2", pasts.flat_map(past => past.packages())) else {
+  expected = model.release_of(world, "2", pasts.flat_map(past => past.packages(world))) else {
     expect written(world, pasts) is none
     return
   }

@@ -197,11 +197,19 @@ fn Split.needs(self, package: Str, version: Str) -> List<(Text, Text)>? {
   others + siblings.map(((owner, reason)) => ("{@name(owner)} = {version}", copy reason))
 }
 
+// Where the file that an earlier manifest lists at this path really is.
+fn real_path(world: World, path: Str) -> Text {
+  if parent_of(path) == "/" { return path }
+  directory = real_path(world, parent_of(path))
+  "{world.base.targets().get(directory) else directory}/{path.cut_last('/').1 else ""}"
+}
+
 fn Split.upgrade_notes(self, package: Str, version: Str, earlier: [Earlier]) -> Text {
   var takeovers = "", obsoletions = ""
   elsewhere = @world.externals.map(rule => rule.vendor.word)
   for giver in Set.of(earlier.map(it => copy it.name)).keys().sorted() {
-    held = earlier.filter(it => it.name == giver).flat_map(it => copy it.paths)
+    listed = earlier.filter(it => it.name == giver).flat_map(it => copy it.paths)
+    held = listed.map(path => real_path(@world, path))
     is_gone = not @names(@packages()).has(giver) and not elsewhere.has(giver)
     is_renamed = earlier.any(it => it.name == giver and it.program != "foo")
     older = if is_gone and is_renamed { giver } else { "{giver} < {version}" }

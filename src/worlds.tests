@@ -92,7 +92,7 @@ pub table Base | rule: Str          | links: Str              | owned: Str      
   b_f          | "system /b/f*"     | ""                      | "/b"                 | "/b/fr"
   below_fr     | "system /b/fr/lib" | ""                      | "/b /b/fr /b/fr/lib" | ""
   b_lib_to_de  | ""                 | "/b/lib=/a/de"          | "/a /a/de /b"        | ""
-  two_links    | ""                 | "/lib=/a /a/lib=/b"     | "/a /b"              | ""
+  two_links    | ""                 | "/a/lib=/b /lib=/a"     | "/a /b"              | ""
   in_var       | ""                 | "/var/lib=/b /lib=/var" | "/b /var"            | ""
   de_to_b      | ""                 | "/a/de=/b"              | "/a /b"              | ""
   fr_to_a      | "system /b/f*"     | "/b/fr=/a"              | "/a /b"              | "/b/fr"
@@ -100,6 +100,16 @@ pub table Base | rule: Str          | links: Str              | owned: Str      
 
 pub fn Base.targets(self) -> Map<Text, Text> {
   Map.of(@links.words().list(), pair => (Text(pair.cut('=').0), Text(pair.cut('=').1 else "")))
+}
+
+// Another name for the same file, through as many of the links as lead to it.
+pub fn Base.respelled(self, path: Str) -> Text {
+  var spelled: Text = path
+  for link, target in @targets() {
+    if spelled.strip_prefix("{target}/") is some(rest) { spelled = "{link}/{rest}" }
+  }
+
+  spelled
 }
 
 pub table Limit | bytes: Int {
