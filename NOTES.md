@@ -15,10 +15,6 @@ SPEC.md is a brief, so the file formats and these answers are ours.
 
 These can hurt a user, and are for the owner to decide. Each says what happens today.
 
-- **Does the base system have links, such as `/lib -> usr/lib`?** We assume not. So a link to
-  `/lib/libfoo.so.1` goes by the `external` rules and doesn't require our `/usr/lib/libfoo.so.1`,
-  and a file that moves from `/lib` to another package's `/usr/lib` gets no takeover. The policy
-  could declare such links.
 - **May a link point at a base system's directory that the build lacks?** It stops the build, unless
   an `external` rule such as `external - /tmp` covers it. A `system` rule could be enough.
 - **Is every name of two or three small letters a language?** Yes, so `/doc/{lang}/**` makes
@@ -44,6 +40,8 @@ These can hurt a user, and are for the owner to decide. Each says what happens t
 8. An upgrade that obsoletes an earlier runtime package always installs the new one.
 9. No package holds anything at or below a declared system link, or a file or a link at a directory
    that's spelled out.
+10. Takeovers and links' requirements go by where a file really is, however a declared system link
+    lets its path be spelled.
 
 ## Other rules
 - The runtime package is always written, even if it's empty. Any other is written only if it has an

@@ -87,7 +87,8 @@ doesn't count.
 **A system link's** PATH and TARGET are absolute paths other than `/`, with no wildcards, `.` or `..`.
 TARGET and the directories above PATH count as spelled out. A PATH can't be declared twice, or be
 spelled out itself, in either file. Packaging anything at or below PATH stops the build, so move
-those paths below TARGET, or discard them with `discard PATH/**`.
+those paths below TARGET, or discard them with `discard PATH/**`. An earlier manifest's path below
+PATH counts as that path below TARGET, and a takeover lists the new path.
 
 **A link requires** the owner of its target, and of each link and directory on the way. A link that
 loops stops the build. So does one to a discarded or missing file, unless an `external` rule covers
@@ -157,7 +158,9 @@ parsed, and end before the release is turned into text.
   go to the runtime package, and no others move.
 - **Takeovers are exactly the changes of owner.** There's one for a packaged path just when a
   package with another name held it. Every manifest that the index of any `--previous` lists is
-  counted. That an index lists all of its folder's manifests is checked on each run.
+  counted. That an index lists all of its folder's manifests is checked on each run. An earlier path
+  is compared once it's below no system link, and is left alone if it was below none. That it's
+  then the path that the links lead to is only tested.
 - **An earlier package that's gone is obsoleted** by just the packages that are given above. None
   that's still shipped is, nor one that an `external` rule names or that's required from another
   program, and no two packages share a name.

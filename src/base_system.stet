@@ -68,3 +68,14 @@ pub fn BaseSystem.link_above(self, path: Str) -> Text? {
 
   none
 }
+
+// Where an entry that's installed at `path` really is. One link can be inside another's target, so
+// a path may go through several. Each uses up a name, as no target has a link on its own way.
+pub fn BaseSystem.real_path(self, path: Str) -> Text {
+  claim not @is_below_link(result)
+  claim @is_below_link(path) or result == path
+
+  var real: Text = path
+  while @link_above(real) is some(link) { real = @links[link] + real[link.size..] }
+  real
+}

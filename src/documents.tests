@@ -50,7 +50,8 @@ fn written(world: World, pasts: [Past]) -> List<Document>? {
     history.add_index(Index.parse("index", past.index()))
     for package in past.packages(world) {
       name = Name.of(package.name) else panic("each former name is one word")
-      history.add(name, listing.parse("manifest", listing_of(package.paths.map(path => path[..]))))
+      manifest = listing.parse("manifest", listing_of(package.paths.map(path => path[..])))
+      history.add(name, manifest, policy.base)
     }
   }
 

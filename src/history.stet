@@ -1,4 +1,5 @@
 // What the packages of earlier releases held.
+import ./base_system { BaseSystem }
 import ./lines { BadInput, BadLine }
 import ./listing { Entry }
 import ./packages { Name, Version }
@@ -88,7 +89,8 @@ pub fn History.was_runtime(self, package: Name) -> Bool {
 
 pub fn History.add_index(edit self, take index: Index) { @indexes.push(index) }
 
-pub fn History.add(edit self, package: Name, manifest: [Entry]) {
+// Each path is kept by where it really is on `base`, which is how this build has to spell it.
+pub fn History.add(edit self, package: Name, manifest: [Entry], base: BaseSystem) {
   claim @indexes == old @indexes
   claim every name: Name {
     @packages.has(name) == (name == package or (old @packages).has(name))
@@ -97,11 +99,13 @@ pub fn History.add(edit self, package: Name, manifest: [Entry]) {
   claim every name: Name, path: Text {
     @held(name, path)
       == ((old self).held(name, path)
-        or (name == package and any entry in manifest { entry.path == path }))
+        or (name == package and any entry in manifest { base.real_path(entry.path) == path }))
   }
 
   @packages.add(package)
-  for entry in manifest { @owners.get_or_insert(entry.path, []).push_unique(package) }
+  for entry in manifest {
+    @owners.get_or_insert(base.real_path(entry.path), []).push_unique(package)
+  }
 }
 
 test "an index reads back as it was written" {

@@ -3,6 +3,7 @@ import cli
 import file_trees
 import io
 import system
+import ./base_system { BaseSystem }
 import ./documents { Document, Writer }
 import ./history { History, Index }
 import ./lines { BadInput }
@@ -72,27 +73,27 @@ fn read_entries(path: Path, file: Str) -> List<Entry> {
 }
 
 // Whether this package's manifest was read from this release, and all of it is in the history.
-spec fn has_manifest(history: History, release: cli.File, package: Name) -> Bool {
+spec fn has_manifest(history: History, release: cli.File, package: Name, base: BaseSystem) -> Bool {
   history.packages.has(package) and any read_entries(path, _) returned entries {
     path == manifest_path(release, package)
-      and every entry in entries { history.held(package, entry.path) }
+      and every entry in entries { history.held(package, base.real_path(entry.path)) }
   }
 }
 
-spec fn has_release(history: History, release: cli.File) -> Bool {
+spec fn has_release(history: History, release: cli.File, base: BaseSystem) -> Bool {
   any read_index(folder) returned index {
     folder == release
       and history.indexes.has(index)
-      and every package in index.packages { has_manifest(history, release, package) }
+      and every package in index.packages { has_manifest(history, release, package, base) }
   }
 }
 
 // Whether the history only says that a package held a path if a manifest of that package did.
-spec fn is_from_manifests(history: History, releases: [cli.File]) -> Bool {
+spec fn is_from_manifests(history: History, releases: [cli.File], base: BaseSystem) -> Bool {
   every package: Name, path: Text {
     not history.held(package, path) or any read_entries(from, _) returned entries {
       (any release in releases { from == manifest_path(release, package) })
-        and any entry in entries { entry.path == path }
+        and any entry in entries { base.real_path(entry.path) == path }
     }
   }
 }
@@ -106,15 +107,15 @@ spec fn is_from_indexes(history: History, releases: [cli.File]) -> Bool {
 
 fn read_history(options: Options, policy: Policy) -> History {
   claim if succeeds {
-    every release in options.previous { has_release(result, release) }
+    every release in options.previous { has_release(result, release, policy.base) }
   }
 
-  claim if succeeds { is_from_manifests(result, options.previous) }
+  claim if succeeds { is_from_manifests(result, options.previous, policy.base) }
   claim if succeeds { is_from_indexes(result, options.previous) }
 
   var history = History()
   for at, release in options.previous {
-    invariant every done in options.previous[..at] { has_release(history, done) }
+    invariant every done in options.previous[..at] { has_release(history, done, policy.base) }
 
     index = read_index(release)
     if index.objection(io.list_names(release.path()), policy, options.version) is some(objection) {
@@ -123,10 +124,13 @@ fn read_history(options: Options, policy: Policy) -> History {
 
     history.add_index(index)
     for count, name in index.packages {
-      invariant every done in options.previous[..at] { has_release(history, done) }
-      invariant every done in index.packages[..count] { has_manifest(history, release, done) }
+      invariant every done in options.previous[..at] { has_release(history, done, policy.base) }
+      invariant every done in index.packages[..count] {
+        has_manifest(history, release, done, policy.base)
+      }
 
-      history.add(name, read_entries(manifest_path(release, name), "{release}/{name}.manifest"))
+      manifest = read_entries(manifest_path(release, name), "{release}/{name}.manifest")
+      history.add(name, manifest, policy.base)
     }
   }
 
@@ -153,13 +157,13 @@ fn save(folder: Path, documents: [Document]) {
 
 fn run(options: Options) {
   // What's split is the whole of the listing, with the whole of every earlier release.
-  claim before release.split(tree, _, history, version) {
+  claim before release.split(tree, policy, history, version) {
     version == options.version
       and (any read_entries(path, _) returned listed {
         path == options.listing.path() and tree.is_made_of(listed)
       })
-      and (every earlier in options.previous { has_release(history, earlier) })
-      and is_from_manifests(history, options.previous)
+      and (every earlier in options.previous { has_release(history, earlier, policy.base) })
+      and is_from_manifests(history, options.previous, policy.base)
       and is_from_indexes(history, options.previous)
   }
 

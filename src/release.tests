@@ -29,8 +29,8 @@ test "links are followed after folding" {
 test "a package that moved to another program, and is required from there, isn't obsoleted" {
   policy = policy_of(["runtime /**", "external foo-data /data/**"])
   var history = History()
-  history.add("foo-data", tree_of(["/data/a"]).entries[1..])
-  history.add("foo-old", [])
+  history.add("foo-data", tree_of(["/data/a"]).entries[1..], policy.base)
+  history.add("foo-old", [], policy.base)
   made = split(tree_of(["/l -> data/a"]), policy, history, "2")
   expect made.requirements.keys() == [(:runtime, :external("foo-data"))]
   expect made.obsoletions.keys() == [(:runtime, "foo-old")]

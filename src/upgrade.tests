@@ -9,7 +9,7 @@ fn declared(paths: Str, earlier: [(Name, Str)]) -> Text {
   fates = placement.place(tree, policy).fates
   var history = History()
   for (name, held) in earlier {
-    history.add(name, listing.parse("manifest", listing_of(held.words().list())))
+    history.add(name, listing.parse("manifest", listing_of(held.words().list())), policy.base)
   }
 
   moved = takeovers(tree.entries, fates, policy, history)
