@@ -1,29 +1,18 @@
 # Notes
 
 ## Open questions
-SPEC.md is a brief, so the file formats and these answers are ours.
+Each says what happens today. The limits that the owner has settled are in README.md.
 
-- **What makes a rule more specific?** An exception beats the policy. Then a whole path beats a
-  pattern, and then the pattern that spells out more characters wins.
-- **Who owns a shared directory?** The runtime package does, and the packages that share it require
-  the runtime package. Packages never own a directory jointly.
-- **What is a package's parent?** It's always the runtime package.
-- **Does a link to a directory require everything inside it?** No, only the directory's owner.
-  Otherwise one link to `/usr/share/locale` would pull in every language.
-- **Which of two versions is newer?** That's the package manager's business. We only insist that
-  the new version differs from the previous one.
-
-These can hurt a user, and are for the owner to decide. Each says what happens today.
-
-- **May a link point at a base system's directory that the build lacks?** It stops the build, unless
-  an `external` rule such as `external - /tmp` covers it. A `system` rule could be enough.
-- **Is every name of two or three small letters a language?** Yes, so `/doc/{lang}/**` makes
-  packages for `api` and `css`. The policy could list the languages.
-- **Should we notice a file that lost whole lines?** A listing or an earlier manifest that's cut at
-  a line's end looks whole, so files or takeovers go missing. The index could count each manifest's
-  lines. For a listing, only find's exit code tells.
-- **Is the listing's format safe enough?** A link's name that's crafted with both tabs and a newline
-  can read as two entries. Only another format, such as one with NUL between fields, rules that out.
+- **May a renamed program keep its version?** No. `bar` 1 is refused as the previous release of
+  `foo` 1. Declarations with no version could replace it, but not a package that kept its name.
+- **What if another kind of package takes the old runtime package's name?** If `foo` was the program
+  and is now its documentation, it isn't gone, so nothing obsoletes it, and an upgrade may not
+  install the new runtime package. `require-runtime` covers that.
+- **What if an `external` rule names a package that this build folds?** Unless a link needs that
+  rule, the build goes on. The runtime package provides the name and takes over its paths, but
+  doesn't obsolete it.
+- **What if a package that moved to another program has a higher version?** It isn't gone, so a
+  takeover from it says `< VERSION` and misses it, even after a rename.
 
 ## Rules that must always hold
 1. Every file lands in exactly one package or on the discard list, and only a rule that I wrote
@@ -59,10 +48,14 @@ These can hurt a user, and are for the owner to decide. Each says what happens t
 - In a package's name and summary, a locale is in lower case, with `-` for `_` and `@`.
 - `{lang}` comes at most once in a pattern. It can't share a name with a wildcard, or have `**` on
   both sides, since then it could match in two ways.
-- `external` rules are ranked as the others are, and can't name a package of this build.
+- `external` rules are ranked as the others are. One that a link needs can't name a package of this
+  build.
 - A link is broken if it takes more than 40 links to follow, as on Linux, or if it has `..` after a
-  directory that this build doesn't install and no `system` rule spells out. A wildcard's match
+  directory that this build doesn't install and that isn't spelled out. A wildcard's match
   doesn't count. Discarded links aren't followed.
+- A system link's PATH and TARGET take `{name}` and backslashes as a pattern does. One link may be
+  inside another's TARGET, and a path then goes through both. An earlier manifest's entry at PATH
+  itself isn't moved to TARGET.
 - In a summary, `\#` stands for `#`. Any other backslash stays, and `\{name}` isn't replaced.
 - `--out` can't be `.` or a link, and the folder above it has to exist.
 - Making one setting twice in a file is an error. An exception that places nothing gets a warning.

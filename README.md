@@ -84,9 +84,9 @@ in its pattern before any wildcard, so `/usr/share/man/**` spells out `/usr`, `/
 `/usr/share/man`. Packaging a file or a link at one of them stops the build. A wildcard's match
 doesn't count.
 
-**A system link's** PATH and TARGET are absolute paths other than `/`, with no wildcards, `.` or `..`.
-TARGET and the directories above PATH count as spelled out. A PATH can't be declared twice, or be
-spelled out itself, in either file. Packaging anything at or below PATH stops the build, so move
+**A system link's** PATH and TARGET are absolute paths other than `/`, with no wildcards, `.` or
+`..`. TARGET and the directories above PATH count as spelled out. A PATH can't be declared twice, or
+be spelled out itself, in either file. Packaging anything at or below PATH stops the build, so move
 those paths below TARGET, or discard them with `discard PATH/**`. An earlier manifest's path below
 PATH counts as that path below TARGET, and a takeover lists the new path.
 
@@ -112,8 +112,8 @@ split some other way.
 |-|-|
 | `Requires: P = V`, or `Requires: P` | P has to be installed too. The next line gives one reason. |
 | `Provides: P = V` | P was folded into this package. |
-| `Takes-Over: P < V` | The paths below used to be P's. This package may replace them, and an older P has to be upgraded or removed. |
-| `Obsoletes: P < V` | P is gone. An upgrade removes it, and installs this package. |
+| `Takes-Over: P < V`, or `Takes-Over: P` | The paths below used to be P's. This package may replace them, and an older P has to be upgraded or removed. |
+| `Obsoletes: P < V`, or `Obsoletes: P` | P is gone. An upgrade removes it, and installs this package. |
 
 **An earlier package is gone** if this release doesn't ship it, and no `external` rule names it.
 It's obsoleted by each package that took from it a path that's now a file or a link. The runtime
@@ -125,6 +125,21 @@ earlier release with another program's name lists it, its declarations have no v
 `Takes-Over: bar` and `Obsoletes: bar`. All others have `< V`, so **a package that keeps its name
 needs a higher version** than it had. splitpkg doesn't check that, since only the package manager
 knows which of two versions is newer.
+
+## Limits
+
+- **Packages never own a directory jointly,** and a tiny package's parent is always the runtime
+  package.
+- **A link to a directory requires only the directory's owner,** and not those of what's inside it.
+  Otherwise one link to `/usr/share/locale` would pull in every language.
+- **A link to a base system's directory that the build lacks stops the build,** unless an `external`
+  rule such as `external - /tmp` covers it. That goes for a system link's TARGET too.
+- **Versions aren't put in order.** The new one only has to differ from each earlier one.
+- **Every name of two or three small letters is a language,** so `/doc/{lang}/**` makes packages for
+  `api` and `css`.
+- **A file that lost whole lines looks whole.** If a listing or an earlier manifest is cut at a
+  line's end, files or takeovers go missing. For a listing, check find's exit code.
+- **A link's name that's crafted with both tabs and a newline** can read as two entries.
 
 ## What's proved, and what's tested
 
@@ -161,9 +176,10 @@ parsed, and end before the release is turned into text.
   counted. That an index lists all of its folder's manifests is checked on each run. An earlier path
   is compared once it's below no system link, and is left alone if it was below none. That it's
   then the path that the links lead to is only tested.
-- **An earlier package that's gone is obsoleted** by just the packages that are given above. None
-  that's still shipped is, nor one that an `external` rule names or that's required from another
-  program, and no two packages share a name.
+- **An earlier package that's gone is obsoleted** by just the packages that took a file or a link
+  from it, and by the runtime package if none did or if it was a runtime package. None that's still
+  shipped is, nor one that an `external` rule names or that's required from another program, and no
+  two packages share a name.
 - **An upgrade that obsoletes an earlier runtime package installs the new one.** Every `--previous`
   index is counted. Telling from an index which packages were runtime packages is only tested.
 - **Just the packages that are gone from a renamed program** are marked to have no version in their
@@ -179,7 +195,8 @@ is required, `require-runtime`, and that a sound build isn't stopped.
 - Generated builds are compared with a plain model, in every file that's written, and whether they
   stop. So are runs of four releases, each of which reads back the ones before it.
 - Listings are cut at random, and links are given odd targets. No line may be misread.
-- Random builds are installed on a real disk, where the kernel tries their relative links.
+- Random builds are installed on a real disk, where the kernel tries their relative links, with and
+  without system links.
 - Simulated crashes, disk failures and simultaneous runs test that a release is saved whole or not
   at all.
 
