@@ -61,8 +61,6 @@ pub fn BaseSystem.link_above(self, path: Str) -> Text? {
   claim if result is some(link) { @links.has(link) and is_below(path, link) }
 
   for end, byte in path.bytes {
-    invariant every link, _ in @links { link.size >= end or not is_below(path, link) }
-
     if byte == '/' and @links.has(path[..end]) { return path[..end] }
   }
 

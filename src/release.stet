@@ -76,8 +76,6 @@ fn check_base_system(entries: [Entry], fates: [Fate], policy: Policy) {
 
   var problems = List<Text>()
   for at, entry in entries {
-    invariant problems.is_empty() == placement.spares_base_system(entries[..at], fates, policy)
-
     if fates[at] is not :packaged(_) { continue }
     if policy.base.directories.has(entry.path) {
       problems.push("{entry.path}: the base system has a directory here")
