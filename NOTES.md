@@ -3,16 +3,11 @@
 ## Open questions
 Each says what happens today. The limits that the owner has settled are in README.md.
 
-- **May a renamed program keep its version?** No. `bar` 1 is refused as the previous release of
-  `foo` 1. Declarations with no version could replace it, but not a package that kept its name.
-- **What if another kind of package takes the old runtime package's name?** If `foo` was the program
-  and is now its documentation, it isn't gone, so nothing obsoletes it, and an upgrade may not
-  install the new runtime package. `require-runtime` covers that.
-- **What if an `external` rule names a package that this build folds?** Unless a link needs that
-  rule, the build goes on. The runtime package provides the name and takes over its paths, but
-  doesn't obsolete it.
-- **What if a package that moved to another program has a higher version?** It isn't gone, so a
-  takeover from it says `< VERSION` and misses it, even after a rename.
+- **Should `require-runtime` always give way to another reason?** Extra packages came with two rules
+  that clash here: the reason is `by policy` if there's no other, and older inputs give the same
+  results as before. Those could say `by policy` though a directory called for the runtime package
+  too, if it didn't hold the package's first entry. They still do. Once either file has an `extra`,
+  `parent`, `require` or `require-external` statement, the directory is given. Only the reason differs.
 
 ## Rules that must always hold
 1. Every file lands in exactly one package or on the discard list, and only a rule that I wrote
@@ -23,18 +18,27 @@ Each says what happens today. The limits that the owner has settled are in READM
    leaves a dangling link that I didn't allow.
 4. Every file that changes owner produces a takeover declaration, and no other file does.
 5. Every directory that a package needs belongs to it, to a package that it requires, or to the
-   base system.
-6. Only tiny packages are folded, and folding loses no file.
+   base system, whatever the parents.
+6. Only tiny packages are folded, only into an ancestor, and folding loses no file.
 7. I get all of a release's manifests or none, and nothing that I already had is overwritten.
 8. An upgrade that obsoletes an earlier runtime package always installs the new one.
 9. No package holds anything at or below a declared system link, or a file or a link at a directory
    that's spelled out.
 10. Takeovers and links' requirements go by where a file really is, however a declared system link
     lets its path be spelled.
+11. A declared requirement survives folding: installing a package's files always installs the files
+    of each package that it's declared to require.
 
 ## Other rules
 - The runtime package is always written, even if it's empty. Any other is written only if it has an
-  entry. Two packages may require each other.
+  entry, its own or received, and isn't folded. A directory is an entry, so a parent may be written
+  with nothing but a directory that its children share. Two packages may require each other.
+- A package uses a directory if it has an entry directly in it, and its description names that
+  directory's owner. The owners of the directories further up are required through that one.
+- A label has to be declared even if the only line that uses it is a setting that an exception
+  replaces. Declaring a label twice, or a requirement twice, is harmless.
+- A loop of parents is reported with every line that's part of it.
+- A folded package that's gone is obsoleted as any other is, so not always by its holder.
 - Inputs are UTF-8, with no ASCII control characters but tabs and newlines, so CR LF is refused. So
   is a listing that's empty, lists a path twice, has a device, a pipe or a socket, or has a blank
   line with a tab in it, which is what a name that ends with a newline leaves.

@@ -135,6 +135,15 @@ knows which of two versions is newer.
 - **A link to a base system's directory that the build lacks stops the build,** unless an `external`
   rule such as `external - /tmp` covers it. That goes for a system link's TARGET too.
 - **Versions aren't put in order.** The new one only has to differ from each earlier one.
+- **A renamed program can't keep its version.** `bar` 1 is refused as the previous release of
+  `foo` 1.
+- **If another kind of package takes the old runtime package's name,** that package isn't gone. So
+  nothing obsoletes it, and an upgrade may not install the new runtime package. `require-runtime`
+  covers that.
+- **A folded package that an `external` rule names isn't obsoleted,** though its name is provided and
+  its paths are taken over. The build only stops if a link needs that rule.
+- **A takeover from a package that moved to another program says `< VERSION`,** even after a rename,
+  since that package isn't gone. So it misses a higher version.
 - **Every name of two or three small letters is a language,** so `/doc/{lang}/**` makes packages for
   `api` and `css`.
 - **A file that lost whole lines looks whole.** If a listing or an earlier manifest is cut at a
