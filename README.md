@@ -1,6 +1,6 @@
 # splitpkg
 
-Divides one program's installed files into runtime, development, documentation and language
+Divides one program's installed files into runtime, development, documentation, language and extra
 packages. It writes each package's manifest and description, with the declarations that an upgrade
 needs when files change packages. Build it with `stet release -o out/splitpkg`.
 
@@ -54,18 +54,20 @@ and `{name}` stands for the program's name. See [example/policy](example/policy)
 | `runtime`, `development` or `documentation PATTERN...` | Put matching files in that package. |
 | `language PATTERN...` | Put them in the package for the language that `{lang}` matches. |
 | `language:de PATTERN...` | Put them in that language's package. |
+| `extra LABEL...` | Declare extra packages, such as `libs` or `tools`. A LABEL has small letters, digits and `-`, and begins with a letter. |
+| `extra:LABEL PATTERN...` | Put matching files in that extra package. Either file may declare it, on any line. |
 | `discard PATTERN...` | Put them on the discard list. |
 | `system PATTERN...` | The base system owns these directories. |
 | `system-link PATH TARGET` | The base system has a link at PATH to the directory TARGET, as in `system-link /lib /usr/lib`. |
 | `external PACKAGE PATTERN...` | Another program's package has these paths, so a link to one requires it, and it's never obsoleted. With `-` as the package, the link may dangle. |
 | `fold KIND BYTES` | Fold a package that's smaller than this into the runtime package. The default, 0, folds nothing. |
 | `require-runtime KIND yes` or `no` | Require the runtime package, even if no link or directory calls for it. The default is `no`. |
-| `name KIND NAME` | The defaults are `{name}`, `{name}-dev`, `{name}-doc` and `{name}-lang-{lang}`. |
+| `name KIND NAME` | The defaults are `{name}`, `{name}-dev`, `{name}-doc`, `{name}-lang-{lang}` and `{name}-LABEL`. |
 | `describe KIND TEXT` | The package's summary. |
 | `formerly PROGRAM` | Accept a previous release that has this other name. |
 
-A KIND is `runtime`, `development`, `documentation` or `language`. An exception's setting for a kind
-replaces the policy's.
+A KIND is `runtime`, `development`, `documentation`, `language` or `extra:LABEL`. An exception's
+setting for a kind replaces the policy's.
 
 In a pattern, `*` and `?` match within one name, and `**` matches any number of names, even none.
 `{lang}` matches a locale, such as `de`, `pt_BR` or `sr@latin`. A backslash makes the next character

@@ -10,6 +10,7 @@ table Former    | text: Str {
   development   | "foo-dev"
   documentation | "foo-doc"
   german        | "foo-lang-de"
+  libraries     | "foo-libs"
   gone          | "foo-extras"
 }
 

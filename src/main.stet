@@ -43,6 +43,7 @@ fn read_policy(options: Options) -> Policy {
   var policy = Policy(options.program)
   policy.read(:policy, "{options.policy}", io.read(options.policy.path()))
   if options.exceptions is some(file) { policy.read(:exceptions, "{file}", io.read(file.path())) }
+  policy.finish()
   policy
 }
 

@@ -294,6 +294,13 @@ test "an earlier path is taken over once, through however many system links it's
   })
 }
 
+test "a label that neither file declares is refused" with scenarios {
+  with_tool(() => {
+    write_build(["/usr/bin/foo 900"], "extra tools\nextra:tool /usr/bin/*")
+    expect run_command(command) == refusal(2, "policy:5: no extra statement declares tool")
+  })
+}
+
 test "an upgrade can skip a release if both earlier ones are given" with scenarios {
   with_tool(() => {
     expect run_command(command).exit_code == 0

@@ -1,5 +1,5 @@
 // A slow, plain model of a split, written from the rules. It calls nothing of the program's.
-import ./worlds { World, settable_kinds }
+import ./worlds { World }
 
 // A package of an earlier release. `is_runtime` is also true if its index names no runtime package.
 pub data Earlier { name: Text, paths: List<Text>, is_runtime: Bool, program: Text = "foo" }
@@ -75,9 +75,11 @@ fn unfolded_owner(world: World, path: Str) -> Text {
 
 fn is_package(owner: Str) -> Bool { owner is not "system" | "discard" }
 
-fn setting_of(world: World, owner: Str) -> worlds.Setting? {
-  world.settings[try settable_kinds.find(owner.cut(':').0)]
+fn kind_of(package: Str) -> Str {
+  if package.starts_with("language:") { "language" } else { package }
 }
+
+fn setting_of(world: World, package: Str) -> worlds.Setting? { world.setting(kind_of(package)) }
 
 // Who has each path, and which packages were folded away.
 data Split { world: World, owners: Map<Text, Text>, folded: List<Text> = [] }
@@ -117,6 +119,7 @@ fn Split.titles(self, package: Str) -> (Text, Text) {
     ("runtime", _) => (naming.runtime, "Runtime files for foo")
     ("development", _) => (naming.development, "Development files for foo")
     ("documentation", _) => (naming.documentation, "Documentation for foo")
+    ("extra", some(label)) => ("foo-{label}", "Extra files for foo ({label})")
     (_, locale) => ("{naming.language}{locale else ""}", "Translation of foo ({locale else ""})")
   }
 }

@@ -1,14 +1,15 @@
 // The packages that a program can be split into.
 
-// A language package holds its locale as `locale.package_suffix` spells it.
-pub type Package = runtime | development | documentation | language(Text)
+// A language package holds its locale as `locale.package_suffix` spells it, and an extra one holds
+// its label.
+pub type Package = runtime | development | documentation | language(Text) | extra(Text)
 
 // Where an entry ends up. `discarded` holds the origin of the rule that discarded it, and `system`
 // is a directory that the base system owns.
 pub type Fate = packaged(Package) | discarded(Text) | system
 
 // A policy's settings are for a kind of package, so one line covers all the languages.
-pub type Kind = runtime | development | documentation | language
+pub type Kind = runtime | development | documentation | language | extra(Text)
 
 pub fn Package.kind(self) -> Kind {
   match self {
@@ -16,12 +17,24 @@ pub fn Package.kind(self) -> Kind {
     :development => :development
     :documentation => :documentation
     :language(_) => :language
+    :extra(label) => :extra(label)
+  }
+}
+
+// The word that a setting uses for this kind.
+pub fn Kind.word(self) -> Text {
+  match self {
+    :runtime => "runtime"
+    :development => "development"
+    :documentation => "documentation"
+    :language => "language"
+    :extra(label) => "extra:{label}"
   }
 }
 
 // The word that a rule uses for this package.
 pub fn Package.label(self) -> Text {
-  if self is :language(locale) { "language:{locale}" } else { @kind().name }
+  if self is :language(locale) { "language:{locale}" } else { @kind().word() }
 }
 
 // A name becomes part of a file's name, and a word in a description.

@@ -1,6 +1,6 @@
 // The distribution's splitting policy, with a program's local exceptions on top.
 import ./base_system { BaseSystem }
-import ./lines { BadLine }
+import ./lines { BadInput, BadLine }
 import ./listing
 import ./locale
 import ./packages { Kind, Name, Package }
@@ -27,6 +27,7 @@ fn default_settings(program: Str, kind: Kind) -> Settings {
     :development => ("{program}-dev", "Development files for {program}")
     :documentation => ("{program}-doc", "Documentation for {program}")
     :language => ("{program}-lang-\{lang}", "Translation of {program} (\{lang})")
+    :extra(label) => ("{program}-{label}", "Extra files for {program} ({label})")
   }
 
   Settings { name, summary }
@@ -38,6 +39,9 @@ pub type Policy {
   settings: Map<Kind, Settings>,
   // Where each setting was made, by its source and its first two words.
   settings_made: Map<(Source, Text), Text> = Map(),
+  labels: Set<Text> = Set(),
+  // Where each label was first used, which may be before it's declared.
+  labels_used: Map<Text, Text> = Map(),
   placements: Rulebook<Target> = Rulebook.new(),
   system_directories: Rulebook<()> = Rulebook.new(),
   pub readonly base: BaseSystem = BaseSystem.new(),
@@ -47,7 +51,8 @@ pub type Policy {
 }
 
 pub fn Policy.new(take program: Name) -> Policy {
-  Policy { program, settings: Map.of(Kind.all, kind => (kind, default_settings(program, kind))) }
+  kinds: List<Kind> = [:runtime, :development, :documentation, :language]
+  Policy { program, settings: Map.of(kinds, kind => (copy kind, default_settings(program, kind))) }
 }
 
 // One line of a policy, cut into words. `place` is its file and its number.
@@ -72,7 +77,7 @@ fn words_of(line: Str) -> List<Text> {
 }
 
 // Adds the statements in a file. Read the policy first, so that the exceptions' settings replace
-// its own. `file` is the name to use in messages.
+// its own, and call `finish` after both. `file` is the name to use in messages.
 pub fn Policy.read(edit self, source: Source, file: Str, contents: [u8]) {
   lines.for_each(file, contents, (number, line) => {
     words = words_of(pattern.split_at_mark(line, `{name}`).join(@program))
@@ -81,8 +86,21 @@ pub fn Policy.read(edit self, source: Source, file: Str, contents: [u8]) {
   })
 }
 
+// Checks what can only be judged once both files have been read.
+pub fn Policy.finish(edit self) {
+  for label, place in @labels_used {
+    if not @labels.has(label) {
+      fail BadInput { message: "{place}: no extra statement declares {label}" }
+    }
+  }
+}
+
 fn Policy.apply(edit self, statement: Statement) {
   match statement.keyword {
+    "extra" => {
+      if statement.arguments.is_empty() { fail BadLine("extra needs a label") }
+      for word in statement.arguments { @labels.add(parse_label(word)) }
+    }
     "system" => for rule in statement.rules(statement.arguments, ()) {
       @base.add_directory(rule.pattern.fixed_start())
       @system_directories.add(rule)
@@ -139,6 +157,38 @@ fn parse_name(word: Str) -> Name {
   Name.of(word) else fail BadLine("{word} can't be a package's name")
 }
 
+fn parse_label(word: Str) -> Text {
+  if word.get(0) is not some('a'..='z')
+      or not word.bytes.all(byte => byte is 'a'..='z' | '0'..='9' | '-') {
+    fail BadLine(
+      "a label begins with a small letter, and has only those, digits and -, unlike {word}"
+    )
+  }
+
+  word
+}
+
+// Returns the label in a word such as "extra:libs", and notes that it has to be declared.
+fn Policy.use_label(edit self, word: Str, place: Str) -> Text? {
+  label = parse_label(try word.strip_prefix("extra:"))
+  _ = @labels_used.get_or_insert(label, place)
+  _ = @settings.get_or_insert(:extra(label), default_settings(@program, :extra(label)))
+  label
+}
+
+fn Policy.parse_kind(edit self, word: Str, place: Str) -> Kind {
+  if @use_label(word, place) is some(label) { return :extra(label) }
+  match word {
+    "runtime" => :runtime
+    "development" => :development
+    "documentation" => :documentation
+    "language" => :language
+    else => fail BadLine(
+      "expected runtime, development, documentation, language or extra:LABEL, and not {word}"
+    )
+  }
+}
+
 // A path is written as a pattern is, with the same backslashes.
 fn parse_path(written: Str) -> Text {
   refusal =
@@ -154,8 +204,7 @@ fn parse_path(written: Str) -> Text {
 fn Policy.begin_setting(edit self, statement: Statement) -> (Kind, Text) {
   [word, _, ..] =
     statement.arguments else fail BadLine("{statement.keyword} needs a kind of package and a value")
-  kind = Kind.from_name(word)
-    else fail BadLine("expected runtime, development, documentation or language, and not {word}")
+  kind = @parse_kind(word, statement.place)
   setting = "{statement.keyword} {word}"
   if @settings_made.put((statement.source, setting), statement.place) is some(earlier) {
     fail BadLine("{setting} was already set at {earlier}")
@@ -174,7 +223,8 @@ fn Statement.rules<T: Copy>(self, patterns: [Text], answer: T) -> List<Rule<T>> 
   })
 }
 
-fn parse_target(keyword: Str) -> Target {
+fn Policy.parse_target(edit self, keyword: Str, place: Str) -> Target {
+  if @use_label(keyword, place) is some(label) { return :fixed(:package(:extra(label))) }
   if keyword.strip_prefix("language:") is some(name) {
     if not locale.is_locale(name) { fail BadLine("expected a locale, as in language:pt_BR") }
     return :fixed(:package(:language(locale.package_suffix(name))))
@@ -191,7 +241,8 @@ fn parse_target(keyword: Str) -> Target {
 }
 
 fn Policy.add_placements(edit self, statement: Statement) {
-  for rule in statement.rules(statement.arguments, parse_target(statement.keyword)) {
+  target = @parse_target(statement.keyword, statement.place)
+  for rule in statement.rules(statement.arguments, target) {
     if rule.answer is :matched_language and not rule.pattern.has_language() {
       fail BadLine(`put {lang} in the pattern, or name the language, as in language:de`)
     }

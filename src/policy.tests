@@ -1,8 +1,10 @@
 import ./worlds { Few }
 
-fn policy_of(text: Str) -> Policy {
+fn policy_of(text: Str, exceptions: Str = "") -> Policy {
   var policy = Policy("foo")
   policy.read(:policy, "policy", text)
+  policy.read(:exceptions, "local", exceptions)
+  policy.finish()
   policy
 }
 
@@ -13,8 +15,8 @@ fn answers(text: Str, path: Str) -> Text {
     .join(", ")
 }
 
-fn refusal(text: Str) -> Text {
-  _ = policy_of(text) catch e { return e.message }
+fn refusal(text: Str, exceptions: Str = "") -> Text {
+  _ = policy_of(text, exceptions) catch e { return e.message }
   "accepted"
 }
 
@@ -81,6 +83,43 @@ expect refusal("require-runtime language maybe") == "policy:1: expected yes or n
 expect refusal("external") == "policy:1: external needs a package's name and a pattern"
 expect refusal("external /a /b") == "policy:1: /a can't be a package's name"
 expect refusal("formerly a b") == "policy:1: formerly needs one program's name"
+
+expect answers("extra:a-1 /a\nextra b a-1\nextra a-1", "/a") == "extra:a-1 by policy:1 (/a)"
+
+test "an extra package has settings of its own, and may be declared in the other file" {
+  settings = "name extra:libs lib\{name}1\ndescribe extra:libs A library\nfold extra:data 9"
+  (first, second) = each((settings, "extra libs data"), ("extra libs data", settings))
+  policy = policy_of(first, second)
+  expect policy.name_of(:extra("libs")) == "libfoo1"
+  expect policy.summary_of(:extra("libs")) == "A library"
+  expect policy.name_of(:extra("data")) == "foo-data"
+  expect policy.summary_of(:extra("data")) == "Extra files for foo (data)"
+  expect policy.fold_below(:extra("data")) == 9 and policy.fold_below(:extra("libs")) == 0
+}
+
+test "a label has to be declared, wherever it's used" {
+  line = each(
+    "extra:b /a",
+    "name extra:b x",
+    "describe extra:b x",
+    "fold extra:b 1",
+    "require-runtime extra:b no",
+  )
+
+  expect refusal("extra a\n{line}", line) == "policy:2: no extra statement declares b"
+  expect refusal("extra a", line) == "local:1: no extra statement declares b"
+}
+
+test "a label has small letters, digits and hyphens, and begins with a letter" {
+  bad = each("A", "aB", "1a", "-a", "a_b", "a.b", "a:b", "é")
+  expect refusal(each("extra a {bad}", "extra:{bad} /a", "fold extra:{bad} 1"))
+    == "policy:1: a label begins with a small letter, and has only those, digits and -, unlike {bad}"
+}
+
+expect refusal("extra") == "policy:1: extra needs a label"
+expect refusal("extra: /a").starts_with("policy:1: a label begins")
+expect refusal("extra a\nextra:a") == "policy:2: extra:a needs a pattern"
+expect refusal("extra a\nfold {each("extra", "a")} 1").starts_with("policy:2: expected runtime")
 
 test "a system link spells out its target, and the directories above both" {
   base = policy_of(`system-link /var/a/my\ run /run/{name}`).base

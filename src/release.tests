@@ -7,6 +7,14 @@ test "two packages can't share a name" {
   }
 }
 
+test "an extra package's name can clash too, even if it's folded" {
+  policy =
+    policy_of(["extra dev", "development /a", "extra:dev /b", each("", "fold extra:dev 999")])
+  expect split(tree_of(["/a", "/b"]), policy, History(), "1") fails Stopped {
+    problems: ["development and extra:dev would both be named foo-dev"],
+  }
+}
+
 test "an exception that places nothing gets a warning, and a policy's rule doesn't" {
   policy = policy_of(["runtime /** /unused"], ["discard /a/b /gone", "documentation /a"])
   expect split(tree_of(["/a/b", "/a/c"]), policy, History(), "1").warnings

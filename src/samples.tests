@@ -22,5 +22,6 @@ pub fn policy_of(statements: [Str], exceptions: [Str] = []) -> Policy {
   var policy = Policy("foo")
   policy.read(:policy, "policy", statements.join("\n"))
   policy.read(:exceptions, "exceptions", exceptions.join("\n"))
+  policy.finish()
   policy
 }

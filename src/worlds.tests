@@ -46,6 +46,8 @@ pub table Verb  | keyword: Str {
   language      | "language"
   german        | "language:de"
   discard       | "discard"
+  libraries     | "extra:libs"
+  tools         | "extra:tools"
 }
 
 pub data Placing { verb: Verb, glob: Glob, is_exception: Bool }
@@ -120,7 +122,10 @@ pub table Limit | bytes: Int {
 }
 
 pub data Setting { fold_below: Limit, requires_runtime: Bool }
-pub const settable_kinds: [Str] = ["development", "documentation", "language"]
+
+pub const settable_kinds: [Str] = [
+  "development", "documentation", "language", "extra:libs", "extra:tools",
+]
 
 pub type Few<T> = List<T> where it.size <= 5
 pub type Couple<T> = List<T> where it.size <= 2
@@ -132,7 +137,15 @@ pub data World {
   externals: Couple<External>,
   base: Base,
   naming: Naming,
-  settings: [Setting; 3],  // one for each of `settable_kinds`
+  settings: [Setting; 5],  // one for each of `settable_kinds`
+}
+
+// Without a rule for one, the world has no statement about extra packages at all.
+pub fn World.has_extras(self) -> Bool { @rules.any(rule => rule.verb is :libraries | :tools) }
+
+pub fn World.setting(self, kind: Str) -> Setting? {
+  if kind.starts_with("extra:") and not @has_extras() { return none }
+  @settings[try settable_kinds.find(kind)]
 }
 
 pub fn World.shape(self, path: Str) -> Shape? {
@@ -174,11 +187,16 @@ pub fn World.statements(self, are_exceptions: Bool) -> Text {
     text.add("external {rule.vendor.word} {rule.area.text}\n")
   }
 
+  if @has_extras() {
+    text.add(if are_exceptions { "extra libs\n" } else { "extra tools\n" })
+  }
+
   if are_exceptions { return text + @names() }
   for path, target in @base.targets() { text.add("system-link {path} {target}\n") }
-  for at, setting in @settings {
-    text.add("fold {settable_kinds[at]} {setting.fold_below.bytes}\n")
-    if setting.requires_runtime { text.add("require-runtime {settable_kinds[at]} yes\n") }
+  for kind in settable_kinds {
+    setting = @setting(kind) else continue
+    text.add("fold {kind} {setting.fold_below.bytes}\n")
+    if setting.requires_runtime { text.add("require-runtime {kind} yes\n") }
   }
 
   text + "runtime /**\nexternal other /**\n{@base.rule}\n"
