@@ -301,6 +301,17 @@ test "a label that neither file declares is refused" with scenarios {
   })
 }
 
+test "a loop of parents is refused, even among packages that don't exist" with scenarios {
+  with_tool(() => {
+    write_build(
+      ["/usr/bin/foo 900"],
+      "extra libs\nparent extra:libs development\nparent development extra:libs",
+    )
+    why = "the parents form a loop: extra:libs -> development -> extra:libs"
+    expect run_command(command) == refusal(2, "policy:5, policy:6: {why}")
+  })
+}
+
 test "an upgrade can skip a release if both earlier ones are given" with scenarios {
   with_tool(() => {
     expect run_command(command).exit_code == 0

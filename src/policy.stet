@@ -1,5 +1,6 @@
 // The distribution's splitting policy, with a program's local exceptions on top.
 import ./base_system { BaseSystem }
+import ./hierarchy { Hierarchy }
 import ./lines { BadInput, BadLine }
 import ./listing
 import ./locale
@@ -42,6 +43,9 @@ pub type Policy {
   labels: Set<Text> = Set(),
   // Where each label was first used, which may be before it's declared.
   labels_used: Map<Text, Text> = Map(),
+  // Each parent that's set, and where. `finish` makes the hierarchy from them.
+  parents: Map<Kind, (Package, Text)> = Map(),
+  pub readonly hierarchy: Hierarchy = Hierarchy.flat(),
   placements: Rulebook<Target> = Rulebook.new(),
   system_directories: Rulebook<()> = Rulebook.new(),
   pub readonly base: BaseSystem = BaseSystem.new(),
@@ -86,12 +90,19 @@ pub fn Policy.read(edit self, source: Source, file: Str, contents: [u8]) {
   })
 }
 
-// Checks what can only be judged once both files have been read.
+// Settles what can only be judged once both files have been read.
 pub fn Policy.finish(edit self) {
   for label, place in @labels_used {
     if not @labels.has(label) {
       fail BadInput { message: "{place}: no extra statement declares {label}" }
     }
+  }
+
+  parents = Map.of_pairs(@parents.map((kind, (parent, _)) => (copy kind, copy parent)))
+  @hierarchy = Hierarchy(parents) catch e {
+    places = e.kinds.map(kind => copy @parents[kind].1)
+    words = (e.kinds + [e.kinds[0]]).map(kind => kind.word())
+    fail BadInput { message: "{places.join(", ")}: the parents form a loop: {words.join(" -> ")}" }
   }
 }
 
@@ -123,6 +134,12 @@ fn Policy.apply(edit self, statement: Statement) {
     "describe" => {
       (kind, summary) = @begin_setting(statement)
       @settings[kind].summary = summary.replace(`\#`, "#")
+    }
+    "parent" => {
+      (kind, word) = @begin_setting(statement)
+      if kind is :runtime { fail BadLine("the runtime package has no parent") }
+      parent = @parse_package(word, statement.place)
+      @parents[kind] = (parent, statement.place)
     }
     "fold" => {
       (kind, digits) = @begin_setting(statement)
@@ -186,6 +203,17 @@ fn Policy.parse_kind(edit self, word: Str, place: Str) -> Kind {
     else => fail BadLine(
       "expected runtime, development, documentation, language or extra:LABEL, and not {word}"
     )
+  }
+}
+
+// Reads a kind that stands for one package.
+fn Policy.parse_package(edit self, word: Str, place: Str) -> Package {
+  match @parse_kind(word, place) {
+    :runtime => :runtime
+    :development => :development
+    :documentation => :documentation
+    :language => fail BadLine("expected one package, and language stands for many")
+    :extra(label) => :extra(label)
   }
 }
 

@@ -104,6 +104,8 @@ test "a label has to be declared, wherever it's used" {
     "describe extra:b x",
     "fold extra:b 1",
     "require-runtime extra:b no",
+    "parent extra:b extra:a",
+    "parent extra:a extra:b",
   )
 
   expect refusal("extra a\n{line}", line) == "policy:2: no extra statement declares b"
@@ -120,6 +122,35 @@ expect refusal("extra") == "policy:1: extra needs a label"
 expect refusal("extra: /a").starts_with("policy:1: a label begins")
 expect refusal("extra a\nextra:a") == "policy:2: extra:a needs a pattern"
 expect refusal("extra a\nfold {each("extra", "a")} 1").starts_with("policy:2: expected runtime")
+
+expect refusal("parent runtime {each("runtime", "development")}")
+  == "policy:1: the runtime package has no parent"
+
+expect refusal("parent development language")
+  == "policy:1: expected one package, and language stands for many"
+
+expect refusal(
+  "parent {each("development language:de", "language:de runtime", "language runtime runtime")}"
+).starts_with("policy:1: expected runtime")
+
+expect refusal("parent language runtime\nparent language runtime")
+  == "policy:2: parent language was already set at policy:1"
+
+test "a loop of parents is reported by the lines in it, and not those that lead to it" {
+  expect refusal("parent development development")
+    == "policy:1: the parents form a loop: development -> development"
+  expect refusal(
+    "extra a b\nparent language extra:a\nparent extra:a extra:b",
+    "parent extra:b extra:a",
+  ) == "policy:3, local:1: the parents form a loop: extra:a -> extra:b -> extra:a"
+}
+
+test "loops are judged after the exceptions replace the policy's parents" {
+  looped = each("parent development development", "parent development documentation")
+  policy = policy_of("{looped}\nparent documentation development", "parent development runtime")
+  expect policy.hierarchy.parent(:development) == :runtime
+  expect policy.hierarchy.parent(:documentation) == :development
+}
 
 test "a system link spells out its target, and the directories above both" {
   base = policy_of(`system-link /var/a/my\ run /run/{name}`).base
