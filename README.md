@@ -60,6 +60,7 @@ and `{name}` stands for the program's name. See [example/policy](example/policy)
 | `system PATTERN...` | The base system owns these directories. |
 | `system-link PATH TARGET` | The base system has a link at PATH to the directory TARGET, as in `system-link /lib /usr/lib`. |
 | `external PACKAGE PATTERN...` | Another program's package has these paths, so a link to one requires it, and it's never obsoleted. With `-` as the package, the link may dangle. |
+| `parent KIND PARENT` | PARENT is any KIND but `language`. The default is `runtime`, which has no parent. Parents can't form a loop, and being one doesn't make a package required. |
 | `fold KIND BYTES` | Fold a package that's smaller than this into the runtime package. The default, 0, folds nothing. |
 | `require-runtime KIND yes` or `no` | Require the runtime package, even if no link or directory calls for it. The default is `no`. |
 | `name KIND NAME` | The defaults are `{name}`, `{name}-dev`, `{name}-doc`, `{name}-lang-{lang}` and `{name}-LABEL`. |
@@ -77,9 +78,10 @@ literal, which a space, `[` and `{` need.
 path beats a pattern, and then the pattern with more literal characters wins. Slashes don't count,
 and `{lang}` counts as one. If the most specific rules disagree, the build stops.
 
-**A directory follows its contents.** It belongs to the one package that uses it, or to the runtime
-package if several do, and then they require that package. Rules only place a directory that has
-nothing kept inside it, so write `/some/directory/**` to move its files.
+**A directory follows its contents.** It belongs to the one package that uses it. If several do,
+it belongs to their nearest common ancestor, counting each as its own ancestor, and they require that
+package. Rules only place a directory that has nothing kept inside it, so write `/some/directory/**`
+to move its files.
 
 **No package replaces a directory of the base system.** A `system` rule *spells out* the directories
 in its pattern before any wildcard, so `/usr/share/man/**` spells out `/usr`, `/usr/share` and

@@ -301,6 +301,32 @@ test "a label that neither file declares is refused" with scenarios {
   })
 }
 
+test "a parent owns the directory that it shares with its child, and takes it over" with scenarios {
+  with_tool(() => {
+    write_build(["/usr/bin/foo 900", "/usr/lib/foo/core.so.1 700", "/usr/lib/foo/config.h 40"], """
+      extra libs
+      extra:libs /usr/lib/foo/**
+      development /usr/lib/foo/*.h
+      parent extra:libs development
+      """)
+    write_file("local", "parent extra:libs runtime\nparent development extra:libs\n")
+    write_earlier("program foo\nversion 1\nruntime foo", [("foo", "/usr/bin/foo /usr/lib/foo/")])
+    expect upgrade_to("2 --exceptions local") == printed([
+      "package      files  bytes",
+      "foo              1    900",
+      "foo-dev          1     40",
+      "foo-libs         1    700",
+      "(discarded)      0      0",
+      "1 takeover declared",
+    ])
+    expect read_file("out/foo-libs.manifest")
+      == listing_of(["/usr/lib/foo/", "/usr/lib/foo/core.so.1 700"])
+    expect declarations("foo") == []
+    expect declarations("foo-libs") == ["Takes-Over: foo < 2", "  /usr/lib/foo"]
+    expect declarations("foo-dev") == ["Requires: foo-libs = 2", "  for the directory /usr/lib/foo"]
+  })
+}
+
 test "a loop of parents is refused, even among packages that don't exist" with scenarios {
   with_tool(() => {
     write_build(

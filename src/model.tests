@@ -55,6 +55,13 @@ fn parent_of(path: Str) -> Text {
   if path.count("/") == 1 { "/" } else { path.cut_last('/').0 }
 }
 
+// The package, its parent, and so on up to the runtime package.
+fn ancestors(world: World, package: Str) -> List<Text> {
+  if package == "runtime" { return ["runtime"] }
+  parent = world.parent(kind_of(package), true) else world.parent(kind_of(package), false)
+  [Text(package)] + ancestors(world, parent else "runtime")
+}
+
 fn unfolded_owner(world: World, path: Str) -> Text {
   is_covered = "/ {world.base.owned} {world.base.matched}".words().has(path)
   if is_covered and world.has_directory(path) { return "system" }
@@ -64,13 +71,9 @@ fn unfolded_owner(world: World, path: Str) -> Text {
   }
 
   inside.retain(owner => owner != "discard")
-  if inside.is_empty() {
-    by_rules(world, path)
-  } else if inside.size == 1 {
-    inside[0]
-  } else {
-    "runtime"
-  }
+  if inside.is_empty() { return by_rules(world, path) }
+  if inside.size == 1 { return inside[0] }
+  ancestors(world, inside[0]).filter(owner => inside.all(it => ancestors(world, it).has(owner)))[0]
 }
 
 fn is_package(owner: Str) -> Bool { owner is not "system" | "discard" }

@@ -1,6 +1,7 @@
 // Gives every entry of a build its fate.
+import ./hierarchy { Hierarchy }
 import ./listing { Entry }
-import ./packages { Fate }
+import ./packages { Fate, Package }
 import ./policy { Destination, Policy }
 import ./ranking { Candidate }
 import ./tree { Tree }
@@ -14,11 +15,12 @@ pub data Placement { fates: List<Fate>, deciding_rules: Set<Text> }
 
 // Whether a directory with this fate is sure to be installed along with an entry inside it, given
 // that a package requires the owners of its directories.
-pub spec fn can_hold(directory: Fate, entry: Fate) -> Bool {
+pub spec fn can_hold(directory: Fate, entry: Fate, hierarchy: Hierarchy) -> Bool {
   match entry {
     :discarded(_) => true
     :system => directory is :system
-    :packaged(_) => directory is :system | :packaged(:runtime) or directory == entry
+    :packaged(package) => directory is :system
+      or (directory is :packaged(owner) and hierarchy.is_ancestor(owner, package))
   }
 }
 
@@ -32,21 +34,31 @@ pub spec fn is_ordered_by(rules: [Candidate<Destination>], fate: Fate) -> Bool {
   }
 }
 
-// Whether what's in a directory calls for this fate: something that's kept there has it, or it's
-// the runtime package and two packages are there. Only the entries from position `from` on are
-// counted.
-spec fn is_called_for(tree: Tree, fates: [Fate], directory: Int, fate: Fate, from: Int) -> Bool {
-  fate is not :discarded(_)
-    and ((any at in from..fates.size { tree.parents[at] == directory and fates[at] == fate })
-      or (fate == :packaged(:runtime) and any first in from..fates.size {
-        any second in from..fates.size {
-          tree.parents[first] == directory
-            and tree.parents[second] == directory
-            and fates[first] is :packaged(_)
-            and fates[second] is :packaged(_)
-            and fates[first] != fates[second]
+// Whether what's in a directory calls for this fate: something there is the base system's, or it's
+// a package that no common ancestor of the packages there is below. With `can_hold`, that makes it
+// their nearest common ancestor. Only the entries from position `from` on are counted.
+spec fn is_called_for(
+  tree: Tree,
+  fates: [Fate],
+  hierarchy: Hierarchy,
+  directory: Int,
+  fate: Fate,
+  from: Int,
+) -> Bool {
+  match fate {
+    :discarded(_) => false
+    :system => any at in from..fates.size { tree.parents[at] == directory and fates[at] is :system }
+    :packaged(owner) => (any at in from..fates.size {
+      tree.parents[at] == directory and fates[at] is :packaged(_)
+    })
+      and every other: Package {
+        hierarchy.is_ancestor(other, owner) or any at in from..fates.size {
+          tree.parents[at] == directory
+            and fates[at] is :packaged(user)
+            and not hierarchy.is_ancestor(other, user)
         }
-      }))
+      }
+  }
 }
 
 // Whether the entry at `at` has the fate that the policy gives it, before any folding.
@@ -59,7 +71,7 @@ pub spec fn is_placed(tree: Tree, fates: [Fate], policy: Policy, at: Int) -> Boo
   } else if any inside in at + 1..fates.size {
     tree.parents[inside] == at and fates[inside] is not :discarded(_)
   } {
-    is_called_for(tree, fates, at, fates[at], at + 1)
+    is_called_for(tree, fates, policy.hierarchy, at, fates[at], at + 1)
   } else {
     is_ordered_by(policy.destinations(entry.path), fates[at])
   }
@@ -77,11 +89,11 @@ pub spec fn spares_base_system(entries: [Entry], fates: [Fate], policy: Policy) 
 
 // Returns what a directory's fate has to be once `entry` is counted among its contents. It's none
 // while nothing inside it is kept.
-fn holding(directory: Fate?, entry: Fate) -> Fate? {
+fn holding(directory: Fate?, entry: Fate, hierarchy: Hierarchy) -> Fate? {
   if entry is :discarded(_) { return directory }
   so_far = directory else return entry
-  if so_far is :system or entry is :system { return :system }
-  if so_far == entry { entry } else { :packaged(:runtime) }
+  (:packaged(owner), :packaged(user)) = (so_far, entry) else return :system
+  :packaged(hierarchy.nearest_common_ancestor(owner, user))
 }
 
 fn fate_by(rule: Candidate<Destination>) -> Fate {
@@ -111,7 +123,9 @@ pub fn place(tree: Tree, policy: Policy) -> Placement {
   }
 
   claim if succeeds {
-    every at in 1..tree.entries.size { can_hold(result.fates[tree.parents[at]], result.fates[at]) }
+    every at in 1..tree.entries.size {
+      can_hold(result.fates[tree.parents[at]], result.fates[at], policy.hierarchy)
+    }
   }
 
   claim if succeeds {
@@ -124,7 +138,7 @@ pub fn place(tree: Tree, policy: Policy) -> Placement {
   for at in reverse 1..tree.entries.size {
     invariant every done in at..fates.size {
       above = tree.parents[done]
-      can_hold(by_contents[above] else :discarded(""), fates[done])
+      can_hold(by_contents[above] else :discarded(""), fates[done], policy.hierarchy)
     }
 
     invariant every other in 0..fates.size {
@@ -133,7 +147,7 @@ pub fn place(tree: Tree, policy: Policy) -> Placement {
 
     invariant every other in 0..fates.size {
       if by_contents[other] is some(fate) {
-        is_called_for(tree, fates, other, fate, max(at, other + 1))
+        is_called_for(tree, fates, policy.hierarchy, other, fate, max(at, other + 1))
       }
     }
 
@@ -158,7 +172,7 @@ pub fn place(tree: Tree, policy: Policy) -> Placement {
     }
 
     parent = tree.parents[at]
-    by_contents[parent] = holding(by_contents[parent], fates[at])
+    by_contents[parent] = holding(by_contents[parent], fates[at], policy.hierarchy)
   }
 
   if not problems.is_empty() { fail Stopped { problems: problems.reversed() } }

@@ -32,6 +32,14 @@ test "a shared directory belongs to the runtime package" {
     == "/a runtime, /a/b development, /a/b/c.h development, /a/d.txt documentation"
 }
 
+test "a shared directory belongs to its users' nearest common ancestor, which may have no files" {
+  parents: [Str] = ["extra a b", "parent development extra:a", "parent extra:a extra:b"]
+  entries: [Str] = ["/a/c.h", "/a/d.txt"]
+  owner = each("development", "extra:a", "extra:b", "runtime")
+  expect placed(entries, by_extension, parents + ["parent documentation {owner}"])
+    == "/a {owner}, /a/c.h development, /a/d.txt documentation"
+}
+
 test "the base system owns its directories and those above them, but never a file" {
   expect placed(["/a/b/c.h", "/a/d.h"], ["system /a/*", "development /**"])
     == "/a system, /a/b system, /a/b/c.h development, /a/d.h development"

@@ -39,6 +39,13 @@ test "packages that share a directory require its owner" {
   expect required(["/d/a.h", "/d/b.txt"], ["system /d"]) == ""
 }
 
+test "a parent is only required for a directory that it owns" {
+  parent: [Str] = ["parent documentation development"]
+  expect required(["/a.h", "/b.txt"], parent) == ""
+  expect required(["/d/c", "/d/e/a.h", "/d/e/b.txt"], parent)
+    == "development needs runtime, documentation needs development"
+}
+
 test "a policy can make a kind of package require the runtime package" {
   expect required(["/a.h", "/b.txt"], ["require-runtime development yes"])
     == "development needs runtime"

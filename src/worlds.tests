@@ -114,6 +114,16 @@ pub fn Base.respelled(self, path: Str) -> Text {
   spelled
 }
 
+// Each file's parents. In a line such as `a>b>c`, each kind's parent is the next.
+pub table Family | policy: Str                          | exceptions: Str {
+  flat           | ""                                   | ""
+  all_in_libs    | "development>extra:libs documentation>extra:libs language>extra:libs" | ""
+  chain          | "language>extra:tools>documentation>development>extra:libs>runtime" | ""
+  two_branches   | "extra:tools>development>extra:libs" | "language>documentation"
+  cousins        | "development>extra:tools>extra:libs" | "language>documentation>extra:libs"
+  loop_replaced  | "development>extra:libs>development" | "extra:libs>documentation"
+}
+
 pub table Limit | bytes: Int {
   zero          | 0
   low           | 5
@@ -137,11 +147,25 @@ pub data World {
   externals: Couple<External>,
   base: Base,
   naming: Naming,
+  family: Family,
   settings: [Setting; 5],  // one for each of `settable_kinds`
 }
 
-// Without a rule for one, the world has no statement about extra packages at all.
-pub fn World.has_extras(self) -> Bool { @rules.any(rule => rule.verb is :libraries | :tools) }
+// Without a rule for one or a family, the world has no statement about extra packages at all.
+pub fn World.has_extras(self) -> Bool {
+  @family is not :flat or @rules.any(rule => rule.verb is :libraries | :tools)
+}
+
+// The parent that one of the two files gives this kind.
+pub fn World.parent(self, kind: Str, in_exceptions: Bool) -> Str? {
+  lines = if in_exceptions { @family.exceptions } else { @family.policy }
+  for line in lines.words() {
+    kinds = line.split('>').list()
+    if kinds.find(kind) is some(at) and at + 1 < kinds.size { return kinds[at + 1] }
+  }
+
+  none
+}
 
 pub fn World.setting(self, kind: Str) -> Setting? {
   if kind.starts_with("extra:") and not @has_extras() { return none }
@@ -185,6 +209,10 @@ pub fn World.statements(self, are_exceptions: Bool) -> Text {
 
   for rule in @externals.filter(rule => rule.is_exception == are_exceptions) {
     text.add("external {rule.vendor.word} {rule.area.text}\n")
+  }
+
+  for kind in settable_kinds {
+    if @parent(kind, are_exceptions) is some(parent) { text.add("parent {kind} {parent}\n") }
   }
 
   if @has_extras() {
