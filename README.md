@@ -61,7 +61,7 @@ and `{name}` stands for the program's name. See [example/policy](example/policy)
 | `system-link PATH TARGET` | The base system has a link at PATH to the directory TARGET, as in `system-link /lib /usr/lib`. |
 | `external PACKAGE PATTERN...` | Another program's package has these paths, so a link to one requires it, and it's never obsoleted. With `-` as the package, the link may dangle. |
 | `parent KIND PARENT` | PARENT is any KIND but `language`. The default is `runtime`, which has no parent. Parents can't form a loop, and being one doesn't make a package required. |
-| `fold KIND BYTES` | Fold a package that's smaller than this into the runtime package. The default, 0, folds nothing. |
+| `fold KIND BYTES` | Fold a package that's smaller than this into its parent. The default, 0, folds nothing. |
 | `require-runtime KIND yes` or `no` | Require the runtime package, even if no link or directory calls for it. The default is `no`. |
 | `name KIND NAME` | The defaults are `{name}`, `{name}-dev`, `{name}-doc`, `{name}-lang-{lang}` and `{name}-LABEL`. |
 | `describe KIND TEXT` | The package's summary. |
@@ -82,6 +82,11 @@ and `{lang}` counts as one. If the most specific rules disagree, the build stops
 it belongs to their nearest common ancestor, counting each as its own ancestor, and they require that
 package. Rules only place a directory that has nothing kept inside it, so write `/some/directory/**`
 to move its files.
+
+**A tiny package is folded into its parent.** Children are settled first, and a parent's size includes
+what it received. A package *exists* if it has an entry, its own or received, and the runtime package
+always does. One that exists is either shipped or folded. Its *holder* is itself if it's shipped, and
+else the ancestor that ends up with its entries, which provides its name.
 
 **No package replaces a directory of the base system.** A `system` rule *spells out* the directories
 in its pattern before any wildcard, so `/usr/share/man/**` spells out `/usr`, `/usr/share` and
@@ -115,7 +120,7 @@ split some other way.
 | Declaration | Meaning |
 |-|-|
 | `Requires: P = V`, or `Requires: P` | P has to be installed too. The next line gives one reason. |
-| `Provides: P = V` | P was folded into this package. |
+| `Provides: P = V` | P was folded, and this package is its holder. |
 | `Takes-Over: P < V`, or `Takes-Over: P` | The paths below used to be P's. This package may replace them, and an older P has to be upgraded or removed. |
 | `Obsoletes: P < V`, or `Obsoletes: P` | P is gone. An upgrade removes it, and installs this package. |
 
@@ -132,8 +137,7 @@ knows which of two versions is newer.
 
 ## Limits
 
-- **Packages never own a directory jointly,** and a tiny package's parent is always the runtime
-  package.
+- **Packages never own a directory jointly.**
 - **A link to a directory requires only the directory's owner,** and not those of what's inside it.
   Otherwise one link to `/usr/share/locale` would pull in every language.
 - **A link to a base system's directory that the build lacks stops the build,** unless an `external`

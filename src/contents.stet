@@ -22,7 +22,7 @@ pub spec fn is_sorted_out(contents: Contents, fates: [Fate]) -> Bool {
     and lists_exactly(contents.system, fates, fate => fate is :system)
 }
 
-// The runtime package is there even if it's empty, as it's the parent of the others.
+// The runtime package is there even if it's empty, as it's an ancestor of all the others.
 pub fn sort_out(fates: [Fate]) -> Contents {
   claim is_sorted_out(result, fates)
   claim result.members.has(:runtime)

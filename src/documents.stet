@@ -63,11 +63,15 @@ fn Writer.description(self, package: Package) -> Text {
   text.add("Summary: {@policy.summary_of(package)}\n")
   text.add("Installed-Size: {@size(@members(package))}\n")
   text.add(@requirements(package))
-  if package is :runtime {
-    for name in @folded_names() { text.add("Provides: {name} = {@release.version}\n") }
-  }
+  text + @provisions(package) + @takeovers(package) + @obsoletions(package)
+}
 
-  text + @takeovers(package) + @obsoletions(package)
+fn Writer.provisions(self, package: Package) -> Text {
+  @release.folded
+    .filter(folded => @release.holders[folded] == package)
+    .map(folded => "Provides: {@policy.name_of(folded)} = {@release.version}\n")
+    .sorted()
+    .join("")
 }
 
 fn Writer.takeovers(self, package: Package) -> Text {
@@ -119,18 +123,15 @@ fn Writer.reason_text(self, reason: Reason) -> Text {
   }
 }
 
-fn Writer.folded_names(self) -> List<Name> {
-  @release.folded.map(package => @policy.name_of(package)).sorted()
-}
-
 // A table for the terminal.
 pub fn Writer.summary(self) -> Text {
   var rows: List<List<Text>> = [["package", "files", "bytes"]]
   for package in @packages() { rows.push(@row(@policy.name_of(package), @members(package))) }
   rows.push(@row("(discarded)", @release.contents.discarded))
   var text = unicode.format_table(rows, [:left, :right, :right])
-  for name in @folded_names() {
-    text.add("{name} is folded into {@policy.name_of(:runtime)}\n")
+  for package in @release.folded.sorted_by(package => @policy.name_of(package)) {
+    holder = @release.holders[package]
+    text.add("{@policy.name_of(package)} is folded into {@policy.name_of(holder)}\n")
   }
 
   if not @release.takeovers.is_empty() {

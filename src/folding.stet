@@ -1,23 +1,79 @@
-// Folds tiny packages into their parent, the runtime package.
+// Folds tiny packages into their parents.
+import ./hierarchy { Hierarchy }
 import ./listing { Entry }
 import ./packages { Fate, Package }
 import ./policy { Policy }
 
-// `packages` are the ones that were folded away.
-pub data Folded { fates: List<Fate>, packages: List<Package> }
+// Each package that exists, and the one that ends up with its entries.
+pub type Holders = Map<Package, Package>
 
-spec fn size_of(package: Package, entries: [Entry], fates: [Fate]) -> Int {
+// `packages` are the ones that were folded away.
+pub data Folded { fates: List<Fate>, packages: List<Package>, holders: Holders }
+
+// Whether what's placed in `origin` gets to `package`, to stay there or to be folded further.
+spec fn reaches(
+  origin: Package,
+  package: Package,
+  folded: [Package],
+  hierarchy: Hierarchy,
+) -> Bool {
+  decreases hierarchy.depth(origin)
+
+  origin == package
+    or (origin != :runtime
+      and folded.has(origin)
+      and reaches(hierarchy.parent(origin), package, folded, hierarchy))
+}
+
+// Whether an entry that's placed with this fate is the package's own, or one that it receives.
+spec fn gets(package: Package, fate: Fate, folded: [Package], hierarchy: Hierarchy) -> Bool {
+  fate is :packaged(origin) and reaches(origin, package, folded, hierarchy)
+}
+
+spec fn exists(package: Package, fates: [Fate], folded: [Package], hierarchy: Hierarchy) -> Bool {
+  package == :runtime or any fate in fates { gets(package, fate, folded, hierarchy) }
+}
+
+spec fn size_of(
+  package: Package,
+  entries: [Entry],
+  fates: [Fate],
+  folded: [Package],
+  hierarchy: Hierarchy,
+) -> Int {
   range_list(0, fates.size).sum(at => {
-    if at < entries.size and fates[at] == :packaged(package) { entries[at].size() } else { 0 }
+    if at < entries.size and gets(package, fates[at], folded, hierarchy) {
+      entries[at].size()
+    } else {
+      0
+    }
   })
 }
 
-pub spec fn is_tiny(package: Package, entries: [Entry], fates: [Fate], policy: Policy) -> Bool {
-  size_of(package, entries, fates) < policy.fold_below(package)
+// Whether the package exists, has a parent, and is under its limit with all that it receives.
+spec fn is_tiny(
+  package: Package,
+  entries: [Entry],
+  fates: [Fate],
+  folded: [Package],
+  policy: Policy,
+) -> Bool {
+  package != :runtime
+    and exists(package, fates, folded, policy.hierarchy)
+    and size_of(package, entries, fates, folded, policy.hierarchy) < policy.fold_below(package)
 }
 
-// Whether `after` is `before` with just its tiny packages moved to the runtime package, and
-// `folded` names just those.
+// The nearest of a package's ancestors that isn't folded, which may be itself.
+pub spec fn holder_of(package: Package, folded: [Package], hierarchy: Hierarchy) -> Package {
+  decreases hierarchy.depth(package)
+  claim hierarchy.is_ancestor(result, package)
+
+  if package == :runtime or not folded.has(package) { return package }
+  holder_of(hierarchy.parent(package), folded, hierarchy)
+}
+
+// Whether `folded` names just the tiny packages, and `after` is `before` with each package's
+// entries in its holder.
 pub spec fn is_folded(
   after: [Fate],
   folded: [Package],
@@ -26,30 +82,36 @@ pub spec fn is_folded(
   policy: Policy,
 ) -> Bool {
   (every package: Package {
-    folded.has(package)
-      == (package != :runtime
-        and before.has(:packaged(package))
-        and is_tiny(package, entries, before, policy))
+    folded.has(package) == is_tiny(package, entries, before, folded, policy)
   })
     and after.size == before.size
     and every at in 0..before.size {
-      if before[at] is :packaged(package) and folded.has(package) {
-        after[at] == :packaged(:runtime)
+      if before[at] is :packaged(package) {
+        after[at] == :packaged(holder_of(package, folded, policy.hierarchy))
       } else {
         after[at] == before[at]
       }
     }
 }
 
+// Whether `holders` has just the packages that exist, each with its holder.
+pub spec fn are_holders(
+  holders: Holders,
+  folded: [Package],
+  before: [Fate],
+  hierarchy: Hierarchy,
+) -> Bool {
+  (every package: Package {
+    holders.has(package) == exists(package, before, folded, hierarchy)
+  }) and every package, holder in holders { holder == holder_of(package, folded, hierarchy) }
+}
+
 // Many sizes that each fit an Int needn't add up to one.
 fn sizes(entries: [Entry], fates: [Fate]) -> Map<Package, i128> {
   require entries.size == fates.size
-  claim every package: Package { result.has(package) == fates.has(:packaged(package)) }
-  claim every package: Package {
-    (result.get(package) else 0) == size_of(package, entries, fates)
-  }
 
   var totals = Map<Package, i128>()
+  totals[:runtime] = 0
   for at, fate in fates {
     if fate is :packaged(package) { totals.get_or_insert(package, 0) += entries[at].size() }
   }
@@ -57,25 +119,33 @@ fn sizes(entries: [Entry], fates: [Fate]) -> Map<Package, i128> {
   totals
 }
 
+fn find_holder(package: Package, tiny: Set<Package>, hierarchy: Hierarchy) -> Package {
+  var holder = copy package
+  while tiny.has(holder) { holder = hierarchy.parent(holder) }
+  holder
+}
+
 pub fn fold(entries: [Entry], fates: [Fate], policy: Policy) -> Folded {
   require entries.size == fates.size
   claim is_folded(result.fates, result.packages, entries, fates, policy)
+  claim are_holders(result.holders, result.packages, fates, policy.hierarchy)
 
-  var tiny = Set<Package>()
-  for package, size in sizes(entries, fates) {
-    if package != :runtime and size < policy.fold_below(package) { tiny.add(package) }
+  var totals = sizes(entries, fates), tiny = Set<Package>()
+  for package in policy.hierarchy.children_first(totals.keys()) {
+    size = totals.get(package) else continue
+    if package != :runtime and size < policy.fold_below(package) {
+      tiny.add(package)
+      totals.get_or_insert(policy.hierarchy.parent(package), 0) += size
+    }
   }
 
-  prove every package: Package {
-    tiny.has(package)
-      == (package != :runtime
-        and fates.has(:packaged(package))
-        and is_tiny(package, entries, fates, policy))
-  }
-
-  folded = fates.map(fate => {
-    if fate is :packaged(package) and tiny.has(package) { Fate.packaged(:runtime) } else { fate }
+  holders =
+    Map.of(totals.keys(), package => (copy package, find_holder(package, tiny, policy.hierarchy)))
+  folded = fates.map(fate => if fate is :packaged(package) {
+    Fate.packaged(holders[package])
+  } else {
+    fate
   })
 
-  Folded { fates: folded, packages: tiny.keys() }
+  Folded { fates: folded, packages: tiny.keys(), holders }
 }

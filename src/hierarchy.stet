@@ -74,3 +74,8 @@ pub fn Hierarchy.nearest_common_ancestor(self, first: Package, second: Package) 
 
   left
 }
+
+// Returns these packages and every package that's a parent, each once, with the deepest first.
+pub fn Hierarchy.children_first(self, packages: [Package]) -> List<Package> {
+  Set.of(packages + @parents.values()).keys().sorted_by(package => -@depth(package))
+}

@@ -327,6 +327,42 @@ test "a parent owns the directory that it shares with its child, and takes it ov
   })
 }
 
+test "tiny translations add up to a package that has no files of its own" with scenarios {
+  with_tool(() => {
+    locale = "/usr/share/locale"
+    write_build(
+      [
+        "/usr/bin/foo 900",
+        "{locale}/de/foo.mo 60",
+        "{locale}/fr/foo.mo 70",
+        "{locale}/ja/foo.mo 500",
+      ],
+      """
+        system {locale}/**
+        language {locale}/\{lang}/**
+        extra locales
+        parent language extra:locales
+        fold language 100
+        fold extra:locales 100
+        require-runtime language yes
+        """,
+    )
+    expect run_command(command) == printed([
+      "package      files  bytes",
+      "foo              1    900",
+      "foo-lang-ja      1    500",
+      "foo-locales      2    130",
+      "(discarded)      0      0",
+      "foo-lang-de is folded into foo-locales",
+      "foo-lang-fr is folded into foo-locales",
+    ])
+    expect declarations("foo") == []
+    expect declarations("foo-lang-ja") == ["Requires: foo = 1.0", "  by policy"]
+    expect declarations("foo-locales")
+      == ["Provides: foo-lang-de = 1.0", "Provides: foo-lang-fr = 1.0"]
+  })
+}
+
 test "a loop of parents is refused, even among packages that don't exist" with scenarios {
   with_tool(() => {
     write_build(

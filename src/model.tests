@@ -93,14 +93,27 @@ fn Split.new(world: World) -> Split {
     owners: Map.of(world.paths(), path => (copy path, unfolded_owner(world, path))),
   }
 
-  for package in split.packages() {
-    setting = setting_of(world, package) else continue
-    if split.size_of(package) >= setting.fold_below.bytes { continue }
-    for path in split.paths_of(package) { split.owners[path] = "runtime" }
-    split.folded.push(package)
+  split.settle("runtime")
+  split
+}
+
+const all_packages =
+  "development documentation language:de language:fr language:pt-br extra:libs extra:tools"
+
+// Settles the package's children, and then folds it if it's tiny.
+fn Split.settle(edit self, package: Str) {
+  for child in all_packages.words() {
+    if ancestors(@world, child)[1] == package { @settle(child) }
   }
 
-  split
+  setting = setting_of(@world, package) else return
+  if @paths_of(package).is_empty() or @size_of(package) >= setting.fold_below.bytes { return }
+  for path in @paths_of(package) { @owners[path] = ancestors(@world, package)[1] }
+  @folded.push(package)
+}
+
+fn Split.holder(self, package: Str) -> Text {
+  ancestors(@world, package).filter(ancestor => not @folded.has(ancestor))[0]
 }
 
 fn Split.packages(self) -> List<Text> {
@@ -284,8 +297,8 @@ pub fn release_of(world: World, version: Str, earlier: [Earlier]) -> Expected? {
     }
 
     text.add(required.keys().sorted().join(""))
-    if package == "runtime" {
-      for folded in split.names(split.folded) { text.add("Provides: {folded} = {version}\n") }
+    for folded in split.names(split.folded.filter(it => split.holder(it) == package)) {
+      text.add("Provides: {folded} = {version}\n")
     }
 
     files["{name}.description"] = text + split.upgrade_notes(package, version, earlier)

@@ -1,6 +1,6 @@
 // Splits a build into the packages of one release. This is where the steps are put together.
 import ./contents { Contents }
-import ./folding { Folded }
+import ./folding { Folded, Holders }
 import ./history { History }
 import ./links
 import ./listing { Entry }
@@ -17,6 +17,7 @@ pub data Release {
   fates: List<Fate>,
   contents: Contents,
   folded: List<Package>,
+  holders: Holders,
   requirements: Requirements,
   takeovers: Set<Takeover>,
   obsoletions: Set<(Package, Name)>,
@@ -94,14 +95,16 @@ pub fn split(tree: Tree, policy: Policy, history: History, version: Version) -> 
     result.fates.size == tree.entries.size and contents.is_sorted_out(result.contents, result.fates)
   }
 
-  // A file is where its rules put it, unless that package was folded into the runtime package.
+  // A file is where its rules put it, unless that package was folded into one of its ancestors.
   claim if succeeds {
     every at in 1..result.fates.size {
       rules = policy.destinations(tree.entries[at].path)
       tree.entries[at].content is :directory
         or placement.is_ordered_by(rules, result.fates[at])
-        or (result.fates[at] == :packaged(:runtime)
-          and any package in result.folded { placement.is_ordered_by(rules, :packaged(package)) })
+        or (result.fates[at] is :packaged(holder) and any package in result.folded {
+          placement.is_ordered_by(rules, :packaged(package))
+            and policy.hierarchy.is_ancestor(holder, package)
+        })
     }
   }
 
@@ -110,6 +113,7 @@ pub fn split(tree: Tree, policy: Policy, history: History, version: Version) -> 
     placed = placement.place(tree, policy).fates
     (every at in 1..placed.size { placement.is_placed(tree, placed, policy, at) })
       and folding.is_folded(result.fates, result.folded, tree.entries, placed, policy)
+      and folding.are_holders(result.holders, result.folded, placed, policy.hierarchy)
   }
 
   claim if succeeds {
@@ -194,7 +198,7 @@ pub fn split(tree: Tree, policy: Policy, history: History, version: Version) -> 
   }
 
   placed = placement.place(tree, policy)
-  Folded { fates, packages: folded } = folding.fold(tree.entries, placed.fates, policy)
+  Folded { fates, packages: folded, holders } = folding.fold(tree.entries, placed.fates, policy)
   check_base_system(tree.entries, fates, policy)
   sorted_out = contents.sort_out(fates)
   required = requirements.gather(tree, fates, policy)
@@ -217,6 +221,7 @@ pub fn split(tree: Tree, policy: Policy, history: History, version: Version) -> 
     fates,
     contents: sorted_out,
     folded,
+    holders,
     requirements: required,
     takeovers,
     obsoletions,
