@@ -62,13 +62,15 @@ and `{name}` stands for the program's name. See [example/policy](example/policy)
 | `external PACKAGE PATTERN...` | Another program's package has these paths, so a link to one requires it, and it's never obsoleted. With `-` as the package, the link may dangle. |
 | `parent KIND PARENT` | PARENT is any KIND but `language`. The default is `runtime`, which has no parent. Parents can't form a loop, and being one doesn't make a package required. |
 | `fold KIND BYTES` | Fold a package that's smaller than this into its parent. The default, 0, folds nothing. |
-| `require-runtime KIND yes` or `no` | Require the runtime package, even if no link or directory calls for it. The default is `no`. |
+| `require KIND OTHER...` | KIND's holder requires OTHER's holder, at this version, unless either doesn't exist or they have one holder. OTHER is any KIND but `language`. |
+| `require-runtime KIND yes` or `no` | KIND's holder requires the runtime package, even if no link or directory calls for it. The default is `no`. |
 | `name KIND NAME` | The defaults are `{name}`, `{name}-dev`, `{name}-doc`, `{name}-lang-{lang}` and `{name}-LABEL`. |
 | `describe KIND TEXT` | The package's summary. |
 | `formerly PROGRAM` | Accept a previous release that has this other name. |
 
 A KIND is `runtime`, `development`, `documentation`, `language` or `extra:LABEL`. An exception's
-setting for a kind replaces the policy's.
+setting for a kind replaces the policy's, but `require` lines from both files add up. `language` means
+each language package.
 
 In a pattern, `*` and `?` match within one name, and `**` matches any number of names, even none.
 `{lang}` matches a locale, such as `de`, `pt_BR` or `sr@latin`. A backslash makes the next character
@@ -119,7 +121,7 @@ split some other way.
 
 | Declaration | Meaning |
 |-|-|
-| `Requires: P = V`, or `Requires: P` | P has to be installed too. The next line gives one reason. |
+| `Requires: P = V`, or `Requires: P` | P has to be installed too. The next line gives one reason, which is `by policy` if there's no other. |
 | `Provides: P = V` | P was folded, and this package is its holder. |
 | `Takes-Over: P < V`, or `Takes-Over: P` | The paths below used to be P's. This package may replace them, and an older P has to be upgraded or removed. |
 | `Obsoletes: P < V`, or `Obsoletes: P` | P is gone. An upgrade removes it, and installs this package. |

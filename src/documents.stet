@@ -1,10 +1,10 @@
 // The text of the files that a release is written as.
 import unicode
 import ./history { Index }
-import ./packages { Name, Package }
+import ./packages { Name, Need, Package }
 import ./policy { Policy }
 import ./release { Release }
-import ./requirements { Need, Reason }
+import ./requirements { Reason }
 import ./tree { Tree }
 
 pub data Document { name: Text, text: Text }

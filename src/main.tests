@@ -358,8 +358,26 @@ test "tiny translations add up to a package that has no files of its own" with s
     ])
     expect declarations("foo") == []
     expect declarations("foo-lang-ja") == ["Requires: foo = 1.0", "  by policy"]
-    expect declarations("foo-locales")
-      == ["Provides: foo-lang-de = 1.0", "Provides: foo-lang-fr = 1.0"]
+    expect declarations("foo-locales") == [
+      "Requires: foo = 1.0",
+      "  by policy",
+      "Provides: foo-lang-de = 1.0",
+      "Provides: foo-lang-fr = 1.0",
+    ]
+  })
+}
+
+test "a directory is a better reason than the policy, except where older inputs said otherwise"
+    with scenarios {
+  with_tool(() => {
+    newer = each("", "extra a", "parent development runtime", "require development runtime")
+    write_build(
+      ["/usr/include/a.h", "/usr/lib/foo/b", "/usr/lib/foo/c.h"],
+      "development /usr/lib/foo/*.h\nrequire-runtime development yes\n{newer}",
+    )
+    reason = if newer == "" { "by policy" } else { "for the directory /usr/lib/foo" }
+    expect run_command(command).exit_code == 0
+    expect declarations("foo-dev") == ["Requires: foo = 1.0", "  {reason}"]
   })
 }
 

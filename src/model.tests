@@ -186,14 +186,29 @@ fn Split.resolve(self, link: Str, depth: Int, edit owners: Set<Text>) -> Resolve
   :found(here)
 }
 
+fn Split.existing(self) -> List<Text> { @packages() + @folded }
+
+// What the statements with this keyword name for any package that `holder` holds.
+fn Split.declared(self, holder: Str, keyword: Str) -> List<Text> {
+  var named = List<Text>()
+  for package in @existing().filter(package => @holder(package) == holder) {
+    if keyword == "require" and setting_of(@world, package)?.requires_runtime == true {
+      named.push("runtime")
+    }
+
+    for line in @world.declared {
+      if line.requirer.kind != kind_of(package) or line.required.keyword != keyword { continue }
+      for word in line.required.words.words() { named.push(word) }
+    }
+  }
+
+  named
+}
+
 // Each sibling or other program's package that `package` needs, with every reason for it. Returns
 // none if one of its links stops the build.
 fn Split.needs(self, package: Str, version: Str) -> List<(Text, Text)>? {
   var siblings = List<(Text, Text)>(), others = List<(Text, Text)>()
-  if setting_of(@world, package)?.requires_runtime == true {
-    siblings.push(("runtime", "by policy"))
-  }
-
   for path in @paths_of(package) {
     siblings.push((@owners[parent_of(path)], "for the directory {parent_of(path)}"))
     if @world.shape(path)?.target == "" { continue }
@@ -204,12 +219,18 @@ fn Split.needs(self, package: Str, version: Str) -> List<(Text, Text)>? {
       :broken => return none
       :outside(end) => {
         vendor = vendor_of(@world, end)
-        if vendor == "tie" or @names(@packages() + @folded).has(vendor) { return none }
+        if vendor == "tie" or @names(@existing()).has(vendor) { return none }
         if vendor != "-" { others.push((vendor, "for the link {path}")) }
       }
     }
 
     for owner in on_the_way { siblings.push((owner, "for the link {path}")) }
+  }
+
+  for other in @declared(package, "require") {
+    if not @existing().has(other) { continue }
+    has_reason = siblings.any(((owner, _)) => owner == @holder(other))
+    if not has_reason or not @world.has_extras() { siblings.push((@holder(other), "by policy")) }
   }
 
   siblings.retain(((owner, _)) => owner != package and owner != "system")
@@ -276,7 +297,7 @@ pub fn release_of(world: World, version: Str, earlier: [Earlier]) -> Expected? {
     if packaged.any(path => "{path}/".starts_with("{link}/")) { return none }
   }
 
-  names = split.names(split.packages() + split.folded)
+  names = split.names(split.existing())
   if Set.of(names).size < names.size { return none }
 
   var files = Map<Text, Text>()

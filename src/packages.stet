@@ -8,6 +8,9 @@ pub type Package = runtime | development | documentation | language(Text) | extr
 // is a directory that the base system owns.
 pub type Fate = packaged(Package) | discarded(Text) | system
 
+// A sibling is a package of this release, and an external package is another program's.
+pub type Need = sibling(Package) | external(Name)
+
 // A policy's settings are for a kind of package, so one line covers all the languages.
 pub type Kind = runtime | development | documentation | language | extra(Text)
 

@@ -4,7 +4,7 @@ import ./hierarchy { Hierarchy }
 import ./lines { BadInput, BadLine }
 import ./listing
 import ./locale
-import ./packages { Kind, Name, Package }
+import ./packages { Kind, Name, Need, Package }
 import ./pattern { Match, Pattern, language_mark }
 import ./ranking { Candidate }
 import ./rulebook { Rule, Rulebook }
@@ -46,6 +46,7 @@ pub type Policy {
   // Each parent that's set, and where. `finish` makes the hierarchy from them.
   parents: Map<Kind, (Package, Text)> = Map(),
   pub readonly hierarchy: Hierarchy = Hierarchy.flat(),
+  needs: Map<Kind, List<Need>> = Map(),
   placements: Rulebook<Target> = Rulebook.new(),
   system_directories: Rulebook<()> = Rulebook.new(),
   pub readonly base: BaseSystem = BaseSystem.new(),
@@ -149,6 +150,14 @@ fn Policy.apply(edit self, statement: Statement) {
 
       @settings[kind].fold_below =
         lines.parse_count(digits) else fail BadLine("expected a number of bytes, and not {digits}")
+    }
+    "require" => {
+      [word, _, ..] = statement.arguments else fail BadLine("require needs two kinds of package")
+      kind = @parse_kind(word, statement.place)
+      for other in statement.arguments[1..] {
+        package = @parse_package(other, statement.place)
+        @needs.get_or_insert(kind, []).push(:sibling(package))
+      }
     }
     "require-runtime" => {
       (kind, answer) = @begin_setting(statement)
@@ -336,6 +345,26 @@ pub fn Policy.fold_below(self, package: Package) -> Int { @settings[package.kind
 
 pub fn Policy.requires_runtime(self, package: Package) -> Bool {
   @settings[package.kind()].requires_runtime
+}
+
+// Whether a statement says that this package has this need.
+pub spec fn Policy.declares(self, package: Package, need: Need) -> Bool {
+  (@needs.get(package.kind()) is some(needs) and needs.has(need))
+    or (need == :sibling(:runtime) and @requires_runtime(package))
+}
+
+pub fn Policy.declared_needs(self, package: Package) -> List<Need> {
+  claim every need: Need { result.has(need) == @declares(package, need) }
+
+  var needs = List<Need>()
+  if @needs.get(package.kind()) is some(listed) { needs.extend(listed) }
+  if @requires_runtime(package) { needs.push(:sibling(:runtime)) }
+  needs
+}
+
+// Whether neither file has an `extra`, `parent`, `require` or `require-external` statement.
+pub fn Policy.has_only_older_statements(self) -> Bool {
+  @labels.is_empty() and @parents.is_empty() and @needs.is_empty()
 }
 
 pub fn Destination.label(self) -> Text {

@@ -106,6 +106,8 @@ test "a label has to be declared, wherever it's used" {
     "require-runtime extra:b no",
     "parent extra:b extra:a",
     "parent extra:a extra:b",
+    "require extra:b extra:a",
+    "require runtime extra:a extra:b",
   )
 
   expect refusal("extra a\n{line}", line) == "policy:2: no extra statement declares b"
@@ -126,7 +128,10 @@ expect refusal("extra a\nfold {each("extra", "a")} 1").starts_with("policy:2: ex
 expect refusal("parent runtime {each("runtime", "development")}")
   == "policy:1: the runtime package has no parent"
 
-expect refusal("parent development language")
+expect refusal("require {each("", "runtime")}") == "policy:1: require needs two kinds of package"
+expect refusal("require {each("foo runtime", "runtime foo")}").ends_with("and not foo")
+
+expect refusal("{each("parent development", "require language development")} language")
   == "policy:1: expected one package, and language stands for many"
 
 expect refusal(

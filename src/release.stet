@@ -142,6 +142,26 @@ pub fn split(tree: Tree, policy: Policy, history: History, version: Version) -> 
   }
 
   claim if succeeds {
+    requirements.meets_declared(result.requirements, result.holders, policy)
+  }
+
+  // However they're folded, installing one package's entry installs each entry of a package that
+  // it's declared to require.
+  claim if succeeds {
+    placed = placement.place(tree, policy).fates
+    every at in 0..placed.size {
+      every needed in 0..placed.size {
+        if placed[at] is :packaged(package)
+            and placed[needed] is :packaged(other)
+            and policy.declares(package, :sibling(other)) {
+          result.fates[at] is :packaged(holder)
+            and requirements.brings_in(result.requirements, holder, result.fates[needed])
+        }
+      }
+    }
+  }
+
+  claim if succeeds {
     upgrade.are_all_declared(result.takeovers, tree.entries, result.fates, policy, history)
   }
 
@@ -201,7 +221,7 @@ pub fn split(tree: Tree, policy: Policy, history: History, version: Version) -> 
   Folded { fates, packages: folded, holders } = folding.fold(tree.entries, placed.fates, policy)
   check_base_system(tree.entries, fates, policy)
   sorted_out = contents.sort_out(fates)
-  required = requirements.gather(tree, fates, policy)
+  required = requirements.gather(tree, fates, holders, policy)
   prove lookup.has_its_directories(links.kept(fates), tree)
   prove every at in 0..fates.size { requirements.has_target(required, tree, fates, at) } by {
     requirements.covered_link_has_target(required, tree, fates, policy, at)

@@ -1,16 +1,14 @@
 // Works out which packages each package requires.
+import ./folding { Holders }
 import ./links { Route }
 import ./lookup { End }
-import ./packages { Fate, Name, Package }
+import ./packages { Fate, Need, Package }
 import ./placement { Stopped }
 import ./policy { Policy, Supplier }
 import ./ranking
 import ./tree { Tree }
 
 part proofs/requirements
-
-// A sibling is a package of this release, and an external package is another program's.
-pub type Need = sibling(Package) | external(Name)
 
 // The numbers are positions in the tree.
 pub type Reason = link(Size) | directory(Size) | policy
@@ -212,7 +210,7 @@ pub spec fn has_directory(requirements: Requirements, tree: Tree, fates: [Fate],
   if fates[at] is :packaged(package) { brings_in(requirements, package, fates[tree.parents[at]]) }
 }
 
-fn add_for_parents(edit requirements: Requirements, tree: Tree, fates: [Fate], policy: Policy) {
+fn add_for_directories(edit requirements: Requirements, tree: Tree, fates: [Fate], policy: Policy) {
   require fates.size == tree.entries.size
   claim keeps_all(requirements, old requirements)
   claim every key, _ in requirements { (old requirements).has(key) or key.1 is :sibling(_) }
@@ -227,13 +225,50 @@ fn add_for_parents(edit requirements: Requirements, tree: Tree, fates: [Fate], p
       add_all(edit requirements, package, [:sibling(owner)], :directory(parent))
     }
 
-    if policy.requires_runtime(package) {
+    // An older policy's descriptions mustn't change, and they give this reason ahead of a later
+    // entry's directory. Otherwise it's left to `add_declared`.
+    if policy.has_only_older_statements() and policy.requires_runtime(package) {
       add_all(edit requirements, package, [:sibling(:runtime)], :policy)
     }
   }
 }
 
-pub fn gather(tree: Tree, fates: [Fate], policy: Policy) -> Requirements {
+// Whether `holder` meets a need that's declared for one of the packages that it holds.
+spec fn is_met(requirements: Requirements, holder: Package, need: Need, holders: Holders) -> Bool {
+  match need {
+    :sibling(other) => if holders.get(other) is some(owner) {
+      brings_in(requirements, holder, :packaged(owner))
+    }
+    :external(_) => requirements.has((holder, need))
+  }
+}
+
+pub spec fn meets_declared(requirements: Requirements, holders: Holders, policy: Policy) -> Bool {
+  every package, holder in holders {
+    every need: Need {
+      if policy.declares(package, need) { is_met(requirements, holder, need, holders) }
+    }
+  }
+}
+
+// What `holder` has to require to meet the need, if anything.
+fn passed_on(need: Need, holder: Package, holders: Holders) -> Need? {
+  :sibling(other) = need else return need
+  owner = try holders.get(other)
+  if owner == holder { none } else { :sibling(owner) }
+}
+
+fn add_declared(edit requirements: Requirements, holders: Holders, policy: Policy) {
+  claim keeps_all(requirements, old requirements)
+  claim meets_declared(requirements, holders, policy)
+
+  for package, holder in holders {
+    needs = policy.declared_needs(package).filter_map(need => passed_on(need, holder, holders))
+    add_all(edit requirements, holder, needs, :policy)
+  }
+}
+
+pub fn gather(tree: Tree, fates: [Fate], holders: Holders, policy: Policy) -> Requirements {
   require fates.size == tree.entries.size
   claim if succeeds {
     every at in 0..fates.size { link_works(result, tree, fates, policy, at) }
@@ -250,9 +285,11 @@ pub fn gather(tree: Tree, fates: [Fate], policy: Policy) -> Requirements {
   }
 
   claim if succeeds { are_externals_named(result, policy) }
+  claim if succeeds { meets_declared(result, holders, policy) }
 
   var requirements = for_links(tree, fates, policy)
-  add_for_parents(edit requirements, tree, fates, policy)
+  add_for_directories(edit requirements, tree, fates, policy)
+  add_declared(edit requirements, holders, policy)
   prove every at in 0..fates.size { link_works(requirements, tree, fates, policy, at) }
   prove every at in 0..fates.size { link_resolves(requirements, tree, fates, policy, at) } by {
     covered_link_resolves(requirements, tree, fates, policy, at)

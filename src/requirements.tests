@@ -1,3 +1,4 @@
+import ./folding
 import ./placement
 import ./samples { policy_of, tree_of }
 
@@ -12,8 +13,11 @@ const rules = [
 fn required(entries: [Str], exceptions: [Str] = []) -> Text {
   tree = tree_of(entries)
   policy = policy_of([rules], exceptions)
-  fates = placement.place(tree, policy).fates
-  found = gather(tree, fates, policy) catch e { return e.problems.join("\n") }
+  folded = folding.fold(tree.entries, placement.place(tree, policy).fates, policy)
+  found = gather(tree, folded.fates, folded.holders, policy) catch e {
+    return e.problems.join("\n")
+  }
+
   found
     .map(((package, need), _) => match need {
       :sibling(other) => "{package.label()} needs {other.label()}"
@@ -50,6 +54,24 @@ test "a policy can make a kind of package require the runtime package" {
   expect required(["/a.h", "/b.txt"], ["require-runtime development yes"])
     == "development needs runtime"
   expect required(["/a.h"], ["require-runtime development no"]) == ""
+}
+
+test "a declared requirement is only written between two holders that exist and differ" {
+  declared: [Str] = ["require development documentation development"]
+  expect required(["/a.h", "/b.txt"], declared) == "development needs documentation"
+  expect required([each("/a.h", "/b.txt")], declared) == ""
+  expect required(["/a.h", "/b.txt"], declared + ["fold development 999"])
+    == "runtime needs documentation"
+  expect required(["/a.h", "/b.txt"], declared + ["fold documentation 999"])
+    == "development needs runtime"
+  expect required(
+    ["/a.h", "/b.txt"],
+    declared + ["fold documentation 999", "parent documentation development"],
+  ) == ""
+}
+
+test "the runtime package's requirements count even if it's empty" {
+  expect required(["/a.h"], ["require runtime development"]) == "runtime needs development"
 }
 
 test "a link out of the build requires the package that the most specific rule names" {

@@ -137,6 +137,25 @@ pub const settable_kinds: [Str] = [
   "development", "documentation", "language", "extra:libs", "extra:tools",
 ]
 
+// A KIND as the first word of a `require` statement, and what it's declared to require.
+pub table Requirer | kind: Str {
+  runtime          | "runtime"
+  development      | "development"
+  documentation    | "documentation"
+  language         | "language"
+  libraries        | "extra:libs"
+  tools            | "extra:tools"
+}
+
+pub table Required | keyword: Str | words: Str {
+  runtime          | "require"    | "runtime"
+  development      | "require"    | "development"
+  libraries        | "require"    | "extra:libs"
+  several          | "require"    | "documentation extra:tools"
+}
+
+pub data Declared { requirer: Requirer, required: Required, is_exception: Bool }
+
 pub type Few<T> = List<T> where it.size <= 5
 pub type Couple<T> = List<T> where it.size <= 2
 
@@ -148,12 +167,15 @@ pub data World {
   base: Base,
   naming: Naming,
   family: Family,
+  declared: Few<Declared>,
   settings: [Setting; 5],  // one for each of `settable_kinds`
 }
 
-// Without a rule for one or a family, the world has no statement about extra packages at all.
+// Otherwise the world has none of the statements that came with extra packages.
 pub fn World.has_extras(self) -> Bool {
-  @family is not :flat or @rules.any(rule => rule.verb is :libraries | :tools)
+  @family is not :flat
+    or not @declared.is_empty()
+    or @rules.any(rule => rule.verb is :libraries | :tools)
 }
 
 // The parent that one of the two files gives this kind.
@@ -213,6 +235,10 @@ pub fn World.statements(self, are_exceptions: Bool) -> Text {
 
   for kind in settable_kinds {
     if @parent(kind, are_exceptions) is some(parent) { text.add("parent {kind} {parent}\n") }
+  }
+
+  for line in @declared.filter(line => line.is_exception == are_exceptions) {
+    text.add("{line.required.keyword} {line.requirer.kind} {line.required.words}\n")
   }
 
   if @has_extras() {
