@@ -63,14 +63,15 @@ and `{name}` stands for the program's name. See [example/policy](example/policy)
 | `parent KIND PARENT` | PARENT is any KIND but `language`. The default is `runtime`, which has no parent. Parents can't form a loop, and being one doesn't make a package required. |
 | `fold KIND BYTES` | Fold a package that's smaller than this into its parent. The default, 0, folds nothing. |
 | `require KIND OTHER...` | KIND's holder requires OTHER's holder, at this version, unless either doesn't exist or they have one holder. OTHER is any KIND but `language`. |
+| `require-external KIND NAME...` | If KIND exists, its holder requires another program's package, with no version, and the build stops if it ships or folds a package called NAME. Either way, NAME is never obsoleted. |
 | `require-runtime KIND yes` or `no` | KIND's holder requires the runtime package, even if no link or directory calls for it. The default is `no`. |
 | `name KIND NAME` | The defaults are `{name}`, `{name}-dev`, `{name}-doc`, `{name}-lang-{lang}` and `{name}-LABEL`. |
 | `describe KIND TEXT` | The package's summary. |
 | `formerly PROGRAM` | Accept a previous release that has this other name. |
 
 A KIND is `runtime`, `development`, `documentation`, `language` or `extra:LABEL`. An exception's
-setting for a kind replaces the policy's, but `require` lines from both files add up. `language` means
-each language package.
+setting for a kind replaces the policy's, but `require` and `require-external` lines from both files
+add up. `language` means each language package.
 
 In a pattern, `*` and `?` match within one name, and `**` matches any number of names, even none.
 `{lang}` matches a locale, such as `de`, `pt_BR` or `sr@latin`. A backslash makes the next character
@@ -126,8 +127,8 @@ split some other way.
 | `Takes-Over: P < V`, or `Takes-Over: P` | The paths below used to be P's. This package may replace them, and an older P has to be upgraded or removed. |
 | `Obsoletes: P < V`, or `Obsoletes: P` | P is gone. An upgrade removes it, and installs this package. |
 
-**An earlier package is gone** if this release doesn't ship it, and no `external` rule names it.
-It's obsoleted by each package that took from it a path that's now a file or a link. The runtime
+**An earlier package is gone** if this release doesn't ship it, and no `external` rule or
+`require-external` names it. It's obsoleted by each package that took from it a path that's now a file or a link. The runtime
 package obsoletes it if none did, and also if it was an earlier release's runtime package. If an
 index has no `runtime` line, each of its packages counts as one.
 

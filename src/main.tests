@@ -301,6 +301,118 @@ test "a label that neither file declares is refused" with scenarios {
   })
 }
 
+test "a library is split off, and required by policy and by a link" with scenarios {
+  with_tool(() => {
+    write_build(
+      [
+        "/usr/bin/foo 900",
+        "/usr/include/foo.h 40",
+        "/usr/lib/libfoo.so.1 700",
+        "/usr/lib/libfoo.so -> libfoo.so.1",
+      ],
+      "extra libs plugins\nextra:libs /usr/lib/*.so.*\nrequire runtime extra:libs extra:plugins",
+    )
+    write_file("local", "name extra:libs lib\{name}1\nrequire-external development zlib-dev\n")
+    write_earlier("program foo\nversion 1\nruntime foo", [
+      ("foo", "/usr/bin/foo /usr/lib/libfoo.so.1"),
+    ])
+    expect upgrade_to("2 --exceptions local") == printed([
+      "package      files  bytes",
+      "foo              1    900",
+      "foo-dev          2     51",
+      "libfoo1          1    700",
+      "(discarded)      0      0",
+      "1 takeover declared",
+    ])
+    expect declarations("foo") == ["Requires: libfoo1 = 2", "  by policy"]
+    expect declarations("libfoo1") == ["Takes-Over: foo < 2", "  /usr/lib/libfoo.so.1"]
+    expect declarations("foo-dev") == [
+      "Requires: libfoo1 = 2",
+      "  for the link /usr/lib/libfoo.so",
+      "Requires: zlib-dev",
+      "  by policy",
+    ]
+  })
+}
+
+// Splits a build whose static library, of this size, is a child of the development package.
+fn split_with_static_library(size: Int) -> CommandResult {
+  write_build(
+    [
+      "/usr/bin/foo 900",
+      "/usr/include/foo.h 40",
+      "/usr/lib/libfoo.a {size}",
+      "/usr/share/doc/foo/manual 300",
+    ],
+    """
+      documentation /usr/share/doc/**
+      fold development 100
+      fold extra:static 100
+      parent extra:static development
+      """,
+  )
+  write_file(
+    "local",
+    """
+      extra:static /usr/lib/*.a
+      require-external extra:static zlib-static
+      require documentation extra:static
+      extra static
+      """,
+  )
+  run_command("foo 2 --listing list --policy policy --exceptions local --first-release --out out")
+}
+
+test "a parent that a folded child lifts to its limit takes on the child's requirements"
+    with scenarios {
+  with_tool(() => {
+    expect split_with_static_library(60) == printed([
+      "package      files  bytes",
+      "foo              1    900",
+      "foo-dev          2    100",
+      "foo-doc          1    300",
+      "(discarded)      0      0",
+      "foo-static is folded into foo-dev",
+    ])
+    expect declarations("foo") == []
+    expect declarations("foo-dev")
+      == ["Requires: zlib-static", "  by policy", "Provides: foo-static = 2"]
+    expect declarations("foo-doc") == ["Requires: foo-dev = 2", "  by policy"]
+  })
+}
+
+test "requirements survive being folded twice" with scenarios {
+  with_tool(() => {
+    expect split_with_static_library(59) == printed([
+      "package      files  bytes",
+      "foo              3    999",
+      "foo-doc          1    300",
+      "(discarded)      0      0",
+      "foo-dev is folded into foo",
+      "foo-static is folded into foo",
+    ])
+    expect declarations("foo") == [
+      "Requires: zlib-static",
+      "  by policy",
+      "Provides: foo-dev = 2",
+      "Provides: foo-static = 2",
+    ]
+    expect declarations("foo-doc") == ["Requires: foo = 2", "  by policy"]
+  })
+}
+
+test "a folded package can't be required from another program" with scenarios {
+  with_tool(() => {
+    write_build(
+      ["/usr/bin/foo 900", "/usr/include/foo.h 40"],
+      "fold development 100\nrequire-external runtime foo-dev",
+    )
+    expect run_command(command)
+      == refusal(1, "require-external names foo-dev, which is a package of this build")
+    expect read_file("out/index") is none
+  })
+}
+
 test "a parent owns the directory that it shares with its child, and takes it over" with scenarios {
   with_tool(() => {
     write_build(["/usr/bin/foo 900", "/usr/lib/foo/core.so.1 700", "/usr/lib/foo/config.h 40"], """

@@ -206,7 +206,7 @@ fn Split.declared(self, holder: Str, keyword: Str) -> List<Text> {
 }
 
 // Each sibling or other program's package that `package` needs, with every reason for it. Returns
-// none if one of its links stops the build.
+// none if one of its links or requirements stops the build.
 fn Split.needs(self, package: Str, version: Str) -> List<(Text, Text)>? {
   var siblings = List<(Text, Text)>(), others = List<(Text, Text)>()
   for path in @paths_of(package) {
@@ -233,6 +233,11 @@ fn Split.needs(self, package: Str, version: Str) -> List<(Text, Text)>? {
     if not has_reason or not @world.has_extras() { siblings.push((@holder(other), "by policy")) }
   }
 
+  for vendor in @declared(package, "require-external") {
+    if @names(@existing()).has(vendor) { return none }
+    if not others.any(((name, _)) => name == vendor) { others.push((vendor, "by policy")) }
+  }
+
   siblings.retain(((owner, _)) => owner != package and owner != "system")
   others + siblings.map(((owner, reason)) => ("{@name(owner)} = {version}", copy reason))
 }
@@ -246,7 +251,9 @@ fn real_path(world: World, path: Str) -> Text {
 
 fn Split.upgrade_notes(self, package: Str, version: Str, earlier: [Earlier]) -> Text {
   var takeovers = "", obsoletions = ""
+  required = @world.declared.filter(line => line.required.keyword == "require-external")
   elsewhere = @world.externals.map(rule => rule.vendor.word)
+    + required.flat_map(line => line.required.words.words().list())
   for giver in Set.of(earlier.map(it => copy it.name)).keys().sorted() {
     listed = earlier.filter(it => it.name == giver).flat_map(it => copy it.paths)
     held = listed.map(path => real_path(@world, path))

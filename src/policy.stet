@@ -159,6 +159,14 @@ fn Policy.apply(edit self, statement: Statement) {
         @needs.get_or_insert(kind, []).push(:sibling(package))
       }
     }
+    "require-external" => {
+      [word, _, ..] = statement.arguments
+        else fail BadLine("require-external needs a kind of package and a package's name")
+      kind = @parse_kind(word, statement.place)
+      for name in statement.arguments[1..] {
+        @needs.get_or_insert(kind, []).push(:external(parse_name(name)))
+      }
+    }
     "require-runtime" => {
       (kind, answer) = @begin_setting(statement)
       if kind is :runtime { fail BadLine("the runtime package can't require itself") }
@@ -312,15 +320,21 @@ pub fn Policy.suppliers(self, path: Str) -> List<Candidate<Supplier>> {
   @externals.candidates(path, (supplier, _) => copy supplier)
 }
 
-// Whether a rule says that another program ships this package, even one that never decides.
+// Whether a statement says that another program ships this package, even a rule that never decides
+// or a requirement of a package that doesn't exist.
 pub spec fn Policy.is_external(self, name: Name) -> Bool {
-  any rule in @externals.rules { rule.answer == :package(name) }
+  (any rule in @externals.rules { rule.answer == :package(name) })
+    or any _, needs in @needs { needs.has(:external(name)) }
 }
 
 pub fn Policy.external_names(self) -> Set<Name> {
   claim every name: Name { result.has(name) == @is_external(name) }
 
-  Set.of(@externals.answers().filter_map(it => if it is :package(name) { copy name } else { none }))
+  suppliers =
+    @externals.answers().filter_map(it => if it is :package(name) { copy name } else { none })
+  required = @needs.values()
+    .flat_map(needs => needs.filter_map(it => if it is :external(name) { copy name } else { none }))
+  Set.of(suppliers + required)
 }
 
 pub fn Policy.is_system_directory(self, path: Str) -> Bool {

@@ -80,6 +80,15 @@ expect refusal("require-runtime runtime yes")
   == "policy:1: the runtime package can't require itself"
 
 expect refusal("require-runtime language maybe") == "policy:1: expected yes or no, and not maybe"
+
+expect refusal("require-external {each("", "runtime")}")
+  == "policy:1: require-external needs a kind of package and a package's name"
+
+expect refusal("require-external zlib zlib").ends_with("and not zlib")
+
+expect refusal("require-external runtime a {each("-", "/a", ">=")}")
+  .ends_with("can't be a package's name")
+
 expect refusal("external") == "policy:1: external needs a package's name and a pattern"
 expect refusal("external /a /b") == "policy:1: /a can't be a package's name"
 expect refusal("formerly a b") == "policy:1: formerly needs one program's name"
@@ -107,6 +116,7 @@ test "a label has to be declared, wherever it's used" {
     "parent extra:b extra:a",
     "parent extra:a extra:b",
     "require extra:b extra:a",
+    "require-external extra:b zlib",
     "require runtime extra:a extra:b",
   )
 

@@ -62,9 +62,10 @@ fn check_names(packages: [Package], required: Requirements, policy: Policy) {
     }
   }
 
-  for (_, need), _ in required {
+  for (_, need), reason in required {
     if need is :external(name) and named.has(name) {
-      problems.push_unique("an external rule names {name}, which is a package of this build")
+      statement = if reason is :policy { "require-external" } else { "an external rule" }
+      problems.push_unique("{statement} names {name}, which is a package of this build")
     }
   }
 

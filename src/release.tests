@@ -28,6 +28,30 @@ test "a package of this build isn't external" {
   }
 }
 
+test "require-external can't name a package of this build, unless its kind doesn't exist" {
+  policy = policy_of([
+    "runtime /**",
+    "development /a",
+    "documentation /b",
+    "require-external documentation foo-dev",
+    each("", "fold development 999", "fold documentation 999"),
+  ])
+  expect split(tree_of(["/a", "/b"]), policy, History(), "1") fails Stopped {
+    problems: ["require-external names foo-dev, which is a package of this build"],
+  }
+
+  expect split(tree_of(["/a"]), policy, History(), "1").requirements.is_empty()
+  expect split(tree_of(["/b"]), policy, History(), "1").requirements.size == 1
+}
+
+test "a package that require-external names is never gone, even if its kind doesn't exist" {
+  policy = policy_of(["runtime /**", "require-external {each("runtime", "language")} foo-data"])
+  var history = History()
+  history.add("foo-data", tree_of(["/a"]).entries[1..], policy.base)
+  made = split(tree_of(["/a"]), policy, history, "2")
+  expect made.takeovers.size == 1 and made.obsoletions.is_empty()
+}
+
 test "links are followed after folding" {
   policy = policy_of(["runtime /c", "development /a", "documentation /b", "fold development 9"])
   required = split(tree_of(["/a -> b", "/b", "/c -> a"]), policy, History(), "1").requirements

@@ -47,7 +47,7 @@ spec fn is_supplied(
   requirements.has((package, :external(name)))
 }
 
-// Whether all that's required from other programs is what `external` rules name.
+// Whether all that's required from other programs is what the policy says that they ship.
 spec fn are_externals_named(requirements: Requirements, policy: Policy) -> Bool {
   every key, _ in requirements {
     if key.1 is :external(name) { policy.is_external(name) }
@@ -261,6 +261,9 @@ fn passed_on(need: Need, holder: Package, holders: Holders) -> Need? {
 fn add_declared(edit requirements: Requirements, holders: Holders, policy: Policy) {
   claim keeps_all(requirements, old requirements)
   claim meets_declared(requirements, holders, policy)
+  claim if are_externals_named(old requirements, policy) {
+    are_externals_named(requirements, policy)
+  }
 
   for package, holder in holders {
     needs = policy.declared_needs(package).filter_map(need => passed_on(need, holder, holders))

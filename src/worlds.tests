@@ -137,7 +137,8 @@ pub const settable_kinds: [Str] = [
   "development", "documentation", "language", "extra:libs", "extra:tools",
 ]
 
-// A KIND as the first word of a `require` statement, and what it's declared to require.
+// A KIND as the first word of a `require` or a `require-external`, and what it's declared to
+// require.
 pub table Requirer | kind: Str {
   runtime          | "runtime"
   development      | "development"
@@ -147,11 +148,13 @@ pub table Requirer | kind: Str {
   tools            | "extra:tools"
 }
 
-pub table Required | keyword: Str | words: Str {
-  runtime          | "require"    | "runtime"
-  development      | "require"    | "development"
-  libraries        | "require"    | "extra:libs"
-  several          | "require"    | "documentation extra:tools"
+pub table Required | keyword: Str       | words: Str {
+  runtime          | "require"          | "runtime"
+  development      | "require"          | "development"
+  libraries        | "require"          | "extra:libs"
+  several          | "require"          | "documentation extra:tools"
+  vendors          | "require-external" | "one foo-extras"
+  sibling          | "require-external" | "foo-libs"
 }
 
 pub data Declared { requirer: Requirer, required: Required, is_exception: Bool }
