@@ -3,7 +3,7 @@
 
 Each package is installed alone with what it requires, and all of its links have to work there.
 A build has to stop just when one of its links was broken to begin with. Some builds are for a base
-system that has links of its own.
+system that has links of its own, and some have extra packages and random parents.
 """
 import os
 import random
@@ -19,6 +19,17 @@ fold language 4
 """
 NAMES = ["a", "b", "c", "h", "de", "doc"]
 SYSTEM_LINKS = {"/h": "/a", "/a/c": "/b/de"}
+
+
+def random_family(rng):
+    """Returns statements that add two extra packages, and give every kind a parent and a limit."""
+    kinds = ["development", "documentation", "extra:one", "extra:two"]
+    rng.shuffle(kinds)
+    kinds = ["runtime", *kinds, "language"]
+    lines = ["extra one two\n", "extra:one /c/**\n", "extra:two /**/b/a\n"]
+    for at, kind in enumerate(kinds[1:], 1):
+        lines += [f"parent {kind} {rng.choice(kinds[:at])}\n", f"fold {kind} {rng.choice([0, 4, 30])}\n"]
+    return lines
 
 
 def make_base_system(root, links):
@@ -96,7 +107,7 @@ def install(packages, root, links):
     return [entry[3] for entry in listed]
 
 
-def check(seed, links):
+def check(seed, links, has_family):
     """Returns whether the build was split."""
     works = make_build(random.Random(seed), os.path.realpath("stage"), links)
     listing = subprocess.check_output(["find", "stage", "-printf", r"%y\t%m\t%s\t/%P\t%l\n"], text=True)
@@ -104,6 +115,8 @@ def check(seed, links):
         file.write(listing)
     with open("local", "w") as file:
         file.writelines(f"system-link {path} {target}\ndiscard {path}\n" for path, target in links.items())
+        if has_family:
+            file.writelines(random_family(random.Random(seed)))
     arguments = "foo 1 --listing list --policy ../policy --exceptions local --first-release --out out".split()
     ran = subprocess.run([os.environ["PROGRAM"], *arguments], capture_output=True, text=True)
     assert ran.returncode == (0 if works else 1), (seed, ran.stderr)
@@ -123,12 +136,12 @@ def check(seed, links):
 
 with open("policy", "w") as policy:
     policy.write(POLICY)
-for links in [{}, SYSTEM_LINKS]:
+for links, has_family in [({}, False), (SYSTEM_LINKS, False), ({}, True)]:
     outcomes = []
     for seed in range(100):
         os.mkdir("work")
         os.chdir("work")
-        outcomes.append(check(seed, links))
+        outcomes.append(check(seed, links, has_family))
         os.chdir("..")
         shutil.rmtree("work")
     assert outcomes.count(True) >= 50 and outcomes.count(False) >= 5, outcomes

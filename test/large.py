@@ -1,5 +1,5 @@
 #!/usr/bin/env python3
-"""Splits a build with more files than TeX Live, and then moves nearly all of them."""
+"""Splits a build with more files than TeX Live, and then moves nearly all of them in two ways."""
 import os
 import string
 import subprocess
@@ -39,3 +39,14 @@ assert all(files[f"foo-lang-{language}"] == "1" for language in LANGUAGES), summ
 with open("second/foo-doc.description") as description:
     taken = {line.strip() for line in description if line.endswith(".dat\n")}
 assert taken == {data_file(n) for n in range(EXCEPTIONS, FILES)}
+
+# Each set becomes an extra package, a child of the one before it, and all but the first are folded.
+SETS = 997
+write("chain", [f"extra s{n}\nextra:s{n} /usr/share/foo/set{n}/**\nrequire-external extra:s{n} other{n}" for n in range(SETS)]
+      + [f"parent extra:s{n} extra:s{n - 1}\nfold extra:s{n} {FILES}" for n in range(1, SETS)])
+summary = split("3 --exceptions chain --previous first --out third")
+assert ["foo-s0", str(FILES), str(FILES)] in [line.split() for line in summary.splitlines()], summary
+assert summary.count(" is folded into foo-s0\n") == SETS - 1, summary
+with open("third/foo-s0.description") as description:
+    required = {line.split()[1] for line in description if line.startswith("Requires: ")}
+assert required == {f"other{n}" for n in range(SETS)}
