@@ -4,6 +4,8 @@ import ./listing { Entry }
 import ./packages { Fate, Package }
 import ./policy { Policy }
 
+part proofs/folding
+
 // Each package that exists, and the one that ends up with its entries.
 pub type Holders = Map<Package, Package>
 
@@ -106,46 +108,121 @@ pub spec fn are_holders(
   }) and every package, holder in holders { holder == holder_of(package, folded, hierarchy) }
 }
 
+// Whether each packaged entry is in the package that `holders` gives for the one it was placed in.
+pub spec fn is_held(after: [Fate], holders: Holders, before: [Fate]) -> Bool {
+  after.size == before.size and every at, fate in before {
+    if fate is :packaged(package) {
+      holders.get(package) is some(holder) and after[at] == :packaged(holder)
+    }
+  }
+}
+
+// Whether `totals` has just the packages that exist so far, each with its size.
+spec fn are_totals(
+  totals: Map<Package, i128>,
+  entries: [Entry],
+  fates: [Fate],
+  folded: [Package],
+  hierarchy: Hierarchy,
+) -> Bool {
+  (every package: Package {
+    totals.has(package) == exists(package, fates, folded, hierarchy)
+  })
+    and every package: Package {
+      (totals.get(package) else 0) == size_of(package, entries, fates, folded, hierarchy)
+    }
+}
+
 // Many sizes that each fit an Int needn't add up to one.
 fn sizes(entries: [Entry], fates: [Fate]) -> Map<Package, i128> {
   require entries.size == fates.size
+  claim every hierarchy: Hierarchy { are_totals(result, entries, fates, [], hierarchy) }
 
   var totals = Map<Package, i128>()
   totals[:runtime] = 0
   for at, fate in fates {
+    invariant every hierarchy: Hierarchy { are_totals(totals, entries, fates[..at], [], hierarchy) }
+
     if fate is :packaged(package) { totals.get_or_insert(package, 0) += entries[at].size() }
   }
 
   totals
 }
 
-fn find_holder(package: Package, tiny: Set<Package>, hierarchy: Hierarchy) -> Package {
-  var holder = copy package
-  while tiny.has(holder) { holder = hierarchy.parent(holder) }
-  holder
+fn holders_of(packages: [Package], tiny: Set<Package>, hierarchy: Hierarchy) -> Holders {
+  require not tiny.has(:runtime)
+  claim every package: Package { result.has(package) == packages.has(package) }
+  claim every package, holder in result { holder == holder_of(package, tiny.keys(), hierarchy) }
+
+  var holders = Holders()
+  for package in packages {
+    var holder = copy package
+    while tiny.has(holder) {
+      invariant holder_of(holder, tiny.keys(), hierarchy)
+        == holder_of(package, tiny.keys(), hierarchy)
+
+      holder = hierarchy.parent(holder)
+    }
+
+    holders[package] = holder
+  }
+
+  holders
 }
 
 pub fn fold(entries: [Entry], fates: [Fate], policy: Policy) -> Folded {
   require entries.size == fates.size
   claim is_folded(result.fates, result.packages, entries, fates, policy)
   claim are_holders(result.holders, result.packages, fates, policy.hierarchy)
+  claim is_held(result.fates, result.holders, fates)
+
+  // A holder is shipped, so what it provides and requires gets written.
+  claim every _, holder in result.holders {
+    holder == :runtime or result.fates.has(:packaged(holder))
+  }
 
   var totals = sizes(entries, fates), tiny = Set<Package>()
-  for package in policy.hierarchy.children_first(totals.keys()) {
+  hierarchy = policy.hierarchy
+  order = hierarchy.children_first(totals.keys())
+  for at, package in order {
+    invariant are_totals(totals, entries, fates, tiny.keys(), hierarchy)
+    invariant every other, _ in totals { order.has(other) }
+    invariant every other: Package {
+      tiny.has(other)
+        == (order[..at].has(other)
+          and other != :runtime
+          and totals.get(other) is some(total)
+          and total < policy.fold_below(other))
+    }
+
     size = totals.get(package) else continue
     if package != :runtime and size < policy.fold_below(package) {
+      prove not order[..at].has(package) and not order[..at].has(hierarchy.parent(package))
+      spec before = tiny.keys()
       tiny.add(package)
-      totals.get_or_insert(policy.hierarchy.parent(package), 0) += size
+      totals.get_or_insert(hierarchy.parent(package), 0) += size
+      prove is_next(tiny.keys(), before, package, hierarchy)
+      prove every other: Package {
+        totals.has(other) == exists(other, fates, tiny.keys(), hierarchy)
+      } by {
+        only_its_parent_appears(other, fates, tiny.keys(), before, package, hierarchy)
+      }
+
+      prove every other: Package {
+        (totals.get(other) else 0) == size_of(other, entries, fates, tiny.keys(), hierarchy)
+      } by {
+        only_its_parent_grows(other, entries, fates, tiny.keys(), before, package, hierarchy)
+      }
     }
   }
 
-  holders =
-    Map.of(totals.keys(), package => (copy package, find_holder(package, tiny, policy.hierarchy)))
+  holders = holders_of(totals.keys(), tiny, hierarchy)
   folded = fates.map(fate => if fate is :packaged(package) {
     Fate.packaged(holders[package])
   } else {
     fate
   })
 
+  proof holders_have_entries(holders, folded, tiny.keys(), entries, fates, policy)
   Folded { fates: folded, packages: tiny.keys(), holders }
 }

@@ -62,13 +62,36 @@ pub spec fn Hierarchy.is_ancestor(self, ancestor: Package, package: Package) -> 
   ancestor == package or (package != :runtime and @is_ancestor(ancestor, @parent(package)))
 }
 
+pub proof fn is_transitive(hierarchy: Hierarchy, top: Package, middle: Package, bottom: Package) {
+  decreases hierarchy.depth(bottom)
+  claim if hierarchy.is_ancestor(top, middle) and hierarchy.is_ancestor(middle, bottom) {
+    hierarchy.is_ancestor(top, bottom)
+  }
+
+  if bottom != :runtime {
+    is_transitive(hierarchy, top, middle, hierarchy.parent(bottom))
+  }
+}
+
 pub fn Hierarchy.nearest_common_ancestor(self, first: Package, second: Package) -> Package {
   claim every other: Package {
     @is_ancestor(other, result) == (@is_ancestor(other, first) and @is_ancestor(other, second))
   }
 
+  claim every below: Package {
+    if @is_ancestor(first, below) or @is_ancestor(second, below) { @is_ancestor(result, below) }
+  } by {
+    is_transitive(self, result, first, below)
+    is_transitive(self, result, second, below)
+  }
+
   var left = copy first, right = copy second
   while left != right {
+    invariant every other: Package {
+      (@is_ancestor(other, left) and @is_ancestor(other, right))
+        == (@is_ancestor(other, first) and @is_ancestor(other, second))
+    }
+
     if @depth(left) >= @depth(right) { left = @parent(left) } else { right = @parent(right) }
   }
 
@@ -77,5 +100,13 @@ pub fn Hierarchy.nearest_common_ancestor(self, first: Package, second: Package) 
 
 // Returns these packages and every package that's a parent, each once, with the deepest first.
 pub fn Hierarchy.children_first(self, packages: [Package]) -> List<Package> {
+  claim every package in packages { result.has(package) }
+  claim every package: Package { @parent(package) == :runtime or result.has(@parent(package)) }
+  claim every later in 0..result.size {
+    every earlier in 0..later {
+      result[earlier] != result[later] and @depth(result[earlier]) >= @depth(result[later])
+    }
+  }
+
   Set.of(packages + @parents.values()).keys().sorted_by(package => -@depth(package))
 }

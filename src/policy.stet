@@ -330,11 +330,22 @@ pub spec fn Policy.is_external(self, name: Name) -> Bool {
 pub fn Policy.external_names(self) -> Set<Name> {
   claim every name: Name { result.has(name) == @is_external(name) }
 
-  suppliers =
-    @externals.answers().filter_map(it => if it is :package(name) { copy name } else { none })
-  required = @needs.values()
-    .flat_map(needs => needs.filter_map(it => if it is :external(name) { copy name } else { none }))
-  Set.of(suppliers + required)
+  suppliers = Set.of(@externals.answers()
+    .filter_map(it => if it is :package(name) { copy name } else { none }))
+  suppliers.union(externals_in(@needs))
+}
+
+fn externals_in(by_kind: Map<Kind, List<Need>>) -> Set<Name> {
+  claim every name: Name {
+    result.has(name) == any _, needs in by_kind { needs.has(:external(name)) }
+  }
+
+  all = by_kind.values().flat_map(needs => copy needs)
+  prove every need: Need {
+    all.has(need) == any _, needs in by_kind { needs.has(need) }
+  }
+
+  Set.of(all.filter_map(need => if need is :external(name) { copy name } else { none }))
 }
 
 pub fn Policy.is_system_directory(self, path: Str) -> Bool {
@@ -355,10 +366,12 @@ pub fn Policy.summary_of(self, package: Package) -> Text {
 }
 
 // A package that holds fewer bytes than this is folded.
-pub fn Policy.fold_below(self, package: Package) -> Int { @settings[package.kind()].fold_below }
+pub fn Policy.fold_below(self, package: Package) -> Int {
+  @settings.get(package.kind())?.fold_below else 0
+}
 
 pub fn Policy.requires_runtime(self, package: Package) -> Bool {
-  @settings[package.kind()].requires_runtime
+  @settings.get(package.kind())?.requires_runtime else false
 }
 
 // Whether a statement says that this package has this need.

@@ -146,20 +146,14 @@ pub fn split(tree: Tree, policy: Policy, history: History, version: Version) -> 
     requirements.meets_declared(result.requirements, result.holders, policy)
   }
 
-  // However they're folded, installing one package's entry installs each entry of a package that
-  // it's declared to require.
+  claim if succeeds {
+    every _, holder in result.holders { result.contents.members.has(holder) }
+  }
+
+  // A declared requirement survives folding.
   claim if succeeds {
     placed = placement.place(tree, policy).fates
-    every at in 0..placed.size {
-      every needed in 0..placed.size {
-        if placed[at] is :packaged(package)
-            and placed[needed] is :packaged(other)
-            and policy.declares(package, :sibling(other)) {
-          result.fates[at] is :packaged(holder)
-            and requirements.brings_in(result.requirements, holder, result.fates[needed])
-        }
-      }
-    }
+    requirements.installs_declared(result.requirements, placed, result.fates, policy)
   }
 
   claim if succeeds {
@@ -228,6 +222,7 @@ pub fn split(tree: Tree, policy: Policy, history: History, version: Version) -> 
     requirements.covered_link_has_target(required, tree, fates, policy, at)
   }
 
+  proof requirements.survives_folding(required, holders, placed.fates, fates, policy)
   check_names(sorted_out.members.keys() + folded, required, policy)
   takeovers = upgrade.takeovers(tree.entries, fates, policy, history)
   current = current_names(sorted_out, policy)

@@ -251,6 +251,25 @@ pub spec fn meets_declared(requirements: Requirements, holders: Holders, policy:
   }
 }
 
+// Whether installing an entry that was placed in one package installs each entry that was placed in
+// a package that it's declared to require, wherever the two were folded to.
+pub spec fn installs_declared(
+  requirements: Requirements,
+  placed: [Fate],
+  fates: [Fate],
+  policy: Policy,
+) -> Bool {
+  placed.size == fates.size and every at in 0..placed.size {
+    every needed in 0..placed.size {
+      if placed[at] is :packaged(package)
+          and placed[needed] is :packaged(other)
+          and policy.declares(package, :sibling(other)) {
+        fates[at] is :packaged(holder) and brings_in(requirements, holder, fates[needed])
+      }
+    }
+  }
+}
+
 // What `holder` has to require to meet the need, if anything.
 fn passed_on(need: Need, holder: Package, holders: Holders) -> Need? {
   :sibling(other) = need else return need
@@ -266,8 +285,19 @@ fn add_declared(edit requirements: Requirements, holders: Holders, policy: Polic
   }
 
   for package, holder in holders {
+    invariant every done, its_holder in holders {
+      every need: Need {
+        if not _rest.has(done) and policy.declares(done, need) {
+          is_met(requirements, its_holder, need, holders)
+        }
+      }
+    }
+
     needs = policy.declared_needs(package).filter_map(need => passed_on(need, holder, holders))
     add_all(edit requirements, holder, needs, :policy)
+    prove every need: Need {
+      if policy.declares(package, need) { is_met(requirements, holder, need, holders) }
+    }
   }
 }
 

@@ -1,4 +1,4 @@
-// Lemmas that lead from `link_works` to the other claims about links.
+// Lemmas that lead from `link_works` to the other claims about links, and one about folding.
 part of requirements
 
 proof fn covered_link_resolves(
@@ -40,4 +40,15 @@ pub proof fn covered_link_has_target(
   } by {
     lookup.passes_what_it_points_at(tree, links.kept(fates), policy, at, target)
   }
+}
+
+pub proof fn survives_folding(
+  requirements: Requirements,
+  holders: Holders,
+  placed: [Fate],
+  fates: [Fate],
+  policy: Policy,
+) {
+  require folding.is_held(fates, holders, placed), meets_declared(requirements, holders, policy)
+  claim installs_declared(requirements, placed, fates, policy)
 }
