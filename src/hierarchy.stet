@@ -81,6 +81,7 @@ pub fn Hierarchy.nearest_common_ancestor(self, first: Package, second: Package) 
   claim every below: Package {
     if @is_ancestor(first, below) or @is_ancestor(second, below) { @is_ancestor(result, below) }
   } by {
+    // The result is an ancestor of both, and so of all that's below either.
     is_transitive(self, result, first, below)
     is_transitive(self, result, second, below)
   }

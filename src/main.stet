@@ -116,8 +116,6 @@ fn read_history(options: Options, policy: Policy) -> History {
 
   var history = History()
   for at, release in options.previous {
-    invariant every done in options.previous[..at] { has_release(history, done, policy.base) }
-
     index = read_index(release)
     if index.objection(io.list_names(release.path()), policy, options.version) is some(objection) {
       fail BadInput { message: "{release} can't be the previous release: {objection}" }

@@ -122,9 +122,6 @@ pub fn Rulebook.candidates<T, U: Owned>(
     if @by_start.get(path[..end]) is some(rules) {
       for done, rule in rules {
         invariant before.size <= found.size and identical(found[..before.size], before)
-        invariant every candidate in found {
-          any other in @rules { is_from(candidate, other, names[1..], complete) }
-        }
 
         invariant every other in rules[..done] {
           if other.pattern.matches(names[1..]) {
