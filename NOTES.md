@@ -7,7 +7,8 @@ Each says what happens today. The limits that the owner has settled are in READM
   that clash here: the reason is `by policy` if there's no other, and older inputs give the same
   results as before. Those could say `by policy` though a directory called for the runtime package
   too, if it didn't hold the package's first entry. They still do. Once either file has an `extra`,
-  `parent`, `require` or `require-external` statement, the directory is given. Only the reason differs.
+  `parent`, `require` or `require-external` statement, the directory is given. Only the reason
+  differs.
 
 ## Rules that must always hold
 1. Every file lands in exactly one package or on the discard list, and only a rule that I wrote
@@ -38,7 +39,7 @@ Each says what happens today. The limits that the owner has settled are in READM
 - A label has to be declared even if the only line that uses it is a setting that an exception
   replaces. Declaring a label twice, or a requirement twice, is harmless.
 - A loop of parents is reported with every line that's part of it.
-- A folded package that's gone is obsoleted as any other is, so not always by its holder.
+- An earlier package that's now folded is obsoleted as any other is, so not always by its holder.
 - Inputs are UTF-8, with no ASCII control characters but tabs and newlines, so CR LF is refused. So
   is a listing that's empty, lists a path twice, has a device, a pipe or a socket, or has a blank
   line with a tab in it, which is what a name that ends with a newline leaves.

@@ -81,15 +81,15 @@ literal, which a space, `[` and `{` need.
 path beats a pattern, and then the pattern with more literal characters wins. Slashes don't count,
 and `{lang}` counts as one. If the most specific rules disagree, the build stops.
 
-**A directory follows its contents.** It belongs to the one package that uses it. If several do,
-it belongs to their nearest common ancestor, counting each as its own ancestor, and they require that
+**A directory follows its contents.** It belongs to the one package that uses it. If several do, it
+belongs to their nearest common ancestor, counting each as its own ancestor, and they require that
 package. Rules only place a directory that has nothing kept inside it, so write `/some/directory/**`
 to move its files.
 
-**A tiny package is folded into its parent.** Children are settled first, and a parent's size includes
-what it received. A package *exists* if it has an entry, its own or received, and the runtime package
-always does. One that exists is either shipped or folded. Its *holder* is itself if it's shipped, and
-else the ancestor that ends up with its entries, which provides its name.
+**A tiny package is folded into its parent.** Children are settled first, and a parent's size
+includes what it received. A package *exists* if it has an entry, its own or received, and the
+runtime package always does. One that exists is either shipped or folded. Its *holder* is itself if
+it's shipped, and else the ancestor that ends up with its entries, which provides its name.
 
 **No package replaces a directory of the base system.** A `system` rule *spells out* the directories
 in its pattern before any wildcard, so `/usr/share/man/**` spells out `/usr`, `/usr/share` and
@@ -122,15 +122,15 @@ split some other way.
 
 | Declaration | Meaning |
 |-|-|
-| `Requires: P = V`, or `Requires: P` | P has to be installed too. The next line gives one reason, which is `by policy` if there's no other. |
+| `Requires: P = V`, or `Requires: P` | P has to be installed too. The next line gives one reason, which is `by policy` if there's no other. NOTES.md has one exception. |
 | `Provides: P = V` | P was folded, and this package is its holder. |
 | `Takes-Over: P < V`, or `Takes-Over: P` | The paths below used to be P's. This package may replace them, and an older P has to be upgraded or removed. |
 | `Obsoletes: P < V`, or `Obsoletes: P` | P is gone. An upgrade removes it, and installs this package. |
 
 **An earlier package is gone** if this release doesn't ship it, and no `external` rule or
-`require-external` names it. It's obsoleted by each package that took from it a path that's now a file or a link. The runtime
-package obsoletes it if none did, and also if it was an earlier release's runtime package. If an
-index has no `runtime` line, each of its packages counts as one.
+`require-external` names it. It's obsoleted by each package that took from it a path that's now a
+file or a link. The runtime package obsoletes it if none did, and also if it was an earlier
+release's runtime package. If an index has no `runtime` line, each of its packages counts as one.
 
 **After a rename,** the two programs' versions can't be compared. So if a package is gone, and any
 earlier release with another program's name lists it, its declarations have no version, as in
@@ -151,8 +151,8 @@ knows which of two versions is newer.
 - **If another kind of package takes the old runtime package's name,** that package isn't gone. So
   nothing obsoletes it, and an upgrade may not install the new runtime package. `require-runtime`
   covers that.
-- **A folded package that an `external` rule names isn't obsoleted,** though its name is provided and
-  its paths are taken over. The build only stops if a link needs that rule.
+- **A folded package that an `external` rule names isn't obsoleted,** though its name is provided
+  and its paths are taken over. The build only stops if a link needs that rule.
 - **A takeover from a package that moved to another program says `< VERSION`,** even after a rename,
   since that package isn't gone. So it misses a higher version.
 - **Every name of two or three small letters is a language,** so `/doc/{lang}/**` makes packages for
@@ -175,13 +175,14 @@ parsed, and end before the release is turned into text.
   disagree never settle it. That covers how `**` divides a path. Matching one name against `*`, `?`
   or `{lang}`, and working out a pattern's specificity, are only tested.
 - **A directory follows its contents.** It's the base system's if the policy says so, or if one
-  inside it is. Otherwise it goes to the one package that uses it, or to the runtime package if
-  several do, and rules place it only if nothing inside it is kept. Which directories a `system`
-  rule covers is only tested.
+  inside it is. Otherwise it goes to the nearest common ancestor of the packages that use it, and
+  rules place it only if nothing inside it is kept. Which directories a `system` rule covers is only
+  tested.
 - **No package holds anything at a spelled-out directory, or at or below a system link.** Which
   directories are spelled out is only tested.
 - **An entry's directory is installed with it.** The directory that its path names belongs to its
-  package, to one that it requires, or to the base system.
+  package, to one that it requires, or to the base system. That goes for directories too, so those
+  further up are installed once requirements are followed.
 - **A link works with just its package and what that requires.** It leads to the same place as when
   every package is installed, and its package requires the owner of each entry on the way. If it
   leaves the build, the deciding `external` rule's package is required, unless that's `-`. The proof
@@ -189,8 +190,13 @@ parsed, and end before the release is turned into text.
   from that definition, a link that spells out a packaged path with no `.` or `..` requires its
   owner. The base system is taken to have the directories that are spelled out, and the links that
   are declared. Nothing is known about other links in it, or those in other programs' packages.
-- **A package is folded just when it's under its limit** and isn't the runtime package. Its entries
-  go to the runtime package, and no others move.
+- **A package is folded just when it exists and is under its limit,** with all that it received, and
+  isn't the runtime package. Its entries go to its nearest ancestor that isn't folded, and no others
+  move. Every holder is shipped.
+- **A declared requirement survives folding.** If a package exists, its holder requires each of the
+  other programs' packages that it's declared to, and is or requires the holder of each such package
+  of this build that exists. So installing its files installs theirs. That covers `require-runtime`
+  too.
 - **Takeovers are exactly the changes of owner.** There's one for a packaged path just when a
   package with another name held it. Every manifest that the index of any `--previous` lists is
   counted. That an index lists all of its folder's manifests is checked on each run. An earlier path
@@ -198,26 +204,28 @@ parsed, and end before the release is turned into text.
   then the path that the links lead to is only tested.
 - **An earlier package that's gone is obsoleted** by just the packages that took a file or a link
   from it, and by the runtime package if none did or if it was a runtime package. None that's still
-  shipped is, nor one that an `external` rule names or that's required from another program, and no
-  two packages share a name.
+  shipped is, nor one that an `external` rule or `require-external` names or that's required from
+  another program, and no two packages share a name.
 - **An upgrade that obsoletes an earlier runtime package installs the new one.** Every `--previous`
   index is counted. Telling from an index which packages were runtime packages is only tested.
 - **Just the packages that are gone from a renamed program** are marked to have no version in their
   declarations.
 
 The command is also proved to save only the text that was made from that release, so it saves
-nothing if the build stops. The claims take each package's name and limit, each entry's size and the
-language that `{lang}` matched as the code gives them. They say nothing of a run that panics.
+nothing if the build stops. The claims take each package's name, limit, parent and declared
+requirements, each entry's size and the language that `{lang}` matched as the code gives them. That
+the parents have no loop is checked on every run. The claims say nothing of a run that panics.
 
 Everything else is only tested: parsing the inputs, the text of the results, that nothing needless
-is required, `require-runtime`, and that a sound build isn't stopped.
+is required, each requirement's reason, that another program's package isn't required under the name
+of one of this build's, and that a sound build isn't stopped.
 
 - Generated builds are compared with a plain model, in every file that's written, and whether they
   stop. So are runs of four releases, each of which reads back the ones before it.
 - Listings are cut at random, and links are given odd targets. No line may be misread.
 - Random builds are installed on a real disk, where the kernel tries their relative links, with and
-  without system links.
+  without system links, and with random parents.
 - Simulated crashes, disk failures and simultaneous runs test that a release is saved whole or not
   at all.
 
-A build of 450,000 files takes about 5 seconds and 300 MB.
+A build of 450,000 files takes about 5 seconds and 325 MB.
