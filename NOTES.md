@@ -3,12 +3,14 @@
 ## Open questions
 Each says what happens today. The limits that the owner has settled are in README.md.
 
-- **Should `require-runtime` always give way to another reason?** Extra packages came with two rules
-  that clash here: the reason is `by policy` if there's no other, and older inputs give the same
-  results as before. Those could say `by policy` though a directory called for the runtime package
-  too, if it didn't hold the package's first entry. They still do. Once either file has an `extra`,
-  `parent`, `require` or `require-external` statement, the directory is given. Only the reason
-  differs.
+- **What if the new release has a path where a kept package has a file?** The ticket for `keep` says
+  that the new descriptions say nothing about a kept package, but rule 4 says that the file gets a
+  takeover. Rule 4 wins: the takeover is declared just as it would be without `keep`. The package is
+  still kept, and nothing obsoletes it. But a takeover means that it can't stay installed beside the
+  taker, so there's a warning. Should the build stop instead, or the package be obsoleted?
+- **May a kept package share a directory with a new one?** It may, with no takeover, since rule 4 is
+  about files, and a takeover would force the kept package out. So the two both own that directory
+  once they're installed, which two packages of one release never do.
 
 ## Rules that must always hold
 1. Every file lands in exactly one package or on the discard list, and only a rule that I wrote
@@ -29,6 +31,8 @@ Each says what happens today. The limits that the owner has settled are in READM
     lets its path be spelled.
 11. A declared requirement survives folding: installing a package's files always installs the files
     of each package that it's declared to require.
+12. Nothing obsoletes a package that the summary says is kept.
+13. `keep` never changes which package a file goes to.
 
 ## Other rules
 - The runtime package is always written, even if it's empty. Any other is written only if it has an
@@ -64,7 +68,9 @@ Each says what happens today. The limits that the owner has settled are in READM
 - In a summary, `\#` stands for `#`. Any other backslash stays, and `\{name}` isn't replaced.
 - `--out` can't be `.` or a link, and the folder above it has to exist.
 - Making one setting twice in a file is an error. An exception that places nothing gets a warning.
-- A directory that changes owner gets a takeover, as a file does.
+- A directory that changes owner gets a takeover, as a file does, unless a kept package had it as a
+  directory too.
+- A NAME in `keep` can't have a backslash, since no package's name does. `**` there is two `*`s.
 - A previous release is refused if it has this release's version, or if its index and its manifests
   don't list the same packages. So is one whose index has two `runtime` lines, or one that names a
   package that it doesn't list.
