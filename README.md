@@ -122,7 +122,7 @@ split some other way.
 
 | Declaration | Meaning |
 |-|-|
-| `Requires: P = V`, or `Requires: P` | P has to be installed too. The next line gives one reason, which is `by policy` if there's no other. NOTES.md has one exception. |
+| `Requires: P = V`, or `Requires: P` | P has to be installed too. The next line gives one reason, which is `by policy` if there's no other. |
 | `Provides: P = V` | P was folded, and this package is its holder. |
 | `Takes-Over: P < V`, or `Takes-Over: P` | The paths below used to be P's. This package may replace them, and an older P has to be upgraded or removed. |
 | `Obsoletes: P < V`, or `Obsoletes: P` | P is gone. An upgrade removes it, and installs this package. |

@@ -479,7 +479,7 @@ test "tiny translations add up to a package that has no files of its own" with s
   })
 }
 
-test "a directory is a better reason than the policy, except where older inputs said otherwise"
+test "a directory is a better reason than the policy, whatever statements there are"
     with scenarios {
   with_tool(() => {
     newer = each("", "extra a", "parent development runtime", "require development runtime")
@@ -487,9 +487,29 @@ test "a directory is a better reason than the policy, except where older inputs 
       ["/usr/include/a.h", "/usr/lib/foo/b", "/usr/lib/foo/c.h"],
       "development /usr/lib/foo/*.h\nrequire-runtime development yes\n{newer}",
     )
-    reason = if newer == "" { "by policy" } else { "for the directory /usr/lib/foo" }
     expect run_command(command).exit_code == 0
-    expect declarations("foo-dev") == ["Requires: foo = 1.0", "  {reason}"]
+    expect declarations("foo-dev") == ["Requires: foo = 1.0", "  for the directory /usr/lib/foo"]
+  })
+}
+
+test "a directory is the reason, even if it doesn't hold the package's first entry" with scenarios {
+  with_tool(() => {
+    write_build(
+      [
+        "/usr/bin/foo 900",
+        "/usr/share/a.txt 30",
+        "/usr/share/foo/data 50",
+        "/usr/share/foo/manual.txt 300",
+      ],
+      "documentation /**/*.txt\nrequire-runtime documentation yes",
+    )
+    expect run_command(command) == printed([
+      "package      files  bytes",
+      "foo              2    950",
+      "foo-doc          2    330",
+      "(discarded)      0      0",
+    ])
+    expect declarations("foo-doc") == ["Requires: foo = 1.0", "  for the directory /usr/share/foo"]
   })
 }
 

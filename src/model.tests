@@ -230,7 +230,7 @@ fn Split.needs(self, package: Str, version: Str) -> List<(Text, Text)>? {
   for other in @declared(package, "require") {
     if not @existing().has(other) { continue }
     has_reason = siblings.any(((owner, _)) => owner == @holder(other))
-    if not has_reason or not @world.has_extras() { siblings.push((@holder(other), "by policy")) }
+    if not has_reason { siblings.push((@holder(other), "by policy")) }
   }
 
   for vendor in @declared(package, "require-external") {

@@ -389,11 +389,6 @@ pub fn Policy.declared_needs(self, package: Package) -> List<Need> {
   needs
 }
 
-// Whether neither file has an `extra`, `parent`, `require` or `require-external` statement.
-pub fn Policy.has_only_older_statements(self) -> Bool {
-  @labels.is_empty() and @parents.is_empty() and @needs.is_empty()
-}
-
 pub fn Destination.label(self) -> Text {
   if self is :package(package) { package.label() } else { "discard" }
 }

@@ -210,7 +210,7 @@ pub spec fn has_directory(requirements: Requirements, tree: Tree, fates: [Fate],
   if fates[at] is :packaged(package) { brings_in(requirements, package, fates[tree.parents[at]]) }
 }
 
-fn add_for_directories(edit requirements: Requirements, tree: Tree, fates: [Fate], policy: Policy) {
+fn add_for_directories(edit requirements: Requirements, tree: Tree, fates: [Fate]) {
   require fates.size == tree.entries.size
   claim keeps_all(requirements, old requirements)
   claim every key, _ in requirements { (old requirements).has(key) or key.1 is :sibling(_) }
@@ -223,12 +223,6 @@ fn add_for_directories(edit requirements: Requirements, tree: Tree, fates: [Fate
     parent = tree.parents[at]
     if fates[parent] is :packaged(owner) and owner != package {
       add_all(edit requirements, package, [:sibling(owner)], :directory(parent))
-    }
-
-    // An older policy's descriptions mustn't change, and they give this reason ahead of a later
-    // entry's directory. Otherwise it's left to `add_declared`.
-    if policy.has_only_older_statements() and policy.requires_runtime(package) {
-      add_all(edit requirements, package, [:sibling(:runtime)], :policy)
     }
   }
 }
@@ -321,7 +315,7 @@ pub fn gather(tree: Tree, fates: [Fate], holders: Holders, policy: Policy) -> Re
   claim if succeeds { meets_declared(result, holders, policy) }
 
   var requirements = for_links(tree, fates, policy)
-  add_for_directories(edit requirements, tree, fates, policy)
+  add_for_directories(edit requirements, tree, fates)
   add_declared(edit requirements, holders, policy)
   prove every at in 0..fates.size { link_works(requirements, tree, fates, policy, at) }
   prove every at in 0..fates.size { link_resolves(requirements, tree, fates, policy, at) } by {

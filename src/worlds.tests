@@ -175,7 +175,7 @@ pub data World {
 }
 
 // Otherwise the world has none of the statements that came with extra packages.
-pub fn World.has_extras(self) -> Bool {
+fn World.has_extras(self) -> Bool {
   @family is not :flat
     or not @declared.is_empty()
     or @rules.any(rule => rule.verb is :libraries | :tools)
