@@ -513,6 +513,18 @@ test "a directory is the reason, even if it doesn't hold the package's first ent
   })
 }
 
+test "keep is refused with no name, or with a path" with scenarios {
+  with_tool(() => {
+    write_build(["/usr/bin/foo 900"], "keep")
+    expect run_command(command) == refusal(2, "policy:4: keep needs a package's name")
+
+    write_build(["/usr/bin/foo 900"])
+    write_file("exceptions", "keep libfoo0\nkeep /usr/lib/libfoo.so.*\n")
+    expect run_command("{command} --exceptions exceptions")
+      == refusal(2, "exceptions:2: /usr/lib/libfoo.so.* can't be a package's name")
+  })
+}
+
 test "a loop of parents is refused, even among packages that don't exist" with scenarios {
   with_tool(() => {
     write_build(

@@ -1,4 +1,5 @@
 // The distribution's splitting policy, with a program's local exceptions on top.
+import glob
 import ./base_system { BaseSystem }
 import ./hierarchy { Hierarchy }
 import ./lines { BadInput, BadLine }
@@ -51,6 +52,8 @@ pub type Policy {
   system_directories: Rulebook<()> = Rulebook.new(),
   pub readonly base: BaseSystem = BaseSystem.new(),
   externals: Rulebook<Supplier> = Rulebook.new(),
+  // The names in `keep` statements, with their wildcards.
+  names_to_keep: List<Text> = [],
   // The origins of the exceptions that place files.
   pub readonly exceptions: List<Text> = [],
 }
@@ -179,6 +182,10 @@ fn Policy.apply(edit self, statement: Statement) {
       supplier: Supplier = if name == "-" { :nobody } else { :package(parse_name(name)) }
       for rule in statement.rules(statement.arguments[1..], supplier) { @externals.add(rule) }
     }
+    "keep" => {
+      if statement.arguments.is_empty() { fail BadLine("keep needs a package's name") }
+      for word in statement.arguments { @names_to_keep.push(parse_wildcard_name(word)) }
+    }
     "formerly" => {
       [name] = statement.arguments else fail BadLine("formerly needs one program's name")
       @former_names.push(parse_name(name))
@@ -189,6 +196,12 @@ fn Policy.apply(edit self, statement: Statement) {
 
 fn parse_name(word: Str) -> Name {
   Name.of(word) else fail BadLine("{word} can't be a package's name")
+}
+
+fn parse_wildcard_name(word: Str) -> Text {
+  example = word.replace("*", "a").replace("?", "a")
+  if Name.of(example) is none { fail BadLine("{word} can't be a package's name") }
+  word
 }
 
 fn parse_label(word: Str) -> Text {
@@ -346,6 +359,11 @@ fn externals_in(by_kind: Map<Kind, List<Need>>) -> Set<Name> {
   }
 
   Set.of(all.filter_map(need => if need is :external(name) { copy name } else { none }))
+}
+
+// Whether a `keep` statement matches the whole of this name.
+pub fn Policy.asks_to_keep(self, name: Name) -> Bool {
+  @names_to_keep.any(written => glob.matches_wildcard(written, name))
 }
 
 pub fn Policy.is_system_directory(self, path: Str) -> Bool {

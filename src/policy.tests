@@ -237,3 +237,33 @@ test "each piece of a pattern means the same whatever is next to it" (
   expect policy.destinations("/{name}").size == 1
   expect policy.destinations("/{name}z").size == if has_star { 1 } else { 0 }
 }
+
+// Which of these packages the statements ask to keep.
+fn asked_to_keep(text: Str, exceptions: Str = "") -> Text {
+  names: List<Name> = ["foo", "libfoo", "libfoo1", "libfoo10", "libfoo1.0", "libfoo++", "xlibfoo1"]
+  policy = policy_of(text, exceptions)
+  names.filter(name => policy.asks_to_keep(name)).join(" ")
+}
+
+test "a name to keep has to match the whole of a package's name" {
+  expect asked_to_keep(each("", "keep lib", "keep oo*", "keep LIBFOO1", "keep libfoo.")) == ""
+  expect asked_to_keep("keep libfoo1") == "libfoo1"
+  expect asked_to_keep("keep libfoo++") == "libfoo++"
+  expect asked_to_keep(`keep lib{name}?`) == "libfoo1"
+  expect asked_to_keep(each(`keep lib{name}*`, "keep libfoo**"))
+    == "libfoo libfoo1 libfoo10 libfoo1.0 libfoo++"
+  expect asked_to_keep("keep *1") == "libfoo1 xlibfoo1"
+}
+
+test "names to keep add up, from every line of both files" {
+  expect asked_to_keep("keep foo *.? # libfoo\nkeep libfoo1", "keep ?libfoo1 foo")
+    == "foo libfoo1 libfoo1.0 xlibfoo1"
+}
+
+expect refusal(each("keep", "keep # foo")) == "policy:1: keep needs a package's name"
+
+test "a name to keep has to be a package's, with a letter for each wildcard" {
+  bad = each("-*", ".?", "/lib*", "lib[12]", `lib\*`, `libfoo\+`, `foo-{lang}`, `\{name}`, "é*")
+  expect refusal("", "keep foo {bad}") == "local:1: {bad} can't be a package's name"
+  expect refusal("keep {each("*", "?", "*-dev", "?.?")}") == "accepted"
+}
