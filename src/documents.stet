@@ -138,6 +138,7 @@ pub fn Writer.summary(self) -> Text {
     text.add("{@release.takeovers.size.with_noun("takeover", "takeovers")} declared\n")
   }
 
+  for name in @release.kept.keys().sorted() { text.add("{name} is kept\n") }
   text
 }
 

@@ -43,7 +43,8 @@ fn Past.index(self) -> Text {
   "program {@program()}\nversion 1\n{runtime}" + packages.join("")
 }
 
-fn written(world: World, pasts: [Past]) -> List<Document>? {
+// The release's files and its summary.
+fn written(world: World, pasts: [Past]) -> (List<Document>, Text)? {
   tree = Tree("list", listing.parse("list", world.listing()))
   policy = policy_of([world.statements(false)], [world.statements(true)])
   var history = History()
@@ -57,7 +58,8 @@ fn written(world: World, pasts: [Past]) -> List<Document>? {
   }
 
   split = release.split(tree, policy, history, "2") catch _ { return none }
-  Writer { tree, policy, release: split }.documents()
+  writer = Writer { tree, policy, release: split }
+  (writer.documents(), writer.summary())
 }
 
 test "every file of a release is the model's" (world: World, pasts: Couple<Past>) {
@@ -66,9 +68,31 @@ test "every file of a release is the model's" (world: World, pasts: Couple<Past>
     return
   }
 
-  documents = written(world, pasts) else []
+  (documents, summary) = written(world, pasts) else panic("a sound build was stopped")
+  expect expected.is_ending_of(summary)
   expect documents.map(document => copy document.name).sorted() == expected.files.keys().sorted()
   for document in documents {
     expect expected.without_reasons(document.name, document.text) == expected.files[document.name]
+  }
+}
+
+// All that says where a file goes, or none if the build stops.
+fn placements(world: World, pasts: [Past]) -> List<Document>? {
+  (try written(world, pasts)).0.filter(document => not document.name.ends_with(".description"))
+}
+
+test "keep never changes where a file goes" (world: World, pasts: Couple<Past>) {
+  expect placements(world, pasts) == placements(World { ..world, keeps: [] }, pasts)
+}
+
+test "nothing obsoletes a package that the summary says is kept" (
+  world: World,
+  pasts: Couple<Past>,
+) {
+  (documents, summary) = written(world, pasts) else return
+  for name in summary.lines().filter_map(line => line.strip_suffix(" is kept")) {
+    for line in documents.flat_map(document => document.text.lines()) {
+      expect not "{line} ".starts_with("Obsoletes: {name} ")
+    }
   }
 }

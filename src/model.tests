@@ -5,8 +5,9 @@ import ./worlds { World }
 pub data Earlier { name: Text, paths: List<Text>, is_runtime: Bool, program: Text = "foo" }
 
 // A requirement or a discarded path may have several true reasons, of which the program gives one.
-// So `files` leaves them out, and `reasons` has each that would do, after what it explains.
-pub data Expected { files: Map<Text, Text>, reasons: Set<(Text, Text)> }
+// So `files` leaves them out, and `reasons` has each that would do, after what it explains. `kept`
+// is the summary's last lines.
+pub data Expected { files: Map<Text, Text>, reasons: Set<(Text, Text)>, kept: Text }
 
 // Returns the answer of the most specific rules, or "tie" if they disagree.
 fn winner(rules: [(Int, Text)]) -> Text {
@@ -249,17 +250,35 @@ fn real_path(world: World, path: Str) -> Text {
   "{world.base.targets().get(directory) else directory}/{path.cut_last('/').1 else ""}"
 }
 
-fn Split.upgrade_notes(self, package: Str, version: Str, earlier: [Earlier]) -> Text {
-  var takeovers = "", obsoletions = ""
+fn Split.would_be_gone(self, name: Str) -> Bool {
   required = @world.declared.filter(line => line.required.keyword == "require-external")
   elsewhere = @world.externals.map(rule => rule.vendor.word)
     + required.flat_map(line => line.required.words.words().list())
-  for giver in Set.of(earlier.map(it => copy it.name)).keys().sorted() {
+  not @names(@packages()).has(name) and not elsewhere.has(name)
+}
+
+fn Split.is_kept(self, name: Str) -> Bool {
+  is_matched = @world.keeps.any(line => {
+    name.starts_with(line.name.start)
+      and name.ends_with(line.name.end)
+      and (line.name.size == 0 or line.name.size == name.size)
+  })
+
+  is_matched and @would_be_gone(name) and not @names(@folded).has(name)
+}
+
+fn names_of(earlier: [Earlier]) -> List<Text> {
+  Set.of(earlier.map(it => copy it.name)).keys().sorted()
+}
+
+fn Split.upgrade_notes(self, package: Str, version: Str, earlier: [Earlier]) -> Text {
+  var takeovers = "", obsoletions = ""
+  for giver in names_of(earlier) {
     listed = earlier.filter(it => it.name == giver).flat_map(it => copy it.paths)
     held = listed.map(path => real_path(@world, path))
-    is_gone = not @names(@packages()).has(giver) and not elsewhere.has(giver)
+    is_gone = @would_be_gone(giver) and not @is_kept(giver)
     is_renamed = earlier.any(it => it.name == giver and it.program != "foo")
-    older = if is_gone and is_renamed { giver } else { "{giver} < {version}" }
+    older = if @would_be_gone(giver) and is_renamed { giver } else { "{giver} < {version}" }
     taken = @paths_of(package).filter(path => held.has(path))
     if giver != @name(package) and not taken.is_empty() {
       takeovers.add("Takes-Over: {older}\n" + taken.map(path => "  {path}\n").join(""))
@@ -333,7 +352,8 @@ pub fn release_of(world: World, version: Str, earlier: [Earlier]) -> Expected? {
     files["{name}.manifest"] = split.manifest(package)
   }
 
-  Expected { files, reasons }
+  kept = names_of(earlier).filter(name => split.is_kept(name)).map(name => "{name} is kept\n")
+  Expected { files, reasons, kept: kept.join("") }
 }
 
 // What a later release should learn from this one.
@@ -363,4 +383,8 @@ pub fn Expected.without_reasons(self, file: Str, text: Str) -> Text {
   }
 
   if text.ends_with("\n") { kept } else { kept.trim_suffix("\n") }
+}
+
+pub fn Expected.is_ending_of(self, summary: Str) -> Bool {
+  summary.strip_suffix(@kept) is some(rest) and rest.ends_with("\n") and not rest.contains("kept")
 }

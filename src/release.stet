@@ -21,6 +21,7 @@ pub data Release {
   requirements: Requirements,
   takeovers: Set<Takeover>,
   obsoletions: Set<(Package, Name)>,
+  kept: Set<Name>,         // the earlier packages that stay installed beside this release
   unversioned: Set<Name>,  // the earlier packages whose declarations have no version
   warnings: List<Text>,
 }
@@ -33,7 +34,7 @@ spec fn have_distinct_names(packages: [Package], policy: Policy) -> Bool {
   }
 }
 
-// The packages that aren't gone: those that are shipped, and those that another program ships.
+// The packages that are still shipped, by this release or by another program.
 fn current_names(sorted_out: Contents, policy: Policy) -> Set<Name> {
   claim every name: Name {
     result.has(name)
@@ -162,7 +163,12 @@ pub fn split(tree: Tree, policy: Policy, history: History, version: Version) -> 
 
   claim if succeeds {
     current = current_names(result.contents, policy)
-    upgrade.are_all_obsoleted(result.obsoletions, current, result.takeovers, tree.entries, history)
+    upgrade.are_all_kept(result.kept, current, result.folded, policy, history)
+  }
+
+  claim if succeeds {
+    staying = current_names(result.contents, policy).union(result.kept)
+    upgrade.are_all_obsoleted(result.obsoletions, staying, result.takeovers, tree.entries, history)
   }
 
   claim if succeeds {
@@ -207,6 +213,13 @@ pub fn split(tree: Tree, policy: Policy, history: History, version: Version) -> 
     }
   }
 
+  // Nor one that's kept.
+  claim if succeeds {
+    every heir: Package, name: Name {
+      not (result.kept.has(name) and result.obsoletions.has((heir, name)))
+    }
+  }
+
   // Two packages with one name would be one package to a package manager.
   claim if succeeds {
     have_distinct_names(result.contents.members.keys() + result.folded, policy)
@@ -224,9 +237,10 @@ pub fn split(tree: Tree, policy: Policy, history: History, version: Version) -> 
 
   proof requirements.survives_folding(required, holders, placed.fates, fates, policy)
   check_names(sorted_out.members.keys() + folded, required, policy)
-  takeovers = upgrade.takeovers(tree.entries, fates, policy, history)
   current = current_names(sorted_out, policy)
-  obsoletions = upgrade.obsoletions(current, takeovers, tree.entries, history)
+  kept = upgrade.kept(current, folded, policy, history)
+  takeovers = upgrade.takeovers(tree.entries, fates, policy, history)
+  obsoletions = upgrade.obsoletions(current.union(kept), takeovers, tree.entries, history)
 
   // An exception that has outlived its file, or has a typing mistake, would go unnoticed.
   warnings = policy.exceptions
@@ -241,6 +255,7 @@ pub fn split(tree: Tree, policy: Policy, history: History, version: Version) -> 
     requirements: required,
     takeovers,
     obsoletions,
+    kept,
     unversioned: upgrade.unversioned(current, policy.program, history.indexes),
     warnings,
   }

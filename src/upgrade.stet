@@ -7,6 +7,34 @@ import ./policy { Policy }
 // `taker` now has the entry at this position in the tree, which the package named `giver` had.
 pub data Takeover { taker: Package, giver: Name, at: Size }
 
+// Whether `names` has just the earlier packages that a `keep` statement matches, and that are
+// neither still shipped nor folded.
+pub spec fn are_all_kept(
+  names: Set<Name>,
+  current: Set<Name>,
+  folded: [Package],
+  policy: Policy,
+  history: History,
+) -> Bool {
+  every name: Name {
+    names.has(name)
+      == (history.packages.has(name)
+        and policy.asks_to_keep(name)
+        and not current.has(name)
+        and not any package in folded { policy.name_of(package) == name })
+  }
+}
+
+// The earlier packages that would be gone, but are left installed. A folded one can't be, since its
+// holder provides its name.
+pub fn kept(current: Set<Name>, folded: [Package], policy: Policy, history: History) -> Set<Name> {
+  claim are_all_kept(result, current, folded, policy, history)
+
+  provided = Set.of(folded.map(package => policy.name_of(package)))
+  dropped = history.packages.difference(current).difference(provided)
+  dropped.filter(name => policy.asks_to_keep(name))
+}
+
 // Owners are compared by name, which is all that a package manager knows them by.
 pub spec fn are_all_declared(
   takeovers: Set<Takeover>,
@@ -74,14 +102,14 @@ spec fn is_file_or_link(entries: [Entry], at: Size) -> Bool {
 // package if it has none or was a runtime package itself.
 pub spec fn are_all_obsoleted(
   obsoleted: Set<(Package, Name)>,
-  current: Set<Name>,
+  staying: Set<Name>,
   declared: Set<Takeover>,
   entries: [Entry],
   history: History,
 ) -> Bool {
   every heir: Package, name: Name {
     obsoleted.has((heir, name))
-      == (not current.has(name)
+      == (not staying.has(name)
         and (is_heir(heir, name, declared, entries)
           or (heir == :runtime
             and history.packages.has(name)
@@ -95,18 +123,18 @@ pub spec fn are_all_obsoleted(
 // hold back the packages whose old version it requires. An earlier runtime package stands for the
 // program, whatever became of its files, so the new one always obsoletes it.
 pub fn obsoletions(
-  current: Set<Name>,
+  staying: Set<Name>,
   declared: Set<Takeover>,
   entries: [Entry],
   history: History,
 ) -> Set<(Package, Name)> {
-  claim are_all_obsoleted(result, current, declared, entries, history)
+  claim are_all_obsoleted(result, staying, declared, entries, history)
 
   var found = Set<(Package, Name)>(), with_heir = Set<Name>()
   for takeover in declared {
     invariant every heir: Package, name: Name {
       found.has((heir, name))
-        == (not current.has(name) and any done in declared {
+        == (not staying.has(name) and any done in declared {
           not _rest.has(done)
             and done.giver == name
             and done.taker == heir
@@ -118,13 +146,13 @@ pub fn obsoletions(
       with_heir.has(name) == any heir: Package { found.has((heir, name)) }
     }
 
-    if current.has(takeover.giver) or entries[takeover.at].content is :directory { continue }
+    if staying.has(takeover.giver) or entries[takeover.at].content is :directory { continue }
     found.add((takeover.taker, takeover.giver))
     with_heir.add(takeover.giver)
   }
 
   spec by_heirs = found
-  gone = history.packages.difference(current)
+  gone = history.packages.difference(staying)
   for name in gone {
     invariant every heir: Package, other: Name {
       found.has((heir, other))
@@ -141,8 +169,8 @@ pub fn obsoletions(
   found
 }
 
-// Whether `names` has just the packages that are gone, and that a release with another program's
-// name listed.
+// Whether `names` has just the packages that are gone or kept, and that a release with another
+// program's name listed.
 pub spec fn are_all_unversioned(
   names: Set<Name>,
   current: Set<Name>,

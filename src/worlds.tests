@@ -159,6 +159,18 @@ pub table Required | keyword: Str       | words: Str {
 
 pub data Declared { requirer: Requirer, required: Required, is_exception: Bool }
 
+// The names in `keep` statements. Each matches the names that have this start and this end, and
+// this size unless it's 0.
+pub table Keepable | text: Str | start: Str | end: Str | size: Int {
+  runtime          | `{name}`  | "foo"      | ""       | 3
+  short            | "foo-d??" | "foo-d"    | ""       | 7
+  plural           | "*s"      | ""         | "s"      | 0
+  languages        | "foo-l*"  | "foo-l"    | ""       | 0
+  everything       | "*"       | ""         | ""       | 0
+}
+
+pub data Keeping { name: Keepable, is_exception: Bool }
+
 pub type Few<T> = List<T> where it.size <= 5
 pub type Couple<T> = List<T> where it.size <= 2
 
@@ -171,6 +183,7 @@ pub data World {
   naming: Naming,
   family: Family,
   declared: Few<Declared>,
+  keeps: Couple<Keeping>,
   settings: [Setting; 5],  // one for each of `settable_kinds`
 }
 
@@ -242,6 +255,10 @@ pub fn World.statements(self, are_exceptions: Bool) -> Text {
 
   for line in @declared.filter(line => line.is_exception == are_exceptions) {
     text.add("{line.required.keyword} {line.requirer.kind} {line.required.words}\n")
+  }
+
+  for line in @keeps.filter(line => line.is_exception == are_exceptions) {
+    text.add("keep {line.name.text}\n")
   }
 
   if @has_extras() {
