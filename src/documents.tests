@@ -22,6 +22,7 @@ data Past {
   names_runtime: Bool,
   is_renamed: Bool,
   uses_system_links: Bool,
+  has_directories: Bool,  // and not files
 }
 
 fn Past.program(self) -> Str {
@@ -29,11 +30,15 @@ fn Past.program(self) -> Str {
 }
 
 fn Past.packages(self, world: World) -> List<Earlier> {
-  ([@first] + @others).map(((former, place)) => Earlier {
-    name: former.text,
-    paths: [if @uses_system_links { world.base.respelled(place.path) } else { place.path }],
-    is_runtime: former == @first.0 or not @names_runtime,
-    program: @program(),
+  ([@first] + @others).map(((former, place)) => {
+    path: Text = if @uses_system_links { world.base.respelled(place.path) } else { place.path }
+    Earlier {
+      name: former.text,
+      paths: [path],
+      directories: if @has_directories { [path] } else { [] },
+      is_runtime: former == @first.0 or not @names_runtime,
+      program: @program(),
+    }
   })
 }
 
@@ -52,7 +57,8 @@ fn written(world: World, pasts: [Past]) -> (List<Document>, Text)? {
     history.add_index(Index.parse("index", past.index()))
     for package in past.packages(world) {
       name = Name.of(package.name) else panic("each former name is one word")
-      manifest = listing.parse("manifest", listing_of(package.paths.map(path => path[..])))
+      entries = package.paths.map(path => if past.has_directories { "{path}/" } else { copy path })
+      manifest = listing.parse("manifest", listing_of(entries.map(entry => entry[..])))
       history.add(name, manifest, policy.base)
     }
   }

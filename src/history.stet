@@ -65,21 +65,36 @@ pub fn Index.objection(self, files: [Text], policy: Policy, version: Version) ->
   "its index doesn't list {stray}"
 }
 
+// A package that had a path, and whether it had a directory there.
+pub data Owner { name: Name, has_directory: Bool }
+
+pub fn Owner.of(take name: Name, entry: Entry) -> Owner {
+  Owner { name, has_directory: entry.content is :directory }
+}
+
 // A path has several owners if it moved between two earlier releases, or if they were made by a
 // tool that lets packages share a directory.
 pub type History {
   pub readonly indexes: List<Index> = [],
   pub readonly packages: Set<Name> = Set(),
-  pub readonly owners: Map<Text, List<Name>> = Map(),
+  pub readonly owners: Map<Text, List<Owner>> = Map(),
 }
-  claim every _, names in @owners {
-    every name in names { @packages.has(name) }
+  claim every _, owners in @owners {
+    every owner in owners { @packages.has(owner.name) }
   }
 
 pub fn History.new() -> History { History {} }
 
+pub spec fn History.lists(self, owner: Owner, path: Text) -> Bool {
+  @owners.get(path) is some(owners) and owners.has(owner)
+}
+
+pub spec fn History.held_file_or_link(self, package: Name, path: Text) -> Bool {
+  @lists(Owner { name: package, has_directory: false }, path)
+}
+
 pub spec fn History.held(self, package: Name, path: Text) -> Bool {
-  @owners.get(path) is some(names) and names.has(package)
+  @held_file_or_link(package, path) or @lists(Owner { name: package, has_directory: true }, path)
 }
 
 // If an index doesn't say which is its runtime package, any of its packages may have been.
@@ -96,15 +111,16 @@ pub fn History.add(edit self, package: Name, manifest: [Entry], base: BaseSystem
     @packages.has(name) == (name == package or (old @packages).has(name))
   }
 
-  claim every name: Name, path: Text {
-    @held(name, path)
-      == ((old self).held(name, path)
-        or (name == package and any entry in manifest { base.real_path(entry.path) == path }))
+  claim every owner: Owner, path: Text {
+    @lists(owner, path)
+      == ((old self).lists(owner, path) or any entry in manifest {
+        owner == Owner.of(package, entry) and base.real_path(entry.path) == path
+      })
   }
 
   @packages.add(package)
   for entry in manifest {
-    @owners.get_or_insert(base.real_path(entry.path), []).push_unique(package)
+    @owners.get_or_insert(base.real_path(entry.path), []).push_unique(Owner.of(package, entry))
   }
 }
 

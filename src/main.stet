@@ -5,7 +5,7 @@ import io
 import system
 import ./base_system { BaseSystem }
 import ./documents { Document, Writer }
-import ./history { History, Index }
+import ./history { History, Index, Owner }
 import ./lines { BadInput }
 import ./listing { Entry }
 import ./packages { Name, Version }
@@ -76,8 +76,9 @@ fn read_entries(path: Path, file: Str) -> List<Entry> {
 // Whether this package's manifest was read from this release, and all of it is in the history.
 spec fn has_manifest(history: History, release: cli.File, package: Name, base: BaseSystem) -> Bool {
   history.packages.has(package) and any read_entries(path, _) returned entries {
-    path == manifest_path(release, package)
-      and every entry in entries { history.held(package, base.real_path(entry.path)) }
+    path == manifest_path(release, package) and every entry in entries {
+      history.lists(Owner.of(package, entry), base.real_path(entry.path))
+    }
   }
 }
 
@@ -91,10 +92,12 @@ spec fn has_release(history: History, release: cli.File, base: BaseSystem) -> Bo
 
 // Whether the history only says that a package held a path if a manifest of that package did.
 spec fn is_from_manifests(history: History, releases: [cli.File], base: BaseSystem) -> Bool {
-  every package: Name, path: Text {
-    not history.held(package, path) or any read_entries(from, _) returned entries {
-      (any release in releases { from == manifest_path(release, package) })
-        and any entry in entries { base.real_path(entry.path) == path }
+  every owner: Owner, path: Text {
+    not history.lists(owner, path) or any read_entries(from, _) returned entries {
+      (any release in releases { from == manifest_path(release, owner.name) })
+        and any entry in entries {
+          owner == Owner.of(owner.name, entry) and base.real_path(entry.path) == path
+        }
     }
   }
 }

@@ -641,6 +641,22 @@ test "a name that keeps nothing is harmless, even if it matches another program'
   })
 }
 
+test "an old library stays beside the new one in a directory of their own" with scenarios {
+  with_tool(() => {
+    write_build(["/usr/lib/foo/libfoo.so.2 700"], "keep libfoo1")
+    write_earlier("program foo\nversion 1", [("libfoo1", "/usr/lib/foo/ /usr/lib/foo/libfoo.so.1")])
+    expect upgrade_to("2") == printed([
+      "package      files  bytes",
+      "foo              1    700",
+      "(discarded)      0      0",
+      "libfoo1 is kept",
+    ])
+    expect declarations("foo") == []
+    expect read_file("out/foo.manifest")
+      == listing_of(["/usr/lib/foo/", "/usr/lib/foo/libfoo.so.2 700"])
+  })
+}
+
 test "a file that's taken from a kept package is still declared" with scenarios {
   with_tool(() => {
     write_build(["/usr/lib/foo.conf 40"], "keep libfoo1\nformerly bar\nsystem-link /lib /usr/lib")

@@ -2,7 +2,14 @@
 import ./worlds { World }
 
 // A package of an earlier release. `is_runtime` is also true if its index names no runtime package.
-pub data Earlier { name: Text, paths: List<Text>, is_runtime: Bool, program: Text = "foo" }
+// `directories` are those of its paths that were directories.
+pub data Earlier {
+  name: Text,
+  paths: List<Text>,
+  directories: List<Text>,
+  is_runtime: Bool,
+  program: Text = "foo",
+}
 
 // A requirement or a discarded path may have several true reasons, of which the program gives one.
 // So `files` leaves them out, and `reasons` has each that would do, after what it explains. `kept`
@@ -279,7 +286,15 @@ fn Split.upgrade_notes(self, package: Str, version: Str, earlier: [Earlier]) -> 
     is_gone = @would_be_gone(giver) and not @is_kept(giver)
     is_renamed = earlier.any(it => it.name == giver and it.program != "foo")
     older = if @would_be_gone(giver) and is_renamed { giver } else { "{giver} < {version}" }
-    taken = @paths_of(package).filter(path => held.has(path))
+    var taken = @paths_of(package).filter(path => held.has(path))
+    if @is_kept(giver) {
+      files = earlier
+        .filter(it => it.name == giver)
+        .flat_map(it => it.paths.filter(path => not it.directories.has(path)))
+        .map(path => real_path(@world, path))
+      taken.retain(path => files.has(path) or not @world.has_directory(path))
+    }
+
     if giver != @name(package) and not taken.is_empty() {
       takeovers.add("Takes-Over: {older}\n" + taken.map(path => "  {path}\n").join(""))
     }
@@ -362,6 +377,7 @@ pub fn packages_of(world: World) -> List<Earlier> {
   split.packages().map(package => Earlier {
     name: split.name(package),
     paths: split.paths_of(package),
+    directories: split.paths_of(package).filter(path => world.has_directory(path)),
     is_runtime: package == "runtime",
   })
 }

@@ -158,7 +158,20 @@ pub fn split(tree: Tree, policy: Policy, history: History, version: Version) -> 
   }
 
   claim if succeeds {
-    upgrade.are_all_declared(result.takeovers, tree.entries, result.fates, policy, history)
+    upgrade.are_all_declared(
+      result.takeovers, tree.entries, result.fates, result.kept, policy, history,
+    )
+  }
+
+  // No package replaces another's file or link without saying so, even if that one is kept.
+  claim if succeeds {
+    every name: Name, at: Size {
+      if at < result.fates.size
+          and result.fates[at] is :packaged(taker)
+          and history.held_file_or_link(name, tree.entries[at].path) {
+        name == policy.name_of(taker) or result.takeovers.has(Takeover { taker, giver: name, at })
+      }
+    }
   }
 
   claim if succeeds {
@@ -238,8 +251,8 @@ pub fn split(tree: Tree, policy: Policy, history: History, version: Version) -> 
   proof requirements.survives_folding(required, holders, placed.fates, fates, policy)
   check_names(sorted_out.members.keys() + folded, required, policy)
   current = current_names(sorted_out, policy)
-  kept = upgrade.kept(current, folded, policy, history)
-  takeovers = upgrade.takeovers(tree.entries, fates, policy, history)
+  kept = upgrade.kept_packages(current, folded, policy, history)
+  takeovers = upgrade.takeovers(tree.entries, fates, kept, policy, history)
   obsoletions = upgrade.obsoletions(current.union(kept), takeovers, tree.entries, history)
 
   // An exception that has outlived its file, or has a typing mistake, would go unnoticed.

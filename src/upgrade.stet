@@ -1,5 +1,5 @@
 // The declarations that let an upgrade move files between packages.
-import ./history { History, Index }
+import ./history { History, Index, Owner }
 import ./listing { Entry }
 import ./packages { Fate, Name, Package }
 import ./policy { Policy }
@@ -27,7 +27,12 @@ pub spec fn are_all_kept(
 
 // The earlier packages that would be gone, but are left installed. A folded one can't be, since its
 // holder provides its name.
-pub fn kept(current: Set<Name>, folded: [Package], policy: Policy, history: History) -> Set<Name> {
+pub fn kept_packages(
+  current: Set<Name>,
+  folded: [Package],
+  policy: Policy,
+  history: History,
+) -> Set<Name> {
   claim are_all_kept(result, current, folded, policy, history)
 
   provided = Set.of(folded.map(package => policy.name_of(package)))
@@ -40,6 +45,7 @@ pub spec fn are_all_declared(
   takeovers: Set<Takeover>,
   entries: [Entry],
   fates: [Fate],
+  kept: Set<Name>,
   policy: Policy,
   history: History,
 ) -> Bool {
@@ -48,43 +54,61 @@ pub spec fn are_all_declared(
       == (takeover.at < entries.size
         and takeover.at < fates.size
         and fates[takeover.at] == :packaged(takeover.taker)
-        and history.held(takeover.giver, entries[takeover.at].path)
+        and gives_up(takeover.giver, entries[takeover.at], kept, history)
         and takeover.giver != policy.name_of(takeover.taker))
+  }
+}
+
+// Whether the package named `giver` had something that this entry replaces. A kept package shares
+// its directories instead, since a takeover would force it out.
+spec fn gives_up(giver: Name, entry: Entry, kept: Set<Name>, history: History) -> Bool {
+  if kept.has(giver) and entry.content is :directory {
+    history.held_file_or_link(giver, entry.path)
+  } else {
+    history.held(giver, entry.path)
   }
 }
 
 pub fn takeovers(
   entries: [Entry],
   fates: [Fate],
+  kept: Set<Name>,
   policy: Policy,
   history: History,
 ) -> Set<Takeover> {
   require entries.size == fates.size
-  claim are_all_declared(result, entries, fates, policy, history)
+  claim are_all_declared(result, entries, fates, kept, policy, history)
 
   var found = Set<Takeover>()
   for at, entry in entries {
-    invariant are_all_declared(found, entries, fates[..at], policy, history)
+    invariant are_all_declared(found, entries, fates[..at], kept, policy, history)
 
     :packaged(taker) = fates[at] else continue
-    givers = history.owners.get(entry.path) else continue
+    owners = history.owners.get(entry.path) else continue
     name = policy.name_of(taker)
     spec before = found
-    for done, giver in givers {
+    for done, owner in owners {
       invariant every takeover: Takeover {
         found.has(takeover)
           == (before.has(takeover)
             or (takeover.at == at
               and takeover.taker == taker
               and takeover.giver != name
-              and givers[..done].has(takeover.giver)))
+              and any other in owners[..done] {
+                other.name == takeover.giver and not is_shared(entry, other, kept)
+              }))
       }
 
-      if giver != name { found.add(Takeover { taker, giver, at }) }
+      if owner.name == name or is_shared(entry, owner, kept) { continue }
+      found.add(Takeover { taker, giver: owner.name, at })
     }
   }
 
   found
+}
+
+fn is_shared(entry: Entry, owner: Owner, kept: Set<Name>) -> Bool {
+  entry.content is :directory and owner.has_directory and kept.has(owner.name)
 }
 
 // Whether `heir` took a path from the package named `giver`, and has a file or a link there.

@@ -3,7 +3,7 @@ import ./placement
 import ./samples { listing_of, policy_of, tree_of }
 
 // The takeovers and obsoletions, given the paths of this build and those of each earlier package.
-fn declared(paths: Str, earlier: [(Name, Str)]) -> Text {
+fn declared(paths: Str, earlier: [(Name, Str)], kept: [Name] = []) -> Text {
   tree = tree_of(paths.words().list())
   policy = policy_of(["runtime /**", "development /**/*.h", "discard /*.la"])
   fates = placement.place(tree, policy).fates
@@ -12,9 +12,9 @@ fn declared(paths: Str, earlier: [(Name, Str)]) -> Text {
     history.add(name, listing.parse("manifest", listing_of(held.words().list())), policy.base)
   }
 
-  moved = takeovers(tree.entries, fates, policy, history)
+  moved = takeovers(tree.entries, fates, Set.of(kept), policy, history)
   shipped: List<Name> = ["foo", "foo-dev"]
-  gone = obsoletions(Set.of(shipped), moved, tree.entries, history)
+  gone = obsoletions(Set.of(shipped + kept), moved, tree.entries, history)
   takes = moved.map(it => "{it.taker.label()} takes {tree.entries[it.at].path} from {it.giver}")
   (takes + gone.map(((heir, name)) => "{heir.label()} obsoletes {name}")).join(", ")
 }
@@ -49,4 +49,18 @@ test "a path makes an heir if it's now a file or a link, whatever it used to be"
     == "development takes /a.h from old, development obsoletes old"
   expect declared("/a.h/b.h", [("old", held)])
     == "development takes /a.h from old, runtime obsoletes old"
+}
+
+test "a kept package shares a directory, but only if every release had a directory there" {
+  expect declared("/d/new", [("old", "/d/ /d/old")], kept: ["old"]) == ""
+  taken = "runtime takes /d from old"
+  expect declared("/d", [("old", each("/d", "/d/"))], kept: ["old"]) == taken
+  expect declared("/d/new", [("old", "/d")], kept: ["old"]) == taken
+  (first, second) = each(("/d", "/d/"), ("/d/", "/d"))
+  expect declared("/d/new", [("old", first), ("old", second)], kept: ["old"]) == taken
+}
+
+test "a directory that a kept package shares is still taken from its other owners" {
+  expect declared("/d/a.h", [("old", "/d/"), ("foo", "/d/")], kept: ["old"])
+    == "development takes /d from foo"
 }
