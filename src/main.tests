@@ -657,19 +657,21 @@ test "an old library stays beside the new one in a directory of their own" with 
   })
 }
 
-test "a file that's taken from a kept package is still declared" with scenarios {
+test "a file that's taken from a kept package is still declared, with a warning" with scenarios {
   with_tool(() => {
     write_build(["/usr/lib/foo.conf 40"], "keep libfoo1\nformerly bar\nsystem-link /lib /usr/lib")
     (program, earlier) = each(("foo", "libfoo1 < 2"), ("bar", "libfoo1"))
     held = "/usr/lib/libfoo.so.1 {each("/usr/lib/foo.conf", "/lib/foo.conf")}"
     write_earlier("program {program}\nversion 1", [("libfoo1", held)])
-    expect upgrade_to("2") == printed([
+    summary = printed([
       "package      files  bytes",
       "foo              1     40",
       "(discarded)      0      0",
       "1 takeover declared",
       "libfoo1 is kept",
     ])
+    warning = "libfoo1 can't stay installed beside foo, which takes over paths from it"
+    expect upgrade_to("2") == CommandResult { ..summary, stderr: "splitpkg: warning: {warning}\n" }
     expect declarations("foo") == ["Takes-Over: {earlier}", "  /usr/lib/foo.conf"]
   })
 }

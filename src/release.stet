@@ -92,6 +92,18 @@ fn check_base_system(entries: [Entry], fates: [Fate], policy: Policy) {
   if not problems.is_empty() { fail Stopped { problems } }
 }
 
+// A takeover forces its giver out, which the summary's "is kept" would hide.
+fn clashes_with(kept: Set<Name>, takeovers: Set<Takeover>, policy: Policy) -> List<Text> {
+  var clashes = Set<(Name, Package)>()
+  for takeover in takeovers {
+    if kept.has(takeover.giver) { clashes.add((takeover.giver, takeover.taker)) }
+  }
+
+  clashes.map(((giver, taker)) => {
+    "{giver} can't stay installed beside {policy.name_of(taker)}, which takes over paths from it"
+  })
+}
+
 pub fn split(tree: Tree, policy: Policy, history: History, version: Version) -> Release {
   claim if succeeds {
     result.fates.size == tree.entries.size and contents.is_sorted_out(result.contents, result.fates)
@@ -270,6 +282,6 @@ pub fn split(tree: Tree, policy: Policy, history: History, version: Version) -> 
     obsoletions,
     kept,
     unversioned: upgrade.unversioned(current, policy.program, history.indexes),
-    warnings,
+    warnings: warnings + clashes_with(kept, takeovers, policy),
   }
 }

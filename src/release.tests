@@ -21,6 +21,18 @@ test "an exception that places nothing gets a warning, and a policy's rule doesn
     == ["exceptions:1 (/gone) places nothing", "exceptions:2 (/a) places nothing"]
 }
 
+test "each package that takes files from a kept one gets one warning" {
+  policy = policy_of(["runtime /**", "development /c", "keep old"])
+  tree = tree_of(["/a", "/b", "/c"])
+  var history = History()
+  history.add("old", tree.entries[1..], policy.base)
+  history.add("gone", tree.entries[1..], policy.base)
+  expect split(tree, policy, history, "2").warnings == [
+    "old can't stay installed beside foo, which takes over paths from it",
+    "old can't stay installed beside foo-dev, which takes over paths from it",
+  ]
+}
+
 test "a package of this build isn't external" {
   policy = policy_of(["runtime /**", "external foo /b"])
   expect split(tree_of(["/a -> b"]), policy, History(), "1") fails Stopped {
