@@ -50,3 +50,10 @@ assert summary.count(" is folded into foo-s0\n") == SETS - 1, summary
 with open("third/foo-s0.description") as description:
     required = {line.split()[1] for line in description if line.startswith("Requires: ")}
 assert required == {f"other{n}" for n in range(SETS)}
+
+# The runtime package is renamed and the old one kept, so every file is taken from it, but no directory.
+write("keeping", ["name runtime foo2", "keep {name}"] + [f"keep *other{n}-?" for n in range(EXCEPTIONS)])
+summary = split("4 --exceptions keeping --previous first --out fourth")
+assert summary.endswith(f"\n{FILES:,} takeovers declared\nfoo is kept\n"), summary
+with open("fourth/foo2.description") as description:
+    assert "Obsoletes:" not in description.read()
