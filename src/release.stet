@@ -265,6 +265,13 @@ pub fn split(tree: Tree, policy: Policy, history: History, version: Version) -> 
   current = current_names(sorted_out, policy)
   kept = upgrade.kept_packages(current, folded, policy, history)
   takeovers = upgrade.takeovers(tree.entries, fates, kept, policy, history)
+  prove every takeover in takeovers {
+    takeover.at < fates.size
+      and fates[takeover.at] == :packaged(takeover.taker)
+      and history.held(takeover.giver, tree.entries[takeover.at].path)
+  }
+
+  prove every takeover in takeovers { history.packages.has(takeover.giver) }
   obsoletions = upgrade.obsoletions(current.union(kept), takeovers, tree.entries, history)
 
   // An exception that has outlived its file, or has a typing mistake, would go unnoticed.
