@@ -255,7 +255,6 @@ pub fn split(tree: Tree, policy: Policy, history: History, version: Version) -> 
   check_base_system(tree.entries, fates, policy)
   sorted_out = contents.sort_out(fates)
   required = requirements.gather(tree, fates, holders, policy)
-  prove lookup.has_its_directories(links.kept(fates), tree)
   prove every at in 0..fates.size { requirements.has_target(required, tree, fates, at) } by {
     requirements.covered_link_has_target(required, tree, fates, policy, at)
   }

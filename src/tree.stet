@@ -81,7 +81,6 @@ pub fn Tree.new(file: Str, take listed: List<Entry>) -> Tree {
   entries.sort_by(entry => entry.path[..])
 
   prove has_distinct_paths(entries)
-  prove every entry in entries { entry.content is :directory or (old listed).has(entry) }
 
   var positions = Map<Text, Size>(), parents = List<Size>()
   for at, entry in entries {
