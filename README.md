@@ -67,11 +67,12 @@ and `{name}` stands for the program's name. See [example/policy](example/policy)
 | `require-runtime KIND yes` or `no` | KIND's holder requires the runtime package, even if no link or directory calls for it. The default is `no`. |
 | `name KIND NAME` | The defaults are `{name}`, `{name}-dev`, `{name}-doc`, `{name}-lang-{lang}` and `{name}-LABEL`. |
 | `describe KIND TEXT` | The package's summary. |
+| `keep NAME...` | Leave these earlier packages installed, as in `keep lib{name}*`. A NAME may have `*` and `?`, and has to match a package's whole name. One that keeps nothing is harmless. |
 | `formerly PROGRAM` | Accept a previous release that has this other name. |
 
 A KIND is `runtime`, `development`, `documentation`, `language` or `extra:LABEL`. An exception's
-setting for a kind replaces the policy's, but `require` and `require-external` lines from both files
-add up. `language` means each language package.
+setting for a kind replaces the policy's, but `require`, `require-external` and `keep` lines from
+both files add up. `language` means each language package.
 
 In a pattern, `*` and `?` match within one name, and `**` matches any number of names, even none.
 `{lang}` matches a locale, such as `de`, `pt_BR` or `sr@latin`. A backslash makes the next character
@@ -127,20 +128,32 @@ split some other way.
 | `Takes-Over: P < V`, or `Takes-Over: P` | The paths below used to be P's. This package may replace them, and an older P has to be upgraded or removed. |
 | `Obsoletes: P < V`, or `Obsoletes: P` | P is gone. An upgrade removes it, and installs this package. |
 
-**An earlier package is gone** if this release doesn't ship it, and no `external` rule or
-`require-external` names it. It's obsoleted by each package that took from it a path that's now a
-file or a link. The runtime package obsoletes it if none did, and also if it was an earlier
-release's runtime package. If an index has no `runtime` line, each of its packages counts as one.
+**An earlier package is gone** if this release doesn't ship it, no `external` rule or
+`require-external` names it, and it isn't kept. It's obsoleted by each package that took from it a
+path that's now a file or a link. The runtime package obsoletes it if none did, and also if it was
+an earlier release's runtime package. If an index has no `runtime` line, each of its packages counts
+as one.
 
-**After a rename,** the two programs' versions can't be compared. So if a package is gone, and any
-earlier release with another program's name lists it, its declarations have no version, as in
-`Takes-Over: bar` and `Obsoletes: bar`. All others have `< V`, so **a package that keeps its name
+**An earlier package is kept** if a `keep` NAME matches it, it would otherwise be gone, and this
+release doesn't fold a package of that name. Even a runtime package can be. It stays installed
+beside the new release, gets no manifest and isn't in the index, and the summary ends with
+`PACKAGE is kept`. The descriptions say nothing about it, unless a new package has one of its paths,
+and that isn't a directory in both. Then the takeover is declared, with a warning, since the two
+can't be installed together.
+
+**After a rename,** the two programs' versions can't be compared. So if a package is gone or kept,
+and any earlier release with another program's name lists it, its declarations have no version, as
+in `Takes-Over: bar` and `Obsoletes: bar`. All others have `< V`, so **a package that keeps its name
 needs a higher version** than it had. splitpkg doesn't check that, since only the package manager
 knows which of two versions is newer.
 
 ## Limits
 
-- **Packages never own a directory jointly.**
+- **A release's packages never own a directory jointly.**
+- **A kept package's own requirements aren't read.** If it requires a sibling at its old version, it
+  holds back that sibling's upgrade.
+- **A later release only knows of a kept package from a `--previous` that lists it.** Without one,
+  it's neither obsoleted nor taken over from.
 - **A link to a directory requires only the directory's owner,** and not those of what's inside it.
   Otherwise one link to `/usr/share/locale` would pull in every language.
 - **A link to a base system's directory that the build lacks stops the build,** unless an `external`
@@ -198,18 +211,21 @@ parsed, and end before the release is turned into text.
   of this build that exists. So installing its files installs theirs. That covers `require-runtime`
   too.
 - **Takeovers are exactly the changes of owner.** There's one for a packaged path just when a
-  package with another name held it. Every manifest that the index of any `--previous` lists is
-  counted. That an index lists all of its folder's manifests is checked on each run. An earlier path
-  is compared once it's below no system link, and is left alone if it was below none. That it's
-  then the path that the links lead to is only tested.
+  package with another name held it, unless that package is kept and the path is a directory in
+  both. So a file or a link is never replaced without one. Every manifest that the index of any
+  `--previous` lists is counted. That an index lists all of its folder's manifests is checked on
+  each run. An earlier path is compared once it's below no system link, and is left alone if it was
+  below none. That it's then the path that the links lead to is only tested.
+- **An earlier package is kept just when** `keep` matches it, it would otherwise be gone, and no
+  folded package has its name. Matching a name against `keep`'s is only tested.
 - **An earlier package that's gone is obsoleted** by just the packages that took a file or a link
   from it, and by the runtime package if none did or if it was a runtime package. None that's still
-  shipped is, nor one that an `external` rule or `require-external` names or that's required from
-  another program, and no two packages share a name.
+  shipped or that's kept is, nor one that an `external` rule or `require-external` names or that's
+  required from another program, and no two packages share a name.
 - **An upgrade that obsoletes an earlier runtime package installs the new one.** Every `--previous`
   index is counted. Telling from an index which packages were runtime packages is only tested.
-- **Just the packages that are gone from a renamed program** are marked to have no version in their
-  declarations.
+- **Just the packages of a renamed program that are gone or kept** are marked to have no version in
+  their declarations.
 
 The command is also proved to save only the text that was made from that release, so it saves
 nothing if the build stops. The claims take each package's name, limit, parent and declared
@@ -222,10 +238,12 @@ of one of this build's, and that a sound build isn't stopped.
 
 - Generated builds are compared with a plain model, in every file that's written, and whether they
   stop. So are runs of four releases, each of which reads back the ones before it.
+- Generated builds are split with and without `keep`, which may change no manifest. No description
+  may obsolete a package that the summary says is kept.
 - Listings are cut at random, and links are given odd targets. No line may be misread.
 - Random builds are installed on a real disk, where the kernel tries their relative links, with and
   without system links, and with random parents.
 - Simulated crashes, disk failures and simultaneous runs test that a release is saved whole or not
   at all.
 
-A build of 450,000 files takes about 5 seconds and 325 MB.
+A build of 450,000 files takes 5 to 8 seconds and 335 MB.
