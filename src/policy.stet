@@ -1,5 +1,4 @@
 // The distribution's splitting policy, with a program's local exceptions on top.
-import glob
 import ./base_system { BaseSystem }
 import ./hierarchy { Hierarchy }
 import ./lines { BadInput, BadLine }
@@ -52,8 +51,8 @@ pub type Policy {
   system_directories: Rulebook<()> = Rulebook.new(),
   pub readonly base: BaseSystem = BaseSystem.new(),
   externals: Rulebook<Supplier> = Rulebook.new(),
-  // The names in `keep` statements, with their wildcards.
-  names_to_keep: List<Text> = [],
+  // The names in `keep` statements, each as a pattern with one part.
+  names_to_keep: List<Pattern> = [],
   // The origins of the exceptions that place files.
   pub readonly exceptions: List<Text> = [],
 }
@@ -198,10 +197,14 @@ fn parse_name(word: Str) -> Name {
   Name.of(word) else fail BadLine("{word} can't be a package's name")
 }
 
-fn parse_wildcard_name(word: Str) -> Text {
+fn parse_wildcard_name(word: Str) -> Pattern {
   example = word.replace("*", "a").replace("?", "a")
   if Name.of(example) is none { fail BadLine("{word} can't be a package's name") }
-  word
+
+  // A pattern would take `**` for any number of names.
+  var written: Text = word
+  while written.contains("**") { written = written.replace("**", "*") }
+  Pattern.parse("/{written}")
 }
 
 fn parse_label(word: Str) -> Text {
@@ -363,7 +366,7 @@ fn externals_in(by_kind: Map<Kind, List<Need>>) -> Set<Name> {
 
 // Whether a `keep` statement matches the whole of this name.
 pub fn Policy.asks_to_keep(self, name: Name) -> Bool {
-  @names_to_keep.any(written => glob.matches_wildcard(written, name))
+  @names_to_keep.any(wanted => wanted.find([name]) is not none)
 }
 
 pub fn Policy.is_system_directory(self, path: Str) -> Bool {

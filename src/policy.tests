@@ -250,7 +250,7 @@ test "a name to keep has to match the whole of a package's name" {
   expect asked_to_keep("keep libfoo1") == "libfoo1"
   expect asked_to_keep("keep libfoo++") == "libfoo++"
   expect asked_to_keep(`keep lib{name}?`) == "libfoo1"
-  expect asked_to_keep(each(`keep lib{name}*`, "keep libfoo**"))
+  expect asked_to_keep(each(`keep lib{name}*`, "keep libfoo**", "keep l***"))
     == "libfoo libfoo1 libfoo10 libfoo1.0 libfoo++"
   expect asked_to_keep("keep *1") == "libfoo1 xlibfoo1"
 }
