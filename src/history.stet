@@ -69,6 +69,8 @@ pub fn Index.objection(self, files: [Text], policy: Policy, version: Version) ->
 pub data Owner { name: Name, has_directory: Bool }
 
 pub fn Owner.of(take name: Name, entry: Entry) -> Owner {
+  claim result.name == old name and result.has_directory == (entry.content is :directory)
+
   Owner { name, has_directory: entry.content is :directory }
 }
 
