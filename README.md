@@ -176,65 +176,90 @@ knows which of two versions is newer.
 
 ## What's proved, and what's tested
 
-These are proved of every release that's saved. The proofs begin once the inputs' text has been
-parsed, and end before the release is turned into text.
+These rules are proved of every release that's saved. The proofs begin once the inputs have been
+parsed, and end before the release is turned into text. The gaps that they share come after them.
 
-- **Nothing is left out.** Every entry that was parsed from the listing is split, no path comes
-  twice, and only directories are added.
+**Where files go**
+
+- **Nothing is left out.** Every entry of the listing is split, no path comes twice, and only
+  directories are added.
 - **Every entry is in exactly one place:** a package, the discard list or, for a directory, the base
   system.
-- **The most specific rule decides.** Every rule that matches a file is found, and no other. Before
-  folding, the file is where the most specific of them put it, and equally specific rules that
-  disagree never settle it. That covers how `**` divides a path. Matching one name against `*`, `?`
-  or `{lang}`, and working out a pattern's specificity, are only tested.
+- **The most specific rule decides.** Before folding, a file is where the most specific of the rules
+  that match it put it. If equally specific rules disagree about it, nothing is saved.
 - **A directory follows its contents.** It's the base system's if the policy says so, or if one
-  inside it is. Otherwise it goes to the nearest common ancestor of the packages that use it, and
-  rules place it only if nothing inside it is kept. Which directories a `system` rule covers is only
-  tested.
-- **No package holds anything at a spelled-out directory, or at or below a system link.** Which
-  directories are spelled out is only tested.
-- **An entry's directory is installed with it.** The directory that its path names belongs to its
-  package, to one that it requires, or to the base system. That goes for directories too, so those
-  further up are installed once requirements are followed.
-- **A link works with just its package and what that requires.** It leads to the same place as when
-  every package is installed, and its package requires the owner of each entry on the way. If it
-  leaves the build, the deciding `external` rule's package is required, unless that's `-`. The proof
-  goes by our definition of how Linux looks up a path, in [src/lookup.stet](src/lookup.stet). Apart
-  from that definition, a link that spells out a packaged path with no `.` or `..` requires its
-  owner. The base system is taken to have the directories that are spelled out, and the links that
-  are declared. Nothing is known about other links in it, or those in other programs' packages.
-- **A package is folded just when it exists and is under its limit,** with all that it received, and
-  isn't the runtime package. Its entries go to its nearest ancestor that isn't folded, and no others
-  move. Every holder is shipped.
-- **A declared requirement survives folding.** If a package exists, its holder requires each of the
-  other programs' packages that it's declared to, and is or requires the holder of each such package
-  of this build that exists. So installing its files installs theirs. That covers `require-runtime`
-  too.
-- **Takeovers are exactly the changes of owner.** There's one for a packaged path just when a
-  package with another name held it, unless that package is kept and the path is a directory in
-  both. So a file or a link is never replaced without one. Every manifest that the index of any
-  `--previous` lists is counted. That an index lists all of its folder's manifests is checked on
-  each run. An earlier path is compared once it's below no system link, and is left alone if it was
-  below none. That it's then the path that the links lead to is only tested.
+  inside it is. Otherwise, before folding, it goes to the nearest common ancestor of the packages
+  that use it. Rules place it only if it's empty, or all that's in it is discarded.
+- **No package holds anything at a spelled-out directory, or at or below a system link.**
+- **A package is folded just when it exists and is under its limit,** counting all that it received.
+  The runtime package never is. A folded package's entries go to its nearest ancestor that isn't
+  folded, which is shipped, and no other entries move.
+- **No two packages of a release share a name.**
+
+**What a package requires**
+
+- **An entry's directory is installed with it.** The directory belongs to the entry's package, to one
+  that it requires, or to the base system.
+- **A link leads to the same place with just its package and what that requires** as it does with
+  every package installed. Its package requires the owner of its target, and of each link and
+  directory on the way. A link that leaves the build requires the package that its `external` rule
+  names, and may dangle if that's `-`.
+- **A declared requirement survives folding.** Installing a package's files installs the files of
+  each package that `require` or `require-runtime` names for it. Its holder also requires each
+  package that `require-external` names for it.
+
+**Upgrades**
+
+- **Takeovers are exactly the changes of owner.** A packaged path has one just when an earlier
+  manifest gives that path to a package with another name. The one exception is a directory that a
+  kept package also had as a directory. A path that's now a directory of the base system gets none,
+  even if it used to be a file or a link.
 - **An earlier package is kept just when** `keep` matches it, it would otherwise be gone, and no
-  folded package has its name. Matching a name against `keep`'s is only tested.
+  folded package has its name. That doesn't prove that it can stay installed: a takeover, or its own
+  requirements, may still force it out.
 - **An earlier package that's gone is obsoleted** by just the packages that took a file or a link
-  from it, and by the runtime package if none did or if it was a runtime package. None that's still
-  shipped or that's kept is, nor one that an `external` rule or `require-external` names or that's
-  required from another program, and no two packages share a name.
-- **An upgrade that obsoletes an earlier runtime package installs the new one.** Every `--previous`
-  index is counted. Telling from an index which packages were runtime packages is only tested.
-- **Just the packages of a renamed program that are gone or kept** are marked to have no version in
-  their declarations.
+  from it, and by the runtime package if none did or if it was a runtime package. So an upgrade that
+  obsoletes an earlier runtime package installs the new one.
+- **No other package is obsoleted:** none that's still shipped, that's kept, or that an `external`
+  rule or `require-external` names.
+- **After a rename,** just the old program's packages that are gone or kept have no version in their
+  declarations.
+- **Every `--previous` counts,** with each manifest that its index lists.
 
 The command is also proved to save only the text that was made from that release, so it saves
-nothing if the build stops. The claims take each package's name, limit, parent and declared
-requirements, each entry's size and the language that `{lang}` matched as the code gives them. That
-the parents have no loop is checked on every run. The claims say nothing of a run that panics.
+nothing if the build stops.
 
-Everything else is only tested: parsing the inputs, the text of the results, that nothing needless
-is required, each requirement's reason, that another program's package isn't required under the name
-of one of this build's, and that a sound build isn't stopped.
+**What the proofs take on trust**
+
+- The base system has the links that are declared, the directories that are spelled out, and every
+  directory in `system-directories`. That includes those that only a wildcard matched, such as
+  `/usr/share/locale/de`. No package installs them, so a link to one can dangle on a machine that
+  lacks it. Nothing is known about other links there, or in other programs' packages.
+- Linux looks up a path as [src/lookup.stet](src/lookup.stet) says. Even without that, a link that
+  gives a packaged path directly, with no `.` or `..`, is proved to require its owner.
+- The earlier manifests are complete. Unlike the listing, they don't imply the directories that they
+  leave out.
+- The new version is higher than the earlier ones, or a declaration with `< V` misses them.
+
+Two things are checked on every run: that the parents have no loop, and that an index lists all of
+its folder's manifests. The proofs say nothing of a run that crashes.
+
+**What's only tested**
+
+The rules above rest on these jobs, which are only tested:
+
+- Parsing the inputs, and writing the text of the results and the summary.
+- Matching one name against `*`, `?` or `{lang}`, in a pattern or in `keep`, and working out a
+  pattern's specificity. How `**` divides a path is proved.
+- Working out which directories a `system` rule covers or spells out, and where an earlier path below
+  a system link really is.
+- Working out an entry's size and language, and a package's name, limit, parent and declared
+  requirements.
+- Telling from an index which packages were runtime packages.
+
+It's also only tested that nothing needless is required, that each requirement gives the right
+reason, that `keep` moves no file, that another program's package isn't required under the name of
+one of this build's, and that a sound build isn't stopped. The main tests are these:
 
 - Generated builds are compared with a plain model, in every file that's written, and whether they
   stop. So are runs of four releases, each of which reads back the ones before it.
@@ -246,4 +271,5 @@ of one of this build's, and that a sound build isn't stopped.
 - Simulated crashes, disk failures and simultaneous runs test that a release is saved whole or not
   at all.
 
-A build of 450,000 files takes 5 to 8 seconds and 335 MB.
+A build of 450,000 files takes 5 to 8 seconds and 335 MB. With thousands of rules that are alike up
+to their first wildcard, it can take minutes.
