@@ -67,3 +67,59 @@ I saw each of these, and each could hurt a user. None breaks a written rule. The
     takeovers; version 1 after version 2 writes `Takes-Over: foo < 1`; a link to a directory doesn't
     bring the files in it; a folded package that an `external` rule names isn't obsoleted; and a new
     runtime package isn't installed if another kind takes the old one's name.
+
+## 2027-01-09, a second look, where the first didn't (578858d)
+
+I found no new bug. The code hasn't changed, so the slow case above is still open.
+
+**Tried,** on the built program:
+- 3,000 random builds with parents, folding, `require`, `require-runtime`, `require-external` and
+  exceptions that replace settings, against a separate checker written from README.md. It compared
+  manifests, sizes, requirements, reasons, `Provides`, the summary and whether the build stops. All
+  agreed. For 2,667 of them I piped the manifests back in as the next listing, and got the same split.
+- Renames, a package that moves to another program, loops of parents, odd numbers in a listing, `?`
+  on characters of several bytes, and odd spellings of `--out` and `--previous`.
+- SIGTERM, SIGKILL and a limit on file size during a save, 32 file descriptors, and a full or closed
+  output. No part of a release appeared, and a rerun cleared up after a killed save.
+- 450,000 files with 96,000 `require` lines, with 30 `--previous`, and with hand-written manifests
+  that share directories. Also 200,000 links in chains of 40. Each took 7 s or less. Moving 450,000
+  files to new packages is slower: 8 s for 4,800 packages, and 15 s for 9,600.
+
+### For the owner to decide
+I saw what's written in each case, but ran no package manager on it. None breaks a written rule.
+Each gives exit 0 and no warning unless it says otherwise. The worst come first.
+
+1. **A package can require another program's package and force it out.** foo 11 shipped foo-fonts,
+   which is now a program of its own. foo 12 has `external foo-fonts /usr/share/foo/fonts/**` and the
+   link `/usr/share/foo/default.ttf -> fonts/a.ttf`. It says `Requires: foo-fonts` and, just for the
+   directory `/usr/share/foo`, `Takes-Over: foo-fonts < 12`. So foo can't be installed until foo-fonts
+   reaches version 12. README.md's limit only speaks of missing a higher version.
+2. **The length of a program's name decides which rule wins,** since `{name}` counts as its letters.
+   Take `documentation /usr/share/doc/{name}/**` and `discard /usr/share/doc/*/INSTALL` in one policy.
+   zlib's INSTALL is discarded, fontconfig's is shipped, and openssl's build stops on a tie.
+3. **A policy that's cut inside a line is accepted,** though a listing isn't. example/policy, cut just
+   after `discard       /usr/lib/**`, discards `libfoo.so.1` and the plugins.
+4. **An upgrade loses a translation or a manual that outgrows its fold limit.** With example/policy,
+   foo 1 holds a German `foo.mo` of 2,000 bytes and provides foo-lang-de. In release 2 it has 2,100
+   bytes, so foo-lang-de takes it over, and nothing makes an upgrade install that package.
+5. **A rename loses the other packages if their paths have the program's name.** bar-dev, bar-doc and
+   bar-lang-de had `bar.h`, `/usr/share/doc/bar` and `bar.mo`. Only foo obsoletes them, so their users
+   don't get foo-dev, foo-doc or foo-lang-de.
+6. **After a rename, one package can force out a name that another provides.** With `formerly bar`,
+   `name documentation bar-doc` and bar-doc folded into foo-dev, foo-dev provides bar-doc. If foo took
+   one of its files, foo says `Takes-Over: bar-doc` and `Obsoletes: bar-doc`, with no version. Where
+   those match provided names too, foo-dev can't be installed beside foo, which it requires.
+7. **Folding can make every user install the development package.** With example/policy, a tiny
+   foo-doc has a link to `/usr/include/foo.h`. It's folded, so foo requires foo-dev.
+8. **An exception can't take back a line of the policy's that's wrong for one program.** With
+   `require-external runtime glibc` in the policy, glibc's own build stops. With `system /var/*/*`,
+   no manifest has foo's `/var/lib/foo`, or its mode 700. An exception for it only gets a warning.
+9. **A summary is cut at `#`.** `describe runtime The #1 greeter` gives `Summary: The`.
+10. **Some real locales aren't languages.** With example/policy, `ca-valencia`, `ja-JP-mac` and
+    `de_CH_1901` go to the runtime package. `zh_CN` and `zh_CN.UTF-8` make two packages.
+11. **Limits that README.md or NOTES.md names, and that the first review didn't list:**
+    - A link named `a<TAB>foofoo<NEWLINE>f<TAB>4755<TAB>1`, to `/etc/x`, beside a file `foofoo`, puts
+      a setuid `/etc/x` in the manifest, though the build has no such file.
+    - A listing that's cut at a line's end obsoletes the packages whose lines were lost.
+    - A program of 3 MB with 140 hard links, as git has, gets a size of 423 MB.
+    - One Latin-1 file name gives exit 2, even if a rule discards that file.
