@@ -258,6 +258,64 @@ test "what's taken from a package that another program now ships is still declar
   })
 }
 
+test "a package that's required from another program isn't forced out for a directory"
+    with scenarios {
+  with_tool(() => {
+    write_build(["/usr/bin/foo 900", "/usr/share/foo/default.ttf -> fonts/a.ttf"])
+    write_file("local", "external foo-fonts /usr/share/foo/fonts/**\n")
+    write_earlier("program foo\nversion 11\nruntime foo", [
+      ("foo", "/usr/bin/foo"),
+      ("foo-fonts", "/usr/share/foo/ /usr/share/foo/fonts/ /usr/share/foo/fonts/a.ttf"),
+    ])
+    expect upgrade_to("12", "--exceptions local") == printed([
+      "package      files  bytes",
+      "foo              2    911",
+      "(discarded)      0      0",
+    ])
+    expect declarations("foo")
+      == ["Requires: foo-fonts", "  for the link /usr/share/foo/default.ttf"]
+  })
+}
+
+test "another program's package gives up a file, but not the directory that it's in"
+    with scenarios {
+  with_tool(() => {
+    write_build(["/usr/bin/foo 900", "/usr/share/foo/COPYING 40"])
+    write_file("local", "require-external runtime foo-fonts\n")
+    fonts = "/usr/share/foo/fonts/ /usr/share/foo/fonts/a.ttf"
+    write_earlier("program foo\nversion 11\nruntime foo", [
+      ("foo", "/usr/bin/foo"),
+      ("foo-fonts", "/usr/share/foo/ /usr/share/foo/COPYING {fonts}"),
+    ])
+    expect upgrade_to("12", "--exceptions local") == printed([
+      "package      files  bytes",
+      "foo              2    940",
+      "(discarded)      0      0",
+      "1 takeover declared",
+    ])
+    expect declarations("foo") == [
+      "Requires: foo-fonts",
+      "  by policy",
+      "Takes-Over: foo-fonts < 12",
+      "  /usr/share/foo/COPYING",
+    ]
+  })
+}
+
+test "a package that's shipped or folded gives up a directory, even if an external rule names it"
+    with scenarios {
+  with_tool(() => {
+    folding = each("", "fold development 999")
+    write_build(["/usr/include/a.h", "/usr/share/foo/a"], "external foo-dev /opt/**\n{folding}")
+    write_earlier("program foo\nversion 1\nruntime foo", [
+      ("foo", ""),
+      ("foo-dev", "/usr/share/foo/"),
+    ])
+    expect upgrade_to("2").exit_code == 0
+    expect declarations("foo").last_items(2) == ["Takes-Over: foo-dev < 2", "  /usr/share/foo"]
+  })
+}
+
 test "a file that moves from /lib to another package's /usr/lib is taken over" with scenarios {
   with_tool(() => {
     link = "/usr/lib/libfoo.so -> /lib/libfoo.so.1"
