@@ -257,11 +257,19 @@ fn real_path(world: World, path: Str) -> Text {
   "{world.base.targets().get(directory) else directory}/{path.cut_last('/').1 else ""}"
 }
 
-fn Split.would_be_gone(self, name: Str) -> Bool {
+fn Split.is_external(self, name: Str) -> Bool {
   required = @world.declared.filter(line => line.required.keyword == "require-external")
   elsewhere = @world.externals.map(rule => rule.vendor.word)
     + required.flat_map(line => line.required.words.words().list())
-  not @names(@packages()).has(name) and not elsewhere.has(name)
+  elsewhere.has(name)
+}
+
+fn Split.has_moved(self, name: Str) -> Bool {
+  @is_external(name) and not @names(@existing()).has(name)
+}
+
+fn Split.would_be_gone(self, name: Str) -> Bool {
+  not @names(@packages()).has(name) and not @is_external(name)
 }
 
 fn Split.is_kept(self, name: Str) -> Bool {
@@ -287,7 +295,7 @@ fn Split.upgrade_notes(self, package: Str, version: Str, earlier: [Earlier]) -> 
     is_renamed = earlier.any(it => it.name == giver and it.program != "foo")
     older = if @would_be_gone(giver) and is_renamed { giver } else { "{giver} < {version}" }
     var taken = @paths_of(package).filter(path => held.has(path))
-    if @is_kept(giver) {
+    if @is_kept(giver) or @has_moved(giver) {
       files = earlier
         .filter(it => it.name == giver)
         .flat_map(it => it.paths.filter(path => not it.directories.has(path)))

@@ -186,6 +186,18 @@ pub fn split(tree: Tree, policy: Policy, history: History, version: Version) -> 
     }
   }
 
+  // A shared directory never forces out a package that's kept or has moved to another program.
+  claim if succeeds {
+    own = result.contents.members.keys() + result.folded
+    every takeover in result.takeovers {
+      if result.kept.has(takeover.giver) or upgrade.has_moved(takeover.giver, own, policy) {
+        tree.entries.get(takeover.at) is some(entry)
+          and (entry.content is not :directory
+            or history.held_file_or_link(takeover.giver, entry.path))
+      }
+    }
+  }
+
   claim if succeeds {
     current = current_names(result.contents, policy)
     upgrade.are_all_kept(result.kept, current, result.folded, policy, history)

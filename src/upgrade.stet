@@ -40,6 +40,11 @@ pub fn kept_packages(
   dropped.filter(name => policy.asks_to_keep(name))
 }
 
+// Whether another program now ships this package. `own` are those that this release ships or folds.
+pub spec fn has_moved(name: Name, own: [Package], policy: Policy) -> Bool {
+  policy.is_external(name) and not any package in own { policy.name_of(package) == name }
+}
+
 // Owners are compared by name, which is all that a package manager knows them by.
 pub spec fn are_all_declared(
   takeovers: Set<Takeover>,
