@@ -33,6 +33,7 @@ Each says what happens today. The limits that the owner has settled are in READM
     of each package that it's declared to require.
 12. Nothing obsoletes a package that the summary says is kept.
 13. `keep` never changes which package a file goes to.
+14. A shared directory never forces out a package that's kept or has moved to another program.
 
 ## Other rules
 - The runtime package is always written, even if it's empty. Any other is written only if it has an
@@ -68,8 +69,8 @@ Each says what happens today. The limits that the owner has settled are in READM
 - In a summary, `\#` stands for `#`. Any other backslash stays, and `\{name}` isn't replaced.
 - `--out` can't be `.` or a link, and the folder above it has to exist.
 - Making one setting twice in a file is an error. An exception that places nothing gets a warning.
-- A directory that changes owner gets a takeover, as a file does, unless a kept package had it as a
-  directory too.
+- A directory that changes owner gets a takeover, as a file does, unless it was only ever a
+  directory in a package that's kept or has moved to another program.
 - A NAME in `keep` can't have a backslash, since no package's name does. `**` there is two `*`s.
 - A previous release is refused if it has this release's version, or if its index and its manifests
   don't list the same packages. So is one whose index has two `runtime` lines, or one that names a

@@ -141,6 +141,10 @@ beside the new release, gets no manifest and isn't in the index, and the summary
 and that isn't a directory in both. Then the takeover is declared, with a warning, since the two
 can't be installed together.
 
+**An earlier package has moved to another program** if this release neither ships nor folds it, and
+an `external` rule or `require-external` names it. It shares directories as a kept one does: a path
+that's a directory in both gets no takeover. Its files and links still do.
+
 **After a rename,** the two programs' versions can't be compared. So if a package is gone or kept,
 and any earlier release with another program's name lists it, its declarations have no version, as
 in `Takes-Over: bar` and `Obsoletes: bar`. All others have `< V`, so **a package that keeps its name
@@ -212,7 +216,7 @@ parsed, and end before the release is turned into text. The gaps that they share
 
 - **Takeovers are exactly the changes of owner.** A packaged path has one just when an earlier
   manifest gives that path to a package with another name. The one exception is a directory that a
-  kept package also had as a directory. A path that's now a directory of the base system gets none,
+  kept or moved package also had as a directory, so that never forces one out. A path that's now a directory of the base system gets none,
   even if it used to be a file or a link.
 - **An earlier package is kept just when** `keep` matches it, it would otherwise be gone, and no
   folded package has its name. That doesn't prove that it can stay installed: a takeover, or its own

@@ -170,8 +170,14 @@ pub fn split(tree: Tree, policy: Policy, history: History, version: Version) -> 
   }
 
   claim if succeeds {
+    moved = upgrade.moved_packages(result.contents.members.keys() + result.folded, policy)
     upgrade.are_all_declared(
-      result.takeovers, tree.entries, result.fates, result.kept, policy, history,
+      result.takeovers,
+      tree.entries,
+      result.fates,
+      result.kept.union(moved),
+      policy,
+      history,
     )
   }
 
@@ -272,10 +278,12 @@ pub fn split(tree: Tree, policy: Policy, history: History, version: Version) -> 
   }
 
   proof requirements.survives_folding(required, holders, placed.fates, fates, policy)
-  check_names(sorted_out.members.keys() + folded, required, policy)
+  own = sorted_out.members.keys() + folded
+  check_names(own, required, policy)
   current = current_names(sorted_out, policy)
   kept = upgrade.kept_packages(current, folded, policy, history)
-  takeovers = upgrade.takeovers(tree.entries, fates, kept, policy, history)
+  sharers = kept.union(upgrade.moved_packages(own, policy))
+  takeovers = upgrade.takeovers(tree.entries, fates, sharers, policy, history)
   prove every takeover in takeovers {
     takeover.at < fates.size
       and fates[takeover.at] == :packaged(takeover.taker)

@@ -45,12 +45,18 @@ pub spec fn has_moved(name: Name, own: [Package], policy: Policy) -> Bool {
   policy.is_external(name) and not any package in own { policy.name_of(package) == name }
 }
 
+pub fn moved_packages(own: [Package], policy: Policy) -> Set<Name> {
+  claim every name: Name { result.has(name) == has_moved(name, own, policy) }
+
+  policy.external_names().difference(Set.of(own.map(package => policy.name_of(package))))
+}
+
 // Owners are compared by name, which is all that a package manager knows them by.
 pub spec fn are_all_declared(
   takeovers: Set<Takeover>,
   entries: [Entry],
   fates: [Fate],
-  kept: Set<Name>,
+  sharers: Set<Name>,
   policy: Policy,
   history: History,
 ) -> Bool {
@@ -59,15 +65,15 @@ pub spec fn are_all_declared(
       == (takeover.at < entries.size
         and takeover.at < fates.size
         and fates[takeover.at] == :packaged(takeover.taker)
-        and gives_up(takeover.giver, entries[takeover.at], kept, history)
+        and gives_up(takeover.giver, entries[takeover.at], sharers, history)
         and takeover.giver != policy.name_of(takeover.taker))
   }
 }
 
-// Whether the package named `giver` had something that this entry replaces. A kept package shares
-// its directories instead, since a takeover would force it out.
-spec fn gives_up(giver: Name, entry: Entry, kept: Set<Name>, history: History) -> Bool {
-  if kept.has(giver) and entry.content is :directory {
+// Whether the package named `giver` had something that this entry replaces. Those in `sharers` stay
+// installed beside this release, so they share their directories: a takeover would force them out.
+spec fn gives_up(giver: Name, entry: Entry, sharers: Set<Name>, history: History) -> Bool {
+  if sharers.has(giver) and entry.content is :directory {
     history.held_file_or_link(giver, entry.path)
   } else {
     history.held(giver, entry.path)
@@ -77,16 +83,16 @@ spec fn gives_up(giver: Name, entry: Entry, kept: Set<Name>, history: History) -
 pub fn takeovers(
   entries: [Entry],
   fates: [Fate],
-  kept: Set<Name>,
+  sharers: Set<Name>,
   policy: Policy,
   history: History,
 ) -> Set<Takeover> {
   require entries.size == fates.size
-  claim are_all_declared(result, entries, fates, kept, policy, history)
+  claim are_all_declared(result, entries, fates, sharers, policy, history)
 
   var found = Set<Takeover>()
   for at, entry in entries {
-    invariant are_all_declared(found, entries, fates[..at], kept, policy, history)
+    invariant are_all_declared(found, entries, fates[..at], sharers, policy, history)
 
     :packaged(taker) = fates[at] else continue
     owners = history.owners.get(entry.path) else continue
@@ -100,11 +106,11 @@ pub fn takeovers(
               and takeover.taker == taker
               and takeover.giver != name
               and any other in owners[..done] {
-                other.name == takeover.giver and not is_shared(entry, other, kept)
+                other.name == takeover.giver and not is_shared(entry, other, sharers)
               }))
       }
 
-      if owner.name == name or is_shared(entry, owner, kept) { continue }
+      if owner.name == name or is_shared(entry, owner, sharers) { continue }
       found.add(Takeover { taker, giver: owner.name, at })
     }
   }
@@ -112,8 +118,8 @@ pub fn takeovers(
   found
 }
 
-fn is_shared(entry: Entry, owner: Owner, kept: Set<Name>) -> Bool {
-  entry.content is :directory and owner.has_directory and kept.has(owner.name)
+fn is_shared(entry: Entry, owner: Owner, sharers: Set<Name>) -> Bool {
+  entry.content is :directory and owner.has_directory and sharers.has(owner.name)
 }
 
 // Whether `heir` took a path from the package named `giver`, and has a file or a link there.
