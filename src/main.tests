@@ -848,6 +848,44 @@ test "rules that disagree stop the build, and nothing is written" with scenarios
   })
 }
 
+test "one policy discards every program's INSTALL, however long its name is" with scenarios {
+  with_tool(() => {
+    program = each("zlib", "openssl", "fontconfig")
+    doc = "/usr/share/doc/{program}"
+    write_build(
+      [
+        "/usr/bin/fc-list 900",
+        "{doc}/COPYING 40",
+        "{doc}/COPYING.old 5",
+        "{doc}/INSTALL 70",
+        "{doc}/README 300",
+      ],
+      """
+        system /usr/share/doc
+        documentation /usr/share/doc/\{name}/**
+        discard /usr/share/doc/*/INSTALL /usr/share/doc/*/COPYING*
+        runtime /usr/share/doc/\{name}/COPYING
+        """,
+    )
+    ran = run_command(command.replace("foo", program))
+    expect ran.exit_code == 0 and ran.stderr == ""
+    expect ran.stdout.lines()[1..].map(row => row.words().list().join(" "))
+      == ["{program} 2 940", "{program}-doc 1 300", "(discarded) 2 75"]
+  })
+}
+
+test "a whole path is as specific with the program's name spelled out as without" with scenarios {
+  with_tool(() => {
+    write_build(["/usr/bin/openssl 900"])
+    write_file("local", "runtime /usr/bin/\{name}\ndevelopment /usr/bin/openssl\n")
+    expect run_command("{command.replace("foo", "openssl")} --exceptions local") == refusal(
+      1,
+      "/usr/bin/openssl: equally specific rules disagree: "
+        + "local:1 (/usr/bin/openssl) says runtime, but local:2 (/usr/bin/openssl) says development",
+    )
+  })
+}
+
 test "a link can't replace a directory of the base system" with scenarios {
   with_tool(() => {
     write_build(["/usr/man/foo.1 30", "/usr/share/man -> ../man"], "system /usr/share/man/**")
