@@ -1,3 +1,5 @@
+import arrays
+import ./ranking
 import ./worlds { Few }
 
 fn policy_of(text: Str, exceptions: Str = "") -> Policy {
@@ -236,6 +238,52 @@ test "each piece of a pattern means the same whatever is next to it" (
   policy = policy_of("discard /{written}{if has_star { "*" } else { "" }}")
   expect policy.destinations("/{name}").size == 1
   expect policy.destinations("/{name}z").size == if has_star { 1 } else { 0 }
+}
+
+// Ways to match the name libPROGRAM.so. `weight` is counted by hand, apart from a PROGRAM that's
+// spelled out.
+table Spelling | written: Str    | weight: Int | is_whole: Bool {
+  marked       | `lib{name}.so`  | 7           | true
+  spelled_out  | "libPROGRAM.so" | 6           | true
+  any_name     | "*"             | 0           | false
+  any_names    | "**"            | 0           | false
+  only_mark    | `*{name}*`      | 1           | false
+  only_letters | "*PROGRAM*"     | 0           | false
+  one_letter   | "l*"            | 1           | false
+  start        | "lib*"          | 3           | false
+  scattered    | `l??{name}.*`   | 3           | false
+}
+
+fn specificity(spellings: [Spelling], program: Str) -> Int {
+  if spellings.all(it => it.is_whole) { return 1000 }
+  spellings.sum(it => it.weight + it.written.count("PROGRAM") * program.size)
+}
+
+fn winner<T: Equal>(rules: [Candidate<T>]) -> Text {
+  expect rules.size == 2
+  if ranking.decide(rules) is :decided(at) { rules[at].origin.cut(':').0 } else { "tie" }
+}
+
+test "two patterns rank as they're written, whatever the program is called" (
+  first: [Spelling; 2],
+  second: [Spelling; 2],
+  source: Source,
+) {
+  programs: List<Name> = ["R", "bc", "zlib", "openssl", "fontconfig"]
+  for program in programs {
+    [one, other] = arrays.map([first, second], spellings => {
+      spellings.map(it => "/{it.written}").join("").replace("PROGRAM", program)
+    })
+
+    var policy = Policy(program)
+    policy.read(source, "first", "runtime {one}\nexternal a {one}")
+    policy.read(source, "second", "discard {other}\nexternal b {other}")
+    lead = specificity(first, program) - specificity(second, program)
+    expected = if lead > 0 { "first" } else if lead < 0 { "second" } else { "tie" }
+    path = "/lib{program}.so".repeat(2)
+    expect winner(policy.destinations(path)) == expected
+    expect winner(policy.suppliers(path)) == expected
+  }
 }
 
 // Which of these packages the statements ask to keep.
