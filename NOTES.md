@@ -34,6 +34,7 @@ Each says what happens today. The limits that the owner has settled are in READM
 12. Nothing obsoletes a package that the summary says is kept.
 13. `keep` never changes which package a file goes to.
 14. A shared directory never forces out a package that's kept or has moved to another program.
+15. Which of two patterns is more specific never depends on the program's name.
 
 ## Other rules
 - The runtime package is always written, even if it's empty. Any other is written only if it has an

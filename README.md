@@ -80,7 +80,8 @@ literal, which a space, `[` and `{` need.
 
 **The most specific rule wins,** whatever their order. An exception beats the policy. Then a whole
 path beats a pattern, and then the pattern with more literal characters wins. Slashes don't count,
-and `{lang}` counts as one. If the most specific rules disagree, the build stops.
+and `{lang}` and `{name}` each count as one. A path with `{name}` and no wildcard is still whole,
+and whole paths are equally specific. If the most specific rules disagree, the build stops.
 
 **A directory follows its contents.** It belongs to the one package that uses it. If several do, it
 belongs to their nearest common ancestor, counting each as its own ancestor, and they require that
@@ -269,6 +270,7 @@ one of this build's, and that a sound build isn't stopped. The main tests are th
   stop. So are runs of four releases, each of which reads back the ones before it.
 - Generated builds are split with and without `keep`, which may change no manifest. No description
   may obsolete a package that the summary says is kept.
+- Pairs of patterns are ranked for programs with names of several lengths, against a count by hand.
 - Listings are cut at random, and links are given odd targets. No line may be misread.
 - Random builds are installed on a real disk, where the kernel tries their relative links, with and
   without system links, and with random parents.

@@ -11,7 +11,7 @@ type Part = literal(Text) | wildcard(Text) | language(before: Text, after: Text)
 pub type Pattern {
   parts: List<Part>,
   // The characters that are spelled out, apart from slashes. `{lang}` counts as one, so that it's
-  // more specific than `*` and less specific than `de`.
+  // more specific than `*` and less specific than `de`. So does `{name}`, whatever it stands for.
   pub readonly weight: Int,
 }
 
@@ -19,9 +19,10 @@ pub type Pattern {
 pub data Match { language: Text? }
 
 pub const language_mark = `{lang}`
+pub const name_mark = `{name}`
 
 // Splits the text at each `mark` that no backslash has made literal.
-pub fn split_at_mark(written: Str, mark: Str) -> List<Str> {
+fn split_at_mark(written: Str, mark: Str) -> List<Str> {
   require not mark.is_empty()
 
   var pieces = List<Str>(), start = 0, at = 0
@@ -37,6 +38,10 @@ pub fn split_at_mark(written: Str, mark: Str) -> List<Str> {
 
   pieces.push(written[start..])
   pieces
+}
+
+pub fn with_name(written: Str, program: Str) -> Text {
+  split_at_mark(written, name_mark).join(program)
 }
 
 // Returns the text without its backslashes and wildcards, and whether it had any wildcards.
@@ -107,6 +112,13 @@ pub fn Pattern.parse(written: Str) -> Pattern {
   }
 
   Pattern { parts, weight }
+}
+
+// Reads a pattern in which `{name}` stands for `program`. It's weighed for a name of one letter, so
+// that a policy ranks its rules in the same way for every program.
+pub fn Pattern.parse_for(program: Str, written: Str) -> Pattern {
+  named = Pattern.parse(with_name(written, program))
+  Pattern { ..named, weight: Pattern.parse(with_name(written, "x")).weight }
 }
 
 pub fn Pattern.is_whole_path(self) -> Bool { @parts.all(part => part is :literal(_)) }

@@ -62,8 +62,14 @@ pub fn Policy.new(take program: Name) -> Policy {
   Policy { program, settings: Map.of(kinds, kind => (copy kind, default_settings(program, kind))) }
 }
 
-// One line of a policy, cut into words. `place` is its file and its number.
-data Statement { keyword: Text, arguments: List<Text>, source: Source, place: Text }
+// One line of a policy, cut into words.
+data Statement {
+  keyword: Text,
+  arguments: List<Text>,  // with the program's name in place of `{name}`
+  written: List<Text>,    // the arguments as they're written
+  source: Source,
+  place: Text,  // the line's file and its number
+}
 
 // Cuts a line at its spaces, and drops its comment. Backslashes are left for the patterns to read.
 fn words_of(line: Str) -> List<Text> {
@@ -87,9 +93,16 @@ fn words_of(line: Str) -> List<Text> {
 // its own, and call `finish` after both. `file` is the name to use in messages.
 pub fn Policy.read(edit self, source: Source, file: Str, contents: [u8]) {
   lines.for_each(file, contents, (number, line) => {
-    words = words_of(pattern.split_at_mark(line, `{name}`).join(@program))
+    written = words_of(line)
+    words = written.map(word => pattern.with_name(word, @program))
     keyword = words.first() else return
-    @apply(Statement { keyword, arguments: copy words[1..], source, place: "{file}:{number}" })
+    @apply(Statement {
+      keyword,
+      arguments: copy words[1..],
+      written: copy written[1..],
+      source,
+      place: "{file}:{number}",
+    })
   })
 }
 
@@ -115,7 +128,7 @@ fn Policy.apply(edit self, statement: Statement) {
       if statement.arguments.is_empty() { fail BadLine("extra needs a label") }
       for word in statement.arguments { @labels.add(parse_label(word)) }
     }
-    "system" => for rule in statement.rules(statement.arguments, ()) {
+    "system" => for rule in statement.rules(statement.written, @program, ()) {
       @base.add_directory(rule.pattern.fixed_start())
       @system_directories.add(rule)
     }
@@ -179,7 +192,9 @@ fn Policy.apply(edit self, statement: Statement) {
       [name, ..] =
         statement.arguments else fail BadLine("external needs a package's name and a pattern")
       supplier: Supplier = if name == "-" { :nobody } else { :package(parse_name(name)) }
-      for rule in statement.rules(statement.arguments[1..], supplier) { @externals.add(rule) }
+      for rule in statement.rules(statement.written[1..], @program, supplier) {
+        @externals.add(rule)
+      }
     }
     "keep" => {
       if statement.arguments.is_empty() { fail BadLine("keep needs a package's name") }
@@ -274,13 +289,13 @@ fn Policy.begin_setting(edit self, statement: Statement) -> (Kind, Text) {
   (kind, statement.arguments[1..].join(" "))
 }
 
-fn Statement.rules<T: Copy>(self, patterns: [Text], answer: T) -> List<Rule<T>> {
+fn Statement.rules<T: Copy>(self, patterns: [Text], program: Str, answer: T) -> List<Rule<T>> {
   if patterns.is_empty() { fail BadLine("{@keyword} needs a pattern") }
   patterns.map(written => Rule {
-    pattern: Pattern.parse(written),
+    pattern: Pattern.parse_for(program, written),
     answer,
     is_exception: @source is :exceptions,
-    origin: "{@place} ({written})",
+    origin: "{@place} ({pattern.with_name(written, program)})",
   })
 }
 
@@ -303,7 +318,7 @@ fn Policy.parse_target(edit self, keyword: Str, place: Str) -> Target {
 
 fn Policy.add_placements(edit self, statement: Statement) {
   target = @parse_target(statement.keyword, statement.place)
-  for rule in statement.rules(statement.arguments, target) {
+  for rule in statement.rules(statement.written, @program, target) {
     if rule.answer is :matched_language and not rule.pattern.has_language() {
       fail BadLine(`put {lang} in the pattern, or name the language, as in language:de`)
     }

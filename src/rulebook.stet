@@ -47,12 +47,11 @@ pub fn Rulebook.answers<T: Copy + Equal>(self) -> List<T> {
   @by_start.values().flat_map(rules => rules.map(rule => copy rule.answer))
 }
 
+// Whole paths are equally specific, whether or not they're written with `{name}`.
 fn Rule.rank(self) -> Rank {
-  Rank {
-    is_exception: @is_exception,
-    is_whole_path: @pattern.is_whole_path(),
-    weight: @pattern.weight,
-  }
+  is_whole_path = @pattern.is_whole_path()
+  weight = if is_whole_path { 0 } else { @pattern.weight }
+  Rank { is_exception: @is_exception, is_whole_path, weight }
 }
 
 // Whether `candidate` is what the rule says of the path that has these names.
@@ -67,7 +66,7 @@ spec fn is_from<T, U>(
     and candidate.origin == rule.origin
     and candidate.rank.is_exception == rule.is_exception
     and candidate.rank.is_whole_path == rule.pattern.is_whole_path()
-    and candidate.rank.weight == rule.pattern.weight
+    and candidate.rank.weight == if rule.pattern.is_whole_path() { 0 } else { rule.pattern.weight }
 }
 
 // Returns the rules that match `path`. `complete` fills in an answer that depends on the match.
