@@ -233,6 +233,61 @@ test "a package that keeps its name through a rename keeps its version too" with
   })
 }
 
+test "after a rename, users keep their headers and translations" with scenarios {
+  with_tool(() => {
+    write_build(
+      [
+        "/usr/bin/foo 900",
+        "/usr/include/foo.h 80",
+        "/usr/share/doc/foo/README 30",
+        "/usr/share/locale/de/LC_MESSAGES/foo.mo 200",
+      ],
+      """
+        system /usr/share/doc /usr/share/locale/**
+        documentation /usr/share/doc/**
+        language /usr/share/locale/\{lang}/**
+        fold documentation 100
+        """,
+    )
+    write_file("local", "formerly bar\n")
+    write_earlier("program bar\nversion 1\nruntime bar", [
+      ("bar", "/usr/bin/bar"),
+      ("bar-dev", "/usr/include/bar.h"),
+      ("bar-doc", "/usr/share/doc/bar/ /usr/share/doc/bar/README"),
+      ("bar-lang-de", "/usr/share/locale/de/LC_MESSAGES/bar.mo"),
+      ("bar-lang-fr", "/usr/share/locale/fr/LC_MESSAGES/bar.mo"),
+    ])
+    expect upgrade_to("2", "--exceptions local") == printed([
+      "package      files  bytes",
+      "foo              2    930",
+      "foo-dev          1     80",
+      "foo-lang-de      1    200",
+      "(discarded)      0      0",
+      "foo-doc is folded into foo",
+    ])
+    expect declarations("foo-dev") == ["Obsoletes: bar-dev"]
+    expect declarations("foo-lang-de") == ["Obsoletes: bar-lang-de"]
+    expect declarations("foo")
+      == ["Provides: foo-doc = 2", "Obsoletes: bar", "Obsoletes: bar-doc", "Obsoletes: bar-lang-fr"]
+  })
+}
+
+test "a rename is followed wherever the policy has the mark, but not where it spells the name out"
+    with scenarios {
+  with_tool(() => {
+    (label, setting, earlier, heir) = each(
+      ("libs", `name extra:libs lib{name}`, "libbar", "libfoo"),
+      ("libs", "name extra:libs libfoo", "libbar", "foo"),
+      (`lib{name}`, "", "bar-libbar", "foo-libfoo"),
+      ("libfoo", "", "bar-libfoo", "foo-libfoo"),
+    )
+    write_build(["/usr/lib/a"], "extra:{label} /usr/lib/a\nextra {label}\n{setting}\nformerly bar")
+    write_earlier("program bar\nversion 1\nruntime bar", [("bar", ""), (earlier, "/usr/lib/b")])
+    expect upgrade_to("2").exit_code == 0
+    expect declarations(heir).has("Obsoletes: {earlier}")
+  })
+}
+
 test "a package that another program now ships is left installed" with scenarios {
   with_tool(() => {
     write_build(["/usr/bin/foo 900"], "external foo-doc /usr/share/foo/**")
