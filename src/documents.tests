@@ -21,6 +21,7 @@ data Past {
   others: Few<(Former, Place)>,
   names_runtime: Bool,
   is_renamed: Bool,
+  has_other_names: Bool,  // with bar in place of foo, whatever the program is called
   uses_system_links: Bool,
   has_directories: Bool,  // and not files
 }
@@ -29,11 +30,15 @@ fn Past.program(self) -> Str {
   if @is_renamed { "bar" } else { "foo" }
 }
 
+fn Past.name(self, former: Former) -> Text {
+  if @has_other_names { former.text.replace("foo", "bar") } else { former.text }
+}
+
 fn Past.packages(self, world: World) -> List<Earlier> {
   ([@first] + @others).map(((former, place)) => {
     path: Text = if @uses_system_links { world.base.respelled(place.path) } else { place.path }
     Earlier {
-      name: former.text,
+      name: @name(former),
       paths: [path],
       directories: if @has_directories { [path] } else { [] },
       is_runtime: former == @first.0 or not @names_runtime,
@@ -43,8 +48,8 @@ fn Past.packages(self, world: World) -> List<Earlier> {
 }
 
 fn Past.index(self) -> Text {
-  runtime = if @names_runtime { "runtime {@first.0.text}\n" } else { "" }
-  packages = ([@first] + @others).map(((former, _)) => "package {former.text}\n")
+  runtime = if @names_runtime { "runtime {@name(@first.0)}\n" } else { "" }
+  packages = ([@first] + @others).map(((former, _)) => "package {@name(former)}\n")
   "program {@program()}\nversion 1\n{runtime}" + packages.join("")
 }
 

@@ -136,19 +136,21 @@ fn Split.size_of(self, owner: Str) -> Int {
   @paths_of(owner).sum(path => @world.shape(path)?.size else 0)
 }
 
-// The package's name and its summary.
+// The package's name, with `{name}` still in it, and its summary.
 fn Split.titles(self, package: Str) -> (Text, Text) {
   naming = @world.naming
   match package.cut(':') {
     ("runtime", _) => (naming.runtime, "Runtime files for foo")
     ("development", _) => (naming.development, "Development files for foo")
     ("documentation", _) => (naming.documentation, "Documentation for foo")
-    ("extra", some(label)) => ("foo-{label}", "Extra files for foo ({label})")
+    ("extra", some(label)) => ("\{name}-{label}", "Extra files for foo ({label})")
     (_, locale) => ("{naming.language}{locale else ""}", "Translation of foo ({locale else ""})")
   }
 }
 
-fn Split.name(self, package: Str) -> Text { @titles(package).0 }
+fn Split.name(self, package: Str, program: Str = "foo") -> Text {
+  @titles(package).0.replace(`{name}`, program)
+}
 
 fn Split.names(self, packages: [Text]) -> List<Text> {
   packages.map(package => @name(package)).sorted()
@@ -307,9 +309,15 @@ fn Split.upgrade_notes(self, package: Str, version: Str, earlier: [Earlier]) -> 
       takeovers.add("Takes-Over: {older}\n" + taken.map(path => "  {path}\n").join(""))
     }
 
-    heirs = @packages().filter(other => {
+    var heirs = @packages().filter(other => {
       @paths_of(other).any(path => held.has(path) and not @world.has_directory(path))
     })
+
+    for renamed in earlier.filter(it => it.name == giver and it.program != "foo") {
+      for other in @existing() {
+        if @name(other, renamed.program) == giver { heirs.push(@holder(other)) }
+      }
+    }
 
     was_runtime = earlier.any(it => it.name == giver and it.is_runtime)
     is_heir = heirs.has(package) or (package == "runtime" and (heirs.is_empty() or was_runtime))
@@ -356,7 +364,7 @@ pub fn release_of(world: World, version: Str, earlier: [Earlier]) -> Expected? {
   files["discarded"] = split.paths_of("discard").map(path => "{path}\n").join("")
   files["system-directories"] = split.manifest("system")
   for package in split.packages() {
-    (name, summary) = split.titles(package)
+    (name, summary) = (split.name(package), split.titles(package).1)
     var text = "Package: {name}\nVersion: {version}\nProgram: foo\nSummary: {summary}\n"
     text.add("Installed-Size: {split.size_of(package)}\n")
 

@@ -76,10 +76,10 @@ pub data External { vendor: Vendor, area: Area, is_exception: Bool }
 
 // A language package's name is `language` and then its locale.
 pub table Naming | runtime: Str | development: Str | documentation: Str | language: Str {
-  usual          | "foo"        | "foo-dev"        | "foo-doc"          | "foo-lang-"
-  renamed        | "libfoo"     | "foo-devel"      | "foo-doc"          | "foo-l10n-"
-  swapped        | "foo-doc"    | "foo-dev"        | "foo"              | "foo-lang-"
-  clashing       | "foo"        | "foo-dev"        | "foo-lang-de"      | "foo-lang-"
+  usual          | `{name}`     | `{name}-dev`     | `{name}-doc`       | `{name}-lang-`
+  renamed        | `lib{name}`  | `{name}-devel`   | "foo-doc"          | `{name}-l10n-`
+  swapped        | `{name}-doc` | "foo-dev"        | `{name}`           | "foo-lang-"
+  clashing       | "foo"        | `{name}-dev`     | `{name}-lang-de`   | `{name}-lang-`
 }
 
 // `links` has PATH=TARGET for each system link. `owned` is each directory that's spelled out, and
