@@ -46,6 +46,8 @@ Each says what happens today. The limits that the owner has settled are in READM
   replaces. Declaring a label twice, or a requirement twice, is harmless.
 - A loop of parents is reported with every line that's part of it.
 - An earlier package that's now folded is obsoleted as any other is, so not always by its holder.
+- The runtime package can be a successor as any holder can. It then obsoletes the old package even
+  if another one does too.
 - Inputs are UTF-8, with no ASCII control characters but tabs and newlines, so CR LF is refused. So
   is a listing that's empty, lists a path twice, has a device, a pipe or a socket, or has a blank
   line with a tab in it, which is what a name that ends with a newline leaves.

@@ -131,9 +131,11 @@ split some other way.
 
 **An earlier package is gone** if this release doesn't ship it, no `external` rule or
 `require-external` names it, and it isn't kept. It's obsoleted by each package that took from it a
-path that's now a file or a link. The runtime package obsoletes it if none did, and also if it was
-an earlier release's runtime package. If an index has no `runtime` line, each of its packages counts
-as one.
+path that's now a file or a link. If another program's release lists it, it's also obsoleted by its
+*successors*: the holder of each existing package that would have its name, if `{name}` stood for
+that program. So when bar becomes foo, foo-dev obsoletes bar-dev. The runtime package obsoletes it
+if nothing else does, and also if it was an earlier release's runtime package. If an index has no
+`runtime` line, each of its packages counts as one.
 
 **An earlier package is kept** if a `keep` NAME matches it, it would otherwise be gone, and this
 release doesn't fold a package of that name. Even a runtime package can be. It stays installed
@@ -223,8 +225,8 @@ parsed, and end before the release is turned into text. The gaps that they share
   folded package has its name. That doesn't prove that it can stay installed: a takeover, or its own
   requirements, may still force it out.
 - **An earlier package that's gone is obsoleted** by just the packages that took a file or a link
-  from it, and by the runtime package if none did or if it was a runtime package. So an upgrade that
-  obsoletes an earlier runtime package installs the new one.
+  from it, by its successors, and by the runtime package if there are none of those or if it was a
+  runtime package. So an upgrade that obsoletes an earlier runtime package installs the new one.
 - **No other package is obsoleted:** none that's still shipped, that's kept, or that an `external`
   rule or `require-external` names.
 - **After a rename,** just the old program's packages that are gone or kept have no version in their
@@ -258,8 +260,8 @@ The rules above rest on these jobs, which are only tested:
   pattern's specificity. How `**` divides a path is proved.
 - Working out which directories a `system` rule covers or spells out, and where an earlier path below
   a system link really is.
-- Working out an entry's size and language, and a package's name, limit, parent and declared
-  requirements.
+- Working out an entry's size and language, and a package's limit, parent, declared requirements and
+  name, for this program or a former one.
 - Telling from an index which packages were runtime packages.
 
 It's also only tested that nothing needless is required, that each requirement gives the right

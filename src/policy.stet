@@ -5,7 +5,7 @@ import ./lines { BadInput, BadLine }
 import ./listing
 import ./locale
 import ./packages { Kind, Name, Need, Package }
-import ./pattern { Match, Pattern, language_mark }
+import ./pattern { Match, Pattern, language_mark, name_mark }
 import ./ranking { Candidate }
 import ./rulebook { Rule, Rulebook }
 
@@ -19,19 +19,25 @@ pub type Supplier = package(Name) | nobody
 
 pub type Source = policy | exceptions
 
-// In a language package's name and summary, `{lang}` stands for its language.
-data Settings { name: Text, summary: Text, fold_below: Int = 0, requires_runtime: Bool = false }
+// In a language package's name and summary, `{lang}` stands for its language. A name that's set
+// keeps its `{name}` too, since that stood for another program before a rename.
+data Settings {
+  name: Text? = none,
+  summary: Text,
+  fold_below: Int = 0,
+  requires_runtime: Bool = false,
+}
 
 fn default_settings(program: Str, kind: Kind) -> Settings {
-  (name, summary) = match kind {
-    :runtime => ("{program}", "Runtime files for {program}")
-    :development => ("{program}-dev", "Development files for {program}")
-    :documentation => ("{program}-doc", "Documentation for {program}")
-    :language => ("{program}-lang-\{lang}", "Translation of {program} (\{lang})")
-    :extra(label) => ("{program}-{label}", "Extra files for {program} ({label})")
+  summary = match kind {
+    :runtime => "Runtime files for {program}"
+    :development => "Development files for {program}"
+    :documentation => "Documentation for {program}"
+    :language => "Translation of {program} (\{lang})"
+    :extra(label) => "Extra files for {program} ({label})"
   }
 
-  Settings { name, summary }
+  Settings { summary }
 }
 
 pub type Policy {
@@ -40,7 +46,8 @@ pub type Policy {
   settings: Map<Kind, Settings>,
   // Where each setting was made, by its source and its first two words.
   settings_made: Map<(Source, Text), Text> = Map(),
-  labels: Set<Text> = Set(),
+  // Each label that's declared, and how it's written, which may be with `{name}`.
+  labels: Map<Text, Text> = Map(),
   // Where each label was first used, which may be before it's declared.
   labels_used: Map<Text, Text> = Map(),
   // Each parent that's set, and where. `finish` makes the hierarchy from them.
@@ -126,7 +133,7 @@ fn Policy.apply(edit self, statement: Statement) {
   match statement.keyword {
     "extra" => {
       if statement.arguments.is_empty() { fail BadLine("extra needs a label") }
-      for word in statement.arguments { @labels.add(parse_label(word)) }
+      for at, word in statement.arguments { @labels[parse_label(word)] = statement.written[at] }
     }
     "system" => for rule in statement.rules(statement.written, @program, ()) {
       @base.add_directory(rule.pattern.fixed_start())
@@ -145,7 +152,7 @@ fn Policy.apply(edit self, statement: Statement) {
 
       example = if kind is :language { name.replace(language_mark, "de") } else { name }
       _ = parse_name(example)
-      @settings[kind].name = name
+      @settings[kind].name = statement.written[1]
     }
     "describe" => {
       (kind, summary) = @begin_setting(statement)
@@ -392,8 +399,21 @@ fn with_language(template: Str, package: Package) -> Text {
   if package is :language(suffix) { template.replace(language_mark, suffix) } else { template }
 }
 
-pub fn Policy.name_of(self, package: Package) -> Name {
-  Name.of(with_language(@settings[package.kind()].name, package))
+fn Policy.written_name(self, kind: Kind) -> Text {
+  @settings[kind].name else match kind {
+    :runtime => `{name}`
+    :development => `{name}-dev`
+    :documentation => `{name}-doc`
+    :language => `{name}-lang-{lang}`
+    :extra(label) => `{name}-` + @labels[label]
+  }
+}
+
+pub fn Policy.name_of(self, package: Package) -> Name { @name_for(@program, package) }
+
+// The name that the package would have if `{name}` stood for this program.
+pub fn Policy.name_for(self, program: Name, package: Package) -> Name {
+  Name.of(with_language(@written_name(package.kind()).replace(name_mark, program), package))
     else panic("a name is checked as it's read, and a locale's suffix can be part of one")
 }
 

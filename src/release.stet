@@ -211,7 +211,10 @@ pub fn split(tree: Tree, policy: Policy, history: History, version: Version) -> 
 
   claim if succeeds {
     staying = current_names(result.contents, policy).union(result.kept)
-    upgrade.are_all_obsoleted(result.obsoletions, staying, result.takeovers, tree.entries, history)
+    renamed = upgrade.successors(result.holders, policy, history.indexes)
+    upgrade.are_all_obsoleted(
+      result.obsoletions, staying, renamed, result.takeovers, tree.entries, history,
+    )
   }
 
   claim if succeeds {
@@ -228,15 +231,17 @@ pub fn split(tree: Tree, policy: Policy, history: History, version: Version) -> 
     }
   }
 
-  // It only installs another package for the sake of a file or a link at a path that the user had.
+  // It only installs another package for the sake of a rename, or of a file or a link at a path
+  // that the user had.
   claim if succeeds {
     every heir: Package, name: Name {
       if result.obsoletions.has((heir, name)) and heir != :runtime {
-        any at in 0..result.fates.size {
-          result.fates[at] == :packaged(heir)
-            and tree.entries[at].content is not :directory
-            and history.held(name, tree.entries[at].path)
-        }
+        upgrade.is_successor(heir, name, result.holders, policy, history.indexes)
+          or any at in 0..result.fates.size {
+            result.fates[at] == :packaged(heir)
+              and tree.entries[at].content is not :directory
+              and history.held(name, tree.entries[at].path)
+          }
       }
     }
   }
@@ -291,7 +296,8 @@ pub fn split(tree: Tree, policy: Policy, history: History, version: Version) -> 
   }
 
   prove every takeover in takeovers { history.packages.has(takeover.giver) }
-  obsoletions = upgrade.obsoletions(current.union(kept), takeovers, tree.entries, history)
+  renamed = upgrade.successors(holders, policy, history.indexes)
+  obsoletions = upgrade.obsoletions(current.union(kept), renamed, takeovers, tree.entries, history)
 
   // An exception that has outlived its file, or has a typing mistake, would go unnoticed.
   warnings = policy.exceptions

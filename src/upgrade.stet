@@ -1,4 +1,5 @@
 // The declarations that let an upgrade move files between packages.
+import ./folding { Holders }
 import ./history { History, Index, Owner }
 import ./listing { Entry }
 import ./packages { Fate, Name, Package }
@@ -122,9 +123,68 @@ fn is_shared(entry: Entry, owner: Owner, sharers: Set<Name>) -> Bool {
   entry.content is :directory and owner.has_directory and sharers.has(owner.name)
 }
 
-// Whether `heir` took a path from the package named `giver`, and has a file or a link there.
-spec fn is_heir(heir: Package, giver: Name, declared: Set<Takeover>, entries: [Entry]) -> Bool {
-  any takeover in declared {
+// Whether `heir` holds a package that would be called `name`, if `{name}` stood for another program
+// whose release lists that name.
+pub spec fn is_successor(
+  heir: Package,
+  name: Name,
+  holders: Holders,
+  policy: Policy,
+  indexes: [Index],
+) -> Bool {
+  any index in indexes {
+    index.program != policy.program
+      and index.packages.has(name)
+      and any package, holder in holders {
+        holder == heir and policy.name_for(index.program, package) == name
+      }
+  }
+}
+
+// A rename can change every path that a package has, which leaves only its name to follow it by.
+pub fn successors(holders: Holders, policy: Policy, indexes: [Index]) -> Set<(Package, Name)> {
+  claim every heir: Package, name: Name {
+    result.has((heir, name)) == is_successor(heir, name, holders, policy, indexes)
+  }
+
+  var found = Set<(Package, Name)>()
+  for at, index in indexes {
+    invariant every heir: Package, name: Name {
+      found.has((heir, name)) == is_successor(heir, name, holders, policy, indexes[..at])
+    }
+
+    if index.program == policy.program { continue }
+    listed = Set.of(index.packages)
+    spec before = found
+    for package, holder in holders {
+      invariant every heir: Package, name: Name {
+        found.has((heir, name))
+          == (before.has((heir, name))
+            or (listed.has(name) and any done, its_holder in holders {
+              not _rest.has(done)
+                and its_holder == heir
+                and policy.name_for(index.program, done) == name
+            }))
+      }
+
+      name = policy.name_for(index.program, package)
+      if listed.has(name) { found.add((holder, name)) }
+    }
+  }
+
+  found
+}
+
+// Whether `heir` succeeds the package named `giver`, or took a path from it and has a file or a
+// link there.
+spec fn is_heir(
+  heir: Package,
+  giver: Name,
+  renamed: Set<(Package, Name)>,
+  declared: Set<Takeover>,
+  entries: [Entry],
+) -> Bool {
+  renamed.has((heir, giver)) or any takeover in declared {
     takeover.giver == giver and takeover.taker == heir and is_file_or_link(entries, takeover.at)
   }
 }
@@ -138,56 +198,61 @@ spec fn is_file_or_link(entries: [Entry], at: Size) -> Bool {
 pub spec fn are_all_obsoleted(
   obsoleted: Set<(Package, Name)>,
   staying: Set<Name>,
+  renamed: Set<(Package, Name)>,
   declared: Set<Takeover>,
   entries: [Entry],
   history: History,
 ) -> Bool {
   every heir: Package, name: Name {
     obsoleted.has((heir, name))
-      == (not staying.has(name)
-        and (is_heir(heir, name, declared, entries)
+      == (history.packages.has(name)
+        and not staying.has(name)
+        and (is_heir(heir, name, renamed, declared, entries)
           or (heir == :runtime
-            and history.packages.has(name)
             and (history.was_runtime(name)
-              or not any other: Package { is_heir(other, name, declared, entries) }))))
+              or not any other: Package { is_heir(other, name, renamed, declared, entries) }))))
   }
 }
 
-// A package that's gone is obsoleted by those that took its files and links, so that an upgrade
-// keeps what the user had. If none did, the runtime package obsoletes it. Left installed, it would
-// hold back the packages whose old version it requires. An earlier runtime package stands for the
-// program, whatever became of its files, so the new one always obsoletes it.
+// A package that's gone is obsoleted by those that took its files and links, and by its successors
+// in `renamed`, so that an upgrade keeps what the user had. If there are none, the runtime package
+// obsoletes it. Left installed, it would hold back the packages whose old version it requires. An
+// earlier runtime package stands for the program, whatever became of its files, so the new one
+// always obsoletes it.
 pub fn obsoletions(
   staying: Set<Name>,
+  renamed: Set<(Package, Name)>,
   declared: Set<Takeover>,
   entries: [Entry],
   history: History,
 ) -> Set<(Package, Name)> {
-  claim are_all_obsoleted(result, staying, declared, entries, history)
+  claim are_all_obsoleted(result, staying, renamed, declared, entries, history)
 
-  var found = Set<(Package, Name)>(), with_heir = Set<Name>()
+  gone = history.packages.difference(staying)
+  var found = renamed.filter(((_, name)) => gone.has(name))
+  var with_heir = Set.of(found.map(((_, name)) => copy name))
   for takeover in declared {
     invariant every heir: Package, name: Name {
       found.has((heir, name))
-        == (not staying.has(name) and any done in declared {
-          not _rest.has(done)
-            and done.giver == name
-            and done.taker == heir
-            and is_file_or_link(entries, done.at)
-        })
+        == (gone.has(name)
+          and (renamed.has((heir, name)) or any done in declared {
+            not _rest.has(done)
+              and done.giver == name
+              and done.taker == heir
+              and is_file_or_link(entries, done.at)
+          }))
     }
 
     invariant every name: Name {
       with_heir.has(name) == any heir: Package { found.has((heir, name)) }
     }
 
-    if staying.has(takeover.giver) or entries[takeover.at].content is :directory { continue }
+    if not gone.has(takeover.giver) or entries[takeover.at].content is :directory { continue }
     found.add((takeover.taker, takeover.giver))
     with_heir.add(takeover.giver)
   }
 
   spec by_heirs = found
-  gone = history.packages.difference(staying)
   for name in gone {
     invariant every heir: Package, other: Name {
       found.has((heir, other))

@@ -14,7 +14,7 @@ fn declared(paths: Str, earlier: [(Name, Str)], kept: [Name] = []) -> Text {
 
   moved = takeovers(tree.entries, fates, Set.of(kept), policy, history)
   shipped: List<Name> = ["foo", "foo-dev"]
-  gone = obsoletions(Set.of(shipped + kept), moved, tree.entries, history)
+  gone = obsoletions(Set.of(shipped + kept), Set(), moved, tree.entries, history)
   takes = moved.map(it => "{it.taker.label()} takes {tree.entries[it.at].path} from {it.giver}")
   (takes + gone.map(((heir, name)) => "{heir.label()} obsoletes {name}")).join(", ")
 }
