@@ -789,6 +789,91 @@ test "a file that's taken from a kept package is still declared, with a warning"
   })
 }
 
+test "a link that's now a base system's directory is taken over by the package that's below it"
+    with scenarios {
+  with_tool(() => {
+    man3 = "/usr/share/man/man3"
+    write_build(
+      ["/usr/bin/foo 900", "{man3}/a.3 300", "{man3}/b.3 400"],
+      "system /usr/share/man/**\ndocumentation /usr/share/man/**",
+    )
+    write_earlier("program foo\nversion 1\nruntime foo", [("foo", "")])
+    pages = listing_of(["/usr/share/foo/", "/usr/share/foo/pages/", "/usr/share/foo/pages/a.3"])
+    write_file("old/foo.manifest", pages + listing_of(["/usr/bin/foo", "{man3} -> ../foo/pages"]))
+    expect upgrade_to("2") == printed([
+      "package      files  bytes",
+      "foo              1    900",
+      "foo-doc          2    700",
+      "(discarded)      0      0",
+      "1 takeover declared",
+    ])
+    expect declarations("foo") == []
+    expect declarations("foo-doc") == ["Takes-Over: foo < 2", "  {man3}"]
+  })
+}
+
+test "each package below such a directory takes it over, in order among its other paths"
+    with scenarios {
+  with_tool(() => {
+    write_build(
+      ["/usr/lib/a/b/c.h", "/usr/lib/a/b/d", "/usr/lib/a.h"],
+      "system /usr/lib/a\ndevelopment /**/*.h\nkeep kept",
+    )
+    write_earlier("program foo\nversion 1\nruntime foo", [
+      ("foo", "/usr/lib/a /usr/lib/a.h"),
+      ("gone", "/usr/lib/a"),
+      ("kept", "/usr/lib"),
+    ])
+    warnings = upgrade_to("2").stderr
+    for taker in ["foo", "foo-dev"] {
+      expect warnings.count("kept can't stay installed beside {taker},") == 1
+    }
+
+    others: List<Text> = [
+      "Takes-Over: gone < 2",
+      "  /usr/lib/a",
+      "Takes-Over: kept < 2",
+      "  /usr/lib",
+    ]
+    expect declarations("foo") == others + ["Obsoletes: gone < 2"]
+    expect declarations("foo-dev")[..5] == [
+      "Requires: foo = 2",
+      "  for the directory /usr/lib/a/b",
+      "Takes-Over: foo < 2",
+      "  /usr/lib/a",
+      "  /usr/lib/a.h",
+    ]
+    expect declarations("foo-dev")[5..] == others
+  })
+}
+
+test "a file takes over a directory that earlier manifests only imply" with scenarios {
+  with_tool(() => {
+    write_build(["/usr/bin/foo 900", "/usr/lib/foo 60"], `keep lib{name}*`)
+    write_earlier("program foo\nversion 1\nruntime foo", [
+      ("foo", "/usr/bin/foo"),
+      ("foo-plugins", "/usr/lib/foo/plugins/a.so /usr/lib/foo/plugins/b.so"),
+      ("libfoo1", "/usr/lib/foo/libfoo.so.1"),
+    ])
+    summary = printed([
+      "package      files  bytes",
+      "foo              2    960",
+      "(discarded)      0      0",
+      "2 takeovers declared",
+      "libfoo1 is kept",
+    ])
+    warning = "libfoo1 can't stay installed beside foo, which takes over paths from it"
+    expect upgrade_to("2") == CommandResult { ..summary, stderr: "splitpkg: warning: {warning}\n" }
+    expect declarations("foo") == [
+      "Takes-Over: foo-plugins < 2",
+      "  /usr/lib/foo",
+      "Takes-Over: libfoo1 < 2",
+      "  /usr/lib/foo",
+      "Obsoletes: foo-plugins < 2",
+    ]
+  })
+}
+
 test "keep is refused with no name, or with a path" with scenarios {
   with_tool(() => {
     write_build(["/usr/bin/foo 900"], "keep")
