@@ -14,11 +14,23 @@ table Former    | text: Str {
   gone          | "foo-extras"
 }
 
+// An earlier path is one of the build's places, unless it's shifted above or below one.
+type Shift = above | below | far_below
+
+fn shifted(place: Place, shift: Shift?) -> Text {
+  match shift {
+    some(:above) if place is not :top_file => place.path.cut_last('/').0
+    some(:below) => "{place.path}/x"
+    some(:far_below) => "{place.path}/de/x"
+    else => place.path
+  }
+}
+
 // An earlier release, whose packages hold one path each. If its index names the runtime package,
 // that's the first.
 data Past {
-  first: (Former, Place),
-  others: Few<(Former, Place)>,
+  first: (Former, Place, Shift?),
+  others: Few<(Former, Place, Shift?)>,
   names_runtime: Bool,
   is_renamed: Bool,
   has_other_names: Bool,  // with bar in place of foo, whatever the program is called
@@ -35,8 +47,9 @@ fn Past.name(self, former: Former) -> Text {
 }
 
 fn Past.packages(self, world: World) -> List<Earlier> {
-  ([@first] + @others).map(((former, place)) => {
-    path: Text = if @uses_system_links { world.base.respelled(place.path) } else { place.path }
+  ([@first] + @others).map(((former, place, shift)) => {
+    real = shifted(place, shift)
+    path = if @uses_system_links { world.base.respelled(real) } else { real }
     Earlier {
       name: @name(former),
       paths: [path],
@@ -49,7 +62,7 @@ fn Past.packages(self, world: World) -> List<Earlier> {
 
 fn Past.index(self) -> Text {
   runtime = if @names_runtime { "runtime {@name(@first.0)}\n" } else { "" }
-  packages = ([@first] + @others).map(((former, _)) => "package {@name(former)}\n")
+  packages = ([@first] + @others).map(((former, _, _)) => "package {@name(former)}\n")
   "program {@program()}\nversion 1\n{runtime}" + packages.join("")
 }
 

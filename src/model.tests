@@ -288,29 +288,41 @@ fn names_of(earlier: [Earlier]) -> List<Text> {
   Set.of(earlier.map(it => copy it.name)).keys().sorted()
 }
 
+// The paths that the package would take over from `giver`, if that had another name.
+fn Split.taken(self, package: Str, giver: Str, earlier: [Earlier]) -> List<Text> {
+  releases = earlier.filter(it => it.name == giver)
+  held = releases.flat_map(it => copy it.paths).map(path => real_path(@world, path))
+  files = releases
+    .flat_map(it => it.paths.filter(path => not it.directories.has(path)))
+    .map(path => real_path(@world, path))
+  @world.paths().filter(path => {
+    if @owners[path] == "system" {
+      files.has(path) and @paths_of(package).any(own => own.starts_with("{path}/"))
+    } else if @owners[path] != package {
+      false
+    } else if not @world.has_directory(path) {
+      held.any(other => "{other}/".starts_with("{path}/"))
+    } else if @is_kept(giver) or @has_moved(giver) {
+      files.has(path)
+    } else {
+      held.has(path)
+    }
+  })
+}
+
 fn Split.upgrade_notes(self, package: Str, version: Str, earlier: [Earlier]) -> Text {
   var takeovers = "", obsoletions = ""
   for giver in names_of(earlier) {
-    listed = earlier.filter(it => it.name == giver).flat_map(it => copy it.paths)
-    held = listed.map(path => real_path(@world, path))
     is_gone = @would_be_gone(giver) and not @is_kept(giver)
     is_renamed = earlier.any(it => it.name == giver and it.program != "foo")
     older = if @would_be_gone(giver) and is_renamed { giver } else { "{giver} < {version}" }
-    var taken = @paths_of(package).filter(path => held.has(path))
-    if @is_kept(giver) or @has_moved(giver) {
-      files = earlier
-        .filter(it => it.name == giver)
-        .flat_map(it => it.paths.filter(path => not it.directories.has(path)))
-        .map(path => real_path(@world, path))
-      taken.retain(path => files.has(path) or not @world.has_directory(path))
-    }
-
+    taken = @taken(package, giver, earlier)
     if giver != @name(package) and not taken.is_empty() {
       takeovers.add("Takes-Over: {older}\n" + taken.map(path => "  {path}\n").join(""))
     }
 
     var heirs = @packages().filter(other => {
-      @paths_of(other).any(path => held.has(path) and not @world.has_directory(path))
+      @taken(other, giver, earlier).any(path => not @world.has_directory(path))
     })
 
     for renamed in earlier.filter(it => it.name == giver and it.program != "foo") {

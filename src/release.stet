@@ -192,6 +192,20 @@ pub fn split(tree: Tree, policy: Policy, history: History, version: Version) -> 
     }
   }
 
+  // Installing a package, with what it requires, upgrades or takes over from every earlier package
+  // whose paths clash with its own.
+  claim if succeeds {
+    every installed: Set<Package>, name: Name, at: Size {
+      if requirements.is_complete(installed, result.requirements)
+          and at < result.fates.size
+          and result.fates[at] is :packaged(package)
+          and installed.has(package)
+          and upgrade.clashes(tree.entries[at], name, history) {
+        upgrade.displaces(installed, name, result.takeovers, policy)
+      }
+    }
+  }
+
   // A shared directory never forces out a package that's kept or has moved to another program.
   claim if succeeds {
     own = result.contents.members.keys() + result.folded

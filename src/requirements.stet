@@ -25,6 +25,15 @@ pub spec fn brings_in(requirements: Requirements, package: Package, fate: Fate) 
   }
 }
 
+// Whether these packages include each sibling that any of them requires.
+pub spec fn is_complete(installed: Set<Package>, requirements: Requirements) -> Bool {
+  every package: Package, other: Package {
+    if installed.has(package) and requirements.has((package, :sibling(other))) {
+      installed.has(other)
+    }
+  }
+}
+
 // Whether a link in `package` may end here: at something that's installed, or at a path that an
 // `external` rule accounts for.
 spec fn is_sound(requirements: Requirements, package: Package, end: End, policy: Policy) -> Bool {

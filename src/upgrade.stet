@@ -1,4 +1,5 @@
 // The declarations that let an upgrade move files between packages.
+import ./base_system { is_below }
 import ./folding { Holders }
 import ./history { History, Index, Owner }
 import ./listing { Entry }
@@ -121,6 +122,29 @@ pub fn takeovers(
 
 fn is_shared(entry: Entry, owner: Owner, sharers: Set<Name>) -> Bool {
   entry.content is :directory and owner.has_directory and sharers.has(owner.name)
+}
+
+// Whether this entry can't be unpacked as it's listed while the earlier package is installed: one
+// of the two has a file or a link, at or above a path of the other's.
+pub spec fn clashes(entry: Entry, name: Name, history: History) -> Bool {
+  any path: Text {
+    (history.held_file_or_link(name, path)
+        and (path == entry.path or (path.size > 0 and is_below(entry.path, path))))
+      or (entry.content is not :directory
+        and history.held(name, path)
+        and (path == entry.path or is_below(path, entry.path)))
+  }
+}
+
+// Whether installing these packages upgrades the earlier package, or takes something over from it.
+pub spec fn displaces(
+  installed: Set<Package>,
+  name: Name,
+  declared: Set<Takeover>,
+  policy: Policy,
+) -> Bool {
+  (any package in installed { policy.name_of(package) == name })
+    or any takeover in declared { takeover.giver == name and installed.has(takeover.taker) }
 }
 
 // Whether `heir` holds a package that would be called `name`, if `{name}` stood for another program
