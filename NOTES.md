@@ -11,6 +11,9 @@ Each says what happens today. The limits that the owner has settled are in READM
 - **May a kept package share a directory with a new one?** It may, with no takeover, since rule 4 is
   about files, and a takeover would force the kept package out. So the two both own that directory
   once they're installed, which two packages of one release never do.
+- **Does taking over a base system's directory make a package obsolete the giver?** It doesn't. The
+  takeover counts as any change of owner does, and only a path that's now a file or a link leads to
+  `Obsoletes`. Otherwise one old link at `/usr/share/locale` would install every language.
 
 ## Rules that must always hold
 1. Every file lands in exactly one package or on the discard list, and only a rule that I wrote
@@ -35,6 +38,8 @@ Each says what happens today. The limits that the owner has settled are in READM
 13. `keep` never changes which package a file goes to.
 14. A shared directory never forces out a package that's kept or has moved to another program.
 15. Which of two patterns is more specific never depends on the program's name.
+16. Installing a new package, with what it requires, upgrades or takes over from every earlier
+    package whose paths clash with its own.
 
 ## Other rules
 - The runtime package is always written, even if it's empty. Any other is written only if it has an

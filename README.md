@@ -126,8 +126,15 @@ split some other way.
 |-|-|
 | `Requires: P = V`, or `Requires: P` | P has to be installed too. The next line gives one reason, which is `by policy` if there's no other. |
 | `Provides: P = V` | P was folded, and this package is its holder. |
-| `Takes-Over: P < V`, or `Takes-Over: P` | The paths below used to be P's. This package may replace them, and an older P has to be upgraded or removed. |
+| `Takes-Over: P < V`, or `Takes-Over: P` | The paths below used to be P's, or to have entries of P's in them. This package may replace them, and an older P has to be upgraded or removed. |
 | `Obsoletes: P < V`, or `Obsoletes: P` | P is gone. An upgrade removes it, and installs this package. |
+
+**A path changes owner** if a package has it, and an earlier package of another name had it. There
+are two more ways, which count in the same way for obsoleting and for warnings:
+- A file or a link takes its path over from every earlier package of another name with an entry
+  below it, even if that manifest has no line for the directory.
+- Where an earlier file or link is now a base system's directory, each package of another name with
+  an entry anywhere below takes that path over, once.
 
 **An earlier package is gone** if this release doesn't ship it, no `external` rule or
 `require-external` names it, and it isn't kept. It's obsoleted by each package that took from it a
@@ -140,8 +147,8 @@ if nothing else does, and also if it was an earlier release's runtime package. I
 **An earlier package is kept** if a `keep` NAME matches it, it would otherwise be gone, and this
 release doesn't fold a package of that name. Even a runtime package can be. It stays installed
 beside the new release, gets no manifest and isn't in the index, and the summary ends with
-`PACKAGE is kept`. The descriptions say nothing about it, unless a new package has one of its paths,
-and that isn't a directory in both. Then the takeover is declared, with a warning, since the two
+`PACKAGE is kept`. The descriptions say nothing about it, unless one of its paths changes owner,
+and isn't a directory in both. Then the takeover is declared, with a warning, since the two
 can't be installed together.
 
 **An earlier package has moved to another program** if this release neither ships nor folds it, and

@@ -75,13 +75,18 @@ fn Writer.provisions(self, package: Package) -> Text {
 }
 
 fn Writer.takeovers(self, package: Package) -> Text {
-  var by_giver = Map<Name, Text>()
+  var by_giver = Map<Name, List<Size>>()
   for takeover in @release.takeovers {
-    if takeover.taker != package { continue }
-    by_giver.get_or_insert(takeover.giver, "").add("  {@tree.entries[takeover.at].path}\n")
+    if takeover.taker == package { by_giver.get_or_insert(takeover.giver, []).push(takeover.at) }
   }
 
-  by_giver.map((giver, paths) => "Takes-Over: {@earlier_text(giver)}\n{paths}").sorted().join("")
+  by_giver
+    .map((giver, taken) => {
+      paths = taken.sorted().map(at => "  {@tree.entries[at].path}\n")
+      "Takes-Over: {@earlier_text(giver)}\n" + paths.join("")
+    })
+    .sorted()
+    .join("")
 }
 
 fn Writer.obsoletions(self, package: Package) -> Text {

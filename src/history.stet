@@ -1,5 +1,5 @@
 // What the packages of earlier releases held.
-import ./base_system { BaseSystem }
+import ./base_system { BaseSystem, is_below }
 import ./lines { BadInput, BadLine }
 import ./listing { Entry }
 import ./packages { Name, Version }
@@ -97,6 +97,13 @@ pub spec fn History.held_file_or_link(self, package: Name, path: Text) -> Bool {
 
 pub spec fn History.held(self, package: Name, path: Text) -> Bool {
   @held_file_or_link(package, path) or @lists(Owner { name: package, has_directory: true }, path)
+}
+
+// A manifest that's written by hand may have no line for the directory itself.
+pub spec fn History.held_below(self, package: Name, directory: Text) -> Bool {
+  any path, owners in @owners {
+    is_below(path, directory) and any owner in owners { owner.name == package }
+  }
 }
 
 // If an index doesn't say which is its runtime package, any of its packages may have been.

@@ -245,8 +245,8 @@ pub fn split(tree: Tree, policy: Policy, history: History, version: Version) -> 
     }
   }
 
-  // It only installs another package for the sake of a rename, or of a file or a link at a path
-  // that the user had.
+  // It only installs another package for the sake of a rename, or of a file or a link at or
+  // above a path that the user had.
   claim if succeeds {
     every heir: Package, name: Name {
       if result.obsoletions.has((heir, name)) and heir != :runtime {
@@ -254,7 +254,8 @@ pub fn split(tree: Tree, policy: Policy, history: History, version: Version) -> 
           or any at in 0..result.fates.size {
             result.fates[at] == :packaged(heir)
               and tree.entries[at].content is not :directory
-              and history.held(name, tree.entries[at].path)
+              and (history.held(name, tree.entries[at].path)
+                or history.held_below(name, tree.entries[at].path))
           }
       }
     }
@@ -302,14 +303,7 @@ pub fn split(tree: Tree, policy: Policy, history: History, version: Version) -> 
   current = current_names(sorted_out, policy)
   kept = upgrade.kept_packages(current, folded, policy, history)
   sharers = kept.union(upgrade.moved_packages(own, policy))
-  takeovers = upgrade.takeovers(tree.entries, fates, sharers, policy, history)
-  prove every takeover in takeovers {
-    takeover.at < fates.size
-      and fates[takeover.at] == :packaged(takeover.taker)
-      and history.held(takeover.giver, tree.entries[takeover.at].path)
-  }
-
-  prove every takeover in takeovers { history.packages.has(takeover.giver) }
+  takeovers = upgrade.takeovers(tree, fates, sharers, policy, history)
   renamed = upgrade.successors(holders, policy, history.indexes)
   obsoletions = upgrade.obsoletions(current.union(kept), renamed, takeovers, tree.entries, history)
 

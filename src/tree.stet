@@ -1,4 +1,5 @@
 // A build's entries, arranged as a tree.
+import ./base_system { is_below }
 import ./lines { BadInput }
 import ./listing { Entry, has_distinct_paths, is_absolute }
 
@@ -110,4 +111,25 @@ pub fn Tree.find(self, path: Str) -> Size? {
   }
 
   @positions.get(path)
+}
+
+// The entries, apart from the root, that this path is below. The tree needn't have the path itself.
+pub fn Tree.above(self, path: Str) -> List<Size> {
+  claim every at: Size {
+    result.has(at) == (at < @entries.size and is_below(path, @entries[at].path))
+  }
+
+  var found = List<Size>()
+  for end, byte in path.bytes {
+    invariant every at: Size {
+      found.has(at)
+        == (at < @entries.size
+          and @entries[at].path.size < end
+          and is_below(path, @entries[at].path))
+    }
+
+    if byte == '/' and @find(path[..end]) is some(at) { found.push(at) }
+  }
+
+  found
 }

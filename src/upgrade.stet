@@ -5,8 +5,9 @@ import ./history { History, Index, Owner }
 import ./listing { Entry }
 import ./packages { Fate, Name, Package }
 import ./policy { Policy }
+import ./tree { Tree }
 
-// `taker` now has the entry at this position in the tree, which the package named `giver` had.
+// `taker` takes the path at this position in the tree from the package named `giver`.
 pub data Takeover { taker: Package, giver: Name, at: Size }
 
 // Whether `names` has just the earlier packages that a `keep` statement matches, and that are
@@ -64,12 +65,55 @@ pub spec fn are_all_declared(
 ) -> Bool {
   every takeover: Takeover {
     takeovers.has(takeover)
-      == (takeover.at < entries.size
-        and takeover.at < fates.size
-        and fates[takeover.at] == :packaged(takeover.taker)
-        and gives_up(takeover.giver, entries[takeover.at], sharers, history)
+      == ((takes_same_path(takeover, entries, fates, sharers, history)
+          or takes_implied_directory(takeover, entries, fates, history)
+          or takes_system_directory(takeover, entries, fates, history))
         and takeover.giver != policy.name_of(takeover.taker))
   }
+}
+
+spec fn has_the_entry(takeover: Takeover, entries: [Entry], fates: [Fate]) -> Bool {
+  takeover.at < entries.size and fates.get(takeover.at) == :packaged(takeover.taker)
+}
+
+spec fn takes_same_path(
+  takeover: Takeover,
+  entries: [Entry],
+  fates: [Fate],
+  sharers: Set<Name>,
+  history: History,
+) -> Bool {
+  has_the_entry(takeover, entries, fates)
+    and gives_up(takeover.giver, entries[takeover.at], sharers, history)
+}
+
+// The taker has a file or a link, and the giver had an entry below it.
+spec fn takes_implied_directory(
+  takeover: Takeover,
+  entries: [Entry],
+  fates: [Fate],
+  history: History,
+) -> Bool {
+  has_the_entry(takeover, entries, fates)
+    and entries[takeover.at].content is not :directory
+    and history.held_below(takeover.giver, entries[takeover.at].path)
+}
+
+// The giver had a file or a link where the base system has a directory, and the taker has an entry
+// below it.
+spec fn takes_system_directory(
+  takeover: Takeover,
+  entries: [Entry],
+  fates: [Fate],
+  history: History,
+) -> Bool {
+  takeover.at < entries.size
+    and fates.get(takeover.at) is some(:system)
+    and history.held_file_or_link(takeover.giver, entries[takeover.at].path)
+    and any inside, entry in entries {
+      fates.get(inside) == :packaged(takeover.taker)
+        and is_below(entry.path, entries[takeover.at].path)
+    }
 }
 
 // Whether the package named `giver` had something that this entry replaces. Those in `sharers` stay
@@ -83,6 +127,22 @@ spec fn gives_up(giver: Name, entry: Entry, sharers: Set<Name>, history: History
 }
 
 pub fn takeovers(
+  tree: Tree,
+  fates: [Fate],
+  sharers: Set<Name>,
+  policy: Policy,
+  history: History,
+) -> Set<Takeover> {
+  require tree.entries.size == fates.size
+  claim are_all_declared(result, tree.entries, fates, sharers, policy, history)
+
+  var found = of_same_paths(tree.entries, fates, sharers, policy, history)
+  found.add_all(of_implied_directories(tree, fates, policy, history))
+  found.add_all(of_system_directories(tree, fates, policy, history))
+  found
+}
+
+fn of_same_paths(
   entries: [Entry],
   fates: [Fate],
   sharers: Set<Name>,
@@ -90,11 +150,20 @@ pub fn takeovers(
   history: History,
 ) -> Set<Takeover> {
   require entries.size == fates.size
-  claim are_all_declared(result, entries, fates, sharers, policy, history)
+  claim every takeover: Takeover {
+    result.has(takeover)
+      == (takes_same_path(takeover, entries, fates, sharers, history)
+        and takeover.giver != policy.name_of(takeover.taker))
+  }
 
   var found = Set<Takeover>()
   for at, entry in entries {
-    invariant are_all_declared(found, entries, fates[..at], sharers, policy, history)
+    invariant every takeover: Takeover {
+      found.has(takeover)
+        == (takeover.at < at
+          and takes_same_path(takeover, entries, fates, sharers, history)
+          and takeover.giver != policy.name_of(takeover.taker))
+    }
 
     :packaged(taker) = fates[at] else continue
     owners = history.owners.get(entry.path) else continue
@@ -122,6 +191,83 @@ pub fn takeovers(
 
 fn is_shared(entry: Entry, owner: Owner, sharers: Set<Name>) -> Bool {
   entry.content is :directory and owner.has_directory and sharers.has(owner.name)
+}
+
+fn take_over(edit found: Set<Takeover>, taker: Package, at: Size, givers: [Owner], policy: Policy) {
+  claim every takeover: Takeover {
+    found.has(takeover)
+      == ((old found).has(takeover)
+        or (takeover.at == at
+          and takeover.taker == taker
+          and takeover.giver != policy.name_of(taker)
+          and any giver in givers { giver.name == takeover.giver }))
+  }
+
+  name = policy.name_of(taker)
+  for giver in givers {
+    if giver.name != name { found.add(Takeover { taker, giver: giver.name, at }) }
+  }
+}
+
+fn of_implied_directories(
+  tree: Tree,
+  fates: [Fate],
+  policy: Policy,
+  history: History,
+) -> Set<Takeover> {
+  require tree.entries.size == fates.size
+  claim every takeover: Takeover {
+    result.has(takeover)
+      == (takes_implied_directory(takeover, tree.entries, fates, history)
+        and takeover.giver != policy.name_of(takeover.taker))
+  }
+
+  var found = Set<Takeover>()
+  for path, owners in history.owners {
+    // Most paths are still in the build, and so have only directories above them.
+    if tree.find(path) is not none { continue }
+    for at in tree.above(path) {
+      if tree.entries[at].content is not :directory and fates[at] is :packaged(taker) {
+        take_over(edit found, taker, at, owners, policy)
+      }
+    }
+  }
+
+  found
+}
+
+// No package owns such a directory, so each that's unpacked through it has to clear the way itself.
+fn of_system_directories(
+  tree: Tree,
+  fates: [Fate],
+  policy: Policy,
+  history: History,
+) -> Set<Takeover> {
+  require tree.entries.size == fates.size
+  claim every takeover: Takeover {
+    result.has(takeover)
+      == (takes_system_directory(takeover, tree.entries, fates, history)
+        and takeover.giver != policy.name_of(takeover.taker))
+  }
+
+  var in_the_way = Map<Size, List<Owner>>()
+  for at, entry in tree.entries {
+    if fates[at] is :system and history.owners.get(entry.path) is some(owners) {
+      givers = owners.filter(owner => not owner.has_directory)
+      if not givers.is_empty() { in_the_way[at] = givers }
+    }
+  }
+
+  var found = Set<Takeover>()
+  if in_the_way.is_empty() { return found }
+  for inside, entry in tree.entries {
+    :packaged(taker) = fates[inside] else continue
+    for at in tree.above(entry.path) {
+      if in_the_way.get(at) is some(givers) { take_over(edit found, taker, at, givers, policy) }
+    }
+  }
+
+  found
 }
 
 // Whether this entry can't be unpacked as it's listed while the earlier package is installed: one

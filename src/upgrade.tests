@@ -12,7 +12,7 @@ fn declared(paths: Str, earlier: [(Name, Str)], kept: [Name] = []) -> Text {
     history.add(name, listing.parse("manifest", listing_of(held.words().list())), policy.base)
   }
 
-  moved = takeovers(tree.entries, fates, Set.of(kept), policy, history)
+  moved = takeovers(tree, fates, Set.of(kept), policy, history)
   shipped: List<Name> = ["foo", "foo-dev"]
   gone = obsoletions(Set.of(shipped + kept), Set(), moved, tree.entries, history)
   takes = moved.map(it => "{it.taker.label()} takes {tree.entries[it.at].path} from {it.giver}")
