@@ -224,10 +224,11 @@ parsed, and end before the release is turned into text. The gaps that they share
 
 **Upgrades**
 
-- **Takeovers are exactly the changes of owner.** A packaged path has one just when an earlier
-  manifest gives that path to a package with another name. The one exception is a directory that a
-  kept or moved package also had as a directory, so that never forces one out. A path that's now a directory of the base system gets none,
-  even if it used to be a file or a link.
+- **Takeovers are exactly the changes of owner,** in the three ways above. The one exception is a
+  directory that a kept or moved package only ever had as a directory, so that never forces one out.
+- **No clash is left.** Installing a package, with what it requires, upgrades or takes over from
+  every earlier package that had a file or a link at or above one of its paths, or had anything at
+  or below one of its files or links. The root is taken to have been a directory.
 - **An earlier package is kept just when** `keep` matches it, it would otherwise be gone, and no
   folded package has its name. That doesn't prove that it can stay installed: a takeover, or its own
   requirements, may still force it out.
@@ -251,8 +252,8 @@ nothing if the build stops.
   lacks it. Nothing is known about other links there, or in other programs' packages.
 - Linux looks up a path as [src/lookup.stet](src/lookup.stet) says. Even without that, a link that
   gives a packaged path directly, with no `.` or `..`, is proved to require its owner.
-- The earlier manifests are complete. Unlike the listing, they don't imply the directories that they
-  leave out.
+- The earlier manifests are complete. A directory that one leaves out is only taken over by a file or
+  a link.
 - The new version is higher than the earlier ones, or a declaration with `< V` misses them.
 
 Two things are checked on every run: that the parents have no loop, and that an index lists all of

@@ -304,6 +304,7 @@ pub fn split(tree: Tree, policy: Policy, history: History, version: Version) -> 
   kept = upgrade.kept_packages(current, folded, policy, history)
   sharers = kept.union(upgrade.moved_packages(own, policy))
   takeovers = upgrade.takeovers(tree, fates, sharers, policy, history)
+  proof upgrade.no_clash_is_left(takeovers, required, tree, fates, sharers, policy, history)
   renamed = upgrade.successors(holders, policy, history.indexes)
   obsoletions = upgrade.obsoletions(current.union(kept), renamed, takeovers, tree.entries, history)
 

@@ -3,6 +3,8 @@ import ./base_system { is_below }
 import ./lines { BadInput }
 import ./listing { Entry, has_distinct_paths, is_absolute }
 
+part proofs/tree
+
 // The entries are sorted by path, and the other modules refer to one by its position. The first is
 // the root, which is its own parent.
 pub type Tree {

@@ -5,7 +5,10 @@ import ./history { History, Index, Owner }
 import ./listing { Entry }
 import ./packages { Fate, Name, Package }
 import ./policy { Policy }
+import ./requirements { Requirements }
 import ./tree { Tree }
+
+part proofs/upgrade
 
 // `taker` takes the path at this position in the tree from the package named `giver`.
 pub data Takeover { taker: Package, giver: Name, at: Size }
@@ -99,21 +102,34 @@ spec fn takes_implied_directory(
     and history.held_below(takeover.giver, entries[takeover.at].path)
 }
 
-// The giver had a file or a link where the base system has a directory, and the taker has an entry
-// below it.
 spec fn takes_system_directory(
   takeover: Takeover,
   entries: [Entry],
   fates: [Fate],
   history: History,
 ) -> Bool {
-  takeover.at < entries.size
-    and fates.get(takeover.at) is some(:system)
-    and history.held_file_or_link(takeover.giver, entries[takeover.at].path)
-    and any inside, entry in entries {
-      fates.get(inside) == :packaged(takeover.taker)
-        and is_below(entry.path, entries[takeover.at].path)
-    }
+  is_in_the_way(takeover.giver, takeover.at, entries, fates, history)
+    and has_entry_below(takeover, entries, fates)
+}
+
+// Whether the package had a file or a link where the base system now has a directory.
+spec fn is_in_the_way(
+  name: Name,
+  at: Size,
+  entries: [Entry],
+  fates: [Fate],
+  history: History,
+) -> Bool {
+  at < entries.size
+    and fates.get(at) is some(:system)
+    and history.held_file_or_link(name, entries[at].path)
+}
+
+spec fn has_entry_below(takeover: Takeover, entries: [Entry], fates: [Fate]) -> Bool {
+  takeover.at < entries.size and any inside in 0..entries.size {
+    fates.get(inside) == :packaged(takeover.taker)
+      and is_below(entries[inside].path, entries[takeover.at].path)
+  }
 }
 
 // Whether the package named `giver` had something that this entry replaces. Those in `sharers` stay
@@ -209,6 +225,20 @@ fn take_over(edit found: Set<Takeover>, taker: Package, at: Size, givers: [Owner
   }
 }
 
+// Whether the taker has a file or a link above this earlier path, which the giver owned.
+spec fn buries(
+  takeover: Takeover,
+  path: Text,
+  owners: [Owner],
+  entries: [Entry],
+  fates: [Fate],
+) -> Bool {
+  has_the_entry(takeover, entries, fates)
+    and entries[takeover.at].content is not :directory
+    and is_below(path, entries[takeover.at].path)
+    and any owner in owners { owner.name == takeover.giver }
+}
+
 fn of_implied_directories(
   tree: Tree,
   fates: [Fate],
@@ -224,12 +254,53 @@ fn of_implied_directories(
 
   var found = Set<Takeover>()
   for path, owners in history.owners {
+    invariant every takeover: Takeover {
+      found.has(takeover)
+        == (takeover.giver != policy.name_of(takeover.taker)
+          and any done, its_owners in history.owners {
+            not _rest.has(done) and buries(takeover, done, its_owners, tree.entries, fates)
+          })
+    }
+
     // Most paths are still in the build, and so have only directories above them.
-    if tree.find(path) is not none { continue }
-    for at in tree.above(path) {
+    if tree.find(path) is some(same) {
+      proof tree.has_directories_above(same)
+      continue
+    }
+
+    above = tree.above(path)
+    spec before = found
+    for count, at in above {
+      invariant every takeover: Takeover {
+        found.has(takeover)
+          == (before.has(takeover)
+            or (above[..count].has(takeover.at)
+              and takeover.giver != policy.name_of(takeover.taker)
+              and buries(takeover, path, owners, tree.entries, fates)))
+      }
+
       if tree.entries[at].content is not :directory and fates[at] is :packaged(taker) {
         take_over(edit found, taker, at, owners, policy)
       }
+    }
+  }
+
+  found
+}
+
+// The earlier packages that are in the way of each of the base system's directories, if any are.
+fn obstacles(entries: [Entry], fates: [Fate], history: History) -> Map<Size, List<Owner>> {
+  require entries.size == fates.size
+  claim every name: Name, at: Size {
+    is_in_the_way(name, at, entries, fates, history)
+      == (result.get(at) is some(givers) and any giver in givers { giver.name == name })
+  }
+
+  var found = Map<Size, List<Owner>>()
+  for at, entry in entries {
+    if fates[at] is :system and history.owners.get(entry.path) is some(owners) {
+      givers = owners.filter(owner => not owner.has_directory)
+      if not givers.is_empty() { found[at] = givers }
     }
   }
 
@@ -250,19 +321,30 @@ fn of_system_directories(
         and takeover.giver != policy.name_of(takeover.taker))
   }
 
-  var in_the_way = Map<Size, List<Owner>>()
-  for at, entry in tree.entries {
-    if fates[at] is :system and history.owners.get(entry.path) is some(owners) {
-      givers = owners.filter(owner => not owner.has_directory)
-      if not givers.is_empty() { in_the_way[at] = givers }
-    }
-  }
-
   var found = Set<Takeover>()
+  in_the_way = obstacles(tree.entries, fates, history)
   if in_the_way.is_empty() { return found }
   for inside, entry in tree.entries {
+    invariant every takeover: Takeover {
+      found.has(takeover)
+        == (is_in_the_way(takeover.giver, takeover.at, tree.entries, fates, history)
+          and has_entry_below(takeover, tree.entries, fates[..inside])
+          and takeover.giver != policy.name_of(takeover.taker))
+    }
+
     :packaged(taker) = fates[inside] else continue
-    for at in tree.above(entry.path) {
+    above = tree.above(entry.path)
+    spec before = found
+    for count, at in above {
+      invariant every takeover: Takeover {
+        found.has(takeover)
+          == (before.has(takeover)
+            or (above[..count].has(takeover.at)
+              and takeover.taker == taker
+              and takeover.giver != policy.name_of(taker)
+              and is_in_the_way(takeover.giver, takeover.at, tree.entries, fates, history)))
+      }
+
       if in_the_way.get(at) is some(givers) { take_over(edit found, taker, at, givers, policy) }
     }
   }
@@ -273,13 +355,15 @@ fn of_system_directories(
 // Whether this entry can't be unpacked as it's listed while the earlier package is installed: one
 // of the two has a file or a link, at or above a path of the other's.
 pub spec fn clashes(entry: Entry, name: Name, history: History) -> Bool {
-  any path: Text {
-    (history.held_file_or_link(name, path)
-        and (path == entry.path or (path.size > 0 and is_below(entry.path, path))))
-      or (entry.content is not :directory
-        and history.held(name, path)
-        and (path == entry.path or is_below(path, entry.path)))
-  }
+  any path: Text { clashes_at(entry, name, path, history) }
+}
+
+spec fn clashes_at(entry: Entry, name: Name, path: Text, history: History) -> Bool {
+  (history.held_file_or_link(name, path)
+      and (path == entry.path or (path.size > 0 and is_below(entry.path, path))))
+    or (entry.content is not :directory
+      and history.held(name, path)
+      and (path == entry.path or is_below(path, entry.path)))
 }
 
 // Whether installing these packages upgrades the earlier package, or takes something over from it.
