@@ -1026,6 +1026,38 @@ test "a whole path is as specific with the program's name spelled out as without
   })
 }
 
+test "rules that are alike up to a wildcard are told apart by the names after it" with scenarios {
+  with_tool(() => {
+    top = "/usr/share/texmf-dist"
+    write_build(
+      [
+        "{top}/tex/latex/pkg1/a.sty 1",
+        "{top}/doc/latex/pkg1/pkg2/b.pdf 20",
+        "{top}/doc/latex/pkg1/pkg22/c.pdf 300",
+        "{top}/tex/pkg2/d.sty 4000",
+        "{top}/tex/pkg1/e.sty 50000",
+        "{top}/doc/latex/pkg1/build.log 7",
+      ],
+      """
+        system {top}
+        extra pkg1 pkg2 pkg22
+        extra:pkg1 {top}/*/*/pkg1/**
+        extra:pkg2 {top}/*/pkg2/**
+        extra:pkg22 {top}/**/pkg22/**
+        discard {top}/**/build.*
+        """,
+    )
+    expect run_command(command.replace("foo", "tex")) == printed([
+      "package      files  bytes",
+      "tex              1  50000",
+      "tex-pkg1         2     21",
+      "tex-pkg2         1   4000",
+      "tex-pkg22        1    300",
+      "(discarded)      1      7",
+    ])
+  })
+}
+
 test "a link can't replace a directory of the base system" with scenarios {
   with_tool(() => {
     write_build(["/usr/man/foo.1 30", "/usr/share/man -> ../man"], "system /usr/share/man/**")
