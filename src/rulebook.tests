@@ -1,4 +1,5 @@
 import ./ranking
+import ./worlds { Few }
 
 // Each rule is a pattern and its answer, and a leading ! makes it an exception.
 fn answer(rules: [(Str, Str)], path: Str) -> Text {
@@ -35,4 +36,38 @@ expect answer([("/lib/ab*", "same"), ("/lib/*.a", "same")], "/lib/ab.a") == "sam
 
 test "a more specific rule settles a tie" {
   expect answer([("/a*", "x"), ("/*b", "y"), ("/ab", "z")], "/ab") == "z"
+}
+
+table Piece | text: Str {
+  a         | "a"
+  b         | "b"
+  german    | "de"
+  star      | "*"
+  after_a   | "a*"
+  stars     | "**"
+}
+
+// The order decides which of two rules that agree is reported, and which two are named in a tie.
+test "the candidates are every rule that matches, by the depth of its start and then as added" (
+  written: List<(Piece, Few<Piece>)>,
+  path: Few<Piece>,
+) {
+  patterns = written.map(((first, rest)) => {
+    Pattern.parse(([first] + rest).map(piece => "/{piece.text}").join(""))
+  })
+
+  var book = Rulebook<Int>.new()
+  for at, pattern in patterns {
+    book.add(Rule { pattern, answer: at, is_exception: false, origin: "" })
+  }
+
+  names = ["a"] + path.map(piece => piece.text)
+  var matching = List<Int>()
+  for at, pattern in patterns {
+    if pattern.find(names) is not none { matching.push(at) }
+  }
+
+  found = book.candidates("/" + names.join("/"), (at, _) => at)
+  expect found.map(it => it.answer)
+    == matching.sorted_by(at => patterns[at].fixed_start().count("/"))
 }

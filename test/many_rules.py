@@ -12,6 +12,16 @@ ROOT = "/usr/share/texmf-dist"
 TOPS = ["tex", "doc", "source", "fonts"]
 MAX_SLOWDOWN = 5
 
+# The name that tells the rules apart may come anywhere, beside names that they all have.
+WILD = [
+    f"{ROOT}/*/*/pkgN/**",
+    f"{ROOT}/**/pkgN/**",
+    f"{ROOT}/*/latex/pkgN/**",
+    "/**/latex/pkgN/** /**/latex/pkgN/*.sty",
+    f"{ROOT}/**/pkgN/** {ROOT}/**/pkgN/**/latex",
+    f"{ROOT}/**/pkgN/**\nsystem /**/pkgN/none",
+]
+
 
 def split(patterns, out):
     """Returns the processor time that it took, which other programs' load hardly changes."""
@@ -32,7 +42,7 @@ with open("list", "w") as listing:
 
 spelled_out = split(" ".join(f"{ROOT}/{top}/latex/pkgN/**" for top in TOPS), "expected")
 names = sorted(os.listdir("expected"))
-for pattern in [f"{ROOT}/*/*/pkgN/**", f"{ROOT}/**/pkgN/**"]:
+for pattern in WILD:
     seconds = split(pattern, "out")
     assert seconds < MAX_SLOWDOWN * spelled_out, f"{pattern}: {seconds:.1f} s, against {spelled_out:.1f} s"
     assert sorted(os.listdir("out")) == names, pattern
