@@ -287,5 +287,6 @@ one of this build's, and that a sound build isn't stopped. The main tests are th
 - Simulated crashes, disk failures and simultaneous runs test that a release is saved whole or not
   at all.
 
-A build of 450,000 files takes 5 to 8 seconds and 335 MB. With thousands of rules that are alike up
-to their first wildcard, it can take minutes.
+A build of 450,000 files takes 5 to 8 seconds and 335 MB. Thousands of rules are no slower, so long
+as each spells out a whole name of its own, as `/**/pkg1/**` does. If they differ only inside a name
+that has a wildcard, as `/**/pkg1-*` and `/**/pkg2-*` do, it can take minutes.

@@ -153,6 +153,16 @@ pub fn Pattern.fixed_start(self) -> Text {
   start
 }
 
+// The names that are spelled out after the fixed start.
+pub fn Pattern.later_names(self) -> List<Text> {
+  claim every name in result { @spells(name) }
+
+  first = @parts.find_where(part => part is not :literal(_)) else return []
+  @parts[first..].filter_map(part => if part is :literal(name) { copy name } else { none })
+}
+
+pub spec fn Pattern.spells(self, name: Text) -> Bool { @parts.has(:literal(name)) }
+
 fn language_in(name: Str, before: Str, after: Str) -> Str? {
   language = try (try name.strip_prefix(before)).strip_suffix(after)
   if locale.is_locale(language) { language } else { none }

@@ -7,20 +7,81 @@ part proofs/rulebook
 // `origin` is where the rule is written, such as "policy:12".
 pub data Rule<T> { pattern: Pattern, answer: T, is_exception: Bool, origin: Text }
 
+// The rules that have one fixed start, in the order that they were added. Each one's position is
+// filed under a later name that its pattern spells out, so it's only tried on paths with that name.
+type Shelf<T> {
+  rules: List<Rule<T>> = [],
+  by_name: Map<Text, List<Size>> = Map(),
+  nameless: List<Size> = [],
+}
+  claim every at in 0..@rules.size {
+    @nameless.has(at)
+      or any name, filed in @by_name { filed.has(at) and @rules[at].pattern.spells(name) }
+  }
+
+// The name with the fewest rules so far is chosen, so that one that they all have isn't.
+fn Shelf.add(edit self, take rule: Rule<T>) {
+  claim identical(@rules, old @rules + [old rule])
+
+  names = rule.pattern.later_names()
+  if names.min_by(name => @by_name.get(name)?.size else 0) is some(name) {
+    @by_name.get_or_insert(name, []).push(@rules.size)
+  } else {
+    @nameless.push(@rules.size)
+  }
+
+  @rules.push(rule)
+}
+
+// The positions, in order, of the rules that could match the path that has these names.
+fn Shelf.shortlist(self, names: [Str]) -> List<Size> {
+  claim every at, rule in @rules {
+    if rule.pattern.matches(names) { result.has(at) }
+  }
+
+  var found = copy @nameless
+  for done, name in names {
+    invariant every at in @nameless { found.has(at) }
+    invariant every key, filed in @by_name {
+      if any other in names[..done] { other == key } {
+        every at in filed { found.has(at) }
+      }
+    }
+
+    if @by_name.get(name) is some(filed) { found.extend(filed) }
+  }
+
+  prove every at, rule in @rules {
+    if rule.pattern.matches(names) { found.has(at) }
+  } by {
+    prove every name: Text {
+      if rule.pattern.spells(name) {
+        any other in names { other == name }
+      }
+    } by {
+      pattern.match_has_name(rule.pattern, names, name)
+    }
+  }
+
+  found.sort()
+  found.dedup()
+  found
+}
+
 // Rules are filed under their pattern's fixed start, so that thousands of exceptions for single
 // files don't each have to be tried on every path.
 pub type Rulebook<T> {
-  by_start: Map<Text, List<Rule<T>>>,
+  by_start: Map<Text, Shelf<T>>,
   // Every rule that was added, for the claims.
   pub readonly rules: ProofOnly<List<Rule<T>>>,
 }
   claim every rule in @rules {
-    any start, filed in @by_start {
-      start == rule.pattern.start() and any other in filed { identical(other, rule) }
+    any start, shelf in @by_start {
+      start == rule.pattern.start() and any other in shelf.rules { identical(other, rule) }
     }
   }
-  claim every _, filed in @by_start {
-    every rule in filed {
+  claim every _, shelf in @by_start {
+    every rule in shelf.rules {
       any other in @rules { identical(other, rule) }
     }
   }
@@ -35,7 +96,7 @@ pub fn Rulebook.add(edit self, take rule: Rule<T>) {
   claim identical(@rules, old @rules + [old rule])
 
   @rules = proof_only(@rules + [rule])
-  @by_start.get_or_insert(rule.pattern.fixed_start(), []).push(rule)
+  @by_start.get_or_insert(rule.pattern.fixed_start(), Shelf {}).add(rule)
 }
 
 // What each of the rules says.
@@ -44,7 +105,7 @@ pub fn Rulebook.answers<T: Copy + Equal>(self) -> List<T> {
     result.has(answer) == any rule in @rules { rule.answer == answer }
   }
 
-  @by_start.values().flat_map(rules => rules.map(rule => copy rule.answer))
+  @by_start.values().flat_map(shelf => shelf.rules.map(rule => copy rule.answer))
 }
 
 // Whole paths are equally specific, whether or not they're written with `{name}`.
@@ -118,16 +179,18 @@ pub fn Rulebook.candidates<T, U: Owned>(
     }
 
     spec before = found
-    if @by_start.get(path[..end]) is some(rules) {
-      for done, rule in rules {
+    if @by_start.get(path[..end]) is some(shelf) {
+      shortlist = shelf.shortlist(names[1..])
+      for done, at in shortlist {
         invariant before.size <= found.size and identical(found[..before.size], before)
 
-        invariant every other in rules[..done] {
-          if other.pattern.matches(names[1..]) {
+        invariant every tried, other in shelf.rules {
+          if shortlist[..done].has(tried) and other.pattern.matches(names[1..]) {
             any candidate in found { is_from(candidate, other, names[1..], complete) }
           }
         }
 
+        rule = shelf.rules[at]
         matched = rule.pattern.find(names[1..]) else continue
         answer = complete(rule.answer, matched)
         found.push(Candidate { rank: rule.rank(), answer, origin: rule.origin })

@@ -92,3 +92,28 @@ pub proof fn match_has_start(pattern: Pattern, names: [Str]) {
 
   literals_are_names(pattern.parts, names, pattern.depth())
 }
+
+proof fn literal_takes_a_name(parts: [Part], names: [Str], part_at: Int, name_at: Int, name: Text) {
+  require 0 <= part_at <= parts.size, can_fit(parts, names, part_at, name_at)
+  require parts[part_at..].has(:literal(name))
+  decreases max(parts.size - part_at, 0) + max(names.size - name_at, 0)
+  claim any other in names { other == name }
+
+  if parts[part_at] is not :any_depth {
+    if parts[part_at] != :literal(name) {
+      literal_takes_a_name(parts, names, part_at + 1, name_at + 1, name)
+    }
+  } else if can_fit(parts, names, part_at + 1, name_at) {
+    literal_takes_a_name(parts, names, part_at + 1, name_at, name)
+  } else {
+    literal_takes_a_name(parts, names, part_at, name_at + 1, name)
+  }
+}
+
+// A pattern only matches paths that have each name that it spells out.
+pub proof fn match_has_name(pattern: Pattern, names: [Str], name: Text) {
+  require pattern.matches(names), pattern.spells(name)
+  claim any other in names { other == name }
+
+  literal_takes_a_name(pattern.parts, names, 0, 0, name)
+}
