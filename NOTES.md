@@ -3,14 +3,6 @@
 ## Open questions
 Each says what happens today. The limits that the owner has settled are in README.md.
 
-- **What if the new release has a path where a kept package has a file?** The ticket for `keep` says
-  that the new descriptions say nothing about a kept package, but rule 4 says that the file gets a
-  takeover. Rule 4 wins: the takeover is declared just as it would be without `keep`. The package is
-  still kept, and nothing obsoletes it. But a takeover means that it can't stay installed beside the
-  taker, so there's a warning. Should the build stop instead, or the package be obsoleted?
-- **May a kept package share a directory with a new one?** It may, with no takeover, since rule 4 is
-  about files, and a takeover would force the kept package out. So the two both own that directory
-  once they're installed, which two packages of one release never do.
 - **Does taking over a base system's directory make a package obsolete the giver?** It doesn't. The
   takeover counts as any change of owner does, and only a path that's now a file or a link leads to
   `Obsoletes`. Otherwise one old link at `/usr/share/locale` would install every language.

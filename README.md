@@ -163,11 +163,16 @@ knows which of two versions is newer.
 
 ## Limits
 
-- **A release's packages never own a directory jointly.**
-- **A kept package's own requirements aren't read.** If it requires a sibling at its old version, it
-  holds back that sibling's upgrade.
+- **A release's packages never own a directory jointly.** One of them may with a package that's kept,
+  or that has moved to another program.
+- **A kept package can be forced out by its own requirements,** which aren't read. If it requires a
+  sibling at its old version, it has to go or hold back that sibling's upgrade.
+- **A kept package can be forced out for a file that it has in any `--previous`,** even one that a
+  later version of it gave up. The build warns and goes on, and nothing obsoletes the package.
 - **A later release only knows of a kept package from a `--previous` that lists it.** Without one,
   it's neither obsoleted nor taken over from.
+- **An upgrade doesn't install a package that outgrew its fold limit.** That package takes its files
+  over from their old holder, which isn't gone, so users lose them until they install it.
 - **A link to a directory requires only the directory's owner,** and not those of what's inside it.
   Otherwise one link to `/usr/share/locale` would pull in every language.
 - **A link to a base system's directory that the build lacks stops the build,** unless an `external`
@@ -186,6 +191,10 @@ knows which of two versions is newer.
   `api` and `css`.
 - **A file that lost whole lines looks whole.** If a listing or an earlier manifest is cut at a
   line's end, files or takeovers go missing. For a listing, check find's exit code.
+- **A policy that's cut short may look whole,** even if it's cut inside a line, since its last line
+  needs no newline. `discard /usr/lib/**/*.la` can become `discard /usr/lib/**`.
+- **An empty `--out` loses its mode and group,** since a new folder replaces it.
+- **Files in a `--previous` can't be links out of it.** The folder itself can be a link.
 - **A link's name that's crafted with both tabs and a newline** can read as two entries.
 
 ## What's proved, and what's tested
