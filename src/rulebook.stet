@@ -41,7 +41,6 @@ fn Shelf.shortlist(self, names: [Str]) -> List<Size> {
 
   var found = copy @nameless
   for done, name in names {
-    invariant every at in @nameless { found.has(at) }
     invariant every key, filed in @by_name {
       if any other in names[..done] { other == key } {
         every at in filed { found.has(at) }

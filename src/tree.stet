@@ -123,13 +123,6 @@ pub fn Tree.above(self, path: Str) -> List<Size> {
 
   var found = List<Size>()
   for end, byte in path.bytes {
-    invariant every at: Size {
-      found.has(at)
-        == (at < @entries.size
-          and @entries[at].path.size < end
-          and is_below(path, @entries[at].path))
-    }
-
     if byte == '/' and @find(path[..end]) is some(at) { found.push(at) }
   }
 

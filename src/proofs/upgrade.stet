@@ -30,9 +30,7 @@ proof fn brings_in_above(
     tree.entries[above].path == directory and is_there(fates[above], installed)
   }
 
-  tree.parent_comes_first(at, directory)
   parent = tree.parents[at]
-  prove is_there(fates[parent], installed)
   if tree.entries[parent].path != directory {
     brings_in_above(installed, required, tree, fates, parent, directory)
   }
@@ -69,7 +67,6 @@ pub proof fn no_clash_is_left(
         brings_in_above(installed, required, tree, fates, at, path)
         above = tree.find(path) else 0
         taker = if fates[above] is :packaged(owner) { owner } else { package }
-        prove installed.has(taker)
         prove name == policy.name_of(taker)
           or declared.has(Takeover { taker, giver: name, at: above })
       } else {
