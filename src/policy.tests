@@ -1,4 +1,3 @@
-import arrays
 import ./ranking
 import ./worlds { Few }
 
@@ -254,6 +253,10 @@ table Spelling | written: Str    | weight: Int | is_whole: Bool {
   scattered    | `l??{name}.*`   | 3           | false
 }
 
+fn pattern_of(spellings: [Spelling], program: Str) -> Text {
+  spellings.map(it => "/{it.written}").join("").replace("PROGRAM", program)
+}
+
 fn specificity(spellings: [Spelling], program: Str) -> Int {
   if spellings.all(it => it.is_whole) { return 1000 }
   spellings.sum(it => it.weight + it.written.count("PROGRAM") * program.size)
@@ -271,10 +274,7 @@ test "two patterns rank as they're written, whatever the program is called" (
 ) {
   programs: List<Name> = ["R", "bc", "zlib", "openssl", "fontconfig"]
   for program in programs {
-    [one, other] = arrays.map([first, second], spellings => {
-      spellings.map(it => "/{it.written}").join("").replace("PROGRAM", program)
-    })
-
+    (one, other) = (pattern_of(first, program), pattern_of(second, program))
     var policy = Policy(program)
     policy.read(source, "first", "runtime {one}\nexternal a {one}")
     policy.read(source, "second", "discard {other}\nexternal b {other}")
