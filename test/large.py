@@ -57,3 +57,12 @@ summary = split("4 --exceptions keeping --previous first --out fourth")
 assert summary.endswith(f"\n{FILES:,} takeovers declared\nfoo is kept\n"), summary
 with open("fourth/foo2.description") as description:
     assert "Obsoletes:" not in description.read()
+
+# Each file used to be a directory that no line lists, and each set a link where the base system now has one.
+os.mkdir("inverted")
+write("inverted/index", ["program foo", "version 0", "runtime old", "package old", "package links"])
+write("inverted/old.manifest", [f"f\t644\t1\t{data_file(n)}/a/b" for n in range(FILES)])
+write("inverted/links.manifest", [f"l\t777\t1\t/usr/share/foo/set{n}\tx" for n in range(SETS)])
+write("sets", ["system /usr/share/foo/*"])
+summary = split("5 --exceptions sets --previous inverted --out fifth")
+assert summary.endswith(f"\n{FILES + SETS:,} takeovers declared\n"), summary
