@@ -237,7 +237,7 @@ parsed, and end before the release is turned into text. The gaps that they share
   directory that a kept or moved package only ever had as a directory, so that never forces one out.
 - **No clash is left.** Installing a package, with what it requires, upgrades or takes over from
   every earlier package that had a file or a link at or above one of its paths, or had anything at
-  or below one of its files or links. The root is taken to have been a directory.
+  or below one of its files or links.
 - **An earlier package is kept just when** `keep` matches it, it would otherwise be gone, and no
   folded package has its name. That doesn't prove that it can stay installed: a takeover, or its own
   requirements, may still force it out.
@@ -261,8 +261,8 @@ nothing if the build stops.
   lacks it. Nothing is known about other links there, or in other programs' packages.
 - Linux looks up a path as [src/lookup.stet](src/lookup.stet) says. Even without that, a link that
   gives a packaged path directly, with no `.` or `..`, is proved to require its owner.
-- The earlier manifests are complete. A directory that one leaves out is only taken over by a file or
-  a link.
+- The earlier manifests are complete, and none has a file or a link at `/`. A directory that one
+  leaves out is only taken over by a file or a link.
 - The new version is higher than the earlier ones, or a declaration with `< V` misses them.
 
 Two things are checked on every run: that the parents have no loop, and that an index lists all of
@@ -290,6 +290,8 @@ one of this build's, and that a sound build isn't stopped. The main tests are th
 - Generated builds are split with and without `keep`, which may change no manifest. No description
   may obsolete a package that the summary says is kept.
 - Pairs of patterns are ranked for programs with names of several lengths, against a count by hand.
+- 450,000 files are split by 4,800 rules with wildcards, which have to give the same release as
+  they do spelled out, in about the same time.
 - Listings are cut at random, and links are given odd targets. No line may be misread.
 - Random builds are installed on a real disk, where the kernel tries their relative links, with and
   without system links, and with random parents.
