@@ -105,7 +105,7 @@ those paths below TARGET, or discard them with `discard PATH/**`. An earlier man
 PATH counts as that path below TARGET, and a takeover lists the new path.
 
 **A link requires** the owner of its target, and of each link and directory on the way. A link that
-loops stops the build. So does one to a discarded or missing file, unless an `external` rule covers
+loops, or takes more than 40 links to follow, stops the build. So does one to a discarded or missing file, unless an `external` rule covers
 it. A system link on the way is followed as on Linux, and counts toward the limit of 40 links. It
 requires no package itself, and `external` rules see the path that it leads to.
 
@@ -143,6 +143,11 @@ path that's now a file or a link. If another program's release lists it, it's al
 that program. So when bar becomes foo, foo-dev obsoletes bar-dev. The runtime package obsoletes it
 if nothing else does, and also if it was an earlier release's runtime package. If an index has no
 `runtime` line, each of its packages counts as one.
+
+An earlier package that's now folded is obsoleted in the same way, so not always by its holder. The
+runtime package can be a successor, and then obsoletes the old package even if another does too.
+Taking over a base system's directory doesn't make the taker obsolete the giver. Otherwise one old
+link at `/usr/share/locale` would install every language.
 
 **An earlier package is kept** if a `keep` NAME matches it, it would otherwise be gone, and this
 release doesn't fold a package of that name. Even a runtime package can be. It stays installed
