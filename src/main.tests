@@ -6,36 +6,76 @@ import ./model { Earlier }
 import ./samples { listing_of }
 import ./worlds { World }
 
-const sample_policy = [
-  "system /usr /usr/*",
-  "runtime /**",
-  "development /usr/include/**",
-  `language /usr/share/{name}/{lang}.mo`,
-  "discard /**/*.la",
-].join("\n")
+// A distribution's usual policy, with these statements added from its fourth line on.
+fn usual_policy(statements: Str) -> Text {
+  """
+    system /usr/bin /usr/include /usr/lib /usr/share
+    runtime /**
+    development /usr/include/** /usr/lib/*.so /usr/lib/*.a
+    {statements}
+    """
+}
 
-const sample_listing = listing_of([
+const sample_statements = "language /usr/share/\{name}/\{lang}.mo\ndiscard /**/*.la"
+
+const sample_entries: [Str] = [
   "/usr/include/foo.h 30",
   "/usr/lib/libfoo.la 5",
   "/usr/lib/libfoo.so.1 900",
   "/usr/share/foo/de.mo 20",
-])
+]
 
+// The machine starts with the sample build.
 fn with_tool(scene: fn()) {
-  files: List<(Str, [u8])> = [("list", sample_listing.bytes), ("policy", sample_policy.bytes)]
+  (listing, policy) = (listing_of(sample_entries), usual_policy(sample_statements))
+  files: List<(Str, [u8])> = [("list", listing.bytes), ("policy", policy.bytes)]
   scenarios.run(main, autostart: false, files: files, scene)
 }
 
-const command = "foo 1.0 --listing list --policy policy --first-release --out out"
-const upgrade = "foo 2.0 --listing list --policy policy --previous out --out next"
+// Replaces the sample build. The entries are written as `listing_of` takes them.
+fn write_build(entries: [Str], statements: Str = "") {
+  write_file("list", listing_of(entries))
+  write_file("policy", usual_policy(statements))
+}
+
+// Writes an earlier release by hand. `heading` is what its index has before the packages.
+fn write_earlier(heading: Str, packages: [(Str, List<Str>)], folder: Str = "old") {
+  write_file(
+    "{folder}/index",
+    "{heading}\n" + packages.map(((name, _)) => "package {name}\n").join(""),
+  )
+  for (name, entries) in packages { write_file("{folder}/{name}.manifest", listing_of(entries)) }
+}
+
+fn command(version: Version, options: Str, program: Str = "foo", out: Str = "out") -> Text {
+  "{program} {version} --listing list --policy policy --out {out} {options}"
+}
+
+// Makes version 1.0. To upgrade from it, pass `out: "old"`.
+fn first_release(options: Str = "", program: Str = "foo", out: Str = "out") -> CommandResult {
+  run_command(command("1.0", "--first-release {options}", program, out))
+}
+
+// Makes a release that follows the one in the folder `old`.
+fn upgrade_to(version: Version, options: Str = "", out: Str = "out") -> CommandResult {
+  run_command(command(version, "--previous old {options}", out: out))
+}
+
+fn printed(lines: [Str]) -> CommandResult { CommandResult { stdout: lines.join("\n") + "\n" } }
 
 fn refusal(exit_code: u8, message: Str) -> CommandResult {
   CommandResult { exit_code, stderr: "splitpkg: {message}\n" }
 }
 
+// What a package's description has after its size.
+fn declarations(package: Str) -> List<Text> {
+  description = read_file("out/{package}.description") else panic("the package was written")
+  description.lines()[5..].map(line => Text(line))
+}
+
 test "a build is split into a folder of manifests" with scenarios {
   with_tool(() => {
-    expect run_command(command) == CommandResult {
+    expect first_release() == CommandResult {
       stdout: """
         package      files  bytes
         foo              1    900
@@ -68,7 +108,7 @@ test "a build is split into a folder of manifests" with scenarios {
 test "the runtime package provides what's folded into it" with scenarios {
   with_tool(() => {
     write_file("local", "fold language 21\n")
-    ran = run_command("{command} --exceptions local")
+    ran = first_release("--exceptions local")
     expect ran.stdout.ends_with("\nfoo-lang-de is folded into foo\n")
     expect read_file("out/foo-lang-de.manifest") is none
     expect read_file("out/foo.description") is some(description)
@@ -78,10 +118,10 @@ test "the runtime package provides what's folded into it" with scenarios {
 
 test "a description says what's required, and why" with scenarios {
   with_tool(() => {
-    extra = listing_of(["/usr/include/z.h -> zlib.h", "/usr/include/de -> ../share/foo/de.mo"])
-    write_file("list", sample_listing + extra + listing_of(["/usr/share/foo/icon"]))
+    links: [Str] = ["/usr/include/z.h -> zlib.h", "/usr/include/de -> ../share/foo/de.mo"]
+    write_build(sample_entries + links + ["/usr/share/foo/icon"], sample_statements)
     write_file("local", "external zlib-dev /usr/include/zlib.h\nrequire-runtime development yes")
-    expect run_command("{command} --exceptions local").exit_code == 0
+    expect first_release("--exceptions local").exit_code == 0
     expect read_file("out/foo-dev.description") is some(description) and description.ends_with("""
       Requires: foo = 1.0
         for the link /usr/include/de
@@ -98,10 +138,10 @@ test "a description says what's required, and why" with scenarios {
 
 test "files that change owner are declared, in the package that now has them" with scenarios {
   with_tool(() => {
-    expect run_command(command).exit_code == 0
+    expect first_release(out: "old").exit_code == 0
     write_file("local", "fold language 21\ndevelopment /usr/lib/*.so.1\n")
-    expect run_command("{upgrade} --exceptions local").stdout.ends_with("\n3 takeovers declared\n")
-    expect read_file("next/foo.description") is some(runtime) and runtime.ends_with("""
+    expect upgrade_to("2.0", "--exceptions local").stdout.ends_with("\n3 takeovers declared\n")
+    expect read_file("out/foo.description") is some(runtime) and runtime.ends_with("""
       Provides: foo-lang-de = 2.0
       Takes-Over: foo-lang-de < 2.0
         /usr/share/foo
@@ -109,46 +149,9 @@ test "files that change owner are declared, in the package that now has them" wi
       Obsoletes: foo-lang-de < 2.0
 
       """)
-    expect read_file("next/foo-dev.description") is some(development)
+    expect read_file("out/foo-dev.description") is some(development)
       and development.ends_with("Size: 930\nTakes-Over: foo < 2.0\n  /usr/lib/libfoo.so.1\n")
   })
-}
-
-// Writes a build's listing, and a distribution's usual policy with these statements added.
-fn write_build(entries: [Str], statements: Str = "") {
-  write_file("list", listing_of(entries))
-  write_file(
-    "policy",
-    """
-      system /usr/bin /usr/include /usr/lib /usr/share
-      runtime /**
-      development /usr/include/** /usr/lib/*.so /usr/lib/*.a
-      {statements}
-      """,
-  )
-}
-
-// Writes an earlier release by hand. `heading` is what its index has before the packages.
-fn write_earlier(heading: Str, packages: [(Str, Str)], folder: Str = "old") {
-  write_file(
-    "{folder}/index",
-    "{heading}\n" + packages.map(((name, _)) => "package {name}\n").join(""),
-  )
-  for (name, paths) in packages {
-    write_file("{folder}/{name}.manifest", listing_of(paths.words().list()))
-  }
-}
-
-fn upgrade_to(version: Str, options: Str = "") -> CommandResult {
-  run_command("foo {version} --listing list --policy policy --previous old --out out {options}")
-}
-
-fn printed(lines: [Str]) -> CommandResult { CommandResult { stdout: lines.join("\n") + "\n" } }
-
-// What a package's description has after its size.
-fn declarations(package: Str) -> List<Text> {
-  description = read_file("out/{package}.description") else panic("the package was written")
-  description.lines()[5..].map(line => Text(line))
 }
 
 const program_and_header = printed([
@@ -164,7 +167,7 @@ test "an upgrade keeps the program, even if only a header of its old package sur
   with_tool(() => {
     write_build(["/usr/bin/foo 900", "/usr/include/foo.h 40"])
     write_earlier(each("program foo\nversion 1", "program foo\nversion 1\nruntime foo-bin"), [
-      ("foo-bin", "/usr/bin/foo1 /usr/include/foo.h"),
+      ("foo-bin", ["/usr/bin/foo1", "/usr/include/foo.h"]),
     ])
     expect upgrade_to("2") == program_and_header
     expect declarations("foo") == ["Obsoletes: foo-bin < 2"]
@@ -177,8 +180,8 @@ test "a package that wasn't the runtime package is obsoleted only by its heirs" 
   with_tool(() => {
     write_build(["/usr/bin/foo 900", "/usr/include/foo.h 40"])
     write_earlier("program foo\nversion 1\nruntime foo-bin", [
-      ("foo-bin", "/usr/bin/foo1"),
-      ("foo-headers", "/usr/include/foo.h"),
+      ("foo-bin", ["/usr/bin/foo1"]),
+      ("foo-headers", ["/usr/include/foo.h"]),
     ])
     expect upgrade_to("2") == program_and_header
     expect declarations("foo") == ["Obsoletes: foo-bin < 2"]
@@ -193,10 +196,9 @@ test "French doesn't replace German because of a directory" with scenarios {
       ["/usr/bin/foo 900", "/usr/share/foo/fr/messages 70"],
       `language /usr/share/foo/{lang}/**`,
     )
-    german = "/usr/share/foo/ /usr/share/foo/de/ /usr/share/foo/de/messages"
     write_earlier(each("program foo\nversion 1", "program foo\nversion 1\nruntime foo"), [
-      ("foo", "/usr/bin/foo"),
-      ("foo-lang-de", german),
+      ("foo", ["/usr/bin/foo"]),
+      ("foo-lang-de", ["/usr/share/foo/", "/usr/share/foo/de/", "/usr/share/foo/de/messages"]),
     ])
     expect upgrade_to("2") == printed([
       "package      files  bytes",
@@ -213,7 +215,7 @@ test "French doesn't replace German because of a directory" with scenarios {
 test "a renamed program replaces its old self, even if that had a higher version" with scenarios {
   with_tool(() => {
     write_build(["/usr/bin/tool 900"], "formerly bar")
-    write_earlier("program bar\nversion 5", [("bar", "/usr/bin/tool")])
+    write_earlier("program bar\nversion 5", [("bar", ["/usr/bin/tool"])])
     expect upgrade_to("1") == printed([
       "package      files  bytes",
       "foo              1    900",
@@ -227,7 +229,7 @@ test "a renamed program replaces its old self, even if that had a higher version
 test "a package that keeps its name through a rename keeps its version too" with scenarios {
   with_tool(() => {
     write_build(["/usr/bin/tool", "/usr/include/a.h"], "formerly bar\nname runtime tool")
-    write_earlier("program bar\nversion 5", [("tool", "/usr/bin/tool /usr/include/a.h")])
+    write_earlier("program bar\nversion 5", [("tool", ["/usr/bin/tool", "/usr/include/a.h"])])
     expect upgrade_to("6").exit_code == 0
     expect declarations("foo-dev") == ["Takes-Over: tool < 6", "  /usr/include/a.h"]
   })
@@ -251,11 +253,11 @@ test "after a rename, users keep their headers and translations" with scenarios 
     )
     write_file("local", "formerly bar\n")
     write_earlier("program bar\nversion 1\nruntime bar", [
-      ("bar", "/usr/bin/bar"),
-      ("bar-dev", "/usr/include/bar.h"),
-      ("bar-doc", "/usr/share/doc/bar/ /usr/share/doc/bar/README"),
-      ("bar-lang-de", "/usr/share/locale/de/LC_MESSAGES/bar.mo"),
-      ("bar-lang-fr", "/usr/share/locale/fr/LC_MESSAGES/bar.mo"),
+      ("bar", ["/usr/bin/bar"]),
+      ("bar-dev", ["/usr/include/bar.h"]),
+      ("bar-doc", ["/usr/share/doc/bar/", "/usr/share/doc/bar/README"]),
+      ("bar-lang-de", ["/usr/share/locale/de/LC_MESSAGES/bar.mo"]),
+      ("bar-lang-fr", ["/usr/share/locale/fr/LC_MESSAGES/bar.mo"]),
     ])
     expect upgrade_to("2", "--exceptions local") == printed([
       "package      files  bytes",
@@ -282,7 +284,7 @@ test "a rename is followed wherever the policy has the mark, but not where it sp
       ("libfoo", "", "bar-libfoo", "foo-libfoo"),
     )
     write_build(["/usr/lib/a"], "extra:{label} /usr/lib/a\nextra {label}\n{setting}\nformerly bar")
-    write_earlier("program bar\nversion 1\nruntime bar", [("bar", ""), (earlier, "/usr/lib/b")])
+    write_earlier("program bar\nversion 1\nruntime bar", [("bar", []), (earlier, ["/usr/lib/b"])])
     expect upgrade_to("2").exit_code == 0
     expect declarations(heir).has("Obsoletes: {earlier}")
   })
@@ -292,8 +294,8 @@ test "a package that another program now ships is left installed" with scenarios
   with_tool(() => {
     write_build(["/usr/bin/foo 900"], "external foo-doc /usr/share/foo/**")
     write_earlier("program foo\nversion 1", [
-      ("foo", "/usr/bin/foo"),
-      ("foo-doc", "/usr/share/foo/ /usr/share/foo/manual"),
+      ("foo", ["/usr/bin/foo"]),
+      ("foo-doc", ["/usr/share/foo/", "/usr/share/foo/manual"]),
     ])
     expect upgrade_to("2") == printed([
       "package      files  bytes",
@@ -307,7 +309,7 @@ test "a package that another program now ships is left installed" with scenarios
 test "what's taken from a package that another program now ships is still declared" with scenarios {
   with_tool(() => {
     write_build(["/usr/bin/foo"], "formerly bar\nexternal data /usr/share/data/**")
-    write_earlier("program {each("foo", "bar")}\nversion 1", [("data", "/usr/bin/foo")])
+    write_earlier("program {each("foo", "bar")}\nversion 1", [("data", ["/usr/bin/foo"])])
     expect upgrade_to("2").exit_code == 0
     expect declarations("foo") == ["Takes-Over: data < 2", "  /usr/bin/foo"]
   })
@@ -319,8 +321,8 @@ test "a package that's required from another program isn't forced out for a dire
     write_build(["/usr/bin/foo 900", "/usr/share/foo/default.ttf -> fonts/a.ttf"])
     write_file("local", "external foo-fonts /usr/share/foo/fonts/**\n")
     write_earlier("program foo\nversion 11\nruntime foo", [
-      ("foo", "/usr/bin/foo"),
-      ("foo-fonts", "/usr/share/foo/ /usr/share/foo/fonts/ /usr/share/foo/fonts/a.ttf"),
+      ("foo", ["/usr/bin/foo"]),
+      ("foo-fonts", ["/usr/share/foo/", "/usr/share/foo/fonts/", "/usr/share/foo/fonts/a.ttf"]),
     ])
     expect upgrade_to("12", "--exceptions local") == printed([
       "package      files  bytes",
@@ -337,10 +339,10 @@ test "another program's package gives up a file, but not the directory that it's
   with_tool(() => {
     write_build(["/usr/bin/foo 900", "/usr/share/foo/COPYING 40"])
     write_file("local", "require-external runtime foo-fonts\n")
-    fonts = "/usr/share/foo/fonts/ /usr/share/foo/fonts/a.ttf"
+    fonts: List<Str> = ["/usr/share/foo/fonts/", "/usr/share/foo/fonts/a.ttf"]
     write_earlier("program foo\nversion 11\nruntime foo", [
-      ("foo", "/usr/bin/foo"),
-      ("foo-fonts", "/usr/share/foo/ /usr/share/foo/COPYING {fonts}"),
+      ("foo", ["/usr/bin/foo"]),
+      ("foo-fonts", fonts + ["/usr/share/foo/", "/usr/share/foo/COPYING"]),
     ])
     expect upgrade_to("12", "--exceptions local") == printed([
       "package      files  bytes",
@@ -363,8 +365,8 @@ test "a package that's shipped or folded gives up a directory, even if an extern
     folding = each("", "fold development 999")
     write_build(["/usr/include/a.h", "/usr/share/foo/a"], "external foo-dev /opt/**\n{folding}")
     write_earlier("program foo\nversion 1\nruntime foo", [
-      ("foo", ""),
-      ("foo-dev", "/usr/share/foo/"),
+      ("foo", []),
+      ("foo-dev", ["/usr/share/foo/"]),
     ])
     expect upgrade_to("2").exit_code == 0
     expect declarations("foo").last_items(2) == ["Takes-Over: foo-dev < 2", "  /usr/share/foo"]
@@ -378,7 +380,7 @@ test "a file that moves from /lib to another package's /usr/lib is taken over" w
       ["/usr/lib/libfoo.so.1 900", "/usr/lib/libfoo.a 500", link],
       "system-link /lib /usr/lib",
     )
-    write_earlier("program foo\nversion 1", [("foo", "/lib/libfoo.a /lib/libfoo.so.1")])
+    write_earlier("program foo\nversion 1", [("foo", ["/lib/libfoo.a", "/lib/libfoo.so.1"])])
     expect upgrade_to("2") == printed([
       "package      files  bytes",
       "foo              1    900",
@@ -404,7 +406,7 @@ test "an earlier path is taken over once, through however many system links it's
       "system-link /lib /usr/lib\nsystem-link /usr/lib/opt /opt",
     )
     held = each("/lib/opt/a", "/usr/lib/opt/a", "/lib/ /lib/opt/ /lib/opt/a /opt/a /lib64/b")
-    write_earlier("program foo\nversion 1", [("old", held)])
+    write_earlier("program foo\nversion 1", [("old", held.words().list())])
     expect upgrade_to("2").exit_code == 0
     expect declarations("foo") == ["Takes-Over: old < 2", "  /opt/a", "Obsoletes: old < 2"]
   })
@@ -413,7 +415,7 @@ test "an earlier path is taken over once, through however many system links it's
 test "a label that neither file declares is refused" with scenarios {
   with_tool(() => {
     write_build(["/usr/bin/foo 900"], "extra tools\nextra:tool /usr/bin/*")
-    expect run_command(command) == refusal(2, "policy:5: no extra statement declares tool")
+    expect first_release() == refusal(2, "policy:5: no extra statement declares tool")
   })
 }
 
@@ -430,9 +432,9 @@ test "a library is split off, and required by policy and by a link" with scenari
     )
     write_file("local", "name extra:libs lib\{name}1\nrequire-external development zlib-dev\n")
     write_earlier("program foo\nversion 1\nruntime foo", [
-      ("foo", "/usr/bin/foo /usr/lib/libfoo.so.1"),
+      ("foo", ["/usr/bin/foo", "/usr/lib/libfoo.so.1"]),
     ])
-    expect upgrade_to("2 --exceptions local") == printed([
+    expect upgrade_to("2", "--exceptions local") == printed([
       "package      files  bytes",
       "foo              1    900",
       "foo-dev          2     51",
@@ -476,7 +478,7 @@ fn split_with_static_library(size: Int) -> CommandResult {
       extra static
       """,
   )
-  run_command("foo 2 --listing list --policy policy --exceptions local --first-release --out out")
+  first_release("--exceptions local")
 }
 
 test "a parent that a folded child lifts to its limit takes on the child's requirements"
@@ -492,8 +494,8 @@ test "a parent that a folded child lifts to its limit takes on the child's requi
     ])
     expect declarations("foo") == []
     expect declarations("foo-dev")
-      == ["Requires: zlib-static", "  by policy", "Provides: foo-static = 2"]
-    expect declarations("foo-doc") == ["Requires: foo-dev = 2", "  by policy"]
+      == ["Requires: zlib-static", "  by policy", "Provides: foo-static = 1.0"]
+    expect declarations("foo-doc") == ["Requires: foo-dev = 1.0", "  by policy"]
   })
 }
 
@@ -510,10 +512,10 @@ test "requirements survive being folded twice" with scenarios {
     expect declarations("foo") == [
       "Requires: zlib-static",
       "  by policy",
-      "Provides: foo-dev = 2",
-      "Provides: foo-static = 2",
+      "Provides: foo-dev = 1.0",
+      "Provides: foo-static = 1.0",
     ]
-    expect declarations("foo-doc") == ["Requires: foo = 2", "  by policy"]
+    expect declarations("foo-doc") == ["Requires: foo = 1.0", "  by policy"]
   })
 }
 
@@ -523,7 +525,7 @@ test "a folded package can't be required from another program" with scenarios {
       ["/usr/bin/foo 900", "/usr/include/foo.h 40"],
       "fold development 100\nrequire-external runtime foo-dev",
     )
-    expect run_command(command)
+    expect first_release()
       == refusal(1, "require-external names foo-dev, which is a package of this build")
     expect read_file("out/index") is none
   })
@@ -538,8 +540,10 @@ test "a parent owns the directory that it shares with its child, and takes it ov
       parent extra:libs development
       """)
     write_file("local", "parent extra:libs runtime\nparent development extra:libs\n")
-    write_earlier("program foo\nversion 1\nruntime foo", [("foo", "/usr/bin/foo /usr/lib/foo/")])
-    expect upgrade_to("2 --exceptions local") == printed([
+    write_earlier("program foo\nversion 1\nruntime foo", [
+      ("foo", ["/usr/bin/foo", "/usr/lib/foo/"]),
+    ])
+    expect upgrade_to("2", "--exceptions local") == printed([
       "package      files  bytes",
       "foo              1    900",
       "foo-dev          1     40",
@@ -575,7 +579,7 @@ test "tiny translations add up to a package that has no files of its own" with s
         require-runtime language yes
         """,
     )
-    expect run_command(command) == printed([
+    expect first_release() == printed([
       "package      files  bytes",
       "foo              1    900",
       "foo-lang-ja      1    500",
@@ -603,7 +607,7 @@ test "a directory is a better reason than the policy, whatever statements there 
       ["/usr/include/a.h", "/usr/lib/foo/b", "/usr/lib/foo/c.h"],
       "development /usr/lib/foo/*.h\nrequire-runtime development yes\n{newer}",
     )
-    expect run_command(command).exit_code == 0
+    expect first_release().exit_code == 0
     expect declarations("foo-dev") == ["Requires: foo = 1.0", "  for the directory /usr/lib/foo"]
   })
 }
@@ -619,7 +623,7 @@ test "a directory is the reason, even if it doesn't hold the package's first ent
       ],
       "documentation /**/*.txt\nrequire-runtime documentation yes",
     )
-    expect run_command(command) == printed([
+    expect first_release() == printed([
       "package      files  bytes",
       "foo              2    950",
       "foo-doc          2    330",
@@ -639,9 +643,9 @@ test "an old library is kept, and the new release says nothing about it" with sc
     )
     write_file("local", "keep libfoo1\n")
     write_earlier("program foo\nversion 1\nruntime foo", [
-      ("foo", "/usr/bin/foo"),
-      ("foo-dev", "/usr/lib/libfoo.so"),
-      ("libfoo1", "/usr/lib/libfoo.so.1"),
+      ("foo", ["/usr/bin/foo"]),
+      ("foo-dev", ["/usr/lib/libfoo.so"]),
+      ("libfoo1", ["/usr/lib/libfoo.so.1"]),
     ])
     expect upgrade_to("2", "--exceptions local") == printed([
       "package      files  bytes",
@@ -667,17 +671,17 @@ test "each kept package is listed once, whichever releases and names it's from" 
     )
     write_file("local", "keep libfoo1 libbar*\n")
     write_earlier("program foo\nversion 2\nruntime foo", [
-      ("foo", "/usr/bin/foo"),
-      ("foo-tools", "/usr/bin/foo-tool"),
-      ("libfoo1", "/usr/lib/libfoo.so.1"),
-      ("libfoo2", "/usr/lib/libfoo.so.2"),
+      ("foo", ["/usr/bin/foo"]),
+      ("foo-tools", ["/usr/bin/foo-tool"]),
+      ("libfoo1", ["/usr/lib/libfoo.so.1"]),
+      ("libfoo2", ["/usr/lib/libfoo.so.2"]),
     ])
-    older: [(Str, Str)] = [
-      ("foo", "/usr/bin/foo"),
-      ("libbar3", "/usr/lib/libbar.so.3"),
-      ("libfoo0", "/usr/lib/libfoo.so.0"),
-      ("libfoo1", "/usr/lib/libfoo.so.1"),
-      ("libfoo10", "/usr/lib/libfoo.so.10"),
+    older: [(Str, List<Str>)] = [
+      ("foo", ["/usr/bin/foo"]),
+      ("libbar3", ["/usr/lib/libbar.so.3"]),
+      ("libfoo0", ["/usr/lib/libfoo.so.0"]),
+      ("libfoo1", ["/usr/lib/libfoo.so.1"]),
+      ("libfoo10", ["/usr/lib/libfoo.so.10"]),
     ]
     write_earlier("program foo\nversion 1\nruntime foo", older, folder: "older")
     expect upgrade_to("3", "--exceptions local --previous older") == printed([
@@ -707,9 +711,9 @@ test "a package that this release folds isn't kept" with scenarios {
       "documentation /usr/share/*.txt\nfold documentation 100\nkeep \{name}-*",
     )
     write_earlier("program foo\nversion 1\nruntime foo", [
-      ("foo", "/usr/bin/foo"),
-      ("foo-compat", "/usr/lib/libfoo.so.0"),
-      ("foo-doc", "/usr/share/foo-old.txt"),
+      ("foo", ["/usr/bin/foo"]),
+      ("foo-compat", ["/usr/lib/libfoo.so.0"]),
+      ("foo-doc", ["/usr/share/foo-old.txt"]),
     ])
     expect upgrade_to("2") == printed([
       "package      files  bytes",
@@ -725,7 +729,9 @@ test "a package that this release folds isn't kept" with scenarios {
 test "an earlier runtime package can be kept" with scenarios {
   with_tool(() => {
     write_build(["/usr/lib/libfoo.so.2 700"], "name runtime lib\{name}2\nkeep lib*")
-    write_earlier("program foo\nversion 1\nruntime libfoo1", [("libfoo1", "/usr/lib/libfoo.so.1")])
+    write_earlier("program foo\nversion 1\nruntime libfoo1", [
+      ("libfoo1", ["/usr/lib/libfoo.so.1"]),
+    ])
     expect upgrade_to("2") == printed([
       "package      files  bytes",
       "libfoo2          1    700",
@@ -742,8 +748,8 @@ test "a name that keeps nothing is harmless, even if it matches another program'
     write_build(["/usr/bin/foo 900"], "require-external runtime libfoo1")
     write_file("local", "keep libfoo1 libnone*\n")
     write_earlier("program foo\nversion 1\nruntime foo", [
-      ("foo", "/usr/bin/foo"),
-      ("libfoo1", "/usr/lib/libfoo.so.1"),
+      ("foo", ["/usr/bin/foo"]),
+      ("libfoo1", ["/usr/lib/libfoo.so.1"]),
     ])
     expect upgrade_to("2", "--exceptions local") == printed([
       "package      files  bytes",
@@ -757,7 +763,9 @@ test "a name that keeps nothing is harmless, even if it matches another program'
 test "an old library stays beside the new one in a directory of their own" with scenarios {
   with_tool(() => {
     write_build(["/usr/lib/foo/libfoo.so.2 700"], "keep libfoo1")
-    write_earlier("program foo\nversion 1", [("libfoo1", "/usr/lib/foo/ /usr/lib/foo/libfoo.so.1")])
+    write_earlier("program foo\nversion 1", [
+      ("libfoo1", ["/usr/lib/foo/", "/usr/lib/foo/libfoo.so.1"]),
+    ])
     expect upgrade_to("2") == printed([
       "package      files  bytes",
       "foo              1    700",
@@ -774,7 +782,7 @@ test "a file that's taken from a kept package is still declared, with a warning"
   with_tool(() => {
     write_build(["/usr/lib/foo.conf 40"], "keep libfoo1\nformerly bar\nsystem-link /lib /usr/lib")
     (program, earlier) = each(("foo", "libfoo1 < 2"), ("bar", "libfoo1"))
-    held = "/usr/lib/libfoo.so.1 {each("/usr/lib/foo.conf", "/lib/foo.conf")}"
+    held: List<Str> = ["/usr/lib/libfoo.so.1", each("/usr/lib/foo.conf", "/lib/foo.conf")]
     write_earlier("program {program}\nversion 1", [("libfoo1", held)])
     summary = printed([
       "package      files  bytes",
@@ -797,9 +805,9 @@ test "a link that's now a base system's directory is taken over by the package t
       ["/usr/bin/foo 900", "{man3}/a.3 300", "{man3}/b.3 400"],
       "system /usr/share/man/**\ndocumentation /usr/share/man/**",
     )
-    write_earlier("program foo\nversion 1\nruntime foo", [("foo", "")])
-    pages = listing_of(["/usr/share/foo/", "/usr/share/foo/pages/", "/usr/share/foo/pages/a.3"])
-    write_file("old/foo.manifest", pages + listing_of(["/usr/bin/foo", "{man3} -> ../foo/pages"]))
+    pages: List<Str> = ["/usr/share/foo/", "/usr/share/foo/pages/", "/usr/share/foo/pages/a.3"]
+    link = "{man3} -> ../foo/pages"
+    write_earlier("program foo\nversion 1\nruntime foo", [("foo", pages + ["/usr/bin/foo", link])])
     expect upgrade_to("2") == printed([
       "package      files  bytes",
       "foo              1    900",
@@ -820,9 +828,9 @@ test "each package below such a directory takes it over, in order among its othe
       "system /usr/lib/a\ndevelopment /**/*.h\nkeep kept",
     )
     write_earlier("program foo\nversion 1\nruntime foo", [
-      ("foo", "/usr/lib/a /usr/lib/a.h"),
-      ("gone", "/usr/lib/a"),
-      ("kept", "/usr/lib"),
+      ("foo", ["/usr/lib/a", "/usr/lib/a.h"]),
+      ("gone", ["/usr/lib/a"]),
+      ("kept", ["/usr/lib"]),
     ])
     warnings = upgrade_to("2").stderr
     for taker in ["foo", "foo-dev"] {
@@ -851,9 +859,9 @@ test "a file takes over a directory that earlier manifests only imply" with scen
   with_tool(() => {
     write_build(["/usr/bin/foo 900", "/usr/lib/foo 60"], `keep lib{name}*`)
     write_earlier("program foo\nversion 1\nruntime foo", [
-      ("foo", "/usr/bin/foo"),
-      ("foo-plugins", "/usr/lib/foo/plugins/a.so /usr/lib/foo/plugins/b.so"),
-      ("libfoo1", "/usr/lib/foo/libfoo.so.1"),
+      ("foo", ["/usr/bin/foo"]),
+      ("foo-plugins", ["/usr/lib/foo/plugins/a.so", "/usr/lib/foo/plugins/b.so"]),
+      ("libfoo1", ["/usr/lib/foo/libfoo.so.1"]),
     ])
     summary = printed([
       "package      files  bytes",
@@ -877,11 +885,11 @@ test "a file takes over a directory that earlier manifests only imply" with scen
 test "keep is refused with no name, or with a path" with scenarios {
   with_tool(() => {
     write_build(["/usr/bin/foo 900"], "keep")
-    expect run_command(command) == refusal(2, "policy:4: keep needs a package's name")
+    expect first_release() == refusal(2, "policy:4: keep needs a package's name")
 
     write_build(["/usr/bin/foo 900"])
     write_file("exceptions", "keep libfoo0\nkeep /usr/lib/libfoo.so.*\n")
-    expect run_command("{command} --exceptions exceptions")
+    expect first_release("--exceptions exceptions")
       == refusal(2, "exceptions:2: /usr/lib/libfoo.so.* can't be a package's name")
   })
 }
@@ -893,18 +901,18 @@ test "a loop of parents is refused, even among packages that don't exist" with s
       "extra libs\nparent extra:libs development\nparent development extra:libs",
     )
     why = "the parents form a loop: extra:libs -> development -> extra:libs"
-    expect run_command(command) == refusal(2, "policy:5, policy:6: {why}")
+    expect first_release() == refusal(2, "policy:5, policy:6: {why}")
   })
 }
 
 test "an upgrade can skip a release if both earlier ones are given" with scenarios {
   with_tool(() => {
-    expect run_command(command).exit_code == 0
-    write_file("policy", sample_policy + "\nruntime /usr/include/foo.h")
-    expect run_command(upgrade).exit_code == 0
-    third = "foo 3.0 --listing list --policy policy --previous next"
-    expect not run_command("{third} --out a").stdout.contains("takeover")
-    expect run_command("{third} --previous out --out b").stdout.ends_with("\n1 takeover declared\n")
+    expect first_release(out: "older").exit_code == 0
+    write_build(sample_entries, sample_statements + "\nruntime /usr/include/foo.h")
+    expect run_command(command("2.0", "--previous older", out: "old")).exit_code == 0
+    expect not upgrade_to("3.0", out: "a").stdout.contains("takeover")
+    expect upgrade_to("3.0", "--previous older", out: "b").stdout
+      .ends_with("\n1 takeover declared\n")
   })
 }
 
@@ -912,14 +920,14 @@ test "each release is the model's, given all the ones before it" (builds: [World
     with scenarios {
   with_tool(() => {
     var earlier = List<Earlier>(), previous = ""
-    for version, world in builds {
+    for at, world in builds {
+      version: Version = "{at}"
       write_file("list", world.listing())
       write_file("policy", world.statements(false))
       write_file("exceptions", world.statements(true))
-      inputs = "--listing list --policy policy --exceptions exceptions"
       history = if previous.is_empty() { " --first-release" } else { previous }
-      ran = run_command("foo {version} {inputs} --out {version}{history}")
-      expected = model.release_of(world, "{version}", earlier) else {
+      ran = run_command(command(version, "--exceptions exceptions{history}", out: version))
+      expected = model.release_of(world, version, earlier) else {
         expect ran.exit_code == 1 and read_file("{version}/index") is none
         continue
       }
@@ -937,49 +945,49 @@ test "each release is the model's, given all the ones before it" (builds: [World
 
 test "another program's release is refused, unless it's this one's former name" with scenarios {
   with_tool(() => {
-    expect run_command(command.replace("foo", "bar")).exit_code == 0
-    expect run_command(upgrade) == refusal(
+    expect first_release(program: "bar", out: "old").exit_code == 0
+    expect upgrade_to("2.0") == refusal(
       2,
-      "out can't be the previous release: it's a release of bar. "
+      "old can't be the previous release: it's a release of bar. "
         + "If that was renamed, add the exception: formerly bar",
     )
     write_file("local", "formerly bar\n")
-    expect run_command("{upgrade} --exceptions local").exit_code == 0
-    expect read_file("next/foo-dev.description") is some(description)
+    expect upgrade_to("2.0", "--exceptions local").exit_code == 0
+    expect read_file("out/foo-dev.description") is some(description)
       and description.ends_with("Obsoletes: bar-dev\n")
   })
 }
 
 test "a previous release that's forgotten, incomplete or not older is refused" with scenarios {
   with_tool(() => {
-    expect run_command(command.replace(" --first-release", "")).stderr.contains("give either")
-    expect run_command("{upgrade} --first-release").stderr.contains("give either")
-    expect run_command(upgrade) == refusal(2, "out/index: no such file or folder")
-    write_file("out/index", "program foo\nversion 1.0\npackage foo\n")
-    expect run_command(upgrade) == refusal(2, "out/foo.manifest: no such file or folder")
-    write_file("out/foo.manifest", "")
-    expect run_command(upgrade.replace("2.0", "1.0")).stderr.contains("it has the same version")
-    write_file("out/foo-dev.manifest", "")
-    expect run_command(upgrade)
-      == refusal(2, "out can't be the previous release: its index doesn't list foo-dev.manifest")
+    expect run_command(command("1.0", "")).stderr.contains("give either")
+    expect upgrade_to("2.0", "--first-release").stderr.contains("give either")
+    expect upgrade_to("2.0") == refusal(2, "old/index: no such file or folder")
+    write_file("old/index", "program foo\nversion 1.0\npackage foo\n")
+    expect upgrade_to("2.0") == refusal(2, "old/foo.manifest: no such file or folder")
+    write_file("old/foo.manifest", "")
+    expect upgrade_to("1.0").stderr.contains("it has the same version")
+    write_file("old/foo-dev.manifest", "")
+    expect upgrade_to("2.0")
+      == refusal(2, "old can't be the previous release: its index doesn't list foo-dev.manifest")
   })
 }
 
 test "an earlier index names at most one runtime package, which it has to list" with scenarios {
   with_tool(() => {
-    write_file("out/foo.manifest", "")
-    write_file("out/index", "program foo\nversion 1.0\nruntime foo\nruntime foo\npackage foo\n")
-    expect run_command(upgrade) == refusal(2, "out/index: expected at most one runtime line")
-    write_file("out/index", "program foo\nversion 1.0\nruntime bar\npackage foo\n")
-    expect run_command(upgrade)
-      == refusal(2, "out/index: the runtime package, bar, has no package line")
+    write_file("old/foo.manifest", "")
+    write_file("old/index", "program foo\nversion 1.0\nruntime foo\nruntime foo\npackage foo\n")
+    expect upgrade_to("2.0") == refusal(2, "old/index: expected at most one runtime line")
+    write_file("old/index", "program foo\nversion 1.0\nruntime bar\npackage foo\n")
+    expect upgrade_to("2.0")
+      == refusal(2, "old/index: the runtime package, bar, has no package line")
   })
 }
 
 test "rules that disagree stop the build, and nothing is written" with scenarios {
   with_tool(() => {
     write_file("local", "runtime /**/f*\ndiscard /**/*h\n")
-    expect run_command("{command} --exceptions local") == refusal(
+    expect first_release("--exceptions local") == refusal(
       1,
       "/usr/include/foo.h: equally specific rules disagree: "
         + "local:1 (/**/f*) says runtime, but local:2 (/**/*h) says discard",
@@ -1007,7 +1015,7 @@ test "one policy discards every program's INSTALL, however long its name is" wit
         runtime /usr/share/doc/\{name}/COPYING
         """,
     )
-    ran = run_command(command.replace("foo", program))
+    ran = first_release(program: program)
     expect ran.exit_code == 0 and ran.stderr == ""
     expect ran.stdout.lines()[1..].map(row => row.words().list().join(" "))
       == ["{program} 2 940", "{program}-doc 1 300", "(discarded) 2 75"]
@@ -1018,7 +1026,7 @@ test "a whole path is as specific with the program's name spelled out as without
   with_tool(() => {
     write_build(["/usr/bin/openssl 900"])
     write_file("local", "runtime /usr/bin/\{name}\ndevelopment /usr/bin/openssl\n")
-    expect run_command("{command.replace("foo", "openssl")} --exceptions local") == refusal(
+    expect first_release("--exceptions local", program: "openssl") == refusal(
       1,
       "/usr/bin/openssl: equally specific rules disagree: "
         + "local:1 (/usr/bin/openssl) says runtime, but local:2 (/usr/bin/openssl) says development",
@@ -1047,7 +1055,7 @@ test "rules that are alike up to a wildcard are told apart by the names after it
         discard {top}/**/build.*
         """,
     )
-    expect run_command(command.replace("foo", "tex")) == printed([
+    expect first_release(program: "tex") == printed([
       "package      files  bytes",
       "tex              1  50000",
       "tex-pkg1         2     21",
@@ -1061,8 +1069,7 @@ test "rules that are alike up to a wildcard are told apart by the names after it
 test "a link can't replace a directory of the base system" with scenarios {
   with_tool(() => {
     write_build(["/usr/man/foo.1 30", "/usr/share/man -> ../man"], "system /usr/share/man/**")
-    expect run_command(command)
-      == refusal(1, "/usr/share/man: the base system has a directory here")
+    expect first_release() == refusal(1, "/usr/share/man: the base system has a directory here")
     expect read_file("out/index") is none
   })
 }
@@ -1070,7 +1077,7 @@ test "a link can't replace a directory of the base system" with scenarios {
 test "nothing is packaged at or below a system link, but it can be discarded" with scenarios {
   with_tool(() => {
     write_build(["/lib/libfoo.so.1 900", "/lib64/a"], "system-link /lib /usr/lib")
-    expect run_command(command) == CommandResult {
+    expect first_release() == CommandResult {
       exit_code: 1,
       stderr: """
         splitpkg: /lib: the base system has a link here
@@ -1080,7 +1087,7 @@ test "nothing is packaged at or below a system link, but it can be discarded" wi
     }
 
     write_file("local", "discard /lib/**\n")
-    expect run_command("{command} --exceptions local").exit_code == 0
+    expect first_release("--exceptions local").exit_code == 0
     expect read_file("out/foo.manifest") == listing_of(["/lib64/", "/lib64/a"])
   })
 }
@@ -1088,7 +1095,7 @@ test "nothing is packaged at or below a system link, but it can be discarded" wi
 test "a warning doesn't stop the build" with scenarios {
   with_tool(() => {
     write_file("local", "discard /gone\n")
-    ran = run_command("{command} --exceptions local")
+    ran = first_release("--exceptions local")
     expect ran.exit_code == 0
       and ran.stderr == "splitpkg: warning: local:1 (/gone) places nothing\n"
   })
@@ -1096,11 +1103,11 @@ test "a warning doesn't stop the build" with scenarios {
 
 test "input that can't be used is refused" with scenarios {
   with_tool(() => {
-    expect run_command("{command} --exceptions x") == refusal(2, "x: no such file or folder")
-    expect run_command(command.replace("foo", "../foo")).exit_code == 2
-    expect run_command(command.replace("1.0", "1,0")).exit_code == 2
+    expect first_release("--exceptions x") == refusal(2, "x: no such file or folder")
+    expect first_release(program: "../foo").exit_code == 2
+    expect run_command(command("1.0", "--first-release").replace("1.0", "1,0")).exit_code == 2
     write_file("list", "f\t644\t1\ta\n")
-    expect run_command(command)
+    expect first_release()
       == refusal(2, "list:1: a path begins with a slash, and has no empty, . or .. parts")
   })
 }
@@ -1109,7 +1116,7 @@ test "an option that takes one file can't be given two" with scenarios {
   with_tool(() => {
     write_file("local", "discard /usr/include/**\n")
     option = each("--listing list", "--policy policy", "--exceptions local", "--out other")
-    ran = run_command("{command} --exceptions local {option}")
+    ran = first_release("--exceptions local {option}")
     expect ran.exit_code == 2 and ran.stderr.contains("was given twice")
     expect read_file("out/index") is none
   })
@@ -1119,35 +1126,36 @@ test "a listing or an earlier manifest that stops partway through a line is refu
     with scenarios {
   with_tool(() => {
     why = "the last line has no newline, so the file may have been cut short"
-    write_file("list", sample_listing.trim_suffix(".mo\n"))
-    expect run_command(command) == refusal(2, "list: {why}")
+    write_file("list", listing_of(sample_entries).trim_suffix(".mo\n"))
+    expect first_release() == refusal(2, "list: {why}")
 
-    write_file("list", sample_listing)
-    expect run_command(command).exit_code == 0
-    write_file("out/foo.manifest", "f\t644\t900\t/usr/lib/libf")
-    expect run_command(upgrade) == refusal(2, "out/foo.manifest: {why}")
+    write_build(sample_entries, sample_statements)
+    expect first_release(out: "old").exit_code == 0
+    write_file("old/foo.manifest", "f\t644\t900\t/usr/lib/libf")
+    expect upgrade_to("2.0") == refusal(2, "old/foo.manifest: {why}")
   })
 }
 
 test "sizes can add up to more than an Int" with scenarios {
   with_tool(() => {
-    write_file("list", listing_of(["/a 9223372036854775807", "/b 9223372036854775807"]))
-    expect run_command(command).stdout.contains(" 18446744073709551614\n")
+    write_build(["/a 9223372036854775807", "/b 9223372036854775807"])
+    expect first_release().stdout.contains(" 18446744073709551614\n")
   })
 }
 
 test "a folder that holds something is left alone" with scenarios {
   with_tool(() => {
     write_file("out/index", "mine")
-    expect run_command(command) == refusal(3, `"out": it already exists`)
+    expect first_release() == refusal(3, `"out": it already exists`)
     expect read_file("out/index") == "mine"
   })
 }
 
 test "whatever fails, all of the release is written or none" with scenarios {
-  with_tool(() => check_all_or_nothing(command))
+  with_tool(() => check_all_or_nothing(command("1.0", "--first-release")))
 }
 
 test "two runs at once never mix their releases" with scenarios {
-  with_tool(() => check_concurrent(command, command.replace("1.0", "2.0"), busy: ["busy"]))
+  (first, second) = (command("1.0", "--first-release"), command("2.0", "--first-release"))
+  with_tool(() => check_concurrent(first, second, busy: ["busy"]))
 }
