@@ -16,9 +16,9 @@ fn usual_policy(statements: Str) -> Text {
     """
 }
 
-const sample_statements = "language /usr/share/\{name}/\{lang}.mo\ndiscard /**/*.la"
+pub const sample_statements = "language /usr/share/\{name}/\{lang}.mo\ndiscard /**/*.la"
 
-const sample_entries: [Str] = [
+pub const sample_entries: [Str] = [
   "/usr/include/foo.h 30",
   "/usr/lib/libfoo.la 5",
   "/usr/lib/libfoo.so.1 900",
@@ -26,20 +26,20 @@ const sample_entries: [Str] = [
 ]
 
 // The machine starts with the sample build.
-fn with_tool(scene: fn()) {
+pub fn with_tool(scene: fn()) {
   (listing, policy) = (listing_of(sample_entries), usual_policy(sample_statements))
   files: List<(Str, [u8])> = [("list", listing.bytes), ("policy", policy.bytes)]
   scenarios.run(main, autostart: false, files: files, scene)
 }
 
 // Replaces the sample build. The entries are written as `listing_of` takes them.
-fn write_build(entries: [Str], statements: Str = "") {
+pub fn write_build(entries: [Str], statements: Str = "") {
   write_file("list", listing_of(entries))
   write_file("policy", usual_policy(statements))
 }
 
 // Writes an earlier release by hand. `heading` is what its index has before the packages.
-fn write_earlier(heading: Str, packages: [(Str, List<Str>)], folder: Str = "old") {
+pub fn write_earlier(heading: Str, packages: [(Str, List<Str>)], folder: Str = "old") {
   write_file(
     "{folder}/index",
     "{heading}\n" + packages.map(((name, _)) => "package {name}\n").join(""),
@@ -47,93 +47,30 @@ fn write_earlier(heading: Str, packages: [(Str, List<Str>)], folder: Str = "old"
   for (name, entries) in packages { write_file("{folder}/{name}.manifest", listing_of(entries)) }
 }
 
-fn command(version: Version, options: Str, program: Str = "foo", out: Str = "out") -> Text {
+pub fn command(version: Version, options: Str, program: Str = "foo", out: Str = "out") -> Text {
   "{program} {version} --listing list --policy policy --out {out} {options}"
 }
 
 // Makes version 1.0. To upgrade from it, pass `out: "old"`.
-fn first_release(options: Str = "", program: Str = "foo", out: Str = "out") -> CommandResult {
+pub fn first_release(options: Str = "", program: Str = "foo", out: Str = "out") -> CommandResult {
   run_command(command("1.0", "--first-release {options}", program, out))
 }
 
 // Makes a release that follows the one in the folder `old`.
-fn upgrade_to(version: Version, options: Str = "", out: Str = "out") -> CommandResult {
+pub fn upgrade_to(version: Version, options: Str = "", out: Str = "out") -> CommandResult {
   run_command(command(version, "--previous old {options}", out: out))
 }
 
-fn printed(lines: [Str]) -> CommandResult { CommandResult { stdout: lines.join("\n") + "\n" } }
+pub fn printed(lines: [Str]) -> CommandResult { CommandResult { stdout: lines.join("\n") + "\n" } }
 
-fn refusal(exit_code: u8, message: Str) -> CommandResult {
+pub fn refusal(exit_code: u8, message: Str) -> CommandResult {
   CommandResult { exit_code, stderr: "splitpkg: {message}\n" }
 }
 
 // What a package's description has after its size.
-fn declarations(package: Str) -> List<Text> {
+pub fn declarations(package: Str) -> List<Text> {
   description = read_file("out/{package}.description") else panic("the package was written")
   description.lines()[5..].map(line => Text(line))
-}
-
-test "a build is split into a folder of manifests" with scenarios {
-  with_tool(() => {
-    expect first_release() == CommandResult {
-      stdout: """
-        package      files  bytes
-        foo              1    900
-        foo-dev          1     30
-        foo-lang-de      1     20
-        (discarded)      1      5
-
-        """,
-    }
-
-    expect read_file("out/index")
-      == "program foo\nversion 1.0\nruntime foo\npackage foo\npackage foo-dev\npackage foo-lang-de\n"
-    expect read_file("out/foo.manifest") == "f\t644\t900\t/usr/lib/libfoo.so.1\n"
-    expect read_file("out/foo-lang-de.manifest")
-      == "d\t755\t0\t/usr/share/foo\nf\t644\t20\t/usr/share/foo/de.mo\n"
-    expect read_file("out/discarded") == "/usr/lib/libfoo.la\tpolicy:5 (/**/*.la)\n"
-    expect read_file("out/system-directories")
-      == listing_of(["/", "/usr/", "/usr/include/", "/usr/lib/", "/usr/share/"])
-    expect read_file("out/foo-dev.description") == """
-      Package: foo-dev
-      Version: 1.0
-      Program: foo
-      Summary: Development files for foo
-      Installed-Size: 30
-
-      """
-  })
-}
-
-test "the runtime package provides what's folded into it" with scenarios {
-  with_tool(() => {
-    write_file("local", "fold language 21\n")
-    ran = first_release("--exceptions local")
-    expect ran.stdout.ends_with("\nfoo-lang-de is folded into foo\n")
-    expect read_file("out/foo-lang-de.manifest") is none
-    expect read_file("out/foo.description") is some(description)
-      and description.ends_with("Installed-Size: 920\nProvides: foo-lang-de = 1.0\n")
-  })
-}
-
-test "a description says what's required, and why" with scenarios {
-  with_tool(() => {
-    links: [Str] = ["/usr/include/z.h -> zlib.h", "/usr/include/de -> ../share/foo/de.mo"]
-    write_build(sample_entries + links + ["/usr/share/foo/icon"], sample_statements)
-    write_file("local", "external zlib-dev /usr/include/zlib.h\nrequire-runtime development yes")
-    expect first_release("--exceptions local").exit_code == 0
-    expect read_file("out/foo-dev.description") is some(description) and description.ends_with("""
-      Requires: foo = 1.0
-        for the link /usr/include/de
-      Requires: foo-lang-de = 1.0
-        for the link /usr/include/de
-      Requires: zlib-dev
-        for the link /usr/include/z.h
-
-      """)
-    expect read_file("out/foo-lang-de.description") is some(translation)
-      and translation.ends_with("Requires: foo = 1.0\n  for the directory /usr/share/foo\n")
-  })
 }
 
 test "files that change owner are declared, in the package that now has them" with scenarios {
@@ -416,220 +353,6 @@ test "a label that neither file declares is refused" with scenarios {
   with_tool(() => {
     write_build(["/usr/bin/foo 900"], "extra tools\nextra:tool /usr/bin/*")
     expect first_release() == refusal(2, "policy:5: no extra statement declares tool")
-  })
-}
-
-test "a library is split off, and required by policy and by a link" with scenarios {
-  with_tool(() => {
-    write_build(
-      [
-        "/usr/bin/foo 900",
-        "/usr/include/foo.h 40",
-        "/usr/lib/libfoo.so.1 700",
-        "/usr/lib/libfoo.so -> libfoo.so.1",
-      ],
-      "extra libs plugins\nextra:libs /usr/lib/*.so.*\nrequire runtime extra:libs extra:plugins",
-    )
-    write_file("local", "name extra:libs lib\{name}1\nrequire-external development zlib-dev\n")
-    write_earlier("program foo\nversion 1\nruntime foo", [
-      ("foo", ["/usr/bin/foo", "/usr/lib/libfoo.so.1"]),
-    ])
-    expect upgrade_to("2", "--exceptions local") == printed([
-      "package      files  bytes",
-      "foo              1    900",
-      "foo-dev          2     51",
-      "libfoo1          1    700",
-      "(discarded)      0      0",
-      "1 takeover declared",
-    ])
-    expect declarations("foo") == ["Requires: libfoo1 = 2", "  by policy"]
-    expect declarations("libfoo1") == ["Takes-Over: foo < 2", "  /usr/lib/libfoo.so.1"]
-    expect declarations("foo-dev") == [
-      "Requires: libfoo1 = 2",
-      "  for the link /usr/lib/libfoo.so",
-      "Requires: zlib-dev",
-      "  by policy",
-    ]
-  })
-}
-
-// Splits a build whose static library, of this size, is a child of the development package.
-fn split_with_static_library(size: Int) -> CommandResult {
-  write_build(
-    [
-      "/usr/bin/foo 900",
-      "/usr/include/foo.h 40",
-      "/usr/lib/libfoo.a {size}",
-      "/usr/share/doc/foo/manual 300",
-    ],
-    """
-      documentation /usr/share/doc/**
-      fold development 100
-      fold extra:static 100
-      parent extra:static development
-      """,
-  )
-  write_file(
-    "local",
-    """
-      extra:static /usr/lib/*.a
-      require-external extra:static zlib-static
-      require documentation extra:static
-      extra static
-      """,
-  )
-  first_release("--exceptions local")
-}
-
-test "a parent that a folded child lifts to its limit takes on the child's requirements"
-    with scenarios {
-  with_tool(() => {
-    expect split_with_static_library(60) == printed([
-      "package      files  bytes",
-      "foo              1    900",
-      "foo-dev          2    100",
-      "foo-doc          1    300",
-      "(discarded)      0      0",
-      "foo-static is folded into foo-dev",
-    ])
-    expect declarations("foo") == []
-    expect declarations("foo-dev")
-      == ["Requires: zlib-static", "  by policy", "Provides: foo-static = 1.0"]
-    expect declarations("foo-doc") == ["Requires: foo-dev = 1.0", "  by policy"]
-  })
-}
-
-test "requirements survive being folded twice" with scenarios {
-  with_tool(() => {
-    expect split_with_static_library(59) == printed([
-      "package      files  bytes",
-      "foo              3    999",
-      "foo-doc          1    300",
-      "(discarded)      0      0",
-      "foo-dev is folded into foo",
-      "foo-static is folded into foo",
-    ])
-    expect declarations("foo") == [
-      "Requires: zlib-static",
-      "  by policy",
-      "Provides: foo-dev = 1.0",
-      "Provides: foo-static = 1.0",
-    ]
-    expect declarations("foo-doc") == ["Requires: foo = 1.0", "  by policy"]
-  })
-}
-
-test "a folded package can't be required from another program" with scenarios {
-  with_tool(() => {
-    write_build(
-      ["/usr/bin/foo 900", "/usr/include/foo.h 40"],
-      "fold development 100\nrequire-external runtime foo-dev",
-    )
-    expect first_release()
-      == refusal(1, "require-external names foo-dev, which is a package of this build")
-    expect read_file("out/index") is none
-  })
-}
-
-test "a parent owns the directory that it shares with its child, and takes it over" with scenarios {
-  with_tool(() => {
-    write_build(["/usr/bin/foo 900", "/usr/lib/foo/core.so.1 700", "/usr/lib/foo/config.h 40"], """
-      extra libs
-      extra:libs /usr/lib/foo/**
-      development /usr/lib/foo/*.h
-      parent extra:libs development
-      """)
-    write_file("local", "parent extra:libs runtime\nparent development extra:libs\n")
-    write_earlier("program foo\nversion 1\nruntime foo", [
-      ("foo", ["/usr/bin/foo", "/usr/lib/foo/"]),
-    ])
-    expect upgrade_to("2", "--exceptions local") == printed([
-      "package      files  bytes",
-      "foo              1    900",
-      "foo-dev          1     40",
-      "foo-libs         1    700",
-      "(discarded)      0      0",
-      "1 takeover declared",
-    ])
-    expect read_file("out/foo-libs.manifest")
-      == listing_of(["/usr/lib/foo/", "/usr/lib/foo/core.so.1 700"])
-    expect declarations("foo") == []
-    expect declarations("foo-libs") == ["Takes-Over: foo < 2", "  /usr/lib/foo"]
-    expect declarations("foo-dev") == ["Requires: foo-libs = 2", "  for the directory /usr/lib/foo"]
-  })
-}
-
-test "tiny translations add up to a package that has no files of its own" with scenarios {
-  with_tool(() => {
-    locale = "/usr/share/locale"
-    write_build(
-      [
-        "/usr/bin/foo 900",
-        "{locale}/de/foo.mo 60",
-        "{locale}/fr/foo.mo 70",
-        "{locale}/ja/foo.mo 500",
-      ],
-      """
-        system {locale}/**
-        language {locale}/\{lang}/**
-        extra locales
-        parent language extra:locales
-        fold language 100
-        fold extra:locales 100
-        require-runtime language yes
-        """,
-    )
-    expect first_release() == printed([
-      "package      files  bytes",
-      "foo              1    900",
-      "foo-lang-ja      1    500",
-      "foo-locales      2    130",
-      "(discarded)      0      0",
-      "foo-lang-de is folded into foo-locales",
-      "foo-lang-fr is folded into foo-locales",
-    ])
-    expect declarations("foo") == []
-    expect declarations("foo-lang-ja") == ["Requires: foo = 1.0", "  by policy"]
-    expect declarations("foo-locales") == [
-      "Requires: foo = 1.0",
-      "  by policy",
-      "Provides: foo-lang-de = 1.0",
-      "Provides: foo-lang-fr = 1.0",
-    ]
-  })
-}
-
-test "a directory is a better reason than the policy, whatever statements there are"
-    with scenarios {
-  with_tool(() => {
-    newer = each("", "extra a", "parent development runtime", "require development runtime")
-    write_build(
-      ["/usr/include/a.h", "/usr/lib/foo/b", "/usr/lib/foo/c.h"],
-      "development /usr/lib/foo/*.h\nrequire-runtime development yes\n{newer}",
-    )
-    expect first_release().exit_code == 0
-    expect declarations("foo-dev") == ["Requires: foo = 1.0", "  for the directory /usr/lib/foo"]
-  })
-}
-
-test "a directory is the reason, even if it doesn't hold the package's first entry" with scenarios {
-  with_tool(() => {
-    write_build(
-      [
-        "/usr/bin/foo 900",
-        "/usr/share/a.txt 30",
-        "/usr/share/foo/data 50",
-        "/usr/share/foo/manual.txt 300",
-      ],
-      "documentation /**/*.txt\nrequire-runtime documentation yes",
-    )
-    expect first_release() == printed([
-      "package      files  bytes",
-      "foo              2    950",
-      "foo-doc          2    330",
-      "(discarded)      0      0",
-    ])
-    expect declarations("foo-doc") == ["Requires: foo = 1.0", "  for the directory /usr/share/foo"]
   })
 }
 
@@ -981,123 +704,6 @@ test "an earlier index names at most one runtime package, which it has to list" 
     write_file("old/index", "program foo\nversion 1.0\nruntime bar\npackage foo\n")
     expect upgrade_to("2.0")
       == refusal(2, "old/index: the runtime package, bar, has no package line")
-  })
-}
-
-test "rules that disagree stop the build, and nothing is written" with scenarios {
-  with_tool(() => {
-    write_file("local", "runtime /**/f*\ndiscard /**/*h\n")
-    expect first_release("--exceptions local") == refusal(
-      1,
-      "/usr/include/foo.h: equally specific rules disagree: "
-        + "local:1 (/**/f*) says runtime, but local:2 (/**/*h) says discard",
-    )
-    expect read_file("out/index") is none
-  })
-}
-
-test "one policy discards every program's INSTALL, however long its name is" with scenarios {
-  with_tool(() => {
-    program = each("zlib", "openssl", "fontconfig")
-    doc = "/usr/share/doc/{program}"
-    write_build(
-      [
-        "/usr/bin/fc-list 900",
-        "{doc}/COPYING 40",
-        "{doc}/COPYING.old 5",
-        "{doc}/INSTALL 70",
-        "{doc}/README 300",
-      ],
-      """
-        system /usr/share/doc
-        documentation /usr/share/doc/\{name}/**
-        discard /usr/share/doc/*/INSTALL /usr/share/doc/*/COPYING*
-        runtime /usr/share/doc/\{name}/COPYING
-        """,
-    )
-    ran = first_release(program: program)
-    expect ran.exit_code == 0 and ran.stderr == ""
-    expect ran.stdout.lines()[1..].map(row => row.words().list().join(" "))
-      == ["{program} 2 940", "{program}-doc 1 300", "(discarded) 2 75"]
-  })
-}
-
-test "a whole path is as specific with the program's name spelled out as without" with scenarios {
-  with_tool(() => {
-    write_build(["/usr/bin/openssl 900"])
-    write_file("local", "runtime /usr/bin/\{name}\ndevelopment /usr/bin/openssl\n")
-    expect first_release("--exceptions local", program: "openssl") == refusal(
-      1,
-      "/usr/bin/openssl: equally specific rules disagree: "
-        + "local:1 (/usr/bin/openssl) says runtime, but local:2 (/usr/bin/openssl) says development",
-    )
-  })
-}
-
-test "rules that are alike up to a wildcard are told apart by the names after it" with scenarios {
-  with_tool(() => {
-    top = "/usr/share/texmf-dist"
-    write_build(
-      [
-        "{top}/tex/latex/pkg1/a.sty 1",
-        "{top}/doc/latex/pkg1/pkg2/b.pdf 20",
-        "{top}/doc/latex/pkg1/pkg22/c.pdf 300",
-        "{top}/tex/pkg2/d.sty 4000",
-        "{top}/tex/pkg1/e.sty 50000",
-        "{top}/doc/latex/pkg1/build.log 7",
-      ],
-      """
-        system {top}
-        extra pkg1 pkg2 pkg22
-        extra:pkg1 {top}/*/*/pkg1/**
-        extra:pkg2 {top}/*/pkg2/**
-        extra:pkg22 {top}/**/pkg22/**
-        discard {top}/**/build.*
-        """,
-    )
-    expect first_release(program: "tex") == printed([
-      "package      files  bytes",
-      "tex              1  50000",
-      "tex-pkg1         2     21",
-      "tex-pkg2         1   4000",
-      "tex-pkg22        1    300",
-      "(discarded)      1      7",
-    ])
-  })
-}
-
-test "a link can't replace a directory of the base system" with scenarios {
-  with_tool(() => {
-    write_build(["/usr/man/foo.1 30", "/usr/share/man -> ../man"], "system /usr/share/man/**")
-    expect first_release() == refusal(1, "/usr/share/man: the base system has a directory here")
-    expect read_file("out/index") is none
-  })
-}
-
-test "nothing is packaged at or below a system link, but it can be discarded" with scenarios {
-  with_tool(() => {
-    write_build(["/lib/libfoo.so.1 900", "/lib64/a"], "system-link /lib /usr/lib")
-    expect first_release() == CommandResult {
-      exit_code: 1,
-      stderr: """
-        splitpkg: /lib: the base system has a link here
-        splitpkg: /lib/libfoo.so.1: the base system has a link at /lib
-
-        """,
-    }
-
-    write_file("local", "discard /lib/**\n")
-    expect first_release("--exceptions local").exit_code == 0
-    expect read_file("out/foo.manifest") == listing_of(["/lib64/", "/lib64/a"])
-  })
-}
-
-test "a warning doesn't stop the build" with scenarios {
-  with_tool(() => {
-    write_file("local", "discard /gone\n")
-    ran = first_release("--exceptions local")
-    expect ran.exit_code == 0
-      and ran.stderr == "splitpkg: warning: local:1 (/gone) places nothing\n"
   })
 }
 
