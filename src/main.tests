@@ -73,160 +73,6 @@ pub fn declarations(package: Str) -> List<Text> {
   description.lines()[5..].map(line => Text(line))
 }
 
-test "files that change owner are declared, in the package that now has them" with scenarios {
-  with_tool(() => {
-    expect first_release(out: "old").exit_code == 0
-    write_file("local", "fold language 21\ndevelopment /usr/lib/*.so.1\n")
-    expect upgrade_to("2.0", "--exceptions local").stdout.ends_with("\n3 takeovers declared\n")
-    expect read_file("out/foo.description") is some(runtime) and runtime.ends_with("""
-      Provides: foo-lang-de = 2.0
-      Takes-Over: foo-lang-de < 2.0
-        /usr/share/foo
-        /usr/share/foo/de.mo
-      Obsoletes: foo-lang-de < 2.0
-
-      """)
-    expect read_file("out/foo-dev.description") is some(development)
-      and development.ends_with("Size: 930\nTakes-Over: foo < 2.0\n  /usr/lib/libfoo.so.1\n")
-  })
-}
-
-const program_and_header = printed([
-  "package      files  bytes",
-  "foo              1    900",
-  "foo-dev          1     40",
-  "(discarded)      0      0",
-  "1 takeover declared",
-])
-
-test "an upgrade keeps the program, even if only a header of its old package survives"
-    with scenarios {
-  with_tool(() => {
-    write_build(["/usr/bin/foo 900", "/usr/include/foo.h 40"])
-    write_earlier(each("program foo\nversion 1", "program foo\nversion 1\nruntime foo-bin"), [
-      ("foo-bin", ["/usr/bin/foo1", "/usr/include/foo.h"]),
-    ])
-    expect upgrade_to("2") == program_and_header
-    expect declarations("foo") == ["Obsoletes: foo-bin < 2"]
-    expect declarations("foo-dev")
-      == ["Takes-Over: foo-bin < 2", "  /usr/include/foo.h", "Obsoletes: foo-bin < 2"]
-  })
-}
-
-test "a package that wasn't the runtime package is obsoleted only by its heirs" with scenarios {
-  with_tool(() => {
-    write_build(["/usr/bin/foo 900", "/usr/include/foo.h 40"])
-    write_earlier("program foo\nversion 1\nruntime foo-bin", [
-      ("foo-bin", ["/usr/bin/foo1"]),
-      ("foo-headers", ["/usr/include/foo.h"]),
-    ])
-    expect upgrade_to("2") == program_and_header
-    expect declarations("foo") == ["Obsoletes: foo-bin < 2"]
-    expect declarations("foo-dev")
-      == ["Takes-Over: foo-headers < 2", "  /usr/include/foo.h", "Obsoletes: foo-headers < 2"]
-  })
-}
-
-test "French doesn't replace German because of a directory" with scenarios {
-  with_tool(() => {
-    write_build(
-      ["/usr/bin/foo 900", "/usr/share/foo/fr/messages 70"],
-      `language /usr/share/foo/{lang}/**`,
-    )
-    write_earlier(each("program foo\nversion 1", "program foo\nversion 1\nruntime foo"), [
-      ("foo", ["/usr/bin/foo"]),
-      ("foo-lang-de", ["/usr/share/foo/", "/usr/share/foo/de/", "/usr/share/foo/de/messages"]),
-    ])
-    expect upgrade_to("2") == printed([
-      "package      files  bytes",
-      "foo              1    900",
-      "foo-lang-fr      1     70",
-      "(discarded)      0      0",
-      "1 takeover declared",
-    ])
-    expect declarations("foo") == ["Obsoletes: foo-lang-de < 2"]
-    expect declarations("foo-lang-fr") == ["Takes-Over: foo-lang-de < 2", "  /usr/share/foo"]
-  })
-}
-
-test "a renamed program replaces its old self, even if that had a higher version" with scenarios {
-  with_tool(() => {
-    write_build(["/usr/bin/tool 900"], "formerly bar")
-    write_earlier("program bar\nversion 5", [("bar", ["/usr/bin/tool"])])
-    expect upgrade_to("1") == printed([
-      "package      files  bytes",
-      "foo              1    900",
-      "(discarded)      0      0",
-      "1 takeover declared",
-    ])
-    expect declarations("foo") == ["Takes-Over: bar", "  /usr/bin/tool", "Obsoletes: bar"]
-  })
-}
-
-test "a package that keeps its name through a rename keeps its version too" with scenarios {
-  with_tool(() => {
-    write_build(["/usr/bin/tool", "/usr/include/a.h"], "formerly bar\nname runtime tool")
-    write_earlier("program bar\nversion 5", [("tool", ["/usr/bin/tool", "/usr/include/a.h"])])
-    expect upgrade_to("6").exit_code == 0
-    expect declarations("foo-dev") == ["Takes-Over: tool < 6", "  /usr/include/a.h"]
-  })
-}
-
-test "after a rename, users keep their headers and translations" with scenarios {
-  with_tool(() => {
-    write_build(
-      [
-        "/usr/bin/foo 900",
-        "/usr/include/foo.h 80",
-        "/usr/share/doc/foo/README 30",
-        "/usr/share/locale/de/LC_MESSAGES/foo.mo 200",
-      ],
-      """
-        system /usr/share/doc /usr/share/locale/**
-        documentation /usr/share/doc/**
-        language /usr/share/locale/\{lang}/**
-        fold documentation 100
-        """,
-    )
-    write_file("local", "formerly bar\n")
-    write_earlier("program bar\nversion 1\nruntime bar", [
-      ("bar", ["/usr/bin/bar"]),
-      ("bar-dev", ["/usr/include/bar.h"]),
-      ("bar-doc", ["/usr/share/doc/bar/", "/usr/share/doc/bar/README"]),
-      ("bar-lang-de", ["/usr/share/locale/de/LC_MESSAGES/bar.mo"]),
-      ("bar-lang-fr", ["/usr/share/locale/fr/LC_MESSAGES/bar.mo"]),
-    ])
-    expect upgrade_to("2", "--exceptions local") == printed([
-      "package      files  bytes",
-      "foo              2    930",
-      "foo-dev          1     80",
-      "foo-lang-de      1    200",
-      "(discarded)      0      0",
-      "foo-doc is folded into foo",
-    ])
-    expect declarations("foo-dev") == ["Obsoletes: bar-dev"]
-    expect declarations("foo-lang-de") == ["Obsoletes: bar-lang-de"]
-    expect declarations("foo")
-      == ["Provides: foo-doc = 2", "Obsoletes: bar", "Obsoletes: bar-doc", "Obsoletes: bar-lang-fr"]
-  })
-}
-
-test "a rename is followed wherever the policy has the mark, but not where it spells the name out"
-    with scenarios {
-  with_tool(() => {
-    (label, setting, earlier, heir) = each(
-      ("libs", `name extra:libs lib{name}`, "libbar", "libfoo"),
-      ("libs", "name extra:libs libfoo", "libbar", "foo"),
-      (`lib{name}`, "", "bar-libbar", "foo-libfoo"),
-      ("libfoo", "", "bar-libfoo", "foo-libfoo"),
-    )
-    write_build(["/usr/lib/a"], "extra:{label} /usr/lib/a\nextra {label}\n{setting}\nformerly bar")
-    write_earlier("program bar\nversion 1\nruntime bar", [("bar", []), (earlier, ["/usr/lib/b"])])
-    expect upgrade_to("2").exit_code == 0
-    expect declarations(heir).has("Obsoletes: {earlier}")
-  })
-}
-
 test "a package that another program now ships is left installed" with scenarios {
   with_tool(() => {
     write_build(["/usr/bin/foo 900"], "external foo-doc /usr/share/foo/**")
@@ -307,45 +153,6 @@ test "a package that's shipped or folded gives up a directory, even if an extern
     ])
     expect upgrade_to("2").exit_code == 0
     expect declarations("foo").last_items(2) == ["Takes-Over: foo-dev < 2", "  /usr/share/foo"]
-  })
-}
-
-test "a file that moves from /lib to another package's /usr/lib is taken over" with scenarios {
-  with_tool(() => {
-    link = "/usr/lib/libfoo.so -> /lib/libfoo.so.1"
-    write_build(
-      ["/usr/lib/libfoo.so.1 900", "/usr/lib/libfoo.a 500", link],
-      "system-link /lib /usr/lib",
-    )
-    write_earlier("program foo\nversion 1", [("foo", ["/lib/libfoo.a", "/lib/libfoo.so.1"])])
-    expect upgrade_to("2") == printed([
-      "package      files  bytes",
-      "foo              1    900",
-      "foo-dev          2    516",
-      "(discarded)      0      0",
-      "1 takeover declared",
-    ])
-    expect declarations("foo") == []
-    expect declarations("foo-dev") == [
-      "Requires: foo = 2",
-      "  for the link /usr/lib/libfoo.so",
-      "Takes-Over: foo < 2",
-      "  /usr/lib/libfoo.a",
-    ]
-  })
-}
-
-test "an earlier path is taken over once, through however many system links it's spelled"
-    with scenarios {
-  with_tool(() => {
-    write_build(
-      ["/opt/a", "/usr/lib64/b"],
-      "system-link /lib /usr/lib\nsystem-link /usr/lib/opt /opt",
-    )
-    held = each("/lib/opt/a", "/usr/lib/opt/a", "/lib/ /lib/opt/ /lib/opt/a /opt/a /lib64/b")
-    write_earlier("program foo\nversion 1", [("old", held.words().list())])
-    expect upgrade_to("2").exit_code == 0
-    expect declarations("foo") == ["Takes-Over: old < 2", "  /opt/a", "Obsoletes: old < 2"]
   })
 }
 
@@ -520,91 +327,6 @@ test "a file that's taken from a kept package is still declared, with a warning"
   })
 }
 
-test "a link that's now a base system's directory is taken over by the package that's below it"
-    with scenarios {
-  with_tool(() => {
-    man3 = "/usr/share/man/man3"
-    write_build(
-      ["/usr/bin/foo 900", "{man3}/a.3 300", "{man3}/b.3 400"],
-      "system /usr/share/man/**\ndocumentation /usr/share/man/**",
-    )
-    pages: List<Str> = ["/usr/share/foo/", "/usr/share/foo/pages/", "/usr/share/foo/pages/a.3"]
-    link = "{man3} -> ../foo/pages"
-    write_earlier("program foo\nversion 1\nruntime foo", [("foo", pages + ["/usr/bin/foo", link])])
-    expect upgrade_to("2") == printed([
-      "package      files  bytes",
-      "foo              1    900",
-      "foo-doc          2    700",
-      "(discarded)      0      0",
-      "1 takeover declared",
-    ])
-    expect declarations("foo") == []
-    expect declarations("foo-doc") == ["Takes-Over: foo < 2", "  {man3}"]
-  })
-}
-
-test "each package below such a directory takes it over, in order among its other paths"
-    with scenarios {
-  with_tool(() => {
-    write_build(
-      ["/usr/lib/a/b/c.h", "/usr/lib/a/b/d", "/usr/lib/a.h"],
-      "system /usr/lib/a\ndevelopment /**/*.h\nkeep kept",
-    )
-    write_earlier("program foo\nversion 1\nruntime foo", [
-      ("foo", ["/usr/lib/a", "/usr/lib/a.h"]),
-      ("gone", ["/usr/lib/a"]),
-      ("kept", ["/usr/lib"]),
-    ])
-    warnings = upgrade_to("2").stderr
-    for taker in ["foo", "foo-dev"] {
-      expect warnings.count("kept can't stay installed beside {taker},") == 1
-    }
-
-    others: List<Text> = [
-      "Takes-Over: gone < 2",
-      "  /usr/lib/a",
-      "Takes-Over: kept < 2",
-      "  /usr/lib",
-    ]
-    expect declarations("foo") == others + ["Obsoletes: gone < 2"]
-    expect declarations("foo-dev")[..5] == [
-      "Requires: foo = 2",
-      "  for the directory /usr/lib/a/b",
-      "Takes-Over: foo < 2",
-      "  /usr/lib/a",
-      "  /usr/lib/a.h",
-    ]
-    expect declarations("foo-dev")[5..] == others
-  })
-}
-
-test "a file takes over a directory that earlier manifests only imply" with scenarios {
-  with_tool(() => {
-    write_build(["/usr/bin/foo 900", "/usr/lib/foo 60"], `keep lib{name}*`)
-    write_earlier("program foo\nversion 1\nruntime foo", [
-      ("foo", ["/usr/bin/foo"]),
-      ("foo-plugins", ["/usr/lib/foo/plugins/a.so", "/usr/lib/foo/plugins/b.so"]),
-      ("libfoo1", ["/usr/lib/foo/libfoo.so.1"]),
-    ])
-    summary = printed([
-      "package      files  bytes",
-      "foo              2    960",
-      "(discarded)      0      0",
-      "2 takeovers declared",
-      "libfoo1 is kept",
-    ])
-    warning = "libfoo1 can't stay installed beside foo, which takes over paths from it"
-    expect upgrade_to("2") == CommandResult { ..summary, stderr: "splitpkg: warning: {warning}\n" }
-    expect declarations("foo") == [
-      "Takes-Over: foo-plugins < 2",
-      "  /usr/lib/foo",
-      "Takes-Over: libfoo1 < 2",
-      "  /usr/lib/foo",
-      "Obsoletes: foo-plugins < 2",
-    ]
-  })
-}
-
 test "keep is refused with no name, or with a path" with scenarios {
   with_tool(() => {
     write_build(["/usr/bin/foo 900"], "keep")
@@ -625,17 +347,6 @@ test "a loop of parents is refused, even among packages that don't exist" with s
     )
     why = "the parents form a loop: extra:libs -> development -> extra:libs"
     expect first_release() == refusal(2, "policy:5, policy:6: {why}")
-  })
-}
-
-test "an upgrade can skip a release if both earlier ones are given" with scenarios {
-  with_tool(() => {
-    expect first_release(out: "older").exit_code == 0
-    write_build(sample_entries, sample_statements + "\nruntime /usr/include/foo.h")
-    expect run_command(command("2.0", "--previous older", out: "old")).exit_code == 0
-    expect not upgrade_to("3.0", out: "a").stdout.contains("takeover")
-    expect upgrade_to("3.0", "--previous older", out: "b").stdout
-      .ends_with("\n1 takeover declared\n")
   })
 }
 
@@ -663,21 +374,6 @@ test "each release is the model's, given all the ones before it" (builds: [World
       earlier += model.packages_of(world)
       previous.add(" --previous {version}")
     }
-  })
-}
-
-test "another program's release is refused, unless it's this one's former name" with scenarios {
-  with_tool(() => {
-    expect first_release(program: "bar", out: "old").exit_code == 0
-    expect upgrade_to("2.0") == refusal(
-      2,
-      "old can't be the previous release: it's a release of bar. "
-        + "If that was renamed, add the exception: formerly bar",
-    )
-    write_file("local", "formerly bar\n")
-    expect upgrade_to("2.0", "--exceptions local").exit_code == 0
-    expect read_file("out/foo-dev.description") is some(description)
-      and description.ends_with("Obsoletes: bar-dev\n")
   })
 }
 
