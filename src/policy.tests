@@ -1,23 +1,16 @@
 import ./ranking
+import ./samples { policy_of }
 import ./worlds { Few }
 
-fn policy_of(text: Str, exceptions: Str = "") -> Policy {
-  var policy = Policy("foo")
-  policy.read(:policy, "policy", text)
-  policy.read(:exceptions, "local", exceptions)
-  policy.finish()
-  policy
-}
-
 fn answers(text: Str, path: Str) -> Text {
-  policy_of(text)
+  policy_of([text])
     .destinations(path)
     .map(rule => "{rule.answer.label()} by {rule.origin}")
     .join(", ")
 }
 
 fn refusal(text: Str, exceptions: Str = "") -> Text {
-  _ = policy_of(text, exceptions) catch e { return e.message }
+  _ = policy_of([text], [exceptions]) catch e { return e.message }
   "accepted"
 }
 
@@ -40,10 +33,10 @@ test "a backslash keeps a mark from being one" {
 expect answers(`language /{lang}/*`, "/pt_BR/a") == `language:pt-br by policy:1 (/{lang}/*)`
 expect answers("language:de /LIESMICH", "/LIESMICH") == "language:de by policy:1 (/LIESMICH)"
 
-expect policy_of("system /usr /usr/*").is_system_directory(each("/usr", "/usr/bin"))
-expect not policy_of("system /usr /usr/*").is_system_directory("/usr/share/foo")
-expect policy_of("system /a/b/c /d/*/e").is_system_directory(each("/a", "/a/b", "/d", "/d/x/e"))
-expect not policy_of("system /a/b/c /d/*/e /**/f").is_system_directory(each("/b", "/a/c", "/d/x"))
+expect policy_of(["system /usr /usr/*"]).is_system_directory(each("/usr", "/usr/bin"))
+expect not policy_of(["system /usr /usr/*"]).is_system_directory("/usr/share/foo")
+expect policy_of(["system /a/b/c /d/*/e"]).is_system_directory(each("/a", "/a/b", "/d", "/d/x/e"))
+expect not policy_of(["system /a/b/c /d/*/e /**/f"]).is_system_directory(each("/b", "/a/c", "/d/x"))
 
 expect refusal("\ndevel /a") == "policy:2: unknown statement: devel"
 expect refusal("runtime # /a") == "policy:1: runtime needs a pattern"
@@ -59,8 +52,10 @@ test "packages have usual names and summaries unless they're set" {
 }
 
 test "an exception's setting replaces the policy's" {
-  var policy = policy_of([`name language {name}-l10n-{lang}`, "describe language Words"].join("\n"))
-  policy.read(:exceptions, "local", `describe language C# in {lang}, \#1  # not this`)
+  policy = policy_of(
+    [`name language {name}-l10n-{lang}`, "describe language Words"],
+    [`describe language C# in {lang}, \#1  # not this`],
+  )
   expect policy.name_of(:language("de")) == "foo-l10n-de"
   expect policy.summary_of(:language("de")) == "C# in de, #1"
 }
@@ -99,7 +94,7 @@ expect answers("extra:a-1 /a\nextra b a-1\nextra a-1", "/a") == "extra:a-1 by po
 test "an extra package has settings of its own, and may be declared in the other file" {
   settings = "name extra:libs lib\{name}1\ndescribe extra:libs A library\nfold extra:data 9"
   (first, second) = each((settings, "extra libs data"), ("extra libs data", settings))
-  policy = policy_of(first, second)
+  policy = policy_of([first], [second])
   expect policy.name_of(:extra("libs")) == "libfoo1"
   expect policy.summary_of(:extra("libs")) == "A library"
   expect policy.name_of(:extra("data")) == "foo-data"
@@ -122,7 +117,7 @@ test "a label has to be declared, wherever it's used" {
   )
 
   expect refusal("extra a\n{line}", line) == "policy:2: no extra statement declares b"
-  expect refusal("extra a", line) == "local:1: no extra statement declares b"
+  expect refusal("extra a", line) == "exceptions:1: no extra statement declares b"
 }
 
 test "a label has small letters, digits and hyphens, and begins with a letter" {
@@ -158,18 +153,18 @@ test "a loop of parents is reported by the lines in it, and not those that lead 
   expect refusal(
     "extra a b\nparent language extra:a\nparent extra:a extra:b",
     "parent extra:b extra:a",
-  ) == "policy:3, local:1: the parents form a loop: extra:a -> extra:b -> extra:a"
+  ) == "policy:3, exceptions:1: the parents form a loop: extra:a -> extra:b -> extra:a"
 }
 
 test "loops are judged after the exceptions replace the policy's parents" {
   looped = each("parent development development", "parent development documentation")
-  policy = policy_of("{looped}\nparent documentation development", "parent development runtime")
+  policy = policy_of([looped, "parent documentation development"], ["parent development runtime"])
   expect policy.hierarchy.parent(:development) == :runtime
   expect policy.hierarchy.parent(:documentation) == :development
 }
 
 test "a system link spells out its target, and the directories above both" {
-  base = policy_of(`system-link /var/a/my\ run /run/{name}`).base
+  base = policy_of([`system-link /var/a/my\ run /run/{name}`]).base
   expect base.links == Map.of_pairs([("/var/a/my run", "/run/foo")])
   expect base.directories.keys().sorted() == ["/run", "/run/foo", "/var", "/var/a"]
 }
@@ -186,7 +181,7 @@ test "a system link's path and target are plain absolute paths" {
 // Why two statements are refused together. It's the same in either order, in one file or in two.
 fn clash(one: Str, other: Str) -> Text {
   (first, second) = each((one, other), (other, one))
-  var policy = policy_of(first)
+  var policy = policy_of([first])
   policy.read(each(:policy, :exceptions), "next", second) catch e { return e.message }
   "accepted"
 }
@@ -234,7 +229,7 @@ test "each piece of a pattern means the same whatever is next to it" (
 ) {
   written = first.written + rest.map(piece => piece.written).join("")
   name = first.matched + rest.map(piece => piece.matched).join("")
-  policy = policy_of("discard /{written}{if has_star { "*" } else { "" }}")
+  policy = policy_of(["discard /{written}{if has_star { "*" } else { "" }}"])
   expect policy.destinations("/{name}").size == 1
   expect policy.destinations("/{name}z").size == if has_star { 1 } else { 0 }
 }
@@ -289,7 +284,7 @@ test "two patterns rank as they're written, whatever the program is called" (
 // Which of these packages the statements ask to keep.
 fn asked_to_keep(text: Str, exceptions: Str = "") -> Text {
   names: List<Name> = ["foo", "libfoo", "libfoo1", "libfoo10", "libfoo1.0", "libfoo++", "xlibfoo1"]
-  policy = policy_of(text, exceptions)
+  policy = policy_of([text], [exceptions])
   names.filter(name => policy.asks_to_keep(name)).join(" ")
 }
 
@@ -312,6 +307,6 @@ expect refusal(each("keep", "keep # foo")) == "policy:1: keep needs a package's 
 
 test "a name to keep has to be a package's, with a letter for each wildcard" {
   bad = each("-*", ".?", "/lib*", "lib[12]", `lib\*`, `libfoo\+`, `foo-{lang}`, `\{name}`, "é*")
-  expect refusal("", "keep foo {bad}") == "local:1: {bad} can't be a package's name"
+  expect refusal("", "keep foo {bad}") == "exceptions:1: {bad} can't be a package's name"
   expect refusal("keep {each("*", "?", "*-dev", "?.?")}") == "accepted"
 }
