@@ -10,7 +10,7 @@ pub fn listing_of(entries: [Str]) -> Text {
       if entry.cut_text(" -> ") is (path, some(target)) { return "l\t777\t0\t{path}\t{target}\n" }
       if entry == "/" { return "d\t755\t0\t/\n" }
       if entry.strip_suffix("/") is some(path) { return "d\t755\t0\t{path}\n" }
-      (path, size) = entry.cut(' ')
+      (path, size) = entry.cut_last(' ')
       "f\t644\t{size else "100"}\t{path}\n"
     })
     .join("")

@@ -56,6 +56,15 @@ test "a label that neither file declares is refused" {
   })
 }
 
+test "a setting can replace the policy's, but can't be made twice in one file" {
+  with_tool(() => {
+    write_build(["/usr/bin/foo 900"], "fold documentation 100")
+    write_file("local", "fold documentation 200\nfold language 200\nfold documentation 200\n")
+    expect first_release("--exceptions local")
+      == refusal(2, "local:3: fold documentation was already set at local:1")
+  })
+}
+
 test "a loop of parents is refused, even among packages that don't exist" {
   with_tool(() => {
     write_build(

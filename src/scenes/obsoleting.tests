@@ -60,3 +60,29 @@ test "French doesn't replace German because of a directory" {
     expect declarations("foo-lang-fr") == ["Takes-Over: foo-lang-de < 2", "  /usr/share/foo"]
   })
 }
+
+test "an old link at a base system's directory doesn't install every language" {
+  with_tool(() => {
+    locale = "/usr/share/locale"
+    write_build(
+      ["/usr/bin/foo 900", "{locale}/de/foo.mo 60", "{locale}/fr/foo.mo 70"],
+      "system {locale}/**\nlanguage {locale}/\{lang}/**",
+    )
+    write_earlier("program foo\nversion 1\nruntime foo", [
+      ("foo", ["/usr/bin/foo"]),
+      ("foo-data", ["{locale} -> ../lib/locale"]),
+    ])
+    expect upgrade_to("2") == printed([
+      "package      files  bytes",
+      "foo              1    900",
+      "foo-lang-de      1     60",
+      "foo-lang-fr      1     70",
+      "(discarded)      0      0",
+      "2 takeovers declared",
+    ])
+    expect declarations("foo") == ["Obsoletes: foo-data < 2"]
+    for translation in ["foo-lang-de", "foo-lang-fr"] {
+      expect declarations(translation) == ["Takes-Over: foo-data < 2", "  {locale}"]
+    }
+  })
+}

@@ -153,3 +153,67 @@ test "nothing is packaged at or below a system link, but it can be discarded" {
     expect read_file("out/foo.manifest") == listing_of(["/lib64/", "/lib64/a"])
   })
 }
+
+test "two spellings of a locale share a package, whose name and summary can be set" {
+  with_tool(() => {
+    write_build(
+      [
+        "/usr/bin/foo 900",
+        "/usr/share/locale/pt_BR/foo.mo 60",
+        "/usr/share/locale/pt-BR/foo.mo 7",
+        "/usr/share/locale/sr@latin/foo.mo 80",
+        "/usr/share/locale/locale.alias 5",
+        "/usr/share/LIESMICH 30",
+      ],
+      """
+        system /usr/share/locale/**
+        language /usr/share/locale/\{lang}/**
+        name language \{name}-l10n-\{lang}
+        describe language Words
+        """,
+    )
+    summary = `describe language {name} \#2 in {lang} # not this`
+    write_file("local", "language:de /usr/share/LIESMICH\n{summary}\n")
+    expect first_release("--exceptions local") == printed([
+      "package            files  bytes",
+      "foo                    2    905",
+      "foo-l10n-de            1     30",
+      "foo-l10n-pt-br         2     67",
+      "foo-l10n-sr-latin      1     80",
+      "(discarded)            0      0",
+    ])
+    expect read_file("out/foo-l10n-de.description") is some(description)
+      and description.contains("\nSummary: foo #2 in de\n")
+  })
+}
+
+test "a rule can name a file with braces, a space or an accent, and a warning fills in the name" {
+  with_tool(() => {
+    write_build(
+      [
+        "/usr/bin/foo 900",
+        `/usr/share/t/{name} 1`,
+        "/usr/share/t/foo 20",
+        "/usr/share/t/read me 300",
+        "/usr/share/t/é.h 4000",
+        "/usr/share/t/ab.h 50000",
+      ],
+      "development /usr/share/t/?.h",
+    )
+    exceptions = [
+      `discard /usr/share/t/\{name}`,
+      `documentation /usr/share/t/read\ me`,
+      `discard /usr/share/{name}/old`,
+    ]
+    write_file("local", exceptions.join("\n"))
+    summary = printed([
+      "package      files  bytes",
+      "foo              3  50920",
+      "foo-dev          1   4000",
+      "foo-doc          1    300",
+      "(discarded)      1      1",
+    ])
+    warning = "splitpkg: warning: local:3 (/usr/share/foo/old) places nothing\n"
+    expect first_release("--exceptions local") == CommandResult { ..summary, stderr: warning }
+  })
+}

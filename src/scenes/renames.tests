@@ -97,3 +97,31 @@ test "a rename is followed wherever the policy has the mark, but not where it sp
     expect declarations(heir).has("Obsoletes: {earlier}")
   })
 }
+
+test "an extra package succeeds an earlier one only if its name has the mark" {
+  with_tool(() => {
+    write_build(["/usr/bin/foo 900", "/usr/lib/libfoo.so.1 700", "/usr/share/foo.dat 50"], """
+      extra libs data
+      extra:libs /usr/lib/*.so.*
+      extra:data /usr/share/*.dat
+      name extra:libs lib\{name}1
+      name extra:data foo-data
+      """)
+    write_file("local", "formerly bar\n")
+    write_earlier("program bar\nversion 7\nruntime bar", [
+      ("bar", ["/usr/bin/bar"]),
+      ("bar-data", ["/usr/share/bar.dat"]),
+      ("libbar1", ["/usr/lib/libbar.so.1"]),
+    ])
+    expect upgrade_to("2", "--exceptions local") == printed([
+      "package      files  bytes",
+      "foo              1    900",
+      "foo-data         1     50",
+      "libfoo1          1    700",
+      "(discarded)      0      0",
+    ])
+    expect declarations("libfoo1") == ["Obsoletes: libbar1"]
+    expect declarations("foo") == ["Obsoletes: bar", "Obsoletes: bar-data"]
+    expect declarations("foo-data") == []
+  })
+}

@@ -1,8 +1,8 @@
 // What a package requires, and the reason that its description gives.
 import server/scenarios { read_file, write_file }
 import ../main {
-  declarations, first_release, printed, sample_entries, sample_statements, upgrade_to, with_tool,
-  write_build, write_earlier,
+  declarations, first_release, printed, refusal, sample_entries, sample_statements, upgrade_to,
+  with_tool, write_build, write_earlier,
 }
 import ../samples { listing_of }
 
@@ -120,5 +120,37 @@ test "a directory is the reason, even if it doesn't hold the package's first ent
       "(discarded)      0      0",
     ])
     expect declarations("foo-doc") == ["Requires: foo = 1.0", "  for the directory /usr/share/foo"]
+  })
+}
+
+test "an exception takes back require-runtime, but not a require line" {
+  with_tool(() => {
+    write_build(["/usr/bin/foo 900", "/usr/include/foo.h 40", "/usr/share/foo.txt 300"], """
+      documentation /usr/share/*.txt
+      require-runtime development yes
+      require-runtime documentation yes
+      require documentation runtime
+      """)
+    write_file("local", "require-runtime development no\nrequire-runtime documentation no\n")
+    expect first_release("--exceptions local") == printed([
+      "package      files  bytes",
+      "foo              1    900",
+      "foo-dev          1     40",
+      "foo-doc          1    300",
+      "(discarded)      0      0",
+    ])
+    expect declarations("foo-doc") == ["Requires: foo = 1.0", "  by policy"]
+    expect declarations("foo-dev") == []
+  })
+}
+
+test "a link to a discarded file stops the build" {
+  with_tool(() => {
+    write_build(
+      ["/usr/bin/foo 900", "/usr/lib/libfoo.la 5", "/usr/lib/current -> libfoo.la"],
+      "discard /usr/lib/*.la",
+    )
+    why = "/usr/lib/libfoo.la is discarded, and no external rule names its package"
+    expect first_release() == refusal(1, "/usr/lib/current -> libfoo.la: {why}")
   })
 }
