@@ -13,12 +13,12 @@ const rules = [
 fn left(entries: [Str], exceptions: [Str] = []) -> Text {
   tree = tree_of(entries)
   policy = policy_of([rules], exceptions)
-  var labels = List<Text>()
+  var words = List<Text>()
   for fate in fold(tree.entries, placement.place(tree, policy).fates, policy).fates {
-    if fate is :packaged(package) { labels.push_unique(package.label()) }
+    if fate is :packaged(package) { words.push_unique(package.word()) }
   }
 
-  labels.join(" ")
+  words.join(" ")
 }
 
 expect left(["/doc/a 50", "/doc/b 49"]) == "runtime"
@@ -55,7 +55,7 @@ test "a parent with no entries of its own exists just if it receives one" {
     ],
   )
   folded = fold(tree.entries, placement.place(tree, policy).fates, policy)
-  expect folded.holders.map((package, holder) => "{package.label()} in {holder.label()}").sorted()
+  expect folded.holders.map((package, holder) => "{package.word()} in {holder.word()}").sorted()
     == [
       "documentation in documentation",
       "extra:a in extra:b",

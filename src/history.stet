@@ -113,7 +113,7 @@ pub fn History.was_runtime(self, package: Name) -> Bool {
 
 pub fn History.add_index(edit self, take index: Index) { @indexes.push(index) }
 
-// Each path is kept by where it really is on `base`, which is how this build has to spell it.
+// Each path is filed by where it really is on `base`, which is how this build has to spell it.
 pub fn History.add(edit self, package: Name, manifest: [Entry], base: BaseSystem) {
   claim @indexes == old @indexes
   claim every name: Name {

@@ -20,7 +20,7 @@ pub type Ending =
 pub data Route { steps: List<Size>, ending: Ending }
 
 // Which entries are there once every package is installed.
-pub spec fn kept(fates: [Fate]) -> [Bool] { fates.map(fate => fate is not :discarded(_)) }
+pub spec fn undiscarded(fates: [Fate]) -> [Bool] { fates.map(fate => fate is not :discarded(_)) }
 
 pub spec fn Route.agrees_with(self, expected: Lookup) -> Bool {
   @steps == expected.passed and match expected.end {
@@ -77,13 +77,13 @@ fn Walk.destination(self) -> Text {
 pub fn follow(tree: Tree, fates: [Fate], policy: Policy, link: Size) -> Route {
   require fates.size == tree.entries.size
   claim every step in result.steps { step < fates.size and fates[step] is not :discarded(_) }
-  claim result.agrees_with(lookup.of_link(tree, kept(fates), policy, link))
+  claim result.agrees_with(lookup.of_link(tree, undiscarded(fates), policy, link))
 
   :link(first_target) = tree.entries[link].content else panic("only a link can be followed")
   var walk = Walk { path: parent_path(tree.entries[link].path) }, steps = List<Size>()
   walk.enter(first_target)
-  spec whole = lookup.of_link(tree, kept(fates), policy, link)
-  spec installed = kept(fates)
+  spec whole = lookup.of_link(tree, undiscarded(fates), policy, link)
+  spec installed = undiscarded(fates)
   spec var ahead = walk.names()
   while walk.pending.pop() is some(name) {
     invariant 1 <= walk.links_entered <= max_links and is_absolute(walk.path)

@@ -43,10 +43,10 @@ test "a link's target can't be cut short, or add an entry" {
 }
 
 // Wherever the text stops, no entry is read as anything but what was written.
-test "a listing that's cut is refused, or has only whole entries" (world: World, kept: u8) {
+test "a listing that's cut is refused, or has only whole entries" (world: World, size: u8) {
   text = world.listing()
   whole = parse("list", text)
-  entries = parse("list", text.first_bytes(Int(kept) % (text.size + 1))) catch _ { return }
+  entries = parse("list", text.first_bytes(Int(size) % (text.size + 1))) catch _ { return }
   expect entries == whole.first_items(entries.size)
 }
 

@@ -104,8 +104,8 @@ spec fn is_from_manifests(history: History, releases: [cli.File], base: BaseSyst
 
 // Whether each of the history's indexes was read from one of these releases.
 spec fn is_from_indexes(history: History, releases: [cli.File]) -> Bool {
-  every kept in history.indexes {
-    any read_index(folder) returned index { index == kept and releases.has(folder) }
+  every listed in history.indexes {
+    any read_index(folder) returned index { index == listed and releases.has(folder) }
   }
 }
 

@@ -412,21 +412,21 @@ pub fn packages_of(world: World) -> List<Earlier> {
 
 // Returns a file that the program wrote without its reasons, but leaves in any that's false.
 pub fn Expected.without_reasons(self, file: Str, text: Str) -> Text {
-  var kept = "", rest = text.lines().reversed()
+  var stripped = "", rest = text.lines().reversed()
   while rest.pop() is some(line) {
     if line.starts_with("Requires: ") {
       reason = rest.pop() else "nothing"
       is_true = @reasons.has(("{file} {line}", reason.trim_prefix("  ")))
-      kept.add(if is_true { "{line}\n" } else { "{line}, because of {reason}\n" })
+      stripped.add(if is_true { "{line}\n" } else { "{line}, because of {reason}\n" })
     } else if file == "discarded" and line.cut('\t') is (path, rule) {
       is_true = @reasons.has((path, rule else ""))
-      kept.add(if is_true { "{path}\n" } else { "{path}, because of {rule else "nothing"}\n" })
+      stripped.add(if is_true { "{path}\n" } else { "{path}, because of {rule else "nothing"}\n" })
     } else {
-      kept.add("{line}\n")
+      stripped.add("{line}\n")
     }
   }
 
-  if text.ends_with("\n") { kept } else { kept.trim_suffix("\n") }
+  if text.ends_with("\n") { stripped } else { stripped.trim_suffix("\n") }
 }
 
 pub fn Expected.is_ending_of(self, summary: Str) -> Bool {

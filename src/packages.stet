@@ -36,7 +36,7 @@ pub fn Kind.word(self) -> Text {
 }
 
 // The word that a rule uses for this package.
-pub fn Package.label(self) -> Text {
+pub fn Package.word(self) -> Text {
   if self is :language(locale) { "language:{locale}" } else { @kind().word() }
 }
 

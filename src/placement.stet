@@ -88,7 +88,7 @@ pub spec fn spares_base_system(entries: [Entry], fates: [Fate], policy: Policy) 
 }
 
 // Returns what a directory's fate has to be once `entry` is counted among its contents. It's none
-// while nothing inside it is kept.
+// while all that's inside it is discarded.
 fn holding(directory: Fate?, entry: Fate, hierarchy: Hierarchy) -> Fate? {
   if entry is :discarded(_) { return directory }
   so_far = directory else return entry
@@ -110,13 +110,14 @@ fn ruling_for(path: Str, rules: [Candidate<Destination>]) -> Ruling {
     :decided(at) => :placed(rules[at])
     :unmatched => :refused("{path}: no rule places it")
     :tied(first, second) => {
-      says = [rules[first], rules[second]].map(rule => "{rule.origin} says {rule.answer.label()}")
+      says = [rules[first], rules[second]].map(rule => "{rule.origin} says {rule.answer.word()}")
       :refused("{path}: equally specific rules disagree: {says.join(", but ")}")
     }
   }
 }
 
-// A directory follows its contents. Rules only place one that has nothing kept inside it.
+// A directory follows its contents. Rules only place one that's empty, or whose contents are all
+// discarded.
 pub fn place(tree: Tree, policy: Policy) -> Placement {
   claim if succeeds {
     result.fates.size == tree.entries.size and result.fates[0] is :system

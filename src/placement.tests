@@ -8,7 +8,7 @@ fn placed(entries: [Str], statements: [Str], exceptions: [Str] = []) -> Text {
   var shown = List<Text>()
   for at in 1..fates.size {
     fate = match fates[at] {
-      :packaged(package) => package.label()
+      :packaged(package) => package.word()
       :discarded(rule) => "discarded by {rule}"
       :system => "system"
     }
@@ -51,7 +51,7 @@ test "a directory above one of the base system's is its own, even if the build l
   expect placed(["/a/b/c/"], ["system /*/*/c"]) == "/a system, /a/b system, /a/b/c system"
 }
 
-test "rules place a directory only if nothing inside it is kept" {
+test "rules place a directory only if it's empty or all that's in it is discarded" {
   expect placed(["/a/", "/b/c.la"], ["documentation /*", "discard /b/*"])
     == "/a documentation, /b documentation, /b/c.la discarded by policy:2 (/b/*)"
   expect placed(["/a/b"], ["discard /a/**"], ["runtime /a/b"]) == "/a runtime, /a/b runtime"

@@ -445,6 +445,6 @@ pub fn Policy.declared_needs(self, package: Package) -> List<Need> {
   needs
 }
 
-pub fn Destination.label(self) -> Text {
-  if self is :package(package) { package.label() } else { "discard" }
+pub fn Destination.word(self) -> Text {
+  if self is :package(package) { package.word() } else { "discard" }
 }

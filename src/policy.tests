@@ -5,7 +5,7 @@ import ./worlds { Few }
 fn answers(text: Str, path: Str) -> Text {
   policy_of([text])
     .destinations(path)
-    .map(rule => "{rule.answer.label()} by {rule.origin}")
+    .map(rule => "{rule.answer.word()} by {rule.origin}")
     .join(", ")
 }
 

@@ -5,7 +5,8 @@ pub data Rank { is_exception: Bool, is_whole_path: Bool, weight: Int }
 
 Rank is Ordered
 
-// A rule that matches, and what it says. `origin` is where it's written, such as "policy:12".
+// A rule that matches, and what it says. `origin` is where it's written and its pattern, such as
+// "policy:12 (/usr/include/**)".
 pub data Candidate<T> { rank: Rank, answer: T, origin: Text }
 
 // The numbers are positions among the candidates.

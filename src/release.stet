@@ -59,7 +59,7 @@ fn check_names(packages: [Package], required: Requirements, policy: Policy) {
 
     name = policy.name_of(package)
     if named.put(name, package) is some(other) {
-      problems.push("{other.label()} and {package.label()} would both be named {name}")
+      problems.push("{other.word()} and {package.word()} would both be named {name}")
     }
   }
 
@@ -93,7 +93,7 @@ fn check_base_system(entries: [Entry], fates: [Fate], policy: Policy) {
 }
 
 // A takeover forces its giver out, which the summary's "is kept" would hide.
-fn clashes_with(kept: Set<Name>, takeovers: Set<Takeover>, policy: Policy) -> List<Text> {
+fn forced_out_warnings(kept: Set<Name>, takeovers: Set<Takeover>, policy: Policy) -> List<Text> {
   var clashes = Set<(Name, Package)>()
   for takeover in takeovers {
     if kept.has(takeover.giver) { clashes.add((takeover.giver, takeover.taker)) }
@@ -323,6 +323,6 @@ pub fn split(tree: Tree, policy: Policy, history: History, version: Version) -> 
     obsoletions,
     kept,
     unversioned: upgrade.unversioned(current, policy.program, history.indexes),
-    warnings: warnings + clashes_with(kept, takeovers, policy),
+    warnings: warnings + forced_out_warnings(kept, takeovers, policy),
   }
 }

@@ -150,7 +150,7 @@ pub spec fn link_works(
   at: Size,
 ) -> Bool {
   if tree.entries[at].content is :link(_) and fates[at] is :packaged(package) {
-    way = lookup.of_link(tree, links.kept(fates), policy, at)
+    way = lookup.of_link(tree, links.undiscarded(fates), policy, at)
     (every step in way.passed {
       fates.get(step) is some(fate) and brings_in(requirements, package, fate)
     }) and is_sound(requirements, package, way.end, policy)
@@ -170,7 +170,7 @@ pub spec fn link_resolves(
   if tree.entries[at].content is :link(_) and fates[at] is :packaged(package) {
     installed = fates.map(fate => brings_in(requirements, package, fate))
     end = lookup.of_link(tree, installed, policy, at).end
-    end == lookup.of_link(tree, links.kept(fates), policy, at).end
+    end == lookup.of_link(tree, links.undiscarded(fates), policy, at).end
       and is_sound(requirements, package, end, policy)
   }
 }

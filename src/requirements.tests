@@ -20,8 +20,8 @@ fn required(entries: [Str], exceptions: [Str] = []) -> Text {
 
   found
     .map(((package, need), _) => match need {
-      :sibling(other) => "{package.label()} needs {other.label()}"
-      :external(name) => "{package.label()} needs {name}"
+      :sibling(other) => "{package.word()} needs {other.word()}"
+      :external(name) => "{package.word()} needs {name}"
     })
     .join(", ")
 }

@@ -4,7 +4,7 @@ import ./ranking { Candidate, Rank }
 
 part proofs/rulebook
 
-// `origin` is where the rule is written, such as "policy:12".
+// `origin` is where the rule is written and its pattern, such as "policy:12 (/usr/include/**)".
 pub data Rule<T> { pattern: Pattern, answer: T, is_exception: Bool, origin: Text }
 
 // The rules that have one fixed start, in the order that they were added. Each one's position is

@@ -12,11 +12,11 @@ fn declared(paths: Str, earlier: [(Name, Str)], kept: [Name] = []) -> Text {
     history.add(name, listing.parse("manifest", listing_of(held.words().list())), policy.base)
   }
 
-  moved = takeovers(tree, fates, Set.of(kept), policy, history)
+  taken = takeovers(tree, fates, Set.of(kept), policy, history)
   shipped: List<Name> = ["foo", "foo-dev"]
-  gone = obsoletions(Set.of(shipped + kept), Set(), moved, tree.entries, history)
-  takes = moved.map(it => "{it.taker.label()} takes {tree.entries[it.at].path} from {it.giver}")
-  (takes + gone.map(((heir, name)) => "{heir.label()} obsoletes {name}")).join(", ")
+  obsoleted = obsoletions(Set.of(shipped + kept), Set(), taken, tree.entries, history)
+  takes = taken.map(it => "{it.taker.word()} takes {tree.entries[it.at].path} from {it.giver}")
+  (takes + obsoleted.map(((heir, name)) => "{heir.word()} obsoletes {name}")).join(", ")
 }
 
 test "files that stay, appear, vanish or are discarded need no declaration" {

@@ -28,15 +28,16 @@ pub table Shape | mode: Str | size: Int | target: Str {
   into_lib_lib  | "777"     | 10        | "/lib/lib/x"
 }
 
-// `covers` lists every path that the pattern matches, and `specificity` is counted by hand.
+// `covers` lists every path that the pattern matches, and `specificity` is counted by hand. Whole
+// paths all have 100, which is more than any other pattern.
 pub table Glob | text: Str      | specificity: Int | covers: Str {
   below_a      | "/a/**"        | 1                | "/a /a/x /a/y /a/de /a/de/x /a/de/y"
   in_b         | "/b/*"         | 1                | "/b/x /b/fr /b/pt_BR"
   any_x        | "/**/x"        | 1                | "/a/x /a/de/x /b/x"
   a_y          | "/a/**/y"      | 2                | "/a/y /a/de/y"
   locale       | `/*/{lang}/**` | 1                | "/a/de /a/de/x /a/de/y /b/fr /b/pt_BR"
-  only_f       | "/f"           | 101              | "/f"
-  only_a_x     | "/a/x"         | 102              | "/a/x"
+  only_f       | "/f"           | 100              | "/f"
+  only_a_x     | "/a/x"         | 100              | "/a/x"
 }
 
 pub table Verb  | keyword: Str {
@@ -187,7 +188,8 @@ pub data World {
   settings: [Setting; 5],  // one for each of `settable_kinds`
 }
 
-// Otherwise the world has none of the statements that came with extra packages.
+// Whether the policy declares the two extra packages and has settings for them. It does if any
+// rule, parent or requirement could name one, so that some worlds have no extra package at all.
 fn World.has_extras(self) -> Bool {
   @family is not :flat
     or not @declared.is_empty()

@@ -1,5 +1,7 @@
 #!/usr/bin/env python3
-"""Splits a build with more files than TeX Live, and then moves nearly all of them in two ways."""
+"""Splits a build with more files than TeX Live, and then tries four upgrades that each take over
+nearly all of them: into the documentation package, through a long chain of folds, from a kept
+package, and from manifests that had directories in their place."""
 import os
 import string
 import subprocess

@@ -15,7 +15,7 @@ proof fn covered_link_resolves(
 
   if tree.entries[at].content is :link(_) and fates[at] is :packaged(package) {
     installed = fates.map(fate => brings_in(requirements, package, fate))
-    lookup.needs_only_what_it_passes(tree, installed, links.kept(fates), policy, at)
+    lookup.needs_only_what_it_passes(tree, installed, links.undiscarded(fates), policy, at)
   }
 }
 
@@ -29,16 +29,16 @@ pub proof fn covered_link_has_target(
   require at < fates.size,
     fates.size == tree.entries.size,
     link_works(requirements, tree, fates, policy, at)
-  require lookup.has_its_directories(links.kept(fates), tree)
+  require lookup.has_its_directories(links.undiscarded(fates), tree)
   require placement.spares_base_system(tree.entries, fates, policy)
   claim has_target(requirements, tree, fates, at)
 
   prove every target in 0..fates.size {
     if lookup.points_at(tree, at, target) and fates[target] is :packaged(_) {
-      lookup.of_link(tree, links.kept(fates), policy, at).passed.has(target)
+      lookup.of_link(tree, links.undiscarded(fates), policy, at).passed.has(target)
     }
   } by {
-    lookup.passes_what_it_points_at(tree, links.kept(fates), policy, at, target)
+    lookup.passes_what_it_points_at(tree, links.undiscarded(fates), policy, at, target)
   }
 }
 
