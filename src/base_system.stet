@@ -1,5 +1,6 @@
 // What's sure to be on a machine before any package of the build is installed.
 import ./lines { BadLine }
+import ./paths { is_below }
 
 // `directories` are those that the policy spells out. A wildcard only says who owns a directory if
 // there is one. `links` gives each link's target by its path.
@@ -40,10 +41,6 @@ pub fn BaseSystem.add_link(edit self, path: Str, target: Str) {
 
 fn both(path: Str) -> BadLine {
   BadLine("{path} can't be both a system link and a directory of the base system")
-}
-
-pub spec fn is_below(path: [u8], directory: [u8]) -> Bool {
-  directory.size < path.size and path[..directory.size] == directory and path[directory.size] == '/'
 }
 
 pub spec fn BaseSystem.is_below_link(self, path: [u8]) -> Bool {

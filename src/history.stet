@@ -1,8 +1,9 @@
 // What the packages of earlier releases held.
-import ./base_system { BaseSystem, is_below }
+import ./base_system { BaseSystem }
 import ./lines { BadInput, BadLine }
 import ./listing { Entry }
 import ./packages { Name, Version }
+import ./paths { is_below }
 import ./policy { Policy }
 
 // The file that lists a release's packages. Without it, a lost manifest would pass for a package

@@ -1,9 +1,9 @@
 // Follows a symbolic link through the build, as the kernel will once it's installed.
-import ./listing { is_absolute }
 import ./lookup { Lookup }
 import ./packages { Fate }
+import ./paths { is_absolute, parent_path }
 import ./policy { Policy }
-import ./tree { Tree, parent_path }
+import ./tree { Tree }
 
 // Linux gives up on a path after this many links, so a longer chain is as broken as a loop.
 const max_links = 40

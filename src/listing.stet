@@ -1,6 +1,7 @@
 // The line format that a build's listing and a package's manifest share. Its fields are separated
 // by tabs, and are what `find -printf '%y\t%m\t%s\t/%P\t%l\n'` prints.
 import ./lines { BadInput, BadLine }
+import ./paths { is_absolute, is_canonical }
 
 pub type Mode = Int where 0 <= it <= 0o7777
 pub type ByteCount = Int where it >= 0
@@ -25,26 +26,10 @@ pub fn Entry.line(self) -> Text {
   }
 }
 
-// Whether it's the root, or has a name after each slash and a slash before each name.
-pub spec fn is_absolute(path: [u8]) -> Bool {
-  path.size > 0
-    and path[0] == '/'
-    and (path.size == 1 or path[path.size - 1] != '/')
-    and every at in 1..path.size { path[at - 1] != '/' or path[at] != '/' }
-}
-
 pub spec fn has_distinct_paths(entries: [Entry]) -> Bool {
   every second in 0..entries.size {
     every first in 0..second { entries[first].path != entries[second].path }
   }
-}
-
-// A path has only one spelling, so that comparing two as text compares the files that they name.
-pub fn is_canonical(path: Str) -> Bool {
-  claim if result { is_absolute(path) }
-
-  below_root = path.strip_prefix("/") else return false
-  below_root.is_empty() or below_root.split('/').all(name => name is not "" | "." | "..")
 }
 
 fn parse_entry(line: Str) -> Entry {

@@ -1,6 +1,6 @@
 // What the claims mean by following a link: how Linux looks up a path, on a machine that has some
 // of the build's entries installed. None of this is built into the program.
-import ./listing { is_absolute }
+import ./paths { is_absolute }
 import ./policy { Policy }
 import ./tree { Tree }
 

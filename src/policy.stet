@@ -2,9 +2,9 @@
 import ./base_system { BaseSystem }
 import ./hierarchy { Hierarchy }
 import ./lines { BadInput, BadLine }
-import ./listing
 import ./locale
 import ./packages { Kind, Name, Need, Package }
+import ./paths
 import ./pattern { Match, Pattern, language_mark, name_mark }
 import ./ranking { Candidate }
 import ./rulebook { Rule, Rulebook }
@@ -278,7 +278,7 @@ fn parse_path(written: Str) -> Text {
     BadLine("expected an absolute path other than /, with no wildcards, . or .., and not {written}")
   parsed = Pattern.parse(written) catch _ { fail refusal }
   path = parsed.fixed_start()
-  if not parsed.is_whole_path() or not listing.is_canonical(path) { fail refusal }
+  if not parsed.is_whole_path() or not paths.is_canonical(path) { fail refusal }
   path
 }
 

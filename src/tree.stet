@@ -1,7 +1,7 @@
 // A build's entries, arranged as a tree.
-import ./base_system { is_below }
 import ./lines { BadInput }
-import ./listing { Entry, has_distinct_paths, is_absolute }
+import ./listing { Entry, has_distinct_paths }
+import ./paths { is_absolute, is_below, is_directly_in, parent_path }
 
 part proofs/tree
 
@@ -24,21 +24,6 @@ pub type Tree {
   claim has_distinct_paths(@entries), every entry in @entries { is_absolute(entry.path) }
   claim every at, entry in @entries { @positions.get(entry.path) == at }
   claim every path, at in @positions { at < @entries.size and @entries[at].path == path }
-
-// Whether `path` is the directory's path and one more name.
-pub spec fn is_directly_in(path: [u8], directory: [u8]) -> Bool {
-  start = if directory == "/" { directory } else { directory + "/" }
-  start.size < path.size and path[..start.size] == start and not path[start.size..].has('/')
-}
-
-pub fn parent_path(path: Str) -> Str {
-  claim if is_absolute(path) {
-    is_absolute(result) and if path == "/" { result == "/" } else { is_directly_in(path, result) }
-  }
-
-  (parent, _) = path.cut_last('/')
-  if parent.is_empty() { "/" } else { parent }
-}
 
 // Adds the directories that the listing implies but leaves out.
 fn with_all_directories(take entries: List<Entry>) -> List<Entry> {

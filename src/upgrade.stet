@@ -1,9 +1,9 @@
 // The declarations that let an upgrade move files between packages.
-import ./base_system { is_below }
 import ./folding { Holders }
 import ./history { History, Index, Owner }
 import ./listing { Entry }
 import ./packages { Fate, Name, Package }
+import ./paths { is_below }
 import ./policy { Policy }
 import ./requirements { Requirements }
 import ./tree { Tree }
