@@ -5,12 +5,15 @@ import ./history { History }
 import ./links
 import ./listing { Entry }
 import ./lookup
+import ./obsoletions
 import ./packages { Fate, Name, Package, Version }
 import ./placement { Stopped }
 import ./policy { Policy }
+import ./renames
 import ./requirements { Requirements }
+import ./standing
+import ./takeovers { Takeover }
 import ./tree { Tree }
-import ./upgrade { Takeover }
 
 pub data Release {
   version: Version,
@@ -93,9 +96,9 @@ fn check_base_system(entries: [Entry], fates: [Fate], policy: Policy) {
 }
 
 // A takeover forces its giver out, which the summary's "is kept" would hide.
-fn forced_out_warnings(kept: Set<Name>, takeovers: Set<Takeover>, policy: Policy) -> List<Text> {
+fn forced_out_warnings(kept: Set<Name>, taken: Set<Takeover>, policy: Policy) -> List<Text> {
   var clashes = Set<(Name, Package)>()
-  for takeover in takeovers {
+  for takeover in taken {
     if kept.has(takeover.giver) { clashes.add((takeover.giver, takeover.taker)) }
   }
 
@@ -170,8 +173,8 @@ pub fn split(tree: Tree, policy: Policy, history: History, version: Version) -> 
   }
 
   claim if succeeds {
-    moved = upgrade.moved_packages(result.contents.members.keys() + result.folded, policy)
-    upgrade.are_all_declared(
+    moved = standing.moved_packages(result.contents.members.keys() + result.folded, policy)
+    takeovers.are_all_declared(
       result.takeovers,
       tree.entries,
       result.fates,
@@ -200,8 +203,8 @@ pub fn split(tree: Tree, policy: Policy, history: History, version: Version) -> 
           and at < result.fates.size
           and result.fates[at] is :packaged(package)
           and installed.has(package)
-          and upgrade.clashes(tree.entries[at], name, history) {
-        upgrade.displaces(installed, name, result.takeovers, policy)
+          and takeovers.clashes(tree.entries[at], name, history) {
+        takeovers.displaces(installed, name, result.takeovers, policy)
       }
     }
   }
@@ -210,7 +213,7 @@ pub fn split(tree: Tree, policy: Policy, history: History, version: Version) -> 
   claim if succeeds {
     own = result.contents.members.keys() + result.folded
     every takeover in result.takeovers {
-      if result.kept.has(takeover.giver) or upgrade.has_moved(takeover.giver, own, policy) {
+      if result.kept.has(takeover.giver) or standing.has_moved(takeover.giver, own, policy) {
         tree.entries.get(takeover.at) is some(entry)
           and (entry.content is not :directory
             or history.held_file_or_link(takeover.giver, entry.path))
@@ -220,20 +223,20 @@ pub fn split(tree: Tree, policy: Policy, history: History, version: Version) -> 
 
   claim if succeeds {
     current = current_names(result.contents, policy)
-    upgrade.are_all_kept(result.kept, current, result.folded, policy, history)
+    standing.are_all_kept(result.kept, current, result.folded, policy, history)
   }
 
   claim if succeeds {
     staying = current_names(result.contents, policy).union(result.kept)
-    renamed = upgrade.successors(result.holders, policy, history.indexes)
-    upgrade.are_all_obsoleted(
-      result.obsoletions, staying, renamed, result.takeovers, tree.entries, history,
+    successors = renames.successors(result.holders, policy, history.indexes)
+    obsoletions.are_all_obsoleted(
+      result.obsoletions, staying, successors, result.takeovers, tree.entries, history,
     )
   }
 
   claim if succeeds {
     current = current_names(result.contents, policy)
-    upgrade.are_all_unversioned(result.unversioned, current, policy.program, history.indexes)
+    renames.are_all_unversioned(result.unversioned, current, policy.program, history.indexes)
   }
 
   // An upgrade that removes an earlier runtime package installs the new one.
@@ -250,7 +253,7 @@ pub fn split(tree: Tree, policy: Policy, history: History, version: Version) -> 
   claim if succeeds {
     every heir: Package, name: Name {
       if result.obsoletions.has((heir, name)) and heir != :runtime {
-        upgrade.is_successor(heir, name, result.holders, policy, history.indexes)
+        renames.is_successor(heir, name, result.holders, policy, history.indexes)
           or any at in 0..result.fates.size {
             result.fates[at] == :packaged(heir)
               and tree.entries[at].content is not :directory
@@ -301,12 +304,12 @@ pub fn split(tree: Tree, policy: Policy, history: History, version: Version) -> 
   own = sorted_out.members.keys() + folded
   check_names(own, required, policy)
   current = current_names(sorted_out, policy)
-  kept = upgrade.kept_packages(current, folded, policy, history)
-  sharers = kept.union(upgrade.moved_packages(own, policy))
-  takeovers = upgrade.takeovers(tree, fates, sharers, policy, history)
-  proof upgrade.no_clash_is_left(takeovers, required, tree, fates, sharers, policy, history)
-  renamed = upgrade.successors(holders, policy, history.indexes)
-  obsoletions = upgrade.obsoletions(current.union(kept), renamed, takeovers, tree.entries, history)
+  kept = standing.kept_packages(current, folded, policy, history)
+  sharers = kept.union(standing.moved_packages(own, policy))
+  taken = takeovers.declare(tree, fates, sharers, policy, history)
+  proof takeovers.no_clash_is_left(taken, required, tree, fates, sharers, policy, history)
+  successors = renames.successors(holders, policy, history.indexes)
+  obsoleted = obsoletions.declare(current.union(kept), successors, taken, tree.entries, history)
 
   // An exception that has outlived its file, or has a typing mistake, would go unnoticed.
   warnings = policy.exceptions
@@ -319,10 +322,10 @@ pub fn split(tree: Tree, policy: Policy, history: History, version: Version) -> 
     folded,
     holders,
     requirements: required,
-    takeovers,
-    obsoletions,
+    takeovers: taken,
+    obsoletions: obsoleted,
     kept,
-    unversioned: upgrade.unversioned(current, policy.program, history.indexes),
-    warnings: warnings + forced_out_warnings(kept, takeovers, policy),
+    unversioned: renames.unversioned(current, policy.program, history.indexes),
+    warnings: warnings + forced_out_warnings(kept, taken, policy),
   }
 }

@@ -1,6 +1,11 @@
+// Takeovers and obsoletions together, since the one decides the other.
+import ./history { History }
 import ./listing
+import ./obsoletions
+import ./packages { Name }
 import ./placement
 import ./samples { listing_of, policy_of, tree_of }
+import ./takeovers
 
 // The takeovers and obsoletions, given the paths of this build and those of each earlier package.
 fn declared(paths: Str, earlier: [(Name, Str)], kept: [Name] = []) -> Text {
@@ -12,9 +17,9 @@ fn declared(paths: Str, earlier: [(Name, Str)], kept: [Name] = []) -> Text {
     history.add(name, listing.parse("manifest", listing_of(held.words().list())), policy.base)
   }
 
-  taken = takeovers(tree, fates, Set.of(kept), policy, history)
+  taken = takeovers.declare(tree, fates, Set.of(kept), policy, history)
   shipped: List<Name> = ["foo", "foo-dev"]
-  obsoleted = obsoletions(Set.of(shipped + kept), Set(), taken, tree.entries, history)
+  obsoleted = obsoletions.declare(Set.of(shipped + kept), Set(), taken, tree.entries, history)
   takes = taken.map(it => "{it.taker.word()} takes {tree.entries[it.at].path} from {it.giver}")
   (takes + obsoleted.map(((heir, name)) => "{heir.word()} obsoletes {name}")).join(", ")
 }

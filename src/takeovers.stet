@@ -1,6 +1,5 @@
 // The declarations that let an upgrade move files between packages.
-import ./folding { Holders }
-import ./history { History, Index, Owner }
+import ./history { History, Owner }
 import ./listing { Entry }
 import ./packages { Fate, Name, Package }
 import ./paths { is_below }
@@ -8,54 +7,10 @@ import ./policy { Policy }
 import ./requirements { Requirements }
 import ./tree { Tree }
 
-part proofs/upgrade
+part proofs/takeovers
 
 // `taker` takes the path at this position in the tree from the package named `giver`.
 pub data Takeover { taker: Package, giver: Name, at: Size }
-
-// Whether `names` has just the earlier packages that a `keep` statement matches, and that are
-// neither still shipped nor folded.
-pub spec fn are_all_kept(
-  names: Set<Name>,
-  current: Set<Name>,
-  folded: [Package],
-  policy: Policy,
-  history: History,
-) -> Bool {
-  every name: Name {
-    names.has(name)
-      == (history.packages.has(name)
-        and policy.asks_to_keep(name)
-        and not current.has(name)
-        and not any package in folded { policy.name_of(package) == name })
-  }
-}
-
-// The earlier packages that would be gone, but are left installed. A folded one can't be, since its
-// holder provides its name.
-pub fn kept_packages(
-  current: Set<Name>,
-  folded: [Package],
-  policy: Policy,
-  history: History,
-) -> Set<Name> {
-  claim are_all_kept(result, current, folded, policy, history)
-
-  provided = Set.of(folded.map(package => policy.name_of(package)))
-  dropped = history.packages.difference(current).difference(provided)
-  dropped.filter(name => policy.asks_to_keep(name))
-}
-
-// Whether another program now ships this package. `own` are those that this release ships or folds.
-pub spec fn has_moved(name: Name, own: [Package], policy: Policy) -> Bool {
-  policy.is_external(name) and not any package in own { policy.name_of(package) == name }
-}
-
-pub fn moved_packages(own: [Package], policy: Policy) -> Set<Name> {
-  claim every name: Name { result.has(name) == has_moved(name, own, policy) }
-
-  policy.external_names().difference(Set.of(own.map(package => policy.name_of(package))))
-}
 
 // Owners are compared by name, which is all that a package manager knows them by.
 pub spec fn are_all_declared(
@@ -142,7 +97,7 @@ spec fn gives_up(giver: Name, entry: Entry, sharers: Set<Name>, history: History
   }
 }
 
-pub fn takeovers(
+pub fn declare(
   tree: Tree,
   fates: [Fate],
   sharers: Set<Name>,
@@ -375,180 +330,4 @@ pub spec fn displaces(
 ) -> Bool {
   (any package in installed { policy.name_of(package) == name })
     or any takeover in declared { takeover.giver == name and installed.has(takeover.taker) }
-}
-
-// Whether `heir` holds a package that would be called `name`, if `{name}` stood for another program
-// whose release lists that name.
-pub spec fn is_successor(
-  heir: Package,
-  name: Name,
-  holders: Holders,
-  policy: Policy,
-  indexes: [Index],
-) -> Bool {
-  any index in indexes {
-    index.program != policy.program
-      and index.packages.has(name)
-      and any package, holder in holders {
-        holder == heir and policy.name_for(index.program, package) == name
-      }
-  }
-}
-
-// A rename can change every path that a package has, which leaves only its name to follow it by.
-pub fn successors(holders: Holders, policy: Policy, indexes: [Index]) -> Set<(Package, Name)> {
-  claim every heir: Package, name: Name {
-    result.has((heir, name)) == is_successor(heir, name, holders, policy, indexes)
-  }
-
-  var found = Set<(Package, Name)>()
-  for at, index in indexes {
-    invariant every heir: Package, name: Name {
-      found.has((heir, name)) == is_successor(heir, name, holders, policy, indexes[..at])
-    }
-
-    if index.program == policy.program { continue }
-    listed = Set.of(index.packages)
-    spec before = found
-    for package, holder in holders {
-      invariant every heir: Package, name: Name {
-        found.has((heir, name))
-          == (before.has((heir, name))
-            or (listed.has(name) and any done, its_holder in holders {
-              not _rest.has(done)
-                and its_holder == heir
-                and policy.name_for(index.program, done) == name
-            }))
-      }
-
-      name = policy.name_for(index.program, package)
-      if listed.has(name) { found.add((holder, name)) }
-    }
-  }
-
-  found
-}
-
-// Whether `heir` succeeds the package named `giver`, or took a path from it and has a file or a
-// link there.
-spec fn is_heir(
-  heir: Package,
-  giver: Name,
-  renamed: Set<(Package, Name)>,
-  declared: Set<Takeover>,
-  entries: [Entry],
-) -> Bool {
-  renamed.has((heir, giver)) or any takeover in declared {
-    takeover.giver == giver and takeover.taker == heir and is_file_or_link(entries, takeover.at)
-  }
-}
-
-spec fn is_file_or_link(entries: [Entry], at: Size) -> Bool {
-  at < entries.size and entries[at].content is not :directory
-}
-
-// Whether just the packages that are gone are obsoleted: each by its heirs, and by the runtime
-// package if it has none or was a runtime package itself.
-pub spec fn are_all_obsoleted(
-  obsoleted: Set<(Package, Name)>,
-  staying: Set<Name>,
-  renamed: Set<(Package, Name)>,
-  declared: Set<Takeover>,
-  entries: [Entry],
-  history: History,
-) -> Bool {
-  every heir: Package, name: Name {
-    obsoleted.has((heir, name))
-      == (history.packages.has(name)
-        and not staying.has(name)
-        and (is_heir(heir, name, renamed, declared, entries)
-          or (heir == :runtime
-            and (history.was_runtime(name)
-              or not any other: Package { is_heir(other, name, renamed, declared, entries) }))))
-  }
-}
-
-// A package that's gone is obsoleted by those that took its files and links, and by its successors
-// in `renamed`, so that an upgrade keeps what the user had. If there are none, the runtime package
-// obsoletes it. Left installed, it would hold back the packages whose old version it requires. An
-// earlier runtime package stands for the program, whatever became of its files, so the new one
-// always obsoletes it.
-pub fn obsoletions(
-  staying: Set<Name>,
-  renamed: Set<(Package, Name)>,
-  declared: Set<Takeover>,
-  entries: [Entry],
-  history: History,
-) -> Set<(Package, Name)> {
-  claim are_all_obsoleted(result, staying, renamed, declared, entries, history)
-
-  gone = history.packages.difference(staying)
-  var found = renamed.filter(((_, name)) => gone.has(name))
-  var with_heir = Set.of(found.map(((_, name)) => copy name))
-  for takeover in declared {
-    invariant every heir: Package, name: Name {
-      found.has((heir, name))
-        == (gone.has(name)
-          and (renamed.has((heir, name)) or any done in declared {
-            not _rest.has(done)
-              and done.giver == name
-              and done.taker == heir
-              and is_file_or_link(entries, done.at)
-          }))
-    }
-
-    invariant every name: Name {
-      with_heir.has(name) == any heir: Package { found.has((heir, name)) }
-    }
-
-    if not gone.has(takeover.giver) or entries[takeover.at].content is :directory { continue }
-    found.add((takeover.taker, takeover.giver))
-    with_heir.add(takeover.giver)
-  }
-
-  spec by_heirs = found
-  for name in gone {
-    invariant every heir: Package, other: Name {
-      found.has((heir, other))
-        == (by_heirs.has((heir, other))
-          or (heir == :runtime
-            and gone.has(other)
-            and not _rest.has(other)
-            and (history.was_runtime(other) or not with_heir.has(other))))
-    }
-
-    if history.was_runtime(name) or not with_heir.has(name) { found.add((:runtime, name)) }
-  }
-
-  found
-}
-
-// Whether `names` has just the packages that are gone or kept, and that a release with another
-// program's name listed.
-pub spec fn are_all_unversioned(
-  names: Set<Name>,
-  current: Set<Name>,
-  program: Name,
-  indexes: [Index],
-) -> Bool {
-  every name: Name {
-    names.has(name)
-      == (not current.has(name)
-        and any index in indexes { index.program != program and index.packages.has(name) })
-  }
-}
-
-// Another program's versions can't be compared with this one's, so the declarations about a package
-// that it left behind have to cover them all.
-pub fn unversioned(current: Set<Name>, program: Name, indexes: [Index]) -> Set<Name> {
-  claim are_all_unversioned(result, current, program, indexes)
-
-  var listed = Set<Name>()
-  for at, index in indexes {
-    invariant are_all_unversioned(listed, Set(), program, indexes[..at])
-
-    if index.program != program { listed.extend(index.packages) }
-  }
-
-  listed.difference(current)
 }

@@ -1,5 +1,5 @@
 // Lemmas for the claim that an upgrade leaves no clash.
-part of upgrade
+part of takeovers
 
 // Whether each entry that's packaged or the base system's comes with its directory.
 pub spec fn has_directories(required: Requirements, tree: Tree, fates: [Fate]) -> Bool {
