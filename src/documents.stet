@@ -143,7 +143,11 @@ pub fn Writer.summary(self) -> Text {
     text.add("{@release.takeovers.size.with_noun("takeover", "takeovers")} declared\n")
   }
 
-  for name in @release.kept.keys().sorted() { text.add("{name} is kept\n") }
+  kept = @release.standings.filter_map((name, standing) => {
+    if standing is :kept { copy name } else { none }
+  })
+
+  for name in kept.sorted() { text.add("{name} is kept\n") }
   text
 }
 

@@ -11,7 +11,7 @@ import ./placement { Stopped }
 import ./policy { Policy }
 import ./renames
 import ./requirements { Requirements }
-import ./standing
+import ./standing { Standings }
 import ./takeovers { Takeover }
 import ./tree { Tree }
 
@@ -22,9 +22,9 @@ pub data Release {
   folded: List<Package>,
   holders: Holders,
   requirements: Requirements,
+  standings: Standings,
   takeovers: Set<Takeover>,
   obsoletions: Set<(Package, Name)>,
-  kept: Set<Name>,         // the earlier packages that stay installed beside this release
   unversioned: Set<Name>,  // the earlier packages whose declarations have no version
   warnings: List<Text>,
 }
@@ -35,18 +35,6 @@ spec fn have_distinct_names(packages: [Package], policy: Policy) -> Bool {
       policy.name_of(packages[first]) != policy.name_of(packages[second])
     }
   }
-}
-
-// The packages that are still shipped, by this release or by another program.
-fn current_names(sorted_out: Contents, policy: Policy) -> Set<Name> {
-  claim every name: Name {
-    result.has(name)
-      == ((any package, _ in sorted_out.members { policy.name_of(package) == name })
-        or policy.is_external(name))
-  }
-
-  names = Set.of(sorted_out.members.map((package, _) => policy.name_of(package)))
-  names.union(policy.external_names())
 }
 
 fn check_names(packages: [Package], required: Requirements, policy: Policy) {
@@ -96,13 +84,15 @@ fn check_base_system(entries: [Entry], fates: [Fate], policy: Policy) {
 }
 
 // A takeover forces its giver out, which the summary's "is kept" would hide.
-fn forced_out_warnings(kept: Set<Name>, taken: Set<Takeover>, policy: Policy) -> List<Text> {
-  var clashes = Set<(Name, Package)>()
+fn forced_out_warnings(standings: Standings, taken: Set<Takeover>, policy: Policy) -> List<Text> {
+  var forced_out = Set<(Name, Package)>()
   for takeover in taken {
-    if kept.has(takeover.giver) { clashes.add((takeover.giver, takeover.taker)) }
+    if standings.get(takeover.giver) is some(:kept) {
+      forced_out.add((takeover.giver, takeover.taker))
+    }
   }
 
-  clashes.map(((giver, taker)) => {
+  forced_out.map(((giver, taker)) => {
     "{giver} can't stay installed beside {policy.name_of(taker)}, which takes over paths from it"
   })
 }
@@ -173,14 +163,8 @@ pub fn split(tree: Tree, policy: Policy, history: History, version: Version) -> 
   }
 
   claim if succeeds {
-    moved = standing.moved_packages(result.contents.members.keys() + result.folded, policy)
     takeovers.are_all_declared(
-      result.takeovers,
-      tree.entries,
-      result.fates,
-      result.kept.union(moved),
-      policy,
-      history,
+      result.takeovers, tree.entries, result.fates, result.standings, policy, history,
     )
   }
 
@@ -211,9 +195,8 @@ pub fn split(tree: Tree, policy: Policy, history: History, version: Version) -> 
 
   // A shared directory never forces out a package that's kept or has moved to another program.
   claim if succeeds {
-    own = result.contents.members.keys() + result.folded
     every takeover in result.takeovers {
-      if result.kept.has(takeover.giver) or standing.has_moved(takeover.giver, own, policy) {
+      if result.standings.get(takeover.giver) is some(:kept | :moved) {
         tree.entries.get(takeover.at) is some(entry)
           and (entry.content is not :directory
             or history.held_file_or_link(takeover.giver, entry.path))
@@ -222,21 +205,21 @@ pub fn split(tree: Tree, policy: Policy, history: History, version: Version) -> 
   }
 
   claim if succeeds {
-    current = current_names(result.contents, policy)
-    standing.are_all_kept(result.kept, current, result.folded, policy, history)
+    shipped = result.contents.members.keys()
+    standing.are_standings(result.standings, shipped, result.folded, policy, history)
   }
 
   claim if succeeds {
-    staying = current_names(result.contents, policy).union(result.kept)
     successors = renames.successors(result.holders, policy, history.indexes)
     obsoletions.are_all_obsoleted(
-      result.obsoletions, staying, successors, result.takeovers, tree.entries, history,
+      result.obsoletions, result.standings, successors, result.takeovers, tree.entries, history,
     )
   }
 
   claim if succeeds {
-    current = current_names(result.contents, policy)
-    renames.are_all_unversioned(result.unversioned, current, policy.program, history.indexes)
+    renames.are_all_unversioned(
+      result.unversioned, result.standings, policy.program, history.indexes,
+    )
   }
 
   // An upgrade that removes an earlier runtime package installs the new one.
@@ -282,7 +265,7 @@ pub fn split(tree: Tree, policy: Policy, history: History, version: Version) -> 
   // Nor one that's kept.
   claim if succeeds {
     every heir: Package, name: Name {
-      not (result.kept.has(name) and result.obsoletions.has((heir, name)))
+      not (result.standings.get(name) is some(:kept) and result.obsoletions.has((heir, name)))
     }
   }
 
@@ -301,15 +284,13 @@ pub fn split(tree: Tree, policy: Policy, history: History, version: Version) -> 
   }
 
   proof requirements.survives_folding(required, holders, placed.fates, fates, policy)
-  own = sorted_out.members.keys() + folded
-  check_names(own, required, policy)
-  current = current_names(sorted_out, policy)
-  kept = standing.kept_packages(current, folded, policy, history)
-  sharers = kept.union(standing.moved_packages(own, policy))
-  taken = takeovers.declare(tree, fates, sharers, policy, history)
-  proof takeovers.no_clash_is_left(taken, required, tree, fates, sharers, policy, history)
+  shipped = sorted_out.members.keys()
+  check_names(shipped + folded, required, policy)
+  standings = standing.of_earlier_packages(shipped, folded, policy, history)
+  taken = takeovers.declare(tree, fates, standings, policy, history)
+  proof takeovers.no_clash_is_left(taken, required, tree, fates, standings, policy, history)
   successors = renames.successors(holders, policy, history.indexes)
-  obsoleted = obsoletions.declare(current.union(kept), successors, taken, tree.entries, history)
+  obsoleted = obsoletions.declare(standings, successors, taken, tree.entries, history)
 
   // An exception that has outlived its file, or has a typing mistake, would go unnoticed.
   warnings = policy.exceptions
@@ -322,10 +303,10 @@ pub fn split(tree: Tree, policy: Policy, history: History, version: Version) -> 
     folded,
     holders,
     requirements: required,
+    standings,
     takeovers: taken,
     obsoletions: obsoleted,
-    kept,
-    unversioned: renames.unversioned(current, policy.program, history.indexes),
-    warnings: warnings + forced_out_warnings(kept, taken, policy),
+    unversioned: renames.unversioned(standings, policy.program, history.indexes),
+    warnings: warnings + forced_out_warnings(standings, taken, policy),
   }
 }

@@ -3,6 +3,7 @@ import ./folding { Holders }
 import ./history { Index }
 import ./packages { Name, Package }
 import ./policy { Policy }
+import ./standing { Standings }
 
 // Whether `heir` holds a package that would be called `name`, if `{name}` stood for another program
 // whose release lists that name.
@@ -56,32 +57,38 @@ pub fn successors(holders: Holders, policy: Policy, indexes: [Index]) -> Set<(Pa
   found
 }
 
-// Whether `names` has just the packages that are gone or kept, and that a release with another
-// program's name listed.
+spec fn was_another_programs(name: Name, program: Name, indexes: [Index]) -> Bool {
+  any index in indexes { index.program != program and index.packages.has(name) }
+}
+
+// Whether `names` has just the packages that are folded, kept or gone, and that a release with
+// another program's name listed.
 pub spec fn are_all_unversioned(
   names: Set<Name>,
-  current: Set<Name>,
+  standings: Standings,
   program: Name,
   indexes: [Index],
 ) -> Bool {
   every name: Name {
     names.has(name)
-      == (not current.has(name)
-        and any index in indexes { index.program != program and index.packages.has(name) })
+      == (standings.get(name) is some(:folded | :kept | :gone)
+        and was_another_programs(name, program, indexes))
   }
 }
 
 // Another program's versions can't be compared with this one's, so the declarations about a package
 // that it left behind have to cover them all.
-pub fn unversioned(current: Set<Name>, program: Name, indexes: [Index]) -> Set<Name> {
-  claim are_all_unversioned(result, current, program, indexes)
+pub fn unversioned(standings: Standings, program: Name, indexes: [Index]) -> Set<Name> {
+  claim are_all_unversioned(result, standings, program, indexes)
 
   var listed = Set<Name>()
   for at, index in indexes {
-    invariant are_all_unversioned(listed, Set(), program, indexes[..at])
+    invariant every name: Name {
+      listed.has(name) == was_another_programs(name, program, indexes[..at])
+    }
 
     if index.program != program { listed.extend(index.packages) }
   }
 
-  listed.difference(current)
+  listed.filter(name => standings.get(name)?.is_still_made == false)
 }

@@ -5,6 +5,7 @@ import ./packages { Fate, Name, Package }
 import ./paths { is_below }
 import ./policy { Policy }
 import ./requirements { Requirements }
+import ./standing { Standings }
 import ./tree { Tree }
 
 part proofs/takeovers
@@ -17,13 +18,13 @@ pub spec fn are_all_declared(
   takeovers: Set<Takeover>,
   entries: [Entry],
   fates: [Fate],
-  sharers: Set<Name>,
+  standings: Standings,
   policy: Policy,
   history: History,
 ) -> Bool {
   every takeover: Takeover {
     takeovers.has(takeover)
-      == ((takes_same_path(takeover, entries, fates, sharers, history)
+      == ((takes_same_path(takeover, entries, fates, standings, history)
           or takes_implied_directory(takeover, entries, fates, history)
           or takes_system_directory(takeover, entries, fates, history))
         and takeover.giver != policy.name_of(takeover.taker))
@@ -38,11 +39,11 @@ spec fn takes_same_path(
   takeover: Takeover,
   entries: [Entry],
   fates: [Fate],
-  sharers: Set<Name>,
+  standings: Standings,
   history: History,
 ) -> Bool {
   has_the_entry(takeover, entries, fates)
-    and gives_up(takeover.giver, entries[takeover.at], sharers, history)
+    and gives_up(takeover.giver, entries[takeover.at], standings, history)
 }
 
 // The taker has a file or a link, and the giver had an entry below it.
@@ -87,10 +88,10 @@ spec fn has_entry_below(takeover: Takeover, entries: [Entry], fates: [Fate]) -> 
   }
 }
 
-// Whether the package named `giver` had something that this entry replaces. Those in `sharers` stay
-// installed beside this release, so they share their directories: a takeover would force them out.
-spec fn gives_up(giver: Name, entry: Entry, sharers: Set<Name>, history: History) -> Bool {
-  if sharers.has(giver) and entry.content is :directory {
+// Whether the package named `giver` had something that this entry replaces. One that's kept or has
+// moved shares its directories.
+spec fn gives_up(giver: Name, entry: Entry, standings: Standings, history: History) -> Bool {
+  if standings.get(giver) is some(:kept | :moved) and entry.content is :directory {
     history.held_file_or_link(giver, entry.path)
   } else {
     history.held(giver, entry.path)
@@ -100,14 +101,14 @@ spec fn gives_up(giver: Name, entry: Entry, sharers: Set<Name>, history: History
 pub fn declare(
   tree: Tree,
   fates: [Fate],
-  sharers: Set<Name>,
+  standings: Standings,
   policy: Policy,
   history: History,
 ) -> Set<Takeover> {
   require tree.entries.size == fates.size
-  claim are_all_declared(result, tree.entries, fates, sharers, policy, history)
+  claim are_all_declared(result, tree.entries, fates, standings, policy, history)
 
-  var found = of_same_paths(tree.entries, fates, sharers, policy, history)
+  var found = of_same_paths(tree.entries, fates, standings, policy, history)
   found.add_all(of_implied_directories(tree, fates, policy, history))
   found.add_all(of_system_directories(tree, fates, policy, history))
   found
@@ -116,14 +117,14 @@ pub fn declare(
 fn of_same_paths(
   entries: [Entry],
   fates: [Fate],
-  sharers: Set<Name>,
+  standings: Standings,
   policy: Policy,
   history: History,
 ) -> Set<Takeover> {
   require entries.size == fates.size
   claim every takeover: Takeover {
     result.has(takeover)
-      == (takes_same_path(takeover, entries, fates, sharers, history)
+      == (takes_same_path(takeover, entries, fates, standings, history)
         and takeover.giver != policy.name_of(takeover.taker))
   }
 
@@ -132,7 +133,7 @@ fn of_same_paths(
     invariant every takeover: Takeover {
       found.has(takeover)
         == (takeover.at < at
-          and takes_same_path(takeover, entries, fates, sharers, history)
+          and takes_same_path(takeover, entries, fates, standings, history)
           and takeover.giver != policy.name_of(takeover.taker))
     }
 
@@ -148,11 +149,11 @@ fn of_same_paths(
               and takeover.taker == taker
               and takeover.giver != name
               and any other in owners[..done] {
-                other.name == takeover.giver and not is_shared(entry, other, sharers)
+                other.name == takeover.giver and not is_shared(entry, other, standings)
               }))
       }
 
-      if owner.name == name or is_shared(entry, owner, sharers) { continue }
+      if owner.name == name or is_shared(entry, owner, standings) { continue }
       found.add(Takeover { taker, giver: owner.name, at })
     }
   }
@@ -160,8 +161,10 @@ fn of_same_paths(
   found
 }
 
-fn is_shared(entry: Entry, owner: Owner, sharers: Set<Name>) -> Bool {
-  entry.content is :directory and owner.has_directory and sharers.has(owner.name)
+fn is_shared(entry: Entry, owner: Owner, standings: Standings) -> Bool {
+  entry.content is :directory
+    and owner.has_directory
+    and standings.get(owner.name)?.shares_directories == true
 }
 
 fn take_over(edit found: Set<Takeover>, taker: Package, at: Size, givers: [Owner], policy: Policy) {

@@ -5,21 +5,23 @@ import ./obsoletions
 import ./packages { Name }
 import ./placement
 import ./samples { listing_of, policy_of, tree_of }
+import ./standing
 import ./takeovers
 
 // The takeovers and obsoletions, given the paths of this build and those of each earlier package.
 fn declared(paths: Str, earlier: [(Name, Str)], kept: [Name] = []) -> Text {
   tree = tree_of(paths.words().list())
-  policy = policy_of(["runtime /**", "development /**/*.h", "discard /*.la"])
+  keeps = kept.map(name => "keep {name}").join("\n")
+  policy = policy_of(["runtime /**", "development /**/*.h", "discard /*.la", keeps])
   fates = placement.place(tree, policy).fates
   var history = History()
   for (name, held) in earlier {
     history.add(name, listing.parse("manifest", listing_of(held.words().list())), policy.base)
   }
 
-  taken = takeovers.declare(tree, fates, Set.of(kept), policy, history)
-  shipped: List<Name> = ["foo", "foo-dev"]
-  obsoleted = obsoletions.declare(Set.of(shipped + kept), Set(), taken, tree.entries, history)
+  standings = standing.of_earlier_packages([:runtime, :development], [], policy, history)
+  taken = takeovers.declare(tree, fates, standings, policy, history)
+  obsoleted = obsoletions.declare(standings, Set(), taken, tree.entries, history)
   takes = taken.map(it => "{it.taker.word()} takes {tree.entries[it.at].path} from {it.giver}")
   (takes + obsoleted.map(((heir, name)) => "{heir.word()} obsoletes {name}")).join(", ")
 }

@@ -41,12 +41,12 @@ pub proof fn no_clash_is_left(
   required: Requirements,
   tree: Tree,
   fates: [Fate],
-  sharers: Set<Name>,
+  standings: Standings,
   policy: Policy,
   history: History,
 ) {
   require has_directories(required, tree, fates)
-  require are_all_declared(declared, tree.entries, fates, sharers, policy, history)
+  require are_all_declared(declared, tree.entries, fates, standings, policy, history)
   claim every installed: Set<Package>, package: Package, name: Name, at: Size {
     if requirements.is_complete(installed, required)
         and at < fates.size
