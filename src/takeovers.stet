@@ -114,6 +114,23 @@ pub fn declare(
   found
 }
 
+// A package takes nothing over from its own earlier versions, which it upgrades.
+fn take_over(edit found: Set<Takeover>, taker: Package, at: Size, givers: [Owner], policy: Policy) {
+  claim every takeover: Takeover {
+    found.has(takeover)
+      == ((old found).has(takeover)
+        or (takeover.at == at
+          and takeover.taker == taker
+          and takeover.giver != policy.name_of(taker)
+          and any giver in givers { giver.name == takeover.giver }))
+  }
+
+  name = policy.name_of(taker)
+  for giver in givers {
+    if giver.name != name { found.add(Takeover { taker, giver: giver.name, at }) }
+  }
+}
+
 fn of_same_paths(
   entries: [Entry],
   fates: [Fate],
@@ -139,48 +156,19 @@ fn of_same_paths(
 
     :packaged(taker) = fates[at] else continue
     owners = history.owners.get(entry.path) else continue
-    name = policy.name_of(taker)
-    spec before = found
-    for done, owner in owners {
-      invariant every takeover: Takeover {
-        found.has(takeover)
-          == (before.has(takeover)
-            or (takeover.at == at
-              and takeover.taker == taker
-              and takeover.giver != name
-              and any other in owners[..done] {
-                other.name == takeover.giver and not is_shared(entry, other, standings)
-              }))
-      }
-
-      if owner.name == name or is_shared(entry, owner, standings) { continue }
-      found.add(Takeover { taker, giver: owner.name, at })
+    if entry.content is :directory {
+      givers = owners.filter(owner => not shares_directory(owner, standings))
+      take_over(edit found, taker, at, givers, policy)
+    } else {
+      take_over(edit found, taker, at, owners, policy)
     }
   }
 
   found
 }
 
-fn is_shared(entry: Entry, owner: Owner, standings: Standings) -> Bool {
-  entry.content is :directory
-    and owner.has_directory
-    and standings.get(owner.name)?.shares_directories == true
-}
-
-fn take_over(edit found: Set<Takeover>, taker: Package, at: Size, givers: [Owner], policy: Policy) {
-  claim every takeover: Takeover {
-    found.has(takeover)
-      == ((old found).has(takeover)
-        or (takeover.at == at
-          and takeover.taker == taker
-          and takeover.giver != policy.name_of(taker)
-          and any giver in givers { giver.name == takeover.giver }))
-  }
-
-  name = policy.name_of(taker)
-  for giver in givers {
-    if giver.name != name { found.add(Takeover { taker, giver: giver.name, at }) }
-  }
+fn shares_directory(owner: Owner, standings: Standings) -> Bool {
+  owner.has_directory and standings.get(owner.name)?.shares_directories == true
 }
 
 // Whether the taker has a file or a link above this earlier path, which the giver owned.
