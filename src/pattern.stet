@@ -2,18 +2,17 @@
 import glob
 import ./lines { BadLine }
 import ./locale
+import ./ranking { Specificity }
 
 part proofs/pattern
 
 // What a pattern has between two slashes.
 type Part = literal(Text) | wildcard(Text) | language(before: Text, after: Text) | any_depth
 
-pub type Pattern {
-  parts: List<Part>,
-  // The characters that are spelled out, apart from slashes. `{lang}` counts as one, so that it's
-  // more specific than `*` and less specific than `de`. So does `{name}`, whatever it stands for.
-  pub readonly weight: Int,
-}
+pub type Pattern { parts: List<Part>, pub readonly specificity: Specificity }
+  claim @specificity.is_whole_path == every part in @parts { part is :literal(_) }
+  // Whole paths are equally specific, whether or not they're written with `{name}`.
+  claim if @specificity.is_whole_path { @specificity.literal_characters == 0 }
 
 // `language` is the name that `{lang}` stood for, if the pattern has it.
 pub data Match { language: Text? }
@@ -69,40 +68,47 @@ fn spelled_out(written: Str) -> (Text, Bool) {
   (text, has_wildcard)
 }
 
-// Returns the part and its weight.
-fn parse_part(written: Str) -> (Part, Int) {
+fn parse_part(written: Str, program: Str) -> Part {
   if written is "" | "." | ".." { fail BadLine("a pattern has no empty, . or .. parts") }
-  if written == "**" { return (:any_depth, 0) }
+  if written == "**" { return :any_depth }
   if split_at_mark(written, "**").size > 1 { fail BadLine("** has to stand alone between slashes") }
 
   if split_at_mark(written, language_mark) is [start, end] {
-    (before, is_wild_before) = spelled_out(start)
-    (after, is_wild_after) = spelled_out(end)
+    (before, is_wild_before) = spelled_out(with_name(start, program))
+    (after, is_wild_after) = spelled_out(with_name(end, program))
     if is_wild_before or is_wild_after {
       fail BadLine("{language_mark} can't share a name with * or ?")
     }
 
-    weight = before.char_count() + 1 + after.char_count()
-    return (:language(before, after), weight)
+    return :language(before, after)
   }
 
-  (text, has_wildcard) = spelled_out(written)
-  weight = text.char_count()
-  (if has_wildcard { :wildcard(written) } else { :literal(text) }, weight)
+  named = with_name(written, program)
+  (text, has_wildcard) = spelled_out(named)
+  if has_wildcard { :wildcard(named) } else { :literal(text) }
 }
 
-pub fn Pattern.parse(written: Str) -> Pattern {
+// Slashes don't count. `{lang}` counts as one character, so that it's more specific than `*` and
+// less specific than `de`. So does `{name}`, so that a policy ranks alike for every program.
+fn specificity_of(written: Str, parts: [Part]) -> Specificity {
+  if parts.all(part => part is :literal(_)) {
+    return Specificity { is_whole_path: true, literal_characters: 0 }
+  }
+
+  pieces = split_at_mark(written, name_mark).flat_map(piece => split_at_mark(piece, language_mark))
+  mark_count = pieces.size - 1
+  characters = spelled_out(pieces.join("")).0.char_count() - written.count("/")
+  Specificity { is_whole_path: false, literal_characters: characters + mark_count }
+}
+
+// Reads a pattern in which `{name}` stands for `program`.
+pub fn Pattern.parse(written: Str, program: Str) -> Pattern {
   below_root = written.strip_prefix("/") else fail BadLine("a pattern begins with a slash")
   if split_at_mark(written, language_mark).size > 2 {
     fail BadLine("a pattern has only one {language_mark}")
   }
 
-  var parts = List<Part>(), weight = 0
-  for name in below_root.split('/') {
-    (part, part_weight) = parse_part(name)
-    parts.push(part)
-    weight += part_weight
-  }
+  parts = below_root.split('/').map(name => parse_part(name, program))
 
   // This leaves only one name in a path that could be the language.
   if parts.find_where(part => part is :language(_, _)) is some(at)
@@ -111,17 +117,10 @@ pub fn Pattern.parse(written: Str) -> Pattern {
     fail BadLine("{language_mark} can't have ** on both sides")
   }
 
-  Pattern { parts, weight }
+  specificity = specificity_of(written, parts)
+  Pattern { parts, specificity }
 }
 
-// Reads a pattern in which `{name}` stands for `program`. It's weighed for a name of one letter, so
-// that a policy ranks its rules in the same way for every program.
-pub fn Pattern.parse_for(program: Str, written: Str) -> Pattern {
-  named = Pattern.parse(with_name(written, program))
-  Pattern { ..named, weight: Pattern.parse(with_name(written, "x")).weight }
-}
-
-pub fn Pattern.is_whole_path(self) -> Bool { @parts.all(part => part is :literal(_)) }
 pub fn Pattern.has_language(self) -> Bool { @parts.any(part => part is :language(_, _)) }
 
 // The path that has these names. The root is "".

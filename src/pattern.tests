@@ -1,5 +1,7 @@
+fn parse(written: Str) -> Pattern { Pattern.parse(written, "foo") }
+
 fn try_pattern(written: Str, path: Str) -> Match? {
-  Pattern.parse(written).find(path.split('/').list()[1..])
+  parse(written).find(path.split('/').list()[1..])
 }
 
 fn matches(written: Str, path: Str) -> Bool { try_pattern(written, path) is not none }
@@ -17,15 +19,20 @@ expect not matches(`/man/{lang}/**`, "/man/man1/a.1")
 expect language(`/**/{lang}/LC_MESSAGES/*`, "/usr/foo/de/LC_MESSAGES/a.mo") == "de"
 expect language(`/qt/app_{lang}.qm`, "/qt/app_zh_CN.qm") == "zh_CN"
 
-expect Pattern.parse(`/usr/**/é?\*/{lang}.x`).weight == 8
-expect Pattern.parse("/usr/lib/*/a").fixed_start() == "/usr/lib"
-expect Pattern.parse(`/a\*`).is_whole_path() and not Pattern.parse("/a*").is_whole_path()
+expect parse(`/usr/**/é?\*/{lang}.x`).specificity.literal_characters == 8
+expect parse(`/lib{name}/{name}_{lang}/\{name}*`).specificity.literal_characters == 13
+expect parse(`/usr/bin/{name}`).specificity == parse("/a").specificity
+expect parse("/usr/lib/*/a").fixed_start() == "/usr/lib"
+expect parse(`/a\*`).specificity.is_whole_path and not parse("/a*").specificity.is_whole_path
 
-expect Pattern.parse(
-  each("a", "/", "/a/", "/a/../b", "/a**", "/[ab]", `/{a,b}`, `/a\`)
-) fails BadLine { .. }
+expect parse(each("a", "/", "/a/", "/a/../b", "/a**", "/[ab]", `/{a,b}`, `/a\`)) fails BadLine {
+  ..,
+}
 
-expect Pattern.parse(each(`/{lang}/{lang}`, `/*_{lang}`, `/**/{lang}/**`)) fails BadLine { .. }
+expect parse(each(`/{lang}/{lang}`, `/*_{lang}`, `/**/{lang}/**`)) fails BadLine { .. }
+
+// A program's name can't complete a mark.
+expect Pattern.parse(`/{{name}}`, each("lang", "name")) fails BadLine { .. }
 
 table Piece | text: Str {
   a         | "a"
@@ -49,6 +56,6 @@ type Letters = List<Bool> where it.size <= 8
 
 test "** matches as a search of every split would" (pieces: Pieces, letters: Letters) {
   names: List<Str> = letters.map(is_a => if is_a { "a" } else { "b" })
-  pattern = Pattern.parse("/" + pieces.map(piece => piece.text).join("/"))
+  pattern = parse("/" + pieces.map(piece => piece.text).join("/"))
   expect (pattern.find(names) is not none) == slowly_matches(pieces, names)
 }

@@ -140,9 +140,8 @@ fn Policy.apply(edit self, statement: Statement) {
       @system_directories.add(rule)
     }
     "system-link" => {
-      [path, target] =
-        statement.arguments else fail BadLine("system-link needs a path and a target")
-      @base.add_link(parse_path(path), parse_path(target))
+      [path, target] = statement.written else fail BadLine("system-link needs a path and a target")
+      @base.add_link(parse_path(path, @program), parse_path(target, @program))
     }
     "name" => {
       (kind, name) = @begin_setting(statement)
@@ -205,7 +204,7 @@ fn Policy.apply(edit self, statement: Statement) {
     }
     "keep" => {
       if statement.arguments.is_empty() { fail BadLine("keep needs a package's name") }
-      for word in statement.arguments { @names_to_keep.push(parse_wildcard_name(word)) }
+      for word in statement.arguments { @names_to_keep.push(parse_wildcard_name(word, @program)) }
     }
     "formerly" => {
       [name] = statement.arguments else fail BadLine("formerly needs one program's name")
@@ -219,14 +218,14 @@ fn parse_name(word: Str) -> Name {
   Name.of(word) else fail BadLine("{word} can't be a package's name")
 }
 
-fn parse_wildcard_name(word: Str) -> Pattern {
+fn parse_wildcard_name(word: Str, program: Str) -> Pattern {
   example = word.replace("*", "a").replace("?", "a")
   if Name.of(example) is none { fail BadLine("{word} can't be a package's name") }
 
   // A pattern would take `**` for any number of names.
   var written: Text = word
   while written.contains("**") { written = written.replace("**", "*") }
-  Pattern.parse("/{written}")
+  Pattern.parse("/{written}", program)
 }
 
 fn parse_label(word: Str) -> Text {
@@ -273,12 +272,13 @@ fn Policy.parse_package(edit self, word: Str, place: Str) -> Package {
 }
 
 // A path is written as a pattern is, with the same backslashes.
-fn parse_path(written: Str) -> Text {
+fn parse_path(written: Str, program: Str) -> Text {
+  word = pattern.with_name(written, program)
   refusal =
-    BadLine("expected an absolute path other than /, with no wildcards, . or .., and not {written}")
-  parsed = Pattern.parse(written) catch _ { fail refusal }
+    BadLine("expected an absolute path other than /, with no wildcards, . or .., and not {word}")
+  parsed = Pattern.parse(written, program) catch _ { fail refusal }
   path = parsed.fixed_start()
-  if not parsed.is_whole_path() or not paths.is_canonical(path) { fail refusal }
+  if not parsed.specificity.is_whole_path or not paths.is_canonical(path) { fail refusal }
   path
 }
 
@@ -299,7 +299,7 @@ fn Policy.begin_setting(edit self, statement: Statement) -> (Kind, Text) {
 fn Statement.rules<T: Copy>(self, patterns: [Text], program: Str, answer: T) -> List<Rule<T>> {
   if patterns.is_empty() { fail BadLine("{@keyword} needs a pattern") }
   patterns.map(written => Rule {
-    pattern: Pattern.parse_for(program, written),
+    pattern: Pattern.parse(written, program),
     answer,
     is_exception: @source is :exceptions,
     origin: "{@place} ({pattern.with_name(written, program)})",

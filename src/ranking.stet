@@ -1,8 +1,10 @@
 // Choosing among the rules that match one path.
 
-// How specific a rule is. The fields are compared in this order.
-pub data Rank { is_exception: Bool, is_whole_path: Bool, weight: Int }
+// How specific a pattern is, and how specific a rule is. The fields are compared in this order.
+pub data Specificity { is_whole_path: Bool, literal_characters: Int }
+pub data Rank { is_exception: Bool, specificity: Specificity }
 
+Specificity is Ordered
 Rank is Ordered
 
 // A rule that matches, and what it says. `origin` is where it's written and its pattern, such as
@@ -14,8 +16,11 @@ pub type Verdict = unmatched | decided(Size) | tied(Size, Size)
 
 spec fn outranks(a: Rank, b: Rank) -> Bool {
   if a.is_exception != b.is_exception { return a.is_exception }
-  if a.is_whole_path != b.is_whole_path { return a.is_whole_path }
-  a.weight > b.weight
+  if a.specificity.is_whole_path != b.specificity.is_whole_path {
+    return a.specificity.is_whole_path
+  }
+
+  a.specificity.literal_characters > b.specificity.literal_characters
 }
 
 spec fn is_most_specific<T>(candidates: [Candidate<T>], at: Int) -> Bool {

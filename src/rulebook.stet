@@ -107,11 +107,8 @@ pub fn Rulebook.answers<T: Copy + Equal>(self) -> List<T> {
   @by_start.values().flat_map(shelf => shelf.rules.map(rule => copy rule.answer))
 }
 
-// Whole paths are equally specific, whether or not they're written with `{name}`.
 fn Rule.rank(self) -> Rank {
-  is_whole_path = @pattern.is_whole_path()
-  weight = if is_whole_path { 0 } else { @pattern.weight }
-  Rank { is_exception: @is_exception, is_whole_path, weight }
+  Rank { is_exception: @is_exception, specificity: @pattern.specificity }
 }
 
 // Whether `candidate` is what the rule says of the path that has these names.
@@ -125,8 +122,7 @@ spec fn is_from<T, U>(
     and identical(candidate.answer, complete(rule.answer, matched))
     and candidate.origin == rule.origin
     and candidate.rank.is_exception == rule.is_exception
-    and candidate.rank.is_whole_path == rule.pattern.is_whole_path()
-    and candidate.rank.weight == if rule.pattern.is_whole_path() { 0 } else { rule.pattern.weight }
+    and candidate.rank.specificity == rule.pattern.specificity
 }
 
 // Returns the rules that match `path`. `complete` fills in an answer that depends on the match.

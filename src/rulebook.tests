@@ -5,7 +5,7 @@ import ./worlds { Few }
 fn answer(rules: [(Str, Str)], path: Str) -> Text {
   var book = Rulebook<Text>.new()
   for (written, says) in rules {
-    pattern = Pattern.parse(written.trim_prefix("!"))
+    pattern = Pattern.parse(written.trim_prefix("!"), "foo")
     book.add(Rule { pattern, answer: says, is_exception: written.starts_with("!"), origin: "" })
   }
 
@@ -53,7 +53,7 @@ test "the candidates are every rule that matches, by the depth of its start and 
   path: Few<Piece>,
 ) {
   patterns = written.map(((first, rest)) => {
-    Pattern.parse(([first] + rest).map(piece => "/{piece.text}").join(""))
+    Pattern.parse(([first] + rest).map(piece => "/{piece.text}").join(""), "foo")
   })
 
   var book = Rulebook<Int>.new()
