@@ -10,7 +10,7 @@ import ./lines { BadInput }
 import ./listing { Entry }
 import ./packages { Name, Version }
 import ./placement { Stopped }
-import ./policy { Policy }
+import ./policy { Policy, PolicyReader }
 import ./release
 import ./tree { Tree }
 
@@ -40,11 +40,10 @@ claim never uses files except [
 ]
 
 fn read_policy(options: Options) -> Policy {
-  var policy = Policy(options.program)
-  policy.read(:policy, "{options.policy}", io.read(options.policy.path()))
-  if options.exceptions is some(file) { policy.read(:exceptions, "{file}", io.read(file.path())) }
-  policy.finish()
-  policy
+  var reader = PolicyReader(options.program)
+  reader.read(:policy, "{options.policy}", io.read(options.policy.path()))
+  if options.exceptions is some(file) { reader.read(:exceptions, "{file}", io.read(file.path())) }
+  reader.finish()
 }
 
 fn index_path(release: cli.File) -> Path { "{release.path()}/index" }

@@ -45,7 +45,7 @@ expect refusal("language /a/*").contains("name the language")
 expect refusal("language:../x /a").contains("expected a locale")
 
 test "packages have usual names and summaries unless they're set" {
-  policy = Policy("foo")
+  policy = policy_of([])
   expect policy.name_of(:runtime) == "foo" and policy.name_of(:development) == "foo-dev"
   expect policy.name_of(:language("pt-br")) == "foo-lang-pt-br"
   expect policy.summary_of(:documentation) == "Documentation for foo"
@@ -181,8 +181,9 @@ test "a system link's path and target are plain absolute paths" {
 // Why two statements are refused together. It's the same in either order, in one file or in two.
 fn clash(one: Str, other: Str) -> Text {
   (first, second) = each((one, other), (other, one))
-  var policy = policy_of([first])
-  policy.read(each(:policy, :exceptions), "next", second) catch e { return e.message }
+  var reader = PolicyReader("foo")
+  reader.read(:policy, "policy", first)
+  reader.read(each(:policy, :exceptions), "next", second) catch e { return e.message }
   "accepted"
 }
 
@@ -270,9 +271,10 @@ test "two patterns rank as they're written, whatever the program is called" (
   programs: List<Name> = ["R", "bc", "zlib", "openssl", "fontconfig"]
   for program in programs {
     (one, other) = (pattern_of(first, program), pattern_of(second, program))
-    var policy = Policy(program)
-    policy.read(source, "first", "runtime {one}\nexternal a {one}")
-    policy.read(source, "second", "discard {other}\nexternal b {other}")
+    var reader = PolicyReader(program)
+    reader.read(source, "first", "runtime {one}\nexternal a {one}")
+    reader.read(source, "second", "discard {other}\nexternal b {other}")
+    policy = reader.finish()
     lead = specificity(first, program) - specificity(second, program)
     expected = if lead > 0 { "first" } else if lead < 0 { "second" } else { "tie" }
     path = "/lib{program}.so".repeat(2)

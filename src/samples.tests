@@ -1,6 +1,6 @@
 // Short ways to write a test's inputs.
 import ./listing
-import ./policy { Policy }
+import ./policy { Policy, PolicyReader }
 import ./tree { Tree }
 
 // "/a/" is a directory, "/a -> b" a link, "/a 20" a file of 20 bytes, and "/a" one of 100.
@@ -19,9 +19,8 @@ pub fn listing_of(entries: [Str]) -> Text {
 pub fn tree_of(entries: [Str]) -> Tree { Tree("list", listing.parse("list", listing_of(entries))) }
 
 pub fn policy_of(statements: [Str], exceptions: [Str] = []) -> Policy {
-  var policy = Policy("foo")
-  policy.read(:policy, "policy", statements.join("\n"))
-  policy.read(:exceptions, "exceptions", exceptions.join("\n"))
-  policy.finish()
-  policy
+  var reader = PolicyReader("foo")
+  reader.read(:policy, "policy", statements.join("\n"))
+  reader.read(:exceptions, "exceptions", exceptions.join("\n"))
+  reader.finish()
 }

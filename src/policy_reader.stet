@@ -1,0 +1,297 @@
+// Reads a policy and its exceptions.
+part of policy
+
+import ./lines { BadInput, BadLine }
+import ./paths
+import ./rulebook { Rule }
+
+pub type Source = policy | exceptions
+
+// A policy that's being read, with what's only needed until both files have been.
+pub type PolicyReader {
+  draft: Policy,
+  // Where each setting was made, by its source and its first two words.
+  settings_made: Map<(Source, Text), Text> = Map(),
+  // Where each label was first used, which may be before it's declared.
+  labels_used: Map<Text, Text> = Map(),
+  // Each parent that's set, and where.
+  parents: Map<Kind, (Package, Text)> = Map(),
+}
+
+pub fn PolicyReader.new(take program: Name) -> PolicyReader {
+  kinds: List<Kind> = [:runtime, :development, :documentation, :language]
+  settings = Map.of(kinds, kind => (copy kind, default_settings(program, kind)))
+  PolicyReader { draft: Policy { program, settings } }
+}
+
+// One line of a policy, cut into words.
+data Statement {
+  keyword: Text,
+  arguments: List<Text>,  // with the program's name in place of `{name}`
+  written: List<Text>,    // the arguments as they're written
+  source: Source,
+  place: Text,  // the line's file and its number
+}
+
+// Cuts a line at its spaces, and drops its comment. Backslashes are left for the patterns to read.
+fn words_of(line: Str) -> List<Text> {
+  var words = List<Text>(), word = "", is_escaped = false
+  for c in line.chars {
+    if c is ' ' | '\t' and not is_escaped {
+      if not word.is_empty() { words.push(replace(edit word, "")) }
+      continue
+    }
+
+    if c == '#' and word.is_empty() { break }
+    word.push_char(c)
+    is_escaped = c == '\\' and not is_escaped
+  }
+
+  if not word.is_empty() { words.push(word) }
+  words
+}
+
+// Adds the statements in a file. Read the policy first, so that the exceptions' settings replace
+// its own, and call `finish` after both. `file` is the name to use in messages.
+pub fn PolicyReader.read(edit self, source: Source, file: Str, contents: [u8]) {
+  lines.for_each(file, contents, (number, line) => {
+    written = words_of(line)
+    words = written.map(word => pattern.with_name(word, @draft.program))
+    keyword = words.first() else return
+    @apply(Statement {
+      keyword,
+      arguments: copy words[1..],
+      written: copy written[1..],
+      source,
+      place: "{file}:{number}",
+    })
+  })
+}
+
+// Settles what can only be judged once both files have been read.
+pub fn PolicyReader.finish(take self) -> Policy {
+  for label, place in @labels_used {
+    if not @draft.labels.has(label) {
+      fail BadInput { message: "{place}: no extra statement declares {label}" }
+    }
+  }
+
+  parents = Map.of_pairs(@parents.map((kind, (parent, _)) => (copy kind, copy parent)))
+  hierarchy = Hierarchy(parents) catch e {
+    places = e.kinds.map(kind => copy @parents[kind].1)
+    words = (e.kinds + [e.kinds[0]]).map(kind => kind.word())
+    fail BadInput { message: "{places.join(", ")}: the parents form a loop: {words.join(" -> ")}" }
+  }
+
+  Policy { ..take @draft, hierarchy }
+}
+
+fn PolicyReader.apply(edit self, statement: Statement) {
+  match statement.keyword {
+    "extra" => {
+      if statement.arguments.is_empty() { fail BadLine("extra needs a label") }
+      for at, word in statement.arguments {
+        @draft.labels[parse_label(word)] = statement.written[at]
+      }
+    }
+    "system" => for rule in statement.rules(statement.written, @draft.program, ()) {
+      @draft.base.add_directory(rule.pattern.fixed_start())
+      @draft.system_directories.add(rule)
+    }
+    "system-link" => {
+      [path, target] = statement.written else fail BadLine("system-link needs a path and a target")
+      @draft.base.add_link(parse_path(path, @draft.program), parse_path(target, @draft.program))
+    }
+    "name" => {
+      (kind, name) = @begin_setting(statement)
+      if kind is :language and not name.contains(language_mark) {
+        fail BadLine("a language package's name needs {language_mark}")
+      }
+
+      example = if kind is :language { name.replace(language_mark, "de") } else { name }
+      _ = parse_name(example)
+      @draft.settings[kind].name = statement.written[1]
+    }
+    "describe" => {
+      (kind, summary) = @begin_setting(statement)
+      @draft.settings[kind].summary = summary.replace(`\#`, "#")
+    }
+    "parent" => {
+      (kind, word) = @begin_setting(statement)
+      if kind is :runtime { fail BadLine("the runtime package has no parent") }
+      parent = @parse_package(word, statement.place)
+      @parents[kind] = (parent, statement.place)
+    }
+    "fold" => {
+      (kind, digits) = @begin_setting(statement)
+      if kind is :runtime {
+        fail BadLine("the runtime package has no parent to fold into")
+      }
+
+      @draft.settings[kind].fold_below =
+        lines.parse_count(digits) else fail BadLine("expected a number of bytes, and not {digits}")
+    }
+    "require" => {
+      [word, _, ..] = statement.arguments else fail BadLine("require needs two kinds of package")
+      kind = @parse_kind(word, statement.place)
+      for other in statement.arguments[1..] {
+        package = @parse_package(other, statement.place)
+        @draft.needs.get_or_insert(kind, []).push(:sibling(package))
+      }
+    }
+    "require-external" => {
+      [word, _, ..] = statement.arguments
+        else fail BadLine("require-external needs a kind of package and a package's name")
+      kind = @parse_kind(word, statement.place)
+      for name in statement.arguments[1..] {
+        @draft.needs.get_or_insert(kind, []).push(:external(parse_name(name)))
+      }
+    }
+    "require-runtime" => {
+      (kind, answer) = @begin_setting(statement)
+      if kind is :runtime { fail BadLine("the runtime package can't require itself") }
+      if answer is not "yes" | "no" { fail BadLine("expected yes or no, and not {answer}") }
+      @draft.settings[kind].requires_runtime = answer == "yes"
+    }
+    "external" => {
+      [name, ..] =
+        statement.arguments else fail BadLine("external needs a package's name and a pattern")
+      supplier: Supplier = if name == "-" { :nobody } else { :package(parse_name(name)) }
+      for rule in statement.rules(statement.written[1..], @draft.program, supplier) {
+        @draft.externals.add(rule)
+      }
+    }
+    "keep" => {
+      if statement.arguments.is_empty() { fail BadLine("keep needs a package's name") }
+      for word in statement.arguments {
+        @draft.names_to_keep.push(parse_wildcard_name(word, @draft.program))
+      }
+    }
+    "formerly" => {
+      [name] = statement.arguments else fail BadLine("formerly needs one program's name")
+      @draft.former_names.push(parse_name(name))
+    }
+    else => @add_placements(statement)
+  }
+}
+
+fn parse_name(word: Str) -> Name {
+  Name.of(word) else fail BadLine("{word} can't be a package's name")
+}
+
+fn parse_wildcard_name(word: Str, program: Str) -> Pattern {
+  example = word.replace("*", "a").replace("?", "a")
+  if Name.of(example) is none { fail BadLine("{word} can't be a package's name") }
+
+  // A pattern would take `**` for any number of names.
+  var written: Text = word
+  while written.contains("**") { written = written.replace("**", "*") }
+  Pattern.parse("/{written}", program)
+}
+
+fn parse_label(word: Str) -> Text {
+  if word.get(0) is not some('a'..='z')
+      or not word.bytes.all(byte => byte is 'a'..='z' | '0'..='9' | '-') {
+    fail BadLine(
+      "a label begins with a small letter, and has only those, digits and -, unlike {word}"
+    )
+  }
+
+  word
+}
+
+// Returns the label in a word such as "extra:libs", and notes that it has to be declared.
+fn PolicyReader.use_label(edit self, word: Str, place: Str) -> Text? {
+  label = parse_label(try word.strip_prefix("extra:"))
+  _ = @labels_used.get_or_insert(label, place)
+  _ = @draft.settings.get_or_insert(:extra(label), default_settings(@draft.program, :extra(label)))
+  label
+}
+
+fn PolicyReader.parse_kind(edit self, word: Str, place: Str) -> Kind {
+  if @use_label(word, place) is some(label) { return :extra(label) }
+  match word {
+    "runtime" => :runtime
+    "development" => :development
+    "documentation" => :documentation
+    "language" => :language
+    else => fail BadLine(
+      "expected runtime, development, documentation, language or extra:LABEL, and not {word}"
+    )
+  }
+}
+
+// Reads a kind that stands for one package.
+fn PolicyReader.parse_package(edit self, word: Str, place: Str) -> Package {
+  match @parse_kind(word, place) {
+    :runtime => :runtime
+    :development => :development
+    :documentation => :documentation
+    :language => fail BadLine("expected one package, and language stands for many")
+    :extra(label) => :extra(label)
+  }
+}
+
+// A path is written as a pattern is, with the same backslashes.
+fn parse_path(written: Str, program: Str) -> Text {
+  word = pattern.with_name(written, program)
+  refusal =
+    BadLine("expected an absolute path other than /, with no wildcards, . or .., and not {word}")
+  parsed = Pattern.parse(written, program) catch _ { fail refusal }
+  path = parsed.fixed_start()
+  if not parsed.specificity.is_whole_path or not paths.is_canonical(path) { fail refusal }
+  path
+}
+
+// Returns the kind and the value in a statement such as "name development libfoo-devel". A file
+// that makes a setting twice is refused, as its two lines are equally specific.
+fn PolicyReader.begin_setting(edit self, statement: Statement) -> (Kind, Text) {
+  [word, _, ..] =
+    statement.arguments else fail BadLine("{statement.keyword} needs a kind of package and a value")
+  kind = @parse_kind(word, statement.place)
+  setting = "{statement.keyword} {word}"
+  if @settings_made.put((statement.source, setting), statement.place) is some(earlier) {
+    fail BadLine("{setting} was already set at {earlier}")
+  }
+
+  (kind, statement.arguments[1..].join(" "))
+}
+
+fn Statement.rules<T: Copy>(self, patterns: [Text], program: Str, answer: T) -> List<Rule<T>> {
+  if patterns.is_empty() { fail BadLine("{@keyword} needs a pattern") }
+  patterns.map(written => Rule {
+    pattern: Pattern.parse(written, program),
+    answer,
+    is_exception: @source is :exceptions,
+    origin: "{@place} ({pattern.with_name(written, program)})",
+  })
+}
+
+fn PolicyReader.parse_target(edit self, keyword: Str, place: Str) -> Target {
+  if @use_label(keyword, place) is some(label) { return :fixed(:package(:extra(label))) }
+  if keyword.strip_prefix("language:") is some(name) {
+    if not locale.is_locale(name) { fail BadLine("expected a locale, as in language:pt_BR") }
+    return :fixed(:package(:language(locale.package_suffix(name))))
+  }
+
+  match keyword {
+    "runtime" => :fixed(:package(:runtime))
+    "development" => :fixed(:package(:development))
+    "documentation" => :fixed(:package(:documentation))
+    "language" => :matched_language
+    "discard" => :fixed(:discard)
+    else => fail BadLine("unknown statement: {keyword}")
+  }
+}
+
+fn PolicyReader.add_placements(edit self, statement: Statement) {
+  target = @parse_target(statement.keyword, statement.place)
+  for rule in statement.rules(statement.written, @draft.program, target) {
+    if rule.answer is :matched_language and not rule.pattern.has_language() {
+      fail BadLine(`put {lang} in the pattern, or name the language, as in language:de`)
+    }
+
+    if rule.is_exception { @draft.exceptions.push(rule.origin) }
+    @draft.placements.add(rule)
+  }
+}
