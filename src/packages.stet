@@ -14,12 +14,26 @@ pub type Need = sibling(Package) | external(Name)
 // A policy's settings are for a kind of package, so one line covers all the languages.
 pub type Kind = runtime | development | documentation | language | extra(Text)
 
+// The kinds that need no `extra` statement.
+pub const standard_kinds: List<Kind> = [:runtime, :development, :documentation, :language]
+
 pub fn Package.kind(self) -> Kind {
   match self {
     :runtime => :runtime
     :development => :development
     :documentation => :documentation
     :language(_) => :language
+    :extra(label) => :extra(label)
+  }
+}
+
+// The one package of this kind, or none if there can be many.
+pub fn Kind.package(self) -> Package? {
+  match self {
+    :runtime => :runtime
+    :development => :development
+    :documentation => :documentation
+    :language => none
     :extra(label) => :extra(label)
   }
 }

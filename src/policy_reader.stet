@@ -2,6 +2,7 @@
 part of policy
 
 import ./lines { BadInput, BadLine }
+import ./packages { standard_kinds }
 import ./paths
 import ./rulebook { Rule }
 
@@ -19,8 +20,7 @@ pub type PolicyReader {
 }
 
 pub fn PolicyReader.new(take program: Name) -> PolicyReader {
-  kinds: List<Kind> = [:runtime, :development, :documentation, :language]
-  settings = Map.of(kinds, kind => (copy kind, default_settings(program, kind)))
+  settings = Map.of(standard_kinds, kind => (copy kind, default_settings(program, kind)))
   PolicyReader { draft: Policy { program, settings } }
 }
 
@@ -88,91 +88,186 @@ pub fn PolicyReader.finish(take self) -> Policy {
 
 fn PolicyReader.apply(edit self, statement: Statement) {
   match statement.keyword {
-    "extra" => {
-      if statement.arguments.is_empty() { fail BadLine("extra needs a label") }
-      for at, word in statement.arguments {
-        @draft.labels[parse_label(word)] = statement.written[at]
-      }
-    }
-    "system" => for rule in statement.rules(statement.written, @draft.program, ()) {
-      @draft.base.add_directory(rule.pattern.fixed_start())
-      @draft.system_directories.add(rule)
-    }
-    "system-link" => {
-      [path, target] = statement.written else fail BadLine("system-link needs a path and a target")
-      @draft.base.add_link(parse_path(path, @draft.program), parse_path(target, @draft.program))
-    }
-    "name" => {
-      (kind, name) = @begin_setting(statement)
-      if kind is :language and not name.contains(language_mark) {
-        fail BadLine("a language package's name needs {language_mark}")
-      }
-
-      example = if kind is :language { name.replace(language_mark, "de") } else { name }
-      _ = parse_name(example)
-      @draft.settings[kind].name = statement.written[1]
-    }
-    "describe" => {
-      (kind, summary) = @begin_setting(statement)
-      @draft.settings[kind].summary = summary.replace(`\#`, "#")
-    }
-    "parent" => {
-      (kind, word) = @begin_setting(statement)
-      if kind is :runtime { fail BadLine("the runtime package has no parent") }
-      parent = @parse_package(word, statement.place)
-      @parents[kind] = (parent, statement.place)
-    }
-    "fold" => {
-      (kind, digits) = @begin_setting(statement)
-      if kind is :runtime {
-        fail BadLine("the runtime package has no parent to fold into")
-      }
-
-      @draft.settings[kind].fold_below =
-        lines.parse_count(digits) else fail BadLine("expected a number of bytes, and not {digits}")
-    }
-    "require" => {
-      [word, _, ..] = statement.arguments else fail BadLine("require needs two kinds of package")
-      kind = @parse_kind(word, statement.place)
-      for other in statement.arguments[1..] {
-        package = @parse_package(other, statement.place)
-        @draft.needs.get_or_insert(kind, []).push(:sibling(package))
-      }
-    }
-    "require-external" => {
-      [word, _, ..] = statement.arguments
-        else fail BadLine("require-external needs a kind of package and a package's name")
-      kind = @parse_kind(word, statement.place)
-      for name in statement.arguments[1..] {
-        @draft.needs.get_or_insert(kind, []).push(:external(parse_name(name)))
-      }
-    }
-    "require-runtime" => {
-      (kind, answer) = @begin_setting(statement)
-      if kind is :runtime { fail BadLine("the runtime package can't require itself") }
-      if answer is not "yes" | "no" { fail BadLine("expected yes or no, and not {answer}") }
-      @draft.settings[kind].requires_runtime = answer == "yes"
-    }
-    "external" => {
-      [name, ..] =
-        statement.arguments else fail BadLine("external needs a package's name and a pattern")
-      supplier: Supplier = if name == "-" { :nobody } else { :package(parse_name(name)) }
-      for rule in statement.rules(statement.written[1..], @draft.program, supplier) {
-        @draft.externals.add(rule)
-      }
-    }
-    "keep" => {
-      if statement.arguments.is_empty() { fail BadLine("keep needs a package's name") }
-      for word in statement.arguments {
-        @draft.names_to_keep.push(parse_wildcard_name(word, @draft.program))
-      }
-    }
-    "formerly" => {
-      [name] = statement.arguments else fail BadLine("formerly needs one program's name")
-      @draft.former_names.push(parse_name(name))
-    }
+    "extra" => @declare_labels(statement)
+    "system" => @add_system_directories(statement)
+    "system-link" => @add_system_link(statement)
+    "external" => @add_externals(statement)
+    "require" => @require_siblings(statement)
+    "require-external" => @require_externals(statement)
+    "keep" => @add_names_to_keep(statement)
+    "formerly" => @add_former_name(statement)
+    "name" => @set_name(statement)
+    "describe" => @set_summary(statement)
+    "parent" => @set_parent(statement)
+    "fold" => @set_fold_limit(statement)
+    "require-runtime" => @set_requires_runtime(statement)
     else => @add_placements(statement)
   }
+}
+
+// The statements that add up, from every line of both files.
+
+fn PolicyReader.add_placements(edit self, statement: Statement) {
+  target = @parse_target(statement.keyword, statement.place)
+  for rule in statement.rules(statement.written, @draft.program, target) {
+    if rule.answer is :matched_language and not rule.pattern.has_language() {
+      fail BadLine(`put {lang} in the pattern, or name the language, as in language:de`)
+    }
+
+    if rule.is_exception { @draft.exceptions.push(rule.origin) }
+    @draft.placements.add(rule)
+  }
+}
+
+fn PolicyReader.declare_labels(edit self, statement: Statement) {
+  if statement.arguments.is_empty() { fail BadLine("extra needs a label") }
+  for at, word in statement.arguments { @draft.labels[parse_label(word)] = statement.written[at] }
+}
+
+fn PolicyReader.add_system_directories(edit self, statement: Statement) {
+  for rule in statement.rules(statement.written, @draft.program, ()) {
+    @draft.base.add_directory(rule.pattern.fixed_start())
+    @draft.system_directories.add(rule)
+  }
+}
+
+fn PolicyReader.add_system_link(edit self, statement: Statement) {
+  [path, target] = statement.written else fail BadLine("system-link needs a path and a target")
+  @draft.base.add_link(parse_path(path, @draft.program), parse_path(target, @draft.program))
+}
+
+fn PolicyReader.add_externals(edit self, statement: Statement) {
+  [name, ..] =
+    statement.arguments else fail BadLine("external needs a package's name and a pattern")
+  supplier: Supplier = if name == "-" { :nobody } else { :package(parse_name(name)) }
+  for rule in statement.rules(statement.written[1..], @draft.program, supplier) {
+    @draft.externals.add(rule)
+  }
+}
+
+fn PolicyReader.require_siblings(edit self, statement: Statement) {
+  [word, _, ..] = statement.arguments else fail BadLine("require needs two kinds of package")
+  kind = @parse_kind(word, statement.place)
+  for other in statement.arguments[1..] {
+    package = @parse_package(other, statement.place)
+    @draft.needs.get_or_insert(kind, []).push(:sibling(package))
+  }
+}
+
+fn PolicyReader.require_externals(edit self, statement: Statement) {
+  [word, _, ..] = statement.arguments
+    else fail BadLine("require-external needs a kind of package and a package's name")
+  kind = @parse_kind(word, statement.place)
+  for name in statement.arguments[1..] {
+    @draft.needs.get_or_insert(kind, []).push(:external(parse_name(name)))
+  }
+}
+
+fn PolicyReader.add_names_to_keep(edit self, statement: Statement) {
+  if statement.arguments.is_empty() { fail BadLine("keep needs a package's name") }
+  for word in statement.arguments {
+    @draft.names_to_keep.push(parse_wildcard_name(word, @draft.program))
+  }
+}
+
+fn PolicyReader.add_former_name(edit self, statement: Statement) {
+  [name] = statement.arguments else fail BadLine("formerly needs one program's name")
+  @draft.former_names.push(parse_name(name))
+}
+
+// The settings, of which an exception's replaces the policy's.
+
+// Returns the kind and the value in a statement such as "name development libfoo-devel". A file
+// that makes a setting twice is refused, as its two lines are equally specific.
+fn PolicyReader.begin_setting(edit self, statement: Statement) -> (Kind, Text) {
+  [word, _, ..] =
+    statement.arguments else fail BadLine("{statement.keyword} needs a kind of package and a value")
+  kind = @parse_kind(word, statement.place)
+  setting = "{statement.keyword} {word}"
+  if @settings_made.put((statement.source, setting), statement.place) is some(earlier) {
+    fail BadLine("{setting} was already set at {earlier}")
+  }
+
+  (kind, statement.arguments[1..].join(" "))
+}
+
+fn PolicyReader.set_name(edit self, statement: Statement) {
+  (kind, name) = @begin_setting(statement)
+  if kind is :language and not name.contains(language_mark) {
+    fail BadLine("a language package's name needs {language_mark}")
+  }
+
+  example = if kind is :language { name.replace(language_mark, "de") } else { name }
+  _ = parse_name(example)
+  @draft.settings[kind].name = statement.written[1]
+}
+
+fn PolicyReader.set_summary(edit self, statement: Statement) {
+  (kind, summary) = @begin_setting(statement)
+  @draft.settings[kind].summary = summary.replace(`\#`, "#")
+}
+
+fn PolicyReader.set_parent(edit self, statement: Statement) {
+  (kind, word) = @begin_setting(statement)
+  if kind is :runtime { fail BadLine("the runtime package has no parent") }
+  parent = @parse_package(word, statement.place)
+  @parents[kind] = (parent, statement.place)
+}
+
+fn PolicyReader.set_fold_limit(edit self, statement: Statement) {
+  (kind, digits) = @begin_setting(statement)
+  if kind is :runtime {
+    fail BadLine("the runtime package has no parent to fold into")
+  }
+
+  @draft.settings[kind].fold_below =
+    lines.parse_count(digits) else fail BadLine("expected a number of bytes, and not {digits}")
+}
+
+fn PolicyReader.set_requires_runtime(edit self, statement: Statement) {
+  (kind, answer) = @begin_setting(statement)
+  if kind is :runtime { fail BadLine("the runtime package can't require itself") }
+  if answer is not "yes" | "no" { fail BadLine("expected yes or no, and not {answer}") }
+  @draft.settings[kind].requires_runtime = answer == "yes"
+}
+
+// The words that statements are made of.
+
+// Returns the kind that the word names, if any. An extra package's label then has to be declared.
+fn PolicyReader.use_kind(edit self, word: Str, place: Str) -> Kind? {
+  if word.strip_prefix("extra:") is some(rest) {
+    label = parse_label(rest)
+    _ = @labels_used.get_or_insert(label, place)
+    _ = @draft.settings.get_or_insert(
+      :extra(label),
+      default_settings(@draft.program, :extra(label)),
+    )
+    return :extra(label)
+  }
+
+  standard_kinds.first_where(kind => kind.word() == word)
+}
+
+fn PolicyReader.parse_kind(edit self, word: Str, place: Str) -> Kind {
+  @use_kind(word, place) else fail BadLine(
+    "expected runtime, development, documentation, language or extra:LABEL, and not {word}"
+  )
+}
+
+fn PolicyReader.parse_package(edit self, word: Str, place: Str) -> Package {
+  @parse_kind(word, place).package()
+    else fail BadLine("expected one package, and language stands for many")
+}
+
+fn PolicyReader.parse_target(edit self, keyword: Str, place: Str) -> Target {
+  if keyword == "discard" { return :fixed(:discard) }
+  if keyword.strip_prefix("language:") is some(name) {
+    if not locale.is_locale(name) { fail BadLine("expected a locale, as in language:pt_BR") }
+    return :fixed(:package(:language(locale.package_suffix(name))))
+  }
+
+  kind = @use_kind(keyword, place) else fail BadLine("unknown statement: {keyword}")
+  if kind.package() is some(package) { :fixed(:package(package)) } else { :matched_language }
 }
 
 fn parse_name(word: Str) -> Name {
@@ -200,38 +295,6 @@ fn parse_label(word: Str) -> Text {
   word
 }
 
-// Returns the label in a word such as "extra:libs", and notes that it has to be declared.
-fn PolicyReader.use_label(edit self, word: Str, place: Str) -> Text? {
-  label = parse_label(try word.strip_prefix("extra:"))
-  _ = @labels_used.get_or_insert(label, place)
-  _ = @draft.settings.get_or_insert(:extra(label), default_settings(@draft.program, :extra(label)))
-  label
-}
-
-fn PolicyReader.parse_kind(edit self, word: Str, place: Str) -> Kind {
-  if @use_label(word, place) is some(label) { return :extra(label) }
-  match word {
-    "runtime" => :runtime
-    "development" => :development
-    "documentation" => :documentation
-    "language" => :language
-    else => fail BadLine(
-      "expected runtime, development, documentation, language or extra:LABEL, and not {word}"
-    )
-  }
-}
-
-// Reads a kind that stands for one package.
-fn PolicyReader.parse_package(edit self, word: Str, place: Str) -> Package {
-  match @parse_kind(word, place) {
-    :runtime => :runtime
-    :development => :development
-    :documentation => :documentation
-    :language => fail BadLine("expected one package, and language stands for many")
-    :extra(label) => :extra(label)
-  }
-}
-
 // A path is written as a pattern is, with the same backslashes.
 fn parse_path(written: Str, program: Str) -> Text {
   word = pattern.with_name(written, program)
@@ -243,20 +306,6 @@ fn parse_path(written: Str, program: Str) -> Text {
   path
 }
 
-// Returns the kind and the value in a statement such as "name development libfoo-devel". A file
-// that makes a setting twice is refused, as its two lines are equally specific.
-fn PolicyReader.begin_setting(edit self, statement: Statement) -> (Kind, Text) {
-  [word, _, ..] =
-    statement.arguments else fail BadLine("{statement.keyword} needs a kind of package and a value")
-  kind = @parse_kind(word, statement.place)
-  setting = "{statement.keyword} {word}"
-  if @settings_made.put((statement.source, setting), statement.place) is some(earlier) {
-    fail BadLine("{setting} was already set at {earlier}")
-  }
-
-  (kind, statement.arguments[1..].join(" "))
-}
-
 fn Statement.rules<T: Copy>(self, patterns: [Text], program: Str, answer: T) -> List<Rule<T>> {
   if patterns.is_empty() { fail BadLine("{@keyword} needs a pattern") }
   patterns.map(written => Rule {
@@ -265,33 +314,4 @@ fn Statement.rules<T: Copy>(self, patterns: [Text], program: Str, answer: T) -> 
     is_exception: @source is :exceptions,
     origin: "{@place} ({pattern.with_name(written, program)})",
   })
-}
-
-fn PolicyReader.parse_target(edit self, keyword: Str, place: Str) -> Target {
-  if @use_label(keyword, place) is some(label) { return :fixed(:package(:extra(label))) }
-  if keyword.strip_prefix("language:") is some(name) {
-    if not locale.is_locale(name) { fail BadLine("expected a locale, as in language:pt_BR") }
-    return :fixed(:package(:language(locale.package_suffix(name))))
-  }
-
-  match keyword {
-    "runtime" => :fixed(:package(:runtime))
-    "development" => :fixed(:package(:development))
-    "documentation" => :fixed(:package(:documentation))
-    "language" => :matched_language
-    "discard" => :fixed(:discard)
-    else => fail BadLine("unknown statement: {keyword}")
-  }
-}
-
-fn PolicyReader.add_placements(edit self, statement: Statement) {
-  target = @parse_target(statement.keyword, statement.place)
-  for rule in statement.rules(statement.written, @draft.program, target) {
-    if rule.answer is :matched_language and not rule.pattern.has_language() {
-      fail BadLine(`put {lang} in the pattern, or name the language, as in language:de`)
-    }
-
-    if rule.is_exception { @draft.exceptions.push(rule.origin) }
-    @draft.placements.add(rule)
-  }
 }
