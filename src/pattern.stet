@@ -2,6 +2,7 @@
 import glob
 import ./lines { BadLine }
 import ./locale
+import ./marks { language_mark, name_mark, split_at_mark, with_name }
 import ./ranking { Specificity }
 
 part proofs/pattern
@@ -16,32 +17,6 @@ pub type Pattern { parts: List<Part>, pub readonly specificity: Specificity }
 
 // `language` is the name that `{lang}` stood for, if the pattern has it.
 pub data Match { language: Text? }
-
-pub const language_mark = `{lang}`
-pub const name_mark = `{name}`
-
-// Splits the text at each `mark` that no backslash has made literal.
-fn split_at_mark(written: Str, mark: Str) -> List<Str> {
-  require not mark.is_empty()
-
-  var pieces = List<Str>(), start = 0, at = 0
-  while at < written.size {
-    if written.bytes[at..].starts_with(mark) {
-      pieces.push(written[start..at])
-      at += mark.size
-      start = at
-    } else {
-      at += if written[at] == '\\' { 2 } else { 1 }
-    }
-  }
-
-  pieces.push(written[start..])
-  pieces
-}
-
-pub fn with_name(written: Str, program: Str) -> Text {
-  split_at_mark(written, name_mark).join(program)
-}
 
 // Returns the text without its backslashes and wildcards, and whether it had any wildcards.
 fn spelled_out(written: Str) -> (Text, Bool) {

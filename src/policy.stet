@@ -2,8 +2,9 @@
 import ./base_system { BaseSystem }
 import ./hierarchy { Hierarchy }
 import ./locale
+import ./marks { language_mark, with_name }
 import ./packages { Kind, Name, Need, Package }
-import ./pattern { Match, Pattern, language_mark, name_mark }
+import ./pattern { Match, Pattern }
 import ./ranking { Candidate }
 import ./rulebook { Rulebook }
 
@@ -17,32 +18,20 @@ type Target = fixed(Destination) | matched_language
 // Who installs a path that's outside the build. With `nobody`, a link to it may dangle.
 pub type Supplier = package(Name) | nobody
 
-// In a language package's name and summary, `{lang}` stands for its language. A name that's set
-// keeps its `{name}` too, since that stood for another program before a rename.
+// What's been set for a kind of package. The name and the summary are as they're written, with
+// their marks, since `{name}` stood for another program before a rename.
 data Settings {
   name: Text? = none,
-  summary: Text,
+  summary: Text? = none,
   fold_below: Int = 0,
   requires_runtime: Bool = false,
-}
-
-fn default_settings(program: Str, kind: Kind) -> Settings {
-  summary = match kind {
-    :runtime => "Runtime files for {program}"
-    :development => "Development files for {program}"
-    :documentation => "Documentation for {program}"
-    :language => "Translation of {program} (\{lang})"
-    :extra(label) => "Extra files for {program} ({label})"
-  }
-
-  Settings { summary }
 }
 
 // The only way to get one is from `PolicyReader.finish`.
 pub type Policy {
   pub readonly program: Name,
   pub readonly former_names: List<Name> = [],
-  settings: Map<Kind, Settings>,
+  settings: Map<Kind, Settings> = Map(),
   // Each label that's declared, and how it's written, which may be with `{name}`.
   labels: Map<Text, Text> = Map(),
   pub readonly hierarchy: Hierarchy = Hierarchy.flat(),
@@ -117,12 +106,13 @@ pub fn Policy.is_system_directory(self, path: Str) -> Bool {
   @base.directories.has(path) or not @system_directories.candidates(path, (_, _) => ()).is_empty()
 }
 
-fn with_language(template: Str, package: Package) -> Text {
-  if package is :language(suffix) { template.replace(language_mark, suffix) } else { template }
+fn filled_in(written: Str, program: Name, package: Package) -> Text {
+  named = with_name(written, program)
+  if package is :language(suffix) { named.replace(language_mark, suffix) } else { named }
 }
 
 fn Policy.written_name(self, kind: Kind) -> Text {
-  @settings[kind].name else match kind {
+  @settings.get(kind)?.name else match kind {
     :runtime => `{name}`
     :development => `{name}-dev`
     :documentation => `{name}-doc`
@@ -135,12 +125,22 @@ pub fn Policy.name_of(self, package: Package) -> Name { @name_for(@program, pack
 
 // The name that the package would have if `{name}` stood for this program.
 pub fn Policy.name_for(self, program: Name, package: Package) -> Name {
-  Name.of(with_language(@written_name(package.kind()).replace(name_mark, program), package))
+  Name.of(filled_in(@written_name(package.kind()), program, package))
     else panic("a name is checked as it's read, and a locale's suffix can be part of one")
 }
 
+fn Policy.written_summary(self, kind: Kind) -> Text {
+  @settings.get(kind)?.summary else match kind {
+    :runtime => `Runtime files for {name}`
+    :development => `Development files for {name}`
+    :documentation => `Documentation for {name}`
+    :language => `Translation of {name} ({lang})`
+    :extra(label) => "Extra files for \{name} ({label})"
+  }
+}
+
 pub fn Policy.summary_of(self, package: Package) -> Text {
-  with_language(@settings[package.kind()].summary, package)
+  filled_in(@written_summary(package.kind()), @program, package)
 }
 
 // A package that holds fewer bytes than this is folded.

@@ -51,6 +51,23 @@ test "packages have usual names and summaries unless they're set" {
   expect policy.summary_of(:documentation) == "Documentation for foo"
 }
 
+test "the program's name is filled in wherever it's written" {
+  policy = policy_of([
+    `extra {name}-tools`,
+    `extra:{name}-tools /a`,
+    `parent development extra:{name}-tools`,
+    `require-external runtime {name}-data`,
+    `external lib{name} /b`,
+    `formerly {name}1`,
+    `describe runtime {name}, \{name} and \#{name}`,
+  ])
+  expect policy.destinations("/a")[0].answer == :package(:extra("foo-tools"))
+  expect policy.hierarchy.parent(:development) == :extra("foo-tools")
+  expect policy.external_names().keys().sorted() == ["foo-data", "libfoo"]
+  expect policy.former_names == ["foo1"]
+  expect policy.summary_of(:runtime) == `foo, \{name} and #foo`
+}
+
 test "an exception's setting replaces the policy's" {
   policy = policy_of(
     [`name language {name}-l10n-{lang}`, "describe language Words"],

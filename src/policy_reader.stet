@@ -20,15 +20,13 @@ pub type PolicyReader {
 }
 
 pub fn PolicyReader.new(take program: Name) -> PolicyReader {
-  settings = Map.of(standard_kinds, kind => (copy kind, default_settings(program, kind)))
-  PolicyReader { draft: Policy { program, settings } }
+  PolicyReader { draft: Policy { program } }
 }
 
 // One line of a policy, cut into words.
 data Statement {
   keyword: Text,
-  arguments: List<Text>,  // with the program's name in place of `{name}`
-  written: List<Text>,    // the arguments as they're written
+  arguments: List<Text>,  // as they're written
   source: Source,
   place: Text,  // the line's file and its number
 }
@@ -55,16 +53,10 @@ fn words_of(line: Str) -> List<Text> {
 // its own, and call `finish` after both. `file` is the name to use in messages.
 pub fn PolicyReader.read(edit self, source: Source, file: Str, contents: [u8]) {
   lines.for_each(file, contents, (number, line) => {
-    written = words_of(line)
-    words = written.map(word => pattern.with_name(word, @draft.program))
-    keyword = words.first() else return
-    @apply(Statement {
-      keyword,
-      arguments: copy words[1..],
-      written: copy written[1..],
-      source,
-      place: "{file}:{number}",
-    })
+    words = words_of(line)
+    if words.is_empty() { return }
+    keyword = @named(words[0])
+    @apply(Statement { keyword, arguments: copy words[1..], source, place: "{file}:{number}" })
   })
 }
 
@@ -109,7 +101,7 @@ fn PolicyReader.apply(edit self, statement: Statement) {
 
 fn PolicyReader.add_placements(edit self, statement: Statement) {
   target = @parse_target(statement.keyword, statement.place)
-  for rule in statement.rules(statement.written, @draft.program, target) {
+  for rule in @parse_rules(statement, statement.arguments, target) {
     if rule.answer is :matched_language and not rule.pattern.has_language() {
       fail BadLine(`put {lang} in the pattern, or name the language, as in language:de`)
     }
@@ -121,33 +113,36 @@ fn PolicyReader.add_placements(edit self, statement: Statement) {
 
 fn PolicyReader.declare_labels(edit self, statement: Statement) {
   if statement.arguments.is_empty() { fail BadLine("extra needs a label") }
-  for at, word in statement.arguments { @draft.labels[parse_label(word)] = statement.written[at] }
+  for written in statement.arguments {
+    label = parse_label(@named(written))
+    @draft.labels[label] = written
+  }
 }
 
 fn PolicyReader.add_system_directories(edit self, statement: Statement) {
-  for rule in statement.rules(statement.written, @draft.program, ()) {
+  for rule in @parse_rules(statement, statement.arguments, ()) {
     @draft.base.add_directory(rule.pattern.fixed_start())
     @draft.system_directories.add(rule)
   }
 }
 
 fn PolicyReader.add_system_link(edit self, statement: Statement) {
-  [path, target] = statement.written else fail BadLine("system-link needs a path and a target")
-  @draft.base.add_link(parse_path(path, @draft.program), parse_path(target, @draft.program))
+  [path, target] = statement.arguments else fail BadLine("system-link needs a path and a target")
+  @draft.base.add_link(@parse_path(path), @parse_path(target))
 }
 
 fn PolicyReader.add_externals(edit self, statement: Statement) {
   [name, ..] =
     statement.arguments else fail BadLine("external needs a package's name and a pattern")
-  supplier: Supplier = if name == "-" { :nobody } else { :package(parse_name(name)) }
-  for rule in statement.rules(statement.written[1..], @draft.program, supplier) {
+  supplier: Supplier = if name == "-" { :nobody } else { :package(parse_name(@named(name))) }
+  for rule in @parse_rules(statement, statement.arguments[1..], supplier) {
     @draft.externals.add(rule)
   }
 }
 
 fn PolicyReader.require_siblings(edit self, statement: Statement) {
-  [word, _, ..] = statement.arguments else fail BadLine("require needs two kinds of package")
-  kind = @parse_kind(word, statement.place)
+  [written, _, ..] = statement.arguments else fail BadLine("require needs two kinds of package")
+  kind = @parse_kind(written, statement.place)
   for other in statement.arguments[1..] {
     package = @parse_package(other, statement.place)
     @draft.needs.get_or_insert(kind, []).push(:sibling(package))
@@ -155,107 +150,109 @@ fn PolicyReader.require_siblings(edit self, statement: Statement) {
 }
 
 fn PolicyReader.require_externals(edit self, statement: Statement) {
-  [word, _, ..] = statement.arguments
+  [written, _, ..] = statement.arguments
     else fail BadLine("require-external needs a kind of package and a package's name")
-  kind = @parse_kind(word, statement.place)
+  kind = @parse_kind(written, statement.place)
   for name in statement.arguments[1..] {
-    @draft.needs.get_or_insert(kind, []).push(:external(parse_name(name)))
+    @draft.needs.get_or_insert(kind, []).push(:external(parse_name(@named(name))))
   }
 }
 
 fn PolicyReader.add_names_to_keep(edit self, statement: Statement) {
   if statement.arguments.is_empty() { fail BadLine("keep needs a package's name") }
-  for word in statement.arguments {
-    @draft.names_to_keep.push(parse_wildcard_name(word, @draft.program))
-  }
+  for written in statement.arguments { @draft.names_to_keep.push(@parse_wildcard_name(written)) }
 }
 
 fn PolicyReader.add_former_name(edit self, statement: Statement) {
   [name] = statement.arguments else fail BadLine("formerly needs one program's name")
-  @draft.former_names.push(parse_name(name))
+  @draft.former_names.push(parse_name(@named(name)))
 }
 
 // The settings, of which an exception's replaces the policy's.
 
-// Returns the kind and the value in a statement such as "name development libfoo-devel". A file
-// that makes a setting twice is refused, as its two lines are equally specific.
+// Returns the kind, and the value as it's written, in a statement such as "fold language 2048". A
+// file that makes a setting twice is refused, as its two lines are equally specific.
 fn PolicyReader.begin_setting(edit self, statement: Statement) -> (Kind, Text) {
-  [word, _, ..] =
+  [written, _, ..] =
     statement.arguments else fail BadLine("{statement.keyword} needs a kind of package and a value")
-  kind = @parse_kind(word, statement.place)
-  setting = "{statement.keyword} {word}"
+  kind = @parse_kind(written, statement.place)
+  setting = "{statement.keyword} {kind.word()}"
   if @settings_made.put((statement.source, setting), statement.place) is some(earlier) {
     fail BadLine("{setting} was already set at {earlier}")
   }
 
+  _ = @draft.settings.get_or_insert(kind, Settings {})
   (kind, statement.arguments[1..].join(" "))
 }
 
 fn PolicyReader.set_name(edit self, statement: Statement) {
-  (kind, name) = @begin_setting(statement)
+  (kind, written) = @begin_setting(statement)
+  name = @named(written)
   if kind is :language and not name.contains(language_mark) {
     fail BadLine("a language package's name needs {language_mark}")
   }
 
   example = if kind is :language { name.replace(language_mark, "de") } else { name }
   _ = parse_name(example)
-  @draft.settings[kind].name = statement.written[1]
+  @draft.settings[kind].name = written
 }
 
 fn PolicyReader.set_summary(edit self, statement: Statement) {
-  (kind, summary) = @begin_setting(statement)
-  @draft.settings[kind].summary = summary.replace(`\#`, "#")
+  (kind, written) = @begin_setting(statement)
+  @draft.settings[kind].summary = written.replace(`\#`, "#")
 }
 
 fn PolicyReader.set_parent(edit self, statement: Statement) {
-  (kind, word) = @begin_setting(statement)
+  (kind, written) = @begin_setting(statement)
   if kind is :runtime { fail BadLine("the runtime package has no parent") }
-  parent = @parse_package(word, statement.place)
+  parent = @parse_package(written, statement.place)
   @parents[kind] = (parent, statement.place)
 }
 
 fn PolicyReader.set_fold_limit(edit self, statement: Statement) {
-  (kind, digits) = @begin_setting(statement)
+  (kind, written) = @begin_setting(statement)
   if kind is :runtime {
     fail BadLine("the runtime package has no parent to fold into")
   }
 
+  digits = @named(written)
   @draft.settings[kind].fold_below =
     lines.parse_count(digits) else fail BadLine("expected a number of bytes, and not {digits}")
 }
 
 fn PolicyReader.set_requires_runtime(edit self, statement: Statement) {
-  (kind, answer) = @begin_setting(statement)
+  (kind, written) = @begin_setting(statement)
   if kind is :runtime { fail BadLine("the runtime package can't require itself") }
+  answer = @named(written)
   if answer is not "yes" | "no" { fail BadLine("expected yes or no, and not {answer}") }
   @draft.settings[kind].requires_runtime = answer == "yes"
 }
 
 // The words that statements are made of.
 
+// Fills in the program's name.
+fn PolicyReader.named(self, written: Str) -> Text { with_name(written, @draft.program) }
+
 // Returns the kind that the word names, if any. An extra package's label then has to be declared.
 fn PolicyReader.use_kind(edit self, word: Str, place: Str) -> Kind? {
   if word.strip_prefix("extra:") is some(rest) {
     label = parse_label(rest)
     _ = @labels_used.get_or_insert(label, place)
-    _ = @draft.settings.get_or_insert(
-      :extra(label),
-      default_settings(@draft.program, :extra(label)),
-    )
     return :extra(label)
   }
 
   standard_kinds.first_where(kind => kind.word() == word)
 }
 
-fn PolicyReader.parse_kind(edit self, word: Str, place: Str) -> Kind {
+fn PolicyReader.parse_kind(edit self, written: Str, place: Str) -> Kind {
+  word = @named(written)
   @use_kind(word, place) else fail BadLine(
     "expected runtime, development, documentation, language or extra:LABEL, and not {word}"
   )
 }
 
-fn PolicyReader.parse_package(edit self, word: Str, place: Str) -> Package {
-  @parse_kind(word, place).package()
+fn PolicyReader.parse_package(edit self, written: Str, place: Str) -> Package {
+  @parse_kind(written, place).package()
     else fail BadLine("expected one package, and language stands for many")
 }
 
@@ -274,14 +271,14 @@ fn parse_name(word: Str) -> Name {
   Name.of(word) else fail BadLine("{word} can't be a package's name")
 }
 
-fn parse_wildcard_name(word: Str, program: Str) -> Pattern {
+fn PolicyReader.parse_wildcard_name(self, written: Str) -> Pattern {
+  var word = @named(written)
   example = word.replace("*", "a").replace("?", "a")
   if Name.of(example) is none { fail BadLine("{word} can't be a package's name") }
 
   // A pattern would take `**` for any number of names.
-  var written: Text = word
-  while written.contains("**") { written = written.replace("**", "*") }
-  Pattern.parse("/{written}", program)
+  while word.contains("**") { word = word.replace("**", "*") }
+  Pattern.parse("/{word}", @draft.program)
 }
 
 fn parse_label(word: Str) -> Text {
@@ -296,22 +293,27 @@ fn parse_label(word: Str) -> Text {
 }
 
 // A path is written as a pattern is, with the same backslashes.
-fn parse_path(written: Str, program: Str) -> Text {
-  word = pattern.with_name(written, program)
+fn PolicyReader.parse_path(self, written: Str) -> Text {
+  word = @named(written)
   refusal =
     BadLine("expected an absolute path other than /, with no wildcards, . or .., and not {word}")
-  parsed = Pattern.parse(written, program) catch _ { fail refusal }
+  parsed = Pattern.parse(written, @draft.program) catch _ { fail refusal }
   path = parsed.fixed_start()
   if not parsed.specificity.is_whole_path or not paths.is_canonical(path) { fail refusal }
   path
 }
 
-fn Statement.rules<T: Copy>(self, patterns: [Text], program: Str, answer: T) -> List<Rule<T>> {
-  if patterns.is_empty() { fail BadLine("{@keyword} needs a pattern") }
+fn PolicyReader.parse_rules<T: Copy>(
+  self,
+  statement: Statement,
+  patterns: [Text],
+  answer: T,
+) -> List<Rule<T>> {
+  if patterns.is_empty() { fail BadLine("{statement.keyword} needs a pattern") }
   patterns.map(written => Rule {
-    pattern: Pattern.parse(written, program),
+    pattern: Pattern.parse(written, @draft.program),
     answer,
-    is_exception: @source is :exceptions,
-    origin: "{@place} ({pattern.with_name(written, program)})",
+    is_exception: statement.source is :exceptions,
+    origin: "{statement.place} ({@named(written)})",
   })
 }
