@@ -32,7 +32,8 @@ Options is cli.Cli {
 
 data NotWritten { message: Text }
 
-// Nothing is written except as part of a folder that appears whole or not at all.
+// Nothing is written except as part of a folder that appears whole or not at all. This and the
+// claims on `run` are for the rule on saving in NOTES.md.
 claim never uses files except [
   files.read,
   file_trees.save_tree_with,

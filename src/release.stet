@@ -15,6 +15,8 @@ import ./standing { Standings }
 import ./takeovers { Takeover }
 import ./tree { Tree }
 
+part guarantees
+
 pub data Release {
   version: Version,
   fates: List<Fate>,
@@ -97,182 +99,61 @@ fn forced_out_warnings(standings: Standings, taken: Set<Takeover>, policy: Polic
   })
 }
 
+// The claims are grouped by the rules in NOTES.md, and guarantees.stet spells each one out. The
+// last rule is about saving, so its claims are in main.stet.
 pub fn split(tree: Tree, policy: Policy, history: History, version: Version) -> Release {
+  // 1. Placement
+  claim if succeeds { result.has_each_entry_once(tree) }
+  claim if succeeds { result.has_files_where_rules_say(tree, policy) }
+  claim if succeeds { result.has_distinct_names(policy) }
+
+  // 2. Ranking
   claim if succeeds {
-    result.fates.size == tree.entries.size and contents.is_sorted_out(result.contents, result.fates)
+    is_placed_by_policy(placement.place(tree, policy).fates, tree, policy)
   }
 
-  // A file is where its rules put it, unless that package was folded into one of its ancestors.
+  // 3. Folding
   claim if succeeds {
-    every at in 1..result.fates.size {
-      rules = policy.destinations(tree.entries[at].path)
-      tree.entries[at].content is :directory
-        or placement.is_ordered_by(rules, result.fates[at])
-        or (result.fates[at] is :packaged(holder) and any package in result.folded {
-          placement.is_ordered_by(rules, :packaged(package))
-            and policy.hierarchy.is_ancestor(holder, package)
-        })
-    }
+    result.folds_just_the_tiny(placement.place(tree, policy).fates, tree, policy)
   }
 
-  // Each entry is placed by the policy, and then moves only if its package is folded.
+  claim if succeeds { result.ships_each_holder() }
+  claim if succeeds { result.meets_declared_needs(policy) }
   claim if succeeds {
-    placed = placement.place(tree, policy).fates
-    (every at in 1..placed.size { placement.is_placed(tree, placed, policy, at) })
-      and folding.is_folded(result.fates, result.folded, tree.entries, placed, policy)
-      and folding.are_holders(result.holders, result.folded, placed, policy.hierarchy)
+    result.installs_declared_needs(placement.place(tree, policy).fates, policy)
   }
 
-  claim if succeeds {
-    placement.spares_base_system(tree.entries, result.fates, policy)
-  }
+  // 4. The base system
+  claim if succeeds { result.spares_base_system(tree, policy) }
 
-  // These are about the packages as they're shipped, after folding.
-  claim if succeeds {
-    every at in 0..result.fates.size {
-      requirements.link_works(result.requirements, tree, result.fates, policy, at)
-        and requirements.link_resolves(result.requirements, tree, result.fates, policy, at)
-    }
-  }
+  // 5. Directories
+  claim if succeeds { result.installs_each_directory(tree) }
 
-  // The commonest case again, without relying on the definition of a lookup.
-  claim if succeeds {
-    every at in 0..result.fates.size {
-      requirements.has_target(result.requirements, tree, result.fates, at)
-    }
-  }
+  // 6. Links
+  claim if succeeds { result.has_working_links(tree, policy) }
+  claim if succeeds { result.installs_each_direct_target(tree) }
 
-  claim if succeeds {
-    every at in 1..result.fates.size {
-      requirements.has_directory(result.requirements, tree, result.fates, at)
-    }
-  }
+  // 7. Takeovers
+  claim if succeeds { result.has_exact_takeovers(tree, policy, history) }
+  claim if succeeds { result.replaces_no_file_silently(tree, policy, history) }
+  claim if succeeds { result.leaves_no_clash(tree, policy, history) }
+  claim if succeeds { result.shares_with_kept_and_moved(tree, history) }
+  claim if succeeds { result.has_exact_versions(policy, history) }
 
-  claim if succeeds {
-    requirements.meets_declared(result.requirements, result.holders, policy)
-  }
-
-  claim if succeeds {
-    every _, holder in result.holders { result.contents.members.has(holder) }
-  }
-
-  // A declared requirement survives folding.
-  claim if succeeds {
-    placed = placement.place(tree, policy).fates
-    requirements.installs_declared(result.requirements, placed, result.fates, policy)
-  }
-
-  claim if succeeds {
-    takeovers.are_all_declared(
-      result.takeovers, tree.entries, result.fates, result.standings, policy, history,
-    )
-  }
-
-  // No package replaces another's file or link without saying so, even if that one is kept.
-  claim if succeeds {
-    every name: Name, at: Size {
-      if at < result.fates.size
-          and result.fates[at] is :packaged(taker)
-          and history.held_file_or_link(name, tree.entries[at].path) {
-        name == policy.name_of(taker) or result.takeovers.has(Takeover { taker, giver: name, at })
-      }
-    }
-  }
-
-  // Installing a package, with what it requires, upgrades or takes over from every earlier package
-  // whose paths clash with its own.
-  claim if succeeds {
-    every installed: Set<Package>, name: Name, at: Size {
-      if requirements.is_complete(installed, result.requirements)
-          and at < result.fates.size
-          and result.fates[at] is :packaged(package)
-          and installed.has(package)
-          and takeovers.clashes(tree.entries[at], name, history) {
-        takeovers.displaces(installed, name, result.takeovers, policy)
-      }
-    }
-  }
-
-  // A shared directory never forces out a package that's kept or has moved to another program.
-  claim if succeeds {
-    every takeover in result.takeovers {
-      if result.standings.get(takeover.giver) is some(:kept | :moved) {
-        tree.entries.get(takeover.at) is some(entry)
-          and (entry.content is not :directory
-            or history.held_file_or_link(takeover.giver, entry.path))
-      }
-    }
-  }
-
-  claim if succeeds {
-    shipped = result.contents.members.keys()
-    standing.are_standings(result.standings, shipped, result.folded, policy, history)
-  }
-
+  // 8. Obsoleting
   claim if succeeds {
     successors = renames.successors(result.holders, policy, history.indexes)
-    obsoletions.are_all_obsoleted(
-      result.obsoletions, result.standings, successors, result.takeovers, tree.entries, history,
-    )
+    result.has_exact_obsoletions(successors, tree, history)
   }
 
-  claim if succeeds {
-    renames.are_all_unversioned(
-      result.unversioned, result.standings, policy.program, history.indexes,
-    )
-  }
+  claim if succeeds { result.replaces_old_runtime(history) }
+  claim if succeeds { result.installs_only_heirs(tree, policy, history) }
+  claim if succeeds { result.obsoletes_nothing_external(policy) }
+  claim if succeeds { result.obsoletes_nothing_required() }
 
-  // An upgrade that removes an earlier runtime package installs the new one.
-  claim if succeeds {
-    every heir: Package, name: Name {
-      if result.obsoletions.has((heir, name)) and history.was_runtime(name) {
-        result.obsoletions.has((:runtime, name))
-      }
-    }
-  }
-
-  // It only installs another package for the sake of a rename, or of a file or a link at or
-  // above a path that the user had.
-  claim if succeeds {
-    every heir: Package, name: Name {
-      if result.obsoletions.has((heir, name)) and heir != :runtime {
-        renames.is_successor(heir, name, result.holders, policy, history.indexes)
-          or any at in 0..result.fates.size {
-            result.fates[at] == :packaged(heir)
-              and tree.entries[at].content is not :directory
-              and (history.held(name, tree.entries[at].path)
-                or history.held_below(name, tree.entries[at].path))
-          }
-      }
-    }
-  }
-
-  // An upgrade never removes a package that the policy says another program ships.
-  claim if succeeds {
-    every heir: Package, name: Name {
-      not (policy.is_external(name) and result.obsoletions.has((heir, name)))
-    }
-  }
-
-  // Nor one that this release requires from another program.
-  claim if succeeds {
-    every requirer: Package, heir: Package, name: Name {
-      not (result.requirements.has((requirer, :external(name)))
-        and result.obsoletions.has((heir, name)))
-    }
-  }
-
-  // Nor one that's kept.
-  claim if succeeds {
-    every heir: Package, name: Name {
-      not (result.standings.get(name) is some(:kept) and result.obsoletions.has((heir, name)))
-    }
-  }
-
-  // Two packages with one name would be one package to a package manager.
-  claim if succeeds {
-    have_distinct_names(result.contents.members.keys() + result.folded, policy)
-  }
+  // 9. Keeping
+  claim if succeeds { result.has_exact_standings(policy, history) }
+  claim if succeeds { result.obsoletes_nothing_kept() }
 
   placed = placement.place(tree, policy)
   Folded { fates, packages: folded, holders } = folding.fold(tree.entries, placed.fates, policy)
