@@ -13,7 +13,7 @@ part proofs/requirements
 // The numbers are positions in the tree.
 pub type Reason = link(Size) | directory(Size) | policy
 
-// Each requirement is kept with the first reason that was found for it.
+// Each requirement comes with the first reason that was found for it.
 pub type Requirements = Map<(Package, Need), Reason>
 
 // Whether installing `package` is sure to install an entry that has this fate.
