@@ -1,8 +1,8 @@
 # Notes
 
 ## Rules that must always hold
-The claims for a rule are under the same heading in [src/guarantees.stet](src/guarantees.stet). Those
-on saving are in [src/main.stet](src/main.stet).
+The claims for a rule are under the same heading in [src/guarantees.stet](src/guarantees.stet).
+Those on saving are in [src/main.stet](src/main.stet).
 
 1. **Placement.** Every file lands in exactly one package or on the discard list, and only a rule
    that I wrote puts it on that list.
