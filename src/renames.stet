@@ -31,6 +31,7 @@ pub fn successors(holders: Holders, policy: Policy, indexes: [Index]) -> Set<(Pa
 
   var found = Set<(Package, Name)>()
   for at, index in indexes {
+    // The claim already holds for the releases that have been looked at.
     invariant every heir: Package, name: Name {
       found.has((heir, name)) == is_successor(heir, name, holders, policy, indexes[..at])
     }
